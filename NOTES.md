@@ -1,0 +1,56 @@
+# Notes
+
+## Open questions
+
+The brief is silent on these. Each says what the app does today.
+
+- **May the crew boss change a shearer's count?** No. The brief only rules out the farmer and other shearers, but a count is someone's pay, so nobody else can touch it. The boss leaves a note instead. So a wrong count from someone who can't be reached holds up the day until they fix it.
+- **Does a day need every total before it's accepted?** No. A mob may be unfinished, and a shearer may have lost their total. Every count has to be known, and the boss is told which totals are missing before accepting.
+- **What if a mob takes more than one day?** Each sheet stands alone. The farmer enters only the sheep from that mob that were shorn that day, or leaves its size blank.
+- **Can an accepted day be corrected?** Yes. The boss reopens it and says why, and it's left out of pay until it's accepted again.
+
+## Rules that must always hold
+
+### Who may see and do what
+
+One server is for one crew.
+
+| | Sees | Does |
+|-|-|-|
+| Crew boss | Every day, everyone's pay, and the list of people | Lets people in, sets up days, mobs and rates, and accepts or reopens a day. A boss who takes a stand hands in a tally like any shearer |
+| Shearer | The whole sheet of each day that they have a stand on, its rates, and their own pay | Hands in their own counts and their own day total, and leaves notes |
+| Farmer | The whole sheet of each day at their farm, but no rates or pay | Adds mobs, enters the size of each finished mob, and leaves notes |
+| Someone who has just joined | Their own account | Waits for the boss to give them a role |
+
+- Nobody sees a day that they have no part in, or can tell that it exists.
+- The farmer never sees what the crew is paid.
+- Only the boss sees other people's email addresses.
+
+### Whose figures are whose
+
+- Nobody but a shearer can enter, change or clear that shearer's counts or day total.
+- Nobody can get rid of a shearer's count by taking the shearer off the day, removing the mob or deleting the day.
+- Nobody but the day's farmer can enter, change or clear a mob's size.
+- Every change to a day goes in its history, under the name of whoever made it, and the history is never rewritten.
+
+### Working out
+
+- A blank is filled only when it's the sole unknown in a known total: a shearer's day total, or a mob's size.
+- Filling goes on until no more blanks can be filled.
+- A figure that someone handed in is never replaced by a worked-out one.
+- If every figure that was handed in is right, each worked-out count is what that shearer really shore.
+- A worked-out figure is marked wherever it's shown, and so is a sum that includes one.
+
+### Accepting
+
+- Only the boss accepts a day, and only as it was on their screen, with its reasoning.
+- A day isn't accepted while it has a blank count, a count that would be negative, or a total that its counts don't add up to.
+- Nothing on an accepted day changes until the boss reopens it.
+- Shearers are paid only for accepted days, at that day's rates, and once for each sheep.
+
+## Other rules
+
+- A blank means "I don't know", and 0 means "I shore none of that mob".
+- Two blanks in one total are never filled from it, even if nothing is left over and both must be 0.
+- A missing day total or mob size is never filled in. The sheet shows what the counts add up to, in brackets.
+- Shearers' day totals are tried before mobs' sizes, so if the two disagree about a blank, it's filled from the shearer's total and the mob is shown as not adding up.
