@@ -1,0 +1,23 @@
+// The rules that every change has to follow, whichever mutation, job or sign-up made it. A change
+// that breaks one saves nothing, and `stet prove` shows that no mutation can break one that has a
+// `proved require`.
+part of state
+
+pub State is saved_state.Stored {
+  keeps_members = true
+  keeps_jobs = true
+  staff_role = Role.boss.rank()  // The lowest rank for an export that takes `Staff`.
+
+  fn rules(before: State, after: State, edit tx: saved_state.Tx) {
+    // A new table won't compile until it's listed here.
+    State { names, days } = after
+    is_boss = tx.role >= Role.boss.rank()
+
+    only_own_name = names.all_changes(before.names, (member_id, _, _) => member_id == tx.user_id)
+    tx.guard_rule("only a boss can set someone else's name", only_own_name or is_boss)
+
+    boss_sets_up = days.all_changes(before.days, (_, _, _) => is_boss)
+    kept_boss_sets_up = tx.keeps_rule("only a boss sets up a day", boss_sets_up)
+    proved require kept_boss_sets_up
+  }
+}
