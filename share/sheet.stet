@@ -1,0 +1,43 @@
+// A tally sheet: how many sheep each shearer shore from each mob, and the totals that those counts
+// should add up to.
+
+pub type Count = Int where 0 <= it <= 99_999, "Enter a whole number of sheep, from 0 to 99,999."
+
+// A count that was worked out can't be passed off as one that a shearer handed in.
+pub type Figure = blank | handed_in(Count) | worked_out(Count)
+
+// A blank adds nothing to a sum.
+pub fn Figure.sheep(self) -> Count {
+  match self {
+    :blank => 0
+    :handed_in(count) | :worked_out(count) => count
+  }
+}
+
+// One shearer's count for one mob.
+pub data Cell { shearer_id: Text, mob_id: Text, figure: Figure }
+
+// A shearer's row of the sheet, or a mob's column.
+pub type Line = shearer(Text) | mob(Text)
+
+pub fn Cell.is_in(self, line: Line) -> Bool {
+  match line {
+    :shearer(id) => @shearer_id == id
+    :mob(id) => @mob_id == id
+  }
+}
+
+// A shearer's day total, or the farmer's count of a finished mob.
+pub data Total { line: Line, sheep: Count }
+
+// `totals` has only those that are known.
+pub data Sheet { cells: List<Cell>, totals: List<Total> }
+
+pub fn blanks_in(cells: [Cell], line: Line) -> Int {
+  cells.count(cell => cell.is_in(line) and cell.figure is :blank)
+}
+
+// What the line's counts add up to, leaving out its blanks.
+pub fn sheep_in(cells: [Cell], line: Line) -> Int {
+  cells.sum(cell => if cell.is_in(line) { Int(cell.figure.sheep()) } else { 0 })
+}
