@@ -39,5 +39,17 @@ pub fn blanks_in(cells: [Cell], line: Line) -> Int {
 
 // What the line's counts add up to, leaving out its blanks.
 pub fn sheep_in(cells: [Cell], line: Line) -> Int {
+  claim result == known_part(cells, line)
+
   cells.sum(cell => if cell.is_in(line) { Int(cell.figure.sheep()) } else { 0 })
+}
+
+// The same sum for claims, where it can't overflow. It's spelled out, so that it doesn't share a
+// mistake with the code.
+pub spec fn known_part(cells: [Cell], line: Line) -> Int {
+  cells.sum(cell => match cell.figure {
+    :handed_in(count) | :worked_out(count)
+      if line == :shearer(cell.shearer_id) or line == :mob(cell.mob_id) => Int(count)
+    else => 0
+  })
 }

@@ -1,5 +1,5 @@
 // Fills a sheet's blanks by subtraction, and keeps the steps so that people can follow them.
-import ./sheet { blanks_in, Cell, Count, sheep_in, Sheet, Total }
+import ./sheet { blanks_in, Cell, Count, known_part, sheep_in, Sheet, Total }
 
 // The blank at `at` in the sheet's cells was the only one in `total`, which left `sheep` for it.
 pub data Step { total: Total, at: Size, sheep: Count }
@@ -67,12 +67,12 @@ pub spec fn is_fair(step: Step, cells: [Cell]) -> Bool {
     and cells[step.at].figure is :blank
     and cells[step.at].is_in(step.total.line)
     and blanks_in(cells, step.total.line) == 1
-    and step.sheep + sheep_in(cells, step.total.line) == step.total.sheep
+    and step.sheep + known_part(cells, step.total.line) == step.total.sheep
 }
 
 // The total has one unknown, which wouldn't come out negative.
 spec fn can_settle(total: Total, cells: [Cell]) -> Bool {
-  blanks_in(cells, total.line) == 1 and sheep_in(cells, total.line) <= total.sheep
+  blanks_in(cells, total.line) == 1 and known_part(cells, total.line) <= total.sheep
 }
 
 pub spec fn after_steps(cells: [Cell], steps: [Step]) -> [Cell] {
