@@ -1,9 +1,12 @@
 import server/access_test { Customer }
 import server/scenarios { anonymous }
 import server/two_worlds
+import ../share/rates { Rates }
 import ./account { joined, signed_in }
 import ./main { play }
 import ./people { invited }
+import ./setup { Setup }
+import ./shed { march }
 
 // This fails if someone can see or change a day that they have no part in, or use what's only for a
 // boss. It finds each export by itself.
@@ -34,11 +37,21 @@ test "only a boss can tell what someone's email address is" with scenarios {
 fn set_up_users(name: Str) -> Customer {
   (signed_out, boss) = (joined("old-{name}"), signed_in("boss"))
   expect signed_out.post("/_calls/sign_out", "").status() == 204
-  ((shearer, _), (leaver, leaver_id)) = (invited(name, :shearer), invited("left-{name}", :boss))
+  ((shearer, shearer_id), (leaver, leaver_id)) =
+    (invited(name, :shearer), invited("left-{name}", :boss))
+  (farmer, farmer_id) = invited("farmer-{name}", :farmer)
+  _ = boss.send(Server.setup.create(Setup {
+    date: march(1),
+    farm: "{name} downs",
+    farmer_id,
+    shearers: [shearer_id, copy leaver_id],
+    rates: Rates { sheep: 2.50, lambs: 2.15, rams: 5.00 },
+  }))
+
   Customer {
-    people: [shearer],
+    people: [shearer, farmer],
     staff: [copy boss],  // A boss may see every day.
-    staff_only: ["/_calls/people/*"],
+    staff_only: ["/_calls/people/*", "/_calls/setup/*"],
     refused: [(signed_out, "/_calls/account/me")],
     leavers: [(leaver, boss.new_call(Server.people.set_disabled(leaver_id, true)))],
   }

@@ -1,17 +1,28 @@
-// The list of days.
+// What people read about the days that they have a part in.
 import time
 import server/backend { User }
 import ./access
+import ./account
 import ./state { State }
+
+pub type Action = access.Action
 
 pub data ListedDay { key id: Text, date: time.Date, farm: Text }
 
-// The newest come first.
 export query list(user: User, db: State) -> List<ListedDay> {
-  listed = access.day_ids(db, user).filter_map(id => {
-    day = try db.days.get(id)
-    ListedDay { id, date: day.date, farm: day.farm }
-  })
+  access.visible_days(db, user)
+    .map(viewer => ListedDay { id: viewer.day_id, date: viewer.day.date, farm: viewer.day.farm })
+}
 
-  listed.sorted_by(day => day.date).reversed()
+pub data ShownDay { id: Text, date: time.Date, farm: Text, farmer: Text, allowed: List<Action> }
+
+export query one(user: User, db: State, day_id: Text) -> ShownDay {
+  viewer = access.viewer(db, user, day_id)
+  ShownDay {
+    id: day_id,
+    date: viewer.day.date,
+    farm: viewer.day.farm,
+    farmer: account.name_of(db, viewer.day.farmer_id),
+    allowed: viewer.allowed(),
+  }
 }

@@ -9,14 +9,15 @@ import ./roles { Role }
 // Returns someone whom the boss has invited, and their account's id.
 pub fn invited(name: Str, role: Role) -> (TestClient, Text) {
   (boss, since) = (signed_in("boss"), checkpoint())
-  boss.send(Server.people.invite(name, "{name}@example.com", role))
+  boss.send(Server.people.invite(name, "{name.lower_ascii()}@example.com", role))
   anonymous().send(Server.reset.set_password(mailed_code(name, since), "a-password"))
   (signed_in(name), id_of(boss, name))
 }
 
 fn id_of(boss: TestClient, name: Str) -> Text {
   everyone = boss.send(Server.people.list())
-  copy (everyone.first_where(it => it.email == "{name}@example.com") else panic("not listed")).id
+  copy (everyone.first_where(it => it.email == "{name.lower_ascii()}@example.com")
+    else panic("not listed")).id
 }
 
 test "a boss invites another, makes them a shearer, and disables them" with scenarios, test_tabs {

@@ -6,12 +6,13 @@ import ./account_mail
 import ./days
 import ./people
 import ./reset
+import ./setup
 import ./state { database }
 
 // To keep one user from filling the server, add `calls_per_tenant` (`stet doc OVERLOAD`).
 pub fn config() -> http.Config {
   http.Config {
-    logged_params: ["id"],  // The log shows each mutation's id, so it mustn't be a secret.
+    logged_params: ["id", "day_id"],  // The log shows these, so they mustn't be secrets.
   }
 }
 
@@ -21,6 +22,7 @@ pub fn add(edit router: backend.Router) {
   days.add_routes(edit router)
   people.add_routes(edit router)
   reset.add_routes(edit router)
+  setup.add_routes(edit router)
   backend.add_sign_out(edit router, database)
   router.background(() => account_mail.send_codes(database))
   router.background(() => account_mail.send_links(database))

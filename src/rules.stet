@@ -10,13 +10,14 @@ pub State is saved_state.Stored {
 
   fn rules(before: State, after: State, edit tx: saved_state.Tx) {
     // A new table won't compile until it's listed here.
-    State { names, days } = after
+    State { names, days, terms } = after
     is_boss = tx.role >= Role.boss.rank()
 
     only_own_name = names.all_changes(before.names, (member_id, _, _) => member_id == tx.user_id)
     tx.guard_rule("only a boss can set someone else's name", only_own_name or is_boss)
 
     boss_sets_up = days.all_changes(before.days, (_, _, _) => is_boss)
+      and terms.all_changes(before.terms, (_, _, _) => is_boss)
     kept_boss_sets_up = tx.keeps_rule("only a boss sets up a day", boss_sets_up)
     proved require kept_boss_sets_up
   }

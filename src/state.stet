@@ -5,8 +5,10 @@ part rules
 import time
 import unicode
 import server/members
+import server/private_rows { Private }
 import server/saved_state
 import server/store
+import ../share/rates { Rates }
 import ./roles { Role }
 
 // A form shows the message that follows each `where`.
@@ -32,10 +34,15 @@ pub DayIndexes is store.Indexes<Text, Day> {
 // A farm has one sheet for each date, so that a day's work isn't paid twice.
 pub fn Day.place(self) -> (time.Date, Text) { (@date, unicode.name_key(@farm)) }
 
+// What the crew is paid for a day. It's kept apart from the Day, which the farmer sees.
+pub data Terms { rates: Rates }
+
+// A private row is owned by its day, and is opened in access.stet for those who are on that day.
 pub type State {
   // By account id. Show these to others, and not email addresses.
   pub names: store.Table<Text, UserName> = store.Table(),
   pub days: store.Table<Text, Day, store.InMemory, DayIndexes> = store.Table(),  // by id
+  pub terms: store.Table<Text, Private<Terms>> = store.Table(),                  // by day
 }
 
 pub State is store.Tables

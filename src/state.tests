@@ -32,4 +32,6 @@ test "only a boss sets up a day" {
   expect broken_rule("boss", db => db.days.put("day", moved)) is none
   expect broken_rule(each("fay", "mere"), db => db.days.put("day", moved))
     == "only a boss sets up a day"
+  raised = Private("day", Terms { rates: Rates { sheep: 9.00, lambs: 9.00, rams: 9.00 } })
+  expect broken_rule("mere", db => db.terms.put("day", raised)) == "only a boss sets up a day"
 }

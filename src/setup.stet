@@ -1,0 +1,93 @@
+// How a boss sets up a day: where and when it is, who is shearing, and at what rates.
+import calls { Edit }
+import time
+import server/backend { Staff, Tx }
+import server/private_rows { Private }
+import ../share/rates { Rates }
+import ./access
+import ./access { Viewer }
+import ./roles { Role }
+import ./state { Day, FarmName, State, Terms }
+
+pub data Setup {
+  date: time.Date,
+  farm: FarmName,
+  farmer_id: Text,
+  shearers: List<Text>,
+  rates: Rates,
+}
+
+fn setup_of(db: State, boss: Viewer) -> Setup {
+  Day { date, farm, farmer_id, shearers, .. } = boss.day
+  rates = boss.rates(db) else panic("a boss sees every day's rates")
+  Setup { date, farm, farmer_id, shearers, rates }
+}
+
+export query of_day(staff: Staff, db: State, day_id: Text) -> Setup {
+  setup_of(db, access.viewer_for(db, staff.id, staff.role, day_id))
+}
+
+// A new day is usually much like the last one that was set up.
+export query latest(staff: Staff, db: State) -> Setup? {
+  newest = db.days.all().reversed().limit(1).keys()
+  setup_of(db, access.viewer_for(db, staff.id, staff.role, try newest.first()))
+}
+
+export mutation create(_: Staff, edit db: State, edit tx: Tx, setup: Setup) -> Text {
+  day_id = tx.new_id()
+  check_people(tx, setup, none)
+  save(edit db, day_id, setup)
+  day_id
+}
+
+export mutation update(
+  _: Staff,
+  edit db: State,
+  edit tx: Tx,
+  day_id: Text,
+  change: Edit<Setup>,
+) -> Setup {
+  boss = access.writer(db, tx, day_id, :set_up)
+  setup = change.over(setup_of(db, boss))
+  check_people(tx, setup, boss.day)
+  save(edit db, day_id, setup)
+  setup
+}
+
+fn save(edit db: State, day_id: Str, setup: Setup) {
+  Setup { date, farm, farmer_id, shearers, rates } = setup
+  day = Day { date, farm, farmer_id, shearers }
+  if db.days.find(it => it.place, day.place()) is some((other_id, _)) and other_id != day_id {
+    fail calls.invalid("That farm already has a sheet for that date.", field: "date")
+  }
+
+  db.days.put(day_id, day)
+  db.terms.put(day_id, Private(day_id, Terms { rates }))
+}
+
+// Someone who is on the day already may stay, even if they've since left the crew.
+fn check_people(tx: Tx, setup: Setup, saved: Day?) {
+  if setup.farmer_id != saved?.farmer_id and role_of(tx, setup.farmer_id) != :farmer {
+    fail calls.invalid("Choose one of the farmers.", field: "farmer_id")
+  }
+
+  if setup.shearers.is_empty() {
+    fail calls.invalid("Choose at least one shearer.", field: "shearers")
+  }
+
+  if Set.of(setup.shearers).size < setup.shearers.size or setup.shearers.has(setup.farmer_id) {
+    fail calls.invalid("Nobody can be on a day twice.", field: "shearers")
+  }
+
+  for id in setup.shearers {
+    is_staying = saved is some(day) and day.shearers.has(id)
+    if not is_staying and role_of(tx, id) is not (:shearer | :boss) {
+      fail calls.invalid("One of those people is no longer in the crew.", field: "shearers")
+    }
+  }
+}
+
+fn role_of(tx: Tx, id: Str) -> Role {
+  member = tx.members.get(id) else return :waiting
+  if member.disabled { :waiting } else { roles.with_rank(member.role) }
+}

@@ -1,0 +1,87 @@
+import server/scenarios { anonymous }
+import ./days
+import ./main { play }
+import ./people { invited }
+import ./shed { march, open_shed }
+
+with scenarios
+
+test "a day is listed, newest first, for the boss and for just the people who are on it" {
+  play(() => {
+    shed = open_shed()
+    only_tom: List<Text> = [copy shed.setup.shearers[1]]
+    _ = shed.boss.send(Server.setup.create(Setup {
+      ..shed.setup,
+      date: march(3),
+      shearers: only_tom,
+    }))
+
+    _ = shed.boss.send(Server.setup.create(Setup { ..shed.setup, date: march(2) }))
+    for person in [copy shed.boss, copy shed.fay, copy shed.tom] {
+      expect person.send(Server.days.list()).map(day => day.date) == [march(3), march(2), march(1)]
+    }
+
+    expect shed.mere.send(Server.days.list()).map(day => day.date) == [march(2), march(1)]
+  })
+}
+
+test "a stranger can't tell a day from one that doesn't exist" {
+  play(() => {
+    shed = open_shed()
+    (stranger, _) = invited("Sam", each(:waiting, :farmer, :shearer))
+    expect stranger.send(Server.days.list()).is_empty()
+    for id in [copy shed.day_id, "no-such-day"] {
+      expect stranger.send(Server.days.one(id)) fails e
+        and e.message == "That day has been deleted, or you aren't on it."
+    }
+
+    expect anonymous().send(Server.days.one(shed.day_id)) fails e and e.kind is :signed_out
+  })
+}
+
+test "only a boss sets up a day, or reads how it's set up" {
+  play(() => {
+    shed = open_shed()
+    moved = Setup { ..shed.setup, date: march(2) }
+    for person in [copy shed.fay, copy shed.mere] {
+      expect person.send(Server.setup.create(moved)) fails e and e.kind is :forbidden
+      expect person.send(Server.setup.of_day(shed.day_id)) fails e and e.kind is :forbidden
+      expect person.send(Server.setup.update(shed.day_id, Edit.of(shed.setup, moved))) fails e
+        and e.kind is :forbidden
+    }
+  })
+}
+
+test "a farm can't have two sheets for one date, however its name is typed" {
+  play(() => {
+    shed = open_shed()
+    again = Setup { ..shed.setup, farm: each("Glenorchy", " GLENORCHY ") }
+    expect shed.boss.send(Server.setup.create(again)) fails e
+      and e.message == "That farm already has a sheet for that date."
+  })
+}
+
+test "a day needs a farmer and shearers, each in their own role and only once" {
+  play(() => {
+    shed = open_shed()
+    (fay, mere) = (copy shed.setup.farmer_id, copy shed.setup.shearers[0])
+    expect shed.set_up(Setup { ..shed.setup, farmer_id: mere }) fails e
+      and e.message == "Choose one of the farmers."
+    expect shed.set_up(Setup { ..shed.setup, shearers: [] }) fails e
+      and e.message == "Choose at least one shearer."
+    for twice in [copy fay, copy mere] {
+      expect shed.set_up(Setup { ..shed.setup, shearers: [copy mere, twice] }) fails e
+        and e.message == "Nobody can be on a day twice."
+    }
+  })
+}
+
+test "someone who has left stays on their days, but can't be put on a new one" {
+  play(() => {
+    shed = open_shed()
+    shed.boss.send(Server.people.set_disabled(shed.setup.shearers[0], true))
+    shed.set_up(Setup { ..shed.setup, farm: "Glenorchy Station" })
+    expect shed.boss.send(Server.setup.create(Setup { ..shed.setup, date: march(2) })) fails e
+      and e.message == "One of those people is no longer in the crew."
+  })
+}
