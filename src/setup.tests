@@ -1,4 +1,6 @@
-import server/scenarios { anonymous }
+import test_tabs { css }
+import server/scenarios { anonymous, becomes_true, wait }
+import ./account { signed_in }
 import ./days
 import ./main { play }
 import ./people { invited }
@@ -83,5 +85,61 @@ test "someone who has left stays on their days, but can't be put on a new one" {
     shed.set_up(Setup { ..shed.setup, farm: "Glenorchy Station" })
     expect shed.boss.send(Server.setup.create(Setup { ..shed.setup, date: march(2) })) fails e
       and e.message == "One of those people is no longer in the crew."
+  })
+}
+
+// ## Through the page
+
+test "a boss sets up the first day, and is told what's wrong with the form" with test_tabs {
+  play(() => {
+    ((_, fay_id), (_, mere_id)) = (invited("Fay", :farmer), invited("Mere", :shearer))
+    boss = signed_in("boss")
+    tab = boss.open_tab("/")
+    tab.click("New day")
+    tab.type("Farm", "Kinloch")
+    tab.type("Farmer", "Fay")
+    tab.type("Grown sheep", "2.5")
+    tab.type("Lambs", "2.15")
+    tab.type("Rams", "-5")
+    tab.click("Open the sheet")
+    expect tab.is_visible("Enter dollars and cents, from 0 to 999.99.")
+    tab.type("Rams", "5")
+    tab.click("Open the sheet")
+    expect tab.is_visible("Choose at least one shearer.")
+    tab.click("Mere")
+    tab.click("Open the sheet")
+
+    expect tab.texts(css("hgroup > *")) == ["Kinloch", "Monday, March 1, 2027, for Fay"]
+    rates = Rates { sheep: 2.50, lambs: 2.15, rams: 5.00 }
+    expect boss.send(Server.setup.latest())
+      == Setup { date: march(1), farm: "Kinloch", farmer_id: fay_id, shearers: [mere_id], rates }
+  })
+}
+
+test "a new day starts from the last one, without anyone who has left" with test_tabs {
+  play(() => {
+    shed = open_shed()
+    shed.boss.send(Server.people.set_disabled(shed.setup.shearers[0], true))
+    wait(24h)
+    tab = shed.boss.open_tab("/new-day")
+    tab.click("Open the sheet")
+    expect shed.boss.send(Server.setup.latest())
+      == Setup { ..shed.setup, date: march(2), shearers: [copy shed.setup.shearers[1]] }
+  })
+}
+
+test "only the boss is offered a day's set-up, and a shearer who's taken off loses the day"
+    with test_tabs {
+  play(() => {
+    shed = open_shed()
+    (office, toms) = (shed.boss.open_tab(shed.path()), shed.tom.open_tab(shed.path()))
+    expect toms.is_visible("Glenorchy") and not toms.is_visible("Set up")
+    office.click("Set up")
+    office.click("Tom")
+    office.click("Save")
+    expect becomes_true(
+      15s,
+      () => toms.is_visible("That day has been deleted, or you aren't on it."),
+    )
   })
 }

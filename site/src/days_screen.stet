@@ -1,4 +1,5 @@
 // The first screen, which lists the days that someone has a part in.
+import icons { Icon }
 import locale
 import ../../src/account
 import ../../src/days
@@ -15,10 +16,17 @@ view DaysScreen() at "/" in Shell {
       "Ask the crew boss to let you in as a shearer or a farmer. Your days will then show here."
     </p>
   } else {
-    <h1>"Shearing days"</h1>
+    <header>
+      <h1>"Shearing days"</h1>
+      if @me.role is :boss {
+        <a class="button primary" href="/new-day"><Icon name={icons.plus}/>"New day"</a>
+      }
+    </header>
     if @listed.is_empty() { <p class="empty">"No shearing days yet"</p> }
     <ul class="list">
-      for day in @listed { <li>"{day.farm}, {locale.date(day.date)}"</li> }
+      for day in @listed {
+        <li><a href="/days/{day.id}">"{day.farm}, {locale.date(day.date)}"</a></li>
+      }
     </ul>
   }
 }

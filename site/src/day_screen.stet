@@ -1,0 +1,20 @@
+// One day's tally sheet, with each person's own part of it.
+import icons { Icon }
+import locale
+import ../../src/days
+import ./layout { Shell }
+
+view DayScreen(day_id: Text) at "/days/{day_id}" in Shell {
+  live day = await Server.days.one(day_id)
+
+  <title>"{@day.farm}, {locale.date(@day.date)}"</title>
+  <header>
+    <hgroup>
+      <h1>{@day.farm}</h1>
+      <p>"{locale.date(@day.date, :full)}, for {@day.farmer}"</p>
+    </hgroup>
+    if @day.allowed.has(:set_up) {
+      <a class="button" href="/days/{day_id}/setup"><Icon name={icons.settings_2}/>"Set up"</a>
+    }
+  </header>
+}
