@@ -65,14 +65,19 @@ pub fn visible_days(db: State, user: User) -> List<Viewer> {
   found
 }
 
+fn Viewer.is_farmer(self) -> Bool { @day.farmer_id == @id }
+fn Viewer.is_shearer(self) -> Bool { @day.shearers.has(@id) }
+
 // ## What they may do
 
-pub type Action = set_up
+pub type Action = set_up | list_mobs
 
 // Returns why the viewer may not do `action`, or none if they may.
 fn Viewer.refusal(self, action: Action) -> Str? {
   match action {
     :set_up if not @is_boss => "Only the crew boss can change how a day is set up."
+    :list_mobs if not (@is_boss or @is_farmer()) =>
+      "Only the farmer or the crew boss can change the mobs."
     else => none
   }
 }
@@ -86,7 +91,7 @@ pub fn Viewer.allowed(self) -> List<Action> { Action.all.filter(it => @refusal(i
 pub fn Viewer.rates(self, db: State) -> Rates? {
   claim if result is not none { @is_boss or @day.shearers.has(@id) }
 
-  if not (@is_boss or @day.shearers.has(@id)) { return none }
+  if not (@is_boss or @is_shearer()) { return none }
   stored = try db.terms.get(@day_id)
   stored.read(@reader)?.rates
 }

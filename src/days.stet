@@ -3,6 +3,8 @@ import time
 import server/backend { User }
 import ./access
 import ./account
+import ./mobs
+import ./mobs { ShownMob }
 import ./state { State }
 
 pub type Action = access.Action
@@ -14,7 +16,14 @@ export query list(user: User, db: State) -> List<ListedDay> {
     .map(viewer => ListedDay { id: viewer.day_id, date: viewer.day.date, farm: viewer.day.farm })
 }
 
-pub data ShownDay { id: Text, date: time.Date, farm: Text, farmer: Text, allowed: List<Action> }
+pub data ShownDay {
+  id: Text,
+  date: time.Date,
+  farm: Text,
+  farmer: Text,
+  mobs: List<ShownMob>,
+  allowed: List<Action>,
+}
 
 export query one(user: User, db: State, day_id: Text) -> ShownDay {
   viewer = access.viewer(db, user, day_id)
@@ -23,6 +32,7 @@ export query one(user: User, db: State, day_id: Text) -> ShownDay {
     date: viewer.day.date,
     farm: viewer.day.farm,
     farmer: account.name_of(db, viewer.day.farmer_id),
+    mobs: mobs.of_day(db, viewer),
     allowed: viewer.allowed(),
   }
 }

@@ -10,7 +10,7 @@ pub State is saved_state.Stored {
 
   fn rules(before: State, after: State, edit tx: saved_state.Tx) {
     // A new table won't compile until it's listed here.
-    State { names, days, terms } = after
+    State { names, days, terms, mobs } = after
     is_boss = tx.role >= Role.boss.rank()
 
     only_own_name = names.all_changes(before.names, (member_id, _, _) => member_id == tx.user_id)
@@ -20,5 +20,16 @@ pub State is saved_state.Stored {
       and terms.all_changes(before.terms, (_, _, _) => is_boss)
     kept_boss_sets_up = tx.keeps_rule("only a boss sets up a day", boss_sets_up)
     proved require kept_boss_sets_up
+
+    right_lister = mobs.all_changes(before.mobs, (key, _, _) => {
+      is_boss or before.is_farmer(key.0, tx.user_id)
+    })
+
+    kept_right_lister = tx.keeps_rule("only the farmer or a boss lists the mobs", right_lister)
+    proved require kept_right_lister
   }
+}
+
+fn State.is_farmer(self, day_id: Str, user_id: Str) -> Bool {
+  @days.get(day_id) is some(day) and day.farmer_id == user_id
 }

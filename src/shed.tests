@@ -2,8 +2,9 @@
 import calls { Edit }
 import time
 import server/scenarios { TestClient }
-import ../share/rates { Rates }
+import ../share/rates { Kind, Rates }
 import ./account { signed_in }
+import ./mobs
 import ./people { invited }
 import ./setup { Setup }
 
@@ -41,4 +42,8 @@ pub fn Shed.path(self) -> Text { "/days/{@day_id}" }
 pub fn Shed.set_up(self, changed: Setup) {
   saved = @boss.send(Server.setup.of_day(@day_id))
   _ = @boss.send(Server.setup.update(@day_id, Edit.of(saved, changed)))
+}
+
+pub fn Shed.add_mob(self, name: Str, kind: Kind = :sheep) -> Text {
+  @fay.send(Server.mobs.add(@day_id, mobs.Details { name, kind }))
 }

@@ -8,7 +8,7 @@ import server/members
 import server/private_rows { Private }
 import server/saved_state
 import server/store
-import ../share/rates { Rates }
+import ../share/rates { Kind, Rates }
 import ./roles { Role }
 
 // A form shows the message that follows each `where`.
@@ -17,6 +17,9 @@ pub type UserName = Text
 
 pub type FarmName = Text
   where not it.is_blank() and it.char_count() <= 60, "Name the farm, in up to 60 characters."
+
+pub type MobName = Text
+  where not it.is_blank() and it.char_count() <= 40, "Name the mob, in up to 40 characters."
 
 // One day's shearing at one farm. `shearers` has the account ids of those who have a stand.
 pub data Day { date: time.Date, farm: FarmName, farmer_id: Text, shearers: List<Text> }
@@ -37,12 +40,16 @@ pub fn Day.place(self) -> (time.Date, Text) { (@date, unicode.name_key(@farm)) }
 // What the crew is paid for a day. It's kept apart from the Day, which the farmer sees.
 pub data Terms { rates: Rates }
 
+// A separate group of sheep.
+pub data Mob { name: MobName, kind: Kind }
+
 // A private row is owned by its day, and is opened in access.stet for those who are on that day.
 pub type State {
   // By account id. Show these to others, and not email addresses.
   pub names: store.Table<Text, UserName> = store.Table(),
   pub days: store.Table<Text, Day, store.InMemory, DayIndexes> = store.Table(),  // by id
   pub terms: store.Table<Text, Private<Terms>> = store.Table(),                  // by day
+  pub mobs: store.Table<(Text, Text), Mob> = store.Table(),                      // by day and id
 }
 
 pub State is store.Tables

@@ -35,3 +35,10 @@ test "only a boss sets up a day" {
   raised = Private("day", Terms { rates: Rates { sheep: 9.00, lambs: 9.00, rams: 9.00 } })
   expect broken_rule("mere", db => db.terms.put("day", raised)) == "only a boss sets up a day"
 }
+
+test "only the farmer or a boss lists the mobs" {
+  rams = Mob { name: "Rams", kind: :rams }
+  expect broken_rule(each("fay", "boss"), db => db.mobs.put(("day", "rams"), rams)) is none
+  expect broken_rule(each("mere", "sam"), db => db.mobs.put(("day", "rams"), rams))
+    == "only the farmer or a boss lists the mobs"
+}

@@ -3,6 +3,7 @@ import icons { Icon }
 import locale
 import ../../src/days
 import ./layout { Shell }
+import ./mobs_card { MobsCard }
 
 view DayScreen(day_id: Text) at "/days/{day_id}" in Shell {
   live day = await Server.days.one(day_id)
@@ -17,4 +18,5 @@ view DayScreen(day_id: Text) at "/days/{day_id}" in Shell {
       <a class="button" href="/days/{day_id}/setup"><Icon name={icons.settings_2}/>"Set up"</a>
     }
   </header>
+  if @day.allowed.has(:list_mobs) { <MobsCard day_id={day_id} listed={@day.mobs}/> }
 }

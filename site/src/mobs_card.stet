@@ -1,0 +1,77 @@
+// The list of a day's mobs, for the farmer and the boss to keep.
+import calls
+import editing { Draft }
+import icons { Icon }
+import ../../share/rates { Kind }
+import ../../src/mobs
+import ../../src/mobs { ShownMob }
+import ./layout { Field }
+
+pub view MobsCard(day_id: Text, listed: List<ShownMob>) {
+  <section class="card stack" aria-label="Mobs">
+    <h2>"Mobs"</h2>
+    if not listed.is_empty() {
+      <ul class="list mobs">
+        for mob in listed { <MobRow day_id={day_id} mob={mob}/> }
+      </ul>
+    }
+    <form
+      class="mob-form"
+      on.submit={
+        _ = await Server.mobs.add(day_id, form)
+        form.reset()
+      }
+    >
+      <Field label="New mob" name="name" placeholder="Two-tooth ewes" autocomplete="off" required/>
+      <label>"Paid as" <select name="kind" value="sheep"><KindOptions/></select></label>
+      <button><Icon name={icons.plus}/>"Add mob"</button>
+    </form>
+  </section>
+}
+
+view KindOptions() {
+  for kind in Kind.all { <option value={kind.name}>{kind.label}</option> }
+}
+
+view MobRow(day_id: Text, mob: ShownMob) {
+  live decision = calls.deciding_on(mob)
+  live name = mob.details.name
+  var is_editing = false
+
+  <li tabindex="-1">
+    if @is_editing {
+      <MobEditor day_id={day_id} mob={mob} on.close={@is_editing = false}/>
+    } else {
+      <div>{@name} <small>{mob.details.kind.label}</small></div>
+      <button class="ghost icon" aria-label="Edit {@name}" on.click={@is_editing = true}>
+        <Icon name={icons.pencil}/>
+      </button>
+      <button
+        class="ghost icon"
+        aria-label="Remove {@name}"
+        on.click={await Server.mobs.remove(day_id, @decision.seen)}
+      >
+        <Icon name={icons.x}/>
+      </button>
+    }
+  </li>
+}
+
+view MobEditor(day_id: Text, mob: ShownMob, on.close) {
+  var draft = Draft.of(mob.details)
+
+  <form
+    class="mob-form"
+    edits={edit @draft}
+    key={mob.id}
+    on.submit={
+      await Server.mobs.update(day_id, mob.id, form)
+      on.close()
+    }
+  >
+    <Field label="Mob's name" value={edit @draft.name} required autofocus/>
+    <label>"Now paid as" <select value={edit @draft.kind}><KindOptions/></select></label>
+    <button>"Save mob"</button>
+    <button type="button" class="ghost" on.click={on.close()}>"Cancel"</button>
+  </form>
+}

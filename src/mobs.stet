@@ -1,0 +1,67 @@
+// A day's mobs, which the farmer or the boss lists.
+import calls { Edit, Seen }
+import unicode
+import server/backend { Tx }
+import ../share/rates { Kind }
+import ./access
+import ./access { Viewer }
+import ./state { Mob, MobName, State }
+
+// A sheet that's any wider couldn't be read, and each mob makes the working out slower.
+const max_mobs = 40
+
+pub data Details { name: MobName, kind: Kind }
+pub data ShownMob { key id: Text, details: Details }
+
+fn details_of(mob: Mob) -> Details { Details { name: mob.name, kind: mob.kind } }
+
+// They're in the order that they were added.
+pub fn of_day(db: State, viewer: Viewer) -> List<ShownMob> {
+  db.mobs.all()
+    .under(viewer.day_id)
+    .map(row => ShownMob { id: row.key().1, details: details_of(row.value()) })
+}
+
+export mutation add(edit db: State, edit tx: Tx, day_id: Text, details: Details) -> Text {
+  writer = access.writer(db, tx, day_id, :list_mobs)
+  if db.mobs.count_under(day_id) >= max_mobs {
+    fail calls.invalid("A sheet has room for {max_mobs} mobs.")
+  }
+
+  mob_id = tx.new_id()
+  save(edit db, writer, mob_id, details)
+  mob_id
+}
+
+export mutation update(
+  edit db: State,
+  edit tx: Tx,
+  day_id: Text,
+  mob_id: Text,
+  change: Edit<Details>,
+) -> Details {
+  writer = access.writer(db, tx, day_id, :list_mobs)
+  details = change.over(details_of(saved_mob(db, writer, mob_id)))
+  save(edit db, writer, mob_id, details)
+  details
+}
+
+export mutation remove(edit db: State, edit tx: Tx, day_id: Text, seen: Seen<ShownMob>) {
+  writer = access.writer(db, tx, day_id, :list_mobs)
+  id = seen.value.id
+  seen.check_unchanged(ShownMob { id, details: details_of(saved_mob(db, writer, id)) })
+  db.mobs.remove((day_id, id))
+}
+
+fn saved_mob(db: State, viewer: Viewer, mob_id: Str) -> Mob {
+  db.mobs.get((viewer.day_id, mob_id)) else fail calls.invalid("That mob has been removed.")
+}
+
+fn save(edit db: State, writer: Viewer, mob_id: Str, details: Details) {
+  name = unicode.name_key(details.name)
+  if of_day(db, writer).any(it => it.id != mob_id and unicode.name_key(it.details.name) == name) {
+    fail calls.invalid("This day already has a mob by that name.", field: "name")
+  }
+
+  db.mobs.put((writer.day_id, mob_id), Mob { name: details.name, kind: details.kind })
+}

@@ -1,0 +1,65 @@
+import test_tabs { css }
+import server/scenarios
+import ./days
+import ./main { play }
+import ./shed { open_shed }
+
+with scenarios
+
+test "the farmer and the boss list the mobs, and a shearer can't" {
+  play(() => {
+    shed = open_shed()
+    ewes = shed.add_mob("Ewes")
+    _ = shed.boss.send(Server.mobs.add(shed.day_id, Details { name: "Rams", kind: :rams }))
+    listed = shed.mere.send(Server.days.one(shed.day_id)).mobs
+    expect listed.map(mob => copy mob.details.name) == ["Ewes", "Rams"]
+
+    lambs = Details { name: "Lambs", kind: :lambs }
+    expect shed.mere.send(Server.mobs.add(shed.day_id, lambs)) fails e
+      and e.message == "Only the farmer or the crew boss can change the mobs."
+    renaming = Server.mobs.update(shed.day_id, ewes, Edit.of(listed[0].details, lambs))
+    expect shed.mere.send(renaming) fails e and e.kind is :forbidden
+    expect shed.mere.send(Server.mobs.remove(shed.day_id, Seen.of(listed[0]))) fails e
+      and e.kind is :forbidden
+  })
+}
+
+test "if the farmer and the boss both add a mob, the second is told" {
+  play(() => {
+    shed = open_shed()
+    _ = shed.add_mob("Ewes")
+    expect shed.boss.send(Server.mobs.add(shed.day_id, Details {
+      name: "ewes ",
+      kind: :sheep,
+    })) fails e and e.message == "This day already has a mob by that name."
+  })
+}
+
+test "a sheet has room for forty mobs" {
+  play(() => {
+    shed = open_shed()
+    for number in 1..=40 { _ = shed.add_mob("Mob {number}") }
+    expect shed.add_mob("One more") fails e and e.message == "A sheet has room for 40 mobs."
+  })
+}
+
+test "the farmer adds, edits and removes a mob" with test_tabs {
+  play(() => {
+    shed = open_shed()
+    tab = shed.fay.open_tab(shed.path())
+    for name in ["Ewes", "Lams"] {
+      tab.type("New mob", name)
+      tab.click("Add mob")
+    }
+
+    tab.click("Edit Lams")
+    tab.type("Mob's name", "Lambs")
+    tab.type("Now paid as", "lambs")
+    tab.click("Save mob")
+    expect tab.texts(css(".mobs small")) == ["Grown sheep", "Lambs"]
+    tab.click("Remove Ewes")
+    expect shed.fay.send(Server.days.one(shed.day_id)).mobs.map(mob => copy mob.details)
+      == [Details { name: "Lambs", kind: :lambs }]
+    expect tab.is_visible("Add mob") and not shed.tom.open_tab(shed.path()).is_visible("Add mob")
+  })
+}
