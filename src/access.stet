@@ -4,8 +4,9 @@ import calls
 import server/backend { Tx, User }
 import server/private_rows { Reader }
 import ../share/rates { Rates }
+import ../share/sheet { Count }
 import ./roles { Role }
-import ./state { Day, State }
+import ./state { Card, Day, State }
 
 // Someone who has a part in one day. Only this module can make one, so no export can skip the
 // check, and only it holds the Reader that opens the day's private rows.
@@ -47,7 +48,7 @@ pub fn viewer(db: State, user: User, day_id: Str) -> Viewer {
 // For a mutation, which is refused with the reason if its caller may not do `action`.
 pub fn writer(db: State, tx: Tx, day_id: Str, action: Action) -> Viewer {
   caller = viewer_for(db, tx.user_id, tx.role, day_id)
-  if caller.refusal(action) is some(reason) { fail calls.forbidden(reason) }
+  caller.permit(action)
   caller
 }
 
@@ -70,7 +71,7 @@ fn Viewer.is_shearer(self) -> Bool { @day.shearers.has(@id) }
 
 // ## What they may do
 
-pub type Action = set_up | list_mobs
+pub type Action = set_up | list_mobs | edit_counted_mob | hand_in | size_mobs
 
 // Returns why the viewer may not do `action`, or none if they may.
 fn Viewer.refusal(self, action: Action) -> Str? {
@@ -78,8 +79,16 @@ fn Viewer.refusal(self, action: Action) -> Str? {
     :set_up if not @is_boss => "Only the crew boss can change how a day is set up."
     :list_mobs if not (@is_boss or @is_farmer()) =>
       "Only the farmer or the crew boss can change the mobs."
+    :edit_counted_mob if not @is_boss =>
+      "Shearers have counts for that mob, so only the crew boss can change it now."
+    :hand_in if not @is_shearer() => "Only a shearer who is on this day can hand in a tally."
+    :size_mobs if not @is_farmer() => "Only the farmer can enter a mob's size."
     else => none
   }
+}
+
+pub fn Viewer.permit(self, action: Action) {
+  if @refusal(action) is some(reason) { fail calls.forbidden(reason) }
 }
 
 // The page offers just these, which are what the server would allow.
@@ -94,4 +103,14 @@ pub fn Viewer.rates(self, db: State) -> Rates? {
   if not (@is_boss or @is_shearer()) { return none }
   stored = try db.terms.get(@day_id)
   stored.read(@reader)?.rates
+}
+
+pub fn Viewer.own_card(self, db: State) -> Card {
+  stored = db.cards.get((@day_id, @id)) else return Card {}
+  stored.read(@reader) else panic("a card belongs to its day")
+}
+
+pub fn Viewer.mob_size(self, db: State, mob_id: Str) -> Count? {
+  stored = try db.sizes.get((@day_id, mob_id))
+  stored.read(@reader)
 }

@@ -1,12 +1,12 @@
+import calls { Edit, Seen }
 import server/access_test { Customer }
 import server/scenarios { anonymous }
 import server/two_worlds
-import ../share/rates { Rates }
 import ./account { joined, signed_in }
 import ./main { play }
+import ./mobs
 import ./people { invited }
-import ./setup { Setup }
-import ./shed { march }
+import ./shed { open_shed }
 
 // This fails if someone can see or change a day that they have no part in, or use what's only for a
 // boss. It finds each export by itself.
@@ -35,24 +35,25 @@ test "only a boss can tell what someone's email address is" with scenarios {
 
 // This is called for each of two farms, on one server.
 fn set_up_users(name: Str) -> Customer {
-  (signed_out, boss) = (joined("old-{name}"), signed_in("boss"))
+  (shed, signed_out) = (open_shed("-{name}"), joined("old-{name}"))
   expect signed_out.post("/_calls/sign_out", "").status() == 204
-  ((shearer, shearer_id), (leaver, leaver_id)) =
-    (invited(name, :shearer), invited("left-{name}", :boss))
-  (farmer, farmer_id) = invited("farmer-{name}", :farmer)
-  _ = boss.send(Server.setup.create(Setup {
-    date: march(1),
-    farm: "{name} downs",
-    farmer_id,
-    shearers: [shearer_id, copy leaver_id],
-    rates: Rates { sheep: 2.50, lambs: 2.15, rams: 5.00 },
-  }))
+  (ewes, _) = (shed.add_mob("{name} ewes"), shed.add_mob("{name} spares"))
+  details = shed.day().mobs[0].details
+  renamed = mobs.Details { ..details, name: "{name} old ewes" }
+  _ = shed.fay.send(Server.mobs.update(shed.day_id, ewes, Edit.of(details, renamed)))
+  shed.fay.send(Server.mobs.remove(shed.day_id, Seen.of(shed.day().mobs[1])))
+  shed.enter(mere: "120 120", fay: "210")
 
+  (boss, tom_id) = (copy shed.boss, shed.setup.shearers[1])
   Customer {
-    people: [shearer, farmer],
+    people: [shed.mere, shed.fay],
     staff: [copy boss],  // A boss may see every day.
     staff_only: ["/_calls/people/*", "/_calls/setup/*"],
-    refused: [(signed_out, "/_calls/account/me")],
-    leavers: [(leaver, boss.new_call(Server.people.set_disabled(leaver_id, true)))],
+    refused: [
+      (signed_out, "/_calls/account/me"),
+      (shed.mere, "/_calls/mobs/* /_calls/figures/* except /_calls/figures/hand_in"),
+      (shed.fay, "/_calls/figures/* except /_calls/figures/set_sizes"),
+    ],
+    leavers: [(shed.tom, boss.new_call(Server.people.set_role(tom_id, :waiting)))],
   }
 }

@@ -3,6 +3,8 @@ import time
 import server/backend { User }
 import ./access
 import ./account
+import ./figures
+import ./figures { MobFigure, Tally }
 import ./mobs
 import ./mobs { ShownMob }
 import ./state { State }
@@ -22,6 +24,8 @@ pub data ShownDay {
   farm: Text,
   farmer: Text,
   mobs: List<ShownMob>,
+  own_tally: Tally,
+  sizes: List<MobFigure>,
   allowed: List<Action>,
 }
 
@@ -33,6 +37,8 @@ export query one(user: User, db: State, day_id: Text) -> ShownDay {
     farm: viewer.day.farm,
     farmer: account.name_of(db, viewer.day.farmer_id),
     mobs: mobs.of_day(db, viewer),
+    own_tally: figures.tally_of(db, viewer),
+    sizes: figures.sizes_of(db, viewer),
     allowed: viewer.allowed(),
   }
 }

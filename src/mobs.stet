@@ -29,7 +29,7 @@ export mutation add(edit db: State, edit tx: Tx, day_id: Text, details: Details)
   }
 
   mob_id = tx.new_id()
-  save(edit db, writer, mob_id, details)
+  db.mobs.insert((day_id, mob_id), checked_mob(db, writer, mob_id, details))
   mob_id
 }
 
@@ -42,7 +42,10 @@ export mutation update(
 ) -> Details {
   writer = access.writer(db, tx, day_id, :list_mobs)
   details = change.over(details_of(saved_mob(db, writer, mob_id)))
-  save(edit db, writer, mob_id, details)
+
+  // A new name or kind would change what the shearers' counts mean, and what they're paid for them.
+  if db.is_counted(mob_id) { writer.permit(:edit_counted_mob) }
+  db.mobs.put((day_id, mob_id), checked_mob(db, writer, mob_id, details))
   details
 }
 
@@ -50,6 +53,10 @@ export mutation remove(edit db: State, edit tx: Tx, day_id: Text, seen: Seen<Sho
   writer = access.writer(db, tx, day_id, :list_mobs)
   id = seen.value.id
   seen.check_unchanged(ShownMob { id, details: details_of(saved_mob(db, writer, id)) })
+  if db.is_counted(id) or db.sizes.has((day_id, id)) {
+    fail calls.invalid("That mob has figures. Whoever entered them has to clear them first.")
+  }
+
   db.mobs.remove((day_id, id))
 }
 
@@ -57,11 +64,11 @@ fn saved_mob(db: State, viewer: Viewer, mob_id: Str) -> Mob {
   db.mobs.get((viewer.day_id, mob_id)) else fail calls.invalid("That mob has been removed.")
 }
 
-fn save(edit db: State, writer: Viewer, mob_id: Str, details: Details) {
+fn checked_mob(db: State, writer: Viewer, mob_id: Str, details: Details) -> Mob {
   name = unicode.name_key(details.name)
   if of_day(db, writer).any(it => it.id != mob_id and unicode.name_key(it.details.name) == name) {
     fail calls.invalid("This day already has a mob by that name.", field: "name")
   }
 
-  db.mobs.put((writer.day_id, mob_id), Mob { name: details.name, kind: details.kind })
+  Mob { name: details.name, kind: details.kind }
 }

@@ -10,7 +10,7 @@ pub State is saved_state.Stored {
 
   fn rules(before: State, after: State, edit tx: saved_state.Tx) {
     // A new table won't compile until it's listed here.
-    State { names, days, terms, mobs } = after
+    State { names, days, terms, mobs, sizes, cards } = after
     is_boss = tx.role >= Role.boss.rank()
 
     only_own_name = names.all_changes(before.names, (member_id, _, _) => member_id == tx.user_id)
@@ -27,7 +27,47 @@ pub State is saved_state.Stored {
 
     kept_right_lister = tx.keeps_rule("only the farmer or a boss lists the mobs", right_lister)
     proved require kept_right_lister
+
+    own_cards = cards.all_changes(before.cards, (key, _, _) => {
+      key.1 == tx.user_id and before.is_shearer(key.0, tx.user_id)
+    })
+
+    kept_own_cards = tx.keeps_rule("only a shearer can change their own figures", own_cards)
+    proved require kept_own_cards
+
+    own_sizes = sizes.all_changes(before.sizes, (key, _, _) => before.is_farmer(key.0, tx.user_id))
+    kept_own_sizes = tx.keeps_rule("only the day's farmer can change a mob's size", own_sizes)
+    proved require kept_own_sizes
+
+    kept_figures = tx.keeps_rule("nobody's figures are dropped", keeps_figures(before, after))
+    proved require kept_figures
+
+    counted_mobs_stay = mobs.all_changes(before.mobs, (key, old_mob, _) => {
+      old_mob is none or is_boss or not after.is_counted(key.1)
+    })
+
+    kept_counted_mobs = tx.keeps_rule("only a boss can edit a counted mob", counted_mobs_stay)
+    proved require kept_counted_mobs
   }
+}
+
+// Whoever has handed in a figure stays on the day, and so does any mob that has one.
+fn keeps_figures(before: State, after: State) -> Bool {
+  people_stay = after.days.all_changes(before.days, (day_id, old_day, _) => {
+    day = old_day else return true
+    (after.sizes.count_under(day_id) == 0 or after.is_farmer(day_id, day.farmer_id))
+      and day.shearers.all(id => not after.cards.has((day_id, id)) or after.is_shearer(day_id, id))
+  })
+
+  mobs_stay = after.mobs.all_changes(before.mobs, (key, _, new_mob) => {
+    new_mob is not none or not (after.is_counted(key.1) or after.sizes.has(key))
+  })
+
+  people_stay and mobs_stay
+}
+
+fn State.is_shearer(self, day_id: Str, user_id: Str) -> Bool {
+  @days.get(day_id) is some(day) and day.shearers.has(user_id)
 }
 
 fn State.is_farmer(self, day_id: Str, user_id: Str) -> Bool {

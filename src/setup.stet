@@ -6,6 +6,7 @@ import server/private_rows { Private }
 import ../share/rates { Rates }
 import ./access
 import ./access { Viewer }
+import ./account
 import ./roles { Role }
 import ./state { Day, FarmName, State, Terms }
 
@@ -36,7 +37,8 @@ export query latest(staff: Staff, db: State) -> Setup? {
 export mutation create(_: Staff, edit db: State, edit tx: Tx, setup: Setup) -> Text {
   day_id = tx.new_id()
   check_people(tx, setup, none)
-  save(edit db, day_id, setup)
+  db.days.insert(day_id, checked_day(db, day_id, setup))
+  db.terms.insert(day_id, Private(day_id, Terms { rates: setup.rates }))
   day_id
 }
 
@@ -50,19 +52,20 @@ export mutation update(
   boss = access.writer(db, tx, day_id, :set_up)
   setup = change.over(setup_of(db, boss))
   check_people(tx, setup, boss.day)
-  save(edit db, day_id, setup)
+  check_figures_stay(db, boss, setup)
+  db.days.put(day_id, checked_day(db, day_id, setup))
+  db.terms.put(day_id, Private(day_id, Terms { rates: setup.rates }))
   setup
 }
 
-fn save(edit db: State, day_id: Str, setup: Setup) {
-  Setup { date, farm, farmer_id, shearers, rates } = setup
+fn checked_day(db: State, day_id: Str, setup: Setup) -> Day {
+  Setup { date, farm, farmer_id, shearers, .. } = setup
   day = Day { date, farm, farmer_id, shearers }
   if db.days.find(it => it.place, day.place()) is some((other_id, _)) and other_id != day_id {
     fail calls.invalid("That farm already has a sheet for that date.", field: "date")
   }
 
-  db.days.put(day_id, day)
-  db.terms.put(day_id, Private(day_id, Terms { rates }))
+  day
 }
 
 // Someone who is on the day already may stay, even if they've since left the crew.
@@ -84,6 +87,20 @@ fn check_people(tx: Tx, setup: Setup, saved: Day?) {
     if not is_staying and role_of(tx, id) is not (:shearer | :boss) {
       fail calls.invalid("One of those people is no longer in the crew.", field: "shearers")
     }
+  }
+}
+
+fn check_figures_stay(db: State, boss: Viewer, setup: Setup) {
+  for id in boss.day.shearers {
+    if db.cards.has((boss.day_id, id)) and not setup.shearers.has(id) {
+      name = account.name_of(db, id)
+      fail calls.invalid("{name} has handed in a tally, so has to stay.", field: "shearers")
+    }
+  }
+
+  if db.sizes.count_under(boss.day_id) > 0 and setup.farmer_id != boss.day.farmer_id {
+    name = account.name_of(db, boss.day.farmer_id)
+    fail calls.invalid("{name} has entered mob sizes, so has to stay.", field: "farmer_id")
   }
 }
 

@@ -1,9 +1,14 @@
 // The people and the day that most scenes start from.
-import calls { Edit }
+import calls { Edit, ExportCall }
 import time
 import server/scenarios { TestClient }
 import ../share/rates { Kind, Rates }
+import ../share/sheet { Count }
 import ./account { signed_in }
+import ./days
+import ./days { ShownDay }
+import ./figures
+import ./figures { MobFigure, Tally }
 import ./mobs
 import ./people { invited }
 import ./setup { Setup }
@@ -21,12 +26,14 @@ pub data Shed {
 // Every scene starts on the first of March.
 pub fn march(day: Int) -> time.Date { time.Date.of(2027, 3, day) else panic("that's no date") }
 
-pub fn open_shed() -> Shed {
-  (fay, fay_id) = invited("Fay", :farmer)
-  ((mere, mere_id), (tom, tom_id)) = (invited("Mere", :shearer), invited("Tom", :shearer))
+// `suffix` goes after each name, for a scene that has several sheds.
+pub fn open_shed(suffix: Str = "") -> Shed {
+  (fay, fay_id) = invited("Fay{suffix}", :farmer)
+  ((mere, mere_id), (tom, tom_id)) =
+    (invited("Mere{suffix}", :shearer), invited("Tom{suffix}", :shearer))
   setup = Setup {
     date: march(1),
-    farm: "Glenorchy",
+    farm: "Glenorchy{suffix}",
     farmer_id: fay_id,
     shearers: [mere_id, tom_id],
     rates: Rates { sheep: 2.50, lambs: 2.15, rams: 5.00 },
@@ -46,4 +53,42 @@ pub fn Shed.set_up(self, changed: Setup) {
 
 pub fn Shed.add_mob(self, name: Str, kind: Kind = :sheep) -> Text {
   @fay.send(Server.mobs.add(@day_id, mobs.Details { name, kind }))
+}
+
+// The day as the boss sees it.
+pub fn Shed.day(self) -> ShownDay { @boss.send(Server.days.one(@day_id)) }
+
+// Reads figures as they'd be written on paper, such as "120 ? 200", where a ? is a blank.
+fn figures_in(text: Str) -> List<Count?> {
+  text.words().list().map(word => Count.of(try word.to_int()))
+}
+
+fn refilled(lines: [MobFigure], figures: [Count?]) -> List<MobFigure> {
+  List.filled_by(lines.size, i => MobFigure { mob_id: lines[i].mob_id, sheep: figures[i] })
+}
+
+// The call that hands in a count for each mob, and then a day total.
+pub fn Shed.tally_call(self, shearer: TestClient, text: Str) -> ExportCall<Tally> {
+  (saved, figures) = (shearer.send(Server.days.one(@day_id)).own_tally, figures_in(text))
+  tally = Tally { counts: refilled(saved.counts, figures), total: figures[saved.counts.size] }
+  Server.figures.hand_in(@day_id, Edit.of(saved, tally))
+}
+
+pub fn Shed.sizes_call(self, text: Str) -> ExportCall<List<MobFigure>> {
+  saved = @day().sizes
+  Server.figures.set_sizes(@day_id, Edit.of(saved, refilled(saved, figures_in(text))))
+}
+
+pub fn Shed.enter(self, mere: Str? = none, tom: Str? = none, fay: Str? = none) {
+  if mere is some(text) { _ = @mere.send(@tally_call(@mere, text)) }
+  if tom is some(text) { _ = @tom.send(@tally_call(@tom, text)) }
+  if fay is some(text) { _ = @fay.send(@sizes_call(text)) }
+}
+
+// A day with two mobs, the ewes and the lambs, and no figures yet.
+pub fn shed_with_mobs() -> Shed {
+  shed = open_shed()
+  _ = shed.add_mob("Ewes")
+  _ = shed.add_mob("Lambs", :lambs)
+  shed
 }

@@ -9,6 +9,7 @@ import server/private_rows { Private }
 import server/saved_state
 import server/store
 import ../share/rates { Kind, Rates }
+import ../share/sheet { Count }
 import ./roles { Role }
 
 // A form shows the message that follows each `where`.
@@ -43,6 +44,18 @@ pub data Terms { rates: Rates }
 // A separate group of sheep.
 pub data Mob { name: MobName, kind: Kind }
 
+// What one shearer has handed in for a day. `counts` is by mob id, and leaves out their blanks.
+// Worked-out counts are never saved, so they can't get mixed up with these.
+pub data Card { counts: Map<Text, Count> = Map(), total: Count? = none }
+
+pub data CardIndexes { mob: store.Index<Text> }
+
+pub CardIndexes is store.Indexes<(Text, Text), Private<Card>> {
+  fn add_keys(edit self, _key: (Text, Text), stored: Private<Card>) {
+    for mob_id in stored.read_for_index(@mob).counts.keys() { @mob.add(mob_id) }
+  }
+}
+
 // A private row is owned by its day, and is opened in access.stet for those who are on that day.
 pub type State {
   // By account id. Show these to others, and not email addresses.
@@ -50,9 +63,21 @@ pub type State {
   pub days: store.Table<Text, Day, store.InMemory, DayIndexes> = store.Table(),  // by id
   pub terms: store.Table<Text, Private<Terms>> = store.Table(),                  // by day
   pub mobs: store.Table<(Text, Text), Mob> = store.Table(),                      // by day and id
+  pub sizes: store.Table<(Text, Text), Private<Count>> = store.Table(),          // by day and mob
+
+  // By day and shearer.
+  pub cards: store.Table<(Text, Text), Private<Card>, store.InMemory, CardIndexes> = store.Table(),
 }
 
 pub State is store.Tables
+
+// They're in the order that the mobs were added.
+pub fn State.mob_ids(self, day_id: Str) -> List<Text> {
+  @mobs.all().under(day_id).keys().map(key => copy key.1)
+}
+
+// Whether any shearer has handed in a count for this mob.
+pub fn State.is_counted(self, mob_id: Str) -> Bool { @cards.count_by(it => it.mob, mob_id) > 0 }
 
 pub const database = saved_state.Database<State>.new()
 

@@ -10,10 +10,21 @@ fn glenorchy() -> Day {
   }
 }
 
-// Returns the name of the rule that stops `user_id` from making this edit, or none.
+fn card_of(ewes: Count) -> Private<Card> {
+  var card = Card {}
+  card.counts["ewes"] = ewes
+  Private("day", card)
+}
+
+// Returns the name of the rule that stops `user_id` from making this edit, or none. Mere has a
+// count for the ewes, and Fay has entered how many lambs there are.
 fn broken_rule(user_id: Str, make_edit: fn(edit State)) -> Text? {
   var before = State {}
   before.days.insert("day", glenorchy())
+  before.mobs.insert(("day", "ewes"), Mob { name: "Ewes", kind: :sheep })
+  before.mobs.insert(("day", "lambs"), Mob { name: "Lambs", kind: :lambs })
+  before.cards.insert(("day", "mere"), card_of(120))
+  before.sizes.insert(("day", "lambs"), Private("day", Count(140)))
   role: Role = if user_id == "boss" { :boss } else { :shearer }
   var after = copy before, tx = saved_state.fake_tx(user_id, Moment.epoch(), role.rank())
   make_edit(edit after)
@@ -41,4 +52,42 @@ test "only the farmer or a boss lists the mobs" {
   expect broken_rule(each("fay", "boss"), db => db.mobs.put(("day", "rams"), rams)) is none
   expect broken_rule(each("mere", "sam"), db => db.mobs.put(("day", "rams"), rams))
     == "only the farmer or a boss lists the mobs"
+}
+
+test "only a shearer can change their own figures" {
+  rule = "only a shearer can change their own figures"
+  expect broken_rule("mere", db => db.cards.put(("day", "mere"), card_of(121))) is none
+  expect broken_rule("sam", db => db.cards.put(("day", "sam"), card_of(121))) == rule
+  for other in ["fay", "tom", "boss"] {
+    expect broken_rule(other, db => db.cards.put(("day", "mere"), card_of(121))) == rule
+    expect broken_rule(other, db => db.cards.remove(("day", "mere"))) == rule
+  }
+}
+
+test "only the day's farmer can change a mob's size" {
+  expect broken_rule("fay", db => db.sizes.remove(("day", "lambs"))) is none
+  expect broken_rule(each("mere", "boss"), db => db.sizes.remove(("day", "lambs")))
+    == "only the day's farmer can change a mob's size"
+}
+
+test "nobody's figures are dropped" {
+  rule = "nobody's figures are dropped"
+  only_mere = Day { ..glenorchy(), shearers: ["mere"] }
+  only_tom = Day { ..glenorchy(), shearers: ["tom"] }
+  new_farmer = Day { ..glenorchy(), farmer_id: "flo" }
+  expect broken_rule("boss", db => db.days.put("day", only_mere)) is none
+  expect broken_rule("boss", db => db.days.put("day", only_tom)) == rule
+  expect broken_rule("boss", db => db.days.put("day", new_farmer)) == rule
+  expect broken_rule("boss", db => db.days.remove("day")) == rule
+  for mob_id in ["ewes", "lambs"] {
+    expect broken_rule("boss", db => db.mobs.remove(("day", mob_id))) == rule
+  }
+}
+
+test "only a boss can edit a counted mob" {
+  rams = Mob { name: "Rams", kind: :rams }
+  expect broken_rule("boss", db => db.mobs.put(("day", "ewes"), rams)) is none
+  expect broken_rule("fay", db => db.mobs.put(("day", "lambs"), rams)) is none
+  expect broken_rule("fay", db => db.mobs.put(("day", "ewes"), rams))
+    == "only a boss can edit a counted mob"
 }

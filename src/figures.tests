@@ -1,0 +1,106 @@
+import calls { Seen }
+import server/scenarios { TestClient, kill, start }
+import ./days
+import ./main { play }
+import ./mobs
+import ./people
+import ./setup { Setup }
+import ./shed { Shed, shed_with_mobs }
+
+with scenarios
+
+fn own_counts(shed: Shed, shearer: TestClient) -> List<Count?> {
+  shearer.send(Server.days.one(shed.day_id)).own_tally.counts.map(line => line.sheep)
+}
+
+test "each shearer's tally is their own, a zero isn't a blank, and both outlast a restart" {
+  play(() => {
+    shed = shed_with_mobs()
+    shed.enter(mere: "120 ? 200", tom: "0 60 ?", fay: "? 140")
+    kill()
+    start([])
+    expect own_counts(shed, shed.mere) == [some(120), none]
+    expect own_counts(shed, shed.tom) == [some(0), some(60)]
+    expect shed.day().sizes.map(line => line.sheep) == [none, some(140)]
+  })
+}
+
+test "the farmer and the boss can't hand in a tally, and only the farmer sizes a mob" {
+  play(() => {
+    shed = shed_with_mobs()
+    for person in [copy shed.fay, copy shed.boss] {
+      expect person.send(shed.tally_call(shed.mere, "1 1 2")) fails e
+        and e.message == "Only a shearer who is on this day can hand in a tally."
+    }
+
+    for person in [copy shed.mere, copy shed.boss] {
+      expect person.send(shed.sizes_call("1 1")) fails e
+        and e.message == "Only the farmer can enter a mob's size."
+    }
+  })
+}
+
+test "a shearer who replays another's call only changes their own tally" {
+  play(() => {
+    shed = shed_with_mobs()
+    _ = shed.tom.send(shed.tally_call(shed.mere, "1 1 2"))
+    expect own_counts(shed, shed.mere) == [none, none]
+  })
+}
+
+test "a tally from a screen that's out of date doesn't undo a newer one" {
+  play(() => {
+    shed = shed_with_mobs()
+    late = shed.tally_call(shed.mere, "100 ? ?")
+    shed.enter(mere: "120 80 200")
+    expect shed.mere.send(late) fails e and e.code == "changed_elsewhere"
+  })
+}
+
+test "a count can't be for a mob that isn't on the sheet" {
+  play(() => {
+    shed = shed_with_mobs()
+    (saved, made_up) = (shed.day().own_tally, MobFigure { mob_id: "other", sheep: 5 })
+    tally = Tally { ..saved, counts: saved.counts + [copy made_up] }
+    expect shed.mere.send(Server.figures.hand_in(shed.day_id, Edit.of(saved, tally))) fails e
+      and e.kind is :invalid
+    sizing = Server.figures.set_sizes(shed.day_id, Edit.of(saved.counts, tally.counts))
+    expect shed.fay.send(sizing) fails e and e.kind is :invalid
+  })
+}
+
+test "a mob can't be removed until its figures are cleared, and only the boss edits a counted one" {
+  play(() => {
+    shed = shed_with_mobs()
+    shed.enter(mere: "120 ? ?", fay: "? 140")
+    listed = shed.day().mobs
+    for mob in listed {
+      expect shed.boss.send(Server.mobs.remove(shed.day_id, Seen.of(mob))) fails e
+        and e.message == "That mob has figures. Whoever entered them has to clear them first."
+    }
+
+    change = Edit.of(listed[0].details, mobs.Details { name: "Ewes", kind: :lambs })
+    expect shed.fay.send(Server.mobs.update(shed.day_id, listed[0].id, change)) fails e
+      and e.message.contains("only the crew boss can change it now")
+    _ = shed.boss.send(Server.mobs.update(shed.day_id, listed[0].id, change))
+
+    shed.enter(mere: "? ? ?", fay: "? ?")
+    for mob in shed.day().mobs { shed.fay.send(Server.mobs.remove(shed.day_id, Seen.of(mob))) }
+  })
+}
+
+test "someone who has entered figures stays on the day until they clear them" {
+  play(() => {
+    shed = shed_with_mobs()
+    shed.enter(mere: "? ? 200", fay: "210 ?")
+    only_tom = Setup { ..shed.setup, shearers: [copy shed.setup.shearers[1]] }
+    expect shed.set_up(only_tom) fails e
+      and e.message == "Mere has handed in a tally, so has to stay."
+    (_, flo_id) = people.invited("Flo", :farmer)
+    expect shed.set_up(Setup { ..shed.setup, farmer_id: flo_id }) fails e
+      and e.message == "Fay has entered mob sizes, so has to stay."
+
+    shed.enter(mere: "? ? ?", fay: "? ?")
+    shed.set_up(Setup { ..only_tom, farmer_id: flo_id })
+  })
+}
