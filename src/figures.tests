@@ -1,5 +1,6 @@
 import calls { Seen }
-import server/scenarios { TestClient, kill, start }
+import test_tabs
+import server/scenarios { TestClient, becomes_true, kill, start, wait }
 import ./days
 import ./main { play }
 import ./mobs
@@ -102,5 +103,73 @@ test "someone who has entered figures stays on the day until they clear them" {
 
     shed.enter(mere: "? ? ?", fay: "? ?")
     shed.set_up(Setup { ..only_tom, farmer_id: flo_id })
+  })
+}
+
+// ## Through the page
+
+test "a shearer hands in a tally with a blank, and is told of a figure that can't be right"
+    with test_tabs {
+  play(() => {
+    shed = shed_with_mobs()
+    tab = shed.mere.open_tab(shed.path())
+    expect not tab.is_visible("Save sizes")
+    tab.type("Ewes", "-120")
+    tab.click("Hand in tally")
+    expect tab.is_visible("Enter a whole number of sheep, from 0 to 99,999.")
+    tab.type("Ewes", "120")
+    tab.type("Your total for the day", "200")
+    expect tab.is_visible("The counts above come to 120.")
+    tab.click("Hand in tally")
+    expect tab.is_visible("Your tally is on the sheet.")
+    expect own_counts(shed, shed.mere) == [some(120), none]
+    expect shed.mere.send(Server.days.one(shed.day_id)).own_tally.total == 200
+  })
+}
+
+test "the farmer enters a mob's size, and is only offered the changes that they may make"
+    with test_tabs {
+  play(() => {
+    shed = shed_with_mobs()
+    shed.enter(mere: "120 ? ?")
+    tab = shed.fay.open_tab(shed.path())
+    expect not tab.is_visible("Hand in tally")
+    expect tab.is_visible("Remove Lambs") and not tab.is_visible("Remove Ewes")
+    expect tab.is_visible("Edit Lambs") and not tab.is_visible("Edit Ewes")
+    tab.type("Lambs", "140")
+    tab.click("Save sizes")
+    expect shed.day().sizes.map(line => line.sheep) == [none, some(140)]
+    expect not tab.is_visible("Remove Lambs")
+  })
+}
+
+test "a mob that's added while a shearer is typing joins their form, and loses nothing"
+    with test_tabs {
+  play(() => {
+    shed = shed_with_mobs()
+    tab = shed.mere.open_tab(shed.path())
+    tab.type("Ewes", "120")
+    _ = shed.add_mob("Rams", :rams)
+    expect becomes_true(15s, () => tab.is_visible("Rams"))
+    tab.type("Rams", "4")
+
+    // The first press stops to point out that the form has changed.
+    tab.click("Hand in tally")
+    tab.click("Keep mine")
+    tab.click("Hand in tally")
+    expect own_counts(shed, shed.mere) == [some(120), none, some(4)]
+  })
+}
+
+test "a tally gets there, whatever the shed's signal does" with test_tabs {
+  play(() => {
+    shed = shed_with_mobs()
+    tab = shed.mere.open_tab(shed.path())
+    tab.type("Ewes", "120")
+    tab.set_network(each(:lost_request(1), :lost_reply(1), :repeat(5s)))
+    tab.click("Hand in tally")
+    expect becomes_true(30s, () => tab.is_visible("Your tally is on the sheet."))
+    wait(30s)
+    expect own_counts(shed, shed.mere) == [some(120), none]
   })
 }

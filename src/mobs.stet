@@ -11,15 +11,22 @@ import ./state { Mob, MobName, State }
 const max_mobs = 40
 
 pub data Details { name: MobName, kind: Kind }
-pub data ShownMob { key id: Text, details: Details }
+pub data ShownMob { key id: Text, details: Details, may_edit: Bool, has_figures: Bool }
 
 fn details_of(mob: Mob) -> Details { Details { name: mob.name, kind: mob.kind } }
 
+fn shown(db: State, viewer: Viewer, id: Str, mob: Mob) -> ShownMob {
+  ShownMob {
+    id,
+    details: details_of(mob),
+    may_edit: not db.is_counted(id) or viewer.allowed().has(:edit_counted_mob),
+    has_figures: db.is_counted(id) or db.sizes.has((viewer.day_id, id)),
+  }
+}
+
 // They're in the order that they were added.
 pub fn of_day(db: State, viewer: Viewer) -> List<ShownMob> {
-  db.mobs.all()
-    .under(viewer.day_id)
-    .map(row => ShownMob { id: row.key().1, details: details_of(row.value()) })
+  db.mobs.all().under(viewer.day_id).map(row => shown(db, viewer, row.key().1, row.value()))
 }
 
 export mutation add(edit db: State, edit tx: Tx, day_id: Text, details: Details) -> Text {
@@ -52,11 +59,12 @@ export mutation update(
 export mutation remove(edit db: State, edit tx: Tx, day_id: Text, seen: Seen<ShownMob>) {
   writer = access.writer(db, tx, day_id, :list_mobs)
   id = seen.value.id
-  seen.check_unchanged(ShownMob { id, details: details_of(saved_mob(db, writer, id)) })
-  if db.is_counted(id) or db.sizes.has((day_id, id)) {
+  mob = shown(db, writer, id, saved_mob(db, writer, id))
+  if mob.has_figures {
     fail calls.invalid("That mob has figures. Whoever entered them has to clear them first.")
   }
 
+  seen.check_unchanged(mob)
   db.mobs.remove((day_id, id))
 }
 

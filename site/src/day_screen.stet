@@ -2,6 +2,7 @@
 import icons { Icon }
 import locale
 import ../../src/days
+import ./figure_forms { SizesForm, TallyForm }
 import ./layout { Shell }
 import ./mobs_card { MobsCard }
 
@@ -18,5 +19,7 @@ view DayScreen(day_id: Text) at "/days/{day_id}" in Shell {
       <a class="button" href="/days/{day_id}/setup"><Icon name={icons.settings_2}/>"Set up"</a>
     }
   </header>
+  if @day.allowed.has(:hand_in) { <TallyForm day={@day}/> }
+  if @day.allowed.has(:size_mobs) and not @day.mobs.is_empty() { <SizesForm day={@day}/> }
   if @day.allowed.has(:list_mobs) { <MobsCard day_id={day_id} listed={@day.mobs}/> }
 }

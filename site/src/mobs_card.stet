@@ -43,16 +43,20 @@ view MobRow(day_id: Text, mob: ShownMob) {
       <MobEditor day_id={day_id} mob={mob} on.close={@is_editing = false}/>
     } else {
       <div>{@name} <small>{mob.details.kind.label}</small></div>
-      <button class="ghost icon" aria-label="Edit {@name}" on.click={@is_editing = true}>
-        <Icon name={icons.pencil}/>
-      </button>
-      <button
-        class="ghost icon"
-        aria-label="Remove {@name}"
-        on.click={await Server.mobs.remove(day_id, @decision.seen)}
-      >
-        <Icon name={icons.x}/>
-      </button>
+      if mob.may_edit {
+        <button class="ghost icon" aria-label="Edit {@name}" on.click={@is_editing = true}>
+          <Icon name={icons.pencil}/>
+        </button>
+      }
+      if not mob.has_figures {
+        <button
+          class="ghost icon"
+          aria-label="Remove {@name}"
+          on.click={await Server.mobs.remove(day_id, @decision.seen)}
+        >
+          <Icon name={icons.x}/>
+        </button>
+      }
     }
   </li>
 }
