@@ -53,3 +53,16 @@ pub spec fn known_part(cells: [Cell], line: Line) -> Int {
     else => 0
   })
 }
+
+// A number of sheep, which says whether any of the counts in it was worked out. Screens show sums
+// only as these, so that adding a worked-out count to others doesn't lose its mark.
+pub data Sum { sheep: Int, is_worked_out: Bool }
+
+pub fn sum_of(cells: [Cell]) -> Sum {
+  claim result.is_worked_out == any cell in cells { cell.figure is :worked_out(_) }
+
+  Sum {
+    sheep: cells.sum(cell => Int(cell.figure.sheep())),
+    is_worked_out: cells.any(cell => cell.figure is :worked_out(_)),
+  }
+}

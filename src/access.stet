@@ -5,6 +5,8 @@ import server/backend { Tx, User }
 import server/private_rows { Reader }
 import ../share/rates { Rates }
 import ../share/sheet { Count }
+import ../share/working { Working }
+import ./day_sheet
 import ./roles { Role }
 import ./state { Card, Day, State }
 
@@ -105,12 +107,13 @@ pub fn Viewer.rates(self, db: State) -> Rates? {
   stored.read(@reader)?.rates
 }
 
-pub fn Viewer.own_card(self, db: State) -> Card {
-  stored = db.cards.get((@day_id, @id)) else return Card {}
-  stored.read(@reader) else panic("a card belongs to its day")
+// Everyone on a day sees all of its sheet, as they would the board on the shed's wall.
+pub fn Viewer.working(self, db: State) -> Working {
+  day_sheet.worked_out(db, @day_id, @day.shearers, @reader)
 }
 
+pub fn Viewer.own_card(self, db: State) -> Card { day_sheet.card_of(db, @day_id, @id, @reader) }
+
 pub fn Viewer.mob_size(self, db: State, mob_id: Str) -> Count? {
-  stored = try db.sizes.get((@day_id, mob_id))
-  stored.read(@reader)
+  day_sheet.size_of(db, @day_id, mob_id, @reader)
 }

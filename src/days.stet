@@ -1,7 +1,9 @@
 // What people read about the days that they have a part in.
 import time
 import server/backend { User }
+import ../share/board { Board, Heading }
 import ./access
+import ./access { Viewer }
 import ./account
 import ./figures
 import ./figures { MobFigure, Tally }
@@ -24,6 +26,7 @@ pub data ShownDay {
   farm: Text,
   farmer: Text,
   mobs: List<ShownMob>,
+  board: Board,
   own_tally: Tally,
   sizes: List<MobFigure>,
   allowed: List<Action>,
@@ -37,8 +40,17 @@ export query one(user: User, db: State, day_id: Text) -> ShownDay {
     farm: viewer.day.farm,
     farmer: account.name_of(db, viewer.day.farmer_id),
     mobs: mobs.of_day(db, viewer),
+    board: board_of(db, viewer),
     own_tally: figures.tally_of(db, viewer),
     sizes: figures.sizes_of(db, viewer),
     allowed: viewer.allowed(),
+  }
+}
+
+fn board_of(db: State, viewer: Viewer) -> Board {
+  Board {
+    shearers: viewer.day.shearers.map(id => Heading { id, name: account.name_of(db, id) }),
+    mobs: mobs.of_day(db, viewer).map(mob => Heading { id: mob.id, name: mob.details.name }),
+    working: viewer.working(db),
   }
 }

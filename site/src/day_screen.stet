@@ -5,6 +5,7 @@ import ../../src/days
 import ./figure_forms { SizesForm, TallyForm }
 import ./layout { Shell }
 import ./mobs_card { MobsCard }
+import ./tally_sheet { TallySheet }
 
 view DayScreen(day_id: Text) at "/days/{day_id}" in Shell {
   live day = await Server.days.one(day_id)
@@ -19,7 +20,21 @@ view DayScreen(day_id: Text) at "/days/{day_id}" in Shell {
       <a class="button" href="/days/{day_id}/setup"><Icon name={icons.settings_2}/>"Set up"</a>
     }
   </header>
-  if @day.allowed.has(:hand_in) { <TallyForm day={@day}/> }
-  if @day.allowed.has(:size_mobs) and not @day.mobs.is_empty() { <SizesForm day={@day}/> }
-  if @day.allowed.has(:list_mobs) { <MobsCard day_id={day_id} listed={@day.mobs}/> }
+  <div class="day">
+    if @day.allowed.has(:hand_in) {
+      <div class="own-part"><TallyForm day={@day}/></div>
+    } else if @day.allowed.has(:size_mobs) and not @day.mobs.is_empty() {
+      <div class="own-part"><SizesForm day={@day}/></div>
+    }
+    <div class="stack sheet-side">
+      if @day.mobs.is_empty() {
+        <p class="empty">"The sheet starts when the farmer or the crew boss adds the first mob."</p>
+      } else {
+        <TallySheet board={@day.board}/>
+      }
+    </div>
+    <div class="stack">
+      if @day.allowed.has(:list_mobs) { <MobsCard day_id={day_id} listed={@day.mobs}/> }
+    </div>
+  </div>
 }

@@ -1,0 +1,83 @@
+// The tally sheet itself: a row for each shearer, a column for each mob, and their totals.
+import ../../share/board { Board }
+import ../../share/checking { blank_cells, conflict_with }
+import ../../share/sheet { blanks_in, Cell, Line, sum_of, Total }
+import ./marks { MarkKey, Sheep }
+
+pub view TallySheet(board: Board) {
+  <div class="stack sheet">
+    <div class="paper" tabindex="0" role="region" aria-label="Tally sheet">
+      <table>
+        <thead>
+          <tr>
+            <th scope="col">"Shearer"</th>
+            for mob in board.mobs { <th scope="col">{mob.name}</th> }
+            <th scope="col" class="total">"Day total"</th>
+          </tr>
+        </thead>
+        <tbody>
+          for shearer in board.shearers {
+            <tr>
+              <th scope="row">{shearer.name}</th>
+              for cell in board.cells_in(:shearer(shearer.id)) key cell.mob_id {
+                <CountCell board={board} cell={cell}/>
+              }
+              <TotalCell board={board} line={:shearer(shearer.id)}/>
+            </tr>
+          }
+        </tbody>
+        <tfoot>
+          <tr>
+            <th scope="row">"Mob size"</th>
+            for mob in board.mobs { <TotalCell board={board} line={:mob(mob.id)}/> }
+            <td class="total">
+              <Sheep sum={sum_of(board.working.sheet.cells)}/>
+              <small>
+                if blank_cells(board.working.sheet).is_empty() { "in all" } else { "so far" }
+              </small>
+            </td>
+          </tr>
+        </tfoot>
+      </table>
+    </div>
+    <p class="key"><MarkKey/> <span>"( ) Added up, since no total was given."</span></p>
+  </div>
+}
+
+view CountCell(board: Board, cell: Cell) {
+  <td class.filled={cell.figure is :worked_out(_)} class.blank={cell.figure is :blank}>
+    if cell.figure is :blank { <span>"?"</span> } else { <Sheep sum={sum_of([copy cell])}/> }
+    if board.step_for(cell) is some(number) { <small>"step {number}"</small> }
+  </td>
+}
+
+view TotalCell(board: Board, line: Line) {
+  live cells = board.cells_in(line)
+  live total = board.total_of(line)
+  live conflict = if @total is some(sheep) {
+    conflict_with(Total { line, sheep }, @cells)
+  } else {
+    none
+  }
+
+  live is_full = blanks_in(@cells, line) == 0
+
+  <td class="total" class.conflict={@conflict is not none}>
+    if @total is some(sheep) {
+      <span>{sheep.with_commas()}</span>
+      if @conflict is some(conflict) {
+        excess = conflict.excess()
+        <small>
+          if excess > 0 { "counts {excess} over" } else { "counts {-excess} short" }
+        </small>
+      } else if @is_full {
+        <small class="success">"adds up"</small>
+      }
+    } else {
+      <span class="added">
+        if @is_full { "(" <Sheep sum={sum_of(@cells)}/> ")" } else { "–" }
+      </span>
+      <small>"not given"</small>
+    }
+  </td>
+}

@@ -1,0 +1,89 @@
+// These read the sheet back from the page, and compare it with answers that were worked by hand.
+import tasks
+import test_tabs { BrowserTab, css }
+import server/scenarios { becomes_true }
+import ./main { play }
+import ./shed { open_shed, shed_with_mobs }
+
+with scenarios, test_tabs
+
+// The figures of one row, counting from 1, without the notes under them.
+pub fn row(tab: BrowserTab, number: Int) -> List<Text> {
+  tab.texts(css(".paper tbody tr:nth-child({number}) td > span"))
+}
+
+fn sizes_row(tab: BrowserTab) -> List<Text> { tab.texts(css(".paper tfoot td > span")) }
+
+fn notes(tab: BrowserTab) -> List<Text> { tab.texts(css(".paper td > small")) }
+
+test "everyone on the day sees the same sheet, with each worked-out count marked" {
+  play(() => {
+    shed = shed_with_mobs()
+    shed.enter(mere: "? ? 200", tom: "90 ? 150", fay: "210 ?")
+    for person in [copy shed.boss, copy shed.fay, copy shed.tom] {
+      tab = person.open_tab(shed.path())
+      expect tab.texts(css(".paper th"))
+        == ["Shearer", "Ewes", "Lambs", "Day total", "Mere", "Tom", "Mob size"]
+      expect row(tab, 1) == ["120*", "80*", "200"] and row(tab, 2) == ["90", "60*", "150"]
+      expect sizes_row(tab) == ["210", "(140*)", "350*"]
+      expect notes(tab)
+        == ["step 2", "step 3", "adds up", "step 1", "adds up", "adds up", "not given", "in all"]
+    }
+  })
+}
+
+test "a sum is marked even if the count that was worked out is zero" {
+  play(() => {
+    shed = shed_with_mobs()
+    shed.enter(mere: "120 ? 120", tom: "90 60 ?")
+    tab = shed.boss.open_tab(shed.path())
+    expect row(tab, 1) == ["120", "0*", "120"] and row(tab, 2) == ["90", "60", "(150)"]
+    expect sizes_row(tab) == ["(210)", "(60*)", "270*"]
+  })
+}
+
+test "blanks stay blank, and a total that doesn't add up says by how much" {
+  play(() => {
+    shed = shed_with_mobs()
+    shed.enter(mere: "120 ? 100", tom: "90 50 150")
+    tab = shed.boss.open_tab(shed.path())
+    expect row(tab, 1) == ["120", "?", "100"] and sizes_row(tab) == ["(210)", "–", "260"]
+    expect notes(tab) == ["counts 20 over", "counts 10 short", "not given", "not given", "so far"]
+  })
+}
+
+test "the sheet follows what others enter, and a count that's found replaces a worked-out one" {
+  play(() => {
+    shed = shed_with_mobs()
+    tab = shed.boss.open_tab(shed.path())
+    shed.enter(mere: "120 ? 200")
+    expect becomes_true(15s, () => row(tab, 1) == ["120", "80*", "200"])
+    shed.enter(mere: "120 80 200")
+    expect becomes_true(15s, () => row(tab, 1) == ["120", "80", "200"])
+  })
+}
+
+test "figures that three people send at once all reach the sheet" {
+  play(() => {
+    simulate(only: [], () => {
+      shed = shed_with_mobs()
+      (meres, toms) = (shed.tally_call(shed.mere, "? ? 200"), shed.tally_call(shed.tom, "90 ? 150"))
+      fays = shed.sizes_call("210 ?")
+      _ = tasks.map_index(3, i => match i {
+        0 => shed.mere.post_call(meres)
+        1 => shed.tom.post_call(toms)
+        else => shed.fay.post_call(fays)
+      })
+
+      expect sheet.counts_of(shed.day().board.working.sheet.cells) == "120* 80* 90 60*"
+    })
+  })
+}
+
+test "a day with no mobs says how to start" {
+  play(() => {
+    shed = open_shed()
+    tab = shed.mere.open_tab(shed.path())
+    expect tab.is_visible("The sheet starts when the farmer or the crew boss adds the first mob.")
+  })
+}
