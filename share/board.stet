@@ -18,3 +18,24 @@ pub fn Board.total_of(self, line: Line) -> Count? {
 pub fn Board.step_for(self, cell: Cell) -> Int? {
   @working.steps.find_where(step => @working.sheet.cells[step.at] == cell).map(at => at + 1)
 }
+
+pub fn Board.name_of(self, line: Line) -> Text {
+  found = match line {
+    :shearer(id) => @shearers.first_where(it => it.id == id)
+    :mob(id) => @mobs.first_where(it => it.id == id)
+  }
+
+  found?.name else panic("every line has a heading")
+}
+
+// The shearers with no day total, and then the mobs with no size.
+pub fn Board.missing_totals(self) -> List<Line> {
+  lines = @shearers.map(it => Line.shearer(it.id)) + @mobs.map(it => Line.mob(it.id))
+  lines.filter(line => @total_of(line) is none)
+}
+
+// A total that filled a blank is bound to add up, so only the others are any check on the sheet.
+pub fn Board.spare_totals(self) -> List<Line> {
+  spare = @working.sheet.totals.filter(total => not @working.steps.any(step => step.total == total))
+  spare.map(total => copy total.line)
+}

@@ -87,3 +87,102 @@ test "a day with no mobs says how to start" {
     expect tab.is_visible("The sheet starts when the farmer or the crew boss adds the first mob.")
   })
 }
+
+// ## The reasoning
+
+fn reasoning(tab: BrowserTab, part: Str) -> List<Text> {
+  tab.texts(css(".{part} h3, .{part} p, .{part} dt, .{part} dd"))
+}
+
+test "each step says which total it used, and shows the subtraction" {
+  play(() => {
+    shed = shed_with_mobs()
+    shed.enter(mere: "? ? 200", tom: "90 ? 150", fay: "210 140")
+    tab = shed.boss.open_tab(shed.path())
+    expect reasoning(tab, "steps") == [
+      "Tom's count for Lambs",
+      "It was the only blank left in Tom's day total.",
+      "150 day total − 90 Ewes = 60* Lambs",
+      "Mere's count for Ewes",
+      "It was the only blank left in the mob size for Ewes.",
+      "210 mob size − 90 Tom = 120* Mere",
+      "Mere's count for Lambs",
+      "It was the only blank left in Mere's day total.",
+      "200 day total − 120* Ewes = 80* Lambs",
+    ]
+    expect reasoning(tab, "checks")
+      == ["The counts also agree with the mob size for Lambs, which no step used."]
+    expect reasoning(tab, "conflicts").is_empty() and reasoning(tab, "unknowns").is_empty()
+
+    tab.hover(css(".steps li:nth-child(2)"))
+    expect tab.texts(css(".lit > span")) == ["120*", "90", "210"]
+  })
+}
+
+test "a negative result is shown, and isn't filled in" {
+  play(() => {
+    shed = shed_with_mobs()
+    shed.enter(mere: "120 ? 100", tom: "90 60 150")
+    tab = shed.mere.open_tab(shed.path())
+    expect reasoning(tab, "conflicts") == [
+      "Mere's count for Lambs would be negative",
+      "The other counts already come to more than Mere's day total, which is 100.",
+      "100 day total − 120 Ewes = -20* Lambs",
+    ]
+    expect reasoning(tab, "steps").is_empty() and reasoning(tab, "checks").is_empty()
+  })
+}
+
+test "two totals that disagree about a blank are shown" {
+  play(() => {
+    shed = shed_with_mobs()
+    shed.enter(mere: "120 ? 200", tom: "90 60 150", fay: "210 145")
+    expect reasoning(shed.fay.open_tab(shed.path()), "conflicts") == [
+      "Lambs: the counts are 5 short",
+      "They should add up to the mob size for Lambs, which is 145.",
+      "80* Mere + 60 Tom = 140* in all",
+    ]
+  })
+}
+
+test "a count that puts two totals out by the same amount is pointed at" {
+  play(() => {
+    shed = shed_with_mobs()
+    shed.enter(mere: "120 80 200", tom: "90 69 150", fay: "210 140")
+    tab = shed.boss.open_tab(shed.path())
+    expect tab.texts(css(".conflicts h3"))
+      == ["Tom: the counts are 9 over", "Lambs: the counts are 9 over"]
+    expect tab.texts(css(".suggestion")) == [
+      "Look here first. Both would add up if Tom's count for Lambs were 60, and not 69. Only Tom can change it.",
+    ]
+  })
+}
+
+test "blanks that can't be settled are listed, with what would help" {
+  play(() => {
+    shed = shed_with_mobs()
+    shed.enter(mere: "? ? 200", tom: "90 ? ?")
+    expect reasoning(shed.boss.open_tab(shed.path()), "unknowns") == [
+      "Mere",
+      "Ewes and Lambs",
+      "Tom",
+      "Lambs",
+      "Subtraction could go further with Tom's day total or the mob size for Ewes.",
+    ]
+
+    shed.enter(tom: "? ? 150", fay: "210 140")
+    expect reasoning(shed.boss.open_tab(shed.path()), "unknowns").last()
+      == "Subtraction can't settle these until another count is found, or a figure is corrected."
+  })
+}
+
+test "the boss is told when nothing checks the counts, and which totals are missing" {
+  play(() => {
+    shed = shed_with_mobs()
+    shed.enter(mere: "120 ? 200", tom: "90 60 ?")
+    expect reasoning(shed.boss.open_tab(shed.path()), "checks") == [
+      "No total is left over to check the counts against, so a wrong figure wouldn't show.",
+      "Nobody has given Tom's day total, the mob size for Ewes, and the mob size for Lambs.",
+    ]
+  })
+}

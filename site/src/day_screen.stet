@@ -1,14 +1,17 @@
 // One day's tally sheet, with each person's own part of it.
 import icons { Icon }
 import locale
+import ../../share/sheet { Line }
 import ../../src/days
 import ./figure_forms { SizesForm, TallyForm }
 import ./layout { Shell }
 import ./mobs_card { MobsCard }
+import ./reasoning { Reasoning }
 import ./tally_sheet { TallySheet }
 
 view DayScreen(day_id: Text) at "/days/{day_id}" in Shell {
   live day = await Server.days.one(day_id)
+  var lit: Line? = none
 
   <title>"{@day.farm}, {locale.date(@day.date)}"</title>
   <header>
@@ -30,7 +33,8 @@ view DayScreen(day_id: Text) at "/days/{day_id}" in Shell {
       if @day.mobs.is_empty() {
         <p class="empty">"The sheet starts when the farmer or the crew boss adds the first mob."</p>
       } else {
-        <TallySheet board={@day.board}/>
+        <TallySheet board={@day.board} lit={@lit}/>
+        <Reasoning board={@day.board} lit={edit @lit}/>
       }
     </div>
     <div class="stack">

@@ -43,6 +43,7 @@ td.blank, .added { color: var(--muted-foreground); font-weight: 400 }
 td.blank { background: repeating-linear-gradient(135deg, var(--card) 0 6px, var(--muted) 6px 12px) }
 td.conflict { background: var(--raddle-wash); color: var(--raddle) }
 td.conflict > small { color: inherit; font-weight: 600 }
+td.lit { box-shadow: inset 0 0 0 2px var(--pencil) }
 
 @media (max-width: 40rem) {
   th, td { padding: 0.375rem }

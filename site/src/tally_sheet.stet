@@ -4,7 +4,8 @@ import ../../share/checking { blank_cells, conflict_with }
 import ../../share/sheet { blanks_in, Cell, Line, sum_of, Total }
 import ./marks { MarkKey, Sheep }
 
-pub view TallySheet(board: Board) {
+// `lit` is a row or a column to draw attention to.
+pub view TallySheet(board: Board, lit: Line?) {
   <div class="stack sheet">
     <div class="paper" tabindex="0" role="region" aria-label="Tally sheet">
       <table>
@@ -20,16 +21,18 @@ pub view TallySheet(board: Board) {
             <tr>
               <th scope="row">{shearer.name}</th>
               for cell in board.cells_in(:shearer(shearer.id)) key cell.mob_id {
-                <CountCell board={board} cell={cell}/>
+                <CountCell board={board} cell={cell} lit={lit}/>
               }
-              <TotalCell board={board} line={:shearer(shearer.id)}/>
+              <TotalCell board={board} line={:shearer(shearer.id)} lit={lit}/>
             </tr>
           }
         </tbody>
         <tfoot>
           <tr>
             <th scope="row">"Mob size"</th>
-            for mob in board.mobs { <TotalCell board={board} line={:mob(mob.id)}/> }
+            for mob in board.mobs {
+              <TotalCell board={board} line={:mob(mob.id)} lit={lit}/>
+            }
             <td class="total">
               <Sheep sum={sum_of(board.working.sheet.cells)}/>
               <small>
@@ -44,14 +47,18 @@ pub view TallySheet(board: Board) {
   </div>
 }
 
-view CountCell(board: Board, cell: Cell) {
-  <td class.filled={cell.figure is :worked_out(_)} class.blank={cell.figure is :blank}>
+view CountCell(board: Board, cell: Cell, lit: Line?) {
+  <td
+    class.filled={cell.figure is :worked_out(_)}
+    class.blank={cell.figure is :blank}
+    class.lit={lit is some(line) and cell.is_in(line)}
+  >
     if cell.figure is :blank { <span>"?"</span> } else { <Sheep sum={sum_of([copy cell])}/> }
     if board.step_for(cell) is some(number) { <small>"step {number}"</small> }
   </td>
 }
 
-view TotalCell(board: Board, line: Line) {
+view TotalCell(board: Board, line: Line, lit: Line?) {
   live cells = board.cells_in(line)
   live total = board.total_of(line)
   live conflict = if @total is some(sheep) {
@@ -62,7 +69,7 @@ view TotalCell(board: Board, line: Line) {
 
   live is_full = blanks_in(@cells, line) == 0
 
-  <td class="total" class.conflict={@conflict is not none}>
+  <td class="total" class.conflict={@conflict is not none} class.lit={lit == line}>
     if @total is some(sheep) {
       <span>{sheep.with_commas()}</span>
       if @conflict is some(conflict) {

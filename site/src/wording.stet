@@ -1,0 +1,31 @@
+// What the parts of a sheet are called in a sentence.
+import locale
+import ../../share/board { Board }
+import ../../share/sheet { Cell, Line }
+
+pub fn shearer_of(board: Board, cell: Cell) -> Text { board.name_of(:shearer(cell.shearer_id)) }
+
+pub fn mob_of(board: Board, cell: Cell) -> Text { board.name_of(:mob(cell.mob_id)) }
+
+pub fn count_name(board: Board, cell: Cell) -> Text {
+  "{shearer_of(board, cell)}'s count for {mob_of(board, cell)}"
+}
+
+pub fn total_name(board: Board, line: Line) -> Text {
+  match line {
+    :shearer(_) => "{board.name_of(line)}'s day total"
+    :mob(_) => "the mob size for {board.name_of(line)}"
+  }
+}
+
+pub fn total_names(board: Board, lines: [Line]) -> Text {
+  locale.list(lines.map(line => total_name(board, line)))
+}
+
+// What tells a cell from the others in its line.
+pub fn label_in(board: Board, line: Line, cell: Cell) -> Text {
+  match line {
+    :shearer(_) => mob_of(board, cell)
+    :mob(_) => shearer_of(board, cell)
+  }
+}
