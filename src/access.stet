@@ -8,7 +8,7 @@ import ../share/sheet { Count }
 import ../share/working { Working }
 import ./day_sheet
 import ./roles { Role }
-import ./state { Card, Day, State }
+import ./state { Card, Day, Entry, State }
 
 // Someone who has a part in one day. Only this module can make one, so no export can skip the
 // check, and only it holds the Reader that opens the day's private rows.
@@ -73,7 +73,7 @@ fn Viewer.is_shearer(self) -> Bool { @day.shearers.has(@id) }
 
 // ## What they may do
 
-pub type Action = set_up | list_mobs | edit_counted_mob | hand_in | size_mobs
+pub type Action = set_up | list_mobs | edit_counted_mob | hand_in | size_mobs | leave_note
 
 // Returns why the viewer may not do `action`, or none if they may.
 fn Viewer.refusal(self, action: Action) -> Str? {
@@ -116,4 +116,10 @@ pub fn Viewer.own_card(self, db: State) -> Card { day_sheet.card_of(db, @day_id,
 
 pub fn Viewer.mob_size(self, db: State, mob_id: Str) -> Count? {
   day_sheet.size_of(db, @day_id, mob_id, @reader)
+}
+
+// Each entry comes with its id.
+pub fn Viewer.latest_entries(self, db: State, limit: Int) -> List<(Text, Entry)> {
+  rows = db.history.all().under(@day_id).reversed().limit(limit).to_list()
+  rows.filter_map(((key, stored)) => (copy key.1, copy (try stored.read(@reader))))
 }

@@ -3,9 +3,11 @@
 import calls { Edit }
 import server/backend { Tx }
 import server/private_rows { Private }
+import server/store
 import ../share/sheet { Count }
 import ./access
 import ./access { Viewer }
+import ./history
 import ./state { Card, State }
 
 // A number of sheep for one mob, or none if it's blank.
@@ -26,7 +28,9 @@ pub fn sizes_of(db: State, viewer: Viewer) -> List<MobFigure> {
 
 export mutation hand_in(edit db: State, edit tx: Tx, day_id: Text, change: Edit<Tally>) -> Tally {
   shearer = access.writer(db, tx, day_id, :hand_in)
-  tally = change.over(tally_of(db, shearer))
+  saved = tally_of(db, shearer)
+  tally = change.over(saved)
+  if tally == saved { return tally }
   check_mobs(db, day_id, tally.counts)
 
   var card = Card { total: tally.total }
@@ -37,6 +41,13 @@ export mutation hand_in(edit db: State, edit tx: Tx, day_id: Text, change: Edit<
   // A shearer who clears everything can be taken off the day again.
   key = (day_id, shearer.id)
   if card == Card {} { db.cards.remove(key) } else { db.cards.put(key, Private(day_id, card)) }
+
+  var details = differences(db, day_id, saved.counts, tally.counts)
+  if tally.total != saved.total {
+    details.push(difference("Day total", saved.total, tally.total))
+  }
+
+  history.record(edit db, edit tx, day_id, "handed in figures", details)
   tally
 }
 
@@ -47,16 +58,30 @@ export mutation set_sizes(
   change: Edit<List<MobFigure>>,
 ) -> List<MobFigure> {
   farmer = access.writer(db, tx, day_id, :size_mobs)
-  sizes = change.over(sizes_of(db, farmer))
+  saved = sizes_of(db, farmer)
+  sizes = change.over(saved)
+  if sizes == saved { return sizes }
   check_mobs(db, day_id, sizes)
+
+  save_sizes(edit db.sizes, day_id, sizes)
+  details = differences(db, day_id, saved, sizes)
+  history.record(edit db, edit tx, day_id, "entered mob sizes", details)
+  sizes
+}
+
+fn save_sizes(
+  edit saved: store.Table<(Text, Text), Private<Count>>,
+  day_id: Str,
+  sizes: [MobFigure],
+) {
+  claim every key: (Text, Text) { key.0 == day_id or saved.row(key) == (old saved).row(key) }
+
   for size in sizes {
     match size.sheep {
-      some(sheep) => db.sizes.put((day_id, size.mob_id), Private(day_id, sheep))
-      none => db.sizes.remove((day_id, size.mob_id))
+      some(sheep) => saved.put((day_id, size.mob_id), Private(day_id, sheep))
+      none => saved.remove((day_id, size.mob_id))
     }
   }
-
-  sizes
 }
 
 // The page sends one line for each mob, but anyone can send anything.
@@ -64,4 +89,22 @@ fn check_mobs(db: State, day_id: Str, lines: [MobFigure]) {
   if lines.map(line => copy line.mob_id) != db.mob_ids(day_id) {
     fail calls.invalid("Those aren't this day's mobs. Reload the page, and try again.")
   }
+}
+
+// Both lists have a line for each mob, in the same order.
+fn differences(db: State, day_id: Str, was: [MobFigure], now: [MobFigure]) -> List<Text> {
+  var found = List<Text>()
+  for i, line in now {
+    if line == was[i] { continue }
+    mob = db.mobs.get((day_id, line.mob_id)) else panic("check_mobs has passed")
+    found.push(difference(mob.name, was[i].sheep, line.sheep))
+  }
+
+  found
+}
+
+fn difference(label: Str, was: Count?, now: Count?) -> Text {
+  var text: Text = if now is some(sheep) { "{label}: {sheep}" } else { "{label}: blank" }
+  if was is some(sheep) { text.add(", was {sheep}") }
+  text
 }

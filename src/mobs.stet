@@ -5,6 +5,7 @@ import server/backend { Tx }
 import ../share/rates { Kind }
 import ./access
 import ./access { Viewer }
+import ./history
 import ./state { Mob, MobName, State }
 
 // A sheet that's any wider couldn't be read, and each mob makes the working out slower.
@@ -12,6 +13,8 @@ const max_mobs = 40
 
 pub data Details { name: MobName, kind: Kind }
 pub data ShownMob { key id: Text, details: Details, may_edit: Bool, has_figures: Bool }
+
+fn Details.text(self) -> Text { "{@name} ({@kind.label})" }
 
 fn details_of(mob: Mob) -> Details { Details { name: mob.name, kind: mob.kind } }
 
@@ -37,6 +40,7 @@ export mutation add(edit db: State, edit tx: Tx, day_id: Text, details: Details)
 
   mob_id = tx.new_id()
   db.mobs.insert((day_id, mob_id), checked_mob(db, writer, mob_id, details))
+  history.record(edit db, edit tx, day_id, "added a mob", [details.text()])
   mob_id
 }
 
@@ -48,11 +52,16 @@ export mutation update(
   change: Edit<Details>,
 ) -> Details {
   writer = access.writer(db, tx, day_id, :list_mobs)
-  details = change.over(details_of(saved_mob(db, writer, mob_id)))
+  saved = details_of(saved_mob(db, writer, mob_id))
+  details = change.over(saved)
+  if details == saved { return details }
 
   // A new name or kind would change what the shearers' counts mean, and what they're paid for them.
   if db.is_counted(mob_id) { writer.permit(:edit_counted_mob) }
   db.mobs.put((day_id, mob_id), checked_mob(db, writer, mob_id, details))
+  history.record(edit db, edit tx, day_id, "changed a mob", [
+    "{details.text()}, was {saved.text()}",
+  ])
   details
 }
 
@@ -66,6 +75,7 @@ export mutation remove(edit db: State, edit tx: Tx, day_id: Text, seen: Seen<Sho
 
   seen.check_unchanged(mob)
   db.mobs.remove((day_id, id))
+  history.record(edit db, edit tx, day_id, "removed a mob", [mob.details.text()])
 }
 
 fn saved_mob(db: State, viewer: Viewer, mob_id: Str) -> Mob {

@@ -5,6 +5,7 @@ import ./account
 import ./account_mail
 import ./days
 import ./figures
+import ./history
 import ./mobs
 import ./people
 import ./reset
@@ -23,6 +24,7 @@ pub fn add(edit router: backend.Router) {
   account.add_routes(edit router)
   days.add_routes(edit router)
   figures.add_routes(edit router)
+  history.add_routes(edit router)
   mobs.add_routes(edit router)
   people.add_routes(edit router)
   reset.add_routes(edit router)

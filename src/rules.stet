@@ -10,7 +10,7 @@ pub State is saved_state.Stored {
 
   fn rules(before: State, after: State, edit tx: saved_state.Tx) {
     // A new table won't compile until it's listed here.
-    State { names, days, terms, mobs, sizes, cards } = after
+    State { names, days, terms, mobs, sizes, cards, history } = after
     is_boss = tx.role >= Role.boss.rank()
 
     only_own_name = names.all_changes(before.names, (member_id, _, _) => member_id == tx.user_id)
@@ -48,7 +48,37 @@ pub State is saved_state.Stored {
 
     kept_counted_mobs = tx.keeps_rule("only a boss can edit a counted mob", counted_mobs_stay)
     proved require kept_counted_mobs
+
+    kept_recorded =
+      tx.keeps_rule("every change is in its day's history", is_recorded(before, after))
+    proved require kept_recorded
+
+    // An entry only goes if its whole day does.
+    history_is_true = history.all_changes(before.history, (key, old_entry, new_entry) => {
+      stored = new_entry else return not days.has(key.0)
+      old_entry is none and stored.read(private_rows.read_as(key.0))?.author_id == tx.user_id
+    })
+
+    kept_history = tx.keeps_rule("the history is never forged or rewritten", history_is_true)
+    proved require kept_history
   }
+}
+
+fn is_recorded(before: State, after: State) -> Bool {
+  after.days.all_changes(before.days, (day_id, _, _) => has_new_entry(before, after, day_id))
+    and after.terms.all_changes(
+      before.terms,
+      (day_id, _, _) => has_new_entry(before, after, day_id),
+    )
+    and after.mobs.all_changes(before.mobs, (key, _, _) => has_new_entry(before, after, key.0))
+    and after.sizes.all_changes(before.sizes, (key, _, _) => has_new_entry(before, after, key.0))
+    and after.cards.all_changes(before.cards, (key, _, _) => has_new_entry(before, after, key.0))
+}
+
+// A day that has been deleted has no history to add to.
+fn has_new_entry(before: State, after: State, day_id: Str) -> Bool {
+  after.history.count_under(day_id) > before.history.count_under(day_id)
+    or not after.days.has(day_id)
 }
 
 // Whoever has handed in a figure stays on the day, and so does any mob that has one.

@@ -7,6 +7,7 @@ import ../share/rates { Rates }
 import ./access
 import ./access { Viewer }
 import ./account
+import ./history
 import ./roles { Role }
 import ./state { Day, FarmName, State, Terms }
 
@@ -39,6 +40,7 @@ export mutation create(_: Staff, edit db: State, edit tx: Tx, setup: Setup) -> T
   check_people(tx, setup, none)
   db.days.insert(day_id, checked_day(db, day_id, setup))
   db.terms.insert(day_id, Private(day_id, Terms { rates: setup.rates }))
+  history.record(edit db, edit tx, day_id, "set up the day")
   day_id
 }
 
@@ -50,13 +52,35 @@ export mutation update(
   change: Edit<Setup>,
 ) -> Setup {
   boss = access.writer(db, tx, day_id, :set_up)
-  setup = change.over(setup_of(db, boss))
+  saved = setup_of(db, boss)
+  setup = change.over(saved)
+  if setup == saved { return setup }
+
   check_people(tx, setup, boss.day)
   check_figures_stay(db, boss, setup)
   db.days.put(day_id, checked_day(db, day_id, setup))
   db.terms.put(day_id, Private(day_id, Terms { rates: setup.rates }))
+  history.record(edit db, edit tx, day_id, "changed the set-up", differences(db, saved, setup))
   setup
 }
+
+fn differences(db: State, was: Setup, now: Setup) -> List<Text> {
+  var found = List<Text>()
+  if now.date != was.date { found.push("Date: {now.date}, was {was.date}") }
+  if now.farm != was.farm { found.push("Farm: {now.farm}, was {was.farm}") }
+  if now.farmer_id != was.farmer_id {
+    found.push("Farmer: {names(db, [now.farmer_id])}, was {names(db, [was.farmer_id])}")
+  }
+
+  if now.shearers != was.shearers {
+    found.push("Shearers: {names(db, now.shearers)}, was {names(db, was.shearers)}")
+  }
+
+  if now.rates != was.rates { found.push("New rates") }
+  found
+}
+
+fn names(db: State, ids: [Text]) -> Text { ids.map(id => account.name_of(db, id)).join(", ") }
 
 fn checked_day(db: State, day_id: Str, setup: Setup) -> Day {
   Setup { date, farm, farmer_id, shearers, .. } = setup

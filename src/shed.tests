@@ -92,3 +92,19 @@ pub fn shed_with_mobs() -> Shed {
   _ = shed.add_mob("Lambs", :lambs)
   shed
 }
+
+// A day of a realistic size, on which three counts have to be worked out in turn.
+pub fn busy_shed() -> Shed {
+  var shed = open_shed()
+  ((hemi, hemi_id), (isla, isla_id)) = (invited("Hemi", :shearer), invited("Isla", :shearer))
+  shed.setup.shearers.extend([hemi_id, isla_id])
+  shed.set_up(shed.setup)
+  _ = shed.add_mob("Two-tooth ewes")
+  _ = shed.add_mob("Mixed-age ewes")
+  _ = shed.add_mob("Works lambs", :lambs)
+  _ = shed.add_mob("Rams", :rams)
+  shed.enter(mere: "96 ? ? 6 291", tom: "84 102 ? 0 247", fay: "341 410 255 14")
+  _ = hemi.send(shed.tally_call(hemi, "91 110 70 8 279"))
+  _ = isla.send(shed.tally_call(isla, "70 83 50 0 ?"))
+  shed
+}

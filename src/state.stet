@@ -5,6 +5,7 @@ part rules
 import time
 import unicode
 import server/members
+import server/private_rows
 import server/private_rows { Private }
 import server/saved_state
 import server/store
@@ -56,6 +57,9 @@ pub CardIndexes is store.Indexes<(Text, Text), Private<Card>> {
   }
 }
 
+// One thing that someone did to a day. `action` follows their name, as in "added a mob".
+pub data Entry { at: Moment, author_id: Text, action: Text, details: List<Text> }
+
 // A private row is owned by its day, and is opened in access.stet for those who are on that day.
 pub type State {
   // By account id. Show these to others, and not email addresses.
@@ -64,6 +68,7 @@ pub type State {
   pub terms: store.Table<Text, Private<Terms>> = store.Table(),                  // by day
   pub mobs: store.Table<(Text, Text), Mob> = store.Table(),                      // by day and id
   pub sizes: store.Table<(Text, Text), Private<Count>> = store.Table(),          // by day and mob
+  pub history: store.Table<(Text, Text), Private<Entry>> = store.Table(),        // by day and id
 
   // By day and shearer.
   pub cards: store.Table<(Text, Text), Private<Card>, store.InMemory, CardIndexes> = store.Table(),

@@ -16,18 +16,24 @@ fn card_of(ewes: Count) -> Private<Card> {
   Private("day", card)
 }
 
+fn entry_by(author_id: Str) -> Private<Entry> {
+  Private("day", Entry { at: Moment.epoch(), author_id, action: "did something", details: [] })
+}
+
 // Returns the name of the rule that stops `user_id` from making this edit, or none. Mere has a
 // count for the ewes, and Fay has entered how many lambs there are.
-fn broken_rule(user_id: Str, make_edit: fn(edit State)) -> Text? {
+fn broken_rule(user_id: Str, is_logged: Bool = true, make_edit: fn(edit State)) -> Text? {
   var before = State {}
   before.days.insert("day", glenorchy())
   before.mobs.insert(("day", "ewes"), Mob { name: "Ewes", kind: :sheep })
   before.mobs.insert(("day", "lambs"), Mob { name: "Lambs", kind: :lambs })
   before.cards.insert(("day", "mere"), card_of(120))
   before.sizes.insert(("day", "lambs"), Private("day", Count(140)))
+  before.history.insert(("day", "1"), entry_by("boss"))
   role: Role = if user_id == "boss" { :boss } else { :shearer }
   var after = copy before, tx = saved_state.fake_tx(user_id, Moment.epoch(), role.rank())
   make_edit(edit after)
+  if is_logged { after.history.insert(("day", "9"), entry_by(user_id)) }
   saved_state.run_rules(before, after, edit tx)
   tx.broken_rule.map(broken => "{broken.text()}")
 }
@@ -90,4 +96,24 @@ test "only a boss can edit a counted mob" {
   expect broken_rule("fay", db => db.mobs.put(("day", "lambs"), rams)) is none
   expect broken_rule("fay", db => db.mobs.put(("day", "ewes"), rams))
     == "only a boss can edit a counted mob"
+}
+
+test "every change is in its day's history" {
+  rule = "every change is in its day's history"
+  moved = Day { ..glenorchy(), farm: "Kinloch" }
+  terms = Private("day", Terms { rates: Rates { sheep: 9.00, lambs: 9.00, rams: 9.00 } })
+  rams = Mob { name: "Rams", kind: :rams }
+  expect broken_rule("boss", is_logged: false, db => db.days.put("day", moved)) == rule
+  expect broken_rule("boss", is_logged: false, db => db.terms.put("day", terms)) == rule
+  expect broken_rule("fay", is_logged: false, db => db.mobs.put(("day", "rams"), rams)) == rule
+  expect broken_rule("fay", is_logged: false, db => db.sizes.remove(("day", "lambs"))) == rule
+  expect broken_rule("mere", is_logged: false, db => db.cards.remove(("day", "mere"))) == rule
+}
+
+test "the history is never forged or rewritten" {
+  rule = "the history is never forged or rewritten"
+  expect broken_rule("tom", db => db.history.put(("day", "2"), entry_by("tom"))) is none
+  expect broken_rule("tom", db => db.history.put(("day", "2"), entry_by("mere"))) == rule
+  expect broken_rule("tom", db => db.history.put(("day", "1"), entry_by("tom"))) == rule
+  expect broken_rule("boss", db => db.history.remove(("day", "1"))) == rule
 }

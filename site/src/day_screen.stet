@@ -3,14 +3,18 @@ import icons { Icon }
 import locale
 import ../../share/sheet { Line }
 import ../../src/days
+import ../../src/history { Limit }
 import ./figure_forms { SizesForm, TallyForm }
+import ./history_card { HistoryCard }
 import ./layout { Shell }
 import ./mobs_card { MobsCard }
 import ./reasoning { Reasoning }
 import ./tally_sheet { TallySheet }
 
-view DayScreen(day_id: Text) at "/days/{day_id}" in Shell {
+// `entries` is how much of the history to show.
+view DayScreen(day_id: Text, edit entries: Limit = 6) at "/days/{day_id}" in Shell {
   live day = await Server.days.one(day_id)
+  live recent = await Server.history.recent(day_id, @entries)
   var lit: Line? = none
 
   <title>"{@day.farm}, {locale.date(@day.date)}"</title>
@@ -39,6 +43,7 @@ view DayScreen(day_id: Text) at "/days/{day_id}" in Shell {
     </div>
     <div class="stack">
       if @day.allowed.has(:list_mobs) { <MobsCard day_id={day_id} listed={@day.mobs}/> }
+      <HistoryCard day_id={day_id} recent={@recent} on.more={@entries += 50}/>
     </div>
   </div>
 }

@@ -1,0 +1,41 @@
+// A day's notes and changes, with the newest first.
+import widgets/relative_time { RelativeTime }
+import ../../src/history
+import ../../src/history { Recent, ShownEntry }
+
+pub view HistoryCard(day_id: Text, recent: Recent, on.more) {
+  <section class="card stack" aria-label="Notes and history">
+    <h2>"Notes and history"</h2>
+    <form
+      class="note-form"
+      on.submit={
+        await Server.history.add_note(day_id, form)
+        form.reset()
+      }
+    >
+      <div>
+        <textarea
+          name="note"
+          aria-label="Note"
+          placeholder="Everyone on this day will see it"
+          required
+        ></textarea>
+      </div>
+      <button>"Leave note"</button>
+    </form>
+    <ol class="history">
+      for entry in recent.entries { <EntryRow entry={entry}/> }
+    </ol>
+    if recent.has_more {
+      <button class="link" on.click={on.more()}>"Show earlier"</button>
+    }
+  </section>
+}
+
+view EntryRow(entry: ShownEntry) {
+  <li>
+    <p><strong>{entry.author}</strong> " {entry.action}"</p>
+    for i, detail in entry.details key i { <p class="detail">{detail}</p> }
+    <RelativeTime at={entry.at} is_past={true} class="when"/>
+  </li>
+}
