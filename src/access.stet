@@ -50,7 +50,7 @@ pub fn viewer(db: State, user: User, day_id: Str) -> Viewer {
 // For a mutation, which is refused with the reason if its caller may not do `action`.
 pub fn writer(db: State, tx: Tx, day_id: Str, action: Action) -> Viewer {
   caller = viewer_for(db, tx.user_id, tx.role, day_id)
-  caller.permit(action)
+  if caller.refusal(action, tx.now) is some(reason) { fail calls.forbidden(reason) }
   caller
 }
 
@@ -73,28 +73,42 @@ fn Viewer.is_shearer(self) -> Bool { @day.shearers.has(@id) }
 
 // ## What they may do
 
-pub type Action = set_up | list_mobs | edit_counted_mob | hand_in | size_mobs | leave_note
-
-// Returns why the viewer may not do `action`, or none if they may.
-fn Viewer.refusal(self, action: Action) -> Str? {
-  match action {
-    :set_up if not @is_boss => "Only the crew boss can change how a day is set up."
-    :list_mobs if not (@is_boss or @is_farmer()) =>
-      "Only the farmer or the crew boss can change the mobs."
-    :edit_counted_mob if not @is_boss =>
-      "Shearers have counts for that mob, so only the crew boss can change it now."
-    :hand_in if not @is_shearer() => "Only a shearer who is on this day can hand in a tally."
-    :size_mobs if not @is_farmer() => "Only the farmer can enter a mob's size."
-    else => none
-  }
-}
-
-pub fn Viewer.permit(self, action: Action) {
-  if @refusal(action) is some(reason) { fail calls.forbidden(reason) }
-}
+pub type Action = set_up | list_mobs | hand_in | size_mobs | leave_note | accept | reopen
 
 // The page offers just these, which are what the server would allow.
-pub fn Viewer.allowed(self) -> List<Action> { Action.all.filter(it => @refusal(it) is none) }
+pub fn Viewer.allowed(self, now: Moment) -> List<Action> {
+  Action.all.filter(action => @refusal(action, now) is none)
+}
+
+// Returns why the viewer may not do `action`, or none if they may.
+fn Viewer.refusal(self, action: Action, now: Moment) -> Str? {
+  if wrong_person(action, @is_boss, @is_farmer(), @is_shearer()) is some(reason) { return reason }
+  wrong_time(action, is_accepted: @day.acceptance is not none, has_begun: @day.has_begun(now))
+}
+
+// In these tables, the first row that matches wins.
+table wrong_person(action: Action, is_boss: Bool, is_farmer: Bool, is_shearer: Bool) -> Str? {
+  :set_up or :accept or :reopen | false | _     | _     => "Only the crew boss can do that."
+  :list_mobs                    | false | false | _     => "Only the farmer or the crew boss can change the mobs."
+  :size_mobs                    | _     | false | _     => "Only the farmer can enter a mob's size."
+  :hand_in                      | _     | _     | false => "Only a shearer who is on this day can hand in a tally."
+  _                             | _     | _     | _     => none
+}
+
+table wrong_time(action: Action, is_accepted: Bool, has_begun: Bool) -> Str? {
+  :leave_note                       | _     | _     => none
+  :reopen                           | true  | _     => none
+  :reopen                           | false | _     => "This day is already open."
+  :accept                           | true  | _     => "This day has already been accepted."
+  _                                 | true  | _     => "This day has been accepted. The crew boss has to reopen it first."
+  :hand_in or :size_mobs or :accept | _     | false => "That day hasn't come yet."
+  _                                 | _     | _     => none
+}
+
+// A new name or kind would change what the shearers' counts mean, and what they're paid for them.
+pub fn Viewer.may_edit_mob(self, db: State, mob_id: Str) -> Bool {
+  @is_boss or not db.is_counted(mob_id)
+}
 
 // ## What they may read
 

@@ -2,6 +2,7 @@ import calls { Edit, Seen }
 import server/access_test { Customer }
 import server/scenarios { anonymous }
 import server/two_worlds
+import ./acceptance
 import ./account { joined, signed_in }
 import ./main { play }
 import ./mobs
@@ -43,12 +44,14 @@ fn set_up_users(name: Str) -> Customer {
   _ = shed.fay.send(Server.mobs.update(shed.day_id, ewes, Edit.of(details, renamed)))
   shed.fay.send(Server.mobs.remove(shed.day_id, Seen.of(shed.day().mobs[1])))
   shed.enter(mere: "120 120", fay: "210")
+  shed.accept()
+  shed.boss.send(Server.acceptance.reopen(Seen.of(shed.day().version), "{name} recounted"))
 
   (boss, tom_id) = (copy shed.boss, shed.setup.shearers[1])
   Customer {
     people: [shed.mere, shed.fay],
     staff: [copy boss],  // A boss may see every day.
-    staff_only: ["/_calls/people/*", "/_calls/setup/*"],
+    staff_only: ["/_calls/acceptance/*", "/_calls/people/*", "/_calls/setup/*"],
     refused: [
       (signed_out, "/_calls/account/me"),
       (shed.mere, "/_calls/mobs/* /_calls/figures/* except /_calls/figures/hand_in"),

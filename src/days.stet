@@ -1,7 +1,9 @@
 // What people read about the days that they have a part in.
 import time
-import server/backend { User }
+import server/backend { Now, User }
 import ../share/board { Board, Heading }
+import ./acceptance
+import ./acceptance { Status, Version }
 import ./access
 import ./access { Viewer }
 import ./account
@@ -20,11 +22,16 @@ export query list(user: User, db: State) -> List<ListedDay> {
     .map(viewer => ListedDay { id: viewer.day_id, date: viewer.day.date, farm: viewer.day.farm })
 }
 
+pub data Accepted { boss: Text, at: Moment }
+
 pub data ShownDay {
   id: Text,
   date: time.Date,
   farm: Text,
   farmer: Text,
+  version: Version,
+  status: Status,
+  accepted: Accepted?,
   mobs: List<ShownMob>,
   board: Board,
   own_tally: Tally,
@@ -32,18 +39,25 @@ pub data ShownDay {
   allowed: List<Action>,
 }
 
-export query one(user: User, db: State, day_id: Text) -> ShownDay {
+export query one(user: User, db: State, now: Now, day_id: Text) -> ShownDay {
   viewer = access.viewer(db, user, day_id)
+  board = board_of(db, viewer)
   ShownDay {
     id: day_id,
     date: viewer.day.date,
     farm: viewer.day.farm,
     farmer: account.name_of(db, viewer.day.farmer_id),
+    version: acceptance.version_of(db, viewer),
+    status: acceptance.status_of(viewer.day, board.working.sheet, now),
+    accepted: viewer.day.acceptance.map(it => Accepted {
+      boss: account.name_of(db, it.boss_id),
+      at: it.at,
+    }),
     mobs: mobs.of_day(db, viewer),
-    board: board_of(db, viewer),
+    board,
     own_tally: figures.tally_of(db, viewer),
     sizes: figures.sizes_of(db, viewer),
-    allowed: viewer.allowed(),
+    allowed: viewer.allowed(now),
   }
 }
 

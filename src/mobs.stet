@@ -22,7 +22,7 @@ fn shown(db: State, viewer: Viewer, id: Str, mob: Mob) -> ShownMob {
   ShownMob {
     id,
     details: details_of(mob),
-    may_edit: not db.is_counted(id) or viewer.allowed().has(:edit_counted_mob),
+    may_edit: viewer.may_edit_mob(db, id),
     has_figures: db.is_counted(id) or db.sizes.has((viewer.day_id, id)),
   }
 }
@@ -55,9 +55,12 @@ export mutation update(
   saved = details_of(saved_mob(db, writer, mob_id))
   details = change.over(saved)
   if details == saved { return details }
+  if not writer.may_edit_mob(db, mob_id) {
+    fail calls.forbidden(
+      "Shearers have counts for that mob, so only the crew boss can change it now."
+    )
+  }
 
-  // A new name or kind would change what the shearers' counts mean, and what they're paid for them.
-  if db.is_counted(mob_id) { writer.permit(:edit_counted_mob) }
   db.mobs.put((day_id, mob_id), checked_mob(db, writer, mob_id, details))
   history.record(edit db, edit tx, day_id, "changed a mob", [
     "{details.text()}, was {saved.text()}",

@@ -18,7 +18,7 @@ pub State is saved_state.Stored {
 
     boss_sets_up = days.all_changes(before.days, (_, _, _) => is_boss)
       and terms.all_changes(before.terms, (_, _, _) => is_boss)
-    kept_boss_sets_up = tx.keeps_rule("only a boss sets up a day", boss_sets_up)
+    kept_boss_sets_up = tx.keeps_rule("only a boss sets up, accepts or reopens a day", boss_sets_up)
     proved require kept_boss_sets_up
 
     right_lister = mobs.all_changes(before.mobs, (key, _, _) => {
@@ -61,8 +61,37 @@ pub State is saved_state.Stored {
 
     kept_history = tx.keeps_rule("the history is never forged or rewritten", history_is_true)
     proved require kept_history
+
+    kept_locked = tx.keeps_rule("an accepted day is locked", keeps_accepted_days(before, after))
+    proved require kept_locked
+
+    // This works the sheet out again for itself, whatever the mutation did.
+    accepts_settled = days.all_changes(before.days, (day_id, _, new_day) => {
+      day = new_day else return true
+      reader = private_rows.read_as(day_id)
+      day.acceptance is none
+        or is_settled(day_sheet.worked_out(after, day_id, day.shearers, reader).sheet)
+    })
+
+    tx.guard_rule("a day is only accepted with no blank and no conflict", accepts_settled)
   }
 }
+
+// All that can happen to an accepted day is that it's reopened.
+fn keeps_accepted_days(before: State, after: State) -> Bool {
+  only_reopened = after.days.all_changes(before.days, (_, old_day, new_day) => {
+    day = old_day else return true
+    day.acceptance is none or new_day == Day { ..day, acceptance: none }
+  })
+
+  only_reopened
+    and after.terms.all_changes(before.terms, (day_id, _, _) => before.is_open(day_id))
+    and after.mobs.all_changes(before.mobs, (key, _, _) => before.is_open(key.0))
+    and after.sizes.all_changes(before.sizes, (key, _, _) => before.is_open(key.0))
+    and after.cards.all_changes(before.cards, (key, _, _) => before.is_open(key.0))
+}
+
+fn State.is_open(self, day_id: Str) -> Bool { @days.get(day_id)?.acceptance is none }
 
 fn is_recorded(before: State, after: State) -> Bool {
   after.days.all_changes(before.days, (day_id, _, _) => has_new_entry(before, after, day_id))

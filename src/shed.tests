@@ -1,9 +1,10 @@
 // The people and the day that most scenes start from.
-import calls { Edit, ExportCall }
+import calls { Edit, ExportCall, Seen }
 import time
 import server/scenarios { TestClient }
 import ../share/rates { Kind, Rates }
 import ../share/sheet { Count }
+import ./acceptance
 import ./account { signed_in }
 import ./days
 import ./days { ShownDay }
@@ -92,6 +93,17 @@ pub fn shed_with_mobs() -> Shed {
   _ = shed.add_mob("Lambs", :lambs)
   shed
 }
+
+// Three counts are worked out, so Mere has 120 ewes and 80 lambs, and Tom has 90 and 60.
+pub fn settled_shed() -> Shed {
+  shed = shed_with_mobs()
+  shed.enter(mere: "? ? 200", tom: "90 ? 150", fay: "210 ?")
+  shed
+}
+
+pub fn Shed.accepting(self) -> ExportCall<()> { Server.acceptance.accept(Seen.of(@day().version)) }
+
+pub fn Shed.accept(self) { @boss.send(@accepting()) }
 
 // A day of a realistic size, on which three counts have to be worked out in turn.
 pub fn busy_shed() -> Shed {

@@ -9,8 +9,10 @@ import server/private_rows
 import server/private_rows { Private }
 import server/saved_state
 import server/store
+import ../share/checking { is_settled }
 import ../share/rates { Kind, Rates }
 import ../share/sheet { Count }
+import ./day_sheet
 import ./roles { Role }
 
 // A form shows the message that follows each `where`.
@@ -24,7 +26,18 @@ pub type MobName = Text
   where not it.is_blank() and it.char_count() <= 40, "Name the mob, in up to 40 characters."
 
 // One day's shearing at one farm. `shearers` has the account ids of those who have a stand.
-pub data Day { date: time.Date, farm: FarmName, farmer_id: Text, shearers: List<Text> }
+pub data Day {
+  date: time.Date,
+  farm: FarmName,
+  farmer_id: Text,
+  shearers: List<Text>,
+  acceptance: Acceptance? = none,
+}
+
+pub data Acceptance { boss_id: Text, at: Moment }
+
+// The server doesn't know the shed's time zone, so this goes by the first zone to reach the date.
+pub fn Day.has_begun(self, now: Moment) -> Bool { @date <= time.date(now + 14h) }
 
 pub data DayIndexes { person: store.Index<Text>, place: store.Index<(time.Date, Text)> }
 

@@ -10,6 +10,10 @@ fn glenorchy() -> Day {
   }
 }
 
+fn accepted() -> Day {
+  Day { ..glenorchy(), acceptance: Acceptance { boss_id: "boss", at: Moment.epoch() } }
+}
+
 fn card_of(ewes: Count) -> Private<Card> {
   var card = Card {}
   card.counts["ewes"] = ewes
@@ -22,9 +26,14 @@ fn entry_by(author_id: Str) -> Private<Entry> {
 
 // Returns the name of the rule that stops `user_id` from making this edit, or none. Mere has a
 // count for the ewes, and Fay has entered how many lambs there are.
-fn broken_rule(user_id: Str, is_logged: Bool = true, make_edit: fn(edit State)) -> Text? {
+fn broken_rule(
+  user_id: Str,
+  is_logged: Bool = true,
+  is_accepted: Bool = false,
+  make_edit: fn(edit State),
+) -> Text? {
   var before = State {}
-  before.days.insert("day", glenorchy())
+  before.days.insert("day", if is_accepted { accepted() } else { glenorchy() })
   before.mobs.insert(("day", "ewes"), Mob { name: "Ewes", kind: :sheep })
   before.mobs.insert(("day", "lambs"), Mob { name: "Lambs", kind: :lambs })
   before.cards.insert(("day", "mere"), card_of(120))
@@ -44,13 +53,14 @@ test "only a boss can set someone else's name" {
     == "only a boss can set someone else's name"
 }
 
-test "only a boss sets up a day" {
+test "only a boss sets up, accepts or reopens a day" {
   moved = Day { ..glenorchy(), farm: "Kinloch" }
   expect broken_rule("boss", db => db.days.put("day", moved)) is none
   expect broken_rule(each("fay", "mere"), db => db.days.put("day", moved))
-    == "only a boss sets up a day"
+    == "only a boss sets up, accepts or reopens a day"
   raised = Private("day", Terms { rates: Rates { sheep: 9.00, lambs: 9.00, rams: 9.00 } })
-  expect broken_rule("mere", db => db.terms.put("day", raised)) == "only a boss sets up a day"
+  expect broken_rule("mere", db => db.terms.put("day", raised))
+    == "only a boss sets up, accepts or reopens a day"
 }
 
 test "only the farmer or a boss lists the mobs" {
@@ -116,4 +126,25 @@ test "the history is never forged or rewritten" {
   expect broken_rule("tom", db => db.history.put(("day", "2"), entry_by("mere"))) == rule
   expect broken_rule("tom", db => db.history.put(("day", "1"), entry_by("tom"))) == rule
   expect broken_rule("boss", db => db.history.remove(("day", "1"))) == rule
+}
+
+test "an accepted day is locked" {
+  rule = "an accepted day is locked"
+  moved = Day { ..each(glenorchy(), accepted()), farm: "Kinloch" }
+  terms = Private("day", Terms { rates: Rates { sheep: 9.00, lambs: 9.00, rams: 9.00 } })
+  rams = Mob { name: "Rams", kind: :rams }
+  expect broken_rule("boss", is_accepted: true, db => db.days.put("day", glenorchy())) is none
+  expect broken_rule("boss", is_accepted: true, db => db.days.put("day", moved)) == rule
+  expect broken_rule("boss", is_accepted: true, db => db.terms.put("day", terms)) == rule
+  expect broken_rule("fay", is_accepted: true, db => db.mobs.put(("day", "rams"), rams)) == rule
+  expect broken_rule("fay", is_accepted: true, db => db.sizes.remove(("day", "lambs"))) == rule
+  expect broken_rule("mere", is_accepted: true, db => db.cards.remove(("day", "mere"))) == rule
+}
+
+test "a day is only accepted with no blank and no conflict" {
+  // Without Tom, the size of the mob settles Mere's lambs.
+  only_mere = Day { ..accepted(), shearers: ["mere"] }
+  expect broken_rule("boss", db => db.days.put("day", only_mere)) is none
+  expect broken_rule("boss", db => db.days.put("day", accepted()))
+    == "a day is only accepted with no blank and no conflict"
 }

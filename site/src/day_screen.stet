@@ -10,6 +10,7 @@ import ./layout { Shell }
 import ./mobs_card { MobsCard }
 import ./reasoning { Reasoning }
 import ./tally_sheet { TallySheet }
+import ./verdict { StatusBadge, Verdict }
 
 // `entries` is how much of the history to show.
 view DayScreen(day_id: Text, edit entries: Limit = 6) at "/days/{day_id}" in Shell {
@@ -23,6 +24,7 @@ view DayScreen(day_id: Text, edit entries: Limit = 6) at "/days/{day_id}" in She
       <h1>{@day.farm}</h1>
       <p>"{locale.date(@day.date, :full)}, for {@day.farmer}"</p>
     </hgroup>
+    <StatusBadge status={@day.status}/>
     if @day.allowed.has(:set_up) {
       <a class="button" href="/days/{day_id}/setup"><Icon name={icons.settings_2}/>"Set up"</a>
     }
@@ -39,6 +41,7 @@ view DayScreen(day_id: Text, edit entries: Limit = 6) at "/days/{day_id}" in She
       } else {
         <TallySheet board={@day.board} lit={@lit}/>
         <Reasoning board={@day.board} lit={edit @lit}/>
+        <Verdict day={@day}/>
       }
     </div>
     <div class="stack">

@@ -1,0 +1,104 @@
+// Where a day stands, and the boss's decision on it. This follows the reasoning, so that a boss
+// comes to the button only after reading that.
+import calls
+import icons { Icon }
+import locale
+import widgets/dialog
+import ../../share/checking { blank_cells, conflicts }
+import ../../src/acceptance
+import ../../src/acceptance { Status }
+import ../../src/days { ShownDay }
+import ./wording { total_names }
+
+pub view StatusBadge(status: Status) {
+  <span
+    class="badge"
+    class.success={status is :accepted}
+    class.danger={status is :conflict}
+    class.primary={status is :ready}
+    class.warning={status is :counting}
+  >
+    {status.label}
+  </span>
+}
+
+pub view Verdict(day: ShownDay) {
+  live decision = calls.deciding_on(day.version)
+  var is_reopening = false
+
+  <section class="verdict" class.accepted={day.status is :accepted} aria-label="Acceptance">
+    <p>{standing(day)}</p>
+    if day.status is :ready and day.allowed.has(:accept) {
+      <button
+        class="primary"
+        on.click={
+          if await dialog.confirm("Accept this day?", detail: caution(day), accept: "Accept") {
+            await Server.acceptance.accept(@decision.seen)
+          }
+        }
+      >
+        <Icon name={icons.check}/>
+        "Accept the day"
+      </button>
+    }
+    if day.allowed.has(:reopen) {
+      <button on.click={@is_reopening = true}>"Reopen…"</button>
+      if @is_reopening {
+        <dialog.Dialog aria-label="Reopen this day" on.close={@is_reopening = false}>
+          <form
+            on.submit={
+              await Server.acceptance.reopen(@decision.seen, form)
+              @is_reopening = false
+            }
+          >
+            <h2>"Reopen this day?"</h2>
+            <p>
+              "Its figures can then be changed, and it's left out of pay until you accept it again."
+            </p>
+            <label>"Why?" <textarea name="reason" required autofocus></textarea></label>
+            <footer>
+              <button class="primary">"Reopen"</button>
+              <button type="button" on.click={@is_reopening = false}>"Cancel"</button>
+            </footer>
+          </form>
+        </dialog.Dialog>
+      }
+    }
+  </section>
+}
+
+fn standing(day: ShownDay) -> Text {
+  if day.accepted is some(accepted) {
+    return "{accepted.boss} accepted this day on {locale.moment_date(accepted.at)}. Its figures are locked."
+  }
+
+  sheet = day.board.working.sheet
+  match day.status {
+    :upcoming => "This day hasn't come yet. Figures can be entered once it has."
+    :conflict => {
+      totals = conflicts(sheet).size.with_noun("total", "totals")
+      "This day can't be accepted, with {totals} in conflict."
+    }
+    :counting => {
+      counts = blank_cells(sheet).size.with_noun("count", "counts")
+      "This day can't be accepted yet, with {counts} still unknown."
+    }
+    :ready | :accepted =>
+      "Every count is known, and nothing conflicts. The crew boss can accept this day."
+  }
+}
+
+// What a boss should know that they're agreeing to.
+fn caution(day: ShownDay) -> Text {
+  (steps, missing) = (day.board.working.steps.size, day.board.missing_totals())
+  var text = ""
+  if steps > 0 {
+    text.add("It has {steps.with_noun("worked-out count", "worked-out counts")}. ")
+  }
+
+  if not missing.is_empty() {
+    text.add("Nobody has given {total_names(day.board, missing)}. ")
+  }
+
+  text + "Its figures will be locked, and will count toward pay."
+}

@@ -1,0 +1,177 @@
+import calls { Edit, ExportCall }
+import tasks
+import test_tabs { css }
+import server/scenarios { becomes_true, kill, start, wait }
+import ./history { latest }
+import ./main { play }
+import ./mobs
+import ./setup { Setup }
+import ./shed { march, open_shed, settled_shed, Shed, shed_with_mobs }
+import ./days
+
+with scenarios
+
+fn reopening(shed: Shed) -> ExportCall<()> {
+  Server.acceptance.reopen(Seen.of(shed.day().version), "Tom found his notebook.")
+}
+
+test "a blank, a negative result or a conflict blocks acceptance" {
+  play(() => {
+    shed = shed_with_mobs()
+    (mere, fay, refusal) = each(
+      ("? ? 200", "? ?", "This day can't be accepted while a count is unknown."),
+      ("120 ? 100", "? ?", "This day can't be accepted until its figures add up."),
+      ("120 ? 100", "210 140", "This day can't be accepted until its figures add up."),
+      ("120 ? 200", "210 141", "This day can't be accepted until its figures add up."),
+      ("120 80 201", "210 140", "This day can't be accepted until its figures add up."),
+    )
+    shed.enter(mere: mere, tom: "90 60 150", fay: fay)
+    expect shed.accept() fails e and e.message == refusal
+  })
+}
+
+test "a day with no mobs can't be accepted" {
+  play(() => {
+    expect open_shed().accept() fails e and e.message == "This day has no mobs yet."
+  })
+}
+
+test "only a boss accepts or reopens a day" {
+  play(() => {
+    shed = settled_shed()
+    for person in [copy shed.fay, copy shed.mere] {
+      expect person.send(shed.accepting()) fails e and e.kind is :forbidden
+    }
+
+    shed.accept()
+    for person in [copy shed.fay, copy shed.mere] {
+      expect person.send(reopening(shed)) fails e and e.kind is :forbidden
+    }
+  })
+}
+
+test "nothing on an accepted day changes, even after a restart, until it's reopened" {
+  play(() => {
+    shed = settled_shed()
+    shed.accept()
+    kill()
+    start([])
+    locked = "This day has been accepted. The crew boss has to reopen it first."
+    expect shed.enter(mere: "120 80 200") fails e and e.message == locked
+    expect shed.enter(fay: "210 140") fails e and e.message == locked
+    expect shed.add_mob("Rams") fails e and e.message == locked
+    expect shed.set_up(Setup { ..shed.setup, farm: "Kinloch" }) fails e and e.message == locked
+    ewes = copy shed.day().mobs[0]
+    change = Edit.of(ewes.details, mobs.Details { name: "Rams", kind: :rams })
+    expect shed.boss.send(Server.mobs.update(shed.day_id, ewes.id, change)) fails e
+      and e.message == locked
+
+    shed.tom.send(Server.history.add_note(shed.day_id, "I've found my notebook."))
+    shed.boss.send(reopening(shed))
+    expect latest(shed, 1) == ["Crew boss reopened the day; Tom found his notebook."]
+    shed.enter(tom: "90 60 150")
+    expect shed.day().status is :ready
+  })
+}
+
+test "an acceptance that arrives late doesn't undo a reopening" {
+  play(() => {
+    shed = settled_shed()
+    late = shed.accepting()
+    shed.accept()
+    shed.boss.send(reopening(shed))
+    expect shed.boss.send(late) fails e and e.code == "changed_elsewhere"
+  })
+}
+
+test "if a correction races an acceptance, exactly one of them is saved" {
+  play(() => {
+    simulate(only: [], () => {
+      shed = settled_shed()
+      (accepting, correcting) = (shed.accepting(), shed.tally_call(shed.mere, "? ? 205"))
+      replies = tasks.map_index(2, i => {
+        if i == 0 { shed.boss.post_call(accepting) } else { shed.mere.post_call(correcting) }
+      })
+
+      expect replies.count(reply => reply.status() == 200) == 1
+      has_correction = shed.mere.send(Server.days.one(shed.day_id)).own_tally.total == 205
+      expect has_correction != (shed.day().status is :accepted)
+    })
+  })
+}
+
+test "a day is accepted once, even if the server crashes or its disk fails" {
+  play(() => {
+    shed = settled_shed()
+    (same_call, accepting) = (shed.boss.with_header("idempotency-key", "k1"), shed.accepting())
+    _ = simulate(() => same_call.post_call(accepting))
+    same_call.send(accepting)
+    expect latest(shed, 2) == ["Fay entered mob sizes; Ewes: 210", "Crew boss accepted the day"]
+  })
+}
+
+test "a day that hasn't come takes no figures and no acceptance, but one that has passed does" {
+  play(() => {
+    shed = settled_shed()
+    shed.set_up(Setup { ..shed.setup, date: march(3) })
+    expect shed.day().status is :upcoming
+    expect shed.enter(mere: "1 1 2") fails e and e.message == "That day hasn't come yet."
+    expect shed.enter(fay: "1 1") fails e and e.message == "That day hasn't come yet."
+    expect shed.accept() fails e and e.message == "That day hasn't come yet."
+    wait(96h)
+    shed.enter(tom: "90 60 150")
+    shed.accept()
+  })
+}
+
+// ## Through the page
+
+test "the boss accepts a day, which takes away everyone's forms, and then reopens it"
+    with test_tabs {
+  play(() => {
+    shed = settled_shed()
+    (office, meres) = (shed.boss.open_tab(shed.path()), shed.mere.open_tab(shed.path()))
+    expect meres.is_visible("Ready to accept") and not meres.is_visible("Accept the day")
+    office.click("Accept the day")
+    expect office.is_visible(
+      "It has 3 worked-out counts. Nobody has given the mob size for Lambs. Its figures will be locked, and will count toward pay."
+    )
+    office.click("Accept")
+    expect office.is_visible("Crew boss accepted this day on Mar 1, 2027. Its figures are locked.")
+    expect becomes_true(15s, () => not meres.is_visible("Hand in tally"))
+    expect meres.texts(css(".paper .worked-out")) == ["120*", "80*", "60*", "140*", "350*"]
+
+    office.click("Reopen…")
+    office.type("Why?", "Tom found his notebook.")
+    office.click("Reopen")
+    expect becomes_true(15s, () => meres.is_visible("Hand in tally"))
+  })
+}
+
+test "a figure that changes while the boss is deciding stops the acceptance" with test_tabs {
+  play(() => {
+    shed = settled_shed()
+    office = shed.boss.open_tab(shed.path())
+    office.click("Accept the day")
+    shed.enter(mere: "? ? 290")
+    wait(each(0s, 15s))
+    office.click("Accept")
+    expect office.has_text(css("body"), "has changed since")
+    expect shed.day().status is :ready
+  })
+}
+
+test "a day that's blocked says why, and has no button to accept it" with test_tabs {
+  play(() => {
+    shed = shed_with_mobs()
+    shed.enter(mere: "120 ? ?")
+    office = shed.boss.open_tab(shed.path())
+    expect office.texts(css(".verdict"))
+      == ["This day can't be accepted yet, with 3 counts still unknown."]
+    shed.enter(mere: "120 ? 100")
+    office.reload()
+    expect office.texts(css(".verdict"))
+      == ["This day can't be accepted, with 1 total in conflict."]
+    expect office.is_visible("Doesn't add up")
+  })
+}
