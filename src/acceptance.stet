@@ -38,11 +38,13 @@ export mutation accept(_: Staff, edit db: State, edit tx: Tx, seen: Seen<Version
   day_id = seen.value.day_id
   boss = access.writer(db, tx, day_id, :accept)
   seen.check_unchanged(version_of(db, boss), message: changed)
-  check_settled(boss.working(db).sheet)
 
   acceptance = Acceptance { boss_id: boss.id, at: tx.now }
   db.days.put(day_id, Day { ..boss.day, acceptance })
   history.record(edit db, edit tx, day_id, "accepted the day")
+
+  // This comes last, so that it judges just what would be saved. If it fails, nothing is.
+  check_settled(boss.working(db).sheet)
 }
 
 fn check_settled(sheet: Sheet) {

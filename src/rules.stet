@@ -73,7 +73,9 @@ pub State is saved_state.Stored {
         or is_settled(day_sheet.worked_out(after, day_id, day.shearers, reader).sheet)
     })
 
-    tx.guard_rule("a day is only accepted with no blank and no conflict", accepts_settled)
+    kept_settled =
+      tx.keeps_rule("a day is only accepted with no blank and no conflict", accepts_settled)
+    proved require kept_settled
   }
 }
 
