@@ -1,6 +1,7 @@
 // Who may see and do what. Queries and mutations get their rows from these functions, and don't
 // test the caller themselves.
 import calls
+import calls { CallError }
 import server/backend { Tx, User }
 import server/private_rows { Reader }
 import ../share/rates { Rates }
@@ -50,7 +51,7 @@ pub fn viewer(db: State, user: User, day_id: Str) -> Viewer {
 // For a mutation, which is refused with the reason if its caller may not do `action`.
 pub fn writer(db: State, tx: Tx, day_id: Str, action: Action) -> Viewer {
   caller = viewer_for(db, tx.user_id, tx.role, day_id)
-  if caller.refusal(action, tx.now) is some(reason) { fail calls.forbidden(reason) }
+  if caller.refusal(action, tx.now) is some(refusal) { fail refusal }
   caller
 }
 
@@ -81,9 +82,13 @@ pub fn Viewer.allowed(self, now: Moment) -> List<Action> {
 }
 
 // Returns why the viewer may not do `action`, or none if they may.
-fn Viewer.refusal(self, action: Action, now: Moment) -> Str? {
-  if wrong_person(action, @is_boss, @is_farmer(), @is_shearer()) is some(reason) { return reason }
-  wrong_time(action, is_accepted: @day.acceptance is not none, has_begun: @day.has_begun(now))
+fn Viewer.refusal(self, action: Action, now: Moment) -> CallError? {
+  if wrong_person(action, @is_boss, @is_farmer(), @is_shearer()) is some(reason) {
+    return calls.forbidden(reason)
+  }
+
+  is_accepted = @day.acceptance is not none
+  calls.invalid(try wrong_time(action, is_accepted, @day.has_begun(now)))
 }
 
 // In these tables, the first row that matches wins.

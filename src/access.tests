@@ -2,11 +2,11 @@ import calls { Edit, Seen }
 import server/access_test { Customer }
 import server/scenarios { anonymous }
 import server/two_worlds
-import ./acceptance
 import ./account { joined, signed_in }
 import ./main { play }
 import ./mobs
 import ./people { invited }
+import ./setup { Setup }
 import ./shed { open_shed }
 
 // This fails if someone can see or change a day that they have no part in, or use what's only for a
@@ -44,8 +44,11 @@ fn set_up_users(name: Str) -> Customer {
   _ = shed.fay.send(Server.mobs.update(shed.day_id, ewes, Edit.of(details, renamed)))
   shed.fay.send(Server.mobs.remove(shed.day_id, Seen.of(shed.day().mobs[1])))
   shed.enter(mere: "120 120", fay: "210")
-  shed.accept()
-  shed.boss.send(Server.acceptance.reopen(Seen.of(shed.day().version), "{name} recounted"))
+
+  paid = shed.another_day(Setup { ..shed.setup, farm: "{name} downs" })
+  _ = paid.add_mob("{name} hoggets")
+  paid.enter(mere: "120 120", fay: "210")
+  paid.accept()
 
   (boss, tom_id) = (copy shed.boss, shed.setup.shearers[1])
   Customer {

@@ -1,4 +1,4 @@
-// What people read about the days that they have a part in.
+// One day, as someone who has a part in it sees it.
 import time
 import server/backend { Now, User }
 import ../share/board { Board, Heading }
@@ -14,13 +14,6 @@ import ./mobs { ShownMob }
 import ./state { State }
 
 pub type Action = access.Action
-
-pub data ListedDay { key id: Text, date: time.Date, farm: Text }
-
-export query list(user: User, db: State) -> List<ListedDay> {
-  access.visible_days(db, user)
-    .map(viewer => ListedDay { id: viewer.day_id, date: viewer.day.date, farm: viewer.day.farm })
-}
 
 pub data Accepted { boss: Text, at: Moment }
 

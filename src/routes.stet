@@ -4,6 +4,7 @@ import server/http
 import ./acceptance
 import ./account
 import ./account_mail
+import ./day_list
 import ./days
 import ./figures
 import ./history
@@ -24,6 +25,7 @@ pub fn config() -> http.Config {
 pub fn add(edit router: backend.Router) {
   acceptance.add_routes(edit router)
   account.add_routes(edit router)
+  day_list.add_routes(edit router)
   days.add_routes(edit router)
   figures.add_routes(edit router)
   history.add_routes(edit router)

@@ -1,6 +1,7 @@
 import test_tabs { css }
 import server/scenarios { anonymous, becomes_true, wait }
 import ./account { signed_in }
+import ./day_list
 import ./days
 import ./main { play }
 import ./people { invited }
@@ -20,10 +21,11 @@ test "a day is listed, newest first, for the boss and for just the people who ar
 
     _ = shed.boss.send(Server.setup.create(Setup { ..shed.setup, date: march(2) }))
     for person in [copy shed.boss, copy shed.fay, copy shed.tom] {
-      expect person.send(Server.days.list()).map(day => day.date) == [march(3), march(2), march(1)]
+      expect person.send(Server.day_list.all()).map(day => day.date)
+        == [march(3), march(2), march(1)]
     }
 
-    expect shed.mere.send(Server.days.list()).map(day => day.date) == [march(2), march(1)]
+    expect shed.mere.send(Server.day_list.all()).map(day => day.date) == [march(2), march(1)]
   })
 }
 
@@ -31,7 +33,7 @@ test "a stranger can't tell a day from one that doesn't exist" {
   play(() => {
     shed = open_shed()
     (stranger, _) = invited("Sam", each(:waiting, :farmer, :shearer))
-    expect stranger.send(Server.days.list()).is_empty()
+    expect stranger.send(Server.day_list.all()).is_empty()
     for id in [copy shed.day_id, "no-such-day"] {
       expect stranger.send(Server.days.one(id)) fails e
         and e.message == "That day has been deleted, or you aren't on it."

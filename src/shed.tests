@@ -45,6 +45,11 @@ pub fn open_shed(suffix: Str = "") -> Shed {
   Shed { boss, fay, mere, tom, setup, day_id }
 }
 
+// The same people, on another sheet.
+pub fn Shed.another_day(self, setup: Setup) -> Shed {
+  Shed { ..self, setup, day_id: @boss.send(Server.setup.create(setup)) }
+}
+
 pub fn Shed.path(self) -> Text { "/days/{@day_id}" }
 
 pub fn Shed.set_up(self, changed: Setup) {

@@ -1,0 +1,79 @@
+// The list of days on the first screen, and what each is waiting for from the person who's looking.
+import time
+import server/backend { Now, User }
+import ../share/checking { conflicts }
+import ../share/sheet { blanks_in, Line, Sheet, Sum, sum_of }
+import ./acceptance
+import ./acceptance { Status }
+import ./access
+import ./access { Viewer }
+import ./account
+import ./state { State }
+
+pub table Task  | label: Str {
+  check_figures | "Check your figures"
+  add_mobs      | "Add the mobs"
+  hand_in       | "Hand in your tally"
+  size_mobs     | "Enter the mob sizes"
+  accept        | "Read the reasoning and accept"
+}
+
+// How many of the figures that are expected have come in.
+pub data Progress { done: Int, of: Int }
+
+pub data ListedDay {
+  key id: Text,
+  date: time.Date,
+  farm: Text,
+  farmer: Text,
+  status: Status,
+  shorn: Sum,
+  tallies: Progress,
+  sizes: Progress,
+  task: Task?,
+}
+
+// The newest come first.
+export query all(user: User, db: State, now: Now) -> List<ListedDay> {
+  access.visible_days(db, user).map(viewer => listed(db, viewer, now))
+}
+
+fn listed(db: State, viewer: Viewer, now: Moment) -> ListedDay {
+  (id, day, sheet) = (viewer.day_id, viewer.day, viewer.working(db).sheet)
+  status = acceptance.status_of(day, sheet, now)
+  ListedDay {
+    id,
+    date: day.date,
+    farm: day.farm,
+    farmer: account.name_of(db, day.farmer_id),
+    status,
+    shorn: sum_of(sheet.cells),
+    tallies: Progress { done: db.cards.count_under(id), of: day.shearers.size },
+    sizes: Progress { done: db.sizes.count_under(id), of: db.mobs.count_under(id) },
+    task: task_for(db, viewer, sheet, status, now),
+  }
+}
+
+fn task_for(db: State, viewer: Viewer, sheet: Sheet, status: Status, now: Moment) -> Task? {
+  allowed = viewer.allowed(now)
+  if sheet.cells.is_empty() {
+    return if allowed.has(:list_mobs) { :add_mobs } else { none }
+  }
+
+  in_conflict = conflicts(sheet).map(conflict => copy conflict.total.line)
+  if allowed.has(:hand_in) {
+    own_row = Line.shearer(viewer.id)
+    if in_conflict.has(own_row) { return :check_figures }
+    has_handed_in = db.cards.has((viewer.day_id, viewer.id))
+    if not has_handed_in or blanks_in(sheet.cells, own_row) > 0 { return :hand_in }
+  }
+
+  if allowed.has(:size_mobs) {
+    if in_conflict.any(line => line is :mob(_)) { return :check_figures }
+    if db.sizes.count_under(viewer.day_id) < db.mobs.count_under(viewer.day_id) {
+      return :size_mobs
+    }
+  }
+
+  if allowed.has(:accept) and status is :ready { :accept } else { none }
+}
