@@ -26,6 +26,7 @@ pub data ShownDay {
   status: Status,
   accepted: Accepted?,
   mobs: List<ShownMob>,
+  has_figures: Bool,
   board: Board,
   own_tally: Tally,
   sizes: List<MobFigure>,
@@ -47,6 +48,7 @@ export query one(user: User, db: State, now: Now, day_id: Text) -> ShownDay {
       at: it.at,
     }),
     mobs: mobs.of_day(db, viewer),
+    has_figures: db.has_figures(day_id),
     board,
     own_tally: figures.tally_of(db, viewer),
     sizes: figures.sizes_of(db, viewer),

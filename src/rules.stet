@@ -121,7 +121,8 @@ fn keeps_figures(before: State, after: State) -> Bool {
   })
 
   mobs_stay = after.mobs.all_changes(before.mobs, (key, _, new_mob) => {
-    new_mob is not none or not (after.is_counted(key.1) or after.sizes.has(key))
+    is_counted = after.cards.count_under(key.0) > 0 and after.is_counted(key.1)
+    new_mob is not none or not (is_counted or after.sizes.has(key))
   })
 
   people_stay and mobs_stay

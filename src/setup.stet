@@ -1,9 +1,11 @@
 // How a boss sets up a day: where and when it is, who is shearing, and at what rates.
-import calls { Edit }
+import calls { Edit, Seen }
 import time
 import server/backend { Staff, Tx }
 import server/private_rows { Private }
 import ../share/rates { Rates }
+import ./acceptance
+import ./acceptance { Version }
 import ./access
 import ./access { Viewer }
 import ./account
@@ -62,6 +64,21 @@ export mutation update(
   db.terms.put(day_id, Private(day_id, Terms { rates: setup.rates }))
   history.record(edit db, edit tx, day_id, "changed the set-up", differences(db, saved, setup))
   setup
+}
+
+// This is for a day that was rained off, or set up by mistake.
+export mutation delete(_: Staff, edit db: State, edit tx: Tx, seen: Seen<Version>) {
+  day_id = seen.value.day_id
+  boss = access.writer(db, tx, day_id, :set_up)
+  if db.has_figures(day_id) {
+    fail calls.invalid("This day has figures. Whoever entered them has to clear them first.")
+  }
+
+  seen.check_unchanged(acceptance.version_of(db, boss))
+  db.days.remove(day_id)
+  db.terms.remove(day_id)
+  _ = db.mobs.remove_range(:under(day_id))
+  _ = db.history.remove_range(:under(day_id))
 }
 
 fn differences(db: State, was: Setup, now: Setup) -> List<Text> {

@@ -5,7 +5,7 @@ import ./day_list
 import ./days
 import ./main { play }
 import ./people { invited }
-import ./shed { march, open_shed }
+import ./shed { march, open_shed, shed_with_mobs }
 
 with scenarios
 
@@ -90,6 +90,15 @@ test "someone who has left stays on their days, but can't be put on a new one" {
   })
 }
 
+test "a day can't be deleted while it has anyone's figures" {
+  play(() => {
+    shed = shed_with_mobs()
+    if each(true, false) { shed.enter(tom: "? ? 150") } else { shed.enter(fay: "210 ?") }
+    expect shed.boss.send(Server.setup.delete(Seen.of(shed.day().version))) fails e
+      and e.message == "This day has figures. Whoever entered them has to clear them first."
+  })
+}
+
 // ## Through the page
 
 test "a boss sets up the first day, and is told what's wrong with the form" with test_tabs {
@@ -143,5 +152,18 @@ test "only the boss is offered a day's set-up, and a shearer who's taken off los
       15s,
       () => toms.is_visible("That day has been deleted, or you aren't on it."),
     )
+  })
+}
+
+test "the boss deletes a day that was rained off, and its date is free again" with test_tabs {
+  play(() => {
+    shed = shed_with_mobs()
+    deleting = Server.setup.delete(Seen.of(shed.day().version))
+    expect shed.fay.send(deleting) fails e and e.kind is :forbidden
+    office = shed.boss.open_tab("{shed.path()}/setup")
+    office.click("Delete day")
+    office.click("Delete")
+    expect office.is_visible("No shearing days yet")
+    _ = shed.another_day(shed.setup)
   })
 }

@@ -94,6 +94,10 @@ pub fn State.mob_ids(self, day_id: Str) -> List<Text> {
   @mobs.all().under(day_id).keys().map(key => copy key.1)
 }
 
+pub fn State.has_figures(self, day_id: Str) -> Bool {
+  @cards.count_under(day_id) > 0 or @sizes.count_under(day_id) > 0
+}
+
 // Whether any shearer has handed in a count for this mob.
 pub fn State.is_counted(self, mob_id: Str) -> Bool { @cards.count_by(it => it.mob, mob_id) > 0 }
 

@@ -1,7 +1,10 @@
 // The boss's form for setting up a day, or changing how one is set up.
+import calls
 import editing { Draft }
 import locale
 import router
+import widgets/dialog
+import ../../src/days
 import ../../src/people
 import ../../src/people { Person }
 import ../../src/setup
@@ -43,6 +46,8 @@ view NewDay() at "/new-day" in Shell {
 view EditDay(day_id: Text) at "/days/{day_id}/setup" in Shell {
   live everyone = await Server.people.list()
   live saved = await Server.setup.of_day(day_id)
+  live day = await Server.days.one(day_id)
+  live decision = calls.deciding_on(@day.version)
   var draft = Draft.of(@saved)
 
   <title>"Set up {@saved.farm}"</title>
@@ -60,6 +65,25 @@ view EditDay(day_id: Text) at "/days/{day_id}/setup" in Shell {
     <footer>
       <button class="primary">"Save"</button>
       <button type="button" on.click={router.push("/days/{day_id}")}>"Cancel"</button>
+      if not @day.has_figures {
+        <button
+          type="button"
+          class="ghost danger end"
+          on.click={
+            if await dialog.confirm(
+              "Delete this day?",
+              detail: "Its mobs and notes go too.",
+              accept: "Delete",
+              is_destructive: true,
+            ) {
+              await Server.setup.delete(@decision.seen)
+              router.replace("/")
+            }
+          }
+        >
+          "Delete day"
+        </button>
+      }
     </footer>
   </form>
 }
