@@ -126,6 +126,8 @@ pub fn Viewer.rates(self, db: State) -> Rates? {
   stored.read(@reader)?.rates
 }
 
+pub fn Viewer.may_see_pay_of(self, shearer_id: Str) -> Bool { @is_boss or shearer_id == @id }
+
 // Everyone on a day sees all of its sheet, as they would the board on the shed's wall.
 pub fn Viewer.working(self, db: State) -> Working {
   day_sheet.worked_out(db, @day_id, @day.shearers, @reader)

@@ -1,13 +1,15 @@
 import calls { Edit, Seen }
 import server/access_test { Customer }
-import server/scenarios { anonymous }
+import server/scenarios { anonymous, Reply, TestClient }
 import server/two_worlds
-import ./account { joined, signed_in }
+import ../share/rates { Rates }
+import ./acceptance
+import ./account { joined }
 import ./main { play }
 import ./mobs
 import ./people { invited }
 import ./setup { Setup }
-import ./shed { open_shed }
+import ./shed { open_shed, settled_shed, Shed }
 
 // This fails if someone can see or change a day that they have no part in, or use what's only for a
 // boss. It finds each export by itself.
@@ -24,14 +26,59 @@ test "each route keeps users apart" with scenarios {
 test "only a boss can tell what someone's email address is" with scenarios {
   set_time_limit(5m)
   two_worlds.run(play, worlds => {
-    (boss, (bo, _)) = (signed_in("boss"), invited("bo", :shearer))
+    shed = settled_shed()
+    boss = copy shed.boss
     _ = worlds.secretly_either(
       owner: boss,
-      outsiders: [bo, anonymous()],
+      outsiders: [shed.mere, anonymous()],
       () => boss.post_call(Server.people.invite("Ann", "ann@example.com", :shearer)),
       () => boss.post_call(Server.people.invite("Ann", "amy@example.com", :shearer)),
     )
+    try_hard_calls(shed, shed.mere)
   })
+}
+
+test "the farmer can't tell what the crew is paid" with scenarios {
+  set_time_limit(5m)
+  two_worlds.run(play, worlds => {
+    shed = settled_shed()
+    _ = worlds.secretly_either(
+      owner: shed.boss,
+      outsiders: [shed.fay],
+      () => set_rates(shed, Rates { sheep: 2.60, lambs: 2.20, rams: 5.20 }),
+      () => set_rates(shed, Rates { sheep: 3.10, lambs: 2.90, rams: 6.20 }),
+    )
+    shed.accept()
+    try_hard_calls(shed, shed.fay)
+  })
+}
+
+test "a shearer can't tell anything about a day that they aren't on" with scenarios {
+  set_time_limit(5m)
+  two_worlds.run(play, worlds => {
+    (shed, (sam, _)) = (settled_shed(), invited("Sam", :shearer))
+    _ = worlds.secretly_either(
+      owner: shed.mere,
+      outsiders: [sam],
+      () => shed.mere.post_call(shed.tally_call(shed.mere, "120 ? 200")),
+      () => shed.mere.post_call(shed.tally_call(shed.mere, "125 ? 190")),
+    )
+    try_hard_calls(shed, sam)
+  })
+}
+
+fn set_rates(shed: Shed, rates: Rates) -> Reply {
+  change = Edit.of(shed.setup, Setup { ..shed.setup, rates })
+  shed.boss.post_call(Server.setup.update(shed.day_id, change))
+}
+
+// two_worlds can't make up the arguments for these by itself.
+fn try_hard_calls(shed: Shed, outsider: TestClient) {
+  _ = outsider.post_call(Server.setup.create(shed.setup))
+  _ = outsider.post_call(Server.setup.update(shed.day_id, Edit.of(shed.setup, shed.setup)))
+  _ = outsider.post_call(Server.mobs.remove(shed.day_id, Seen.of(shed.day().mobs[0])))
+  _ = outsider.post_call(shed.sizes_call("210 140"))
+  _ = outsider.post_call(Server.acceptance.reopen(Seen.of(shed.day().version), "To look"))
 }
 
 // This is called for each of two farms, on one server.

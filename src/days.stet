@@ -2,6 +2,9 @@
 import time
 import server/backend { Now, User }
 import ../share/board { Board, Heading }
+import ../share/checking { is_settled }
+import ../share/earnings { PayLine }
+import ../share/rates { Rates }
 import ./acceptance
 import ./acceptance { Status, Version }
 import ./access
@@ -11,6 +14,7 @@ import ./figures
 import ./figures { MobFigure, Tally }
 import ./mobs
 import ./mobs { ShownMob }
+import ./pay
 import ./state { State }
 
 pub type Action = access.Action
@@ -28,6 +32,8 @@ pub data ShownDay {
   mobs: List<ShownMob>,
   has_figures: Bool,
   board: Board,
+  rates: Rates?,
+  pay: List<PayLine>,
   own_tally: Tally,
   sizes: List<MobFigure>,
   allowed: List<Action>,
@@ -36,13 +42,14 @@ pub data ShownDay {
 export query one(user: User, db: State, now: Now, day_id: Text) -> ShownDay {
   viewer = access.viewer(db, user, day_id)
   board = board_of(db, viewer)
+  sheet = copy board.working.sheet
   ShownDay {
     id: day_id,
     date: viewer.day.date,
     farm: viewer.day.farm,
     farmer: account.name_of(db, viewer.day.farmer_id),
     version: acceptance.version_of(db, viewer),
-    status: acceptance.status_of(viewer.day, board.working.sheet, now),
+    status: acceptance.status_of(viewer.day, sheet, now),
     accepted: viewer.day.acceptance.map(it => Accepted {
       boss: account.name_of(db, it.boss_id),
       at: it.at,
@@ -50,6 +57,8 @@ export query one(user: User, db: State, now: Now, day_id: Text) -> ShownDay {
     mobs: mobs.of_day(db, viewer),
     has_figures: db.has_figures(day_id),
     board,
+    rates: viewer.rates(db),
+    pay: if is_settled(sheet) { pay.lines_of(db, viewer, sheet) } else { [] },
     own_tally: figures.tally_of(db, viewer),
     sizes: figures.sizes_of(db, viewer),
     allowed: viewer.allowed(now),

@@ -8,6 +8,7 @@ import ./figure_forms { SizesForm, TallyForm }
 import ./history_card { HistoryCard }
 import ./layout { Shell }
 import ./mobs_card { MobsCard }
+import ./pay_card { PayCard }
 import ./reasoning { Reasoning }
 import ./tally_sheet { TallySheet }
 import ./verdict { StatusBadge, Verdict }
@@ -46,6 +47,9 @@ view DayScreen(day_id: Text, edit entries: Limit = 6) at "/days/{day_id}" in She
     </div>
     <div class="stack">
       if @day.allowed.has(:list_mobs) { <MobsCard day_id={day_id} listed={@day.mobs}/> }
+      if @day.rates is some(rates) {
+        <PayCard rates={rates} lines={@day.pay} is_accepted={@day.status is :accepted}/>
+      }
       <HistoryCard day_id={day_id} recent={@recent} on.more={@entries += 50}/>
     </div>
   </div>

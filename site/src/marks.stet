@@ -1,14 +1,26 @@
-// How a number of sheep is written, so that one that was worked out looks the same everywhere.
+// How sheep and pay are written, so that whatever was worked out looks the same everywhere.
+import locale
+import ../../share/earnings { Earnings }
+import ../../share/rates { Dollars }
 import ../../share/sheet { Sum }
 
-// The star is real text, so it survives a black and white printout, and copying.
 pub view Sheep(sum: Sum) {
-  if sum.is_worked_out {
-    <span class="worked-out" title="Worked out, in whole or in part">
-      "{sum.sheep.with_commas()}*"
-    </span>
+  <Marked text={sum.sheep.with_commas()} is_worked_out={sum.is_worked_out}/>
+}
+
+pub view Pay(earned: Earnings) {
+  <Marked text={dollars(earned.pay)} is_worked_out={earned.shorn.is_worked_out}/>
+}
+
+// The crew's own dollars, so no country's currency is named.
+pub fn dollars(amount: Dollars) -> Text { "${locale.number(amount, decimals: 2)}" }
+
+// The star is real text, so it survives a black and white printout, and copying.
+view Marked(text: Str, is_worked_out: Bool) {
+  if is_worked_out {
+    <span class="worked-out" title="Worked out, in whole or in part">"{text}*"</span>
   } else {
-    <span>{sum.sheep.with_commas()}</span>
+    <span>{text}</span>
   }
 }
 
