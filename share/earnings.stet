@@ -1,4 +1,5 @@
 // What shearers have earned, a count at a time.
+import fields
 import time
 import ./rates { Dollars, Rate }
 import ./sheet { Sum }
@@ -15,6 +16,8 @@ pub data PayLine {
   rate: Rate,
   shorn: Sum,
 }
+
+pub PayLine is fields.Fields
 
 // A sheep that was worked out is paid just as one that was handed in.
 pub fn PayLine.pay(self) -> Dollars { Dollars(@rate) * @shorn.sheep }
@@ -35,6 +38,8 @@ pub fn earnings_of(lines: [PayLine]) -> Earnings {
 }
 
 pub data ShearerEarnings { key id: Text, name: Text, earned: Earnings }
+
+pub ShearerEarnings is fields.Fields
 
 // The shearers are in the order of their first lines.
 pub fn by_shearer(lines: [PayLine]) -> List<ShearerEarnings> {

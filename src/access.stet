@@ -69,6 +69,11 @@ pub fn visible_days(db: State, user: User) -> List<Viewer> {
   found
 }
 
+// The same, for the days whose pay they may see some of.
+pub fn paid_days(db: State, user: User) -> List<Viewer> {
+  visible_days(db, user).filter(it => it.is_boss or it.is_shearer())
+}
+
 fn Viewer.is_farmer(self) -> Bool { @day.farmer_id == @id }
 fn Viewer.is_shearer(self) -> Bool { @day.shearers.has(@id) }
 

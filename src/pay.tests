@@ -1,7 +1,12 @@
+import calls { Seen }
 import test_tabs { css }
+import server/scenarios { wait }
 import server/scenarios
+import ../share/rates { Kind, Rates }
+import ./acceptance
 import ./main { play }
-import ./shed { settled_shed, shed_with_mobs }
+import ./setup { Setup }
+import ./shed { march, settled_shed, Shed, shed_with_mobs }
 
 with scenarios, test_tabs
 
@@ -27,5 +32,88 @@ test "a day with a blank or a conflict shows no pay" {
     shed = shed_with_mobs()
     shed.enter(mere: each("120 ? ?", "120 80 199"), tom: "90 60 150")
     expect shed.day().pay.is_empty()
+  })
+}
+
+// Monday is accepted. So is Sunday, when rams paid $6.00 and Mere shore 10 and Tom 7. Tuesday is
+// still open, and the Monday after is accepted, with 100 ewes for Mere and none for Tom.
+fn busy_week() -> Shed {
+  monday = settled_shed()
+  monday.enter(tom: "90 60 150")
+  monday.accept()
+  wait(168h)
+
+  rates = Rates { ..monday.setup.rates, rams: 6.00 }
+  for (date, kind, meres, toms) in [
+    (7, Kind.rams, 10, 7),
+    (2, :lambs, 50, 50),
+    (8, :sheep, 100, 0),
+  ] {
+    shed = monday.another_day(Setup { ..monday.setup, date: march(date), farm: "Kinloch", rates })
+    _ = shed.add_mob(kind.label, kind)
+    shed.enter(mere: "{meres} ?", tom: "{toms} ?")
+    if date != 2 { shed.accept() }
+  }
+
+  monday
+}
+
+test "the boss's statement adds up a week's accepted days, each at its own rates" {
+  play(() => {
+    tab = busy_week().boss.open_tab("/pay")
+    expect tab.is_visible("Mar 8, 2027 to Mar 14, 2027")
+    expect tab.texts(css(".stats dd")) == ["$250.00", "100", "1"]
+
+    tab.click("Week before")
+    expect tab.texts(css(".stats dd")) == ["$928.00*", "367*", "2"]
+    expect tab.texts(css(".by-shearer td"))
+      == ["Mere", "2", "210*", "$532.00*", "Tom", "2", "157", "$396.00"]
+    expect tab.is_visible("This leaves out 1 day that the crew boss hasn't accepted.")
+  })
+}
+
+test "a shearer's statement has only their own counts, for the dates that they choose" {
+  play(() => {
+    tab = busy_week().mere.open_tab("/pay")
+    tab.type("From", "2027-03-01")
+    tab.type("To", "2027-02-28")
+    tab.click("Show")
+    expect tab.is_visible("This is before the first date.")
+    tab.type("To", "2027-03-08")
+    tab.click("Show")
+    expect tab.texts(css(".stats dd")) == ["$782.00*", "310*", "3"]
+    expect tab.texts(css(".by-count td")).chunks(6).map(row => row.join(" | ")) == [
+      "Glenorchy | Mar 1, 2027 | Ewes | 120* | $2.50 | $300.00*",
+      "Glenorchy | Mar 1, 2027 | Lambs | 80* | $2.15 | $172.00*",
+      "Kinloch | Mar 7, 2027 | Rams | 10 | $6.00 | $60.00",
+      "Kinloch | Mar 8, 2027 | Grown sheep | 100 | $2.50 | $250.00",
+    ]
+  })
+}
+
+test "the spreadsheet says which counts were worked out" {
+  play(() => {
+    shed = settled_shed()
+    shed.accept()
+    tab = shed.tom.open_tab("/pay")
+    tab.click("Download CSV")
+    [file] = tab.downloads() else panic("there's one file")
+    expect file.name == "pay-2027-03-01-to-2027-03-07.csv"
+    expect file.text().replace("\"", "").lines()[1..] == [
+      "2027-03-01,Glenorchy,Tom,Ewes,90,Handed in,2.50,225.00",
+      "2027-03-01,Glenorchy,Tom,Lambs,60,Worked out,2.15,129.00",
+    ]
+  })
+}
+
+test "a day that's reopened leaves the statement, and is in it once when it's accepted again" {
+  play(() => {
+    shed = settled_shed()
+    shed.accept()
+    shed.boss.send(Server.acceptance.reopen(Seen.of(shed.day().version), "A recount"))
+    expect shed.tom.open_tab("/pay").is_visible("No days were accepted for these dates.")
+    shed.accept()
+    expect shed.tom.open_tab("/pay").texts(css(".stats dd")) == ["$354.00*", "150*", "1"]
+    expect shed.fay.send(Server.pay.statement(none, none)).lines.is_empty()
   })
 }

@@ -9,6 +9,7 @@ import ./days
 import ./figures
 import ./history
 import ./mobs
+import ./pay
 import ./people
 import ./reset
 import ./setup
@@ -30,6 +31,7 @@ pub fn add(edit router: backend.Router) {
   figures.add_routes(edit router)
   history.add_routes(edit router)
   mobs.add_routes(edit router)
+  pay.add_routes(edit router)
   people.add_routes(edit router)
   reset.add_routes(edit router)
   setup.add_routes(edit router)

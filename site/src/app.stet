@@ -6,6 +6,7 @@ import ./layout { Layout }
 import ./account_screen
 import ./day_screen
 import ./days_screen
+import ./pay_screen
 import ./people_screen
 import ./reset_screens
 import ./setup_screens

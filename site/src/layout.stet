@@ -38,6 +38,12 @@ pub view Shell(children: view()) in Layout {
           <Icon name={icons.calendar_days}/>
           "Days"
         </a>
+        if @me.role is (:boss | :shearer) {
+          <a href="/pay" aria-current={if @section == "pay" { "page" }}>
+            <Icon name={icons.banknote}/>
+            "Pay"
+          </a>
+        }
         if @me.role is :boss {
           <a href="/people" aria-current={if @section == "people" { "page" }}>
             <Icon name={icons.users}/>
