@@ -1,10 +1,12 @@
-import test_tabs { open_tab }
-import server/scenarios { TestClient, anonymous, checkpoint }
-import ./account { mailed_code, signed_in }
+import test_tabs { css }
+import server/scenarios { TestClient, anonymous, becomes_true, checkpoint }
+import ./account { joined, mailed_code, signed_in }
 import ./main { play }
 import ./people
 import ./reset
 import ./roles { Role }
+import ./setup { Setup }
+import ./shed { open_shed }
 
 // Returns someone whom the boss has invited, and their account's id.
 pub fn invited(name: Str, role: Role) -> (TestClient, Text) {
@@ -32,9 +34,11 @@ test "a boss invites another, makes them a shearer, and disables them" with scen
 
     ann = signed_in("ann")
     expect ann.send(Server.people.list()).size == 2
-    office.click("Make ann@example.com shearer")
+    office.click("Change ann@example.com")
+    office.click("Make a shearer")
     expect ann.send(Server.people.list()) fails e and e.kind is :forbidden
-    office.click("Disable ann@example.com")
+    office.click("Change ann@example.com")
+    office.click("Disable")
     expect ann.send(Server.people.list()) fails e and e.kind is :signed_out
   })
 }
@@ -58,5 +62,41 @@ test "a boss can disable another, even the first, but not themselves" with scena
     ann.send(Server.people.set_disabled(id_of(ann, "boss"), true))
     expect first.send(Server.people.list()) fails e and e.kind is :signed_out
     expect ann.send(Server.people.set_disabled(ann_id, true)) fails e and e.kind is :forbidden
+  })
+}
+
+test "a newcomer's screen opens up when the boss lets them in" with scenarios, test_tabs {
+  play(() => {
+    tab = joined("ann").open_tab("/")
+    expect tab.is_visible("Nearly there, ann")
+    signed_in("boss").open_tab("/people").click("Let ann@example.com in as a shearer")
+    expect becomes_true(15s, () => tab.is_visible("No shearing days yet") and tab.is_visible("Pay"))
+  })
+}
+
+test "a boss changes the name that someone has on the sheet" with scenarios, test_tabs {
+  play(() => {
+    shed = open_shed()
+    _ = shed.add_mob("Ewes")
+    office = shed.boss.open_tab("/people")
+    office.click("Change tom@example.com")
+    office.click("Rename…")
+    office.type("Name on the sheet", "Big Tom")
+    office.click("Save")
+    office.visit(shed.path())
+    expect office.texts(css(".paper tbody th")) == ["Mere", "Big Tom"]
+  })
+}
+
+test "an invitation can't be withdrawn while its person is on a sheet" with scenarios {
+  play(() => {
+    shed = open_shed()
+    shed.boss.send(Server.people.invite("Sam", "sam@example.com", :shearer))
+    sam_id = id_of(shed.boss, "Sam")
+    shed.set_up(Setup { ..shed.setup, shearers: [copy sam_id] })
+    expect shed.boss.send(Server.people.withdraw(sam_id)) fails e
+      and e.message.starts_with("They're on a day's sheet.")
+    shed.set_up(shed.setup)
+    shed.boss.send(Server.people.withdraw(sam_id))
   })
 }
