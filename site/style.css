@@ -17,6 +17,8 @@ fieldset[name=code] { display: contents }
 /* The shed's colors: a dark tally board, blue pencil for what's worked out, and red raddle for
    what's wrong. */
 :root {
+  --font-heading: Rockwell, "Roboto Slab", Charter, Georgia, serif;
+  --font-size: 1rem;
   --board: light-dark(#26382f, #1f2c26);
   --board-line: #4b5f55;
   --chalk: #f5f1e6;

@@ -1,6 +1,6 @@
 // Scenes run the real main on a simulated network, disk and clock.
 import server/scenarios
-import ./shed { busy_shed }  // so that stet eval has it
+import ./shed { busy_shed }  // so that stet eval has a day to look at
 
 // Starts the server and runs a scene.
 pub fn play(scene: fn()) {

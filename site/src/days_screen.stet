@@ -43,6 +43,7 @@ view DaysScreen() at "/" in Shell {
   }
   if not @accepted.is_empty() { <AcceptedDays listed={@accepted}/> }
   if @listed.any(day => day.shorn.is_worked_out) { <p class="key"><MarkKey/></p> }
+  <p><a href="/how-it-works">"How lost counts are worked out"</a></p>
 }
 
 view NoDays(role: Role) {

@@ -2,3 +2,4 @@
 .mob-form > :global(div) { grid-column: 1 / -1 }
 .mob-form:has(.ghost) { grid-template-columns: 1fr auto auto }
 .mobs > li { gap: 0.25rem; overflow-wrap: anywhere }
+.mob-form > button { align-self: end }

@@ -1,4 +1,5 @@
 .part { display: grid; gap: 0.75rem }
+.part > *, h3 { margin: 0 }
 h3 { font-family: var(--font-sans); font-size: 1rem }
 ul, ol { display: grid; gap: 0.5rem; margin: 0; padding: 0; list-style: none }
 
@@ -14,7 +15,7 @@ li {
   break-inside: avoid;
 }
 
-li .why { margin-bottom: 0.5rem }
+li .why { margin-block: 0.125rem 0.5rem }
 .why { color: var(--muted-foreground) }
 
 .marker {
