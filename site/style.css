@@ -1,7 +1,7 @@
 @import "stet/look";
 
-/* The build works out the page's colors from this one. `stet doc PAGE-PARTS.look` has the other settings, and the classes. */
-@palette { color: #9a3b26; gray: warm }
+/* The build works out the page's colors from this one. */
+@palette { color: #2f6446; gray: warm }
 
 .sign-in { width: 100%; max-width: 24rem; margin-inline: auto }
 .signed-out { visibility: hidden }
@@ -12,6 +12,7 @@
 fieldset[name=code] { display: contents }
 
 .account-link { color: inherit; text-decoration: none }
+.card.stack > h2 { margin: 0 }
 .short-form { max-width: 28rem }
 
 /* The shed's colors: a dark tally board, blue pencil for what's worked out, and red raddle for

@@ -3,6 +3,7 @@ import icons { Icon }
 import locale
 import ../../share/sheet { Line }
 import ../../src/days
+import ../../src/days { ShownDay }
 import ../../src/history { Limit }
 import ./figure_forms { SizesForm, TallyForm }
 import ./history_card { HistoryCard }
@@ -17,7 +18,6 @@ import ./verdict { StatusBadge, Verdict }
 view DayScreen(day_id: Text, edit entries: Limit = 6) at "/days/{day_id}" in Shell {
   live day = await Server.days.one(day_id)
   live recent = await Server.history.recent(day_id, @entries)
-  var lit: Line? = none
 
   <title>"{@day.farm}, {locale.date(@day.date)}"</title>
   <header>
@@ -31,26 +31,40 @@ view DayScreen(day_id: Text, edit entries: Limit = 6) at "/days/{day_id}" in She
     }
   </header>
   <div class="day">
-    if @day.allowed.has(:hand_in) {
-      <div class="own-part"><TallyForm day={@day}/></div>
-    } else if @day.allowed.has(:size_mobs) and not @day.mobs.is_empty() {
-      <div class="own-part"><SizesForm day={@day}/></div>
+    <div class="column">
+      <SheetPart day={@day}/>
+      <div class="history-part">
+        <HistoryCard day_id={day_id} recent={@recent} on.more={@entries += 50}/>
+      </div>
+    </div>
+    <SideColumn day={@day}/>
+  </div>
+}
+
+view SheetPart(day: ShownDay) {
+  var lit: Line? = none
+
+  <div class="sheet-part">
+    if day.mobs.is_empty() {
+      <p class="empty">"The sheet starts when the farmer or the crew boss adds the first mob."</p>
+    } else {
+      <TallySheet board={day.board} lit={@lit}/>
+      <Reasoning board={day.board} lit={edit @lit}/>
+      <Verdict day={day}/>
     }
-    <div class="stack sheet-side">
-      if @day.mobs.is_empty() {
-        <p class="empty">"The sheet starts when the farmer or the crew boss adds the first mob."</p>
-      } else {
-        <TallySheet board={@day.board} lit={@lit}/>
-        <Reasoning board={@day.board} lit={edit @lit}/>
-        <Verdict day={@day}/>
-      }
-    </div>
-    <div class="stack">
-      if @day.allowed.has(:list_mobs) { <MobsCard day_id={day_id} listed={@day.mobs}/> }
-      if @day.rates is some(rates) {
-        <PayCard rates={rates} lines={@day.pay} is_accepted={@day.status is :accepted}/>
-      }
-      <HistoryCard day_id={day_id} recent={@recent} on.more={@entries += 50}/>
-    </div>
+  </div>
+}
+
+view SideColumn(day: ShownDay) {
+  <div class="column beside">
+    if day.allowed.has(:hand_in) {
+      <div class="own-part"><TallyForm day={day}/></div>
+    } else if day.allowed.has(:size_mobs) and not day.mobs.is_empty() {
+      <div class="own-part"><SizesForm day={day}/></div>
+    }
+    if day.allowed.has(:list_mobs) { <MobsCard day_id={day.id} listed={day.mobs}/> }
+    if day.rates is some(rates) {
+      <PayCard rates={rates} lines={day.pay} is_accepted={day.status is :accepted}/>
+    }
   </div>
 }

@@ -17,7 +17,7 @@ pub view HistoryCard(day_id: Text, recent: Recent, on.more) {
         <textarea
           name="note"
           aria-label="Note"
-          placeholder="Everyone on this day will see it"
+          placeholder="A note for everyone"
           required
         ></textarea>
       </div>
@@ -35,7 +35,7 @@ pub view HistoryCard(day_id: Text, recent: Recent, on.more) {
 view EntryRow(entry: ShownEntry) {
   <li>
     <p><strong>{entry.author}</strong> " {entry.action}"</p>
-    for i, detail in entry.details key i { <p class="detail">{detail}</p> }
     <RelativeTime at={entry.at} is_past={true} class="when"/>
+    if not entry.details.is_empty() { <p class="detail">{entry.details.join(" · ")}</p> }
   </li>
 }

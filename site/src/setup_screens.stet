@@ -145,6 +145,6 @@ view SetupFields(edit draft: Draft<Setup>, everyone: List<Person>, saved: Setup?
       <Field label="Lambs" inputmode="decimal" value={edit @draft.rates.lambs} required/>
       <Field label="Rams" inputmode="decimal" value={edit @draft.rates.rams} required/>
     </div>
-    <small>"The farmer doesn't see these."</small>
+    <small class="muted">"The farmer doesn't see these."</small>
   </fieldset>
 }

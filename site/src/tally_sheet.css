@@ -49,5 +49,6 @@ td.lit { box-shadow: inset 0 0 0 2px var(--pencil) }
   th, td { padding: 0.375rem }
   th { font-size: 0.8125rem }
   td { font-size: 1.0625rem }
-  td small { white-space: normal }
+  td small { font-size: 0.6875rem }
+  td.conflict small { white-space: normal }
 }

@@ -43,7 +43,11 @@ pub view TallySheet(board: Board, lit: Line?) {
         </tfoot>
       </table>
     </div>
-    <p class="key"><MarkKey/> <span>"( ) Added up, since no total was given."</span></p>
+    <p class="key">
+      <MarkKey/> if not board.missing_totals().is_empty() {
+        <span>"( ) Added up, since no total was given."</span>
+      }
+    </p>
   </div>
 }
 

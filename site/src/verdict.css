@@ -10,3 +10,8 @@
 
 .verdict > p { flex: 1 1 16rem; margin: 0; font-weight: 500 }
 .accepted { background: var(--board); color: var(--chalk) }
+
+@media print {
+  .accepted { background: none; color: inherit }
+  button { display: none }
+}

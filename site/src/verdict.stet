@@ -83,8 +83,7 @@ fn standing(day: ShownDay) -> Text {
       counts = blank_cells(sheet).size.with_noun("count", "counts")
       "This day can't be accepted yet, with {counts} still unknown."
     }
-    :ready | :accepted =>
-      "Every count is known, and nothing conflicts. The crew boss can accept this day."
+    :ready | :accepted => "Every count is known and nothing conflicts, so this day can be accepted."
   }
 }
 
