@@ -39,3 +39,13 @@ pub fn Board.spare_totals(self) -> List<Line> {
   spare = @working.sheet.totals.filter(total => not @working.steps.any(step => step.total == total))
   spare.map(total => copy total.line)
 }
+
+// The shearers who have handed in nothing at all, so that their counts rest on other people's word.
+pub fn Board.silent_shearers(self) -> List<Text> {
+  silent = @shearers.filter(it => {
+    line = Line.shearer(it.id)
+    @total_of(line) is none and not @cells_in(line).any(cell => cell.figure is :handed_in(_))
+  })
+
+  silent.map(it => copy it.name)
+}

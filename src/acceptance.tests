@@ -134,7 +134,7 @@ test "the boss accepts a day, which takes away everyone's forms, and then reopen
     expect meres.is_visible("Ready to accept") and not meres.is_visible("Accept the day")
     office.click("Accept the day")
     expect office.is_visible(
-      "It has 3 worked-out counts. Nobody has given the mob size for Lambs. Its figures will be locked, and will count toward pay."
+      "It has 3 worked-out counts. The sheet is without the mob size for Lambs. Its figures will be locked, and will count toward pay."
     )
     office.click("Accept")
     expect office.is_visible("Crew boss accepted this day on Mar 1, 2027. Its figures are locked.")

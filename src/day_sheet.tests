@@ -182,7 +182,16 @@ test "the boss is told when nothing checks the counts, and which totals are miss
     shed.enter(mere: "120 ? 200", tom: "90 60 ?")
     expect reasoning(shed.boss.open_tab(shed.path()), "checks") == [
       "No total is left over to check the counts against, so a wrong figure wouldn't show.",
-      "Nobody has given Tom's day total, the mob size for Ewes, and the mob size for Lambs.",
+      "The sheet is without Tom's day total, the mob size for Ewes, and the mob size for Lambs.",
     ]
+  })
+}
+
+test "the boss is told of a shearer whose counts all come from other people's figures" {
+  play(() => {
+    shed = shed_with_mobs()
+    shed.enter(mere: "120 80 200", fay: "210 140")
+    expect reasoning(shed.boss.open_tab(shed.path()), "checks")[1..]
+      == ["Nothing has been handed in by Tom.", "The sheet is without Tom's day total."]
   })
 }

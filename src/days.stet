@@ -26,6 +26,7 @@ pub data ShownDay {
   date: time.Date,
   farm: Text,
   farmer: Text,
+  viewer_id: Text,
   version: Version,
   status: Status,
   accepted: Accepted?,
@@ -48,6 +49,7 @@ export query one(user: User, db: State, now: Now, day_id: Text) -> ShownDay {
     date: viewer.day.date,
     farm: viewer.day.farm,
     farmer: account.name_of(db, viewer.day.farmer_id),
+    viewer_id: viewer.id,
     version: acceptance.version_of(db, viewer),
     status: acceptance.status_of(viewer.day, sheet, now),
     accepted: viewer.day.acceptance.map(it => Accepted {

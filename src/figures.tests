@@ -1,5 +1,5 @@
 import calls { Seen }
-import test_tabs
+import test_tabs { css }
 import server/scenarios { TestClient, becomes_true, kill, start, wait }
 import ./days
 import ./main { play }
@@ -171,5 +171,19 @@ test "a tally gets there, whatever the shed's signal does" with test_tabs {
     expect becomes_true(30s, () => tab.is_visible("Your tally is on the sheet."))
     wait(30s)
     expect own_counts(shed, shed.mere) == [some(120), none]
+  })
+}
+
+test "a person's own form shows what was worked out for them, and what conflicts" with test_tabs {
+  play(() => {
+    shed = shed_with_mobs()
+    shed.enter(mere: "120 ? 200", tom: "90 60 151", fay: "210 141")
+    hints = css(".figures .found, .figures .danger")
+    meres = shed.mere.open_tab(shed.path())
+    expect meres.texts(hints) == ["Worked out as 80*"] and meres.value("Lambs") == ""
+    expect shed.tom.open_tab(shed.path()).texts(hints)
+      == ["The tally that you handed in doesn't add up. The sheet shows why."]
+    expect shed.fay.open_tab(shed.path()).texts(hints)
+      == ["The shearers' counts don't add up to this."]
   })
 }

@@ -69,7 +69,10 @@ test "a newcomer's screen opens up when the boss lets them in" with scenarios, t
   play(() => {
     tab = joined("ann").open_tab("/")
     expect tab.is_visible("Nearly there, ann")
-    signed_in("boss").open_tab("/people").click("Let ann@example.com in as a shearer")
+    office = signed_in("boss").open_tab("/")
+    expect office.is_visible("Waiting to be let in: ann")
+    office.click("ann")
+    office.click("Let ann@example.com in as a shearer")
     expect becomes_true(15s, () => tab.is_visible("No shearing days yet") and tab.is_visible("Pay"))
   })
 }

@@ -9,6 +9,7 @@ import ../../share/sheet { Sum }
 import ../../src/account
 import ../../src/day_list
 import ../../src/day_list { ListedDay }
+import ../../src/people
 import ../../src/roles { Role }
 import ./layout { Shell }
 import ./marks { MarkKey, Sheep }
@@ -35,6 +36,7 @@ view DaysScreen() at "/" in Shell {
       <a class="button primary" href="/new-day"><Icon name={icons.plus}/>"New day"</a>
     }
   </header>
+  if @me.role is :boss { <Newcomers/> }
   if @listed.is_empty() { <NoDays role={@me.role}/> }
   if not @open.is_empty() {
     <ul class="open-days">
@@ -44,6 +46,21 @@ view DaysScreen() at "/" in Shell {
   if not @accepted.is_empty() { <AcceptedDays listed={@accepted}/> }
   if @listed.any(day => day.shorn.is_worked_out) { <p class="key"><MarkKey/></p> }
   <p><a href="/how-it-works">"How lost counts are worked out"</a></p>
+}
+
+view Newcomers() {
+  live everyone = Server.people.list()
+  live waiting =
+    (@everyone else []).filter(person => person.role is :waiting and not person.is_disabled)
+
+  if not @waiting.is_empty() {
+    <p class="alert">
+      <span>
+        "Waiting to be let in: "
+        <a href="/people">{locale.list(@waiting.map(it => Text(it.name)))}</a>
+      </span>
+    </p>
+  }
 }
 
 view NoDays(role: Role) {

@@ -6,3 +6,4 @@
 .figure-field input { min-height: 2.75rem; font-size: 1.25rem; font-weight: 600; text-align: end }
 .figures > button { width: 100%; min-height: 2.75rem }
 .day-total { padding-top: 0.75rem; border-top: 2px solid var(--foreground) }
+small { display: block; text-align: end }

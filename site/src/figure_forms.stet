@@ -1,13 +1,17 @@
 // The forms in which a shearer hands in their tally, and the farmer the size of each mob.
 import editing { Draft }
 import widgets/toasts
-import ../../share/sheet { Count }
+import ../../share/checking { conflicts }
+import ../../share/sheet { Count, Line, sum_of }
 import ../../src/days { ShownDay }
 import ../../src/figures
+import ./marks { Sheep }
 
 pub view TallyForm(day: ShownDay) {
   var draft = Draft.of(day.own_tally)
   live typed = @draft.counts.sum(line => Int(line.sheep.value() else 0))
+  live own_row = Line.shearer(day.viewer_id)
+  live worked_out = day.board.cells_in(@own_row).filter(cell => cell.figure is :worked_out(_))
 
   <form
     class="card figures"
@@ -24,12 +28,22 @@ pub view TallyForm(day: ShownDay) {
       <p>"Leave a count blank if you've lost it. Put 0 if you shore none of that mob."</p>
     </hgroup>
     for i, line in @draft.counts {
-      <FigureField label={mob_name(day, line.mob_id.text())} sheep={edit @draft.counts[i].sheep}/>
+      mob_id = line.mob_id.text()
+      <FigureField label={mob_name(day, mob_id)} sheep={edit @draft.counts[i].sheep}>
+        if @worked_out.first_where(cell => cell.mob_id == mob_id) is some(cell) {
+          <small class="found">"Worked out as " <Sheep sum={sum_of([copy cell])}/></small>
+        }
+      </FigureField>
     }
     <div class="day-total">
       <FigureField label="Your total for the day" sheep={edit @draft.total}/>
       <small class="muted">"The counts above come to {@typed.with_commas()}."</small>
     </div>
+    if is_in_conflict(day, @own_row) {
+      <p class="alert danger">
+        "The tally that you handed in doesn't add up. The sheet shows why."
+      </p>
+    }
     <button class="primary">"Hand in tally"</button>
   </form>
 }
@@ -52,19 +66,29 @@ pub view SizesForm(day: ShownDay) {
       <p>"Enter each mob's size once it's finished. Count only the sheep shorn on this day."</p>
     </hgroup>
     for i, line in @draft {
-      <FigureField label={mob_name(day, line.mob_id.text())} sheep={edit @draft[i].sheep}/>
+      mob_id = line.mob_id.text()
+      <FigureField label={mob_name(day, mob_id)} sheep={edit @draft[i].sheep}>
+        if is_in_conflict(day, :mob(mob_id)) {
+          <small class="danger">"The shearers' counts don't add up to this."</small>
+        }
+      </FigureField>
     }
     <button class="primary">"Save sizes"</button>
   </form>
 }
 
-view FigureField(label: Str, edit sheep: Draft<Count?>) {
+view FigureField(label: Str, edit sheep: Draft<Count?>, children: view()) {
   <div>
     <label class="figure-field">
       <span>{label}</span>
       <input inputmode="numeric" autocomplete="off" placeholder="?" value={edit @sheep}/>
     </label>
+    children()
   </div>
+}
+
+fn is_in_conflict(day: ShownDay, line: Line) -> Bool {
+  conflicts(day.board.working.sheet).any(conflict => conflict.total.line == line)
 }
 
 // A draft can have a line for a mob that has only just been removed.

@@ -6,7 +6,7 @@ import ../../share/checking { blank_cells, Conflict, conflicts, is_settled, susp
 import ../../share/sheet { blanks_in, Line }
 import ../../share/working { Step }
 import ./equations { Addition, Subtraction }
-import ./wording { count_name, mob_of, shearer_of, total_name, total_names }
+import ./wording { count_name, gaps, mob_of, shearer_of, total_name, total_names }
 
 // `lit` is the row or column that the pointer is on the reasoning for, which the sheet lights up.
 pub view Reasoning(board: Board, edit lit: Line?) {
@@ -119,7 +119,6 @@ view Unknowns(board: Board) {
 
 view Checks(board: Board) {
   live spare = board.spare_totals()
-  live missing = board.missing_totals()
 
   <section class="part checks">
     <h2>"How far it's been checked"</h2>
@@ -130,6 +129,6 @@ view Checks(board: Board) {
     } else {
       <p>"The counts also agree with {total_names(board, @spare)}, which no step used."</p>
     }
-    if not @missing.is_empty() { <p>"Nobody has given {total_names(board, @missing)}."</p> }
+    for gap in gaps(board) { <p>{gap}</p> }
   </section>
 }

@@ -8,7 +8,7 @@ import ../../share/checking { blank_cells, conflicts }
 import ../../src/acceptance
 import ../../src/acceptance { Status }
 import ../../src/days { ShownDay }
-import ./wording { total_names }
+import ./wording { gaps }
 
 pub view StatusBadge(status: Status) {
   <span
@@ -89,15 +89,13 @@ fn standing(day: ShownDay) -> Text {
 
 // What a boss should know that they're agreeing to.
 fn caution(day: ShownDay) -> Text {
-  (steps, missing) = (day.board.working.steps.size, day.board.missing_totals())
+  steps = day.board.working.steps.size
   var text = ""
   if steps > 0 {
     text.add("It has {steps.with_noun("worked-out count", "worked-out counts")}. ")
   }
 
-  if not missing.is_empty() {
-    text.add("Nobody has given {total_names(day.board, missing)}. ")
-  }
+  for gap in gaps(day.board) { text.add("{gap} ") }
 
   text + "Its figures will be locked, and will count toward pay."
 }

@@ -29,3 +29,18 @@ pub fn label_in(board: Board, line: Line, cell: Cell) -> Text {
     :mob(_) => shearer_of(board, cell)
   }
 }
+
+// What a boss should know is missing from a sheet that could be accepted.
+pub fn gaps(board: Board) -> List<Text> {
+  (missing, silent) = (board.missing_totals(), board.silent_shearers())
+  var found = List<Text>()
+  if not silent.is_empty() {
+    found.push("Nothing has been handed in by {locale.list(silent)}.")
+  }
+
+  if not missing.is_empty() {
+    found.push("The sheet is without {total_names(board, missing)}.")
+  }
+
+  found
+}
