@@ -31,3 +31,20 @@ test "a sheet with no mobs or no totals has nothing to fill" {
   expect filled("200 / ") == ""
   expect filled("? ? / ?") == "?"
 }
+
+test "a long chain on the widest sheet is followed to its end" {
+  // Each shearer has lost two counts, which overlap the next shearer's, and the last has lost one.
+  var given = Sheet { cells: [], totals: [] }
+  for shearer in 0..30 {
+    given.totals.push(Total { line: :shearer("{shearer}"), sheep: 280 })
+    for mob in 0..40 {
+      is_lost = mob == shearer or (mob == shearer + 1 and shearer < 29)
+      figure: sheet.Figure = if is_lost { :blank } else { :handed_in(7) }
+      given.cells.push(Cell { shearer_id: "{shearer}", mob_id: "{mob}", figure })
+    }
+  }
+
+  for mob in 0..40 { given.totals.push(Total { line: :mob("{mob}"), sheep: 210 }) }
+  working = work_out(given)
+  expect working.steps.size == 59 and working.sheet.cells.all(cell => cell.figure.sheep() == 7)
+}

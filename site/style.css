@@ -12,7 +12,7 @@
 fieldset[name=code] { display: contents }
 
 .account-link { color: inherit; text-decoration: none }
-.card.stack > h2 { margin: 0 }
+.card.stack > * { margin-block: 0 }
 .short-form { max-width: 28rem }
 
 /* The shed's colors: a dark tally board, blue pencil for what's worked out, and red raddle for

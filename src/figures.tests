@@ -106,6 +106,16 @@ test "someone who has entered figures stays on the day until they clear them" {
   })
 }
 
+test "a boss who takes a stand hands in their own tally, and nobody else's" {
+  play(() => {
+    shed = shed_with_mobs()
+    boss_id = shed.boss.send(Server.days.one(shed.day_id)).viewer_id
+    shed.set_up(Setup { ..shed.setup, shearers: shed.setup.shearers + [boss_id] })
+    _ = shed.boss.send(shed.tally_call(shed.boss, "30 ? 45"))
+    expect sheet.counts_of(shed.day().board.working.sheet.cells) == "? ? ? ? 30 15*"
+  })
+}
+
 // ## Through the page
 
 test "a shearer hands in a tally with a blank, and is told of a figure that can't be right"
@@ -119,7 +129,7 @@ test "a shearer hands in a tally with a blank, and is told of a figure that can'
     expect tab.is_visible("Enter a whole number of sheep, from 0 to 99,999.")
     tab.type("Ewes", "120")
     tab.type("Your total for the day", "200")
-    expect tab.is_visible("The counts above come to 120.")
+    expect tab.is_visible("The counts you've typed come to 120.")
     tab.click("Hand in tally")
     expect tab.is_visible("Your tally is on the sheet.")
     expect own_counts(shed, shed.mere) == [some(120), none]

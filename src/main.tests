@@ -1,6 +1,8 @@
 // Scenes run the real main on a simulated network, disk and clock.
+import test_tabs { css }
 import server/scenarios
-import ./shed { busy_shed }  // so that stet eval has a day to look at
+import ./shed { busy_shed }
+import ./setup
 
 // Starts the server and runs a scene.
 pub fn play(scene: fn()) {
@@ -13,4 +15,30 @@ pub fn play(scene: fn()) {
   ]
 
   scenarios.run(main, settings: settings, scene)
+}
+
+test "each screen fits a phone" with scenarios, test_tabs {
+  set_time_limit(2m)
+  play(() => {
+    shed = busy_shed()
+    shed.accept()
+    wide = shed.another_day(setup.Setup { ..shed.setup, farm: "Kinloch" })
+    for number in 1..=12 { _ = wide.add_mob("Mixed-age ewes {number}") }
+    tab = shed.boss.open_tab("/")
+    tab.resize(360, 740)
+    for path in ["/", "/pay", "/people", "/new-day", "/how-it-works", shed.path(), wide.path()] {
+      tab.visit(path)
+      expect not tab.overflows_horizontally(css("html"))
+    }
+  })
+}
+
+test "nobody can break the page by clicking and typing at random" with scenarios, test_tabs {
+  set_time_limit(3m)
+  play(() => {
+    shed = busy_shed()
+    for person in [copy shed.mere, copy shed.fay, copy shed.boss] {
+      person.open_tab(shed.path()).run_random_steps(40)
+    }
+  })
 }

@@ -37,7 +37,7 @@ pub view TallyForm(day: ShownDay) {
     }
     <div class="day-total">
       <FigureField label="Your total for the day" sheep={edit @draft.total}/>
-      <small class="muted">"The counts above come to {@typed.with_commas()}."</small>
+      <small class="muted">"The counts you've typed come to {@typed.with_commas()}."</small>
     </div>
     if is_in_conflict(day, @own_row) {
       <p class="alert danger">

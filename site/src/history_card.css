@@ -1,4 +1,11 @@
-.note-form { display: grid; grid-template-columns: minmax(0, 1fr) auto; align-items: start; gap: 0.5rem }
+.note-form {
+  display: grid;
+  grid-template-columns: minmax(0, 1fr) auto;
+  align-items: start;
+  gap: 0.5rem;
+  max-width: none;
+}
+
 .note-form textarea { min-height: 2rem }
 .history { display: grid; gap: 0.875rem; margin: 0; padding: 0; list-style: none }
 

@@ -10,7 +10,7 @@ pub view ShearersTable(lines: List<PayLine>) {
     data_table.column("name", "Shearer"),
     data_table.column("earned.days", "Days"),
     data_table.column("earned.shorn.sheep", "Sheep"),
-    data_table.column("earned.pay", "Pay"),
+    data_table.column("earned.pay", "Pay", cell_class: "card-top"),
   ]
 
   live table = data_table.table(
@@ -23,7 +23,7 @@ pub view ShearersTable(lines: List<PayLine>) {
 
   <section class="by-shearer">
     <h2>"By shearer"</h2>
-    <data_table.Table table={@table} label="Pay by shearer" cards={false}>
+    <data_table.Table table={@table} label="Pay by shearer">
       view cell(row, field) {
         match field {
           "earned.shorn.sheep" => <Sheep sum={row.earned.shorn}/>
@@ -43,7 +43,7 @@ pub view CountsTable(lines: List<PayLine>, shows_shearer: Bool) {
     data_table.column("mob", "Mob"),
     data_table.column("shorn.sheep", "Sheep"),
     data_table.column("rate", "Rate"),
-    data_table.column("pay", "Pay", numeric: true, has_data: false),
+    data_table.column("pay", "Pay", numeric: true, cell_class: "card-top", has_data: false),
   ]
 
   live table = data_table.table(lines, line => line.id, @columns, default_sort: "date")
