@@ -1,5 +1,6 @@
 .mob-form { display: grid; grid-template-columns: 1fr auto; align-items: end; gap: 0.75rem; width: 100% }
 .mob-form > :global(div) { grid-column: 1 / -1 }
-.mob-form:has(.ghost) { grid-template-columns: 1fr auto auto }
+.editor { grid-template-columns: auto 1fr }
+.editor > label { grid-column: 1 / -1 }
 .mobs > li { gap: 0.25rem; overflow-wrap: anywhere }
 .mob-form > button { align-self: end }

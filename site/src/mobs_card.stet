@@ -65,7 +65,7 @@ view MobEditor(day_id: Text, mob: ShownMob, on.close) {
   var draft = Draft.of(mob.details)
 
   <form
-    class="mob-form"
+    class="mob-form editor"
     edits={edit @draft}
     key={mob.id}
     on.submit={
