@@ -124,6 +124,18 @@ test "a day that hasn't come takes no figures and no acceptance, but one that ha
   })
 }
 
+test "a day opens in time for a shed on the other side of the date line" {
+  play(() => {
+    shed = shed_with_mobs()
+    shed.set_up(Setup { ..shed.setup, date: march(2) })
+    expect shed.day().status is :upcoming
+
+    // It's now just past midnight on the second at UTC+14, and ten in the morning in UTC.
+    wait(1h)
+    expect shed.day().status is :counting
+  })
+}
+
 // ## Through the page
 
 test "the boss accepts a day, which takes away everyone's forms, and then reopens it"

@@ -3,7 +3,7 @@ import server/scenarios
 import ./account { join_by_form, signed_in }
 import ./main { play }
 import ./setup { Setup }
-import ./shed { open_shed, settled_shed, Shed }
+import ./shed { march, open_shed, settled_shed, Shed }
 
 with scenarios, test_tabs
 
@@ -60,5 +60,14 @@ test "an open day has a card with its progress, and an accepted one is in the ta
     expect tab.texts(css(".accepted-days td")) == ["Glenorchy", "Mar 1, 2027", "Fay", "350*"]
     tab.click("Glenorchy")
     expect tab.address() == shed.path()
+  })
+}
+
+test "the open day that has waited longest comes first" {
+  play(() => {
+    shed = open_shed()
+    _ = shed.another_day(Setup { ..shed.setup, farm: "Kinloch", date: march(9) })
+    _ = shed.another_day(Setup { ..shed.setup, farm: "Earnslaw", date: march(4) })
+    expect shed.fay.open_tab("/").texts(css(".day-card h2")) == ["Glenorchy", "Earnslaw", "Kinloch"]
   })
 }

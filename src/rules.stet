@@ -65,6 +65,13 @@ pub State is saved_state.Stored {
     kept_locked = tx.keeps_rule("an accepted day is locked", keeps_accepted_days(before, after))
     proved require kept_locked
 
+    is_tidy = days.all_changes(before.days, (day_id, _, new_day) => {
+      new_day is not none
+        or not (terms.has(day_id) or mobs.count_under(day_id) + history.count_under(day_id) > 0)
+    })
+
+    tx.guard_rule("a day that's deleted leaves no rows behind", is_tidy)
+
     // This works the sheet out again for itself, whatever the mutation did.
     accepts_settled = days.all_changes(before.days, (day_id, _, new_day) => {
       day = new_day else return true

@@ -148,3 +148,14 @@ test "a day is only accepted with no blank and no conflict" {
   expect broken_rule("boss", db => db.days.put("day", accepted()))
     == "a day is only accepted with no blank and no conflict"
 }
+
+test "a day that's deleted leaves no rows behind" {
+  var before = State {}, tx = saved_state.fake_tx("boss", Moment.epoch(), Role.boss.rank())
+  before.days.insert("day", glenorchy())
+  before.mobs.insert(("day", "rams"), Mob { name: "Rams", kind: :rams })
+  var after = copy before
+  after.days.remove("day")
+  saved_state.run_rules(before, after, edit tx)
+  expect tx.broken_rule.map(broken => "{broken.text()}")
+    == "a day that's deleted leaves no rows behind"
+}
