@@ -53,4 +53,15 @@ One server is for one crew.
 - A blank means "I don't know", and 0 means "I shore none of that mob".
 - Two blanks in one total are never filled from it, even if nothing is left over and both must be 0.
 - A missing day total or mob size is never filled in. The sheet shows what the counts add up to, in brackets.
+- A shearer who hands in nothing can still have their counts worked out from the mobs' sizes. The boss is told so before accepting.
 - Shearers' day totals are tried before mobs' sizes, so if the two disagree about a blank, it's filled from the shearer's total and the mob is shown as not adding up.
+- A count, a total or a size is a whole number from 0 to 99,999. A day has up to 40 mobs, each with its own name.
+- A farm has one sheet for each date. For two sheds on one farm, give them different names.
+- A day can be set up ahead, but takes no figures and no acceptance until its date has begun somewhere on Earth. A day that has passed stays open until it's accepted.
+- A mob is paid as grown sheep, lambs or rams, at the day's rate for that kind. Pay is in dollars, with no tax or deductions. A worked-out sheep is paid like any other.
+- Once a shearer has a count for a mob, only the boss can rename it or change its kind.
+- A day, a mob or a person's place on a day can only be removed once the figures on it have been cleared by whoever entered them.
+- Notes can be left on an accepted day too. A new note, like any change, makes a boss who was about to accept look again.
+- A shearer is only shown their own pay, but could work out a crewmate's, since the rates are the same for everyone on a day.
+- Only a boss can change someone's name. The first boss is called "Crew boss" until they change it under People.
+- Any boss can demote or disable another. Someone who is disabled can't sign in, and stays on the days that they worked.
