@@ -8,7 +8,7 @@ NOTES.md says who may see and do what, and has the questions that the brief left
 
     ADMIN_EMAIL=you@example.com ADMIN_PASSWORD=a-long-password stet run
 
-Open http://127.0.0.1:8081 if you add `--watch`, and otherwise http://127.0.0.1:8080. Sign in with those settings, which make you the crew boss. Invite a farmer and some shearers under People, and then set up a day. `stet run` prints the invitations in place of mailing them.
+Open http://127.0.0.1:8080, and sign in with those settings, which make you the crew boss. Invite a farmer and some shearers under People, and then set up a day. `stet run` prints the invitations in place of mailing them.
 
 The server also starts with no settings, but then has no boss to let anyone in. /how-it-works has worked examples, and needs no account.
 
