@@ -86,9 +86,9 @@ test "an acceptance that arrives late doesn't undo a reopening" {
 
 test "if a correction races an acceptance, exactly one of them is saved" {
   play(() => {
+    shed = settled_shed()
+    (accepting, correcting) = (shed.accepting(), shed.tally_call(shed.mere, "? ? 205"))
     simulate(only: [], () => {
-      shed = settled_shed()
-      (accepting, correcting) = (shed.accepting(), shed.tally_call(shed.mere, "? ? 205"))
       replies = tasks.map_index(2, i => {
         if i == 0 { shed.boss.post_call(accepting) } else { shed.mere.post_call(correcting) }
       })

@@ -65,10 +65,10 @@ test "the sheet follows what others enter, and a count that's found replaces a w
 
 test "figures that three people send at once all reach the sheet" {
   play(() => {
+    shed = shed_with_mobs()
+    (meres, toms) = (shed.tally_call(shed.mere, "? ? 200"), shed.tally_call(shed.tom, "90 ? 150"))
+    fays = shed.sizes_call("210 ?")
     simulate(only: [], () => {
-      shed = shed_with_mobs()
-      (meres, toms) = (shed.tally_call(shed.mere, "? ? 200"), shed.tally_call(shed.tom, "90 ? 150"))
-      fays = shed.sizes_call("210 ?")
       _ = tasks.map_index(3, i => match i {
         0 => shed.mere.post_call(meres)
         1 => shed.tom.post_call(toms)
