@@ -30,6 +30,16 @@ test "a blank, a negative result or a conflict blocks acceptance" {
   })
 }
 
+test "a day total or a mob size of 0 is a known total, and blocks counts that are over it" {
+  play(() => {
+    shed = shed_with_mobs()
+    (mere, fay) = each(("120 80 0", "? ?"), ("120 80 200", "210 0"))
+    shed.enter(mere: mere, tom: "90 60 150", fay: fay)
+    expect shed.accept() fails e
+      and e.message == "This day can't be accepted until its figures add up."
+  })
+}
+
 test "a day with no mobs can't be accepted" {
   play(() => {
     expect open_shed().accept() fails e and e.message == "This day has no mobs yet."

@@ -1,11 +1,45 @@
 // Puts a day's saved figures together as a sheet.
 import server/private_rows { Reader }
+import ../share/checking { is_settled }
 import ../share/sheet { Cell, Count, Figure, Sheet, Total }
 import ../share/working { work_out, Working }
+import ./saved_figures { fits_saved_total, saved_cells, saved_figure, saved_totals }
 import ./state { Card, State }
 
 // The sheet is worked out afresh each time, so it always follows the latest figures.
 pub fn worked_out(db: State, day_id: Str, shearers: [Text], reader: Reader) -> Working {
+  // What's worked out is just what was saved, with nothing added and nothing left out.
+  claim result == work_out(Sheet {
+    cells: saved_cells(db, day_id, shearers),
+    totals: saved_totals(db, day_id, shearers),
+  })
+
+  // Nobody is shown with a count other than the one that they handed in, or with one that they
+  // didn't.
+  claim every cell in result.sheet.cells {
+    match saved_figure(db, day_id, cell.shearer_id, cell.mob_id) {
+      :handed_in(count) => cell.figure == :handed_in(count)
+      else => cell.figure is not :handed_in(_)
+    }
+  }
+
+  // A sheet that could be accepted never contradicts a day total or a mob's size that was saved.
+  claim if is_settled(result.sheet) {
+    every id in shearers {
+      fits_saved_total(db, day_id, :shearer(id), result.sheet.cells)
+    }
+      and every id in db.mob_ids(day_id) {
+        fits_saved_total(db, day_id, :mob(id), result.sheet.cells)
+      }
+  }
+
+  work_out(as_saved(db, day_id, shearers, reader))
+}
+
+fn as_saved(db: State, day_id: Str, shearers: [Text], reader: Reader) -> Sheet {
+  claim result.cells == saved_cells(db, day_id, shearers)
+  claim result.totals == saved_totals(db, day_id, shearers)
+
   mob_ids = db.mob_ids(day_id)
   var cells = List<Cell>(), totals = List<Total>()
 
@@ -30,7 +64,7 @@ pub fn worked_out(db: State, day_id: Str, shearers: [Text], reader: Reader) -> W
     totals.push(Total { line: :mob(mob_id), sheep })
   }
 
-  work_out(Sheet { cells, totals })
+  Sheet { cells, totals }
 }
 
 pub fn card_of(db: State, day_id: Str, shearer_id: Str, reader: Reader) -> Card {

@@ -42,6 +42,16 @@ test "a sum is marked even if the count that was worked out is zero" {
   })
 }
 
+test "a count, a day total and a mob size of 0 all reach the sheet, and settle blanks" {
+  play(() => {
+    shed = shed_with_mobs()
+    shed.enter(mere: "0 ? 0", tom: "? 60 ?", fay: "0 ?")
+    tab = shed.boss.open_tab(shed.path())
+    expect row(tab, 1) == ["0", "0*", "0"] and row(tab, 2) == ["0*", "60", "(60*)"]
+    expect sizes_row(tab) == ["0", "(60*)", "60*"]
+  })
+}
+
 test "blanks stay blank, and a total that doesn't add up says by how much" {
   play(() => {
     shed = shed_with_mobs()

@@ -91,6 +91,9 @@ pub State is store.Tables
 
 // They're in the order that the mobs were added.
 pub fn State.mob_ids(self, day_id: Str) -> List<Text> {
+  claim every id: Text { result.has(id) == (@mobs.row((day_id, id)) is not none) }
+  claim result.all_distinct(id => id)
+
   @mobs.all().under(day_id).keys().map(key => copy key.1)
 }
 

@@ -149,6 +149,26 @@ test "a day is only accepted with no blank and no conflict" {
     == "a day is only accepted with no blank and no conflict"
 }
 
+test "a day isn't accepted with counts against a day total or a mob size of 0" {
+  (total, size) = each((Count(0), Count(120)), (Count(120), Count(0)), (Count(120), Count(120)))
+  var before = State {}, card = Card { total }
+  card.counts["ewes"] = 120
+  before.days.insert("day", Day { ..glenorchy(), shearers: ["mere"] })
+  before.mobs.insert(("day", "ewes"), Mob { name: "Ewes", kind: :sheep })
+  before.cards.insert(("day", "mere"), Private("day", card))
+  before.sizes.insert(("day", "ewes"), Private("day", size))
+  var after = copy before, tx = saved_state.fake_tx("boss", Moment.epoch(), Role.boss.rank())
+  after.days.put("day", Day { ..accepted(), shearers: ["mere"] })
+  after.history.insert(("day", "1"), entry_by("boss"))
+  saved_state.run_rules(before, after, edit tx)
+  broken = tx.broken_rule.map(it => "{it.text()}")
+  expect if total == size {
+    broken is none
+  } else {
+    broken == "a day is only accepted with no blank and no conflict"
+  }
+}
+
 test "a day that's deleted leaves no rows behind" {
   var before = State {}, tx = saved_state.fake_tx("boss", Moment.epoch(), Role.boss.rank())
   before.days.insert("day", glenorchy())

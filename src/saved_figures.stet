@@ -1,0 +1,50 @@
+// What the claims mean by a day's saved figures. These read the rows for themselves, so that they
+// don't share a mistake with the code. Nothing here runs.
+import server/private_rows
+import server/private_rows { Private }
+import ../share/sheet { Cell, Count, Figure, known_part, Line, Sheet, Total }
+import ./state { Card, State }
+
+spec fn opened<T>(row: Private<T>?) -> T? {
+  stored = try row
+  stored.read(private_rows.read_as(stored.owner))
+}
+
+pub spec fn saved_card(db: State, day_id: Str, shearer_id: Str) -> Card? {
+  opened(db.cards.row((day_id, shearer_id)))
+}
+
+pub spec fn saved_figure(db: State, day_id: Str, shearer_id: Str, mob_id: Str) -> Figure {
+  card = saved_card(db, day_id, shearer_id) else return :blank
+  count = card.counts.get(mob_id) else return :blank
+  :handed_in(count)
+}
+
+// A shearer's day total, or a mob's size.
+pub spec fn saved_total(db: State, day_id: Str, line: Line) -> Count? {
+  match line {
+    :shearer(id) => saved_card(db, day_id, id)?.total
+    :mob(id) => opened(db.sizes.row((day_id, id)))
+  }
+}
+
+pub spec fn fits_saved_total(db: State, day_id: Str, line: Line, cells: [Cell]) -> Bool {
+  if saved_total(db, day_id, line) is some(sheep) { known_part(cells, line) == sheep }
+}
+
+// A cell for each shearer and each mob, with the count that was saved or else a blank.
+pub spec fn saved_cells(db: State, day_id: Str, shearers: [Text]) -> [Cell] {
+  shearers.flat_map(shearer_id => db.mob_ids(day_id).map(mob_id => {
+    Cell { shearer_id, mob_id, figure: saved_figure(db, day_id, shearer_id, mob_id) }
+  }))
+}
+
+// Each total that was saved, with the shearers' before the mobs'.
+pub spec fn saved_totals(db: State, day_id: Str, shearers: [Text]) -> [Total] {
+  shearers.flat_map(id => total_if_saved(db, day_id, :shearer(id)))
+    + db.mob_ids(day_id).flat_map(id => total_if_saved(db, day_id, :mob(id)))
+}
+
+spec fn total_if_saved(db: State, day_id: Str, line: Line) -> [Total] {
+  if saved_total(db, day_id, line) is some(sheep) { [Total { line, sheep }] } else { [] }
+}
