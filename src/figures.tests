@@ -90,6 +90,20 @@ test "a mob can't be removed until its figures are cleared, and only the boss ed
   })
 }
 
+test "a count of 0 keeps the farmer from editing or removing its mob, like any other" {
+  play(() => {
+    shed = shed_with_mobs()
+    shed.enter(mere: "0 ? ?")
+    listed = shed.fay.send(Server.days.one(shed.day_id)).mobs
+    expect listed.map(mob => (mob.may_edit, mob.has_figures)) == [(false, true), (true, false)]
+    change = Edit.of(listed[0].details, mobs.Details { name: "Ewes", kind: :lambs })
+    expect shed.fay.send(Server.mobs.update(shed.day_id, listed[0].id, change)) fails e
+      and e.message.contains("only the crew boss can change it now")
+    expect shed.fay.send(Server.mobs.remove(shed.day_id, Seen.of(listed[0]))) fails e
+      and e.message == "That mob has figures. Whoever entered them has to clear them first."
+  })
+}
+
 test "someone who has entered figures stays on the day until they clear them" {
   play(() => {
     shed = shed_with_mobs()

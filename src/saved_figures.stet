@@ -14,6 +14,10 @@ pub spec fn saved_card(db: State, day_id: Str, shearer_id: Str) -> Card? {
   opened(db.cards.row((day_id, shearer_id)))
 }
 
+pub spec fn has_count(row: Private<Card>?, mob_id: Str) -> Bool {
+  opened(row) is some(card) and card.counts.has(mob_id)
+}
+
 pub spec fn saved_figure(db: State, day_id: Str, shearer_id: Str, mob_id: Str) -> Figure {
   card = saved_card(db, day_id, shearer_id) else return :blank
   count = card.counts.get(mob_id) else return :blank

@@ -14,6 +14,7 @@ import ../share/rates { Kind, Rates }
 import ../share/sheet { Count }
 import ./day_sheet
 import ./roles { Role }
+import ./saved_figures { has_count }
 
 // A form shows the message that follows each `where`.
 pub type UserName = Text
@@ -66,6 +67,8 @@ pub data CardIndexes { mob: store.Index<Text> }
 
 pub CardIndexes is store.Indexes<(Text, Text), Private<Card>> {
   fn add_keys(edit self, _key: (Text, Text), stored: Private<Card>) {
+    claim every id: Text { @mob.has(id) == ((old @mob).has(id) or has_count(stored, id)) }
+
     for mob_id in stored.read_for_index(@mob).counts.keys() { @mob.add(mob_id) }
   }
 }
@@ -101,8 +104,12 @@ pub fn State.has_figures(self, day_id: Str) -> Bool {
   @cards.count_under(day_id) > 0 or @sizes.count_under(day_id) > 0
 }
 
-// Whether any shearer has handed in a count for this mob.
-pub fn State.is_counted(self, mob_id: Str) -> Bool { @cards.count_by(it => it.mob, mob_id) > 0 }
+// Whether any shearer has handed in a count for this mob, even if it's 0.
+pub fn State.is_counted(self, mob_id: Str) -> Bool {
+  claim result == any key: (Text, Text) { has_count(@cards.row(key), mob_id) }
+
+  @cards.count_by(it => it.mob, mob_id) > 0
+}
 
 pub const database = saved_state.Database<State>.new()
 
