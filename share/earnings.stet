@@ -25,7 +25,7 @@ pub fn PayLine.pay(self) -> Dollars { Dollars(@rate) * @shorn.sheep }
 pub data Earnings { shorn: Sum, pay: Dollars, days: Int }
 
 pub fn earnings_of(lines: [PayLine]) -> Earnings {
-  claim result.shorn.is_worked_out == any line in lines { line.shorn.is_worked_out }
+  claim adds_up(result, lines)
 
   Earnings {
     shorn: Sum {
@@ -43,7 +43,28 @@ pub ShearerEarnings is fields.Fields
 
 // The shearers are in the order of their first lines.
 pub fn by_shearer(lines: [PayLine]) -> List<ShearerEarnings> {
-  var own_lines = Map<Text, List<PayLine>>()
-  for line in lines { own_lines.get_or_insert(line.shearer_id, []).push(line) }
+  // Each shearer has one row, which has all of their own lines and none of a namesake's.
+  claim result.all_distinct(row => row.id)
+  claim every line in lines { any row in result { row.id == line.shearer_id } }
+  claim every row in result {
+    adds_up(row.earned, lines.filter(line => line.shearer_id == row.id))
+      and any line in lines { (line.shearer_id, line.shearer) == (row.id, row.name) }
+  }
+
+  // No cent is lost or paid twice.
+  claim result.sum(row => row.earned.pay.units) == lines.sum(cents_for)
+
+  own_lines = lines.group_by(line => copy line.shearer_id)
+  proof sum_by_groups(lines, line => line.shearer_id, own_lines, cents_for)
   own_lines.map((id, own) => ShearerEarnings { id, name: own[0].shearer, earned: earnings_of(own) })
+}
+
+// ## What the claims mean
+
+spec fn cents_for(line: PayLine) -> Int { line.rate.units * line.shorn.sheep }
+
+spec fn adds_up(earned: Earnings, lines: [PayLine]) -> Bool {
+  earned.pay.units == lines.sum(cents_for)
+    and earned.shorn.sheep == lines.sum(line => line.shorn.sheep)
+    and earned.shorn.is_worked_out == any line in lines { line.shorn.is_worked_out }
 }

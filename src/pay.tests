@@ -1,10 +1,11 @@
-import calls { Seen }
+import calls { Edit, Seen }
 import test_tabs { css }
 import server/scenarios { wait }
 import server/scenarios
 import ../share/rates { Kind, Rates }
 import ./acceptance
 import ./main { play }
+import ./people
 import ./setup { Setup }
 import ./shed { march, settled_shed, Shed, shed_with_mobs }
 
@@ -69,6 +70,20 @@ test "the boss's statement adds up a week's accepted days, each at its own rates
     expect tab.texts(css(".by-shearer td"))
       == ["Mere", "2", "210*", "$532.00*", "Tom", "2", "157", "$396.00"]
     expect tab.is_visible("This leaves out 1 day that the crew boss hasn't accepted.")
+  })
+}
+
+test "two shearers who have the same name are paid apart" {
+  play(() => {
+    shed = settled_shed()
+    shed.accept()
+    _ = shed.boss.send(Server.people.rename(shed.setup.shearers[1], Edit.of("Tom", "Mere")))
+    office = shed.boss.open_tab(shed.path())
+    expect office.texts(css(".pay strong")) == ["$472.00*", "$354.00*"]
+    office.visit("/pay")
+    expect office.texts(css(".by-shearer td"))
+      == ["Mere", "1", "200*", "$472.00*", "Mere", "1", "150*", "$354.00*"]
+    expect shed.tom.open_tab("/pay").texts(css(".stats dd")) == ["$354.00*", "150*", "1"]
   })
 }
 
