@@ -45,7 +45,10 @@ pub ShearerEarnings is fields.Fields
 pub fn by_shearer(lines: [PayLine]) -> List<ShearerEarnings> {
   // Each shearer has one row, which has all of their own lines and none of a namesake's.
   claim result.all_distinct(row => row.id)
-  claim every line in lines { any row in result { row.id == line.shearer_id } }
+  claim every line in lines {
+    any row in result { row.id == line.shearer_id }
+  }
+
   claim every row in result {
     adds_up(row.earned, lines.filter(line => line.shearer_id == row.id))
       and any line in lines { (line.shearer_id, line.shearer) == (row.id, row.name) }

@@ -33,14 +33,16 @@ export mutation hand_in(edit db: State, edit tx: Tx, day_id: Text, change: Edit<
   if tally == saved { return tally }
   check_mobs(db, day_id, tally.counts)
 
-  var card = Card { total: tally.total }
-  for line in tally.counts {
-    if line.sheep is some(sheep) { card.counts[line.mob_id] = sheep }
-  }
-
   // A shearer who clears everything can be taken off the day again.
   key = (day_id, shearer.id)
+  card = card_for(tally)
+  prove every mob_id in card.counts.keys() { db.mobs.has((day_id, mob_id)) }
+  prove every mob_id: Text {
+    if card.counts.has(mob_id) { db.mobs.row((day_id, mob_id)) is not none }
+  }
+
   if card == Card {} { db.cards.remove(key) } else { db.cards.put(key, Private(day_id, card)) }
+  prove db.is_valid_card(key)
 
   var details = differences(db, day_id, saved.counts, tally.counts)
   if tally.total != saved.total {
@@ -49,6 +51,19 @@ export mutation hand_in(edit db: State, edit tx: Tx, day_id: Text, change: Edit<
 
   history.record(edit db, edit tx, day_id, "handed in figures", details)
   tally
+}
+
+fn card_for(tally: Tally) -> Card {
+  claim every mob_id, count in result.counts {
+    any line in tally.counts { line.mob_id == mob_id and line.sheep == count }
+  }
+
+  var card = Card { total: tally.total }
+  for line in tally.counts {
+    if line.sheep is some(sheep) { card.counts[line.mob_id] = sheep }
+  }
+
+  card
 }
 
 export mutation set_sizes(
@@ -86,6 +101,10 @@ fn save_sizes(
 
 // The page sends one line for each mob, but anyone can send anything.
 fn check_mobs(db: State, day_id: Str, lines: [MobFigure]) {
+  claim if succeeds {
+    every line in lines { db.mobs.row((day_id, line.mob_id)) is not none }
+  }
+
   if lines.map(line => copy line.mob_id) != db.mob_ids(day_id) {
     fail calls.invalid("Those aren't this day's mobs. Reload the page, and try again.")
   }

@@ -18,7 +18,11 @@ import ./routes
 import ./state { database }
 
 // Only the rules, and a Viewer who has a part in a day, can look inside its private rows.
-claim never uses private_rows.read_as except [access.viewer_for, state.State.rules]
+claim never uses private_rows.read_as except [
+  access.viewer_for,
+  state.State.rules,
+  state.State.invariants,
+]
 
 fn main() {
   system.private_file_modes()  // so that this machine's other users can't read what it saves

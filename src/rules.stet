@@ -84,6 +84,33 @@ pub State is saved_state.Stored {
       tx.keeps_rule("a day is only accepted with no blank and no conflict", accepts_settled)
     proved require kept_settled
   }
+
+  // invariants.stet has what these mean.
+  fn invariants(before: State, after: State, edit checks: saved_state.Checks) {
+    kept_once = checks.keeps_rule("nobody is on a day twice", has_nobody_twice(before, after))
+    proved require kept_once
+
+    kept_rates = checks.keeps_rule("every day has its rates", days_have_rates(before, after))
+    proved require kept_rates
+
+    kept_on_sheets =
+      checks.keeps_rule("every figure is on its day's sheet", figures_are_on_sheets(before, after))
+    proved require kept_on_sheets
+
+    // The rows stay valid. It's proved a table at a time, since the whole is too long a search.
+    spec was_valid = before.is_valid() and checks.have_passed()
+    proved require if was_valid {
+      every day_id: Text { after.is_valid_day(day_id) }
+    }
+
+    proved require if was_valid {
+      every key: (Text, Text) { after.is_valid_size(key) }
+    }
+
+    proved require if was_valid {
+      every key: (Text, Text) { after.is_valid_card(key) }
+    }
+  }
 }
 
 // All that can happen to an accepted day is that it's reopened.

@@ -1,5 +1,6 @@
 // What the server saves. Rows are held in memory, and each change is synced to a log on disk before
 // the reply is sent. rules.stet has the rules that every change has to follow.
+part invariants
 part rules
 
 import time
@@ -67,7 +68,9 @@ pub data CardIndexes { mob: store.Index<Text> }
 
 pub CardIndexes is store.Indexes<(Text, Text), Private<Card>> {
   fn add_keys(edit self, _key: (Text, Text), stored: Private<Card>) {
-    claim every id: Text { @mob.has(id) == ((old @mob).has(id) or has_count(stored, id)) }
+    claim every id: Text {
+      @mob.has(id) == ((old @mob).has(id) or has_count(stored, id))
+    }
 
     for mob_id in stored.read_for_index(@mob).counts.keys() { @mob.add(mob_id) }
   }

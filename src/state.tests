@@ -1,4 +1,4 @@
-// These tests break each rule in rules.stet on purpose. The mutations never do, so nothing else
+// These tests break each rule and invariant on purpose. The mutations never do, so nothing else
 // would notice if a rule were weakened or removed.
 
 fn glenorchy() -> Day {
@@ -20,8 +20,12 @@ fn card_of(ewes: Count) -> Private<Card> {
   Private("day", card)
 }
 
-fn entry_by(author_id: Str) -> Private<Entry> {
-  Private("day", Entry { at: Moment.epoch(), author_id, action: "did something", details: [] })
+fn terms_for(day_id: Str) -> Private<Terms> {
+  Private(day_id, Terms { rates: Rates { sheep: 2.50, lambs: 2.15, rams: 5.00 } })
+}
+
+fn entry_by(author_id: Str, day_id: Str = "day") -> Private<Entry> {
+  Private(day_id, Entry { at: Moment.epoch(), author_id, action: "did something", details: [] })
 }
 
 // Returns the name of the rule that stops `user_id` from making this edit, or none. Mere has a
@@ -34,6 +38,7 @@ fn broken_rule(
 ) -> Text? {
   var before = State {}
   before.days.insert("day", if is_accepted { accepted() } else { glenorchy() })
+  before.terms.insert("day", terms_for("day"))
   before.mobs.insert(("day", "ewes"), Mob { name: "Ewes", kind: :sheep })
   before.mobs.insert(("day", "lambs"), Mob { name: "Lambs", kind: :lambs })
   before.cards.insert(("day", "mere"), card_of(120))
@@ -178,4 +183,33 @@ test "a day that's deleted leaves no rows behind" {
   saved_state.run_rules(before, after, edit tx)
   expect tx.broken_rule.map(broken => "{broken.text()}")
     == "a day that's deleted leaves no rows behind"
+}
+
+// ## The invariants
+
+test "nobody is on a day twice" {
+  twice = Day { ..glenorchy(), shearers: ["mere", "tom", each("mere", "tom", "fay")] }
+  expect broken_rule("boss", db => db.days.put("day", twice)) == "nobody is on a day twice"
+}
+
+test "every day has its rates" {
+  rule = "every day has its rates"
+  expect broken_rule("boss", db => db.terms.remove("day")) == rule
+  expect broken_rule("boss", db => db.terms.put("day", terms_for("another day"))) == rule
+  has_rates = each(true, false)
+  broken = broken_rule("boss", db => {
+    db.days.put("new", Day { ..glenorchy(), farm: "Kinloch" })
+    db.history.put(("new", "1"), entry_by("boss", day_id: "new"))
+    if has_rates { db.terms.put("new", terms_for("new")) }
+  })
+
+  expect if has_rates { broken is none } else { broken == rule }
+}
+
+test "every figure is on its day's sheet" {
+  rule = "every figure is on its day's sheet"
+  var stray = Card {}
+  stray.counts["rams"] = 0
+  expect broken_rule("tom", db => db.cards.put(("day", "tom"), Private("day", stray))) == rule
+  expect broken_rule("fay", db => db.sizes.put(("day", "rams"), Private("day", Count(0)))) == rule
 }
