@@ -8,6 +8,7 @@ import ../share/sheet { Count }
 import ./access
 import ./access { Viewer }
 import ./history
+import ./saved_figures { opened, saved_count, saved_total }
 import ./state { Card, State }
 
 // A number of sheep for one mob, or none if it's blank.
@@ -27,6 +28,17 @@ pub fn sizes_of(db: State, viewer: Viewer) -> List<MobFigure> {
 }
 
 export mutation hand_in(edit db: State, edit tx: Tx, day_id: Text, change: Edit<Tally>) -> Tally {
+  // What's saved is just what the shearer typed, with each 0 and each blank.
+  claim if succeeds {
+    any was: Tally { change.over(was) returns typed and typed == result }
+  }
+
+  claim if succeeds {
+    saved_total(db, day_id, :shearer(tx.user_id)) == result.total and every line in result.counts {
+      saved_count(db, day_id, tx.user_id, line.mob_id) == line.sheep
+    }
+  }
+
   shearer = access.writer(db, tx, day_id, :hand_in)
   saved = tally_of(db, shearer)
   tally = change.over(saved)
@@ -54,6 +66,9 @@ export mutation hand_in(edit db: State, edit tx: Tx, day_id: Text, change: Edit<
 }
 
 fn card_for(tally: Tally) -> Card {
+  proved require tally.counts.all_distinct(line => line.mob_id)
+  claim result.total == tally.total
+  claim every line in tally.counts { result.counts.get(line.mob_id) == line.sheep }
   claim every mob_id, count in result.counts {
     any line in tally.counts { line.mob_id == mob_id and line.sheep == count }
   }
@@ -72,6 +87,14 @@ export mutation set_sizes(
   day_id: Text,
   change: Edit<List<MobFigure>>,
 ) -> List<MobFigure> {
+  claim if succeeds {
+    any was: List<MobFigure> { change.over(was) returns typed and typed == result }
+  }
+
+  claim if succeeds {
+    every line in result { saved_total(db, day_id, :mob(line.mob_id)) == line.sheep }
+  }
+
   farmer = access.writer(db, tx, day_id, :size_mobs)
   saved = sizes_of(db, farmer)
   sizes = change.over(saved)
@@ -89,6 +112,8 @@ fn save_sizes(
   day_id: Str,
   sizes: [MobFigure],
 ) {
+  proved require sizes.all_distinct(size => size.mob_id)
+  claim every size in sizes { opened(saved.row((day_id, size.mob_id))) == size.sheep }
   claim every key: (Text, Text) { key.0 == day_id or saved.row(key) == (old saved).row(key) }
 
   for size in sizes {
@@ -101,6 +126,7 @@ fn save_sizes(
 
 // The page sends one line for each mob, but anyone can send anything.
 fn check_mobs(db: State, day_id: Str, lines: [MobFigure]) {
+  claim if succeeds { lines.all_distinct(line => line.mob_id) }
   claim if succeeds {
     every line in lines { db.mobs.row((day_id, line.mob_id)) is not none }
   }

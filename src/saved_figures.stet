@@ -5,7 +5,7 @@ import server/private_rows { Private }
 import ../share/sheet { Cell, Count, Figure, known_part, Line, Sheet, Total }
 import ./state { Card, State }
 
-spec fn opened<T>(row: Private<T>?) -> T? {
+pub spec fn opened<T>(row: Private<T>?) -> T? {
   stored = try row
   stored.read(private_rows.read_as(stored.owner))
 }
@@ -18,9 +18,13 @@ pub spec fn has_count(row: Private<Card>?, mob_id: Str) -> Bool {
   opened(row) is some(card) and card.counts.has(mob_id)
 }
 
+pub spec fn saved_count(db: State, day_id: Str, shearer_id: Str, mob_id: Str) -> Count? {
+  card = try saved_card(db, day_id, shearer_id)
+  card.counts.get(mob_id)
+}
+
 pub spec fn saved_figure(db: State, day_id: Str, shearer_id: Str, mob_id: Str) -> Figure {
-  card = saved_card(db, day_id, shearer_id) else return :blank
-  count = card.counts.get(mob_id) else return :blank
+  count = saved_count(db, day_id, shearer_id, mob_id) else return :blank
   :handed_in(count)
 }
 
