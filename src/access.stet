@@ -23,15 +23,8 @@ pub check Viewer {
 
 // A stranger gets the same answer whether or not the day exists.
 pub fn viewer_for(db: State, user_id: Str, rank: Int, day_id: Str) -> Viewer {
-  claim if succeeds {
-    result.reader.owner == day_id and db.days.row(day_id) == result.day
-  }
-
-  claim succeeds
-    == (db.days.row(day_id) is some(saved)
-      and (rank >= Role.boss.rank()
-        or (rank > Role.waiting.rank()
-          and (saved.farmer_id == user_id or saved.shearers.has(user_id)))))
+  claim succeeds == has_part_in(db, user_id, rank, day_id)
+  claim if succeeds { result.day_id == day_id and result.stands_for(db, user_id, rank) }
 
   is_boss = rank >= Role.boss.rank()
   if db.days.get(day_id) is some(day) and rank > Role.waiting.rank() {
@@ -41,6 +34,26 @@ pub fn viewer_for(db: State, user_id: Str, rank: Int, day_id: Str) -> Viewer {
   }
 
   fail calls.not_found("That day has been deleted, or you aren't on it.")
+}
+
+pub spec fn has_part_in(db: State, user_id: Str, rank: Int, day_id: Str) -> Bool {
+  db.days.row(day_id) is some(day)
+    and (rank >= Role.boss.rank()
+      or (rank > Role.waiting.rank() and (day.farmer_id == user_id or day.shearers.has(user_id))))
+}
+
+pub spec fn is_in_crew(db: State, user_id: Str, rank: Int, day_id: Str) -> Bool {
+  db.days.row(day_id) is some(day)
+    and (rank >= Role.boss.rank() or (rank > Role.waiting.rank() and day.shearers.has(user_id)))
+}
+
+// The viewer is that user, on a day that they have a part in, as it's saved now.
+pub spec fn Viewer.stands_for(self, db: State, user_id: Str, rank: Int) -> Bool {
+  has_part_in(db, user_id, rank, @day_id)
+    and @id == user_id
+    and @is_boss == (rank >= Role.boss.rank())
+    and db.days.row(@day_id) == @day
+    and @reader.owner == @day_id
 }
 
 // For a query.
@@ -57,20 +70,36 @@ pub fn writer(db: State, tx: Tx, day_id: Str, action: Action) -> Viewer {
 
 // Each day that the user may see, with the newest first.
 pub fn visible_days(db: State, user: User) -> List<Viewer> {
-  ids: List<Text> = match roles.with_rank(user.role) {
-    :boss => db.days.all().keys()
-    :farmer | :shearer => db.days.all_with_key(it => it.person, user.id).keys()
-    :waiting => []
+  claim succeeds and every it in result { it.stands_for(db, user.id, user.role) }
+  claim succeeds and result.all_distinct(it => it.day_id)
+  claim succeeds and every id: Text {
+    if has_part_in(db, user.id, user.role, id) { any it in result { it.day_id == id } }
   }
 
-  var found = List<Viewer>()
-  for id in ids.reversed() { found.push(viewer(db, user, id)) }
+  var found = visible_ids(db, user).reversed().map(id => viewer(db, user, id))
   found.sort_by(it => -Int(it.day.date.day_number()))
   found
 }
 
+fn visible_ids(db: State, user: User) -> List<Text> {
+  claim every id: Text { result.has(id) == has_part_in(db, user.id, user.role, id) }
+  claim result.all_distinct(id => id)
+
+  match roles.with_rank(user.role) {
+    :boss => db.days.all().keys()
+    :farmer | :shearer => db.days.all_with_key(it => it.person, user.id).keys()
+    :waiting => []
+  }
+}
+
 // The same, for the days whose pay they may see some of.
 pub fn paid_days(db: State, user: User) -> List<Viewer> {
+  claim succeeds and every it in result { it.stands_for(db, user.id, user.role) }
+  claim succeeds and result.all_distinct(it => it.day_id)
+  claim succeeds and every id: Text {
+    (any it in result { it.day_id == id }) == is_in_crew(db, user.id, user.role, id)
+  }
+
   visible_days(db, user).filter(it => it.is_boss or it.is_shearer())
 }
 

@@ -13,5 +13,8 @@ pub table Role.rank(self) -> Int {
 }
 
 pub fn with_rank(rank: Int) -> Role {
+  claim (result is :boss) == (rank >= Role.boss.rank())
+  claim (result is :waiting) == (rank <= Role.waiting.rank())
+
   Role.all.filter(role => role.rank() <= rank).max_by(role => role.rank()) else :waiting
 }

@@ -45,6 +45,10 @@ pub data DayIndexes { person: store.Index<Text>, place: store.Index<(time.Date, 
 
 pub DayIndexes is store.Indexes<Text, Day> {
   fn add_keys(edit self, _id: Text, day: Day) {
+    claim every id: Text {
+      @person.has(id) == ((old @person).has(id) or id == day.farmer_id or day.shearers.has(id))
+    }
+
     @place.add_unique(day.place())
     @person.add(day.farmer_id)
     for shearer_id in day.shearers { @person.add(shearer_id) }
