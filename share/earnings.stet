@@ -12,6 +12,7 @@ pub data PayLine {
   farm: Text,
   shearer_id: Text,
   shearer: Text,
+  mob_id: Text,
   mob: Text,
   rate: Rate,
   shorn: Sum,

@@ -59,6 +59,7 @@ pub spec fn known_part(cells: [Cell], line: Line) -> Int {
 pub data Sum { sheep: Int, is_worked_out: Bool }
 
 pub fn sum_of(cells: [Cell]) -> Sum {
+  claim result.sheep == cells.sum(cell => Int(cell.figure.sheep()))
   claim result.is_worked_out == any cell in cells { cell.figure is :worked_out(_) }
 
   Sum {

@@ -24,7 +24,9 @@ pub check Viewer {
 // A stranger gets the same answer whether or not the day exists.
 pub fn viewer_for(db: State, user_id: Str, rank: Int, day_id: Str) -> Viewer {
   claim succeeds == has_part_in(db, user_id, rank, day_id)
-  claim if succeeds { result.day_id == day_id and result.stands_for(db, user_id, rank) }
+  claim if succeeds {
+    result.day_id == day_id and result.stands_for(db, user_id, rank)
+  }
 
   is_boss = rank >= Role.boss.rank()
   if db.days.get(day_id) is some(day) and rank > Role.waiting.rank() {
@@ -52,8 +54,11 @@ pub spec fn Viewer.stands_for(self, db: State, user_id: Str, rank: Int) -> Bool 
   has_part_in(db, user_id, rank, @day_id)
     and @id == user_id
     and @is_boss == (rank >= Role.boss.rank())
-    and db.days.row(@day_id) == @day
-    and @reader.owner == @day_id
+    and @is_current(db)
+}
+
+pub spec fn Viewer.is_current(self, db: State) -> Bool {
+  db.days.row(@day_id) == @day and @reader.owner == @day_id
 }
 
 // For a query.
@@ -73,7 +78,9 @@ pub fn visible_days(db: State, user: User) -> List<Viewer> {
   claim succeeds and every it in result { it.stands_for(db, user.id, user.role) }
   claim succeeds and result.all_distinct(it => it.day_id)
   claim succeeds and every id: Text {
-    if has_part_in(db, user.id, user.role, id) { any it in result { it.day_id == id } }
+    if has_part_in(db, user.id, user.role, id) {
+      any it in result { it.day_id == id }
+    }
   }
 
   var found = visible_ids(db, user).reversed().map(id => viewer(db, user, id))

@@ -3,7 +3,9 @@ import server/private_rows { Reader }
 import ../share/checking { is_settled }
 import ../share/sheet { Cell, Count, Figure, Sheet, Total }
 import ../share/working { work_out, Working }
-import ./saved_figures { fits_saved_total, saved_cells, saved_figure, saved_totals }
+import ./saved_figures {
+  cells_for, fits_saved_total, one_cell_each, saved_cells, saved_figure, saved_totals,
+}
 import ./state { Card, State }
 
 // The sheet is worked out afresh each time, so it always follows the latest figures.
@@ -13,6 +15,22 @@ pub fn worked_out(db: State, day_id: Str, shearers: [Text], reader: Reader) -> W
     cells: saved_cells(db, day_id, shearers),
     totals: saved_totals(db, day_id, shearers),
   })
+
+  // Each shearer has one cell for each mob.
+  claim every shearer_id: Text {
+    every mob_id: Text {
+      cells_for(result.sheet.cells, shearer_id, mob_id)
+        == if db.mobs.row((day_id, mob_id)) is none {
+          0
+        } else {
+          shearers.count(id => id == shearer_id)
+        }
+    }
+  } by {
+    one_cell_each(db, day_id, shearers, shearer_id, mob_id)
+    prove cells_for(result.sheet.cells, shearer_id, mob_id)
+      == cells_for(saved_cells(db, day_id, shearers), shearer_id, mob_id)
+  }
 
   // Nobody is shown with a count other than the one that they handed in, or with one that they
   // didn't.
@@ -28,9 +46,10 @@ pub fn worked_out(db: State, day_id: Str, shearers: [Text], reader: Reader) -> W
     every id in shearers {
       fits_saved_total(db, day_id, :shearer(id), result.sheet.cells)
     }
-      and every id in db.mob_ids(day_id) {
-        fits_saved_total(db, day_id, :mob(id), result.sheet.cells)
-      }
+  }
+
+  claim if is_settled(result.sheet) {
+    every id in db.mob_ids(day_id) { fits_saved_total(db, day_id, :mob(id), result.sheet.cells) }
   }
 
   work_out(as_saved(db, day_id, shearers, reader))

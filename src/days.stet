@@ -14,6 +14,7 @@ import ./figures
 import ./figures { MobFigure, Tally }
 import ./mobs
 import ./mobs { ShownMob }
+import ./owed { is_on_sheet, is_right, may_see_pay, times_paid, Work }
 import ./pay
 import ./state { State }
 
@@ -41,6 +42,23 @@ pub data ShownDay {
 }
 
 export query one(user: User, db: State, now: Now, day_id: Text) -> ShownDay {
+  claim succeeds == access.has_part_in(db, user.id, user.role, day_id)
+
+  // A day's own screen pays as a statement does, once its sheet is settled.
+  claim if succeeds {
+    every line in result.pay { is_right(line, db) }
+  }
+
+  claim if succeeds and db.is_valid() and is_settled(result.board.working.sheet) {
+    every work: Work {
+      times_paid(work, result.pay) == Int(
+        work.day_id == day_id
+          and is_on_sheet(work, db)
+          and may_see_pay(user.id, user.role, work.shearer_id)
+      )
+    }
+  }
+
   viewer = access.viewer(db, user, day_id)
   board = board_of(db, viewer)
   sheet = copy board.working.sheet

@@ -49,10 +49,43 @@ pub spec fn saved_cells(db: State, day_id: Str, shearers: [Text]) -> [Cell] {
 
 // Each total that was saved, with the shearers' before the mobs'.
 pub spec fn saved_totals(db: State, day_id: Str, shearers: [Text]) -> [Total] {
+  claim every id in shearers { has_saved_total(result, db, day_id, :shearer(id)) }
+  claim every id in db.mob_ids(day_id) { has_saved_total(result, db, day_id, :mob(id)) }
+
   shearers.flat_map(id => total_if_saved(db, day_id, :shearer(id)))
     + db.mob_ids(day_id).flat_map(id => total_if_saved(db, day_id, :mob(id)))
 }
 
+spec fn has_saved_total(totals: [Total], db: State, day_id: Str, line: Line) -> Bool {
+  if saved_total(db, day_id, line) is some(sheep) { totals.has(Total { line, sheep }) }
+}
+
 spec fn total_if_saved(db: State, day_id: Str, line: Line) -> [Total] {
   if saved_total(db, day_id, line) is some(sheep) { [Total { line, sheep }] } else { [] }
+}
+
+pub spec fn cells_for(cells: [Cell], shearer_id: Str, mob_id: Str) -> Int {
+  cells.count(cell => cell.shearer_id == shearer_id and cell.mob_id == mob_id)
+}
+
+// A shearer has one cell for each mob, for each time that they're listed.
+pub proof fn one_cell_each(db: State, day_id: Str, shearers: [Text], shearer_id: Str, mob_id: Str) {
+  require db.mob_ids(day_id) returns _
+  claim cells_for(saved_cells(db, day_id, shearers), shearer_id, mob_id)
+    == if db.mobs.row((day_id, mob_id)) is none {
+      0
+    } else {
+      shearers.count(id => id == shearer_id)
+    }
+
+  last = shearers.last() else return
+  earlier = shearers[..shearers.size - 1]
+  one_cell_each(db, day_id, earlier, shearer_id, mob_id)
+  row = db.mob_ids(day_id)
+    .map(id => Cell { shearer_id: last, mob_id: id, figure: saved_figure(db, day_id, last, id) })
+  prove saved_cells(db, day_id, shearers) == saved_cells(db, day_id, earlier) + row
+  prove db.mob_ids(day_id).count(id => id == mob_id)
+    == Int(db.mobs.row((day_id, mob_id)) is not none)
+  prove cells_for(row, shearer_id, mob_id)
+    == if last == shearer_id { db.mob_ids(day_id).count(id => id == mob_id) } else { 0 }
 }

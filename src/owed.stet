@@ -1,0 +1,70 @@
+// What the claims mean by the pay that's owed. This reads the saved rows for itself, and nothing
+// here runs.
+import server/private_rows
+import ../share/earnings { PayLine }
+import ../share/rates { Rate }
+import ../share/sheet { Cell }
+import ./day_sheet
+import ./pay { Period }
+import ./roles { Role }
+import ./saved_figures { opened }
+import ./state { State }
+
+// One shearer's sheep from one mob on one day.
+pub data Work { day_id: Text, shearer_id: Text, mob_id: Text }
+
+pub spec fn is_on_sheet(work: Work, db: State) -> Bool {
+  db.days.row(work.day_id) is some(day)
+    and day.shearers.has(work.shearer_id)
+    and db.mobs.row((work.day_id, work.mob_id)) is not none
+}
+
+// The work is on the sheet of an accepted day in that period.
+pub spec fn is_due(work: Work, db: State, period: Period) -> Bool {
+  is_on_sheet(work, db)
+    and db.days.row(work.day_id) is some(day)
+    and day.acceptance is not none
+    and period.from <= day.date <= period.to
+}
+
+// A boss sees everyone's pay, and anyone else who has been let in sees their own.
+pub spec fn may_see_pay(user_id: Str, rank: Int, shearer_id: Str) -> Bool {
+  rank >= Role.boss.rank() or (rank > Role.waiting.rank() and shearer_id == user_id)
+}
+
+pub spec fn times_paid(work: Work, lines: [PayLine]) -> Int {
+  lines.count(line => {
+    line.day_id == work.day_id and line.shearer_id == work.shearer_id and line.mob_id == work.mob_id
+  })
+}
+
+pub spec fn sheep_paid(shearer_id: Str, lines: [PayLine]) -> Int {
+  lines.sum(line => if line.shearer_id == shearer_id { line.shorn.sheep } else { 0 })
+}
+
+// The line has its own shearer's count, with its mark, at that day's rate for that kind of mob.
+pub spec fn is_right(line: PayLine, db: State) -> Bool {
+  day = db.days.row(line.day_id) else return false
+  working = day_sheet.worked_out(db, line.day_id, day.shearers, private_rows.read_as(line.day_id))
+  line.date == day.date
+    and line.rate == saved_rate(db, line.day_id, line.mob_id)
+    and any cell in working.sheet.cells { pays_for(line, cell) }
+}
+
+spec fn pays_for(line: PayLine, cell: Cell) -> Bool {
+  (line.shearer_id, line.mob_id) == (cell.shearer_id, cell.mob_id) and match cell.figure {
+    :handed_in(count) => line.shorn.sheep == count and not line.shorn.is_worked_out
+    :worked_out(count) => line.shorn.sheep == count and line.shorn.is_worked_out
+    :blank => line.shorn.sheep == 0
+  }
+}
+
+spec fn saved_rate(db: State, day_id: Str, mob_id: Str) -> Rate? {
+  terms = try opened(db.terms.row(day_id))
+  mob = try db.mobs.row((day_id, mob_id))
+  match mob.kind {
+    :sheep => terms.rates.sheep
+    :lambs => terms.rates.lambs
+    :rams => terms.rates.rams
+  }
+}
