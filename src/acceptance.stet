@@ -1,12 +1,16 @@
 // A boss accepts a day once they've read its reasoning, and reopens one that needs correcting.
 import calls { Seen }
 import server/backend { Staff, Tx }
+import server/private_rows
 import ../share/checking { blank_cells, conflicts, is_settled }
 import ../share/sheet { Sheet }
 import ./access
 import ./access { Viewer }
+import ./day_sheet
 import ./history
 import ./history { Note }
+import ./revisions { revision_of }
+import ./roles { Role }
 import ./state { Acceptance, Day, State }
 
 // Which version of a day someone was looking at. Every change and every note adds to a day's
@@ -35,16 +39,42 @@ pub fn status_of(day: Day, sheet: Sheet, now: Moment) -> Status {
 const changed = "This day has changed since you looked at it. Read it again before you decide."
 
 export mutation accept(_: Staff, edit db: State, edit tx: Tx, seen: Seen<Version>) {
+  spec id = seen.value.day_id
+
+  // A boss can accept a day just when they've seen its present version, and that's fit to accept.
+  claim succeeds
+    == (tx.role >= Role.boss.rank()
+      and seen.value.revision == revision_of(old db, id)
+      and is_ready(old db, id, tx.now))
+
+  // It accepts that day as it stood, in their name, and changes no other.
+  claim if succeeds {
+    db.days.row(id) is some(day)
+      and (day.acceptance?.boss_id, day.acceptance?.at) == (some(tx.user_id), some(tx.now))
+      and (old db).days.row(id) == Day { ..day, acceptance: none }
+      and db.days.differs_only_at((old db).days, id)
+      and identical(db, State { ..old db, days: db.days, history: db.history })
+  }
+
   day_id = seen.value.day_id
   boss = access.writer(db, tx, day_id, :accept)
   seen.check_unchanged(version_of(db, boss), message: changed)
 
-  acceptance = Acceptance { boss_id: boss.id, at: tx.now }
+  acceptance = Acceptance(boss.id, tx.now)
   db.days.put(day_id, Day { ..boss.day, acceptance })
   history.record(edit db, edit tx, day_id, "accepted the day")
 
   // This comes last, so that it judges just what would be saved. If it fails, nothing is.
   check_settled(boss.working(db).sheet)
+}
+
+spec fn is_ready(db: State, day_id: Str, now: Moment) -> Bool {
+  db.days.row(day_id) is some(day)
+    and day.acceptance is none
+    and day.has_begun(now)
+    and is_settled(
+      day_sheet.worked_out(db, day_id, day.shearers, private_rows.read_as(day_id)).sheet
+    )
 }
 
 fn check_settled(sheet: Sheet) {
@@ -61,6 +91,10 @@ fn check_settled(sheet: Sheet) {
 }
 
 export mutation reopen(_: Staff, edit db: State, edit tx: Tx, seen: Seen<Version>, reason: Note) {
+  claim if succeeds {
+    seen.value.revision == revision_of(old db, seen.value.day_id)
+  }
+
   day_id = seen.value.day_id
   boss = access.writer(db, tx, day_id, :reopen)
   seen.check_unchanged(version_of(db, boss), message: changed)

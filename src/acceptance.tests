@@ -2,6 +2,7 @@ import calls { Edit, ExportCall }
 import tasks
 import test_tabs { css }
 import server/scenarios { becomes_true, kill, start, wait }
+import ../share/rates { Rates }
 import ./history { latest }
 import ./main { play }
 import ./mobs
@@ -90,6 +91,44 @@ test "an acceptance that arrives late doesn't undo a reopening" {
     late = shed.accepting()
     shed.accept()
     shed.boss.send(reopening(shed))
+    expect shed.boss.send(late) fails e and e.code == "changed_elsewhere"
+  })
+}
+
+type Change = count | size | rate | kind | note | count_and_back
+
+test "whatever has changed on a day since the boss saw it, they have to look again" {
+  play(() => {
+    shed = settled_shed()
+    stale = shed.accepting()
+    match each(Change.all) {
+      :count => shed.enter(tom: "91 ? 150")
+      :size => shed.enter(fay: "211 ?")
+      :rate => shed.set_up(Setup { ..shed.setup, rates: Rates { ..shed.setup.rates, lambs: 2.16 } })
+      :kind => {
+        ewes = copy shed.day().mobs[0]
+        change = Edit.of(ewes.details, mobs.Details { ..ewes.details, kind: :rams })
+        _ = shed.boss.send(Server.mobs.update(shed.day_id, ewes.id, change))
+      }
+      :note => shed.tom.send(Server.history.add_note(shed.day_id, "Wait, I'm recounting."))
+      :count_and_back => {
+        shed.enter(tom: "91 ? 150")
+        shed.enter(tom: "90 ? 150")
+      }
+    }
+
+    expect shed.boss.send(stale) fails e and e.code == "changed_elsewhere"
+    shed.accept()
+  })
+}
+
+test "a reopening that arrives late doesn't undo a newer acceptance" {
+  play(() => {
+    shed = settled_shed()
+    shed.accept()
+    late = reopening(shed)
+    shed.boss.send(reopening(shed))
+    shed.accept()
     expect shed.boss.send(late) fails e and e.code == "changed_elsewhere"
   })
 }

@@ -1,6 +1,7 @@
 // One day, as someone who has a part in it sees it.
 import time
 import server/backend { Now, User }
+import server/private_rows
 import ../share/board { Board, Heading }
 import ../share/checking { is_settled }
 import ../share/earnings { PayLine }
@@ -10,12 +11,14 @@ import ./acceptance { Status, Version }
 import ./access
 import ./access { Viewer }
 import ./account
+import ./day_sheet
 import ./figures
 import ./figures { MobFigure, Tally }
 import ./mobs
 import ./mobs { ShownMob }
 import ./owed { is_on_sheet, is_right, may_see_pay, times_paid, Work }
 import ./pay
+import ./revisions { revision_of }
 import ./state { State }
 
 pub type Action = access.Action
@@ -43,6 +46,15 @@ pub data ShownDay {
 
 export query one(user: User, db: State, now: Now, day_id: Text) -> ShownDay {
   claim succeeds == access.has_part_in(db, user.id, user.role, day_id)
+
+  // The sheet comes with the version that it was made from.
+  claim if succeeds {
+    result.version.day_id == day_id
+      and result.version.revision == revision_of(db, day_id)
+      and db.days.row(day_id) is some(day)
+      and result.board.working
+        == day_sheet.worked_out(db, day_id, day.shearers, private_rows.read_as(day_id))
+  }
 
   // A day's own screen pays as a statement does, once its sheet is settled.
   claim if succeeds {

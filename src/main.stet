@@ -12,6 +12,7 @@ import server/earlier_pages
 import server/http
 import server/private_rows
 import server/saved_state
+import ./acceptance
 import ./access
 import ./people
 import ./routes
@@ -23,6 +24,9 @@ claim never uses private_rows.read_as except [
   state.State.rules,
   state.State.invariants,
 ]
+
+// A day is only accepted by the mutation that checks which version the boss saw.
+claim never uses state.Acceptance.new except [acceptance.accept]
 
 fn main() {
   system.private_file_modes()  // so that this machine's other users can't read what it saves

@@ -53,6 +53,13 @@ pub State is saved_state.Stored {
       tx.keeps_rule("every change is in its day's history", is_recorded(before, after))
     proved require kept_recorded
 
+    // So a boss who has seen a day at its present revision has seen it as it is.
+    if not tx.skips_proof {
+      proved require every day_id: Text {
+        days.row(day_id) is none or revisions.is_later_or_same(before, after, day_id)
+      }
+    }
+
     // An entry only goes if its whole day does.
     history_is_true = history.all_changes(before.history, (key, old_entry, new_entry) => {
       stored = new_entry else return not days.has(key.0)

@@ -99,6 +99,15 @@ test "a day can't be deleted while it has anyone's figures" {
   })
 }
 
+test "a day that has changed since the boss saw it isn't deleted" {
+  play(() => {
+    shed = open_shed()
+    stale = Server.setup.delete(Seen.of(shed.day().version))
+    _ = shed.add_mob("Ewes")
+    expect shed.boss.send(stale) fails e and e.code == "changed_elsewhere"
+  })
+}
+
 // ## Through the page
 
 test "a boss sets up the first day, and is told what's wrong with the form" with test_tabs {

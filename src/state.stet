@@ -14,6 +14,7 @@ import ../share/checking { is_settled }
 import ../share/rates { Kind, Rates }
 import ../share/sheet { Count }
 import ./day_sheet
+import ./revisions
 import ./roles { Role }
 import ./saved_figures { has_count }
 
@@ -36,7 +37,12 @@ pub data Day {
   acceptance: Acceptance? = none,
 }
 
-pub data Acceptance { boss_id: Text, at: Moment }
+// Other modules can only make one with `new`, and main.stet says who may call that.
+pub type Acceptance { pub readonly boss_id: Text, pub readonly at: Moment }
+
+pub Acceptance is store.Row
+
+pub fn Acceptance.new(boss_id: Str, at: Moment) -> Acceptance { Acceptance { boss_id, at } }
 
 // The server doesn't know the shed's time zone, so this goes by the first zone to reach the date.
 pub fn Day.has_begun(self, now: Moment) -> Bool { @date <= time.date(now + 14h) }
@@ -102,7 +108,7 @@ pub State is store.Tables
 // They're in the order that the mobs were added.
 pub fn State.mob_ids(self, day_id: Str) -> List<Text> {
   claim every id: Text { result.has(id) == (@mobs.row((day_id, id)) is not none) }
-  claim result.all_distinct(id => id)
+  claim result.all_distinct(id => id) and result.strictly_sorted((a, b) => a < b)
 
   @mobs.all().under(day_id).keys().map(key => copy key.1)
 }

@@ -1,0 +1,40 @@
+// Proves that a revision stands for one state of a day, so that a boss who sends the revision that
+// they saw is deciding on just what they saw. Nothing here runs.
+import ./saved_figures { saved_cells, saved_totals }
+import ./state { State }
+
+pub spec fn revision_of(db: State, day_id: Str) -> Int { db.history.count_in(:under(day_id)) }
+
+// The day has the same set-up, rates, mobs and figures in both.
+pub spec fn is_same_day(seen: State, now: State, day_id: Str) -> Bool {
+  identical(seen.days.row(day_id), now.days.row(day_id))
+    and identical(seen.terms.row(day_id), now.terms.row(day_id))
+    and every id: Text {
+      identical(seen.mobs.row((day_id, id)), now.mobs.row((day_id, id)))
+        and identical(seen.sizes.row((day_id, id)), now.sizes.row((day_id, id)))
+        and identical(seen.cards.row((day_id, id)), now.cards.row((day_id, id)))
+    }
+}
+
+// The day is at a later revision, or else it's at the same one and nothing on it has changed.
+// rules.stet proves this of each change that leaves the day in being.
+pub spec fn is_later_or_same(seen: State, now: State, day_id: Str) -> Bool {
+  revision_of(now, day_id) > revision_of(seen, day_id)
+    or (revision_of(now, day_id) == revision_of(seen, day_id) and is_same_day(seen, now, day_id))
+}
+
+// So it holds however many changes there have been, even if one of them undid another.
+pub proof fn holds_over_many_changes(seen: State, between: State, now: State, day_id: Str) {
+  require is_later_or_same(seen, between, day_id) and is_later_or_same(between, now, day_id)
+  claim is_later_or_same(seen, now, day_id)
+}
+
+// The sheet, and so its reasoning, comes from nothing but those rows.
+pub proof fn same_day_has_same_sheet(seen: State, now: State, day_id: Str, shearers: [Text]) {
+  require is_same_day(seen, now, day_id)
+  require seen.mob_ids(day_id) returns _ and now.mob_ids(day_id) returns _
+  claim saved_cells(seen, day_id, shearers) == saved_cells(now, day_id, shearers)
+  claim saved_totals(seen, day_id, shearers) == saved_totals(now, day_id, shearers)
+
+  same_members_sorted(seen.mob_ids(day_id), now.mob_ids(day_id), (a, b) => a < b)
+}
