@@ -53,6 +53,21 @@ test "the farmer can't tell what the crew is paid" with scenarios {
   })
 }
 
+test "the farmer can't tell what the crew was paid before the rates changed" with scenarios {
+  set_time_limit(5m)
+  two_worlds.run(play, worlds => {
+    shed = settled_shed()
+    _ = worlds.secretly_either(
+      owner: shed.boss,
+      outsiders: [shed.fay],
+      () => set_rates(shed, Rates { sheep: 2.60, lambs: 2.20, rams: 5.20 }),
+      () => set_rates(shed, Rates { sheep: 3.10, lambs: 2.90, rams: 6.20 }),
+    )
+    shed.set_up(shed.setup)
+    try_hard_calls(shed, shed.fay)
+  })
+}
+
 test "a shearer can't tell anything about a day that they aren't on" with scenarios {
   set_time_limit(5m)
   two_worlds.run(play, worlds => {

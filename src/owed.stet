@@ -4,6 +4,7 @@ import server/private_rows
 import ../share/earnings { PayLine }
 import ../share/rates { Rate }
 import ../share/sheet { Cell }
+import ./access { Viewer }
 import ./day_sheet
 import ./pay { Period }
 import ./roles { Role }
@@ -67,4 +68,33 @@ spec fn saved_rate(db: State, day_id: Str, mob_id: Str) -> Rate? {
     :lambs => terms.rates.lambs
     :rams => terms.rates.rams
   }
+}
+
+// These are the lines for the viewer's day: one for each count whose pay they may see.
+pub spec fn pays_for_day(lines: [PayLine], db: State, viewer: Viewer) -> Bool {
+  (every line in lines { is_right(line, db) })
+    and if db.is_valid() {
+      every work: Work { times_paid(work, lines) == Int(is_shown(work, db, viewer)) }
+    }
+}
+
+spec fn is_shown(work: Work, db: State, viewer: Viewer) -> Bool {
+  work.day_id == viewer.day_id and is_on_sheet(work, db) and viewer.may_see_pay_of(work.shearer_id)
+}
+
+// Putting different days together pays nothing twice.
+pub proof fn paid_once_in_all(db: State, days: [Viewer], by_day: [List<PayLine>]) {
+  require days.all_distinct(it => it.day_id) and by_day.size == days.size
+  require every i, viewer in days { pays_for_day(by_day[i], db, viewer) }
+  claim if db.is_valid() {
+    every work: Work {
+      times_paid(work, by_day.flat_map(own => own))
+        == Int(any it in days { is_shown(work, db, it) })
+    }
+  }
+
+  if days.is_empty() { return }
+  last = days.size - 1
+  paid_once_in_all(db, days[..last], by_day[..last])
+  prove identical(by_day.flat_map(own => own), by_day[..last].flat_map(own => own) + by_day[last])
 }

@@ -7,7 +7,9 @@ import ../share/sheet { known_part, Sheet, sum_of }
 import ./access
 import ./access { Viewer }
 import ./account
-import ./owed { is_due, is_on_sheet, is_right, may_see_pay, sheep_paid, times_paid, Work }
+import ./owed {
+  is_due, is_right, may_see_pay, paid_once_in_all, pays_for_day, sheep_paid, times_paid, Work,
+}
 import ./saved_figures { cells_for, saved_total }
 import ./state { State }
 
@@ -15,16 +17,7 @@ import ./state { State }
 pub fn lines_of(db: State, viewer: Viewer, sheet: Sheet) -> List<PayLine> {
   proved require viewer.is_current(db)
   proved require viewer.working(db) returns _ and sheet == viewer.working(db).sheet
-  claim every line in result { is_right(line, db) }
-  claim if db.is_valid() {
-    every work: Work {
-      times_paid(work, result) == Int(
-        work.day_id == viewer.day_id
-          and is_on_sheet(work, db)
-          and viewer.may_see_pay_of(work.shearer_id)
-      )
-    }
-  }
+  claim pays_for_day(result, db, viewer)
 
   // Nobody is paid for more or fewer sheep than the day total that they handed in.
   claim if db.is_valid() and is_settled(sheet) {
@@ -107,30 +100,44 @@ export query statement(
   }
 
   days = access.paid_days(db, user)
+  period = period_for(days, now, from, to)
+  accepted = accepted_in(period, days)
+  by_day = lines_by_day(db, accepted)
+  proof paid_once_in_all(db, accepted, by_day)
+  open_days = days.count(it => it.day.acceptance is none and period.has(it.day.date))
+  Statement { period, lines: by_day.flatten(), open_days }
+}
+
+fn Period.has(self, date: time.Date) -> Bool { @from <= date <= @to }
+
+pub fn period_for(days: [Viewer], now: Moment, from: time.Date?, to: time.Date?) -> Period {
   latest = days.first_where(it => it.day.acceptance is not none)?.day.date else time.date(now)
   start = from else latest.monday()
-  period = Period { from: start, to: to else (start.plus_days(6) else start) }
+  Period { from: start, to: to else (start.plus_days(6) else start) }
+}
 
-  var found = Statement { period, lines: [], open_days: 0 }
-  for at, viewer in reverse days {
-    invariant found.period == period and every line in found.lines { is_right(line, db) }
-    invariant if db.is_valid() {
-      every work: Work {
-        times_paid(work, found.lines) == Int(
-          is_due(work, db, period)
-            and may_see_pay(user.id, user.role, work.shearer_id)
-            and any it in days[at..] { it.day_id == work.day_id }
-        )
-      }
-    }
+// The oldest come first.
+pub fn accepted_in(period: Period, days: [Viewer]) -> List<Viewer> {
+  claim if days.all_distinct(it => it.day_id) { result.all_distinct(it => it.day_id) }
+  claim every it in result {
+    it.day.acceptance is not none
+      and period.has(it.day.date)
+      and any other in days { identical(other, it) }
+  }
 
-    if not (period.from <= viewer.day.date <= period.to) { continue }
-    if viewer.day.acceptance is none {
-      found.open_days += 1
-    } else {
-      found.lines.append(lines_of(db, viewer, viewer.working(db).sheet))
+  claim every it in days {
+    if it.day.acceptance is not none and period.has(it.day.date) {
+      any other in result { identical(other, it) }
     }
   }
 
-  found
+  days.reversed().filter(it => it.day.acceptance is not none and period.has(it.day.date))
+}
+
+// The rates are only read in a `map`, since privacy.stet's proof couldn't follow a loop.
+pub fn lines_by_day(db: State, days: [Viewer]) -> List<List<PayLine>> {
+  proved require every it in days { it.is_current(db) }
+  claim result.size == days.size and every i, viewer in days { pays_for_day(result[i], db, viewer) }
+
+  days.map(viewer => lines_of(db, viewer, viewer.working(db).sheet))
 }

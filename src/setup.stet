@@ -11,6 +11,7 @@ import ./access { Viewer }
 import ./account
 import ./history
 import ./roles { Role }
+import ./saved_figures { opened }
 import ./state { Day, FarmName, State, Terms }
 
 pub data Setup {
@@ -38,9 +39,13 @@ export query latest(staff: Staff, db: State) -> Setup? {
 }
 
 export mutation create(_: Staff, edit db: State, edit tx: Tx, setup: Setup) -> Text {
+  claim if succeeds { opened(db.terms.row(result))?.rates == setup.rates }
+
   day_id = tx.new_id()
-  check_people(tx, setup, none)
-  db.days.insert(day_id, checked_day(db, day_id, setup))
+  day = without_rates(setup)
+  check_people(tx, day, none)
+  check_place(db, day_id, day)
+  db.days.insert(day_id, day)
   db.terms.insert(day_id, Private(day_id, Terms { rates: setup.rates }))
   history.record(edit db, edit tx, day_id, "set up the day")
   day_id
@@ -53,17 +58,35 @@ export mutation update(
   day_id: Text,
   change: Edit<Setup>,
 ) -> Setup {
+  // This knows the rates, so it leaves the history to a function that doesn't.
+  claim never uses history.record except [change_day]
+
+  // The day is paid at the rates that the boss typed.
+  claim if succeeds { opened(db.terms.row(day_id))?.rates == result.rates }
+  claim if succeeds {
+    any was: Setup { change.over(was) returns typed and typed == result }
+  }
+
   boss = access.writer(db, tx, day_id, :set_up)
   saved = setup_of(db, boss)
   setup = change.over(saved)
   if setup == saved { return setup }
 
-  check_people(tx, setup, boss.day)
-  check_figures_stay(db, boss, setup)
-  db.days.put(day_id, checked_day(db, day_id, setup))
+  change_day(edit db, edit tx, boss, without_rates(setup), setup.rates != saved.rates)
   db.terms.put(day_id, Private(day_id, Terms { rates: setup.rates }))
-  history.record(edit db, edit tx, day_id, "changed the set-up", differences(db, saved, setup))
   setup
+}
+
+// The farmer reads all that this saves, so it isn't told the rates. It's inline so that the rules'
+// proofs can follow it.
+pub inline fn change_day(edit db: State, edit tx: Tx, boss: Viewer, day: Day, has_new_rates: Bool) {
+  check_people(tx, day, boss.day)
+  check_figures_stay(db, boss, day)
+  check_place(db, boss.day_id, day)
+  var details = differences(db, boss.day, day)
+  if has_new_rates { details.push("New rates") }
+  db.days.put(boss.day_id, day)
+  history.record(edit db, edit tx, boss.day_id, "changed the set-up", details)
 }
 
 // This is for a day that was rained off, or set up by mistake.
@@ -81,7 +104,7 @@ export mutation delete(_: Staff, edit db: State, edit tx: Tx, seen: Seen<Version
   _ = db.history.remove_range(:under(day_id))
 }
 
-fn differences(db: State, was: Setup, now: Setup) -> List<Text> {
+fn differences(db: State, was: Day, now: Day) -> List<Text> {
   var found = List<Text>()
   if now.date != was.date { found.push("Date: {now.date}, was {was.date}") }
   if now.farm != was.farm { found.push("Farm: {now.farm}, was {was.farm}") }
@@ -93,53 +116,59 @@ fn differences(db: State, was: Setup, now: Setup) -> List<Text> {
     found.push("Shearers: {names(db, now.shearers)}, was {names(db, was.shearers)}")
   }
 
-  if now.rates != was.rates { found.push("New rates") }
   found
 }
 
 fn names(db: State, ids: [Text]) -> Text { ids.map(id => account.name_of(db, id)).join(", ") }
 
-fn checked_day(db: State, day_id: Str, setup: Setup) -> Day {
+fn without_rates(setup: Setup) -> Day {
   Setup { date, farm, farmer_id, shearers, .. } = setup
-  day = Day { date, farm, farmer_id, shearers }
+  Day { date, farm, farmer_id, shearers }
+}
+
+fn check_place(db: State, day_id: Str, day: Day) {
   if db.days.find(it => it.place, day.place()) is some((other_id, _)) and other_id != day_id {
     fail calls.invalid("That farm already has a sheet for that date.", field: "date")
   }
-
-  day
 }
 
 // Someone who is on the day already may stay, even if they've since left the crew.
-fn check_people(tx: Tx, setup: Setup, saved: Day?) {
-  if setup.farmer_id != saved?.farmer_id and role_of(tx, setup.farmer_id) != :farmer {
+fn check_people(tx: Tx, day: Day, saved: Day?) {
+  claim if succeeds {
+    every id in day.shearers {
+      id != day.farmer_id and day.shearers.count(it => it == id) == 1
+    }
+  }
+
+  if day.farmer_id != saved?.farmer_id and role_of(tx, day.farmer_id) != :farmer {
     fail calls.invalid("Choose one of the farmers.", field: "farmer_id")
   }
 
-  if setup.shearers.is_empty() {
+  if day.shearers.is_empty() {
     fail calls.invalid("Choose at least one shearer.", field: "shearers")
   }
 
-  if Set.of(setup.shearers).size < setup.shearers.size or setup.shearers.has(setup.farmer_id) {
+  if Set.of(day.shearers).size < day.shearers.size or day.shearers.has(day.farmer_id) {
     fail calls.invalid("Nobody can be on a day twice.", field: "shearers")
   }
 
-  for id in setup.shearers {
-    is_staying = saved is some(day) and day.shearers.has(id)
+  for id in day.shearers {
+    is_staying = saved is some(was) and was.shearers.has(id)
     if not is_staying and role_of(tx, id) is not (:shearer | :boss) {
       fail calls.invalid("One of those people is no longer in the crew.", field: "shearers")
     }
   }
 }
 
-fn check_figures_stay(db: State, boss: Viewer, setup: Setup) {
+fn check_figures_stay(db: State, boss: Viewer, day: Day) {
   for id in boss.day.shearers {
-    if db.cards.has((boss.day_id, id)) and not setup.shearers.has(id) {
+    if db.cards.has((boss.day_id, id)) and not day.shearers.has(id) {
       name = account.name_of(db, id)
       fail calls.invalid("{name} has handed in a tally, so has to stay.", field: "shearers")
     }
   }
 
-  if db.sizes.count_under(boss.day_id) > 0 and setup.farmer_id != boss.day.farmer_id {
+  if db.sizes.count_under(boss.day_id) > 0 and day.farmer_id != boss.day.farmer_id {
     name = account.name_of(db, boss.day.farmer_id)
     fail calls.invalid("{name} has entered mob sizes, so has to stay.", field: "farmer_id")
   }
