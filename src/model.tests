@@ -1,0 +1,202 @@
+// Runs generated actions on the real server and on a plain model of two days, and compares the
+// sheets, what's allowed and the pay after each. The model shares no code with the server.
+import calls { Edit, Seen }
+import server/scenarios { kill, start }
+import ../share/earnings { by_shearer }
+import ../share/rates { Kind, Rates }
+import ../share/sheet
+import ./acceptance
+import ./main { play }
+import ./mobs
+import ./pay
+import ./people
+import ./setup { Setup }
+import ./shed { Shed, shed_with_mobs }
+
+// Two days, two shearers and two mobs, with counts so small that they're often 0 and often add up.
+type Two = Int where 0 <= it <= 1
+type Few = Int where 0 <= it <= 2
+
+type Step =
+  | hand_in(shearer: Two, ewes: Few?, lambs: Few?, total: Few?)
+  | size_mobs(ewes: Few?, lambs: Few?)
+  | set_kind(mob: Two, kind: Kind)
+  | set_rates(cents: u8)
+  | accept
+  | reopen
+  | crash
+
+type Steps = List<(Two, Step)> where it.size <= 12
+
+// `counts` has Mere's two and then Tom's. `totals` has Mere's and Tom's, and then the mobs' sizes.
+data Paper {
+  counts: List<Int?> = [none, none, none, none],
+  totals: List<Int?> = [none, none, none, none],
+  kinds: List<Kind> = [:sheep, :lambs],
+  cents: List<Int> = [250, 215, 500],
+  is_accepted: Bool = false,
+}
+
+// The two counts that each total is made of.
+const parts: [(Int, Int)] = [(0, 1), (2, 3), (0, 2), (1, 3)]
+
+fn Paper.filled(self) -> List<Int?> {
+  var counts = copy @counts
+  while @next_fill(counts) is some((at, sheep)) { counts[at] = sheep }
+  counts
+}
+
+fn Paper.next_fill(self, counts: [Int?]) -> (Int, Int)? {
+  for i, (a, b) in parts {
+    total = @totals[i] else continue
+    for (blank, other) in [(a, b), (b, a)] {
+      if counts[blank] is none and counts[other] is some(known) and known <= total {
+        return (blank, total - known)
+      }
+    }
+  }
+
+  none
+}
+
+fn Paper.adds_up(self) -> Bool {
+  counts = @filled()
+  for i, (a, b) in parts {
+    (some(first), some(second)) = (counts[a], counts[b]) else return false
+    if @totals[i] is some(total) and total != first + second { return false }
+  }
+
+  true
+}
+
+fn Paper.cents_for(self, shearer: Int) -> Int {
+  if not @is_accepted { return 0 }
+  counts = @filled()
+  [0, 1].sum(mob => {
+    sheep = counts[2 * shearer + mob] else panic("an accepted day has no blanks")
+    sheep * @cents[Int(@kinds[mob])]
+  })
+}
+
+fn Paper.text(self) -> Text {
+  var figures = List<Text>()
+  for at, count in @filled() {
+    mark = if count is not none and @counts[at] is none { "*" } else { "" }
+    figures.push("{written([count])}{mark}")
+  }
+
+  figures.join(" ")
+}
+
+fn written(figures: [Int?]) -> Text {
+  words: List<Text> = figures.map(it => if it is some(sheep) { "{sheep}" } else { "?" })
+  words.join(" ")
+}
+
+// Returns whether the step is allowed, and only takes it if so.
+fn Paper.try_step(edit self, step: Step) -> Bool {
+  if @is_accepted and step is not (:reopen | :crash) { return false }
+  match step {
+    :hand_in(shearer, ewes, lambs, total) => {
+      @counts[2 * shearer] = ewes
+      @counts[2 * shearer + 1] = lambs
+      @totals[shearer] = total
+    }
+    :size_mobs(ewes, lambs) => {
+      @totals[2] = ewes
+      @totals[3] = lambs
+    }
+    :set_kind(mob, kind) => {
+      is_counted = @counts[mob] is not none or @counts[2 + mob] is not none
+      if is_counted and kind != @kinds[mob] { return false }
+      @kinds[mob] = kind
+    }
+    :set_rates(cents) => @cents = [Int(cents), Int(cents) + 1, Int(cents) + 2]
+    :accept => {
+      if not @adds_up() { return false }
+      @is_accepted = true
+    }
+    :reopen => return replace(edit @is_accepted, false)
+    :crash => {}
+  }
+
+  true
+}
+
+fn send_step(shed: Shed, step: Step) {
+  match step {
+    :hand_in(0, ewes, lambs, total) => shed.enter(mere: written([ewes, lambs, total]))
+    :hand_in(_, ewes, lambs, total) => shed.enter(tom: written([ewes, lambs, total]))
+    :size_mobs(ewes, lambs) => shed.enter(fay: written([ewes, lambs]))
+    :set_kind(at, kind) => {
+      mob = copy shed.day().mobs[at]
+      change = Edit.of(mob.details, mobs.Details { ..mob.details, kind })
+      _ = shed.fay.send(Server.mobs.update(shed.day_id, mob.id, change))
+    }
+    :set_rates(cents) => {
+      rate = rates.Dollars.units(cents)
+      shed.set_up(Setup {
+        ..shed.setup,
+        rates: Rates { sheep: rate, lambs: rate + 0.01, rams: rate + 0.02 },
+      })
+    }
+    :accept => shed.accept()
+    :reopen => shed.boss.send(Server.acceptance.reopen(Seen.of(shed.day().version), "A recount"))
+    :crash => {
+      kill()
+      start([])
+    }
+  }
+}
+
+// The two shearers have the same name, and both days the same date.
+fn compare(steps: [(Two, Step)]) {
+  first = shed_with_mobs()
+  second = first.another_day(Setup { ..first.setup, farm: "Kinloch" })
+  _ = (second.add_mob("Ewes"), second.add_mob("Lambs", :lambs))
+  _ = first.boss.send(Server.people.rename(first.setup.shearers[1], Edit.of("Tom", "Mere")))
+  sheds = [copy first, second]
+  var papers = [Paper {}, Paper {}]
+  for (day, step) in steps {
+    if papers[day].try_step(step) {
+      send_step(sheds[day], step)
+    } else {
+      expect send_step(sheds[day], step) fails e and e.kind is (:invalid | :forbidden)
+    }
+
+    for i, shed in sheds {
+      expect sheet.counts_of(shed.day().board.working.sheet.cells) == papers[i].text()
+    }
+
+    crew = by_shearer(first.boss.send(Server.pay.statement(none, none)).lines)
+    for i, shearer in [copy first.mere, copy first.tom] {
+      owed = papers.sum(paper => paper.cents_for(i))
+      own = shearer.send(Server.pay.statement(none, none)).lines
+      expect own.sum(line => line.pay().units) == owed
+      expect crew.filter(row => row.id == first.setup.shearers[i]).sum(row => row.earned.pay.units)
+        == owed
+    }
+  }
+}
+
+test "the server agrees with a tally sheet that's kept on paper" (steps: Steps) with scenarios {
+  set_time_limit(2m)
+  play(() => compare(steps))
+}
+
+// Steps from an empty sheet seldom get as far as pay.
+test "it still agrees once both days have been accepted" (steps: Steps) with scenarios {
+  set_time_limit(2m)
+  settling: List<(Two, Step)> = [
+    (0, :hand_in(0, 2, none, 2)),
+    (0, :hand_in(1, none, 1, 2)),
+    (0, :accept),
+    (1, :set_rates(77)),
+    (1, :set_kind(1, :rams)),
+    (1, :hand_in(1, 0, 1, none)),
+    (1, :size_mobs(1, 2)),
+    (1, :accept),
+  ]
+
+  play(() => compare(settling + steps))
+}
