@@ -68,6 +68,24 @@ pub fn viewer(db: State, user: User, day_id: Str) -> Viewer {
 
 // For a mutation, which is refused with the reason if its caller may not do `action`.
 pub fn writer(db: State, tx: Tx, day_id: Str, action: Action) -> Viewer {
+  claim if succeeds {
+    result.day_id == day_id and result.stands_for(db, tx.user_id, tx.role)
+  }
+
+  // Figures are taken from their owner whenever the day is open and has begun, and never else.
+  claim if action is (:hand_in | :size_mobs) {
+    succeeds
+      == (tx.role > Role.waiting.rank()
+        and db.days.row(day_id) is some(day)
+        and day.acceptance is none
+        and day.has_begun(tx.now)
+        and if action is :hand_in {
+          day.shearers.has(tx.user_id)
+        } else {
+          day.farmer_id == tx.user_id
+        })
+  }
+
   caller = viewer_for(db, tx.user_id, tx.role, day_id)
   if caller.refusal(action, tx.now) is some(refusal) { fail refusal }
   caller

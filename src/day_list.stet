@@ -35,6 +35,10 @@ pub data ListedDay {
 
 // The newest come first.
 export query all(user: User, db: State, now: Now) -> List<ListedDay> {
+  claim succeeds and every id: Text {
+    (any day in result { day.id == id }) == access.has_part_in(db, user.id, user.role, id)
+  }
+
   access.visible_days(db, user).map(viewer => listed(db, viewer, now))
 }
 

@@ -1,5 +1,6 @@
 // A day's history, which has every change that was made to it, and the notes that people leave.
 import server/backend { Tx, User }
+import server/private_rows
 import server/private_rows { Private }
 import ./access
 import ./account
@@ -10,6 +11,14 @@ pub type Note = Text
 
 // Everyone on the day can read this, so `details` mustn't have a rate in it.
 pub fn record(edit db: State, edit tx: Tx, day_id: Str, action: Str, details: List<Text> = []) {
+  claim tx.user_id == old tx.user_id
+  claim every key: (Text, Text) {
+    identical(db.history.row(key), (old db).history.row(key))
+      or ((old db).history.row(key) is none
+        and db.history.row(key) is some(stored)
+        and stored.read(private_rows.read_as(key.0))?.author_id == tx.user_id)
+  }
+
   entry = Entry { at: tx.now, author_id: tx.user_id, action, details }
   db.history.insert((day_id, tx.new_id()), Private(day_id, entry))
 }
@@ -27,6 +36,8 @@ pub type Limit = Int where it >= 1
 
 // The newest come first.
 export query recent(user: User, db: State, day_id: Text, limit: Limit) -> Recent {
+  claim succeeds == access.has_part_in(db, user.id, user.role, day_id)
+
   viewer = access.viewer(db, user, day_id)
   entries = viewer.latest_entries(db, limit).map(((id, entry)) => ShownEntry {
     id,

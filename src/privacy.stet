@@ -1,5 +1,6 @@
-// Proves that the farmer can't learn the rates. Each function makes a call twice, with different
-// rates, and compares what comes of it. Nothing calls them. A new export needs one of its own.
+// Proves that the farmer can't learn the rates, and that a stranger can't find a day by asking for
+// it. Each function makes a call twice, with and without a secret, and compares what comes of it.
+// Nothing calls them. A new export needs one of its own.
 import calls { Edit, Seen }
 import time
 import server/backend { Now, Staff, Tx, User }
@@ -308,4 +309,28 @@ pub fn new_setup_hides_old_rates(
   claim result
 
   writes_alike(db, secret, tx, (d, t) => setup.change_day(edit d, edit t, boss, day, has_new_rates))
+}
+
+// ## Strangers
+
+// Asking for a day that you have no part in gets just what asking for one that doesn't exist does.
+pub fn refusal_hides_day(
+  db: State,
+  user: User,
+  now: Now,
+  day_id: Text,
+  limit: Limit,
+) -> ProofOnly<Bool> fails nothing {
+  claim result
+
+  day = db.days.get(day_id) else return proof_only(true)
+  is_on_it = day.farmer_id == user.id or day.shearers.has(user.id)
+  if is_on_it or user.role >= Role.boss.rank() { return proof_only(true) }
+
+  empty = State {}
+  sheet = outcome(() => days.one(user, db, now, day_id))
+  no_sheet = outcome(() => days.one(user, empty, now, day_id))
+  entries = outcome(() => history.recent(user, db, day_id, limit))
+  no_entries = outcome(() => history.recent(user, empty, day_id, limit))
+  proof_only(identical(sheet, no_sheet) and identical(entries, no_entries))
 }
