@@ -72,6 +72,15 @@ pub State is saved_state.Stored {
     kept_locked = tx.keeps_rule("an accepted day is locked", keeps_accepted_days(before, after))
     proved require kept_locked
 
+    // Only `accept` can make an Acceptance, and this stops other code from copying an earlier one.
+    accepts_afresh = days.all_changes(before.days, (_, _, new_day) => {
+      acceptance = new_day?.acceptance else return true
+      acceptance.boss_id == tx.user_id and acceptance.at == tx.now
+    })
+
+    kept_afresh = tx.keeps_rule("an acceptance is never forged or copied", accepts_afresh)
+    proved require kept_afresh
+
     is_tidy = days.all_changes(before.days, (day_id, _, new_day) => {
       new_day is not none
         or not (terms.has(day_id) or mobs.count_under(day_id) + history.count_under(day_id) > 0)

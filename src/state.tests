@@ -146,6 +146,13 @@ test "an accepted day is locked" {
   expect broken_rule("mere", is_accepted: true, db => db.cards.remove(("day", "mere"))) == rule
 }
 
+test "an acceptance is never forged or copied" {
+  acceptance = each(Acceptance("bea", Moment.epoch()), Acceptance("boss", Moment.epoch() + 1h))
+  day = Day { ..glenorchy(), shearers: ["mere"], acceptance }
+  expect broken_rule("boss", db => db.days.put("day", day))
+    == "an acceptance is never forged or copied"
+}
+
 test "a day is only accepted with no blank and no conflict" {
   // Without Tom, the size of the mob settles Mere's lambs.
   only_mere = Day { ..accepted(), shearers: ["mere"] }
