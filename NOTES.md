@@ -8,6 +8,7 @@ The brief is silent on these. Each says what the app does today.
 - **Does a day need every total before it's accepted?** No. A mob may be unfinished, and a shearer may have lost their total. Every count has to be known, and the boss is told which totals are missing before accepting.
 - **What if a mob takes more than one day?** Each sheet stands alone. The farmer enters only the sheep from that mob that were shorn that day, or leaves its size blank.
 - **Can an accepted day be corrected?** Yes. The boss reopens it and says why, and it's left out of pay until it's accepted again.
+- **May two shearers have the same name?** Yes, and their counts and pay are kept apart. But the sheet and the wages spreadsheet show only names, so a reader can't tell them apart until the boss renames one.
 
 ## Rules that must always hold
 
@@ -23,13 +24,14 @@ One server is for one crew.
 | Someone who has just joined | Their own account | Waits for the boss to give them a role |
 
 - Nobody sees a day that they have no part in, or can tell that it exists.
-- The farmer never sees what the crew is paid.
+- The farmer never sees what the crew is paid. The history tells them only that the rates changed.
 - Only the boss sees other people's email addresses.
 
 ### Whose figures are whose
 
 - Nobody but a shearer can enter, change or clear that shearer's counts or day total.
 - Nobody can get rid of a shearer's count by taking the shearer off the day, removing the mob or deleting the day.
+- Every figure that's saved is on its day's sheet, and nobody is on a day twice.
 - Nobody but the day's farmer can enter, change or clear a mob's size.
 - Every change to a day goes in its history, under the name of whoever made it, and the history is never rewritten.
 
@@ -59,9 +61,9 @@ One server is for one crew.
 - A farm has one sheet for each date. For two sheds on one farm, give them different names.
 - A day can be set up ahead, but takes no figures and no acceptance until its date has begun somewhere on Earth. A day that has passed stays open until it's accepted.
 - A mob is paid as grown sheep, lambs or rams, at the day's rate for that kind. Pay is in dollars, with no tax or deductions. A worked-out sheep is paid like any other.
-- Once a shearer has a count for a mob, only the boss can rename it or change its kind.
+- Once a shearer has a count for a mob, even 0, only the boss can rename it or change its kind.
 - A day, a mob or a person's place on a day can only be removed once the figures on it have been cleared by whoever entered them.
-- Notes can be left on an accepted day too. A new note, like any change, makes a boss who was about to accept look again.
+- Notes can be left on an accepted day too. A new note, like any change, makes a boss who was about to accept look again. Renaming a person doesn't.
 - A shearer is only shown their own pay, but could work out a crewmate's, since the rates are the same for everyone on a day.
 - Only a boss can change someone's name. The first boss is called "Crew boss" until they change it under People.
 - Any boss can demote or disable another. Someone who is disabled can't sign in, and stays on the days that they worked.

@@ -17,34 +17,74 @@ The server also starts with no settings, but then has no boss to let anyone in. 
 
 ## What's proved
 
-About working out a sheet, in share/:
+The proofs are about calls that return, and not ones that panic. They take Stet's word for its store, for who is signed in, and that an id is never given out twice. They stop at what the server sends, apart from the working out and the sums in share/, which the page uses too.
+
+### Working out a sheet (share/)
 
 - Each step fills the sole unknown in a known total, with what the other counts leave, and never with a negative number. The steps account for every blank that's filled.
 - It always ends, and only when no more blanks can be filled.
 - A count that was handed in is never changed, and one that's filled is recorded as worked out. A sum of counts, or of pay, records whether it includes one.
 - If every figure that was handed in is right, each worked-out count is what that shearer really shore, and no conflict is reported.
 
-About every change that the server can save, in src/rules.stet, where each is also checked as it's saved:
+### From the form to the sheet (src/figures.stet, src/day_sheet.stet)
+
+- A tally, a mob's size and a day's rates are saved just as they were sent. A 0 stays a 0, and a blank stays a blank.
+- A day's sheet has one cell for each of its shearers and mobs, and just the counts and totals that were saved.
+- A sheet that's fit to accept adds up to every day total and mob size that was saved.
+
+### Every change that the server can save (src/rules.stet, src/invariants.stet)
+
+These are also checked as each change is saved, and no change can skip them.
 
 - Only a shearer can change their own counts or day total, and only the day's farmer can change a mob's size.
-- Someone who has entered figures stays on the day, and a mob that has figures isn't removed. Only a boss can edit a mob that shearers have counted. Finding a mob's counts is only tested.
+- Someone who has entered figures stays on the day, and a mob that has figures isn't removed. Only a boss can edit a mob that a shearer has a count for, even a count of 0.
 - Only a boss sets up, accepts or reopens a day, and nothing on an accepted day changes until it's reopened, apart from its notes.
-- A day is only accepted if every count is known and every known total adds up. Putting the saved figures together as a sheet is only tested.
+- A day is only accepted if every count is known and every known total adds up, and only in the name of the boss who does it.
 - Every change adds to its day's history, in the name of whoever made it. An entry is never edited, and only goes if its day is deleted. What an entry says is only tested.
+- Every day has its rates, nobody is on a day twice, and every figure is for a shearer and a mob on its own day. A new release checks these three on the rows that it finds, but not the others.
 
-A day's counts, sizes, rates and history are private rows, which a query can only open for a boss or for someone who is on that day. That each query asks for its real caller is only tested.
+### Accepting what was seen (src/acceptance.stet, src/revisions.stet)
+
+- A day's sheet is sent with its version. Any change to its set-up, rates, mobs or figures gives it a later one, even if the change is then undone. People's names aren't part of a version.
+- Accepting succeeds just when a boss sends the present version of an open day that has begun and is fit to accept. It changes nothing else but the history, and no other code can accept a day.
+- Reopening needs the present version too.
+
+That the page sends the version that was on its screen is only tested, and so is the hour at which a day begins.
+
+### Pay (src/pay.stet, src/owed.stet, share/earnings.stet)
+
+- A statement has exactly one line for each shearer and mob of each accepted day in its period, and no others. A boss gets everyone's, and a shearer their own.
+- Each line has that shearer's count from the sheet, with its mark, at that day's rate for that kind of mob. A day's own screen is sent the same lines once its sheet is fit to accept.
+- A shearer who handed in a day total is paid for just that many sheep.
+- Each shearer's earnings are their own lines' sheep times their rates, even if two shearers have the same name. Together they come to the crew's pay.
+
+Which week is shown when no dates are given, and the numbers of days worked and left open, are only tested.
+
+### Who can learn what (src/access.stet, src/privacy.stet)
+
+- A day, its history and its place in the list are sent to a boss and to the people on it, and to nobody else. Asking for someone else's day or its history gets the same refusal as asking for one that doesn't exist.
+- Unless you're a boss or shearing that day, its rates make no difference to any reply or refusal that you get about days, history, pay or your account.
+- No change to a day copies its rates to where the farmer could read them. The history says that there are new rates, but not what they are or were. For the old rates, that's proved of `setup.change_day`, which writes the entry, and only tested of the few lines that call it.
+
+These cover the exports that privacy.stet lists, and say nothing of how long a reply takes.
+
+## What's only checked as it runs
+
+- Only a boss can set someone else's name.
+- A day that's deleted leaves no rows behind.
+- A farm has one sheet for each date.
 
 ## What's only tested
 
 - All that the page shows: the sheet, its stars, the reasoning, the count that it suspects, the lists and the spreadsheet. Tests read these back and compare them with answers that were worked by hand.
-- The amounts of pay, and that only accepted days are paid.
-- That the farmer can't learn the rates, that an outsider can't learn about a day, and that only a boss sees email addresses.
-- That a boss accepts only the version of a day that they saw, and what happens with people acting at once, lost replies, crashes and restarts.
+- That only a boss sees email addresses and a day's set-up, and that a stranger learns nothing about a day by any other route. These tests find each export by themselves, and so do those for the rates.
+- That fair requests succeed, apart from reading and accepting a day. src/model.tests runs generated figures, rates, acceptances and crashes on the real server, and compares its sheets and pay with a paper model's.
+- What happens with people acting at once, lost replies, crashes and restarts.
 
 ## The code
 
 - share/ has the sheet, the working out and the checking, which the server and the page both use. Start with share/working.stet.
-- src/ is the server. state.stet has the saved data, rules.stet its rules, and access.stet who may see and do what.
+- src/ is the server. state.stet has the saved data, rules.stet its rules, and access.stet who may see and do what. saved_figures.stet, owed.stet, revisions.stet and privacy.stet are only for proofs.
 - site/ is the page, which starts in site/src/app.stet.
 
 The page uses Stet's look, data tables, dialogs, menus, tabs, toasts and icons. It leaves two parts that might have fitted. The tally sheet isn't an extra/data_table, since it needs row headings and a footer of totals, and must keep its shape on a phone and never be sorted or filtered. A day's shearers are ticked, and not picked with a MultiSelect, since a crew is small enough to see at once.
