@@ -62,7 +62,7 @@ Which week is shown when no dates are given, and the numbers of days worked and 
 
 ### Who can learn what (src/access.stet, src/privacy.stet)
 
-- A day, its history and its place in the list are sent to a boss and to the people on it, and to nobody else. Asking for someone else's day or its history gets the same refusal as asking for one that doesn't exist.
+- A day, its history and its place in the list are sent to a boss and to the people on it who have a role, and to nobody else. Asking for someone else's day or its history gets the same refusal as asking for one that doesn't exist.
 - Unless you're a boss or shearing that day, its rates make no difference to any reply or refusal that you get about days, history, pay or your account.
 - No change to a day copies its rates to where the farmer could read them. The history says that there are new rates, but not what they are or were. For the old rates, that's proved of `setup.change_day`, which writes the entry, and only tested of the few lines that call it.
 
