@@ -185,6 +185,30 @@ test "a mob that's added while a shearer is typing joins their form, and loses n
   })
 }
 
+test "a shearer has to look again if the farmer swaps two mobs while they're typing"
+    with test_tabs {
+  play(() => {
+    shed = shed_with_mobs()
+    tab = shed.mere.open_tab(shed.path())
+    tab.type("Ewes", "120")
+    tab.type("Lambs", "8")
+    shed.edit_mob(shed.fay, 0, "Spare", :lambs)
+    shed.edit_mob(shed.fay, 1, "Ewes", :sheep)
+    shed.edit_mob(shed.fay, 0, "Lambs", :lambs)
+    wait(each(0s, 15s))
+    tab.click("Hand in tally")
+    expect own_counts(shed, shed.mere) == [none, none]
+    expect tab.has_text(css(".figures"), "this has changed since you opened it")
+
+    // What she typed is still there, for her to put right.
+    expect tab.value("Lambs") == "120"
+    tab.type("Ewes", "120")
+    tab.type("Lambs", "8")
+    tab.click("Hand in tally")
+    expect own_counts(shed, shed.mere) == [some(8), some(120)]
+  })
+}
+
 test "a tally gets there, whatever the shed's signal does" with test_tabs {
   play(() => {
     shed = shed_with_mobs()

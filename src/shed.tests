@@ -61,6 +61,13 @@ pub fn Shed.add_mob(self, name: Str, kind: Kind = :sheep) -> Text {
   @fay.send(Server.mobs.add(@day_id, mobs.Details { name, kind }))
 }
 
+// `at` counts the mobs from 0.
+pub fn Shed.edit_mob(self, editor: TestClient, at: Int, name: Str, kind: Kind) {
+  mob = copy @day().mobs[at]
+  change = Edit.of(mob.details, mobs.Details { name, kind })
+  _ = editor.send(Server.mobs.update(@day_id, mob.id, change))
+}
+
 // The day as the boss sees it.
 pub fn Shed.day(self) -> ShownDay { @boss.send(Server.days.one(@day_id)) }
 
