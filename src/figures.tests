@@ -1,12 +1,13 @@
 import calls { Seen }
 import test_tabs { css }
 import server/scenarios { TestClient, becomes_true, kill, start, wait }
+import ../share/rates { Kind }
 import ./days
 import ./main { play }
 import ./mobs
 import ./people
 import ./setup { Setup }
-import ./shed { Shed, shed_with_mobs }
+import ./shed { open_shed, Shed, shed_with_mobs }
 
 with scenarios
 
@@ -127,6 +128,60 @@ test "a boss who takes a stand hands in their own tally, and nobody else's" {
     shed.set_up(Setup { ..shed.setup, shearers: shed.setup.shearers + [boss_id] })
     _ = shed.boss.send(shed.tally_call(shed.boss, "30 ? 45"))
     expect sheet.counts_of(shed.day().board.working.sheet.cells) == "? ? ? ? 30 15*"
+  })
+}
+
+// ## Mobs that change while a form is open
+
+type MobChange = nothing | rename_first | new_kind_for_last | add | remove_first
+
+// A change that's made twice undoes itself where it can, and a mob that's added may take the name
+// of one that has gone.
+fn change_mobs(shed: Shed, editor: TestClient, change: MobChange) {
+  listed = shed.day().mobs
+  names: List<Text> = ["Ewes", "Lambs", "Rams", "Hoggets"]
+  free_name = names.first_where(name => not listed.any(mob => mob.details.name == name))
+    else panic("two changes leave a name free")
+  (first, last) = (listed[0], listed[listed.size - 1])
+  match change {
+    :nothing => {}
+    :rename_first => shed.edit_mob(editor, 0, free_name, first.details.kind)
+    :new_kind_for_last => {
+      kind: Kind = if last.details.kind is :lambs { :rams } else { :lambs }
+      shed.edit_mob(editor, listed.size - 1, last.details.name, kind)
+    }
+    :add => _ = shed.add_mob(free_name)
+    :remove_first => editor.send(Server.mobs.remove(shed.day_id, Seen.of(first)))
+  }
+}
+
+// The figures are typed, then the mobs are changed, and then the figures arrive.
+fn send_late(shed: Shed, is_tally: Bool, changes: [MobChange]) {
+  on_form = shed.day().mobs.map(mob => (copy mob.id, copy mob.details))
+  (tally, sizes) = (shed.tally_call(shed.mere, "120 8 ?"), shed.sizes_call("120 8"))
+  for change in changes {
+    change_mobs(shed, if is_tally { shed.fay } else { shed.boss }, change)
+  }
+
+  _ = if is_tally { shed.mere.post_call(tally) } else { shed.fay.post_call(sizes) }
+
+  day = shed.mere.send(Server.days.one(shed.day_id))
+  saved = (if is_tally { day.own_tally.counts } else { day.sizes }).filter_map(line => line.sheep)
+  is_as_typed = day.mobs.map(mob => (copy mob.id, copy mob.details)) == on_form
+  expect if is_as_typed { saved == [120, 8] } else { saved.is_empty() }
+}
+
+test "figures are saved just when the mobs are still those that they were typed for" {
+  set_time_limit(2m)
+  play(() => {
+    (crew, is_tally) = (open_shed(), each(true, false))
+    for first in MobChange.all {
+      for second in MobChange.all {
+        shed = crew.another_day(Setup { ..crew.setup, farm: "{first.name} {second.name}" })
+        _ = (shed.add_mob("Ewes"), shed.add_mob("Lambs", :lambs))
+        send_late(shed, is_tally, [first, second])
+      }
+    }
   })
 }
 
