@@ -31,6 +31,7 @@ One server is for one crew.
 
 - Nobody but a shearer can enter, change or clear that shearer's counts or day total.
 - Nobody can get rid of a shearer's count by taking the shearer off the day, removing the mob or deleting the day.
+- A figure is only saved for the mob that it was typed for. If a mob is added, removed, renamed or given another kind meanwhile, its sender has to look again.
 - Every figure that's saved is on its day's sheet, and nobody is on a day twice.
 - Nobody but the day's farmer can enter, change or clear a mob's size.
 - Every change to a day goes in its history, under the name of whoever made it, and the history is never rewritten.

@@ -29,6 +29,7 @@ The proofs are about calls that return, and not ones that panic. They take Stet'
 ### From the form to the sheet (src/figures.stet, src/day_sheet.stet)
 
 - A tally, a mob's size and a day's rates are saved just as they were sent. A 0 stays a 0, and a blank stays a blank.
+- A count or a size is only saved if its mob still has the name and the kind that were sent with it. That the page sends those that it had when the typing began is only tested.
 - A day's sheet has one cell for each of its shearers and mobs, and just the counts and totals that were saved.
 - A sheet that's fit to accept adds up to every day total and mob size that was saved.
 

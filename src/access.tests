@@ -105,12 +105,17 @@ fn set_up_users(name: Str) -> Customer {
   renamed = mobs.Details { ..details, name: "{name} old ewes" }
   _ = shed.fay.send(Server.mobs.update(shed.day_id, ewes, Edit.of(details, renamed)))
   shed.fay.send(Server.mobs.remove(shed.day_id, Seen.of(shed.day().mobs[1])))
-  shed.enter(mere: "120 120", fay: "210")
+  _ = (shed.add_mob("{name} lambs", :lambs), shed.add_mob("{name} rams", :rams))
 
   paid = shed.another_day(Setup { ..shed.setup, farm: "{name} downs" })
   _ = paid.add_mob("{name} hoggets")
   paid.enter(mere: "120 120", fay: "210")
-  paid.accept()
+
+  // These only work once, so they come last, and the others get to try them first.
+  (sizing, tallying) = (shed.sizes_call("210 0 0"), shed.tally_call(shed.mere, "120 0 0 120"))
+  accepting = paid.accepting()
+  _ = (shed.fay.send(sizing), shed.mere.send(tallying))
+  shed.boss.send(accepting)
 
   (boss, tom_id) = (copy shed.boss, shed.setup.shearers[1])
   Customer {

@@ -8,23 +8,34 @@ import ../share/sheet { Count }
 import ./access
 import ./access { Viewer }
 import ./history
+import ./mobs
+import ./mobs { Details }
 import ./saved_figures { opened, saved_count, saved_total }
 import ./state { Card, State }
 
-// A number of sheep for one mob, or none if it's blank.
-pub data MobFigure { key mob_id: Text, sheep: Count? }
+// A number of sheep for one mob, or none if it's blank. It has the mob's name and kind, so that a
+// form that was filled in before those changed is out of date, and isn't saved.
+pub data MobFigure { key mob_id: Text, mob: Details, sheep: Count? }
 
 pub data Tally { counts: List<MobFigure>, total: Count? }
 
 // The viewer's own tally, with a line for every mob.
 pub fn tally_of(db: State, viewer: Viewer) -> Tally {
   card = viewer.own_card(db)
-  counts = db.mob_ids(viewer.day_id).map(id => MobFigure { mob_id: id, sheep: card.counts.get(id) })
-  Tally { counts, total: card.total }
+  Tally { counts: for_each_mob(db, viewer.day_id, id => card.counts.get(id)), total: card.total }
 }
 
 pub fn sizes_of(db: State, viewer: Viewer) -> List<MobFigure> {
-  db.mob_ids(viewer.day_id).map(id => MobFigure { mob_id: id, sheep: viewer.mob_size(db, id) })
+  for_each_mob(db, viewer.day_id, id => viewer.mob_size(db, id))
+}
+
+fn for_each_mob(db: State, day_id: Str, figure: fn(Str) -> Count?) -> List<MobFigure> {
+  db.mob_ids(day_id)
+    .map(id => MobFigure { mob_id: id, mob: details_of(db, day_id, id), sheep: figure(id) })
+}
+
+fn details_of(db: State, day_id: Str, mob_id: Str) -> Details {
+  mobs.details_of(db.mobs.get((day_id, mob_id)) else panic("the mob is on this day"))
 }
 
 export mutation hand_in(edit db: State, edit tx: Tx, day_id: Text, change: Edit<Tally>) -> Tally {
@@ -38,6 +49,8 @@ export mutation hand_in(edit db: State, edit tx: Tx, day_id: Text, change: Edit<
       saved_count(db, day_id, tx.user_id, line.mob_id) == line.sheep
     }
   }
+
+  claim if succeeds { are_for_saved_mobs(result.counts, db, day_id) }
 
   shearer = access.writer(db, tx, day_id, :hand_in)
   saved = tally_of(db, shearer)
@@ -56,7 +69,7 @@ export mutation hand_in(edit db: State, edit tx: Tx, day_id: Text, change: Edit<
   if card == Card {} { db.cards.remove(key) } else { db.cards.put(key, Private(day_id, card)) }
   prove db.is_valid_card(key)
 
-  var details = differences(db, day_id, saved.counts, tally.counts)
+  var details = differences(saved.counts, tally.counts)
   if tally.total != saved.total {
     details.push(difference("Day total", saved.total, tally.total))
   }
@@ -95,6 +108,8 @@ export mutation set_sizes(
     every line in result { saved_total(db, day_id, :mob(line.mob_id)) == line.sheep }
   }
 
+  claim if succeeds { are_for_saved_mobs(result, db, day_id) }
+
   farmer = access.writer(db, tx, day_id, :size_mobs)
   saved = sizes_of(db, farmer)
   sizes = change.over(saved)
@@ -102,7 +117,7 @@ export mutation set_sizes(
   check_mobs(db, day_id, sizes)
 
   save_sizes(edit db.sizes, day_id, sizes)
-  details = differences(db, day_id, saved, sizes)
+  details = differences(saved, sizes)
   history.record(edit db, edit tx, day_id, "entered mob sizes", details)
   sizes
 }
@@ -127,22 +142,29 @@ fn save_sizes(
 // The page sends one line for each mob, but anyone can send anything.
 fn check_mobs(db: State, day_id: Str, lines: [MobFigure]) {
   claim if succeeds { lines.all_distinct(line => line.mob_id) }
-  claim if succeeds {
-    every line in lines { db.mobs.row((day_id, line.mob_id)) is not none }
-  }
+  claim if succeeds { are_for_saved_mobs(lines, db, day_id) }
 
-  if lines.map(line => copy line.mob_id) != db.mob_ids(day_id) {
+  if lines.map(line => copy line.mob_id) != db.mob_ids(day_id)
+      or lines.any(line => line.mob != details_of(db, day_id, line.mob_id)) {
     fail calls.invalid("Those aren't this day's mobs. Reload the page, and try again.")
   }
 }
 
+// Each figure's mob has the name and the kind that the form had for it.
+spec fn are_for_saved_mobs(lines: [MobFigure], db: State, day_id: Str) -> Bool {
+  every line in lines {
+    db.mobs.row((day_id, line.mob_id)) is some(mob)
+      and (mob.name, mob.kind) == (line.mob.name, line.mob.kind)
+  }
+}
+
 // Both lists have a line for each mob, in the same order.
-fn differences(db: State, day_id: Str, was: [MobFigure], now: [MobFigure]) -> List<Text> {
+fn differences(was: [MobFigure], now: [MobFigure]) -> List<Text> {
   var found = List<Text>()
   for i, line in now {
-    if line == was[i] { continue }
-    mob = db.mobs.get((day_id, line.mob_id)) else panic("check_mobs has passed")
-    found.push(difference(mob.name, was[i].sheep, line.sheep))
+    if line != was[i] {
+      found.push(difference(line.mob.name, was[i].sheep, line.sheep))
+    }
   }
 
   found

@@ -59,11 +59,18 @@ test "a tally from a screen that's out of date doesn't undo a newer one" {
   })
 }
 
-test "a count can't be for a mob that isn't on the sheet" {
+test "a count can't be for a mob that isn't on the sheet, or under another name" {
   play(() => {
     shed = shed_with_mobs()
-    (saved, made_up) = (shed.day().own_tally, MobFigure { mob_id: "other", sheep: 5 })
-    tally = Tally { ..saved, counts: saved.counts + [copy made_up] }
+    saved = shed.day().own_tally
+    made_up = MobFigure { mob_id: "other", mob: Details { name: "Rams", kind: :rams }, sheep: 5 }
+    var tally = copy saved
+    if each(true, false) {
+      tally.counts.push(made_up)
+    } else {
+      tally.counts[0] = MobFigure { ..made_up, mob_id: saved.counts[0].mob_id }
+    }
+
     expect shed.mere.send(Server.figures.hand_in(shed.day_id, Edit.of(saved, tally))) fails e
       and e.kind is :invalid
     sizing = Server.figures.set_sizes(shed.day_id, Edit.of(saved.counts, tally.counts))
@@ -250,10 +257,13 @@ test "a shearer has to look again if the farmer swaps two mobs while they're typ
     shed.edit_mob(shed.fay, 0, "Spare", :lambs)
     shed.edit_mob(shed.fay, 1, "Ewes", :sheep)
     shed.edit_mob(shed.fay, 0, "Lambs", :lambs)
-    wait(each(0s, 15s))
+
+    // The server refuses it, or else the page has heard of the change and stops it first.
+    (delay, refusal) = each((0s, "changed since you saw it"), (15s, "changed since you opened it"))
+    wait(delay)
     tab.click("Hand in tally")
     expect own_counts(shed, shed.mere) == [none, none]
-    expect tab.has_text(css(".figures"), "this has changed since you opened it")
+    expect tab.has_text(css(".figures"), refusal)
 
     // What she typed is still there, for her to put right.
     expect tab.value("Lambs") == "120"

@@ -16,7 +16,7 @@ pub data ShownMob { key id: Text, details: Details, may_edit: Bool, has_figures:
 
 fn Details.text(self) -> Text { "{@name} ({@kind.label})" }
 
-fn details_of(mob: Mob) -> Details { Details { name: mob.name, kind: mob.kind } }
+pub fn details_of(mob: Mob) -> Details { Details { name: mob.name, kind: mob.kind } }
 
 fn shown(db: State, viewer: Viewer, id: Str, mob: Mob) -> ShownMob {
   ShownMob {

@@ -77,7 +77,7 @@ fn figures_in(text: Str) -> List<Count?> {
 }
 
 fn refilled(lines: [MobFigure], figures: [Count?]) -> List<MobFigure> {
-  List.filled_by(lines.size, i => MobFigure { mob_id: lines[i].mob_id, sheep: figures[i] })
+  List.filled_by(lines.size, i => MobFigure { ..lines[i], sheep: figures[i] })
 }
 
 // The call that hands in a count for each mob, and then a day total.
