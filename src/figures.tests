@@ -112,6 +112,21 @@ test "a count of 0 keeps the farmer from editing or removing its mob, like any o
   })
 }
 
+test "the farmer can't edit or remove a mob whose counts come from the shearers' day totals" {
+  play(() => {
+    shed = shed_with_mobs()
+    shed.enter(mere: "120 ? 200", tom: "90 ? 150")
+    refusal = "Shearers' tallies cover that mob, so only the crew boss can change it now."
+    expect shed.edit_mob(shed.fay, 1, "Lambs", :rams) fails e and e.message == refusal
+    lambs = copy shed.fay.send(Server.days.one(shed.day_id)).mobs[1]
+    expect shed.fay.send(Server.mobs.remove(shed.day_id, Seen.of(lambs))) fails e
+      and e.message == refusal
+
+    shed.edit_mob(shed.boss, 1, "Lambs", :rams)
+    shed.boss.send(Server.mobs.remove(shed.day_id, Seen.of(shed.day().mobs[1])))
+  })
+}
+
 test "someone who has entered figures stays on the day until they clear them" {
   play(() => {
     shed = shed_with_mobs()
