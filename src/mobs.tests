@@ -2,7 +2,7 @@ import test_tabs { css }
 import server/scenarios
 import ./days
 import ./main { play }
-import ./shed { open_shed }
+import ./shed { open_shed, shed_with_mobs }
 
 with scenarios
 
@@ -40,6 +40,37 @@ test "a sheet has room for forty mobs" {
     shed = open_shed()
     for number in 1..=40 { _ = shed.add_mob("Mob {number}") }
     expect shed.add_mob("One more") fails e and e.message == "A sheet has room for 40 mobs."
+  })
+}
+
+// This is the harm, and doesn't ask which changes are refused.
+test "however the farmer goes about changing a mob, a sheet that was settled pays the same" {
+  set_time_limit(2m)
+  play(() => {
+    shed = shed_with_mobs()
+    (mere, tom, fay) = each(
+      ("120 80 ?", "90 60 ?", "? ?"),
+      ("120 ? 200", "90 ? 150", "? ?"),
+      ("? ? 200", "90 ? 150", "210 ?"),
+      ("120 ? 200", "90 ? ?", "? 140"),
+    )
+    shed.enter(mere: mere, tom: tom, fay: fay)
+    owed = shed.day().pay
+    expect owed.size == 4
+
+    // A spare mob leaves two blanks in each day total, so nothing is worked out for a while.
+    for has_spare in [false, true] {
+      if has_spare { _ = shed.add_mob("Spare") }
+      for mob in shed.day().mobs[..2] {
+        change = Edit.of(mob.details, Details { name: "Not {mob.details.name}", kind: :rams })
+        _ = shed.fay.post_call(Server.mobs.update(shed.day_id, mob.id, change))
+        _ = shed.fay.post_call(Server.mobs.remove(shed.day_id, Seen.of(mob)))
+      }
+    }
+
+    spare = shed.day().mobs.last() else panic("the spare was added")
+    shed.boss.send(Server.mobs.remove(shed.day_id, Seen.of(spare)))
+    expect shed.day().pay == owed
   })
 }
 

@@ -108,7 +108,8 @@ fn Paper.try_step(edit self, step: Step) -> Bool {
     }
     :set_kind(mob, kind) => {
       is_counted = @counts[mob] is not none or @counts[2 + mob] is not none
-      if is_counted and kind != @kinds[mob] { return false }
+      has_day_total = @totals[0] is not none or @totals[1] is not none
+      if (is_counted or has_day_total) and kind != @kinds[mob] { return false }
       @kinds[mob] = kind
     }
     :set_rates(cents) => @cents = [Int(cents), Int(cents) + 1, Int(cents) + 2]

@@ -42,12 +42,13 @@ pub State is saved_state.Stored {
     kept_figures = tx.keeps_rule("nobody's figures are dropped", keeps_figures(before, after))
     proved require kept_figures
 
-    counted_mobs_stay = mobs.all_changes(before.mobs, (key, old_mob, _) => {
-      old_mob is none or is_boss or not after.is_counted(key.1)
+    tallied_mobs_stay = mobs.all_changes(before.mobs, (key, old_mob, _) => {
+      old_mob is none or is_boss or not after.is_in_a_tally(key.0, key.1)
     })
 
-    kept_counted_mobs = tx.keeps_rule("only a boss can edit a counted mob", counted_mobs_stay)
-    proved require kept_counted_mobs
+    kept_tallied_mobs =
+      tx.keeps_rule("only a boss can change a mob that's in a tally", tallied_mobs_stay)
+    proved require kept_tallied_mobs
 
     kept_recorded =
       tx.keeps_rule("every change is in its day's history", is_recorded(before, after))

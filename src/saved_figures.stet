@@ -18,6 +18,8 @@ pub spec fn has_count(row: Private<Card>?, mob_id: Str) -> Bool {
   opened(row) is some(card) and card.counts.has(mob_id)
 }
 
+pub spec fn has_total(row: Private<Card>?) -> Bool { opened(row)?.total is not none }
+
 pub spec fn saved_count(db: State, day_id: Str, shearer_id: Str, mob_id: Str) -> Count? {
   card = try saved_card(db, day_id, shearer_id)
   card.counts.get(mob_id)

@@ -16,7 +16,7 @@ import ../share/sheet { Count }
 import ./day_sheet
 import ./revisions
 import ./roles { Role }
-import ./saved_figures { has_count }
+import ./saved_figures { has_count, has_total }
 
 // A form shows the message that follows each `where`.
 pub type UserName = Text
@@ -74,15 +74,21 @@ pub data Mob { name: MobName, kind: Kind }
 // Worked-out counts are never saved, so they can't get mixed up with these.
 pub data Card { counts: Map<Text, Count> = Map(), total: Count? = none }
 
-pub data CardIndexes { mob: store.Index<Text> }
+pub data CardIndexes { mob: store.Index<Text>, day_with_total: store.Index<Text> }
 
 pub CardIndexes is store.Indexes<(Text, Text), Private<Card>> {
-  fn add_keys(edit self, _key: (Text, Text), stored: Private<Card>) {
+  fn add_keys(edit self, key: (Text, Text), stored: Private<Card>) {
     claim every id: Text {
       @mob.has(id) == ((old @mob).has(id) or has_count(stored, id))
     }
 
+    claim every id: Text {
+      @day_with_total.has(id)
+        == ((old @day_with_total).has(id) or (id == key.0 and has_total(stored)))
+    }
+
     for mob_id in stored.read_for_index(@mob).counts.keys() { @mob.add(mob_id) }
+    if stored.read_for_index(@day_with_total).total is not none { @day_with_total.add(key.0) }
   }
 }
 
@@ -122,6 +128,17 @@ pub fn State.is_counted(self, mob_id: Str) -> Bool {
   claim result == any key: (Text, Text) { has_count(@cards.row(key), mob_id) }
 
   @cards.count_by(it => it.mob, mob_id) > 0
+}
+
+// Whether any shearer's figures have a say in this mob's counts. A day total covers every mob,
+// since any of its counts may be worked out from it. What's worked out just now is no guide, since
+// the farmer could turn that back into a blank by adding a mob.
+pub fn State.is_in_a_tally(self, day_id: Str, mob_id: Str) -> Bool {
+  claim result == any key: (Text, Text) {
+    has_count(@cards.row(key), mob_id) or (key.0 == day_id and has_total(@cards.row(key)))
+  }
+
+  @is_counted(mob_id) or @cards.count_by(it => it.day_with_total, day_id) > 0
 }
 
 pub const database = saved_state.Database<State>.new()

@@ -105,12 +105,35 @@ test "nobody's figures are dropped" {
   }
 }
 
-test "only a boss can edit a counted mob" {
+test "only a boss can change a mob that's in a tally" {
   rams = Mob { name: "Rams", kind: :rams }
   expect broken_rule("boss", db => db.mobs.put(("day", "ewes"), rams)) is none
   expect broken_rule("fay", db => db.mobs.put(("day", "lambs"), rams)) is none
   expect broken_rule("fay", db => db.mobs.put(("day", "ewes"), rams))
-    == "only a boss can edit a counted mob"
+    == "only a boss can change a mob that's in a tally"
+}
+
+test "a day total puts each of its own day's mobs in a tally, even if it's 0" {
+  var before = State {}
+  before.days.insert("day", glenorchy())
+  before.mobs.insert(("day", "ewes"), Mob { name: "Ewes", kind: :sheep })
+  day_id = each("day", "another day")
+  before.cards.insert((day_id, "mere"), Private(day_id, Card { total: Count(each(0, 200)) }))
+  var after = copy before, tx = saved_state.fake_tx("fay", Moment.epoch(), Role.farmer.rank())
+  if each(true, false) {
+    after.mobs.put(("day", "ewes"), Mob { name: "Ewes", kind: :lambs })
+  } else {
+    after.mobs.remove(("day", "ewes"))
+  }
+
+  after.history.insert(("day", "1"), entry_by("fay"))
+  saved_state.run_rules(before, after, edit tx)
+  broken = tx.broken_rule.map(it => "{it.text()}")
+  expect if day_id == "day" {
+    broken == "only a boss can change a mob that's in a tally"
+  } else {
+    broken is none
+  }
 }
 
 test "every change is in its day's history" {
