@@ -31,6 +31,7 @@ One server is for one crew.
 
 - Nobody but a shearer can enter, change or clear that shearer's counts or day total.
 - Nobody can get rid of a shearer's count by taking the shearer off the day, removing the mob or deleting the day.
+- Once a shearer has a count for a mob, even 0, or a total for its day, only the boss can rename it, change its kind or remove it. So the farmer can't do that to a count that's worked out from a shearer's figures either.
 - A figure is only saved for the mob that it was typed for. If a mob is added, removed, renamed or given another kind meanwhile, its sender has to look again.
 - Every figure that's saved is on its day's sheet, and nobody is on a day twice.
 - Nobody but the day's farmer can enter, change or clear a mob's size.
@@ -62,7 +63,7 @@ One server is for one crew.
 - A farm has one sheet for each date. For two sheds on one farm, give them different names.
 - A day can be set up ahead, but takes no figures and no acceptance until its date has begun somewhere on Earth. A day that has passed stays open until it's accepted.
 - A mob is paid as grown sheep, lambs or rams, at the day's rate for that kind. Pay is in dollars, with no tax or deductions. A worked-out sheep is paid like any other.
-- Once a shearer has a count for a mob, even 0, only the boss can rename it or change its kind.
+- The farmer can still add a mob once tallies are in, but has to ask the boss to correct or remove it if a day total is among them.
 - A day, a mob or a person's place on a day can only be removed once the figures on it have been cleared by whoever entered them.
 - Notes can be left on an accepted day too. A new note, like any change, makes a boss who was about to accept look again. Renaming a person doesn't.
 - A shearer is only shown their own pay, but could work out a crewmate's, since the rates are the same for everyone on a day.

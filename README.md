@@ -38,7 +38,7 @@ The proofs are about calls that return, and not ones that panic. They take Stet'
 These are also checked as each change is saved, and no change can skip them.
 
 - Only a shearer can change their own counts or day total, and only the day's farmer can change a mob's size.
-- Someone who has entered figures stays on the day, and a mob that has figures isn't removed. Only a boss can edit a mob that a shearer has a count for, even a count of 0.
+- Someone who has entered figures stays on the day, and a mob that has figures isn't removed. Only a boss can edit or remove a mob once a shearer has handed in a count for it or a total for its day, even one of 0.
 - Only a boss sets up, accepts or reopens a day, and nothing on an accepted day changes until it's reopened, apart from its notes.
 - A day is only accepted if every count is known and every known total adds up, and only in the name of the boss who does it.
 - Every change adds to its day's history, in the name of whoever made it. An entry is never edited, and only goes if its day is deleted. What an entry says is only tested.

@@ -170,8 +170,9 @@ table wrong_time(action: Action, is_accepted: Bool, has_begun: Bool) -> Str? {
 }
 
 // A new name or kind would change what the shearers' counts mean, and what they're paid for them.
+// Removing a mob would move the sheep that are worked out for it into another.
 pub fn Viewer.may_edit_mob(self, db: State, mob_id: Str) -> Bool {
-  @is_boss or not db.is_counted(mob_id)
+  @is_boss or not db.is_in_a_tally(@day_id, mob_id)
 }
 
 // ## What they may read

@@ -106,6 +106,8 @@ fn set_up_users(name: Str) -> Customer {
   _ = shed.fay.send(Server.mobs.update(shed.day_id, ewes, Edit.of(details, renamed)))
   shed.fay.send(Server.mobs.remove(shed.day_id, Seen.of(shed.day().mobs[1])))
   _ = (shed.add_mob("{name} lambs", :lambs), shed.add_mob("{name} rams", :rams))
+  shed.edit_mob(shed.fay, 1, "{name} late lambs", :lambs)
+  shed.edit_mob(shed.fay, 2, "{name} old rams", :rams)
 
   paid = shed.another_day(Setup { ..shed.setup, farm: "{name} downs" })
   _ = paid.add_mob("{name} hoggets")

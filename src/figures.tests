@@ -241,6 +241,11 @@ test "the farmer enters a mob's size, and is only offered the changes that they 
     tab.click("Save sizes")
     expect shed.day().sizes.map(line => line.sheep) == [none, some(140)]
     expect not tab.is_visible("Remove Lambs")
+
+    shed.enter(mere: "120 ? 200", fay: "? ?")
+    tab.reload()
+    expect not tab.is_visible("Edit Lambs") and not tab.is_visible("Remove Lambs")
+    expect tab.is_visible("Add mob") and shed.boss.open_tab(shed.path()).is_visible("Remove Lambs")
   })
 }
 

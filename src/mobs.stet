@@ -55,11 +55,7 @@ export mutation update(
   saved = details_of(saved_mob(db, writer, mob_id))
   details = change.over(saved)
   if details == saved { return details }
-  if not writer.may_edit_mob(db, mob_id) {
-    fail calls.forbidden(
-      "Shearers have counts for that mob, so only the crew boss can change it now."
-    )
-  }
+  check_may_edit(db, writer, mob_id)
 
   db.mobs.put((day_id, mob_id), checked_mob(db, writer, mob_id, details))
   history.record(edit db, edit tx, day_id, "changed a mob", [
@@ -76,9 +72,18 @@ export mutation remove(edit db: State, edit tx: Tx, day_id: Text, seen: Seen<Sho
     fail calls.invalid("That mob has figures. Whoever entered them has to clear them first.")
   }
 
+  check_may_edit(db, writer, id)
   seen.check_unchanged(mob)
   db.mobs.remove((day_id, id))
   history.record(edit db, edit tx, day_id, "removed a mob", [mob.details.text()])
+}
+
+fn check_may_edit(db: State, writer: Viewer, mob_id: Str) {
+  if not writer.may_edit_mob(db, mob_id) {
+    fail calls.forbidden(
+      "Shearers' tallies cover that mob, so only the crew boss can change it now."
+    )
+  }
 }
 
 fn saved_mob(db: State, viewer: Viewer, mob_id: Str) -> Mob {

@@ -48,7 +48,7 @@ view MobRow(day_id: Text, mob: ShownMob) {
           <Icon name={icons.pencil}/>
         </button>
       }
-      if not mob.has_figures {
+      if mob.may_edit and not mob.has_figures {
         <button
           class="ghost icon"
           aria-label="Remove {@name}"
