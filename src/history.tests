@@ -1,5 +1,5 @@
 import test_tabs { css }
-import server/scenarios
+import server/scenarios { kill, start, wait }
 import ../share/rates { Rates }
 import ./main { play }
 import ./setup { Setup }
@@ -43,6 +43,28 @@ test "a change to the set-up says what changed, but not what the rates are" {
     expect latest(shed, 1) == [
       "Crew boss changed the set-up; Date: 2027-03-02, was 2027-03-01; Shearers: Mere, was Mere, Tom; New rates",
     ]
+  })
+}
+
+test "one person can make a thousand changes a day, and can't use up anyone else's" {
+  set_time_limit(2m)
+  play(() => {
+    shed = shed_with_mobs()
+    kinloch = shed.another_day(Setup { ..shed.setup, farm: "Kinloch" })
+    note = Server.history.add_note(kinloch.day_id, "More")
+
+    // Fay has already added two mobs.
+    for _ in 0..998 { shed.fay.send(note) }
+    kill()
+    start([])
+    refusal = "You've made 1,000 changes today, which is the limit. Try again tomorrow."
+    expect shed.fay.send(note) fails e and e.message == refusal
+    expect shed.add_mob("Rams") fails e and e.message == refusal
+    expect shed.enter(fay: "210 140") fails e and e.message == refusal
+
+    shed.enter(mere: "120 80 200")
+    wait(24h)
+    shed.enter(fay: "210 140")
   })
 }
 
