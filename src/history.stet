@@ -11,12 +11,13 @@ pub type Note = Text
 
 // Everyone on the day can read this, so `details` mustn't have a rate in it.
 pub fn record(edit db: State, edit tx: Tx, day_id: Str, action: Str, details: List<Text> = []) {
-  claim tx.user_id == old tx.user_id
+  claim (tx.user_id, tx.role, tx.now) == old (tx.user_id, tx.role, tx.now)
   claim every key: (Text, Text) {
     identical(db.history.row(key), (old db).history.row(key))
       or ((old db).history.row(key) is none
         and db.history.row(key) is some(stored)
-        and stored.read(private_rows.read_as(key.0))?.author_id == tx.user_id)
+        and stored.read(private_rows.read_as(key.0)) is some(added)
+        and (added.author_id, added.at) == (tx.user_id, tx.now))
   }
 
   entry = Entry { at: tx.now, author_id: tx.user_id, action, details }

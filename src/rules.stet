@@ -64,11 +64,20 @@ pub State is saved_state.Stored {
     // An entry only goes if its whole day does.
     history_is_true = history.all_changes(before.history, (key, old_entry, new_entry) => {
       stored = new_entry else return not days.has(key.0)
-      old_entry is none and stored.read(private_rows.read_as(key.0))?.author_id == tx.user_id
+      entry = stored.read(private_rows.read_as(key.0)) else return false
+      old_entry is none and entry.author_id == tx.user_id and entry.at == tx.now
     })
 
     kept_history = tx.keeps_rule("the history is never forged or rewritten", history_is_true)
     proved require kept_history
+
+    // Every change to a day adds an entry, so this limits all that one account can save.
+    is_sparing = history.all_changes(before.history, (_, _, _) => {
+      is_boss or after.entries_by(tx.user_id, time.date(tx.now)) <= max_daily_entries
+    })
+
+    kept_sparing = tx.keeps_rule("only a boss can make changes without limit", is_sparing)
+    proved require kept_sparing
 
     kept_locked = tx.keeps_rule("an accepted day is locked", keeps_accepted_days(before, after))
     proved require kept_locked

@@ -16,7 +16,7 @@ import ../share/sheet { Count }
 import ./day_sheet
 import ./revisions
 import ./roles { Role }
-import ./saved_figures { has_count, has_total }
+import ./saved_figures { has_count, has_total, opened }
 
 // A form shows the message that follows each `where`.
 pub type UserName = Text
@@ -95,6 +95,26 @@ pub CardIndexes is store.Indexes<(Text, Text), Private<Card>> {
 // One thing that someone did to a day. `action` follows their name, as in "added a mob".
 pub data Entry { at: Moment, author_id: Text, action: Text, details: List<Text> }
 
+pub data EntryIndexes { author_and_date: store.Index<(Text, time.Date)> }
+
+pub EntryIndexes is store.Indexes<(Text, Text), Private<Entry>> {
+  fn add_keys(edit self, _key: (Text, Text), stored: Private<Entry>) {
+    claim every key: (Text, time.Date) {
+      @author_and_date.has(key)
+        == ((old @author_and_date).has(key)
+          or (opened(stored) is some(entry) and key == (entry.author_id, time.date(entry.at))))
+    }
+
+    entry = stored.read_for_index(@author_and_date)
+    @author_and_date.add((entry.author_id, time.date(entry.at)))
+  }
+}
+
+// How many entries anyone but a boss may add on one date, in UTC. Entries are never freed, so with
+// no limit one account could fill the server. A farmer who adds, corrects and sizes each mob of a
+// full sheet one at a time makes 120.
+pub const max_daily_entries = 1000
+
 // A private row is owned by its day, and is opened in access.stet for those who are on that day.
 pub type State {
   // By account id. Show these to others, and not email addresses.
@@ -103,7 +123,10 @@ pub type State {
   pub terms: store.Table<Text, Private<Terms>> = store.Table(),                  // by day
   pub mobs: store.Table<(Text, Text), Mob> = store.Table(),                      // by day and id
   pub sizes: store.Table<(Text, Text), Private<Count>> = store.Table(),          // by day and mob
-  pub history: store.Table<(Text, Text), Private<Entry>> = store.Table(),        // by day and id
+
+  // By day and id.
+  pub history: store.Table<(Text, Text), Private<Entry>, store.InMemory, EntryIndexes> =
+    store.Table(),
 
   // By day and shearer.
   pub cards: store.Table<(Text, Text), Private<Card>, store.InMemory, CardIndexes> = store.Table(),
@@ -139,6 +162,11 @@ pub fn State.is_in_a_tally(self, day_id: Str, mob_id: Str) -> Bool {
   }
 
   @is_counted(mob_id) or @cards.count_by(it => it.day_with_total, day_id) > 0
+}
+
+// How many entries someone has added on this date, to the history of any day.
+pub fn State.entries_by(self, user_id: Str, date: time.Date) -> Int {
+  @history.count_by(it => it.author_and_date, (user_id, date))
 }
 
 pub const database = saved_state.Database<State>.new()

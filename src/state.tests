@@ -154,6 +154,22 @@ test "the history is never forged or rewritten" {
   expect broken_rule("tom", db => db.history.put(("day", "2"), entry_by("mere"))) == rule
   expect broken_rule("tom", db => db.history.put(("day", "1"), entry_by("tom"))) == rule
   expect broken_rule("boss", db => db.history.remove(("day", "1"))) == rule
+  postdated = Entry { at: Moment.epoch() + 24h, author_id: "tom", action: "did it", details: [] }
+  expect broken_rule("tom", db => db.history.put(("day", "2"), Private("day", postdated))) == rule
+}
+
+test "only a boss can make changes without limit" {
+  // `broken_rule` adds one more.
+  (user_id, count) = each(("tom", 999), ("tom", 1000), ("boss", 1000))
+  broken = broken_rule(user_id, db => {
+    for number in 0..count { db.history.put(("day", "note {number}"), entry_by(user_id)) }
+  })
+
+  expect if (user_id, count) == ("tom", 1000) {
+    broken == "only a boss can make changes without limit"
+  } else {
+    broken is none
+  }
 }
 
 test "an accepted day is locked" {
