@@ -36,6 +36,7 @@ One server is for one crew.
 - Every figure that's saved is on its day's sheet, and nobody is on a day twice.
 - Nobody but the day's farmer can enter, change or clear a mob's size.
 - Every change to a day goes in its history, under the name of whoever made it, and the history is never rewritten.
+- Nobody but a boss can make more than 1,000 changes and notes in a day, from midnight UTC, since the history is never freed.
 
 ### Working out
 

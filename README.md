@@ -41,7 +41,8 @@ These are also checked as each change is saved, and no change can skip them.
 - Someone who has entered figures stays on the day, and a mob that has figures isn't removed. Only a boss can edit or remove a mob once a shearer has handed in a count for it or a total for its day, even one of 0.
 - Only a boss sets up, accepts or reopens a day, and nothing on an accepted day changes until it's reopened, apart from its notes.
 - A day is only accepted if every count is known and every known total adds up, and only in the name of the boss who does it.
-- Every change adds to its day's history, in the name of whoever made it. An entry is never edited, and only goes if its day is deleted. What an entry says is only tested.
+- Every change adds to its day's history, in the name of whoever made it and with its time. An entry is never edited, and only goes if its day is deleted. What an entry says is only tested.
+- Nobody but a boss adds more than 1,000 entries on one date. That they can add that many is only tested.
 - Every day has its rates, nobody is on a day twice, and every figure is for a shearer and a mob on its own day. A new release checks these three on the rows that it finds, but not the others.
 
 ### Accepting what was seen (src/acceptance.stet, src/revisions.stet)

@@ -2,6 +2,7 @@
 // test the caller themselves.
 import calls
 import calls { CallError }
+import time
 import server/backend { Tx, User }
 import server/private_rows { Reader }
 import ../share/rates { Rates }
@@ -9,7 +10,7 @@ import ../share/sheet { Count }
 import ../share/working { Working }
 import ./day_sheet
 import ./roles { Role }
-import ./state { Card, Day, Entry, State }
+import ./state { Card, Day, Entry, max_daily_entries, State }
 
 // Someone who has a part in one day. Only this module can make one, so no export can skip the
 // check, and only it holds the Reader that opens the day's private rows.
@@ -72,7 +73,7 @@ pub fn writer(db: State, tx: Tx, day_id: Str, action: Action) -> Viewer {
     result.day_id == day_id and result.stands_for(db, tx.user_id, tx.role)
   }
 
-  // Figures are taken from their owner whenever the day is open and has begun, and never else.
+  // Their owner may enter figures whenever the day is open and has begun, and never else.
   claim if action is (:hand_in | :size_mobs) {
     succeeds
       == (tx.role > Role.waiting.rank()
@@ -173,6 +174,15 @@ table wrong_time(action: Action, is_accepted: Bool, has_begun: Bool) -> Str? {
 // Removing a mob would move the sheep that are worked out for it into another.
 pub fn Viewer.may_edit_mob(self, db: State, mob_id: Str) -> Bool {
   @is_boss or not db.is_in_a_tally(@day_id, mob_id)
+}
+
+// This is for after an entry has been added. If it fails, nothing is saved.
+pub fn check_daily_limit(db: State, tx: Tx) {
+  if tx.role < Role.boss.rank()
+      and db.entries_by(tx.user_id, time.date(tx.now)) > max_daily_entries {
+    limit = max_daily_entries.with_commas()
+    fail calls.invalid("You've made {limit} changes today, which is the limit. Try again tomorrow.")
+  }
 }
 
 // ## What they may read

@@ -22,6 +22,7 @@ pub fn record(edit db: State, edit tx: Tx, day_id: Str, action: Str, details: Li
 
   entry = Entry { at: tx.now, author_id: tx.user_id, action, details }
   db.history.insert((day_id, tx.new_id()), Private(day_id, entry))
+  access.check_daily_limit(db, tx)
 }
 
 export mutation add_note(edit db: State, edit tx: Tx, day_id: Text, note: Note) {
