@@ -222,6 +222,22 @@ test "a figure that changes while the boss is deciding stops the acceptance" wit
   })
 }
 
+test "a boss who accepts a day that was reopened under them isn't asked to reopen it"
+    with test_tabs {
+  play(() => {
+    shed = settled_shed()
+    shed.accept()
+    office = shed.boss.open_tab(shed.path())
+    office.click("Reopen…")
+    shed.boss.send(reopening(shed))
+    expect becomes_true(15s, () => office.is_visible("Accept the day"))
+    office.click("Accept the day")
+    office.click("Accept")
+    expect shed.day().status is :accepted
+    expect not office.is_visible("Reopen this day?")
+  })
+}
+
 test "a day that's blocked says why, and has no button to accept it" with test_tabs {
   play(() => {
     shed = shed_with_mobs()
