@@ -238,6 +238,31 @@ test "a boss who accepts a day that was reopened under them isn't asked to reope
   })
 }
 
+test "a question that no longer applies goes away, and stays away when it applies again"
+    with test_tabs {
+  play(() => {
+    shed = settled_shed()
+    button = each("Accept the day", "Delete day", "Reopen…")
+    if button == "Delete day" { shed.enter(mere: "? ? ?", tom: "? ? ?", fay: "? ?") }
+    if button == "Reopen…" { shed.accept() }
+    path: Text = if button == "Delete day" { "{shed.path()}/setup" } else { shed.path() }
+    office = shed.boss.open_tab(path)
+    office.click(button)
+    expect office.count(css("dialog[open]")) == 1
+
+    if button == "Reopen…" { shed.boss.send(reopening(shed)) } else { shed.enter(mere: "9 9 9") }
+    expect becomes_true(15s, () => office.count(css("dialog[open]")) == 0)
+    match button {
+      "Accept the day" => shed.enter(mere: "? ? 200")
+      "Delete day" => shed.enter(mere: "? ? ?")
+      else => shed.accept()
+    }
+
+    wait(15s)
+    expect office.count(css("dialog[open]")) == 0 and office.is_visible(button)
+  })
+}
+
 test "a day that's blocked says why, and has no button to accept it" with test_tabs {
   play(() => {
     shed = shed_with_mobs()
