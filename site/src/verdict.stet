@@ -26,6 +26,13 @@ pub view Verdict(day: ShownDay) {
   live decision = calls.deciding_on(day.version)
   var is_reopening = false
 
+  // The dialog is about one acceptance, so it doesn't carry over to the next.
+  task close_reopening {
+    restart on day.accepted
+
+    @is_reopening = false
+  }
+
   <section class="verdict" class.accepted={day.status is :accepted} aria-label="Acceptance">
     <p>{standing(day)}</p>
     if day.status is :ready and day.allowed.has(:accept) {
