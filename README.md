@@ -56,7 +56,7 @@ That the page sends the version that was on its screen is only tested, and so is
 ### Pay (src/pay.stet, src/owed.stet, share/earnings.stet)
 
 - A statement has exactly one line for each shearer and mob of each accepted day in its period, and no others. A boss gets everyone's, and a shearer their own.
-- Each line has that shearer's count from the sheet, with its mark, at that day's rate for that kind of mob. A day's own screen is sent the same lines once its sheet is fit to accept.
+- Each line has that shearer's count from the sheet, with its mark, at that day's rate for that kind of mob, and under the right shearer's, farm's and mob's names. A day's own screen is sent the same lines once its sheet is fit to accept.
 - A shearer who handed in a day total is paid for just that many sheep.
 - Each shearer's earnings are their own lines' sheep times their rates, even if two shearers have the same name. Together they come to the crew's pay.
 

@@ -48,8 +48,18 @@ pub spec fn is_right(line: PayLine, db: State) -> Bool {
   day = db.days.row(line.day_id) else return false
   working = day_sheet.worked_out(db, line.day_id, day.shearers, private_rows.read_as(line.day_id))
   line.date == day.date
+    and has_right_names(line, db)
     and line.rate == saved_rate(db, line.day_id, line.mob_id)
     and any cell in working.sheet.cells { pays_for(line, cell) }
+}
+
+// Whoever does the wages goes by these, and never sees an id.
+spec fn has_right_names(line: PayLine, db: State) -> Bool {
+  db.days.row(line.day_id) is some(day)
+    and db.mobs.row((line.day_id, line.mob_id)) is some(mob)
+    and line.farm == day.farm
+    and line.mob == mob.name
+    and if db.names.row(line.shearer_id) is some(name) { line.shearer == name }
 }
 
 spec fn pays_for(line: PayLine, cell: Cell) -> Bool {
