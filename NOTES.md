@@ -4,11 +4,13 @@
 
 The brief is silent on these. Each says what the app does today.
 
-- **May the crew boss change a shearer's count?** No. The brief only rules out the farmer and other shearers, but a count is someone's pay, so nobody else can touch it. The boss leaves a note instead. So a wrong count from someone who can't be reached holds up the day until they fix it.
+- **May the crew boss change a shearer's count?** No. The brief only rules out the farmer and other shearers, but a count is someone's pay, so nobody else can touch it. The boss leaves a note instead. So a wrong count from someone who can't be reached holds up the whole crew's pay for that day until they fix it. The alternative is to let the boss set a count aside, marked as the boss's doing.
 - **Does a day need every total before it's accepted?** No. A mob may be unfinished, and a shearer may have lost their total. Every count has to be known, and the boss is told which totals are missing before accepting.
 - **What if a mob takes more than one day?** Each sheet stands alone. The farmer enters only the sheep from that mob that were shorn that day, or leaves its size blank.
 - **Can an accepted day be corrected?** Yes. The boss reopens it and says why, and it's left out of pay until it's accepted again.
-- **May two shearers have the same name?** Yes, and their counts and pay are kept apart. But the sheet and the wages spreadsheet show only names, so a reader can't tell them apart until the boss renames one.
+- **May two shearers have the same name?** Yes, and their counts and pay are kept apart. But the sheet and the wages spreadsheet show only names, so a reader can't tell them apart until the boss renames one, and wages that are added up by name would go to one of them. Someone who joins by themselves chooses their own name, which may be a shearer's or "Crew boss". The alternative is to refuse a name that's in use when someone is invited, let in or renamed.
+- **May the farmer add a mob once day totals are in?** Yes. But that mob's size then has a say in the counts that are worked out. If Mere's 200 were worked out as rams, a new mob of 200 lambs can turn them into lambs, which pay less. Her own figures don't change, and the boss sees each step before accepting. The alternative is that only the boss adds a mob by then.
+- **How much may one person save?** Anyone but a boss may make 1,000 changes and notes a day. That stops one account from filling the server in minutes, but still allows a few megabytes a day until the boss disables it. Nothing limits how many strangers can join and wait to be let in.
 
 ## Rules that must always hold
 
@@ -59,14 +61,15 @@ One server is for one crew.
 - Two blanks in one total are never filled from it, even if nothing is left over and both must be 0.
 - A missing day total or mob size is never filled in. The sheet shows what the counts add up to, in brackets.
 - A shearer who hands in nothing can still have their counts worked out from the mobs' sizes. The boss is told so before accepting.
-- Shearers' day totals are tried before mobs' sizes, so if the two disagree about a blank, it's filled from the shearer's total and the mob is shown as not adding up.
+- Shearers' day totals are tried before mobs' sizes, so if the two disagree about a blank, it's filled from the shearer's total and the mob is shown as not adding up. If the shearer's total would make it negative, it's filled from the mob's size, and the shearer's total is shown as not adding up.
 - A count, a total or a size is a whole number from 0 to 99,999. A day has up to 40 mobs, each with its own name.
 - A farm has one sheet for each date. For two sheds on one farm, give them different names.
 - A day can be set up ahead, but takes no figures and no acceptance until its date has begun somewhere on Earth. A day that has passed stays open until it's accepted.
 - A mob is paid as grown sheep, lambs or rams, at the day's rate for that kind. Pay is in dollars, with no tax or deductions. A worked-out sheep is paid like any other.
 - The farmer can still add a mob once tallies are in, but has to ask the boss to correct or remove it if a day total is among them.
 - A day, a mob or a person's place on a day can only be removed once the figures on it have been cleared by whoever entered them.
-- Notes can be left on an accepted day too. A new note, like any change, makes a boss who was about to accept look again. Renaming a person doesn't.
+- Notes can be left on an accepted day too. A new note, like any change, makes a boss who was about to accept look again. Renaming a person doesn't, and nor does a change that reaches their screen with the answer to a save of their own.
 - A shearer is only shown their own pay, but could work out a crewmate's, since the rates are the same for everyone on a day.
 - Only a boss can change someone's name. The first boss is called "Crew boss" until they change it under People.
+- Someone whose role changes between shearer and farmer keeps the part that they have in each of their days.
 - Any boss can demote or disable another. Someone who is disabled can't sign in, and stays on the days that they worked.

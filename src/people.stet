@@ -75,7 +75,7 @@ export mutation withdraw(staff: Staff, edit db: State, edit tx: Tx, id: Text) {
   db.names.remove(id)
 }
 
-// People can't rename themselves, so nobody can pass for someone else on a sheet.
+// People can't rename themselves, so they keep the name that the boss let them in under.
 export mutation rename(_: Staff, edit db: State, id: Text, change: Edit<UserName>) -> UserName {
   name = change.over(db.names.get(id) else fail calls.not_found())
   db.names.put(id, name)
