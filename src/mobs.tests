@@ -1,8 +1,10 @@
 import test_tabs { css }
 import server/scenarios
+import ../share/sheet
 import ./days
 import ./main { play }
-import ./shed { open_shed, shed_with_mobs }
+import ./setup { Setup }
+import ./shed { open_shed, Shed, shed_with_mobs }
 
 with scenarios
 
@@ -92,5 +94,31 @@ test "the farmer adds, edits and removes a mob" with test_tabs {
     expect shed.fay.send(Server.days.one(shed.day_id)).mobs.map(mob => copy mob.details)
       == [Details { name: "Lambs", kind: :lambs }]
     expect tab.is_visible("Add mob") and not shed.tom.open_tab(shed.path()).is_visible("Add mob")
+  })
+}
+
+// ## Adding a mob once a day total is in
+
+// Mere is shearing alone, and the only mob is the rams.
+fn rams_shed() -> Shed {
+  crew = open_shed()
+  only_mere = [copy crew.setup.shearers[0]]
+  shed = crew.another_day(Setup { ..crew.setup, farm: "Kinloch", shearers: only_mere })
+  _ = shed.add_mob("Rams", :rams)
+  shed
+}
+
+fn counts_and_pay(shed: Shed) -> (Text, Text) {
+  day = shed.day()
+  (sheet.counts_of(day.board.working.sheet.cells), "{day.pay.sum(line => line.pay())}")
+}
+
+test "the farmer can't turn a shearer's rams into lambs by adding a mob" {
+  play(() => {
+    shed = rams_shed()
+    shed.enter(mere: "? 200")
+    adding = Server.mobs.add(shed.day_id, Details { name: "Lambs", kind: :lambs })
+    if shed.fay.post_call(adding).status() == 200 { shed.enter(fay: "? 200") }
+    expect counts_and_pay(shed) == ("200*", "1000.00")
   })
 }
