@@ -21,6 +21,7 @@ type Step =
   | hand_in(shearer: Two, ewes: Few?, lambs: Few?, total: Few?)
   | size_mobs(ewes: Few?, lambs: Few?)
   | set_kind(mob: Two, kind: Kind)
+  | add_spare_mob(is_by_boss: Bool)
   | set_rates(cents: u8)
   | accept
   | reopen
@@ -93,6 +94,8 @@ fn written(figures: [Int?]) -> Text {
   words.join(" ")
 }
 
+fn Paper.has_day_total(self) -> Bool { @totals[0] is not none or @totals[1] is not none }
+
 // Returns whether the step is allowed, and only takes it if so.
 fn Paper.try_step(edit self, step: Step) -> Bool {
   if @is_accepted and step is not (:reopen | :crash) { return false }
@@ -108,10 +111,10 @@ fn Paper.try_step(edit self, step: Step) -> Bool {
     }
     :set_kind(mob, kind) => {
       is_counted = @counts[mob] is not none or @counts[2 + mob] is not none
-      has_day_total = @totals[0] is not none or @totals[1] is not none
-      if (is_counted or has_day_total) and kind != @kinds[mob] { return false }
+      if (is_counted or @has_day_total()) and kind != @kinds[mob] { return false }
       @kinds[mob] = kind
     }
+    :add_spare_mob(is_by_boss) => return is_by_boss or not @has_day_total()
     :set_rates(cents) => @cents = [Int(cents), Int(cents) + 1, Int(cents) + 2]
     :accept => {
       if not @adds_up() { return false }
@@ -133,6 +136,13 @@ fn send_step(shed: Shed, step: Step) {
       mob = copy shed.day().mobs[at]
       change = Edit.of(mob.details, mobs.Details { ..mob.details, kind })
       _ = shed.fay.send(Server.mobs.update(shed.day_id, mob.id, change))
+    }
+    :add_spare_mob(is_by_boss) => {
+      adder = if is_by_boss { shed.boss } else { shed.fay }
+      _ = adder.send(Server.mobs.add(shed.day_id, mobs.Details { name: "Spare", kind: :lambs }))
+
+      // The paper only has room for two.
+      shed.boss.send(Server.mobs.remove(shed.day_id, Seen.of(shed.day().mobs[2])))
     }
     :set_rates(cents) => {
       rate = rates.Dollars.units(cents)

@@ -42,8 +42,10 @@ pub State is saved_state.Stored {
     kept_figures = tx.keeps_rule("nobody's figures are dropped", keeps_figures(before, after))
     proved require kept_figures
 
+    // A day total is shared out among all of its day's mobs, so it covers a new one too.
     tallied_mobs_stay = mobs.all_changes(before.mobs, (key, old_mob, _) => {
-      old_mob is none or is_boss or not after.is_in_a_tally(key.0, key.1)
+      is_covered = after.has_day_total(key.0) or (old_mob is not none and after.is_counted(key.1))
+      is_boss or not is_covered
     })
 
     kept_tallied_mobs =

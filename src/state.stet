@@ -153,15 +153,22 @@ pub fn State.is_counted(self, mob_id: Str) -> Bool {
   @cards.count_by(it => it.mob, mob_id) > 0
 }
 
+// Whether any shearer has handed in a total for this day, even if it's 0.
+pub fn State.has_day_total(self, day_id: Str) -> Bool {
+  claim result == any key: (Text, Text) { key.0 == day_id and has_total(@cards.row(key)) }
+
+  @cards.count_by(it => it.day_with_total, day_id) > 0
+}
+
 // Whether any shearer's figures have a say in this mob's counts. A day total covers every mob,
 // since any of its counts may be worked out from it. What's worked out just now is no guide, since
-// the farmer could turn that back into a blank by adding a mob.
+// the farmer could turn that back into a blank by clearing a size.
 pub fn State.is_in_a_tally(self, day_id: Str, mob_id: Str) -> Bool {
   claim result == any key: (Text, Text) {
     has_count(@cards.row(key), mob_id) or (key.0 == day_id and has_total(@cards.row(key)))
   }
 
-  @is_counted(mob_id) or @cards.count_by(it => it.day_with_total, day_id) > 0
+  @is_counted(mob_id) or @has_day_total(day_id)
 }
 
 // How many entries someone has added on this date, to the history of any day.

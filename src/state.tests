@@ -113,7 +113,7 @@ test "only a boss can change a mob that's in a tally" {
     == "only a boss can change a mob that's in a tally"
 }
 
-test "a day total puts each of its own day's mobs in a tally, even if it's 0" {
+test "a day total puts each of its own day's mobs in a tally, even a new one and even if it's 0" {
   var before = State {}
   before.days.insert("day", glenorchy())
   before.mobs.insert(("day", "ewes"), Mob { name: "Ewes", kind: :sheep })
@@ -121,7 +121,7 @@ test "a day total puts each of its own day's mobs in a tally, even if it's 0" {
   before.cards.insert((day_id, "mere"), Private(day_id, Card { total: Count(each(0, 200)) }))
   var after = copy before, tx = saved_state.fake_tx("fay", Moment.epoch(), Role.farmer.rank())
   if each(true, false) {
-    after.mobs.put(("day", "ewes"), Mob { name: "Ewes", kind: :lambs })
+    after.mobs.put(("day", each("ewes", "new")), Mob { name: "Lambs", kind: :lambs })
   } else {
     after.mobs.remove(("day", "ewes"))
   }
