@@ -9,7 +9,6 @@ The brief is silent on these. Each says what the app does today.
 - **What if a mob takes more than one day?** Each sheet stands alone. The farmer enters only the sheep from that mob that were shorn that day, or leaves its size blank.
 - **Can an accepted day be corrected?** Yes. The boss reopens it and says why, and it's left out of pay until it's accepted again.
 - **May two shearers have the same name?** Yes, and their counts and pay are kept apart. But the sheet and the wages spreadsheet show only names, so a reader can't tell them apart until the boss renames one, and wages that are added up by name would go to one of them. Someone who joins by themselves chooses their own name, which may be a shearer's or "Crew boss". The alternative is to refuse a name that's in use when someone is invited, let in or renamed.
-- **May the farmer add a mob once day totals are in?** Yes. But that mob's size then has a say in the counts that are worked out. If Mere's 200 were worked out as rams, a new mob of 200 lambs can turn them into lambs, which pay less. Her own figures don't change, and the boss sees each step before accepting. The alternative is that only the boss adds a mob by then.
 - **How much may one person save?** Anyone but a boss may make 1,000 changes and notes a day. That stops one account from filling the server in minutes, but still allows a few megabytes a day until the boss disables it. Nothing limits how many strangers can join and wait to be let in.
 
 ## Rules that must always hold
@@ -22,7 +21,7 @@ One server is for one crew.
 |-|-|-|
 | Crew boss | Every day, everyone's pay, and the list of people | Lets people in, sets up days, mobs and rates, and accepts or reopens a day. A boss who takes a stand hands in a tally like any shearer |
 | Shearer | The whole sheet of each day that they have a stand on, its rates, and their own pay | Hands in their own counts and their own day total, and leaves notes |
-| Farmer | The whole sheet of each day at their farm, but no rates or pay | Adds mobs, enters the size of each finished mob, and leaves notes |
+| Farmer | The whole sheet of each day at their farm, but no rates or pay | Adds mobs until a day total is in, enters the size of each finished mob, and leaves notes |
 | Someone who has just joined | Their own account | Waits for the boss to give them a role |
 
 - Nobody sees a day that they have no part in, or can tell that it exists.
@@ -34,6 +33,7 @@ One server is for one crew.
 - Nobody but a shearer can enter, change or clear that shearer's counts or day total.
 - Nobody can get rid of a shearer's count by taking the shearer off the day, removing the mob or deleting the day.
 - Once a shearer has a count for a mob, even 0, or a total for its day, only the boss can rename it, change its kind or remove it. So the farmer can't do that to a count that's worked out from a shearer's figures either.
+- While any shearer's day total is in, even 0, nobody but a boss changes which mobs that day has.
 - A figure is only saved for the mob that it was typed for. If a mob is added, removed, renamed or given another kind meanwhile, its sender has to look again.
 - Every figure that's saved is on its day's sheet, and nobody is on a day twice.
 - Nobody but the day's farmer can enter, change or clear a mob's size.
@@ -66,7 +66,7 @@ One server is for one crew.
 - A farm has one sheet for each date. For two sheds on one farm, give them different names.
 - A day can be set up ahead, but takes no figures and no acceptance until its date has begun somewhere on Earth. A day that has passed stays open until it's accepted.
 - A mob is paid as grown sheep, lambs or rams, at the day's rate for that kind. Pay is in dollars, with no tax or deductions. A worked-out sheep is paid like any other.
-- The farmer can still add a mob once tallies are in, but has to ask the boss to correct or remove it if a day total is among them.
+- While a day total is in, the farmer is told to ask the boss for a new mob, even the day's first, and still enters every mob's size. Counts alone don't stop them adding one, and they may again once every total has been cleared.
 - A day, a mob or a person's place on a day can only be removed once the figures on it have been cleared by whoever entered them.
 - Notes can be left on an accepted day too. A new note, like any change, makes a boss who was about to accept look again. Renaming a person doesn't, and nor does a change that reaches their screen with the answer to a save of their own.
 - A shearer is only shown their own pay, but could work out a crewmate's, since the rates are the same for everyone on a day.

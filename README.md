@@ -38,7 +38,7 @@ The proofs are about calls that return, and not ones that panic. They take Stet'
 These are also checked as each change is saved, and no change can skip them.
 
 - Only a shearer can change their own counts or day total, and only the day's farmer can change a mob's size.
-- Someone who has entered figures stays on the day, and a mob that has figures isn't removed. Only a boss can edit or remove a mob once a shearer has handed in a count for it or a total for its day, even one of 0.
+- Someone who has entered figures stays on the day, and a mob that has figures isn't removed. Only a boss can edit or remove a mob once a shearer has handed in a count for it or a total for its day, even one of 0. While a day total is in, only a boss can add a mob to that day.
 - Only a boss sets up, accepts or reopens a day, and nothing on an accepted day changes until it's reopened, apart from its notes.
 - A day is only accepted if every count is known and every known total adds up, and only in the name of the boss who does it.
 - Every change adds to its day's history, in the name of whoever made it and with its time. An entry is never edited, and only goes if its day is deleted. What an entry says is only tested.
@@ -80,7 +80,7 @@ These cover the exports that privacy.stet lists, and say nothing of how long a r
 
 - All that the page shows: the sheet, its stars, the reasoning, the count that it suspects, the lists and the spreadsheet. Tests read these back and compare them with answers that were worked by hand.
 - That only a boss sees email addresses and a day's set-up, and that a stranger learns nothing about a day by any other route. These tests find each export by themselves, and so do those for the rates.
-- That fair requests succeed, apart from reading and accepting a day. src/model.tests runs generated figures, rates, acceptances and crashes on the real server, and compares its sheets and pay with a paper model's.
+- That fair requests succeed, apart from reading and accepting a day. src/model.tests runs generated figures, new mobs, rates, acceptances and crashes on the real server, and compares its sheets and pay with a paper model's.
 - What happens with people acting at once, lost replies, crashes and restarts.
 
 ## The code

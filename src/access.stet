@@ -176,6 +176,13 @@ pub fn Viewer.may_edit_mob(self, db: State, mob_id: Str) -> Bool {
   @is_boss or not db.is_in_a_tally(@day_id, mob_id)
 }
 
+// Returns why someone who lists the mobs may not add one, or none if they may. A new mob's size
+// would draw sheep out of the counts that are worked out from a day total.
+pub fn Viewer.new_mob_refusal(self, db: State) -> Text? {
+  if @is_boss or not db.has_day_total(@day_id) { return none }
+  "A shearer's day total is in, so a new mob could change their counts. Ask the crew boss to add it."
+}
+
 // This is for after an entry has been added. If it fails, nothing is saved.
 pub fn check_daily_limit(db: State, tx: Tx) {
   if tx.role < Role.boss.rank()

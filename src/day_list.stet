@@ -61,7 +61,8 @@ fn listed(db: State, viewer: Viewer, now: Moment) -> ListedDay {
 fn task_for(db: State, viewer: Viewer, sheet: Sheet, status: Status, now: Moment) -> Task? {
   allowed = viewer.allowed(now)
   if sheet.cells.is_empty() {
-    return if allowed.has(:list_mobs) { :add_mobs } else { none }
+    may_add = allowed.has(:list_mobs) and viewer.new_mob_refusal(db) is none
+    return if may_add { :add_mobs } else { none }
   }
 
   in_conflict = conflicts(sheet).map(conflict => copy conflict.total.line)

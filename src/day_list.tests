@@ -46,6 +46,14 @@ test "each person is told what a day is waiting for from them" {
   })
 }
 
+test "the farmer isn't asked to add the mobs once a day total stops them" {
+  play(() => {
+    shed = open_shed()
+    shed.enter(mere: "200")
+    expect tasks_of(shed) == [some(:add_mobs), none, none, none]
+  })
+}
+
 test "an open day has a card with its progress, and an accepted one is in the table" {
   play(() => {
     shed = settled_shed()

@@ -35,6 +35,7 @@ pub data ShownDay {
   status: Status,
   accepted: Accepted?,
   mobs: List<ShownMob>,
+  new_mob_refusal: Text?,
   has_figures: Bool,
   board: Board,
   rates: Rates?,
@@ -87,6 +88,7 @@ export query one(user: User, db: State, now: Now, day_id: Text) -> ShownDay {
       at: it.at,
     }),
     mobs: mobs.of_day(db, viewer),
+    new_mob_refusal: viewer.new_mob_refusal(db),
     has_figures: db.has_figures(day_id),
     board,
     rates: viewer.rates(db),

@@ -245,7 +245,8 @@ test "the farmer enters a mob's size, and is only offered the changes that they 
     shed.enter(mere: "120 ? 200", fay: "? ?")
     tab.reload()
     expect not tab.is_visible("Edit Lambs") and not tab.is_visible("Remove Lambs")
-    expect tab.is_visible("Add mob") and shed.boss.open_tab(shed.path()).is_visible("Remove Lambs")
+    expect not tab.is_visible("Add mob")
+    expect shed.boss.open_tab(shed.path()).is_visible("Remove Lambs")
   })
 }
 

@@ -34,6 +34,7 @@ pub fn of_day(db: State, viewer: Viewer) -> List<ShownMob> {
 
 export mutation add(edit db: State, edit tx: Tx, day_id: Text, details: Details) -> Text {
   writer = access.writer(db, tx, day_id, :list_mobs)
+  if writer.new_mob_refusal(db) is some(reason) { fail calls.forbidden(reason) }
   if db.mobs.count_under(day_id) >= max_mobs {
     fail calls.invalid("A sheet has room for {max_mobs} mobs.")
   }

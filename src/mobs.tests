@@ -1,5 +1,7 @@
+import calls { ExportCall }
+import tasks
 import test_tabs { css }
-import server/scenarios
+import server/scenarios { becomes_true, wait }
 import ../share/sheet
 import ./days
 import ./main { play }
@@ -7,6 +9,10 @@ import ./setup { Setup }
 import ./shed { open_shed, Shed, shed_with_mobs }
 
 with scenarios
+
+fn adding(shed: Shed, name: Str, kind: Kind) -> ExportCall<Text> {
+  Server.mobs.add(shed.day_id, Details { name, kind })
+}
 
 test "the farmer and the boss list the mobs, and a shearer can't" {
   play(() => {
@@ -62,7 +68,7 @@ test "however the farmer goes about changing a mob, a sheet that was settled pay
 
     // A spare mob leaves two blanks in each day total, so nothing is worked out for a while.
     for has_spare in [false, true] {
-      if has_spare { _ = shed.add_mob("Spare") }
+      if has_spare { _ = shed.boss.send(adding(shed, "Spare", :sheep)) }
       for mob in shed.day().mobs[..2] {
         change = Edit.of(mob.details, Details { name: "Not {mob.details.name}", kind: :rams })
         _ = shed.fay.post_call(Server.mobs.update(shed.day_id, mob.id, change))
@@ -113,12 +119,82 @@ fn counts_and_pay(shed: Shed) -> (Text, Text) {
   (sheet.counts_of(day.board.working.sheet.cells), "{day.pay.sum(line => line.pay())}")
 }
 
+const ask_the_boss = "A shearer's day total is in, so a new mob could change their counts. Ask the crew boss to add it."
+
 test "the farmer can't turn a shearer's rams into lambs by adding a mob" {
   play(() => {
     shed = rams_shed()
     shed.enter(mere: "? 200")
-    adding = Server.mobs.add(shed.day_id, Details { name: "Lambs", kind: :lambs })
-    if shed.fay.post_call(adding).status() == 200 { shed.enter(fay: "? 200") }
+    version = shed.day().version
+    expect shed.add_mob("Lambs", :lambs) fails e and e.message == ask_the_boss
+    expect shed.day().version == version  // That counts the entries in the history.
+    expect counts_and_pay(shed) == ("200*", "1000.00")
+
+    _ = shed.boss.send(adding(shed, "Lambs", :lambs))
+    shed.enter(fay: "? 30")
+    expect counts_and_pay(shed) == ("170* 30*", "914.50")
+  })
+}
+
+test "only a day total stops the farmer adding a mob, on its own day and until it's cleared" {
+  play(() => {
+    shed = open_shed()
+    _ = shed.add_mob("Ewes")
+    shed.enter(mere: "120 ?")
+    _ = shed.add_mob("Lambs", :lambs)
+
+    shed.enter(tom: "? ? 0")
+    expect shed.add_mob("Rams", :rams) fails e and e.message == ask_the_boss
+    _ = shed.another_day(Setup { ..shed.setup, farm: "Kinloch" }).add_mob("Rams", :rams)
+
+    shed.enter(mere: "120 ? 200", tom: "? ? ?")
+    expect shed.add_mob("Rams", :rams) fails e and e.message == ask_the_boss
+    shed.enter(mere: "120 ? ?")
+    _ = shed.add_mob("Rams", :rams)
+  })
+}
+
+test "if a new mob races a day total, exactly one of them is saved" {
+  play(() => {
+    shed = rams_shed()
+    (lambs, tally) = (adding(shed, "Lambs", :lambs), shed.tally_call(shed.mere, "? 200"))
+    simulate(only: [], () => {
+      replies = tasks.map_index(2, i => {
+        if i == 0 { shed.fay.post_call(lambs) } else { shed.mere.post_call(tally) }
+      })
+
+      expect replies.count(reply => reply.status() == 200) == 1
+      expect counts_and_pay(shed).0 == if replies[0].status() == 200 { "? ?" } else { "200*" }
+    })
+  })
+}
+
+test "while a day total is in, the farmer is told to ask the boss in place of the form"
+    with test_tabs {
+  play(() => {
+    shed = rams_shed()
+    shed.enter(mere: "? 200")
+    tab = shed.fay.open_tab(shed.path())
+    expect tab.is_visible(ask_the_boss) and not tab.is_visible("New mob")
+    office = shed.boss.open_tab(shed.path())
+    expect office.is_visible("New mob") and not office.is_visible(ask_the_boss)
+
+    shed.enter(mere: "? ?")
+    expect becomes_true(15s, () => tab.is_visible("New mob") and not tab.is_visible(ask_the_boss))
+  })
+}
+
+test "a form for a new mob that was open before a day total came in is refused" with test_tabs {
+  play(() => {
+    shed = rams_shed()
+    tab = shed.fay.open_tab(shed.path())
+    tab.type("New mob", "Lambs")
+    tab.set_network(:late_request(5s))
+    tab.click("Add mob")
+    shed.enter(mere: "? 200")
+    tab.set_network(:ok)
+    wait(30s)
+    expect tab.has_text(css("[aria-label=Mobs]"), ask_the_boss)
     expect counts_and_pay(shed) == ("200*", "1000.00")
   })
 }

@@ -62,7 +62,9 @@ view SideColumn(day: ShownDay) {
     } else if day.allowed.has(:size_mobs) and not day.mobs.is_empty() {
       <div class="own-part"><SizesForm day={day}/></div>
     }
-    if day.allowed.has(:list_mobs) { <MobsCard day_id={day.id} listed={day.mobs}/> }
+    if day.allowed.has(:list_mobs) {
+      <MobsCard day_id={day.id} listed={day.mobs} new_mob_refusal={day.new_mob_refusal}/>
+    }
     if day.rates is some(rates) {
       <PayCard rates={rates} lines={day.pay} is_accepted={day.status is :accepted}/>
     }

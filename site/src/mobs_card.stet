@@ -7,7 +7,7 @@ import ../../src/mobs
 import ../../src/mobs { ShownMob }
 import ./layout { Field }
 
-pub view MobsCard(day_id: Text, listed: List<ShownMob>) {
+pub view MobsCard(day_id: Text, listed: List<ShownMob>, new_mob_refusal: Text?) {
   <section class="card stack" aria-label="Mobs">
     <h2>"Mobs"</h2>
     if not listed.is_empty() {
@@ -15,18 +15,26 @@ pub view MobsCard(day_id: Text, listed: List<ShownMob>) {
         for mob in listed { <MobRow day_id={day_id} mob={mob}/> }
       </ul>
     }
-    <form
-      class="mob-form"
-      on.submit={
-        _ = await Server.mobs.add(day_id, form)
-        form.reset()
-      }
-    >
-      <Field label="New mob" name="name" placeholder="Two-tooth ewes" autocomplete="off" required/>
-      <label>"Paid as" <select name="kind" value="sheep"><KindOptions/></select></label>
-      <button><Icon name={icons.plus}/>"Add mob"</button>
-    </form>
+    if new_mob_refusal is some(reason) {
+      <p class="alert">{reason}</p>
+    } else {
+      <NewMobForm day_id={day_id}/>
+    }
   </section>
+}
+
+view NewMobForm(day_id: Text) {
+  <form
+    class="mob-form"
+    on.submit={
+      _ = await Server.mobs.add(day_id, form)
+      form.reset()
+    }
+  >
+    <Field label="New mob" name="name" placeholder="Two-tooth ewes" autocomplete="off" required/>
+    <label>"Paid as" <select name="kind" value="sheep"><KindOptions/></select></label>
+    <button><Icon name={icons.plus}/>"Add mob"</button>
+  </form>
 }
 
 view KindOptions() {
