@@ -103,3 +103,22 @@ test "an invitation can't be withdrawn while its person is on a sheet" with scen
     shed.boss.send(Server.people.withdraw(sam_id))
   })
 }
+
+// ## One name for each person
+
+test "the boss can't invite a second Tom" with scenarios {
+  play(() => {
+    shed = open_shed()
+    _ = shed.boss.post_call(Server.people.invite("Tom", "thomas@example.com", :shearer))
+    expect shed.boss.send(Server.people.list()).count(it => it.name == "Tom") == 1
+  })
+}
+
+test "a stranger who joins as the crew boss isn't let in under that name" with scenarios {
+  play(() => {
+    (_, boss) = (joined("sam", called: "Crew boss"), signed_in("boss"))
+    _ = boss.post_call(Server.people.set_role(id_of(boss, "sam"), :shearer))
+    crew = boss.send(Server.people.list()).filter(it => it.role is not :waiting)
+    expect crew.count(it => it.name == "Crew boss") == 1
+  })
+}
