@@ -1,6 +1,9 @@
 // Scenes run the real main on a simulated network, disk and clock.
 import test_tabs { css }
-import server/scenarios
+import server/members
+import server/rules
+import server/scenarios { run_command, send_sigterm, start }
+import ./roles { Role }
 import ./shed { busy_shed }
 import ./setup
 
@@ -14,7 +17,27 @@ pub fn play(scene: fn()) {
     "SITE_URL=https://app.example",
   ]
 
-  scenarios.run(main, settings: settings, scene)
+  scenarios.run(main, settings: settings, other_programs: _ => earlier_release(), scene)
+}
+
+// Earlier releases let people in whatever their names were, and their data still has to work. This
+// stops the server, makes everyone who is waiting a shearer as those did, and starts it again.
+pub fn let_all_in_unchecked() {
+  send_sigterm()
+  expect run_command("", program: "earlier-release").exit_code == 0
+  start([])
+}
+
+fn earlier_release() -> u8 {
+  with saved_state.Store = database.open(state.store_options) {
+    database.change(rules.no_caller(), (_, tx) => {
+      for it in tx.members.list().items.filter(it => it.role == Role.waiting.rank()) {
+        members.set_role(edit tx, it.id, Role.shearer.rank(), members.allowed_by_app(), database)
+      }
+    })
+  }
+
+  0
 }
 
 test "each screen fits a phone" with scenarios, test_tabs {

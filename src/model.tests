@@ -9,7 +9,6 @@ import ./acceptance
 import ./main { play }
 import ./mobs
 import ./pay
-import ./people
 import ./setup { Setup }
 import ./shed { Shed, shed_with_mobs }
 
@@ -162,10 +161,9 @@ fn send_step(shed: Shed, step: Step) {
 
 // The two shearers have the same name, and both days the same date.
 fn compare(steps: [(Two, Step)]) {
-  first = shed_with_mobs()
+  first = shed_with_mobs().with_two_toms()
   second = first.another_day(Setup { ..first.setup, farm: "Kinloch" })
   _ = (second.add_mob("Ewes"), second.add_mob("Lambs", :lambs))
-  _ = first.boss.send(Server.people.rename(first.setup.shearers[1], Edit.of("Tom", "Mere")))
   sheds = [copy first, second]
   var papers = [Paper {}, Paper {}]
   for (day, step) in steps {

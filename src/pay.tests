@@ -75,14 +75,14 @@ test "the boss's statement adds up a week's accepted days, each at its own rates
 
 test "two shearers who have the same name are paid apart" {
   play(() => {
-    shed = settled_shed()
+    shed = shed_with_mobs().with_two_toms()
+    shed.enter(mere: "? ? 200", tom: "90 ? 150", fay: "210 ?")
     shed.accept()
-    _ = shed.boss.send(Server.people.rename(shed.setup.shearers[1], Edit.of("Tom", "Mere")))
     office = shed.boss.open_tab(shed.path())
     expect office.texts(css(".pay strong")) == ["$472.00*", "$354.00*"]
     office.visit("/pay")
     expect office.texts(css(".by-shearer td"))
-      == ["Mere", "1", "200*", "$472.00*", "Mere", "1", "150*", "$354.00*"]
+      == ["Tom", "1", "200*", "$472.00*", "Tom", "1", "150*", "$354.00*"]
     expect shed.tom.open_tab("/pay").texts(css(".stats dd")) == ["$354.00*", "150*", "1"]
   })
 }

@@ -16,7 +16,7 @@ pub fn invited(name: Str, role: Role) -> (TestClient, Text) {
   (signed_in(name), id_of(boss, name))
 }
 
-fn id_of(boss: TestClient, name: Str) -> Text {
+pub fn id_of(boss: TestClient, name: Str) -> Text {
   everyone = boss.send(Server.people.list())
   copy (everyone.first_where(it => it.email == "{name.lower_ascii()}@example.com")
     else panic("not listed")).id

@@ -5,13 +5,14 @@ import server/scenarios { TestClient }
 import ../share/rates { Kind, Rates }
 import ../share/sheet { Count }
 import ./acceptance
-import ./account { signed_in }
+import ./account { joined, signed_in }
 import ./days
 import ./days { ShownDay }
 import ./figures
 import ./figures { MobFigure, Tally }
+import ./main { let_all_in_unchecked }
 import ./mobs
-import ./people { invited }
+import ./people { id_of, invited }
 import ./setup { Setup }
 
 // Mere and Tom are shearing today at Glenorchy, which is Fay's farm.
@@ -48,6 +49,15 @@ pub fn open_shed(suffix: Str = "") -> Shed {
 // The same people, on another sheet.
 pub fn Shed.another_day(self, setup: Setup) -> Shed {
   Shed { ..self, setup, day_id: @boss.send(Server.setup.create(setup)) }
+}
+
+// An earlier release has let in another Tom, from thomas@example.com, and he has Mere's stand.
+pub fn Shed.with_two_toms(self) -> Shed {
+  thomas = joined("thomas", called: "Tom")
+  let_all_in_unchecked()
+  setup = Setup { ..@setup, shearers: [id_of(@boss, "thomas"), copy @setup.shearers[1]] }
+  @set_up(setup)
+  Shed { ..self, mere: thomas, setup }
 }
 
 pub fn Shed.path(self) -> Text { "/days/{@day_id}" }
