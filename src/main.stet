@@ -10,6 +10,7 @@ import server/compression
 import server/config
 import server/earlier_pages
 import server/http
+import server/members
 import server/private_rows
 import server/saved_state
 import ./acceptance
@@ -28,6 +29,9 @@ claim never uses private_rows.read_as except [
 
 // A day is only accepted by the mutation that checks which version the boss saw.
 claim never uses state.Acceptance.new except [acceptance.accept]
+
+// Nobody is given a role but by the mutation that answers for their name.
+claim never uses members.set_role except [people.set_role]
 
 fn main() {
   system.private_file_modes()  // so that this machine's other users can't read what it saves

@@ -5,7 +5,6 @@ import server/scenarios
 import ../share/rates { Kind, Rates }
 import ./acceptance
 import ./main { play }
-import ./people
 import ./setup { Setup }
 import ./shed { march, settled_shed, Shed, shed_with_mobs }
 

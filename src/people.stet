@@ -60,14 +60,14 @@ data Invitation { name: UserName, email: Text, role: Role }
 Invitation is backend.Change {
   fn save(self, staff: Staff, edit db: State, edit tx: Tx) {
     member = password_reset.invite(edit tx, @email, members.as_staff(staff), database)
-    members.set_role(edit tx, member.id, @role.rank(), members.as_staff(staff), database)
     db.names.put(member.id, @name)
+    set_role(staff, edit db, edit tx, member.id, @role)
   }
 }
 
 // Removes someone who hasn't accepted, which ends their link and frees their address.
 export mutation withdraw(staff: Staff, edit db: State, edit tx: Tx, id: Text) {
-  if db.days.count_by(it => it.person, id) > 0 {
+  if db.is_on_a_sheet(id) {
     fail calls.invalid("They're on a day's sheet. Take them off it first, or disable them instead.")
   }
 
@@ -82,7 +82,12 @@ export mutation rename(_: Staff, edit db: State, id: Text, change: Edit<UserName
   name
 }
 
-export mutation set_role(staff: Staff, edit _db: State, edit tx: Tx, id: Text, role: Role) {
+export mutation set_role(staff: Staff, edit db: State, edit tx: Tx, id: Text, role: Role) {
+  // Nobody comes to hold a name that someone else does.
+  claim if succeeds and role is not :waiting and old db.has_taken_name(tx.members, id) {
+    old db.holds_name(tx.members, id)
+  }
+
   members.set_role(edit tx, id, role.rank(), members.as_staff(staff), database)
 }
 

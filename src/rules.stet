@@ -16,6 +16,9 @@ pub State is saved_state.Stored {
     only_own_name = names.all_changes(before.names, (member_id, _, _) => member_id == tx.user_id)
     tx.guard_rule("only a boss can set someone else's name", only_own_name or is_boss)
 
+    // Rules can't see the roles that people had before, so people.set_role answers for new ones.
+    tx.guard_rule("nobody takes a name that's taken", keeps_names_apart(before, after, tx.members))
+
     boss_sets_up = days.all_changes(before.days, (_, _, _) => is_boss)
       and terms.all_changes(before.terms, (_, _, _) => is_boss)
     kept_boss_sets_up = tx.keeps_rule("only a boss sets up, accepts or reopens a day", boss_sets_up)
@@ -139,6 +142,25 @@ pub State is saved_state.Stored {
       every key: (Text, Text) { after.is_valid_card(key) }
     }
   }
+}
+
+// Older data may have two people with one name, so this only looks at those who have just come to
+// hold theirs: by getting a new name, or by going on a sheet with no role.
+fn keeps_names_apart(before: State, after: State, accounts: Members) -> Bool {
+  new_names_are_free = after.names.all_changes(before.names, (id, old_name, new_name) => {
+    name = new_name else return true
+    (old_name is some(was) and is_same_name(was, name))
+      or not (after.holds_name(accounts, id) and after.has_taken_name(accounts, id))
+  })
+
+  newcomers_names_are_free = after.days.all_changes(before.days, (_, _, new_day) => {
+    day = new_day else return true
+    (day.shearers + [copy day.farmer_id]).all(
+      id => before.holds_name(accounts, id) or not after.has_taken_name(accounts, id)
+    )
+  })
+
+  new_names_are_free and newcomers_names_are_free
 }
 
 // All that can happen to an accepted day is that it's reopened.

@@ -6,6 +6,7 @@ part rules
 import time
 import unicode
 import server/members
+import server/members { Members }
 import server/private_rows
 import server/private_rows { Private }
 import server/saved_state
@@ -21,6 +22,13 @@ import ./saved_figures { has_count, has_total, opened }
 // A form shows the message that follows each `where`.
 pub type UserName = Text
   where not it.is_blank() and it.char_count() <= 60, "Enter a name of up to 60 characters."
+
+pub data NameIndexes { name_key: store.Index<Text> }
+
+// This isn't unique. A stranger may join under any name, and older data may have one twice.
+pub NameIndexes is store.Indexes<Text, UserName> {
+  fn add_keys(edit self, _id: Text, name: UserName) { @name_key.add(unicode.name_key(name)) }
+}
 
 pub type FarmName = Text
   where not it.is_blank() and it.char_count() <= 60, "Name the farm, in up to 60 characters."
@@ -118,7 +126,7 @@ pub const max_daily_entries = 1000
 // A private row is owned by its day, and is opened in access.stet for those who are on that day.
 pub type State {
   // By account id. Show these to others, and not email addresses.
-  pub names: store.Table<Text, UserName> = store.Table(),
+  pub names: store.Table<Text, UserName, store.InMemory, NameIndexes> = store.Table(),
   pub days: store.Table<Text, Day, store.InMemory, DayIndexes> = store.Table(),  // by id
   pub terms: store.Table<Text, Private<Terms>> = store.Table(),                  // by day
   pub mobs: store.Table<(Text, Text), Mob> = store.Table(),                      // by day and id
@@ -133,6 +141,44 @@ pub type State {
 }
 
 pub State is store.Tables
+
+// Whether they're the farmer or a shearer of any day.
+pub fn State.is_on_a_sheet(self, id: Str) -> Bool { @days.count_by(it => it.person, id) > 0 }
+
+// Whether their name is kept from everyone else. Being invited or disabled makes no difference.
+pub fn State.holds_name(self, accounts: Members, id: Str) -> Bool {
+  claim result
+    == (has_role(accounts, id) or any day_id: Text {
+      @days.row(day_id) is some(day) and (day.farmer_id == id or day.shearers.has(id))
+    })
+
+  has_role(accounts, id) or @is_on_a_sheet(id)
+}
+
+fn has_role(accounts: Members, id: Str) -> Bool {
+  accounts.get(id) is some(member) and member.role > Role.waiting.rank()
+}
+
+// Whether anyone but `asker_id` holds this name.
+pub fn State.is_name_taken(self, accounts: Members, name: Str, asker_id: Str) -> Bool {
+  claim result == any id: Text {
+    id != asker_id
+      and @holds_name(accounts, id)
+      and @names.row(id) is some(theirs)
+      and is_same_name(theirs, name)
+  }
+
+  namesakes = @names.all_with_key(it => it.name_key, unicode.name_key(name)).keys()
+  namesakes.any(id => id != asker_id and @holds_name(accounts, id))
+}
+
+pub fn State.has_taken_name(self, accounts: Members, id: Str) -> Bool {
+  @names.get(id) is some(name) and @is_name_taken(accounts, name, id)
+}
+
+pub fn is_same_name(one: Str, other: Str) -> Bool {
+  unicode.name_key(one) == unicode.name_key(other)
+}
 
 // They're in the order that the mobs were added.
 pub fn State.mob_ids(self, day_id: Str) -> List<Text> {

@@ -58,6 +58,37 @@ test "only a boss can set someone else's name" {
     == "only a boss can set someone else's name"
 }
 
+// Nobody has a role here, so it's being on the sheet that makes a name someone's.
+test "nobody takes a name that's taken" {
+  rule = "nobody takes a name that's taken"
+  expect broken_rule("boss", db => name_people(edit db, "mere", "Mere")) is none
+  expect broken_rule("boss", db => name_people(edit db, "sam", "Tom")) is none
+  expect broken_rule("boss", db => name_people(edit db, each("mere", "fay"), " TOM")) == rule
+}
+
+fn name_people(edit db: State, id: Str, name: Str) {
+  db.names.put("tom", "Tom")
+  db.names.put(id, name)
+}
+
+test "someone whose name is taken can't go on a sheet, but one who is on it already can stay" {
+  other_tom = each("sam", "mere")
+  var before = State {}, tx = saved_state.fake_tx("boss", Moment.epoch(), Role.boss.rank())
+  before.days.insert("day", glenorchy())
+  name_people(edit before, other_tom, "Tom")
+  var after = copy before
+  after.names.put("tom", "TOM")
+  after.days.put("day", Day { ..glenorchy(), shearers: ["mere", "tom", "sam"] })
+  after.history.insert(("day", "1"), entry_by("boss"))
+  saved_state.run_rules(before, after, edit tx)
+  broken = tx.broken_rule.map(it => "{it.text()}")
+  expect if other_tom == "sam" {
+    broken == "nobody takes a name that's taken"
+  } else {
+    broken is none
+  }
+}
+
 test "only a boss sets up, accepts or reopens a day" {
   moved = Day { ..glenorchy(), farm: "Kinloch" }
   expect broken_rule("boss", db => db.days.put("day", moved)) is none
