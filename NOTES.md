@@ -8,7 +8,6 @@ The brief is silent on these. Each says what the app does today.
 - **Does a day need every total before it's accepted?** No. A mob may be unfinished, and a shearer may have lost their total. Every count has to be known, and the boss is told which totals are missing before accepting.
 - **What if a mob takes more than one day?** Each sheet stands alone. The farmer enters only the sheep from that mob that were shorn that day, or leaves its size blank.
 - **Can an accepted day be corrected?** Yes. The boss reopens it and says why, and it's left out of pay until it's accepted again.
-- **May two shearers have the same name?** Yes, and their counts and pay are kept apart. But the sheet and the wages spreadsheet show only names, so a reader can't tell them apart until the boss renames one, and wages that are added up by name would go to one of them. Someone who joins by themselves chooses their own name, which may be a shearer's or "Crew boss". The alternative is to refuse a name that's in use when someone is invited, let in or renamed.
 - **How much may one person save?** Anyone but a boss may make 1,000 changes and notes a day. That stops one account from filling the server in minutes, but still allows a few megabytes a day until the boss disables it. Nothing limits how many strangers can join and wait to be let in.
 
 ## Rules that must always hold
@@ -40,6 +39,11 @@ One server is for one crew.
 - Every change to a day goes in its history, under the name of whoever made it, and the history is never rewritten.
 - Nobody but a boss can make more than 1,000 changes and notes in a day, from midnight UTC, since the history is never freed.
 
+### Names
+
+- No change ever gives one name to two people who have a role or are on a sheet. Invited and disabled people count, and so does a day's farmer. Someone who is only waiting doesn't.
+- Joining is never refused for its name, so a stranger can't learn who is in the crew.
+
 ### Working out
 
 - A blank is filled only when it's the sole unknown in a known total: a shearer's day total, or a mob's size.
@@ -70,6 +74,9 @@ One server is for one crew.
 - A day, a mob or a person's place on a day can only be removed once the figures on it have been cleared by whoever entered them.
 - Notes can be left on an accepted day too. A new note, like any change, makes a boss who was about to accept look again. Renaming a person doesn't, and nor does a change that reaches their screen with the answer to a save of their own.
 - A shearer is only shown their own pay, but could work out a crewmate's, since the rates are the same for everyone on a day.
-- Only a boss can change someone's name. The first boss is called "Crew boss" until they change it under People.
+- Only a boss can change someone's name. A boss from the start-up settings is called "Crew boss" until they change it under People. If that's taken, they're "Crew boss 2", or the next number that's free.
+- People's names are compared as mobs' are, ignoring capitals and the spaces at each end. Accents count.
+- Inviting someone under a taken name, renaming someone to one, even a stranger, or letting in someone whose name is taken is refused, with advice. Nothing is saved or mailed.
+- An invitation can always be sent again under the name that it has, and the capitals in a name can always be changed. A withdrawn invitation frees its name.
 - Someone whose role changes between shearer and farmer keeps the part that they have in each of their days.
 - Any boss can demote or disable another. Someone who is disabled can't sign in, and stays on the days that they worked.

@@ -62,6 +62,12 @@ That the page sends the version that was on its screen is only tested, and so is
 
 Which week is shown when no dates are given, and the numbers of days worked and left open, are only tested.
 
+### Names (src/people.stet, src/state.stet)
+
+- Someone who has no role and isn't on a sheet is never given a role while another person who has one, or is on a sheet, has their name. Looking a name up misses no such person.
+
+That covers every way to get a role but the start-up settings. Giving someone a name is only checked as it runs.
+
 ### Who can learn what (src/access.stet, src/privacy.stet)
 
 - A day, its history and its place in the list are sent to a boss and to the people on it who have a role, and to nobody else. Asking for someone else's day or its history gets the same refusal as asking for one that doesn't exist.
@@ -73,6 +79,7 @@ These cover the exports that privacy.stet lists, and say nothing of how long a r
 ## What's only checked as it runs
 
 - Only a boss can set someone else's name.
+- Nobody who has a role or is on a sheet is given a name that another such person has, and nobody comes to share one by going on a sheet.
 - A day that's deleted leaves no rows behind.
 - A farm has one sheet for each date.
 
@@ -81,6 +88,7 @@ These cover the exports that privacy.stet lists, and say nothing of how long a r
 - All that the page shows: the sheet, its stars, the reasoning, the count that it suspects, the lists and the spreadsheet. Tests read these back and compare them with answers that were worked by hand.
 - That only a boss sees email addresses and a day's set-up, and that a stranger learns nothing about a day by any other route. These tests find each export by themselves, and so do those for the rates.
 - That fair requests succeed, apart from reading and accepting a day. src/model.tests runs generated figures, new mobs, rates, acceptances and crashes on the real server, and compares its sheets and pay with a paper model's.
+- Which invitations, renames and joins succeed, and what a boss from the settings is called. src/names_model.tests runs generated changes to people on the real server, and compares them with a plain list.
 - What happens with people acting at once, lost replies, crashes and restarts.
 
 ## The code
@@ -98,5 +106,5 @@ For a hosting service, run `stet release --verify --target x86_64-linux-gnu` and
 - HOST=0.0.0.0 serves other machines, and PORT is 8080 by default. HOSTS lists the names that people call it by, separated by commas, such as tally.example.com or a router's nas.lan or nas.fritz.box. The server refuses any other, apart from an address or a local name such as localhost.
 - STET_BEHIND_PROXY=https says that a proxy in front of it handles TLS. With no proxy, as on a local network, set it to `none`. Passwords and cookies then travel unencrypted.
 - DATA is the folder that it saves in, which has to be on a disk that lasts. After the first start, set DATA_THERE=1, so that it won't start empty if that disk is missing. Back it up with `out/backup --from FOLDER --to NEW_FOLDER`, and never with cp.
-- ADMIN_EMAIL and ADMIN_PASSWORD add a crew boss. Use an address that's yours, since its mail can reset the password. If no boss can sign in, a new address adds another.
+- ADMIN_EMAIL and ADMIN_PASSWORD add a crew boss. Use an address that's yours, since its mail can reset the password. If no boss can sign in, a new address adds another, as "Crew boss 2" if "Crew boss" is taken.
 - SMTP is the mail relay's HOST:PORT, and SMTP_LOGIN is user:password@HOST if it needs a login. MAIL_FROM is the sender's address, and SITE_URL is where a mail's links lead.

@@ -72,6 +72,22 @@ test "signing in takes the right password, which its owner can change" with scen
   })
 }
 
+// Gives each reply's status and body, with the name left out.
+fn answers_to(login: Str, called: Str) -> List<(Int, Text)> {
+  since = checkpoint()
+  asked = post_join(login, none, called: called)
+  added = post_join(login, mailed_code(login, since), called: called)
+  shown = as_user(login).with_login(added).post_call(Server.account.me())
+  [asked, added, shown].map(reply => (reply.status(), reply.body.replace(called, "")))
+}
+
+test "a stranger who joins can't tell whether their name is taken" with scenarios {
+  play(() => {
+    _ = invited("Tom", :shearer)
+    expect answers_to("ann", "Tom") == answers_to("bo", "Hemi")
+  })
+}
+
 test "nobody joins without the code that was mailed to their address" with scenarios {
   play(() => {
     since = checkpoint()

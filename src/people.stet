@@ -7,11 +7,12 @@ import calls { Edit }
 import server/backend { After, Staff, Tx }
 import server/members
 import server/password_reset
+import ./account
 import ./account { UserName }
 import ./account_mail
 import ./roles
 import ./roles { Role }
-import ./state { database, State }
+import ./state { database, is_same_name, State }
 
 // If the role went to whoever joined first, a stranger could take over a new server. If no boss
 // can sign in, a new ADMIN_EMAIL adds another, who can then disable the old ones.
@@ -21,7 +22,15 @@ pub fn add_first_boss() {
     "ADMIN_PASSWORD",
     database,
     Role.boss.rank(),
-    (draft, boss) => { draft.state.names.insert(boss.id, "Crew boss") },
+    (draft, boss) => {
+      var name: UserName = "Crew boss", number = 1
+      while draft.state.is_name_taken(draft.tx.members, name, boss.id) {
+        number += 1
+        name = "Crew boss {number}"
+      }
+
+      draft.state.names.insert(boss.id, name)
+    },
   )
 }
 
@@ -60,7 +69,7 @@ data Invitation { name: UserName, email: Text, role: Role }
 Invitation is backend.Change {
   fn save(self, staff: Staff, edit db: State, edit tx: Tx) {
     member = password_reset.invite(edit tx, @email, members.as_staff(staff), database)
-    db.names.put(member.id, @name)
+    set_name(edit db, tx, member.id, @name)
     set_role(staff, edit db, edit tx, member.id, @role)
   }
 }
@@ -76,16 +85,39 @@ export mutation withdraw(staff: Staff, edit db: State, edit tx: Tx, id: Text) {
 }
 
 // People can't rename themselves, so they keep the name that the boss let them in under.
-export mutation rename(_: Staff, edit db: State, id: Text, change: Edit<UserName>) -> UserName {
+export mutation rename(
+  _: Staff,
+  edit db: State,
+  edit tx: Tx,
+  id: Text,
+  change: Edit<UserName>,
+) -> UserName {
   name = change.over(db.names.get(id) else fail calls.not_found())
-  db.names.put(id, name)
+  set_name(edit db, tx, id, name)
   name
+}
+
+// Someone may keep the name that they have, even if it's taken, and change its capitals.
+fn set_name(edit db: State, tx: Tx, id: Str, name: UserName) {
+  is_kept = db.names.get(id) is some(was) and is_same_name(was, name)
+  if not is_kept and db.is_name_taken(tx.members, name, id) {
+    advice = "Choose another, such as one with a surname or an initial."
+    fail calls.invalid("That name is already in use. {advice}", field: "name")
+  }
+
+  db.names.put(id, name)
 }
 
 export mutation set_role(staff: Staff, edit db: State, edit tx: Tx, id: Text, role: Role) {
   // Nobody comes to hold a name that someone else does.
   claim if succeeds and role is not :waiting and old db.has_taken_name(tx.members, id) {
     old db.holds_name(tx.members, id)
+  }
+
+  is_let_in = role is not :waiting and not db.holds_name(tx.members, id)
+  if is_let_in and db.has_taken_name(tx.members, id) {
+    name = account.name_of(db, id)
+    fail calls.invalid("The name {name} is already in use. Rename them, and then let them in.")
   }
 
   members.set_role(edit tx, id, role.rank(), members.as_staff(staff), database)

@@ -1,6 +1,7 @@
+import tasks
 import test_tabs { css }
-import server/scenarios { TestClient, anonymous, becomes_true, checkpoint }
-import ./account { joined, mailed_code, signed_in }
+import server/scenarios { TestClient, anonymous, becomes_true, checkpoint, start, wait }
+import ./account { joined, mailed_code, Me, signed_in }
 import ./main { play }
 import ./people
 import ./reset
@@ -106,19 +107,159 @@ test "an invitation can't be withdrawn while its person is on a sheet" with scen
 
 // ## One name for each person
 
-test "the boss can't invite a second Tom" with scenarios {
+const choose_another =
+  "That name is already in use. Choose another, such as one with a surname or an initial."
+
+fn rename_first(name: Str) -> Text {
+  "The name {name} is already in use. Rename them, and then let them in."
+}
+
+// They're in the order that they joined.
+fn names(boss: TestClient) -> List<Text> {
+  boss.send(Server.people.list()).map(it => Text(it.name))
+}
+
+test "the boss can't invite a second Tom, even once the first is disabled" with scenarios {
   play(() => {
     shed = open_shed()
-    _ = shed.boss.post_call(Server.people.invite("Tom", "thomas@example.com", :shearer))
-    expect shed.boss.send(Server.people.list()).count(it => it.name == "Tom") == 1
+    shed.boss.send(Server.people.set_disabled(id_of(shed.boss, "Tom"), each(false, true)))
+    since = checkpoint()
+    inviting = Server.people.invite(" tom ", "thomas@example.com", each(:shearer, :farmer))
+    expect shed.boss.send(inviting) fails e and e.message == choose_another
+    wait(1m)
+    expect since.outgoing_calls("MAIL").is_empty()
+    expect names(shed.boss) == ["Crew boss", "Fay", "Mere", "Tom"]
   })
 }
 
-test "a stranger who joins as the crew boss isn't let in under that name" with scenarios {
+test "an invitation can be sent again, and holds its name until it's withdrawn" with scenarios {
   play(() => {
-    (_, boss) = (joined("sam", called: "Crew boss"), signed_in("boss"))
-    _ = boss.post_call(Server.people.set_role(id_of(boss, "sam"), :shearer))
-    crew = boss.send(Server.people.list()).filter(it => it.role is not :waiting)
-    expect crew.count(it => it.name == "Crew boss") == 1
+    boss = open_shed().boss
+    for _ in 0..2 {
+      since = checkpoint()
+      boss.send(Server.people.invite("Tom B", "thomas@example.com", :shearer))
+      _ = mailed_code("thomas", since)
+    }
+
+    elsewhere = Server.people.invite("Tom B", "tommy@example.com", :shearer)
+    expect boss.send(elsewhere) fails e and e.message == choose_another
+    boss.send(Server.people.withdraw(id_of(boss, "thomas")))
+    boss.send(elsewhere)
+  })
+}
+
+test "an invitation still works after the boss tries to send it again under a taken name"
+    with scenarios {
+  play(() => {
+    (boss, since) = (open_shed().boss, checkpoint())
+    boss.send(Server.people.invite("Tom B", "thomas@example.com", :shearer))
+    code = mailed_code("thomas", since)
+    expect boss.send(Server.people.invite("Tom", "thomas@example.com", :shearer)) fails e
+      and e.message == choose_another
+    anonymous().send(Server.reset.set_password(code, "a-password"))
+    expect signed_in("thomas").send(Server.account.me()).name == "Tom B"
+  })
+}
+
+test "a stranger whose name is taken is only let in once they've been renamed" with scenarios {
+  play(() => {
+    (boss, name) = (open_shed().boss, each("Tom", "Crew boss"))
+    sam = joined("sam", called: name)
+    letting_in = Server.people.set_role(id_of(boss, "sam"), each(:shearer, :farmer, :boss))
+    expect boss.send(letting_in) fails e and e.message == rename_first(name)
+    expect sam.send(Server.account.me()).role is :waiting
+    _ = boss.send(Server.people.rename(id_of(boss, "sam"), Edit<UserName>.of(name, "Tom R")))
+    boss.send(letting_in)
+  })
+}
+
+test "a stranger who is only waiting takes no name from anyone" with scenarios {
+  play(() => {
+    (_, boss) = (joined("hemi", called: "Hemi"), signed_in("boss"))
+    boss.send(Server.people.invite("Hemi", "james@example.com", :shearer))
+    expect boss.send(Server.people.set_role(id_of(boss, "Hemi"), :shearer)) fails e
+      and e.message == rename_first("Hemi")
+  })
+}
+
+test "nobody is renamed to a taken name, but the capitals in their own can change" with scenarios {
+  play(() => {
+    shed = open_shed()
+    (mere_id, tom_id) = (shed.setup.shearers[0], shed.setup.shearers[1])
+    expect shed.boss.send(
+      Server.people.rename(mere_id, Edit.of("Mere", each("TOM", "Crew boss")))
+    ) fails e and e.message == choose_another
+    _ = shed.boss.send(Server.people.rename(tom_id, Edit.of("Tom", "TOM")))
+    expect names(shed.boss) == ["Crew boss", "Fay", "Mere", "TOM"]
+  })
+}
+
+test "someone who has lost their role keeps their name while they're on a sheet" with scenarios {
+  play(() => {
+    shed = open_shed()
+    (name, inviting) = (each("Tom", "Fay"), Server.people.invite("Flo", "flo@example.com", :farmer))
+    shed.boss.send(inviting)
+    shed.boss.send(Server.people.set_role(id_of(shed.boss, name), :waiting))
+    namesake = Server.people.invite(name, "sam@example.com", :shearer)
+    expect shed.boss.send(namesake) fails e and e.message == choose_another
+    mere_id = shed.setup.shearers[0]
+    shed.set_up(Setup { ..shed.setup, farmer_id: id_of(shed.boss, "Flo"), shearers: [mere_id] })
+    shed.boss.send(namesake)
+  })
+}
+
+test "a boss from the settings gets the first name that's free" with scenarios {
+  play(() => {
+    _ = joined("sam", called: "Crew boss 2")
+    signed_in("boss").send(Server.people.invite("CREW BOSS 3", "cy@example.com", :shearer))
+    for login in ["ann", "bo"] { start(["ADMIN_EMAIL={login}@example.com"]) }
+    expect signed_in("ann").send(Server.account.me()) == Me { name: "Crew boss 2", role: :boss }
+    expect signed_in("bo").send(Server.account.me()) == Me { name: "Crew boss 4", role: :boss }
+  })
+}
+
+test "if two bosses give out one name at once, only one person gets it" with scenarios {
+  play(() => {
+    (first, (second, _), _) =
+      (signed_in("boss"), invited("Ann", :boss), joined("hemi", called: "Hemi"))
+    letting_in = Server.people.set_role(id_of(first, "Hemi"), :shearer)
+    inviting = Server.people.invite("Hemi", "james@example.com", :shearer)
+    simulate(only: [], () => {
+      replies = tasks.map_index(2, i => {
+        if i == 0 { first.post_call(letting_in) } else { second.post_call(inviting) }
+      })
+
+      expect replies.count(reply => reply.status() == 200) == 1
+      expect first.send(Server.people.list()).count(it => it.role is :shearer) == 1
+    })
+  })
+}
+
+test "the boss is told that a name is in use, and what to do" with scenarios, test_tabs {
+  play(() => {
+    (shed, _) = (open_shed(), joined("sam", called: "Tom"))
+    office = shed.boss.open_tab("/people")
+    way = each("button", "menu", "invite", "rename")
+    match way {
+      "button" => office.click("Let sam@example.com in as a shearer")
+      "menu" => {
+        office.click("Change sam@example.com")
+        office.click("Make a boss")
+      }
+      "invite" => {
+        office.type("Their name", "Tom")
+        office.type("Their email", "thomas@example.com")
+        office.click("Invite")
+      }
+      else => {
+        office.click("Change mere@example.com")
+        office.click("Rename…")
+        office.type("Name on the sheet", "Tom")
+        office.click("Save")
+      }
+    }
+
+    advice = if way is ("button" | "menu") { rename_first("Tom") } else { choose_another }
+    expect office.screen().contains(advice)
   })
 }
