@@ -78,5 +78,6 @@ One server is for one crew.
 - People's names are compared as mobs' are, ignoring capitals and the spaces at each end. Accents count.
 - Inviting someone under a taken name, renaming someone to one, even a stranger, or letting in someone whose name is taken is refused, with advice. Nothing is saved or mailed.
 - An invitation can always be sent again under the name that it has, and the capitals in a name can always be changed. A withdrawn invitation frees its name.
+- Data from an earlier release may have two people with one name. People, and a boss's statement that has both, point that out until one is renamed, but the spreadsheet has no warning in it. They're paid apart, and nothing else is held up: they can work, change roles, and be disabled and enabled.
 - Someone whose role changes between shearer and farmer keeps the part that they have in each of their days.
 - Any boss can demote or disable another. Someone who is disabled can't sign in, and stays on the days that they worked.

@@ -85,7 +85,7 @@ These cover the exports that privacy.stet lists, and say nothing of how long a r
 
 ## What's only tested
 
-- All that the page shows: the sheet, its stars, the reasoning, the count that it suspects, the lists and the spreadsheet. Tests read these back and compare them with answers that were worked by hand.
+- All that the page shows: the sheet, its stars, the reasoning, the count that it suspects, the warnings about a shared name, the lists and the spreadsheet. Tests read these back and compare them with answers that were worked by hand.
 - That only a boss sees email addresses and a day's set-up, and that a stranger learns nothing about a day by any other route. These tests find each export by themselves, and so do those for the rates.
 - That fair requests succeed, apart from reading and accepting a day. src/model.tests runs generated figures, new mobs, rates, acceptances and crashes on the real server, and compares its sheets and pay with a paper model's.
 - Which invitations, renames and joins succeed, and what a boss from the settings is called. src/names_model.tests runs generated changes to people on the real server, and compares them with a plain list.

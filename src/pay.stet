@@ -1,5 +1,6 @@
 // Turns counts into pay, for a day or for a period.
 import time
+import unicode
 import server/backend { Now, User }
 import ../share/checking { is_settled }
 import ../share/earnings { PayLine }
@@ -74,7 +75,13 @@ pub fn lines_of(db: State, viewer: Viewer, sheet: Sheet) -> List<PayLine> {
 pub data Period { from: time.Date, to: time.Date }
 
 // `open_days` is how many days in the period are left out, since they haven't been accepted.
-pub data Statement { period: Period, lines: List<PayLine>, open_days: Int }
+// `shared_names` has each name that more than one of its shearers goes by.
+pub data Statement {
+  period: Period,
+  lines: List<PayLine>,
+  open_days: Int,
+  shared_names: List<Text>,
+}
 
 // With no dates, this is for the week of the latest day that was accepted.
 export query statement(
@@ -105,7 +112,14 @@ export query statement(
   by_day = lines_by_day(db, accepted)
   proof paid_once_in_all(db, accepted, by_day)
   open_days = days.count(it => it.day.acceptance is none and period.has(it.day.date))
-  Statement { period, lines: by_day.flatten(), open_days }
+  lines = by_day.flatten()
+  Statement { period, shared_names: shared_names_in(lines), lines, open_days }
+}
+
+fn shared_names_in(lines: [PayLine]) -> List<Text> {
+  names = Map.of(lines, line => (copy line.shearer_id, copy line.shearer)).values()
+  namesakes = names.group_by(name => unicode.name_key(name)).values()
+  namesakes.filter(group => group.size > 1).map(group => copy group[0])
 }
 
 fn Period.has(self, date: time.Date) -> Bool { @from <= date <= @to }

@@ -5,8 +5,9 @@ import server/scenarios
 import ../share/rates { Kind, Rates }
 import ./acceptance
 import ./main { play }
+import ./people
 import ./setup { Setup }
-import ./shed { march, settled_shed, Shed, shed_with_mobs }
+import ./shed { march, open_shed, settled_shed, Shed, shed_with_mobs }
 
 with scenarios, test_tabs
 
@@ -83,6 +84,55 @@ test "two shearers who have the same name are paid apart" {
     expect office.texts(css(".by-shearer td"))
       == ["Tom", "1", "200*", "$472.00*", "Tom", "1", "150*", "$354.00*"]
     expect shed.tom.open_tab("/pay").texts(css(".stats dd")) == ["$354.00*", "150*", "1"]
+  })
+}
+
+// On Monday one Tom shore 100 ewes and the other 60, and the day is accepted.
+fn two_toms() -> Shed {
+  shed = open_shed().with_two_toms()
+  _ = shed.add_mob("Ewes")
+  shed.enter(mere: "100 ?", tom: "60 ?")
+  shed.accept()
+  shed
+}
+
+test "the boss's statement points out a shared name until one of them is renamed" {
+  play(() => {
+    shed = two_toms()
+    office = shed.boss.open_tab("/pay")
+    expect office.texts(css(".alert")) == [
+      "More than one shearer here is called Tom, and the spreadsheet can't tell them apart. Rename one under People before you do the wages.",
+    ]
+    expect office.texts(css(".by-shearer td"))
+      == ["Tom", "1", "100", "$250.00", "Tom", "1", "60", "$150.00"]
+
+    _ = shed.boss.send(Server.people.rename(shed.setup.shearers[1], Edit.of("Tom", "Tom B")))
+    office.reload()
+    expect office.count(css(".alert")) == 0
+    office.click("Download CSV")
+    expect office.downloads()[0].text().replace("\"", "").lines()[1..] == [
+      "2027-03-01,Glenorchy,Tom,Ewes,100,Handed in,2.50,250.00",
+      "2027-03-01,Glenorchy,Tom B,Ewes,60,Handed in,2.50,150.00",
+    ]
+  })
+}
+
+test "a name is only pointed out on a statement that has both people, on whichever days" {
+  play(() => {
+    monday = two_toms()
+    _ = monday.boss.send(Server.people.rename(monday.setup.shearers[1], Edit.of("Tom", "TOM")))
+    wait(48h)
+    for i, tom in [copy monday.mere, copy monday.tom] {
+      alone = [copy monday.setup.shearers[i]]
+      shed = monday.another_day(Setup { ..monday.setup, date: march(2 + i), shearers: alone })
+      _ = (shed.add_mob("Ewes"), shed.add_mob("Rams", :rams))
+      _ = tom.send(shed.tally_call(tom, "10 5 ?"))
+      shed.accept()
+      expect tom.send(Server.pay.statement(none, none)).shared_names.is_empty()
+    }
+
+    expect monday.boss.send(Server.pay.statement(march(2), march(2))).shared_names.is_empty()
+    expect monday.boss.send(Server.pay.statement(march(2), march(3))).shared_names == ["Tom"]
   })
 }
 

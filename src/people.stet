@@ -42,17 +42,20 @@ pub data Person {
   is_invited: Bool,
   is_disabled: Bool,
   may_change: Bool,
+  shares_name: Bool,  // Only data from an earlier release can have this.
 }
 
 export query list(staff: Staff) -> List<Person> {
-  database.members().list().items.map(member => Person {
+  (db, accounts) = (database.state(), database.members())
+  accounts.list().items.map(member => Person {
     id: member.id,
-    name: database.state().names.get(member.id) else "Unnamed",
+    name: db.names.get(member.id) else "Unnamed",
     email: member.name,
     role: roles.with_rank(member.role),
     is_invited: member.invited,
     is_disabled: member.disabled,
     may_change: member.id != staff.id,
+    shares_name: db.holds_name(accounts, member.id) and db.has_taken_name(accounts, member.id),
   })
 }
 

@@ -2,12 +2,12 @@ import tasks
 import test_tabs { css }
 import server/scenarios { TestClient, anonymous, becomes_true, checkpoint, start, wait }
 import ./account { joined, mailed_code, Me, signed_in }
-import ./main { play }
+import ./main { let_all_in_unchecked, play }
 import ./people
 import ./reset
 import ./roles { Role }
 import ./setup { Setup }
-import ./shed { open_shed }
+import ./shed { open_shed, shed_with_mobs }
 
 // Returns someone whom the boss has invited, and their account's id.
 pub fn invited(name: Str, role: Role) -> (TestClient, Text) {
@@ -261,5 +261,46 @@ test "the boss is told that a name is in use, and what to do" with scenarios, te
 
     advice = if way is ("button" | "menu") { rename_first("Tom") } else { choose_another }
     expect office.screen().contains(advice)
+  })
+}
+
+test "People points out two Toms from earlier data until one is renamed" with scenarios, test_tabs {
+  play(() => {
+    (shed, _) = (open_shed().with_two_toms(), joined("sam", called: "Tom"))
+    shed.boss.send(Server.people.set_disabled(id_of(shed.boss, "Tom"), each(false, true)))
+    office = shed.boss.open_tab("/people")
+    expect office.texts(css("li:has(.badge.warning) small")).sorted()
+      == ["thomas@example.com", "tom@example.com"]
+    expect office.has_text(css(".alert"), "Rename them so that each has their own.")
+
+    office.click("Change thomas@example.com")
+    office.click("Rename…")
+    office.type("Name on the sheet", "Tom B")
+    office.click("Save")
+    expect office.count(css(".alert, .badge.warning")) == 0
+  })
+}
+
+test "two Toms from earlier data can go on working, and a third is refused" with scenarios {
+  play(() => {
+    shed = shed_with_mobs().with_two_toms()
+    shed.enter(mere: "100 0 100", tom: "60 0 60")
+    id = shed.setup.shearers[each(0, 1)]
+    for is_disabled in [true, false] { shed.boss.send(Server.people.set_disabled(id, is_disabled)) }
+    for role in [Role.boss, Role.shearer] { shed.boss.send(Server.people.set_role(id, role)) }
+    _ = shed.another_day(Setup { ..shed.setup, farm: "Kinloch" })
+    shed.accept()
+    expect shed.boss.send(Server.people.invite("Tom", "tommy@example.com", :shearer)) fails e
+      and e.message == choose_another
+  })
+}
+
+test "invitations from earlier data that share a name can be sent again" with scenarios {
+  play(() => {
+    (boss, emails) = (signed_in("boss"), ["tom@example.com", "thomas@example.com"])
+    for email in emails { boss.send(Server.people.invite("Tom", email, :waiting)) }
+    let_all_in_unchecked()
+    for email in emails { boss.send(Server.people.invite("Tom", email, :shearer)) }
+    expect boss.send(Server.people.list()).map(it => it.shares_name) == [false, true, true]
   })
 }

@@ -39,6 +39,15 @@ view PayScreen(from: time.Date? = none, to: time.Date? = none) at "/pay" in Shel
       "This leaves out {@statement.open_days.with_noun("day", "days")} that the crew boss hasn't accepted."
     </p>
   }
+  for name in @statement.shared_names {
+    <p class="alert warning">
+      <span>
+        "More than one shearer here is called {name}, and the spreadsheet can't tell them apart. Rename one under "
+        <a href="/people">"People"</a>
+        " before you do the wages."
+      </span>
+    </p>
+  }
   if @statement.lines.is_empty() {
     <p class="empty">"No days were accepted for these dates."</p>
     return

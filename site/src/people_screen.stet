@@ -25,6 +25,11 @@ view PeopleScreen() at "/people" in Shell {
 
   <title>"People"</title>
   <h1>"People"</h1>
+  if @everyone.any(person => person.shares_name) {
+    <p class="alert warning">
+      "Sheets and the wages spreadsheet can't tell apart the people who are marked “Shared name”. Rename them so that each has their own."
+    </p>
+  }
   <div class="people">
     <div class="stack">
       for role in [Role.waiting, Role.shearer, Role.farmer, Role.boss] key role {
@@ -53,6 +58,7 @@ view PersonRow(person: Person) {
   <li tabindex="-1">
     <Avatar name={person.name}/>
     <div>{person.name} <small>{person.email}</small></div>
+    if person.shares_name { <span class="badge warning">"Shared name"</span> }
     if person.is_invited { <span class="badge">"Invited"</span> }
     if person.role is :waiting and not person.is_disabled {
       for role in [Role.shearer, Role.farmer] key role {
