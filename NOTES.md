@@ -2,13 +2,9 @@
 
 ## Open questions
 
-The brief is silent on these. Each says what the app does today.
+The brief is silent on this, and the owner has left it as it is for now.
 
-- **May the crew boss change a shearer's count?** No. The brief only rules out the farmer and other shearers, but a count is someone's pay, so nobody else can touch it. The boss leaves a note instead. So a wrong count from someone who can't be reached holds up the whole crew's pay for that day until they fix it. The alternative is to let the boss set a count aside, marked as the boss's doing.
-- **Does a day need every total before it's accepted?** No. A mob may be unfinished, and a shearer may have lost their total. Every count has to be known, and the boss is told which totals are missing before accepting.
 - **What if a mob takes more than one day?** Each sheet stands alone. The farmer enters only the sheep from that mob that were shorn that day, or leaves its size blank.
-- **Can an accepted day be corrected?** Yes. The boss reopens it and says why, and it's left out of pay until it's accepted again.
-- **How much may one person save?** Anyone but a boss may make 1,000 changes and notes a day. That stops one account from filling the server in minutes, but still allows a few megabytes a day until the boss disables it. Nothing limits how many strangers can join and wait to be let in.
 
 ## Rules that must always hold
 
@@ -29,7 +25,7 @@ One server is for one crew.
 
 ### Whose figures are whose
 
-- Nobody but a shearer can enter, change or clear that shearer's counts or day total.
+- Nobody but a shearer can enter, change or clear that shearer's counts or day total. Not even a boss may change one or set it aside. They leave a note instead.
 - Nobody can get rid of a shearer's count by taking the shearer off the day, removing the mob or deleting the day.
 - Once a shearer has a count for a mob, even 0, or a total for its day, only the boss can rename it, change its kind or remove it. So the farmer can't do that to a count that's worked out from a shearer's figures either.
 - While any shearer's day total is in, even 0, nobody but a boss changes which mobs that day has.
@@ -64,6 +60,8 @@ One server is for one crew.
 - A blank means "I don't know", and 0 means "I shore none of that mob".
 - Two blanks in one total are never filled from it, even if nothing is left over and both must be 0.
 - A missing day total or mob size is never filled in. The sheet shows what the counts add up to, in brackets.
+- A day may be accepted without every day total and mob size, so long as every count is known. The boss is told which are missing before accepting.
+- The boss may reopen an accepted day, and has to say why. It's left out of pay until it's accepted again.
 - A shearer who hands in nothing can still have their counts worked out from the mobs' sizes. The boss is told so before accepting.
 - Shearers' day totals are tried before mobs' sizes, so if the two disagree about a blank, it's filled from the shearer's total and the mob is shown as not adding up. If the shearer's total would make it negative, it's filled from the mob's size, and the shearer's total is shown as not adding up.
 - A count, a total or a size is a whole number from 0 to 99,999. A day has up to 40 mobs, each with its own name.
@@ -77,7 +75,8 @@ One server is for one crew.
 - Only a boss can change someone's name. A boss from the start-up settings is called "Crew boss" until they change it under People. If that's taken, they're "Crew boss 2", or the next number that's free.
 - People's names are compared as mobs' are, ignoring capitals and the spaces at each end. Accents count.
 - Inviting someone under a taken name, renaming someone to one, even a stranger, or letting in someone whose name is taken is refused, with advice. Nothing is saved or mailed.
-- An invitation can always be sent again under the name that it has, and the capitals in a name can always be changed. A withdrawn invitation frees its name.
+- Sending an invitation again under the name that it has is never refused for that name, and the capitals in a name can always be changed. A withdrawn invitation frees its name.
 - Data from an earlier release may have two people with one name. People, and a boss's statement that has both, point that out until one is renamed, but the spreadsheet has no warning in it. They're paid apart, and nothing else is held up: they can work, change roles, and be disabled and enabled.
 - Someone whose role changes between shearer and farmer keeps the part that they have in each of their days.
+- Nothing limits how many strangers can join and wait to be let in. The limit of 1,000 changes still lets an account save a few megabytes a day, until the boss disables it.
 - Any boss can demote or disable another. Someone who is disabled can't sign in, and stays on the days that they worked.

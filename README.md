@@ -2,7 +2,9 @@
 
 A shearing crew's tally sheet that recovers forgotten counts. Each shearer hands in how many sheep they shore from each mob, and their total for the day. The farmer enters the size of each finished mob. The app fills every blank that subtraction can settle, marks it with a star, and shows its reasoning. Once nothing is blank and nothing conflicts, the crew boss accepts the day, and it goes on the crew's pay statements.
 
-NOTES.md says who may see and do what, and has the questions that the brief left open.
+Not even the boss can change a shearer's count or set it aside. So a wrong count holds up its day, and the whole crew's pay for that day, until that shearer corrects it.
+
+NOTES.md says who may see and do what, and has the one question that's still open.
 
 ## Starting it
 
@@ -66,7 +68,7 @@ Which week is shown when no dates are given, and the numbers of days worked and 
 
 - Someone who has no role and isn't on a sheet is never given a role while another person who has one, or is on a sheet, has their name. Looking a name up misses no such person.
 
-That covers every way to get a role but the start-up settings. Giving someone a name is only checked as it runs.
+That covers every way to get a role but the start-up settings. Giving someone a name is only checked as it runs. Which accounts have a role, and which spellings are the same name, are only tested.
 
 ### Who can learn what (src/access.stet, src/privacy.stet)
 
