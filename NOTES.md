@@ -2,9 +2,7 @@
 
 ## Open questions
 
-The brief is silent on this, and the owner has left it as it is for now.
-
-- **What if a mob takes more than one day?** Each sheet stands alone. The farmer enters only the sheep from that mob that were shorn that day, or leaves its size blank.
+- **Should two linked days have to keep the same farm?** They were only asked to keep their order and their farmer. So a boss can still change either day's farm, as to mend its spelling, and the link stays.
 
 ## Rules that must always hold
 
@@ -19,7 +17,7 @@ One server is for one crew.
 | Farmer | The whole sheet of each day at their farm, but no rates or pay | Adds mobs until a day total is in, enters the size of each finished mob, and leaves notes |
 | Someone who has just joined | Their own account | Waits for the boss to give them a role |
 
-- Nobody sees a day that they have no part in, or can tell that it exists.
+- Nobody sees a day that they have no part in, or can tell that it exists, but for this: a shearer learns that a mob on their own sheet has other days, its size, and the one sum that's taken off it. They get none of those days' dates, addresses, people or single counts, in the history or anywhere else.
 - The farmer never sees what the crew is paid. The history tells them only that the rates changed.
 - Only the boss sees other people's email addresses.
 
@@ -42,7 +40,7 @@ One server is for one crew.
 
 ### Working out
 
-- A blank is filled only when it's the sole unknown in a known total: a shearer's day total, or a mob's size.
+- A blank is filled only when it's the sole unknown in a known total: a shearer's day total, a one-day mob's size, or the day's share of a longer mob's.
 - Filling goes on until no more blanks can be filled.
 - A figure that someone handed in is never replaced by a worked-out one.
 - If every figure that was handed in is right, each worked-out count is what that shearer really shore.
@@ -54,6 +52,17 @@ One server is for one crew.
 - A day isn't accepted while it has a blank count, a count that would be negative, or a total that its counts don't add up to.
 - Nothing on an accepted day changes until the boss reopens it.
 - Shearers are paid only for accepted days, at that day's rates, and once for each sheep.
+
+### Mobs that take several days
+
+- A mob carries on at most one mob, and is carried on by at most one. Until a link is undone, its earlier mob and that mob's day stay, and the two days keep their order and their farmer.
+- A link is made or undone by adding or editing the later mob, under the same rules, and never while the mob has a size on any of its days.
+- Only a mob's last day takes its size. A size that was typed before the mob's links changed isn't saved until the farmer has looked again.
+- The size is only used on a day that's the mob's one open day. That day's share is the size less the mob's counts on all its other days. It's always marked as worked out, and a negative one is a conflict.
+- An accepted day keeps the share that it was accepted with, or stays without one. While a day is accepted with a share, the mob's other days can't be reopened.
+- If a day's share appears, changes or goes, a boss who was about to accept it has to look again, even if it's since gone back to what they saw.
+- Once all of a mob's days are accepted, its counts over those days add up to its size, if it has one.
+- Nothing done on another day changes an accepted day's counts, reasoning or pay.
 
 ## Other rules
 
@@ -70,6 +79,12 @@ One server is for one crew.
 - A mob is paid as grown sheep, lambs or rams, at the day's rate for that kind. Pay is in dollars, with no tax or deductions. A worked-out sheep is paid like any other.
 - While a day total is in, the farmer is told to ask the boss for a new mob, even the day's first, and still enters every mob's size. Counts alone don't stop them adding one, and they may again once every total has been cleared.
 - A day, a mob or a person's place on a day can only be removed once the figures on it have been cleared by whoever entered them.
+- The mobs that are offered to carry on have no size, aren't yet carried on, and are on earlier days with the same farm and farmer. The newest day comes first, with its mobs in their sheet's order. Farms' names are compared as mobs' are.
+- Choosing one for a new mob fills in its name and kind, which can be corrected before or after it's added. Linking a mob that's already there leaves its name and kind alone.
+- Removing a mob from its last day, or deleting that day, undoes its link.
+- A link goes in the later day's history only, and the entry doesn't say which day it's to.
+- A change of links doesn't hold up a tally that's being typed. Nor does it hold up a size, if the links are back as they were by the time that it's sent.
+- A mob that carries on is left out of that day's "Mobs sized". If its size is entered or cleared while a boss is about to accept one of its open days, they have to look again.
 - Notes can be left on an accepted day too. A new note, like any change, makes a boss who was about to accept look again. Renaming a person doesn't, and nor does a change that reaches their screen with the answer to a save of their own.
 - A shearer is only shown their own pay, but could work out a crewmate's, since the rates are the same for everyone on a day.
 - Only a boss can change someone's name. A boss from the start-up settings is called "Crew boss" until they change it under People. If that's taken, they're "Crew boss 2", or the next number that's free.
