@@ -203,6 +203,12 @@ pub fn Viewer.rates(self, db: State) -> Rates? {
   stored.read(@reader)?.rates
 }
 
+// Whether they have a part in another day too. If not, they mustn't be sent even its id, or the id
+// of one of its mobs, since an id says when it was made.
+pub fn Viewer.may_see_day(self, db: State, day_id: Str) -> Bool {
+  db.days.get(day_id) is some(day) and (@is_boss or day.farmer_id == @id or day.shearers.has(@id))
+}
+
 pub fn Viewer.may_see_pay_of(self, shearer_id: Str) -> Bool { @is_boss or shearer_id == @id }
 
 // Everyone on a day sees all of its sheet, as they would the board on the shed's wall.

@@ -15,7 +15,7 @@ import ./day_sheet
 import ./figures
 import ./figures { MobFigure, Tally }
 import ./mobs
-import ./mobs { ShownMob }
+import ./mobs { EarlierMob, ShownMob }
 import ./owed { is_on_sheet, is_right, may_see_pay, times_paid, Work }
 import ./pay
 import ./revisions { revision_of }
@@ -35,6 +35,7 @@ pub data ShownDay {
   status: Status,
   accepted: Accepted?,
   mobs: List<ShownMob>,
+  earlier_mobs: List<EarlierMob>,
   new_mob_refusal: Text?,
   has_figures: Bool,
   board: Board,
@@ -75,6 +76,7 @@ export query one(user: User, db: State, now: Now, day_id: Text) -> ShownDay {
   viewer = access.viewer(db, user, day_id)
   board = board_of(db, viewer)
   sheet = copy board.working.sheet
+  allowed = viewer.allowed(now)
   ShownDay {
     id: day_id,
     date: viewer.day.date,
@@ -88,6 +90,7 @@ export query one(user: User, db: State, now: Now, day_id: Text) -> ShownDay {
       at: it.at,
     }),
     mobs: mobs.of_day(db, viewer),
+    earlier_mobs: if allowed.has(:list_mobs) { mobs.offered_for(db, viewer.day) } else { [] },
     new_mob_refusal: viewer.new_mob_refusal(db),
     has_figures: db.has_figures(day_id),
     board,
@@ -95,7 +98,7 @@ export query one(user: User, db: State, now: Now, day_id: Text) -> ShownDay {
     pay: if is_settled(sheet) { pay.lines_of(db, viewer, sheet) } else { [] },
     own_tally: figures.tally_of(db, viewer),
     sizes: figures.sizes_of(db, viewer),
-    allowed: viewer.allowed(now),
+    allowed,
   }
 }
 

@@ -9,13 +9,13 @@ import ./access
 import ./access { Viewer }
 import ./history
 import ./mobs
-import ./mobs { Details }
+import ./mobs { Label }
 import ./saved_figures { opened, saved_count, saved_total }
 import ./state { Card, State }
 
 // A number of sheep for one mob, or none if it's blank. It has the mob's name and kind, so that a
 // form that was filled in before those changed is out of date, and isn't saved.
-pub data MobFigure { key mob_id: Text, mob: Details, sheep: Count? }
+pub data MobFigure { key mob_id: Text, mob: Label, sheep: Count? }
 
 pub data Tally { counts: List<MobFigure>, total: Count? }
 
@@ -31,11 +31,11 @@ pub fn sizes_of(db: State, viewer: Viewer) -> List<MobFigure> {
 
 fn for_each_mob(db: State, day_id: Str, figure: fn(Str) -> Count?) -> List<MobFigure> {
   db.mob_ids(day_id)
-    .map(id => MobFigure { mob_id: id, mob: details_of(db, day_id, id), sheep: figure(id) })
+    .map(id => MobFigure { mob_id: id, mob: label_of(db, day_id, id), sheep: figure(id) })
 }
 
-fn details_of(db: State, day_id: Str, mob_id: Str) -> Details {
-  mobs.details_of(db.mobs.get((day_id, mob_id)) else panic("the mob is on this day"))
+fn label_of(db: State, day_id: Str, mob_id: Str) -> Label {
+  mobs.label_of(db.mobs.get((day_id, mob_id)) else panic("the mob is on this day"))
 }
 
 export mutation hand_in(edit db: State, edit tx: Tx, day_id: Text, change: Edit<Tally>) -> Tally {
@@ -145,7 +145,7 @@ fn check_mobs(db: State, day_id: Str, lines: [MobFigure]) {
   claim if succeeds { are_for_saved_mobs(lines, db, day_id) }
 
   if lines.map(line => copy line.mob_id) != db.mob_ids(day_id)
-      or lines.any(line => line.mob != details_of(db, day_id, line.mob_id)) {
+      or lines.any(line => line.mob != label_of(db, day_id, line.mob_id)) {
     fail calls.invalid("Those aren't this day's mobs. Reload the page, and try again.")
   }
 }

@@ -63,7 +63,7 @@ test "a count can't be for a mob that isn't on the sheet, or under another name"
   play(() => {
     shed = shed_with_mobs()
     saved = shed.day().own_tally
-    made_up = MobFigure { mob_id: "other", mob: Details { name: "Rams", kind: :rams }, sheep: 5 }
+    made_up = MobFigure { mob_id: "other", mob: Label { name: "Rams", kind: :rams }, sheep: 5 }
     var tally = copy saved
     if each(true, false) {
       tally.counts.push(made_up)

@@ -55,6 +55,14 @@ pub State is saved_state.Stored {
       tx.keeps_rule("only a boss can change a mob that's in a tally", tallied_mobs_stay)
     proved require kept_tallied_mobs
 
+    sized_links_stay = mobs.all_changes(before.mobs, (key, old_mob, new_mob) => {
+      if old_mob?.carries_on == new_mob?.carries_on { return true }
+      (old_mob is none or not links.has_size(before, key))
+        and not (new_mob?.carries_on is some(earlier) and links.has_size(before, earlier))
+    })
+
+    tx.guard_rule("no link is made or undone while its mob has a size", sized_links_stay)
+
     kept_recorded =
       tx.keeps_rule("every change is in its day's history", is_recorded(before, after))
     proved require kept_recorded

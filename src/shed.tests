@@ -1,7 +1,7 @@
 // The people and the day that most scenes start from.
 import calls { Edit, ExportCall, Seen }
 import time
-import server/scenarios { TestClient }
+import server/scenarios { TestClient, wait }
 import ../share/rates { Kind, Rates }
 import ../share/sheet { Count }
 import ./acceptance
@@ -21,6 +21,7 @@ pub data Shed {
   fay: TestClient,
   mere: TestClient,
   tom: TestClient,
+  hemi: TestClient? = none,
   setup: Setup,
   day_id: Text,
 }
@@ -74,7 +75,7 @@ pub fn Shed.add_mob(self, name: Str, kind: Kind = :sheep) -> Text {
 // `at` counts the mobs from 0.
 pub fn Shed.edit_mob(self, editor: TestClient, at: Int, name: Str, kind: Kind) {
   mob = copy @day().mobs[at]
-  change = Edit.of(mob.details, mobs.Details { name, kind })
+  change = Edit.of(mob.details, mobs.Details { ..mob.details, name, kind })
   _ = editor.send(Server.mobs.update(@day_id, mob.id, change))
 }
 
@@ -141,4 +142,53 @@ pub fn busy_shed() -> Shed {
   _ = hemi.send(shed.tally_call(hemi, "91 110 70 8 279"))
   _ = isla.send(shed.tally_call(isla, "70 83 50 0 ?"))
   shed
+}
+
+// ## A mob that takes several days
+
+// Mere and Hemi began the ewes on Monday, and have handed nothing in. It's now Thursday.
+pub fn monday_shed() -> Shed {
+  var shed = open_shed()
+  (hemi, hemi_id) = invited("Hemi", :shearer)
+  shed.hemi = hemi
+  shed.setup.shearers[1] = hemi_id
+  shed.set_up(shed.setup)
+  _ = shed.add_mob("Ewes")
+  wait(72h)
+  shed
+}
+
+pub fn Shed.hemis(self) -> TestClient { @hemi else panic("Hemi is in this crew") }
+
+// Mere has 200 and Hemi 180*, and the day is accepted.
+pub fn Shed.settle_monday(self) {
+  @enter(mere: "200 ?")
+  _ = @hemis().send(@tally_call(@hemis(), "? 180"))
+  @accept()
+}
+
+// Mere and Tom, at the same farm on another date.
+pub fn Shed.on_march(self, day: Int) -> Shed {
+  shearers: List<Text> = [id_of(@boss, "mere"), id_of(@boss, "tom")]
+  @another_day(Setup { ..@setup, date: march(day), shearers })
+}
+
+pub fn Shed.first_mob(self) -> Text { @day().mobs[0].id }
+
+// The call that adds the ewes to this day, carrying on an earlier day's first mob.
+pub fn Shed.carrying_on(self, earlier: Shed) -> ExportCall<Text> {
+  Server.mobs.add(@day_id, mobs.Details {
+    name: "Ewes",
+    kind: :sheep,
+    carries_on: earlier.first_mob(),
+  })
+}
+
+pub fn Shed.carry_on(self, earlier: Shed) { _ = @fay.send(@carrying_on(earlier)) }
+
+// Links this day's first mob to an earlier day's, or undoes its link.
+pub fn Shed.link(self, editor: TestClient, earlier: Shed?) {
+  mob = copy @day().mobs[0]
+  linked = mobs.Details { ..mob.details, carries_on: earlier.map(it => it.first_mob()) }
+  _ = editor.send(Server.mobs.update(@day_id, mob.id, Edit.of(mob.details, linked)))
 }

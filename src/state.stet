@@ -15,6 +15,7 @@ import ../share/checking { is_settled }
 import ../share/rates { Kind, Rates }
 import ../share/sheet { Count }
 import ./day_sheet
+import ./links
 import ./revisions
 import ./roles { Role }
 import ./saved_figures { has_count, has_total, opened }
@@ -75,8 +76,19 @@ pub fn Day.place(self) -> (time.Date, Text) { (@date, unicode.name_key(@farm)) }
 // What the crew is paid for a day. It's kept apart from the Day, which the farmer sees.
 pub data Terms { rates: Rates }
 
-// A separate group of sheep.
-pub data Mob { name: MobName, kind: Kind }
+// The id of a mob's day, and then its own.
+pub type MobKey = (Text, Text)
+
+// A separate group of sheep, on one day. `carries_on` is the same group on its previous day.
+pub data Mob { name: MobName, kind: Kind, carries_on: MobKey? = none }
+
+pub data MobIndexes { earlier: store.Index<MobKey> }
+
+pub MobIndexes is store.Indexes<MobKey, Mob> {
+  fn add_keys(edit self, _key: MobKey, mob: Mob) {
+    if mob.carries_on is some(earlier) { @earlier.add_unique(earlier) }
+  }
+}
 
 // What one shearer has handed in for a day. `counts` is by mob id, and leaves out their blanks.
 // Worked-out counts are never saved, so they can't get mixed up with these.
@@ -127,10 +139,10 @@ pub const max_daily_entries = 1000
 pub type State {
   // By account id. Show these to others, and not email addresses.
   pub names: store.Table<Text, UserName, store.InMemory, NameIndexes> = store.Table(),
-  pub days: store.Table<Text, Day, store.InMemory, DayIndexes> = store.Table(),  // by id
-  pub terms: store.Table<Text, Private<Terms>> = store.Table(),                  // by day
-  pub mobs: store.Table<(Text, Text), Mob> = store.Table(),                      // by day and id
-  pub sizes: store.Table<(Text, Text), Private<Count>> = store.Table(),          // by day and mob
+  pub days: store.Table<Text, Day, store.InMemory, DayIndexes> = store.Table(),    // by id
+  pub terms: store.Table<Text, Private<Terms>> = store.Table(),                    // by day
+  pub mobs: store.Table<MobKey, Mob, store.InMemory, MobIndexes> = store.Table(),  // by day and id
+  pub sizes: store.Table<(Text, Text), Private<Count>> = store.Table(),            // by day and mob
 
   // By day and id.
   pub history: store.Table<(Text, Text), Private<Entry>, store.InMemory, EntryIndexes> =

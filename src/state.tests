@@ -290,3 +290,49 @@ test "every figure is on its day's sheet" {
   expect broken_rule("tom", db => db.cards.put(("day", "tom"), Private("day", stray))) == rule
   expect broken_rule("fay", db => db.sizes.put(("day", "rams"), Private("day", Count(0)))) == rule
 }
+
+// ## Mobs that take several days
+
+fn day_on(number: Int) -> Day {
+  Day { ..glenorchy(), date: time.date(Moment.epoch() + 24h * number), shearers: ["mere"] }
+}
+
+fn ewes_from(day_id: Str?) -> Mob {
+  Mob { name: "Ewes", kind: :sheep, carries_on: day_id.map(id => (Text(id), Text("ewes"))) }
+}
+
+// Mere has 100 ewes on each of three days, and Wednesday's carry on Tuesday's.
+fn linked_state() -> State {
+  var db = State {}, card = Card {}
+  card.counts["ewes"] = 100
+  for number, id in ["mon", "tue", "wed"] {
+    db.days.insert(id, day_on(number))
+    db.terms.insert(id, terms_for(id))
+    db.mobs.insert((id, "ewes"), ewes_from(if id == "wed" { "tue" } else { none }))
+    db.cards.insert((id, "mere"), Private(id, card))
+  }
+
+  db
+}
+
+// Returns the name of the rule that stops Fay, who is a boss too, from making this edit, or none.
+fn broken_from(before: State, make_edit: fn(edit State)) -> Text? {
+  var after = copy before, tx = saved_state.fake_tx("fay", Moment.epoch(), Role.boss.rank())
+  make_edit(edit after)
+  for id in after.days.all().keys() { after.history.insert((id, "1"), entry_by("fay", day_id: id)) }
+  saved_state.run_rules(before, after, edit tx)
+  tx.broken_rule.map(broken => "{broken.text()}")
+}
+
+test "no link is made or undone while its mob has a size" {
+  (sized, relinked, mob) = each(
+    ("mon", "tue", ewes_from("mon")),
+    ("wed", "tue", ewes_from("mon")),
+    ("wed", "wed", ewes_from(none)),
+  )
+  var before = linked_state()
+  expect broken_from(before, db => db.mobs.put((relinked, "ewes"), mob)) is none
+  before.sizes.put((sized, "ewes"), Private(sized, Count(200)))
+  expect broken_from(before, db => db.mobs.put((relinked, "ewes"), mob))
+    == "no link is made or undone while its mob has a size"
+}
