@@ -69,3 +69,24 @@ fn figures_are_on_sheets(before: State, after: State) -> Bool {
 
   new_cards_fit and new_sizes_fit and keeps_figures(before, after)
 }
+
+// A link can be broken by a change to either of its mobs, or to either of their days.
+fn links_go_back(before: State, after: State) -> Bool {
+  after.mobs.all_changes(before.mobs, (key, _, _) => after.has_sound_links(key))
+    and after.days.all_changes(before.days, (day_id, _, _) => {
+      after.mob_ids(day_id).all(mob_id => after.has_sound_links((day_id, mob_id)))
+    })
+}
+
+fn State.has_sound_links(self, key: MobKey) -> Bool {
+  (links.earlier(self, key).map(earlier => @comes_before(earlier, key)) else true)
+    and (links.later(self, key).map(later => @comes_before(key, later)) else true)
+}
+
+fn State.comes_before(self, earlier: MobKey, later: MobKey) -> Bool {
+  @mobs.has(earlier)
+    and @days.get(earlier.0) is some(first)
+    and @days.get(later.0) is some(next)
+    and first.date < next.date
+    and first.farmer_id == next.farmer_id
+}

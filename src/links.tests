@@ -1,4 +1,5 @@
-import calls { Edit }
+import calls { Edit, Seen }
+import test_tabs
 import server/scenarios { kill, start }
 import ./days
 import ./history { latest }
@@ -6,7 +7,7 @@ import ./main { play }
 import ./mobs
 import ./people { invited }
 import ./setup { Setup }
-import ./shed { march, monday_shed, Shed }
+import ./shed { linked_days, march, monday_shed, Shed }
 
 with scenarios
 
@@ -131,5 +132,79 @@ test "a new name or kind is only for its own day, and keeps the link" {
     monday.edit_mob(monday.fay, 0, "Lambs", :lambs)
     expect tuesday.day().mobs[0].details
       == mobs.Details { name: "Rams", kind: :rams, carries_on: monday.first_mob() }
+  })
+}
+
+// ## What a link keeps in place
+
+type Upset =
+  | remove_mob
+  | delete_day
+  | move_later
+  | move_onto
+  | move_earlier
+  | first_farmer
+  | next_farmer
+
+fn upset(monday: Shed, tuesday: Shed, how: Upset, flo_id: Str) {
+  match how {
+    :remove_mob =>
+      monday.boss.send(Server.mobs.remove(monday.day_id, Seen.of(monday.day().mobs[0])))
+    :delete_day => monday.boss.send(Server.setup.delete(Seen.of(monday.day().version)))
+    :move_later => monday.set_up(Setup { ..monday.setup, date: march(3) })
+    :move_onto => monday.set_up(Setup { ..monday.setup, date: march(2), farm: "Kinloch" })
+    :move_earlier => tuesday.set_up(Setup { ..tuesday.setup, date: march(1), farm: "Kinloch" })
+    :first_farmer => monday.set_up(Setup { ..monday.setup, farmer_id: flo_id })
+    :next_farmer => tuesday.set_up(Setup { ..tuesday.setup, farmer_id: flo_id })
+  }
+}
+
+table reason_against(how: Upset) -> Str {
+  :remove_mob or :delete_day                 => "Undo that link first."
+  :move_later or :move_onto or :move_earlier => "keep their order"
+  :first_farmer or :next_farmer              => "keep their farmer"
+}
+
+test "until a link is undone, its earlier mob and day stay, and so do their order and farmer" {
+  play(() => {
+    (monday, tuesday) = linked_days()
+    (how, (_, flo_id)) = (each(Upset.all), invited("Flo", :farmer))
+    expect upset(monday, tuesday, how, flo_id) fails e and e.message.contains(reason_against(how))
+    tuesday.link(tuesday.fay, none)
+    upset(monday, tuesday, how, flo_id)
+  })
+}
+
+test "the page doesn't offer to remove a mob that's carried on, or to delete its day"
+    with test_tabs {
+  play(() => {
+    (monday, tuesday) = linked_days()
+    for (day, is_offered) in [(monday, false), (tuesday, true)] {
+      expect day.boss.open_tab(day.path()).is_visible("Remove Ewes") == is_offered
+      expect day.boss.open_tab("{day.path()}/setup").is_visible("Delete day") == is_offered
+    }
+  })
+}
+
+test "a linked day can still be given another farm's name, or a date that keeps the order" {
+  play(() => {
+    (monday, tuesday) = linked_days()
+    tuesday.set_up(Setup { ..tuesday.setup, date: march(9), farm: "Glenorchy Station" })
+    monday.set_up(Setup { ..monday.setup, date: march(8) })
+    tuesday.edit_mob(tuesday.fay, 0, "Old ewes", :sheep)
+    expect link_of(tuesday) == monday.first_mob()
+  })
+}
+
+test "removing the later mob, or deleting its day, undoes the link" {
+  play(() => {
+    (monday, tuesday) = linked_days()
+    if each(true, false) {
+      tuesday.fay.send(Server.mobs.remove(tuesday.day_id, Seen.of(tuesday.day().mobs[0])))
+    } else {
+      tuesday.boss.send(Server.setup.delete(Seen.of(tuesday.day().version)))
+    }
+
+    expect offered(monday.on_march(3)) == ["Ewes 2027-03-01"]
   })
 }

@@ -18,7 +18,13 @@ pub data Label { name: MobName, kind: Kind }
 // `carries_on` is the id of the mob that this one carries on.
 pub data Details { name: MobName, kind: Kind, carries_on: Text? = none }
 
-pub data ShownMob { key id: Text, details: Details, may_edit: Bool, has_figures: Bool }
+pub data ShownMob {
+  key id: Text,
+  details: Details,
+  may_edit: Bool,
+  has_figures: Bool,
+  is_carried_on: Bool,
+}
 
 fn Details.text(self) -> Text { "{@name} ({@kind.label})" }
 
@@ -39,6 +45,7 @@ fn shown(db: State, viewer: Viewer, id: Str, mob: Mob) -> ShownMob {
     details: details_of(db, viewer, mob),
     may_edit: viewer.may_edit_mob(db, id),
     has_figures: db.is_counted(id) or db.sizes.has((viewer.day_id, id)),
+    is_carried_on: links.is_carried_on(db, (viewer.day_id, id)),
   }
 }
 
@@ -133,6 +140,10 @@ export mutation remove(edit db: State, edit tx: Tx, day_id: Text, seen: Seen<Sho
   mob = shown(db, writer, id, saved_mob(db, writer, id))
   if mob.has_figures {
     fail calls.invalid("That mob has figures. Whoever entered them has to clear them first.")
+  }
+
+  if mob.is_carried_on {
+    fail calls.invalid("That mob is carried on to a later day. Undo that link first.")
   }
 
   check_may_edit(db, writer, id)

@@ -136,6 +136,11 @@ pub State is saved_state.Stored {
       checks.keeps_rule("every figure is on its day's sheet", figures_are_on_sheets(before, after))
     proved require kept_on_sheets
 
+    checks.guard_rule(
+      "every link is to a mob on an earlier day of its farmer's",
+      links_go_back(before, after),
+    )
+
     // The rows stay valid. It's proved a table at a time, since the whole is too long a search.
     spec was_valid = before.is_valid() and checks.have_passed()
     proved require if was_valid {

@@ -10,6 +10,7 @@ import ./access
 import ./access { Viewer }
 import ./account
 import ./history
+import ./links
 import ./roles { Role }
 import ./saved_figures { opened }
 import ./state { Day, FarmName, State, Terms }
@@ -82,6 +83,7 @@ export mutation update(
 pub inline fn change_day(edit db: State, edit tx: Tx, boss: Viewer, day: Day, has_new_rates: Bool) {
   check_people(tx, day, boss.day)
   check_figures_stay(db, boss, day)
+  check_links_stay(db, boss.day_id, day)
   check_place(db, boss.day_id, day)
   var details = differences(db, boss.day, day)
   if has_new_rates { details.push("New rates") }
@@ -95,6 +97,10 @@ export mutation delete(_: Staff, edit db: State, edit tx: Tx, seen: Seen<Version
   boss = access.writer(db, tx, day_id, :set_up)
   if db.has_figures(day_id) {
     fail calls.invalid("This day has figures. Whoever entered them has to clear them first.")
+  }
+
+  if links.any_carried_on(db, day_id) {
+    fail calls.invalid("A mob is carried on from this day. Undo that link first.")
   }
 
   seen.check_unchanged(acceptance.version_of(db, boss))
@@ -171,6 +177,25 @@ fn check_figures_stay(db: State, boss: Viewer, day: Day) {
   if db.sizes.count_under(boss.day_id) > 0 and day.farmer_id != boss.day.farmer_id {
     name = account.name_of(db, boss.day.farmer_id)
     fail calls.invalid("{name} has entered mob sizes, so has to stay.", field: "farmer_id")
+  }
+}
+
+fn check_links_stay(db: State, day_id: Str, day: Day) {
+  mob_ids = db.mob_ids(day_id)
+  earlier = mob_ids.filter_map(id => db.days.get((try links.earlier(db, (day_id, id))).0))
+  later = mob_ids.filter_map(id => db.days.get((try links.later(db, (day_id, id))).0))
+  if earlier.any(other => other.date >= day.date) or later.any(other => other.date <= day.date) {
+    fail calls.invalid(
+      "A mob links this day to another, so they have to keep their order until that's undone.",
+      field: "date",
+    )
+  }
+
+  if (earlier + later).any(other => other.farmer_id != day.farmer_id) {
+    fail calls.invalid(
+      "A mob links this day to another, so they have to keep their farmer until that's undone.",
+      field: "farmer_id",
+    )
   }
 }
 

@@ -192,3 +192,11 @@ pub fn Shed.link(self, editor: TestClient, earlier: Shed?) {
   linked = mobs.Details { ..mob.details, carries_on: earlier.map(it => it.first_mob()) }
   _ = editor.send(Server.mobs.update(@day_id, mob.id, Edit.of(mob.details, linked)))
 }
+
+// Monday's ewes are carried on to Tuesday, and neither day has figures.
+pub fn linked_days() -> (Shed, Shed) {
+  monday = monday_shed()
+  tuesday = monday.on_march(2)
+  tuesday.carry_on(monday)
+  (monday, tuesday)
+}

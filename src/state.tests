@@ -336,3 +336,23 @@ test "no link is made or undone while its mob has a size" {
   expect broken_from(before, db => db.mobs.put((relinked, "ewes"), mob))
     == "no link is made or undone while its mob has a size"
 }
+
+test "every link is to a mob on an earlier day of its farmer's" {
+  rule = "every link is to a mob on an earlier day of its farmer's"
+  var before = linked_state()
+  before.cards.clear()
+  expect broken_from(before, db => db.days.put("wed", day_on(9))) is none
+  expect broken_from(before, db => db.mobs.remove(("tue", "ewes"))) == rule
+  for earlier in ["mon", "wed", "no day"] {
+    expect broken_from(before, db => db.mobs.put(("mon", "ewes"), ewes_from(earlier))) == rule
+  }
+
+  for (id, day) in [
+    ("tue", day_on(3)),
+    ("wed", Day { ..day_on(1), farm: "Kinloch" }),
+    ("tue", Day { ..day_on(1), farmer_id: "flo" }),
+    ("wed", Day { ..day_on(2), farmer_id: "flo" }),
+  ] {
+    expect broken_from(before, db => db.days.put(id, day)) == rule
+  }
+}

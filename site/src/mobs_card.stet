@@ -56,7 +56,7 @@ view MobRow(day_id: Text, mob: ShownMob) {
           <Icon name={icons.pencil}/>
         </button>
       }
-      if mob.may_edit and not mob.has_figures {
+      if mob.may_edit and not mob.has_figures and not mob.is_carried_on {
         <button
           class="ghost icon"
           aria-label="Remove {@name}"

@@ -65,7 +65,7 @@ view EditDay(day_id: Text) at "/days/{day_id}/setup" in Shell {
     <footer>
       <button class="primary">"Save"</button>
       <button type="button" on.click={router.push("/days/{day_id}")}>"Cancel"</button>
-      if not @day.has_figures {
+      if not @day.has_figures and not @day.mobs.any(mob => mob.is_carried_on) {
         <button
           type="button"
           class="ghost danger end"
