@@ -9,8 +9,9 @@ import ../share/rates { Rates }
 import ../share/sheet { Count }
 import ../share/working { Working }
 import ./day_sheet
+import ./links
 import ./roles { Role }
-import ./state { Card, Day, Entry, max_daily_entries, State }
+import ./state { Card, Day, Entry, max_daily_entries, MobKey, State }
 
 // Someone who has a part in one day. Only this module can make one, so no export can skip the
 // check, and only it holds the Reader that opens the day's private rows.
@@ -207,6 +208,11 @@ pub fn Viewer.rates(self, db: State) -> Rates? {
 // of one of its mobs, since an id says when it was made.
 pub fn Viewer.may_see_day(self, db: State, day_id: Str) -> Bool {
   db.days.get(day_id) is some(day) and (@is_boss or day.farmer_id == @id or day.shearers.has(@id))
+}
+
+// One of this day's mobs, on each of its other days that they may see.
+pub fn Viewer.linked_mobs(self, db: State, mob_id: Str) -> List<MobKey> {
+  links.others(db, (@day_id, mob_id)).filter(key => @may_see_day(db, key.0))
 }
 
 pub fn Viewer.may_see_pay_of(self, shearer_id: Str) -> Bool { @is_boss or shearer_id == @id }

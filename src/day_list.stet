@@ -8,6 +8,7 @@ import ./acceptance { Status }
 import ./access
 import ./access { Viewer }
 import ./account
+import ./links
 import ./state { State }
 
 pub table Task  | label: Str {
@@ -53,8 +54,16 @@ fn listed(db: State, viewer: Viewer, now: Moment) -> ListedDay {
     status,
     shorn: sum_of(sheet.cells),
     tallies: Progress { done: db.cards.count_under(id), of: day.shearers.size },
-    sizes: Progress { done: db.sizes.count_under(id), of: db.mobs.count_under(id) },
+    sizes: sizes_in(db, id),
     task: task_for(db, viewer, sheet, status, now),
+  }
+}
+
+// A mob that carries on takes no size until its last day.
+fn sizes_in(db: State, day_id: Str) -> Progress {
+  Progress {
+    done: db.sizes.count_under(day_id),
+    of: db.mobs.count_under(day_id) - links.count_carried_on(db, day_id),
   }
 }
 
@@ -75,9 +84,8 @@ fn task_for(db: State, viewer: Viewer, sheet: Sheet, status: Status, now: Moment
 
   if allowed.has(:size_mobs) {
     if in_conflict.any(line => line is :mob(_)) { return :check_figures }
-    if db.sizes.count_under(viewer.day_id) < db.mobs.count_under(viewer.day_id) {
-      return :size_mobs
-    }
+    sizes = sizes_in(db, viewer.day_id)
+    if sizes.done < sizes.of { return :size_mobs }
   }
 
   if allowed.has(:accept) and status is :ready { :accept } else { none }

@@ -8,14 +8,16 @@ import ../share/sheet { Count }
 import ./access
 import ./access { Viewer }
 import ./history
+import ./links
 import ./mobs
 import ./mobs { Label }
 import ./saved_figures { opened, saved_count, saved_total }
 import ./state { Card, State }
 
 // A number of sheep for one mob, or none if it's blank. It has the mob's name and kind, so that a
-// form that was filled in before those changed is out of date, and isn't saved.
-pub data MobFigure { key mob_id: Text, mob: Label, sheep: Count? }
+// form that was filled in before those changed is out of date, and isn't saved. A size covers all
+// of a mob's days, so for the same reason it has the mob's id on each of the others, in `linked`.
+pub data MobFigure { key mob_id: Text, mob: Label, sheep: Count?, linked: List<Text> = [] }
 
 pub data Tally { counts: List<MobFigure>, total: Count? }
 
@@ -26,7 +28,9 @@ pub fn tally_of(db: State, viewer: Viewer) -> Tally {
 }
 
 pub fn sizes_of(db: State, viewer: Viewer) -> List<MobFigure> {
-  for_each_mob(db, viewer.day_id, id => viewer.mob_size(db, id))
+  for_each_mob(db, viewer.day_id, id => viewer.mob_size(db, id)).map(line => {
+    MobFigure { ..line, linked: viewer.linked_mobs(db, line.mob_id).map(key => copy key.1) }
+  })
 }
 
 fn for_each_mob(db: State, day_id: Str, figure: fn(Str) -> Count?) -> List<MobFigure> {
@@ -56,7 +60,7 @@ export mutation hand_in(edit db: State, edit tx: Tx, day_id: Text, change: Edit<
   saved = tally_of(db, shearer)
   tally = change.over(saved)
   if tally == saved { return tally }
-  check_mobs(db, day_id, tally.counts)
+  check_mobs(db, day_id, saved.counts, tally.counts)
 
   // A shearer who clears everything can be taken off the day again.
   key = (day_id, shearer.id)
@@ -114,7 +118,10 @@ export mutation set_sizes(
   saved = sizes_of(db, farmer)
   sizes = change.over(saved)
   if sizes == saved { return sizes }
-  check_mobs(db, day_id, sizes)
+  check_mobs(db, day_id, saved, sizes)
+  if sizes.any(line => line.sheep is not none and links.is_carried_on(db, (day_id, line.mob_id))) {
+    fail calls.invalid("That mob carries on. Enter the whole mob's size on its last day.")
+  }
 
   save_sizes(edit db.sizes, day_id, sizes)
   details = differences(saved, sizes)
@@ -140,12 +147,13 @@ fn save_sizes(
 }
 
 // The page sends one line for each mob, but anyone can send anything.
-fn check_mobs(db: State, day_id: Str, lines: [MobFigure]) {
+fn check_mobs(db: State, day_id: Str, saved: [MobFigure], lines: [MobFigure]) {
   claim if succeeds { lines.all_distinct(line => line.mob_id) }
   claim if succeeds { are_for_saved_mobs(lines, db, day_id) }
 
   if lines.map(line => copy line.mob_id) != db.mob_ids(day_id)
-      or lines.any(line => line.mob != label_of(db, day_id, line.mob_id)) {
+      or lines.any(line => line.mob != label_of(db, day_id, line.mob_id))
+      or lines.map(line => copy line.linked) != saved.map(line => copy line.linked) {
     fail calls.invalid("Those aren't this day's mobs. Reload the page, and try again.")
   }
 }

@@ -90,3 +90,14 @@ fn State.comes_before(self, earlier: MobKey, later: MobKey) -> Bool {
     and first.date < next.date
     and first.farmer_id == next.farmer_id
 }
+
+fn sizes_come_last(before: State, after: State) -> Bool {
+  new_sizes_do = after.sizes.all_changes(before.sizes, (key, _, new_size) => {
+    new_size is none or not links.is_carried_on(after, key)
+  })
+
+  new_sizes_do and after.mobs.all_changes(before.mobs, (_, old_mob, new_mob) => {
+    earlier = new_mob?.carries_on else return true
+    old_mob?.carries_on == earlier or not after.sizes.has(earlier)
+  })
+}

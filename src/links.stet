@@ -11,8 +11,8 @@ pub fn later(db: State, key: MobKey) -> MobKey? {
 
 pub fn is_carried_on(db: State, key: MobKey) -> Bool { db.mobs.count_by(it => it.earlier, key) > 0 }
 
-pub fn any_carried_on(db: State, day_id: Str) -> Bool {
-  db.mob_ids(day_id).any(mob_id => is_carried_on(db, (day_id, mob_id)))
+pub fn count_carried_on(db: State, day_id: Str) -> Int {
+  db.mob_ids(day_id).count(mob_id => is_carried_on(db, (day_id, mob_id)))
 }
 
 // The mob on each of its other days, with the oldest first.

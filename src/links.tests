@@ -1,6 +1,8 @@
 import calls { Edit, Seen }
-import test_tabs
-import server/scenarios { kill, start }
+import tasks
+import test_tabs { css }
+import server/scenarios { becomes_true, kill, start, wait }
+import ./day_list
 import ./days
 import ./history { latest }
 import ./main { play }
@@ -206,5 +208,102 @@ test "removing the later mob, or deleting its day, undoes the link" {
     }
 
     expect offered(monday.on_march(3)) == ["Ewes 2027-03-01"]
+  })
+}
+
+// ## Entering the size
+
+test "a mob's size is only asked for and taken on its last day" with test_tabs {
+  play(() => {
+    (monday, tuesday) = linked_days()
+    expect monday.enter(fay: "380") fails e
+      and e.message == "That mob carries on. Enter the whole mob's size on its last day."
+    tab = monday.fay.open_tab("/")
+    expect tab.texts(css(".day-card div:last-child > dd, .task"))
+      == ["0 of 0", "0 of 1", "Enter the mob sizes"]
+    tab.visit(monday.path())
+    expect tab.count(css(".figures input, .figures button")) == 0
+    expect tab.is_visible("Ewes carries on, so it takes no size on this day.")
+    tab.visit(tuesday.path())
+    expect tab.texts(css(".figures p, .figures small")) == [
+      "Enter each mob's size once it's finished. If it's carried on, enter the whole mob's size once, on its last day.",
+      "The whole mob, over all of its days.",
+    ]
+
+    tuesday.link(tuesday.fay, none)
+    expect monday.fay.send(Server.day_list.all())[1].task == :size_mobs
+    tab.visit(monday.path())
+    tab.type("Ewes", "380")
+    tab.click("Save sizes")
+    expect monday.day().sizes[0].sheep == 380
+  })
+}
+
+test "a size that was typed before its mob was linked isn't saved until the farmer looks again"
+    with test_tabs {
+  play(() => {
+    monday = monday_shed()
+    tuesday = monday.on_march(2)
+    _ = tuesday.add_mob("Ewes")
+    tab = tuesday.fay.open_tab(tuesday.path())
+    tab.type("Ewes", "290")
+    tuesday.link(tuesday.boss, monday)
+
+    // The server refuses it, or else the page has heard of the change and stops it first.
+    (delay, refusal) = each((0s, "changed since you saw it"), (15s, "changed since you opened it"))
+    wait(delay)
+    tab.click("Save sizes")
+    expect tuesday.day().sizes[0].sheep is none and tab.has_text(css(".figures"), refusal)
+    tab.type("Ewes", "670")
+    tab.click("Save sizes")
+    expect tuesday.day().sizes[0].sheep == 670
+  })
+}
+
+test "a link on any of a mob's days puts a size that's on its way out of date, but not a tally" {
+  play(() => {
+    (monday, tuesday) = linked_days()
+    thursday = monday.on_march(4)
+    thursday.carry_on(tuesday)
+    (size, tally) = (thursday.sizes_call("800"), thursday.tally_call(thursday.mere, "60 ?"))
+    (if each(true, false) { tuesday } else { thursday }).link(monday.boss, none)
+    expect thursday.fay.send(size) fails e and e.code == "changed_elsewhere"
+    _ = thursday.mere.send(tally)
+  })
+}
+
+test "a mob that's carried on while its size is being typed doesn't hold up the other sizes"
+    with test_tabs {
+  play(() => {
+    monday = monday_shed()
+    _ = monday.add_mob("Lambs", :lambs)
+    tab = monday.fay.open_tab(monday.path())
+    tab.type("Ewes", "380")
+    tab.type("Lambs", "90")
+    monday.on_march(2).carry_on(monday)
+    expect becomes_true(15s, () => tab.count(css(".figures input")) == 1)
+    tab.click("Save sizes")
+    expect tab.has_text(css(".figures"), "changed since you opened it")
+    tab.click("Save sizes")
+    expect monday.day().sizes.map(line => line.sheep) == [none, some(90)]
+  })
+}
+
+test "if a link races a size, or another link to the same mob, exactly one of them is saved" {
+  play(() => {
+    monday = monday_shed()
+    (first, second) =
+      (monday.on_march(2).carrying_on(monday), monday.on_march(3).carrying_on(monday))
+    size = monday.sizes_call("380")
+    simulate(only: [], () => {
+      replies = tasks.map_index(3, i => match i {
+        0 => monday.boss.post_call(first)
+        1 => monday.boss.post_call(second)
+        else => monday.fay.post_call(size)
+      })
+
+      expect replies.count(reply => reply.status() == 200) == 1
+      expect replies.all(reply => reply.status() < 500)
+    })
   })
 }

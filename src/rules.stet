@@ -141,6 +141,8 @@ pub State is saved_state.Stored {
       links_go_back(before, after),
     )
 
+    checks.guard_rule("only a mob's last day has its size", sizes_come_last(before, after))
+
     // The rows stay valid. It's proved a table at a time, since the whole is too long a search.
     spec was_valid = before.is_valid() and checks.have_passed()
     proved require if was_valid {

@@ -99,7 +99,7 @@ export mutation delete(_: Staff, edit db: State, edit tx: Tx, seen: Seen<Version
     fail calls.invalid("This day has figures. Whoever entered them has to clear them first.")
   }
 
-  if links.any_carried_on(db, day_id) {
+  if links.count_carried_on(db, day_id) > 0 {
     fail calls.invalid("A mob is carried on from this day. Undo that link first.")
   }
 

@@ -356,3 +356,14 @@ test "every link is to a mob on an earlier day of its farmer's" {
     expect broken_from(before, db => db.days.put(id, day)) == rule
   }
 }
+
+test "only a mob's last day has its size" {
+  size_on = each("tue", "wed")
+  broken =
+    broken_from(linked_state(), db => db.sizes.put((size_on, "ewes"), Private(size_on, Count(0))))
+  expect if size_on == "tue" {
+    broken == "only a mob's last day has its size"
+  } else {
+    broken is none
+  }
+}

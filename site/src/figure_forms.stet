@@ -50,6 +50,17 @@ pub view TallyForm(day: ShownDay) {
 
 pub view SizesForm(day: ShownDay) {
   var draft = Draft.of(day.sizes)
+  live carried_on = day.mobs.filter(mob => mob.is_carried_on).map(mob => copy mob.id)
+  live linked = day.sizes.filter(line => not line.linked.is_empty()).map(line => copy line.mob_id)
+
+  // A size that was left behind in a box that has gone would get the whole form refused.
+  task clear_lost_boxes {
+    restart on @carried_on
+
+    for edit line in @draft {
+      if @carried_on.has(line.mob_id.text()) { line.sheep.set(none) }
+    }
+  }
 
   <form
     class="card figures"
@@ -63,17 +74,32 @@ pub view SizesForm(day: ShownDay) {
   >
     <hgroup>
       <h2>"Mob sizes"</h2>
-      <p>"Enter each mob's size once it's finished. Count only the sheep shorn on this day."</p>
+      <p>
+        "Enter each mob's size once it's finished. "
+        if @linked.is_empty() {
+          "Count only the sheep shorn on this day."
+        } else {
+          "If it's carried on, enter the whole mob's size once, on its last day."
+        }
+      </p>
     </hgroup>
     for i, line in @draft {
       mob_id = line.mob_id.text()
+      if @carried_on.has(mob_id) {
+        <p class="muted">"{mob_name(day, mob_id)} carries on, so it takes no size on this day."</p>
+        continue
+      }
+
       <FigureField label={mob_name(day, mob_id)} sheep={edit @draft[i].sheep}>
+        if @linked.has(mob_id) {
+          <small class="muted">"The whole mob, over all of its days."</small>
+        }
         if is_in_conflict(day, :mob(mob_id)) {
           <small class="danger">"The shearers' counts don't add up to this."</small>
         }
       </FigureField>
     }
-    <button class="primary">"Save sizes"</button>
+    if @carried_on.size < day.mobs.size { <button class="primary">"Save sizes"</button> }
   </form>
 }
 
