@@ -1,16 +1,22 @@
 // A sheet as people read it: worked out, and with a name on each row and column.
-import ./sheet { Cell, Count, Line }
+import ./sheet { Cell, Expected, Line }
+import ./sizing { Sizing }
 import ./working { Working }
 
 pub data Heading { key id: Text, name: Text }
 
-pub data Board { shearers: List<Heading>, mobs: List<Heading>, working: Working }
+pub data Board {
+  shearers: List<Heading>,
+  mobs: List<Heading>,
+  working: Working,
+  sizings: List<Sizing> = [],
+}
 
 pub fn Board.cells_in(self, line: Line) -> List<Cell> {
   @working.sheet.cells.filter(cell => cell.is_in(line))
 }
 
-pub fn Board.total_of(self, line: Line) -> Count? {
+pub fn Board.total_of(self, line: Line) -> Expected? {
   @working.sheet.totals.first_where(total => total.line == line)?.sheep
 }
 

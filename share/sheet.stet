@@ -27,8 +27,11 @@ pub fn Cell.is_in(self, line: Line) -> Bool {
   }
 }
 
-// A shearer's day total, or the farmer's count of a finished mob.
-pub data Total { line: Line, sheep: Count }
+// What a line should add up to. Only a share can be negative.
+pub type Expected = Int where it <= 99_999
+
+// A shearer's day total, the farmer's count of a finished mob, or one day's share of that.
+pub data Total { line: Line, sheep: Expected }
 
 // `totals` has only those that are known.
 pub data Sheet { cells: List<Cell>, totals: List<Total> }

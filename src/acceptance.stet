@@ -1,16 +1,15 @@
 // A boss accepts a day once they've read its reasoning, and reopens one that needs correcting.
 import calls { Seen }
 import server/backend { Staff, Tx }
-import server/private_rows
 import ../share/checking { blank_cells, conflicts, is_settled }
 import ../share/sheet { Sheet }
 import ./access
 import ./access { Viewer }
-import ./day_sheet
 import ./history
 import ./history { Note }
 import ./revisions { revision_of }
 import ./roles { Role }
+import ./shares
 import ./state { Acceptance, Day, State }
 
 // Which version of a day someone was looking at. Every change and every note adds to a day's
@@ -60,7 +59,7 @@ export mutation accept(_: Staff, edit db: State, edit tx: Tx, seen: Seen<Version
   boss = access.writer(db, tx, day_id, :accept)
   seen.check_unchanged(version_of(db, boss), message: changed)
 
-  acceptance = Acceptance(boss.id, tx.now)
+  acceptance = Acceptance(boss.id, tx.now, boss.sizings(db))
   db.days.put(day_id, Day { ..boss.day, acceptance })
   history.record(edit db, edit tx, day_id, "accepted the day")
 
@@ -72,9 +71,7 @@ spec fn is_ready(db: State, day_id: Str, now: Moment) -> Bool {
   db.days.row(day_id) is some(day)
     and day.acceptance is none
     and day.has_begun(now)
-    and is_settled(
-      day_sheet.worked_out(db, day_id, day.shearers, private_rows.read_as(day_id)).sheet
-    )
+    and is_settled(shares.working_of(db, day_id, day).sheet)
 }
 
 fn check_settled(sheet: Sheet) {

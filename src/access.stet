@@ -7,10 +7,12 @@ import server/backend { Tx, User }
 import server/private_rows { Reader }
 import ../share/rates { Rates }
 import ../share/sheet { Count }
+import ../share/sizing { Sizing }
 import ../share/working { Working }
 import ./day_sheet
 import ./links
 import ./roles { Role }
+import ./shares
 import ./state { Card, Day, Entry, max_daily_entries, MobKey, State }
 
 // Someone who has a part in one day. Only this module can make one, so no export can skip the
@@ -219,8 +221,10 @@ pub fn Viewer.may_see_pay_of(self, shearer_id: Str) -> Bool { @is_boss or sheare
 
 // Everyone on a day sees all of its sheet, as they would the board on the shed's wall.
 pub fn Viewer.working(self, db: State) -> Working {
-  day_sheet.worked_out(db, @day_id, @day.shearers, @reader)
+  day_sheet.worked_out(db, @day_id, @day.shearers, @sizings(db), @reader)
 }
+
+pub fn Viewer.sizings(self, db: State) -> List<Sizing> { shares.sizings_of(db, @reader) }
 
 pub fn Viewer.own_card(self, db: State) -> Card { day_sheet.card_of(db, @day_id, @id, @reader) }
 

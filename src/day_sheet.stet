@@ -1,19 +1,26 @@
 // Puts a day's saved figures together as a sheet.
 import server/private_rows { Reader }
 import ../share/checking { is_settled }
-import ../share/sheet { Cell, Count, Figure, Sheet, Total }
+import ../share/sheet { Cell, Count, Expected, Figure, Sheet, Total }
+import ../share/sizing { Sizing }
 import ../share/working { work_out, Working }
 import ./saved_figures {
-  cells_for, fits_saved_total, one_cell_each, saved_cells, saved_figure, saved_totals,
+  cells_for, fits_total, one_cell_each, saved_cells, saved_figure, saved_totals, total_for,
 }
 import ./state { Card, State }
 
 // The sheet is worked out afresh each time, so it always follows the latest figures.
-pub fn worked_out(db: State, day_id: Str, shearers: [Text], reader: Reader) -> Working {
+pub fn worked_out(
+  db: State,
+  day_id: Str,
+  shearers: [Text],
+  sizings: [Sizing],
+  reader: Reader,
+) -> Working {
   // What's worked out is just what was saved, with nothing added and nothing left out.
   claim result == work_out(Sheet {
     cells: saved_cells(db, day_id, shearers),
-    totals: saved_totals(db, day_id, shearers),
+    totals: saved_totals(db, day_id, shearers, sizings),
   })
 
   // Each shearer has one cell for each mob.
@@ -41,23 +48,25 @@ pub fn worked_out(db: State, day_id: Str, shearers: [Text], reader: Reader) -> W
     }
   }
 
-  // A sheet that could be accepted never contradicts a day total or a mob's size that was saved.
+  // A sheet that could be accepted never contradicts a day total, a mob's size or its share of one.
   claim if is_settled(result.sheet) {
     every id in shearers {
-      fits_saved_total(db, day_id, :shearer(id), result.sheet.cells)
+      fits_total(db, day_id, sizings, :shearer(id), result.sheet.cells)
     }
   }
 
   claim if is_settled(result.sheet) {
-    every id in db.mob_ids(day_id) { fits_saved_total(db, day_id, :mob(id), result.sheet.cells) }
+    every id in db.mob_ids(day_id) {
+      fits_total(db, day_id, sizings, :mob(id), result.sheet.cells)
+    }
   }
 
-  work_out(as_saved(db, day_id, shearers, reader))
+  work_out(as_saved(db, day_id, shearers, sizings, reader))
 }
 
-fn as_saved(db: State, day_id: Str, shearers: [Text], reader: Reader) -> Sheet {
+fn as_saved(db: State, day_id: Str, shearers: [Text], sizings: [Sizing], reader: Reader) -> Sheet {
   claim result.cells == saved_cells(db, day_id, shearers)
-  claim result.totals == saved_totals(db, day_id, shearers)
+  claim result.totals == saved_totals(db, day_id, shearers, sizings)
 
   mob_ids = db.mob_ids(day_id)
   var cells = List<Cell>(), totals = List<Total>()
@@ -79,11 +88,20 @@ fn as_saved(db: State, day_id: Str, shearers: [Text], reader: Reader) -> Sheet {
   }
 
   for mob_id in mob_ids {
-    sheep = size_of(db, day_id, mob_id, reader) else continue
+    sheep = mob_total(db, day_id, mob_id, sizings, reader) else continue
     totals.push(Total { line: :mob(mob_id), sheep })
   }
 
   Sheet { cells, totals }
+}
+
+fn mob_total(db: State, day_id: Str, mob_id: Str, sizings: [Sizing], reader: Reader) -> Expected? {
+  claim result == total_for(db, day_id, sizings, :mob(mob_id))
+
+  match sizings.first_where(it => it.mob_id == mob_id) {
+    some(sizing) => sizing.share.map(share => share.sheep())
+    none => try size_of(db, day_id, mob_id, reader)
+  }
 }
 
 pub fn card_of(db: State, day_id: Str, shearer_id: Str, reader: Reader) -> Card {

@@ -1,7 +1,6 @@
 // One day, as someone who has a part in it sees it.
 import time
 import server/backend { Now, User }
-import server/private_rows
 import ../share/board { Board, Heading }
 import ../share/checking { is_settled }
 import ../share/earnings { PayLine }
@@ -11,7 +10,6 @@ import ./acceptance { Status, Version }
 import ./access
 import ./access { Viewer }
 import ./account
-import ./day_sheet
 import ./figures
 import ./figures { MobFigure, Tally }
 import ./mobs
@@ -19,6 +17,7 @@ import ./mobs { EarlierMob, ShownMob }
 import ./owed { is_on_sheet, is_right, may_see_pay, times_paid, Work }
 import ./pay
 import ./revisions { revision_of }
+import ./shares
 import ./state { State }
 
 pub type Action = access.Action
@@ -54,8 +53,7 @@ export query one(user: User, db: State, now: Now, day_id: Text) -> ShownDay {
     result.version.day_id == day_id
       and result.version.revision == revision_of(db, day_id)
       and db.days.row(day_id) is some(day)
-      and result.board.working
-        == day_sheet.worked_out(db, day_id, day.shearers, private_rows.read_as(day_id))
+      and result.board.working == shares.working_of(db, day_id, day)
   }
 
   // A day's own screen pays as a statement does, once its sheet is settled.
@@ -107,5 +105,6 @@ fn board_of(db: State, viewer: Viewer) -> Board {
     shearers: viewer.day.shearers.map(id => Heading { id, name: account.name_of(db, id) }),
     mobs: mobs.of_day(db, viewer).map(mob => Heading { id: mob.id, name: mob.details.name }),
     working: viewer.working(db),
+    sizings: viewer.sizings(db),
   }
 }

@@ -18,14 +18,21 @@ import ./access
 import ./people
 import ./privacy
 import ./routes
+import ./shares
 import ./state { database }
 
-// Only the rules, and a Viewer who has a part in a day, can look inside its private rows.
+// Only the rules, and a Viewer who has a part in a day, can look inside its private rows. The one
+// exception is for a linked mob, which needs its size and its counts from its other days.
 claim never uses private_rows.read_as except [
   access.viewer_for,
   state.State.rules,
   state.State.invariants,
+  shares.whole_size,
+  shares.accepted_cells,
 ]
+
+// Those counts are only given out as sums.
+claim never uses shares.accepted_cells except [shares.sizings_of]
 
 // A day is only accepted by the mutation that checks which version the boss saw.
 claim never uses state.Acceptance.new except [acceptance.accept]

@@ -1,14 +1,13 @@
 // What the claims mean by the pay that's owed. This reads the saved rows for itself, and nothing
 // here runs.
-import server/private_rows
 import ../share/earnings { PayLine }
 import ../share/rates { Rate }
 import ../share/sheet { Cell }
 import ./access { Viewer }
-import ./day_sheet
 import ./pay { Period }
 import ./roles { Role }
 import ./saved_figures { opened }
+import ./shares
 import ./state { State }
 
 // One shearer's sheep from one mob on one day.
@@ -46,7 +45,7 @@ pub spec fn sheep_paid(shearer_id: Str, lines: [PayLine]) -> Int {
 // The line has its own shearer's count, with its mark, at that day's rate for that kind of mob.
 pub spec fn is_right(line: PayLine, db: State) -> Bool {
   day = db.days.row(line.day_id) else return false
-  working = day_sheet.worked_out(db, line.day_id, day.shearers, private_rows.read_as(line.day_id))
+  working = shares.working_of(db, line.day_id, day)
   line.date == day.date
     and has_right_names(line, db)
     and line.rate == saved_rate(db, line.day_id, line.mob_id)

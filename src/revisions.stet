@@ -1,5 +1,6 @@
 // Proves that a revision stands for one state of a day, so that a boss who sends the revision that
 // they saw is deciding on just what they saw. Nothing here runs.
+import ../share/sizing { Sizing }
 import ./saved_figures { saved_cells, saved_totals }
 import ./state { State }
 
@@ -29,12 +30,19 @@ pub proof fn holds_over_many_changes(seen: State, between: State, now: State, da
   claim is_later_or_same(seen, now, day_id)
 }
 
-// The sheet, and so its reasoning, comes from nothing but those rows.
-pub proof fn same_day_has_same_sheet(seen: State, now: State, day_id: Str, shearers: [Text]) {
+// The sheet, and so its reasoning, comes from nothing but those rows and its sizings.
+pub proof fn same_day_has_same_sheet(
+  seen: State,
+  now: State,
+  day_id: Str,
+  shearers: [Text],
+  sizings: [Sizing],
+) {
   require is_same_day(seen, now, day_id)
   require seen.mob_ids(day_id) returns _ and now.mob_ids(day_id) returns _
   claim saved_cells(seen, day_id, shearers) == saved_cells(now, day_id, shearers)
-  claim saved_totals(seen, day_id, shearers) == saved_totals(now, day_id, shearers)
+  claim saved_totals(seen, day_id, shearers, sizings)
+    == saved_totals(now, day_id, shearers, sizings)
 
   same_members_sorted(seen.mob_ids(day_id), now.mob_ids(day_id), (a, b) => a < b)
 }

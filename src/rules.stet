@@ -104,6 +104,13 @@ pub State is saved_state.Stored {
     kept_afresh = tx.keeps_rule("an acceptance is never forged or copied", accepts_afresh)
     proved require kept_afresh
 
+    keeps_shares = days.all_changes(before.days, (day_id, _, new_day) => {
+      acceptance = new_day?.acceptance else return true
+      acceptance.sizings == shares.sizings_of(before, private_rows.read_as(day_id))
+    })
+
+    tx.guard_rule("a day is accepted with the shares that it had", keeps_shares)
+
     is_tidy = days.all_changes(before.days, (day_id, _, new_day) => {
       new_day is not none
         or not (terms.has(day_id) or mobs.count_under(day_id) + history.count_under(day_id) > 0)
@@ -114,9 +121,9 @@ pub State is saved_state.Stored {
     // This works the sheet out again for itself, whatever the mutation did.
     accepts_settled = days.all_changes(before.days, (day_id, _, new_day) => {
       day = new_day else return true
+      sizings = day.acceptance?.sizings else return true
       reader = private_rows.read_as(day_id)
-      day.acceptance is none
-        or is_settled(day_sheet.worked_out(after, day_id, day.shearers, reader).sheet)
+      is_settled(day_sheet.worked_out(after, day_id, day.shearers, sizings, reader).sheet)
     })
 
     kept_settled =
@@ -192,7 +199,7 @@ fn keeps_accepted_days(before: State, after: State) -> Bool {
     and after.cards.all_changes(before.cards, (key, _, _) => before.is_open(key.0))
 }
 
-fn State.is_open(self, day_id: Str) -> Bool { @days.get(day_id)?.acceptance is none }
+pub fn State.is_open(self, day_id: Str) -> Bool { @days.get(day_id)?.acceptance is none }
 
 fn is_recorded(before: State, after: State) -> Bool {
   after.days.all_changes(before.days, (day_id, _, _) => has_new_entry(before, after, day_id))

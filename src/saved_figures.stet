@@ -2,7 +2,8 @@
 // don't share a mistake with the code. Nothing here runs.
 import server/private_rows
 import server/private_rows { Private }
-import ../share/sheet { Cell, Count, Figure, known_part, Line, Sheet, Total }
+import ../share/sheet { Cell, Count, Expected, Figure, known_part, Line, Sheet, Total }
+import ../share/sizing { Sizing }
 import ./state { Card, State }
 
 pub spec fn opened<T>(row: Private<T>?) -> T? {
@@ -38,8 +39,24 @@ pub spec fn saved_total(db: State, day_id: Str, line: Line) -> Count? {
   }
 }
 
-pub spec fn fits_saved_total(db: State, day_id: Str, line: Line, cells: [Cell]) -> Bool {
-  if saved_total(db, day_id, line) is some(sheep) { known_part(cells, line) == sheep }
+// What a line has to add up to. A linked mob's size is never that, and only its share can be.
+pub spec fn total_for(db: State, day_id: Str, sizings: [Sizing], line: Line) -> Expected? {
+  if line is :mob(id) and sizings.first_where(it => it.mob_id == id) is some(sizing) {
+    share = try sizing.share
+    return Expected.of(share.size - share.elsewhere.sheep)
+  }
+
+  try saved_total(db, day_id, line)
+}
+
+pub spec fn fits_total(
+  db: State,
+  day_id: Str,
+  sizings: [Sizing],
+  line: Line,
+  cells: [Cell],
+) -> Bool {
+  if total_for(db, day_id, sizings, line) is some(sheep) { known_part(cells, line) == sheep }
 }
 
 // A cell for each shearer and each mob, with the count that was saved or else a blank.
@@ -50,20 +67,26 @@ pub spec fn saved_cells(db: State, day_id: Str, shearers: [Text]) -> [Cell] {
 }
 
 // Each total that was saved, with the shearers' before the mobs'.
-pub spec fn saved_totals(db: State, day_id: Str, shearers: [Text]) -> [Total] {
-  claim every id in shearers { has_saved_total(result, db, day_id, :shearer(id)) }
-  claim every id in db.mob_ids(day_id) { has_saved_total(result, db, day_id, :mob(id)) }
+pub spec fn saved_totals(db: State, day_id: Str, shearers: [Text], sizings: [Sizing]) -> [Total] {
+  claim every id in shearers { has_saved_total(result, db, day_id, sizings, :shearer(id)) }
+  claim every id in db.mob_ids(day_id) { has_saved_total(result, db, day_id, sizings, :mob(id)) }
 
-  shearers.flat_map(id => total_if_saved(db, day_id, :shearer(id)))
-    + db.mob_ids(day_id).flat_map(id => total_if_saved(db, day_id, :mob(id)))
+  shearers.flat_map(id => total_if_saved(db, day_id, sizings, :shearer(id)))
+    + db.mob_ids(day_id).flat_map(id => total_if_saved(db, day_id, sizings, :mob(id)))
 }
 
-spec fn has_saved_total(totals: [Total], db: State, day_id: Str, line: Line) -> Bool {
-  if saved_total(db, day_id, line) is some(sheep) { totals.has(Total { line, sheep }) }
+spec fn has_saved_total(
+  totals: [Total],
+  db: State,
+  day_id: Str,
+  sizings: [Sizing],
+  line: Line,
+) -> Bool {
+  if total_for(db, day_id, sizings, line) is some(sheep) { totals.has(Total { line, sheep }) }
 }
 
-spec fn total_if_saved(db: State, day_id: Str, line: Line) -> [Total] {
-  if saved_total(db, day_id, line) is some(sheep) { [Total { line, sheep }] } else { [] }
+spec fn total_if_saved(db: State, day_id: Str, sizings: [Sizing], line: Line) -> [Total] {
+  if total_for(db, day_id, sizings, line) is some(sheep) { [Total { line, sheep }] } else { [] }
 }
 
 pub spec fn cells_for(cells: [Cell], shearer_id: Str, mob_id: Str) -> Int {

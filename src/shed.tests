@@ -82,6 +82,9 @@ pub fn Shed.edit_mob(self, editor: TestClient, at: Int, name: Str, kind: Kind) {
 // The day as the boss sees it.
 pub fn Shed.day(self) -> ShownDay { @boss.send(Server.days.one(@day_id)) }
 
+// Its counts row by row, with a * after each that was worked out.
+pub fn Shed.counts(self) -> Text { sheet.counts_of(@day().board.working.sheet.cells) }
+
 // Reads figures as they'd be written on paper, such as "120 ? 200", where a ? is a blank.
 fn figures_in(text: Str) -> List<Count?> {
   text.words().list().map(word => Count.of(try word.to_int()))
@@ -199,4 +202,28 @@ pub fn linked_days() -> (Shed, Shed) {
   tuesday = monday.on_march(2)
   tuesday.carry_on(monday)
   (monday, tuesday)
+}
+
+// Monday is accepted with 380* of the 670 ewes. On Tuesday Mere has 150, which leaves Tom 140*.
+pub fn two_day_shed() -> (Shed, Shed) {
+  (monday, tuesday) = linked_days()
+  monday.settle_monday()
+  tuesday.enter(mere: "150 ?", fay: "670")
+  (monday, tuesday)
+}
+
+// 670 ewes were handed in and accepted on Monday and Tuesday. Thursday has the rest, with no size
+// yet, and some lambs. Tom only knows his total.
+pub fn thursday_shed() -> Shed {
+  (monday, tuesday) = linked_days()
+  monday.enter(mere: "200 ?")
+  _ = monday.hemis().send(monday.tally_call(monday.hemis(), "180 ?"))
+  tuesday.enter(mere: "150 ?", tom: "140 ?")
+  monday.accept()
+  tuesday.accept()
+  thursday = monday.on_march(4)
+  thursday.carry_on(tuesday)
+  _ = thursday.add_mob("Lambs", :lambs)
+  thursday.enter(mere: "60 100 ?", tom: "? ? 170")
+  thursday
 }

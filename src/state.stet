@@ -14,11 +14,13 @@ import server/store
 import ../share/checking { is_settled }
 import ../share/rates { Kind, Rates }
 import ../share/sheet { Count }
+import ../share/sizing { Sizing }
 import ./day_sheet
 import ./links
 import ./revisions
 import ./roles { Role }
 import ./saved_figures { has_count, has_total, opened }
+import ./shares
 
 // A form shows the message that follows each `where`.
 pub type UserName = Text
@@ -47,11 +49,19 @@ pub data Day {
 }
 
 // Other modules can only make one with `new`, and main.stet says who may call that.
-pub type Acceptance { pub readonly boss_id: Text, pub readonly at: Moment }
+pub type Acceptance {
+  pub readonly boss_id: Text,
+  pub readonly at: Moment,
+
+  // All that the sheet took from other days, so that nothing done on those can change it now.
+  pub readonly sizings: List<Sizing> = [],
+}
 
 pub Acceptance is store.Row
 
-pub fn Acceptance.new(boss_id: Str, at: Moment) -> Acceptance { Acceptance { boss_id, at } }
+pub fn Acceptance.new(boss_id: Str, at: Moment, sizings: List<Sizing> = []) -> Acceptance {
+  Acceptance { boss_id, at, sizings }
+}
 
 // The server doesn't know the shed's time zone, so this goes by the first zone to reach the date.
 pub fn Day.has_begun(self, now: Moment) -> Bool { @date <= time.date(now + 14h) }

@@ -367,3 +367,30 @@ test "only a mob's last day has its size" {
     broken is none
   }
 }
+
+fn accept_with(edit db: State, day_id: Str, sizings: List<Sizing>) {
+  _ = db.days.update(day_id, day => { day.acceptance = Acceptance("fay", Moment.epoch(), sizings) })
+}
+
+fn ewes_share(size: Count, elsewhere: Count) -> List<Sizing> {
+  share = sizing.Share { size, elsewhere: sheet.Sum { sheep: elsewhere, is_worked_out: false } }
+  [Sizing { mob_id: "ewes", share }]
+}
+
+// Tuesday is accepted, so Wednesday has a share.
+fn sized_state(size: Count) -> State {
+  var db = linked_state()
+  db.sizes.put(("wed", "ewes"), Private("wed", size))
+  accept_with(edit db, "tue", [])
+  db
+}
+
+test "a day is accepted with the shares that it had" {
+  expect broken_from(sized_state(200), db => accept_with(edit db, "wed", ewes_share(200, 100)))
+    is none
+  wrong: List<List<Sizing>> = [[], [Sizing { mob_id: "ewes", share: none }], ewes_share(250, 150)]
+  for sizings in wrong {
+    expect broken_from(sized_state(250), db => accept_with(edit db, "wed", sizings))
+      == "a day is accepted with the shares that it had"
+  }
+}

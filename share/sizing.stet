@@ -1,0 +1,12 @@
+// How the size of a mob that takes several days bears on one of them.
+import ./sheet { Count, Expected, Sum }
+
+// `elsewhere` is the mob's counts on all of its other days.
+pub data Share { size: Count, elsewhere: Sum } where elsewhere.sheep >= 0
+
+// This is negative if the other days already have more than the whole mob.
+pub fn Share.sheep(self) -> Expected { @size - @elsewhere.sheep }
+
+// A day has one of these for each linked mob that has a size. It has no share unless it is, or was
+// accepted as, the mob's only open day.
+pub data Sizing { key mob_id: Text, share: Share? }

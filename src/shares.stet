@@ -1,0 +1,76 @@
+// Works out a day's share of each mob that takes several days. This is the only place where one
+// day's figures reach another, and all that it lets out is a mob's size and sums of its counts.
+import server/private_rows
+import server/private_rows { Reader }
+import ../share/sheet { Cell, Count, Sum, sum_of }
+import ../share/sizing { Share, Sizing }
+import ../share/working { Working }
+import ./day_sheet
+import ./links
+import ./state { Day, MobKey, State }
+
+// These are for the reader's day. Once that's accepted, it keeps those that it had.
+pub fn sizings_of(db: State, reader: Reader) -> List<Sizing> {
+  day_id = reader.owner
+  if db.days.get(day_id)?.acceptance is some(acceptance) { return acceptance.sizings }
+
+  sized = db.mob_ids(day_id).filter_map(mob_id => sized_mob(db, (day_id, mob_id)))
+  sheets = accepted_sheets(db, sized.filter(mob => mob.is_ready).flat_map(mob => copy mob.others))
+  sized.map(mob => Sizing { mob_id: mob.id, share: share_of(mob, sheets) })
+}
+
+// A linked mob that has a size. It's ready once all of its other days are accepted.
+data SizedMob { id: Text, size: Count, others: List<MobKey>, is_ready: Bool }
+
+fn sized_mob(db: State, key: MobKey) -> SizedMob? {
+  others = links.others(db, key)
+  if others.is_empty() { return none }
+  is_ready = not others.any(other => db.is_open(other.0))
+  SizedMob { id: key.1, size: try whole_size(db, key), others, is_ready }
+}
+
+fn share_of(mob: SizedMob, sheets: Map<Text, List<Cell>>) -> Share? {
+  if not mob.is_ready { return none }
+  sums = mob.others.map(other => shorn_on(sheets, other))
+  elsewhere = Sum {
+    sheep: sums.sum(it => it.sheep),
+    is_worked_out: sums.any(it => it.is_worked_out),
+  }
+
+  Share { size: mob.size, elsewhere }
+}
+
+pub fn whole_size(db: State, key: MobKey) -> Count? {
+  (day_id, mob_id) = links.last(db, key)
+  day_sheet.size_of(db, day_id, mob_id, private_rows.read_as(day_id))
+}
+
+// By day, so that each sheet is only worked out once, however many of these mobs are on it.
+fn accepted_sheets(db: State, mobs: [MobKey]) -> Map<Text, List<Cell>> {
+  var sheets = Map<Text, List<Cell>>()
+  for (day_id, _) in mobs {
+    if not sheets.has(day_id) { sheets[day_id] = accepted_cells(db, day_id) }
+  }
+
+  sheets
+}
+
+pub fn accepted_cells(db: State, day_id: Str) -> List<Cell> {
+  day = db.days.get(day_id) else panic("a linked day isn't deleted")
+  acceptance = day.acceptance else panic("an open day's counts go to no other")
+  reader = private_rows.read_as(day_id)
+  day_sheet.worked_out(db, day_id, day.shearers, acceptance.sizings, reader).sheet.cells
+}
+
+fn shorn_on(sheets: Map<Text, List<Cell>>, key: MobKey) -> Sum {
+  cells = sheets.get(key.0) else panic("its sheet has been worked out")
+  sum_of(cells.filter(cell => cell.mob_id == key.1))
+}
+
+// ## What the claims mean
+
+// A day's sheet, worked out with its shares.
+pub spec fn working_of(db: State, day_id: Str, day: Day) -> Working {
+  reader = private_rows.read_as(day_id)
+  day_sheet.worked_out(db, day_id, day.shearers, sizings_of(db, reader), reader)
+}

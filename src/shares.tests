@@ -1,0 +1,134 @@
+import server/scenarios { kill, start }
+import ../share/earnings { by_shearer }
+import ../share/rates { Rates }
+import ./main { play }
+import ./pay
+import ./setup { Setup }
+import ./shed { linked_days, monday_shed, Shed, thursday_shed, two_day_shed }
+
+with scenarios
+
+fn marked(sum: Sum) -> Text {
+  if sum.is_worked_out { "{sum.sheep}*" } else { "{sum.sheep}" }
+}
+
+// What the day makes of each linked mob's size.
+pub fn sizings_in(shed: Shed) -> List<Text> {
+  shed.day().board.sizings.map(it => match it.share {
+    some(share) => "{share.size} - {marked(share.elsewhere)} = {share.sheep()}"
+    none => "unchecked"
+  })
+}
+
+fn wages(shed: Shed) -> List<Text> {
+  by_shearer(shed.boss.send(Server.pay.statement(none, none)).lines).map(row => {
+    "{row.name} {row.earned.pay}{if row.earned.shorn.is_worked_out { "*" } else { "" }}"
+  })
+}
+
+test "the last day's share fills its blank, and the first day stays as it was accepted" {
+  play(() => {
+    monday = monday_shed()
+    monday.settle_monday()
+    (before, tuesday) = (monday.day(), monday.on_march(2))
+    tuesday.carry_on(monday)
+    tuesday.enter(mere: "150 ?", fay: "670")
+    expect sizings_in(tuesday) == ["670 - 380* = 290"] and tuesday.counts() == "150 140*"
+    tuesday.accept()
+    if each(true, false) {
+      kill()
+      start([])
+    }
+
+    expect sizings_in(tuesday) == ["670 - 380* = 290"]
+    expect wages(monday) == ["Mere 875.00", "Hemi 450.00*", "Tom 350.00*"]
+    expect monday.day().board == before.board and monday.day().pay == before.pay
+  })
+}
+
+test "the size waits while two days are open, and then goes to the one that's left" {
+  play(() => {
+    (monday, tuesday) = linked_days()
+    monday.enter(mere: "200 ?")
+    tuesday.enter(mere: "150 ?", tom: "140 ?", fay: "670")
+    expect sizings_in(monday) == ["unchecked"] and sizings_in(tuesday) == ["unchecked"]
+    expect monday.counts() == "200 ?"
+    tuesday.accept()
+    before = tuesday.day().board
+    expect sizings_in(monday) == ["670 - 290 = 380"] and monday.counts() == "200 180*"
+    monday.accept()
+    expect tuesday.day().board == before
+  })
+}
+
+test "a share of three days fills blanks in turn, or conflicts if it's too small or negative" {
+  play(() => {
+    thursday = thursday_shed()
+    for (size, share) in [(700, 30), (670, 0), (650, -20)] {
+      thursday.enter(fay: "{size} ?")
+      expect sizings_in(thursday) == ["{size} - 670 = {share}"]
+      expect thursday.counts() == "60 100 ? ?"
+      expect thursday.accept() fails e
+        and e.message == "This day can't be accepted until its figures add up."
+    }
+
+    thursday.enter(fay: "800 ?")
+    expect sizings_in(thursday) == ["800 - 670 = 130"] and thursday.counts() == "60 100 70* 100*"
+    thursday.accept()
+    expect "{thursday.day().pay[2..].sum(line => line.pay())}" == "390.00"
+  })
+}
+
+test "a negative share is a conflict, even if the day has no counts or they're all 0" {
+  play(() => {
+    (_, tuesday) = two_day_shed()
+    counts = each("? ?", "0 ?")
+    tuesday.enter(mere: counts, tom: counts, fay: "379")
+    expect tuesday.day().status is :conflict
+    tuesday.enter(fay: "380")
+    expect tuesday.day().status is not :conflict
+  })
+}
+
+test "two days that each need the other keep their blanks until a shearer fills one" {
+  play(() => {
+    (monday, tuesday) = linked_days()
+    monday.enter(mere: "200 ?")
+    tuesday.enter(mere: "150 ?", fay: "670")
+    expect monday.counts() == "200 ?" and tuesday.counts() == "150 ?"
+    tuesday.enter(tom: "140 ?")
+    tuesday.accept()
+    expect monday.counts() == "200 180*"
+  })
+}
+
+test "a mob that was sized as one day's is put right by clearing its size and linking it" {
+  play(() => {
+    monday = monday_shed()
+    monday.settle_monday()
+    tuesday = monday.on_march(2)
+    _ = tuesday.add_mob("Ewes")
+    tuesday.enter(mere: "150 ?", fay: "670")
+    expect tuesday.counts() == "150 520*" and sizings_in(tuesday).is_empty()
+    expect tuesday.link(tuesday.boss, monday) fails e and e.message.contains("has a size")
+    tuesday.enter(fay: "?")
+    expect tuesday.link(tuesday.fay, monday) fails e and e.message.contains("only the crew boss")
+
+    early = tuesday.sizes_call("290")
+    tuesday.link(tuesday.boss, monday)
+    expect tuesday.fay.send(early) fails e and e.code == "changed_elsewhere"
+    tuesday.enter(fay: "670")
+    expect tuesday.counts() == "150 140*"
+    expect tuesday.link(tuesday.boss, none) fails e and e.message.contains("has a size")
+  })
+}
+
+test "each sheep is paid at the rate and the kind of the day that it was shorn" {
+  play(() => {
+    (_, tuesday) = two_day_shed()
+    tuesday.set_up(Setup { ..tuesday.setup, rates: Rates { sheep: 9.00, lambs: 3.00, rams: 9.00 } })
+    tuesday.edit_mob(tuesday.boss, 0, "Ewes", :lambs)
+    tuesday.accept()
+    expect wages(tuesday) == ["Mere 950.00", "Hemi 450.00*", "Tom 420.00*"]
+  })
+}
