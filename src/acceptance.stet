@@ -1,5 +1,6 @@
 // A boss accepts a day once they've read its reasoning, and reopens one that needs correcting.
 import calls { Seen }
+import zone
 import server/backend { Staff, Tx }
 import ../share/checking { blank_cells, conflicts, is_settled }
 import ../share/sheet { Sheet }
@@ -95,6 +96,18 @@ export mutation reopen(_: Staff, edit db: State, edit tx: Tx, seen: Seen<Version
   day_id = seen.value.day_id
   boss = access.writer(db, tx, day_id, :reopen)
   seen.check_unchanged(version_of(db, boss), message: changed)
+  check_no_share_rests_on(db, day_id)
   db.days.put(day_id, Day { ..boss.day, acceptance: none })
   history.record(edit db, edit tx, day_id, "reopened the day", [reason])
+}
+
+fn check_no_share_rests_on(db: State, day_id: Str) {
+  // One of these may have a share that rests on another, so the last to be accepted comes first.
+  first = shares.days_resting_on(db, day_id)
+      .max_by(day => day.acceptance?.at else panic("only an accepted day keeps a share"))
+    else return
+  date = zone.format("%A, %B %-d, %Y", first.date.start_of_day())
+  fail calls.invalid(
+    "Reopen {date}, at {first.farm} first. Its share of a mob was worked out from this day's counts."
+  )
 }

@@ -32,7 +32,7 @@ claim never uses private_rows.read_as except [
 ]
 
 // Those counts are only given out as sums.
-claim never uses shares.accepted_cells except [shares.sizings_of]
+claim never uses shares.accepted_cells except [shares.sizings_of, state.State.rules]
 
 // A day is only accepted by the mutation that checks which version the boss saw.
 claim never uses state.Acceptance.new except [acceptance.accept]

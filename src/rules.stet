@@ -111,6 +111,12 @@ pub State is saved_state.Stored {
 
     tx.guard_rule("a day is accepted with the shares that it had", keeps_shares)
 
+    shares_stand = days.all_changes(before.days, (day_id, _, _) => {
+      before.is_open(day_id) or shares.days_resting_on(before, day_id).is_empty()
+    })
+
+    tx.guard_rule("a day stays accepted while another's share rests on it", shares_stand)
+
     is_tidy = days.all_changes(before.days, (day_id, _, new_day) => {
       new_day is not none
         or not (terms.has(day_id) or mobs.count_under(day_id) + history.count_under(day_id) > 0)
@@ -129,6 +135,8 @@ pub State is saved_state.Stored {
     kept_settled =
       tx.keeps_rule("a day is only accepted with no blank and no conflict", accepts_settled)
     proved require kept_settled
+
+    tx.guard_rule("a finished mob's counts add up to its size", finished_mobs_add_up(before, after))
   }
 
   // invariants.stet has what these mean.
@@ -183,6 +191,29 @@ fn keeps_names_apart(before: State, after: State, accounts: Members) -> Bool {
   })
 
   new_names_are_free and newcomers_names_are_free
+}
+
+// This is the harm that the rules on shares are there to stop, so it adds the counts up for itself.
+fn finished_mobs_add_up(before: State, after: State) -> Bool {
+  after.days.all_changes(before.days, (day_id, _, _) => {
+    var sheets = Map<Text, List<Cell>>()
+    for mob_id in after.mob_ids(day_id) {
+      key: MobKey = (day_id, mob_id)
+      whole = links.others(after, key) + [copy key]
+      if whole.size == 1 or whole.any(it => after.is_open(it.0)) { continue }
+      size = shares.whole_size(after, key) else continue
+      for (id, _) in whole {
+        if not sheets.has(id) { sheets[id] = shares.accepted_cells(after, id) }
+      }
+
+      if whole.sum(it => sheep_in(sheets.get(it.0) else panic("it was just added"), :mob(it.1)))
+          != size {
+        return false
+      }
+    }
+
+    true
+  })
 }
 
 // All that can happen to an accepted day is that it's reopened.

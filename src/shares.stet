@@ -40,6 +40,16 @@ fn share_of(mob: SizedMob, sheets: Map<Text, List<Cell>>) -> Share? {
   Share { size: mob.size, elsewhere }
 }
 
+// The days that were accepted with a share which takes off some of this day's counts.
+pub fn days_resting_on(db: State, day_id: Str) -> List<Day> {
+  others = db.mob_ids(day_id).flat_map(mob_id => links.others(db, (day_id, mob_id)))
+  others.filter_map(((other_id, mob_id)) => {
+    day = try db.days.get(other_id)
+    sizings = try day.acceptance?.sizings
+    if sizings.any(it => it.mob_id == mob_id and it.share is not none) { day } else { none }
+  })
+}
+
 pub fn whole_size(db: State, key: MobKey) -> Count? {
   (day_id, mob_id) = links.last(db, key)
   day_sheet.size_of(db, day_id, mob_id, private_rows.read_as(day_id))

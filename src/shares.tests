@@ -2,6 +2,7 @@ import server/scenarios { kill, start }
 import ../share/earnings { by_shearer }
 import ../share/rates { Rates }
 import ./main { play }
+import ./mobs
 import ./pay
 import ./setup { Setup }
 import ./shed { linked_days, monday_shed, Shed, thursday_shed, two_day_shed }
@@ -130,5 +131,89 @@ test "each sheep is paid at the rate and the kind of the day that it was shorn" 
     tuesday.edit_mob(tuesday.boss, 0, "Ewes", :lambs)
     tuesday.accept()
     expect wages(tuesday) == ["Mere 950.00", "Hemi 450.00*", "Tom 420.00*"]
+  })
+}
+
+// ## Reopening
+
+fn reopen_first(date: Str) -> Text {
+  "Reopen {date}, 2027, at Glenorchy first. Its share of a mob was worked out from this day's counts."
+}
+
+test "a day can't be reopened while another's share rests on it, and the share goes when it is" {
+  play(() => {
+    (monday, tuesday) = two_day_shed()
+    tuesday.accept()
+    expect monday.reopen() fails e and e.message == reopen_first("Tuesday, March 2")
+    tuesday.reopen()
+    expect tuesday.counts() == "150 140*"
+    monday.reopen()
+    expect tuesday.counts() == "150 ?"
+  })
+}
+
+test "the day to reopen first is the one with the share, even if it's the earlier" {
+  play(() => {
+    (monday, tuesday) = linked_days()
+    monday.enter(mere: "200 ?")
+    tuesday.enter(mere: "150 ?", tom: "140 ?", fay: "670")
+    tuesday.accept()
+    monday.accept()
+    expect tuesday.reopen() fails e and e.message == reopen_first("Monday, March 1")
+    monday.reopen()
+    tuesday.reopen()
+  })
+}
+
+test "a middle day takes the share if it's left open, and then holds the days on both sides" {
+  play(() => {
+    (monday, tuesday) = linked_days()
+    thursday = monday.on_march(4)
+    thursday.carry_on(tuesday)
+    thursday.enter(mere: "60 ?", tom: "70 ?", fay: "800")
+    thursday.accept()
+    tuesday.enter(mere: "150 ?")
+    expect sizings_in(tuesday) == ["unchecked"]
+    monday.settle_monday()
+    expect sizings_in(tuesday) == ["800 - 510* = 290"] and tuesday.counts() == "150 140*"
+    tuesday.accept()
+    for day in [monday, thursday] {
+      expect day.reopen() fails e and e.message == reopen_first("Tuesday, March 2")
+    }
+  })
+}
+
+test "a count that came from one mob's share goes into another's, and they're reopened in turn" {
+  play(() => {
+    (monday, tuesday) = linked_days()
+    monday.settle_monday()
+    lambs = mobs.Details {
+      name: "Lambs",
+      kind: :lambs,
+      carries_on: tuesday.add_mob("Lambs", :lambs),
+    }
+
+    tuesday.enter(mere: "150 10 ?", tom: "? ? 160", fay: "670 ?")
+    tuesday.accept()
+    thursday = monday.on_march(4)
+    _ = thursday.fay.send(Server.mobs.add(thursday.day_id, lambs))
+    thursday.enter(mere: "50 ?", fay: "100")
+    expect sizings_in(thursday) == ["100 - 30* = 70"] and thursday.counts() == "50 20*"
+    thursday.accept()
+
+    expect monday.reopen() fails e and e.message == reopen_first("Tuesday, March 2")
+    expect tuesday.reopen() fails e and e.message == reopen_first("Thursday, March 4")
+    for day in [thursday, tuesday, monday] { day.reopen() }
+  })
+}
+
+test "the days of a mob that has no size are reopened in any order" {
+  play(() => {
+    (monday, tuesday) = linked_days()
+    monday.settle_monday()
+    tuesday.enter(mere: "150 ?", tom: "140 ?")
+    tuesday.accept()
+    monday.reopen()
+    expect tuesday.day().status is :accepted
   })
 }

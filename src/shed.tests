@@ -131,6 +131,10 @@ pub fn Shed.accepting(self) -> ExportCall<()> { Server.acceptance.accept(Seen.of
 
 pub fn Shed.accept(self) { @boss.send(@accepting()) }
 
+pub fn Shed.reopen(self) {
+  @boss.send(Server.acceptance.reopen(Seen.of(@day().version), "A recount"))
+}
+
 // A day of a realistic size, on which three counts have to be worked out in turn.
 pub fn busy_shed() -> Shed {
   var shed = open_shed()

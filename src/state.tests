@@ -394,3 +394,30 @@ test "a day is accepted with the shares that it had" {
       == "a day is accepted with the shares that it had"
   }
 }
+
+test "a day stays accepted while another's share rests on it" {
+  var before = sized_state(200)
+  expect broken_from(before, db => db.days.put("tue", day_on(1))) is none
+  accept_with(edit before, "wed", ewes_share(200, 100))
+  expect broken_from(before, db => db.days.put("wed", day_on(2))) is none
+  expect broken_from(before, db => db.days.put("tue", day_on(1)))
+    == "a day stays accepted while another's share rests on it"
+}
+
+// Accepting two days at once gets past the other rules, since neither of them had a share.
+test "a finished mob's counts add up to its size" {
+  var before = linked_state()
+  size = Count(each(199, 200, 201))
+  before.sizes.put(("wed", "ewes"), Private("wed", size))
+  broken = broken_from(before, db => {
+    for id in ["tue", "wed"] {
+      accept_with(edit db, id, [Sizing { mob_id: "ewes", share: none }])
+    }
+  })
+
+  expect if size == 200 {
+    broken is none
+  } else {
+    broken == "a finished mob's counts add up to its size"
+  }
+}
