@@ -2,8 +2,11 @@
 import calls { Seen }
 import zone
 import server/backend { Staff, Tx }
+import server/private_rows
+import server/store
 import ../share/checking { blank_cells, conflicts, is_settled }
 import ../share/sheet { Sheet }
+import ../share/sizing { Sizing }
 import ./access
 import ./access { Viewer }
 import ./history
@@ -14,11 +17,23 @@ import ./shares
 import ./state { Acceptance, Day, State }
 
 // Which version of a day someone was looking at. Every change and every note adds to a day's
-// history, so its length will do for a revision.
-pub data Version { day_id: Text, revision: Int }
+// history, so its length will do for a revision. The rest is for what other days do to its sheet.
+pub data Version { day_id: Text, revision: Int, sizings: List<Sizing>, share_changes: Int? }
 
 pub fn version_of(db: State, viewer: Viewer) -> Version {
-  Version { day_id: viewer.day_id, revision: db.history.count_under(viewer.day_id) }
+  Version {
+    day_id: viewer.day_id,
+    revision: db.history.count_under(viewer.day_id),
+    sizings: viewer.sizings(db),
+    share_changes: viewer.share_changes(db),
+  }
+}
+
+// It's the version that a boss would be sent now.
+pub spec fn Version.is_present(self, db: State) -> Bool {
+  @revision == revision_of(db, @day_id)
+    and @sizings == shares.sizings_of(db, private_rows.read_as(@day_id))
+    and @share_changes == db.share_changes.row(@day_id)
 }
 
 pub table Status | label: Str {
@@ -44,16 +59,23 @@ export mutation accept(_: Staff, edit db: State, edit tx: Tx, seen: Seen<Version
   // A boss can accept a day just when they've seen its present version, and that's fit to accept.
   claim succeeds
     == (tx.role >= Role.boss.rank()
-      and seen.value.revision == revision_of(old db, id)
+      and seen.value.is_present(old db)
       and is_ready(old db, id, tx.now))
 
-  // It accepts that day as it stood, in their name, and changes no other.
+  // It accepts that day as it stood, in their name and with the shares that they saw, and changes
+  // no other.
   claim if succeeds {
     db.days.row(id) is some(day)
       and (day.acceptance?.boss_id, day.acceptance?.at) == (some(tx.user_id), some(tx.now))
+      and day.acceptance?.sizings == seen.value.sizings
       and (old db).days.row(id) == Day { ..day, acceptance: none }
       and db.days.differs_only_at((old db).days, id)
-      and identical(db, State { ..old db, days: db.days, history: db.history })
+      and identical(db, State {
+        ..old db,
+        days: db.days,
+        history: db.history,
+        share_changes: db.share_changes,
+      })
   }
 
   day_id = seen.value.day_id
@@ -61,6 +83,8 @@ export mutation accept(_: Staff, edit db: State, edit tx: Tx, seen: Seen<Version
   seen.check_unchanged(version_of(db, boss), message: changed)
 
   acceptance = Acceptance(boss.id, tx.now, boss.sizings(db))
+  waiting = shares.days_waiting_on(db, day_id)
+  count_changes(edit db.share_changes, waiting)
   db.days.put(day_id, Day { ..boss.day, acceptance })
   history.record(edit db, edit tx, day_id, "accepted the day")
 
@@ -89,16 +113,20 @@ fn check_settled(sheet: Sheet) {
 }
 
 export mutation reopen(_: Staff, edit db: State, edit tx: Tx, seen: Seen<Version>, reason: Note) {
-  claim if succeeds {
-    seen.value.revision == revision_of(old db, seen.value.day_id)
-  }
+  claim if succeeds { seen.value.is_present(old db) }
 
   day_id = seen.value.day_id
   boss = access.writer(db, tx, day_id, :reopen)
   seen.check_unchanged(version_of(db, boss), message: changed)
   check_no_share_rests_on(db, day_id)
+  waiting = shares.days_waiting_on(db, day_id)
+  count_changes(edit db.share_changes, waiting)
   db.days.put(day_id, Day { ..boss.day, acceptance: none })
   history.record(edit db, edit tx, day_id, "reopened the day", [reason])
+}
+
+fn count_changes(edit counts: store.Table<Text, Int>, day_ids: [Text]) {
+  for id in day_ids { counts.put(id, (counts.get(id) else 0) + 1) }
 }
 
 fn check_no_share_rests_on(db: State, day_id: Str) {

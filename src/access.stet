@@ -226,6 +226,11 @@ pub fn Viewer.working(self, db: State) -> Working {
 
 pub fn Viewer.sizings(self, db: State) -> List<Sizing> { shares.sizings_of(db, @reader) }
 
+// This tells how often other days were reopened, and only a boss needs it.
+pub fn Viewer.share_changes(self, db: State) -> Int? {
+  if @is_boss { db.share_changes.get(@day_id) } else { none }
+}
+
 pub fn Viewer.own_card(self, db: State) -> Card { day_sheet.card_of(db, @day_id, @id, @reader) }
 
 pub fn Viewer.mob_size(self, db: State, mob_id: Str) -> Count? {

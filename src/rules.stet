@@ -10,7 +10,7 @@ pub State is saved_state.Stored {
 
   fn rules(before: State, after: State, edit tx: saved_state.Tx) {
     // A new table won't compile until it's listed here.
-    State { names, days, terms, mobs, sizes, cards, history } = after
+    State { names, days, terms, mobs, sizes, cards, history, share_changes } = after
     is_boss = tx.role >= Role.boss.rank()
 
     only_own_name = names.all_changes(before.names, (member_id, _, _) => member_id == tx.user_id)
@@ -111,6 +111,12 @@ pub State is saved_state.Stored {
 
     tx.guard_rule("a day is accepted with the shares that it had", keeps_shares)
 
+    counts_up = share_changes.all_changes(before.share_changes, (day_id, was, now) => {
+      (now else 0) > (was else 0) or not days.has(day_id)
+    })
+
+    tx.guard_rule("a change of share is never forgotten", counts_up)
+
     shares_stand = days.all_changes(before.days, (day_id, _, _) => {
       before.is_open(day_id) or shares.days_resting_on(before, day_id).is_empty()
     })
@@ -119,7 +125,9 @@ pub State is saved_state.Stored {
 
     is_tidy = days.all_changes(before.days, (day_id, _, new_day) => {
       new_day is not none
-        or not (terms.has(day_id) or mobs.count_under(day_id) + history.count_under(day_id) > 0)
+        or not (terms.has(day_id)
+          or share_changes.has(day_id)
+          or mobs.count_under(day_id) + history.count_under(day_id) > 0)
     })
 
     tx.guard_rule("a day that's deleted leaves no rows behind", is_tidy)

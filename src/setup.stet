@@ -106,6 +106,7 @@ export mutation delete(_: Staff, edit db: State, edit tx: Tx, seen: Seen<Version
   seen.check_unchanged(acceptance.version_of(db, boss))
   db.days.remove(day_id)
   db.terms.remove(day_id)
+  db.share_changes.remove(day_id)
   _ = db.mobs.remove_range(:under(day_id))
   _ = db.history.remove_range(:under(day_id))
 }

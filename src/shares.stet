@@ -50,6 +50,15 @@ pub fn days_resting_on(db: State, day_id: Str) -> List<Day> {
   })
 }
 
+// The open days that get a share when this day is accepted, and lose it when it's reopened.
+pub fn days_waiting_on(db: State, day_id: Str) -> List<Text> {
+  db.mob_ids(day_id).filter_map(mob_id => {
+    key: MobKey = (day_id, mob_id)
+    [(other_id, _)] = links.others(db, key).filter(other => db.is_open(other.0)) else return none
+    if links.has_size(db, key) { copy other_id } else { none }
+  })
+}
+
 pub fn whole_size(db: State, key: MobKey) -> Count? {
   (day_id, mob_id) = links.last(db, key)
   day_sheet.size_of(db, day_id, mob_id, private_rows.read_as(day_id))

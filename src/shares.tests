@@ -1,9 +1,14 @@
+import calls { ExportCall, Seen }
+import tasks
 import server/scenarios { kill, start }
 import ../share/earnings { by_shearer }
 import ../share/rates { Rates }
+import ./acceptance
+import ./history
 import ./main { play }
 import ./mobs
 import ./pay
+import ./people { invited }
 import ./setup { Setup }
 import ./shed { linked_days, monday_shed, Shed, thursday_shed, two_day_shed }
 
@@ -215,5 +220,91 @@ test "the days of a mob that has no size are reopened in any order" {
     tuesday.accept()
     monday.reopen()
     expect tuesday.day().status is :accepted
+  })
+}
+
+// ## Accepting what was seen
+
+test "a boss can't accept a share that another boss has since changed" {
+  play(() => {
+    (monday, tuesday) = two_day_shed()
+    stale = tuesday.accepting()
+    beas = Shed { ..monday, boss: invited("Bea", :boss).0 }
+    beas.reopen()
+    beas.enter(mere: "210 ?")
+    beas.accept()
+    expect tuesday.boss.send(stale) fails e and e.code == "changed_elsewhere"
+    expect sizings_in(tuesday) == ["670 - 390* = 280"] and tuesday.counts() == "150 130*"
+    tuesday.accept()
+  })
+}
+
+test "a boss looks again if a share appears or goes, even if it's back to what they saw" {
+  play(() => {
+    (monday, tuesday) = two_day_shed()
+    tuesday.enter(tom: "140 ?")
+    var seen: List<ExportCall<()>> = [tuesday.accepting()]
+    for turn in 0..3 {
+      if turn == 1 { monday.accept() } else { monday.reopen() }
+      for stale in seen {
+        expect tuesday.boss.send(stale) fails e and e.code == "changed_elsewhere"
+      }
+
+      seen.push(tuesday.accepting())
+    }
+
+    tuesday.accept()
+  })
+}
+
+test "a boss looks again if a size comes in that they haven't been told is unchecked" {
+  play(() => {
+    (monday, tuesday) = linked_days()
+    monday.settle_monday()
+    monday.reopen()
+    stale = monday.accepting()
+    tuesday.enter(fay: "670")
+    expect monday.boss.send(stale) fails e and e.code == "changed_elsewhere"
+  })
+}
+
+test "what happens on another day doesn't hold a boss up if it leaves this day's sheet alone" {
+  play(() => {
+    (monday, tuesday) = linked_days()
+    is_sized = each(true, false)
+    tuesday.enter(mere: "150 ?", tom: "140 ?", fay: if is_sized { "670" } else { "?" })
+    accepting = tuesday.accepting()
+    monday.mere.send(Server.history.add_note(monday.day_id, "I'm recounting."))
+    if is_sized { monday.enter(mere: "200 ?") } else { monday.settle_monday() }
+    tuesday.boss.send(accepting)
+  })
+}
+
+test "a day that once had a share can still be deleted" {
+  play(() => {
+    (monday, tuesday) = two_day_shed()
+    monday.reopen()
+    tuesday.enter(mere: "? ?", fay: "?")
+    tuesday.boss.send(Server.setup.delete(Seen.of(tuesday.day().version)))
+  })
+}
+
+test "if one day is accepted just as the other is accepted or reopened, only one goes through" {
+  play(() => {
+    (monday, tuesday) = two_day_shed()
+    var mondays = Server.acceptance.reopen(Seen.of(monday.day().version), "A recount")
+    if each(true, false) {
+      // Each day is fit by itself, but together they don't come to the size.
+      monday.reopen()
+      tuesday.enter(tom: "1 ?")
+      mondays = monday.accepting()
+    }
+
+    racing = [mondays, tuesday.accepting()]
+    simulate(only: [], () => {
+      replies = tasks.map_index(2, i => monday.boss.post_call(racing[i]))
+      expect replies.count(reply => reply.status() == 200) == 1
+      expect replies.all(reply => reply.status() < 500)
+    })
   })
 }

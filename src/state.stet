@@ -160,6 +160,10 @@ pub type State {
 
   // By day and shearer.
   pub cards: store.Table<(Text, Text), Private<Card>, store.InMemory, CardIndexes> = store.Table(),
+
+  // By day: how often another day's being accepted or reopened has given it a share, or taken one
+  // away. That can't go in its history, where its shearers would see who did it and when.
+  pub share_changes: store.Table<Text, Int> = store.Table(),
 }
 
 pub State is store.Tables

@@ -421,3 +421,12 @@ test "a finished mob's counts add up to its size" {
     broken == "a finished mob's counts add up to its size"
   }
 }
+
+test "a change of share is never forgotten" {
+  rule = "a change of share is never forgotten"
+  var before = linked_state()
+  before.share_changes.put("wed", 2)
+  expect broken_from(before, db => db.share_changes.put("wed", 3)) is none
+  expect broken_from(before, db => db.share_changes.put("wed", 1)) == rule
+  expect broken_from(before, db => db.share_changes.remove("wed")) == rule
+}
