@@ -137,6 +137,63 @@ test "a new name or kind is only for its own day, and keeps the link" {
   })
 }
 
+test "the farmer picks an earlier mob, whose name and kind a new one starts with" with test_tabs {
+  play(() => {
+    monday = monday_shed()
+    expect not monday.fay.open_tab(monday.path()).is_visible("Carries on")
+    (rams, thursday) = (monday.on_march(2).add_mob("Old rams", :rams), monday.on_march(4))
+    tab = thursday.fay.open_tab(thursday.path())
+    expect tab.texts(css(".link-field option"))
+      == ["No earlier mob", "Old rams, Mar 2, 2027", "Ewes, Mar 1, 2027"]
+    tab.type("Carries on", rams)
+    tab.click("Add mob")
+    tab.type("New mob", "Hoggets")
+    tab.click("Add mob")
+    expect thursday.day().mobs.map(mob => copy mob.details) == [
+      mobs.Details { name: "Old rams", kind: :rams, carries_on: rams },
+      mobs.Details { name: "Hoggets", kind: :sheep },
+    ]
+  })
+}
+
+test "a mob's editor makes a link, keeps it through a renaming, and undoes it" with test_tabs {
+  play(() => {
+    monday = monday_shed()
+    tuesday = monday.on_march(2)
+    _ = tuesday.add_mob("The rest", :lambs)
+    tab = tuesday.fay.open_tab(tuesday.path())
+    tab.click("Edit The rest")
+    tab.type("Now carries on", monday.first_mob())
+    tab.click("Save mob")
+    tab.click("Edit The rest")
+    tab.type("Mob's name", "Ewes")
+    tab.click("Save mob")
+    expect tuesday.day().mobs[0].details
+      == mobs.Details { name: "Ewes", kind: :lambs, carries_on: monday.first_mob() }
+    tab.click("Edit Ewes")
+    tab.type("Now carries on", "")
+    tab.click("Save mob")
+    expect link_of(tuesday) is none
+  })
+}
+
+test "if the mob that was picked stops being offered, the new one isn't added without its link"
+    with test_tabs {
+  play(() => {
+    monday = monday_shed()
+    tuesday = monday.on_march(2)
+    tab = tuesday.boss.open_tab(tuesday.path())
+    tab.type("Carries on", monday.first_mob())
+    monday.enter(fay: "380")
+    wait(each(0s, 15s))
+    tab.click("Add mob")
+    expect tuesday.day().mobs.is_empty() and tab.count(css(".field-error, .form-error")) == 1
+    tab.type("Carries on", "")
+    tab.click("Add mob")
+    expect link_of(tuesday) is none
+  })
+}
+
 // ## What a link keeps in place
 
 type Upset =

@@ -63,7 +63,7 @@ view SideColumn(day: ShownDay) {
       <div class="own-part"><SizesForm day={day}/></div>
     }
     if day.allowed.has(:list_mobs) {
-      <MobsCard day_id={day.id} listed={day.mobs} new_mob_refusal={day.new_mob_refusal}/>
+      <MobsCard day_id={day.id} listed={day.mobs} earlier={day.earlier_mobs} new_mob_refusal={day.new_mob_refusal}/>
     }
     if day.rates is some(rates) {
       <PayCard rates={rates} lines={day.pay} is_accepted={day.status is :accepted}/>

@@ -4,3 +4,5 @@
 .editor > label { grid-column: 1 / -1 }
 .mobs > li { gap: 0.25rem; overflow-wrap: anywhere }
 .mob-form > button { align-self: end }
+.link-field { grid-column: 1 / -1; min-width: 0 }
+.link-field select { width: 100%; min-width: 0 }
