@@ -1,6 +1,6 @@
 // A sheet as people read it: worked out, and with a name on each row and column.
 import ./sheet { Cell, Expected, Line }
-import ./sizing { Sizing }
+import ./sizing { Share, Sizing }
 import ./working { Working }
 
 pub data Heading { key id: Text, name: Text }
@@ -20,6 +20,15 @@ pub fn Board.total_of(self, line: Line) -> Expected? {
   @working.sheet.totals.first_where(total => total.line == line)?.sheep
 }
 
+pub fn Board.share_of(self, line: Line) -> Share? {
+  @sizings.first_where(it => line == :mob(it.mob_id))?.share
+}
+
+// The linked mobs whose size is known, but isn't used on this day.
+pub fn Board.unchecked(self) -> List<Line> {
+  @sizings.filter(it => it.share is none).map(it => Line.mob(it.mob_id))
+}
+
 // The number of the step that filled this cell, counting from 1.
 pub fn Board.step_for(self, cell: Cell) -> Int? {
   @working.steps.find_where(step => @working.sheet.cells[step.at] == cell).map(at => at + 1)
@@ -37,7 +46,8 @@ pub fn Board.name_of(self, line: Line) -> Text {
 // The shearers with no day total, and then the mobs with no size.
 pub fn Board.missing_totals(self) -> List<Line> {
   lines = @shearers.map(it => Line.shearer(it.id)) + @mobs.map(it => Line.mob(it.id))
-  lines.filter(line => @total_of(line) is none)
+  unchecked = @unchecked()
+  lines.filter(line => @total_of(line) is none and not unchecked.has(line))
 }
 
 // A total that filled a blank is bound to add up, so only the others are any check on the sheet.

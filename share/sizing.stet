@@ -7,6 +7,9 @@ pub data Share { size: Count, elsewhere: Sum } where elsewhere.sheep >= 0
 // This is negative if the other days already have more than the whole mob.
 pub fn Share.sheep(self) -> Expected { @size - @elsewhere.sheep }
 
+// A share always comes from subtraction, even if every count in it was handed in.
+pub fn Share.sum(self) -> Sum { Sum { sheep: @sheep(), is_worked_out: true } }
+
 // A day has one of these for each linked mob that has a size. It has no share unless it is, or was
 // accepted as, the mob's only open day.
 pub data Sizing { key mob_id: Text, share: Share? }

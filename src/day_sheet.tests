@@ -100,7 +100,7 @@ test "a day with no mobs says how to start" {
 
 // ## The reasoning
 
-fn reasoning(tab: BrowserTab, part: Str) -> List<Text> {
+pub fn reasoning(tab: BrowserTab, part: Str) -> List<Text> {
   tab.texts(css(".{part} h3, .{part} p, .{part} dt, .{part} dd"))
 }
 

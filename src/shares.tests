@@ -1,9 +1,11 @@
 import calls { ExportCall, Seen }
 import tasks
+import test_tabs { BrowserTab, css }
 import server/scenarios { kill, start }
 import ../share/earnings { by_shearer }
 import ../share/rates { Rates }
 import ./acceptance
+import ./day_sheet { reasoning, row }
 import ./history
 import ./main { play }
 import ./mobs
@@ -306,5 +308,87 @@ test "if one day is accepted just as the other is accepted or reopened, only one
       expect replies.count(reply => reply.status() == 200) == 1
       expect replies.all(reply => reply.status() < 500)
     })
+  })
+}
+
+// ## Through the page
+
+// The foot of the first mob's column.
+fn foot(tab: BrowserTab) -> Text { tab.texts(css(".paper tfoot td:nth-child(2) > *")).join(" ") }
+
+fn all_reasoning(shed: Shed) -> List<Text> { reasoning(shed.boss.open_tab(shed.path()), "part") }
+
+test "the sheet and the reasoning show the subtraction, and the first day's reasoning stays"
+    with test_tabs {
+  play(() => {
+    monday = monday_shed()
+    monday.settle_monday()
+    (before, tuesday) = (all_reasoning(monday), monday.on_march(2))
+    tuesday.carry_on(monday)
+    tuesday.enter(mere: "150 ?", fay: "670")
+    tab = tuesday.tom.open_tab(tuesday.path())
+    expect foot(tab) == "670 − 380* = 290* adds up" and row(tab, 2) == ["140*", "(140*)"]
+    expect tab.texts(css(".equation")) == [
+      "670 whole mob − 380* other days = 290* this day's share",
+      "290* this day's share − 150 Mere = 140* Tom",
+    ]
+    expect tab.is_visible("It was the only blank left in this day's share of Ewes.")
+
+    tuesday.accept()
+    expect all_reasoning(monday) == before
+    office = monday.boss.open_tab(monday.path())
+    expect foot(office) == "(380*) carries on"
+    office.click("Reopen…")
+    office.type("Why?", "A recount")
+    office.click("Reopen")
+    expect office.is_visible(reopen_first("Tuesday, March 2"))
+  })
+}
+
+test "the boss is told that a waiting size is unchecked, and that day's reasoning then stays"
+    with test_tabs {
+  play(() => {
+    (monday, tuesday) = linked_days()
+    monday.enter(mere: "200 ?")
+    tuesday.enter(mere: "150 150", tom: "140 140", fay: "670")
+    expect all_reasoning(monday)
+      == ["Hemi", "Ewes", "Subtraction could go further with Hemi's day total."]
+    office = tuesday.boss.open_tab(tuesday.path())
+    expect foot(office) == "(290) not checked"
+    unchecked = "This day's counts haven't been checked against the mob size for Ewes."
+    before = reasoning(office, "part")
+    expect before == [
+      "Every count was handed in, and they agree with Mere's day total and Tom's day total.",
+      unchecked,
+    ]
+    office.click("Accept the day")
+    expect office.is_visible("{unchecked} Its figures will be locked, and will count toward pay.")
+    office.click("Accept")
+
+    office.visit(monday.path())
+    expect foot(office) == "670 − 290 = 380* adds up" and row(office, 2) == ["180*", "(180*)"]
+    monday.accept()
+    expect all_reasoning(tuesday) == before
+  })
+}
+
+test "a share that's too small, or negative, is explained" with test_tabs {
+  play(() => {
+    thursday = thursday_shed()
+    thursday.enter(fay: "700 ?")
+    tab = thursday.boss.open_tab(thursday.path())
+    expect foot(tab) == "700 − 670 = 30* counts 30 over"
+    expect reasoning(tab, "conflicts") == [
+      "Tom's count for Ewes would be negative",
+      "The other counts already come to more than this day's share of Ewes, which is 30*.",
+      "30* this day's share − 60 Mere = -30* Tom",
+    ]
+
+    thursday.enter(fay: "650 ?")
+    tab.reload()
+    expect foot(tab) == "650 − 670 = -20* other days 20 over"
+    expect reasoning(tab, "conflicts")[0]
+      == "Ewes: the other days already have 20 more than the whole mob"
+    expect row(tab, 2) == ["?", "?", "170"] and not tab.is_visible("Accept the day")
   })
 }

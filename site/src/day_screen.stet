@@ -43,12 +43,13 @@ view DayScreen(day_id: Text, edit entries: Limit = 6) at "/days/{day_id}" in She
 
 view SheetPart(day: ShownDay) {
   var lit: Line? = none
+  live carried_on = day.mobs.filter(mob => mob.is_carried_on).map(mob => copy mob.id)
 
   <div class="sheet-part">
     if day.mobs.is_empty() {
       <p class="empty">"The sheet starts when the farmer or the crew boss adds the first mob."</p>
     } else {
-      <TallySheet board={day.board} lit={@lit}/>
+      <TallySheet board={day.board} lit={@lit} carried_on={@carried_on}/>
       <Reasoning board={day.board} lit={edit @lit}/>
       <Verdict day={day}/>
     }
@@ -63,7 +64,12 @@ view SideColumn(day: ShownDay) {
       <div class="own-part"><SizesForm day={day}/></div>
     }
     if day.allowed.has(:list_mobs) {
-      <MobsCard day_id={day.id} listed={day.mobs} earlier={day.earlier_mobs} new_mob_refusal={day.new_mob_refusal}/>
+      <MobsCard
+        day_id={day.id}
+        listed={day.mobs}
+        earlier={day.earlier_mobs}
+        new_mob_refusal={day.new_mob_refusal}
+      />
     }
     if day.rates is some(rates) {
       <PayCard rates={rates} lines={day.pay} is_accepted={day.status is :accepted}/>

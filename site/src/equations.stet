@@ -1,6 +1,7 @@
 // Sums that are written out, with a label under each number to say where it came from.
 import ../../share/board { Board }
 import ../../share/sheet { Cell, Line, Sum, sum_of, Total }
+import ../../share/sizing { Share }
 import ./marks { Sheep }
 import ./wording { label_in }
 
@@ -9,10 +10,14 @@ pub view Subtraction(board: Board, total: Total, unknown: Cell, left: Int) {
   live others = board.cells_in(total.line).filter(cell => cell != unknown)
 
   <p class="equation">
-    <Term
-      sum={Sum { sheep: total.sheep, is_worked_out: false }}
-      label={if total.line is :shearer(_) { "day total" } else { "mob size" }}
-    />
+    if board.share_of(total.line) is some(share) {
+      <Term sum={share.sum()} label="this day's share"/>
+    } else {
+      <Term
+        sum={Sum { sheep: total.sheep, is_worked_out: false }}
+        label={if total.line is :shearer(_) { "day total" } else { "mob size" }}
+      />
+    }
     for cell in @others key (cell.shearer_id, cell.mob_id) {
       <Term sign="−" sum={sum_of([copy cell])} label={label_in(board, total.line, cell)}/>
     }
@@ -21,6 +26,14 @@ pub view Subtraction(board: Board, total: Total, unknown: Cell, left: Int) {
       sum={Sum { sheep: left, is_worked_out: true }}
       label={label_in(board, total.line, unknown)}
     />
+  </p>
+}
+
+pub view ShareSubtraction(share: Share) {
+  <p class="equation">
+    <Term sum={Sum { sheep: share.size, is_worked_out: false }} label="whole mob"/>
+    <Term sign="−" sum={share.elsewhere} label="other days"/>
+    <Term sign="=" sum={share.sum()} label="this day's share"/>
   </p>
 }
 

@@ -8,7 +8,12 @@ import ../../src/mobs
 import ../../src/mobs { Details, EarlierMob, ShownMob }
 import ./layout { Field }
 
-pub view MobsCard(day_id: Text, listed: List<ShownMob>, earlier: List<EarlierMob>, new_mob_refusal: Text?) {
+pub view MobsCard(
+  day_id: Text,
+  listed: List<ShownMob>,
+  earlier: List<EarlierMob>,
+  new_mob_refusal: Text?,
+) {
   <section class="card stack" aria-label="Mobs">
     <h2>"Mobs"</h2>
     if not listed.is_empty() {
@@ -50,7 +55,13 @@ view NewMobForm(day_id: Text, earlier: List<EarlierMob>) {
         </select>
       </label>
     }
-    <Field label="New mob" value={edit @draft.name} placeholder="Two-tooth ewes" autocomplete="off" required/>
+    <Field
+      label="New mob"
+      value={edit @draft.name}
+      placeholder="Two-tooth ewes"
+      autocomplete="off"
+      required
+    />
     <label>"Paid as" <select value={edit @draft.kind}><KindOptions/></select></label>
     <button><Icon name={icons.plus}/>"Add mob"</button>
   </form>
@@ -114,11 +125,17 @@ view MobEditor(day_id: Text, mob: ShownMob, earlier: List<EarlierMob>, on.close)
   >
     <Field label="Mob's name" value={edit @draft.name} required autofocus/>
     <label>"Now paid as" <select value={edit @draft.kind}><KindOptions/></select></label>
-    if not earlier.is_empty() or mob.details.carries_on is not none or not @draft.carries_on.text().is_empty() {
+    if not earlier.is_empty()
+        or mob.details.carries_on is not none
+        or not @draft.carries_on.text().is_empty() {
       <label class="link-field">
         "Now carries on"
         <select value={edit @draft.carries_on}>
-          <EarlierOptions earlier={earlier} chosen={@draft.carries_on.text()} present={mob.details.carries_on}/>
+          <EarlierOptions
+            earlier={earlier}
+            chosen={@draft.carries_on.text()}
+            present={mob.details.carries_on}
+          />
         </select>
       </label>
     }

@@ -3,9 +3,10 @@ import icons { Icon }
 import locale
 import ../../share/board { Board }
 import ../../share/checking { blank_cells, Conflict, conflicts, is_settled, suspect }
-import ../../share/sheet { blanks_in, Line }
+import ../../share/sheet { blanks_in, Line, Sum }
 import ../../share/working { Step }
-import ./equations { Addition, Subtraction }
+import ./equations { Addition, ShareSubtraction, Subtraction }
+import ./marks { Sheep }
 import ./wording { count_name, gaps, mob_of, shearer_of, total_name, total_names }
 
 // `lit` is the row or column that the pointer is on the reasoning for, which the sheet lights up.
@@ -13,6 +14,7 @@ pub view Reasoning(board: Board, edit lit: Line?) {
   live sheet = board.working.sheet
   live found = conflicts(@sheet)
 
+  if board.sizings.any(it => it.share is not none) { <Shares board={board} lit={edit @lit}/> }
   if not @found.is_empty() {
     <section class="part conflicts">
       <h2>"What doesn't add up"</h2>
@@ -44,6 +46,25 @@ pub view Reasoning(board: Board, edit lit: Line?) {
   if is_settled(@sheet) { <Checks board={board}/> }
 }
 
+view Shares(board: Board, edit lit: Line?) {
+  <section class="part shares">
+    <h2>"This day's share"</h2>
+    <ul>
+      for sizing in board.sizings {
+        share = sizing.share else continue
+        <li on.pointerenter={@lit = :mob(sizing.mob_id)} on.pointerleave={@lit = none}>
+          <span class="marker"><Icon name={icons.calendar_days}/></span>
+          <div>
+            <h3>{board.name_of(:mob(sizing.mob_id))}</h3>
+            <p class="why">"Its other days are accepted, so what's left of it is for this one."</p>
+            <ShareSubtraction share={share}/>
+          </div>
+        </li>
+      }
+    </ul>
+  </section>
+}
+
 view StepText(board: Board, step: Step) {
   cell = board.working.sheet.cells[step.at]
 
@@ -57,12 +78,22 @@ view StepText(board: Board, step: Step) {
 view ConflictText(board: Board, conflict: Conflict) {
   live line = conflict.total.line
   live blanks = board.cells_in(@line).filter(cell => cell.figure is :blank)
-  live total = "{total_name(board, @line)}, which is {conflict.total.sheep.with_commas()}"
+  live name = total_name(board, @line)
+  live total = Sum { sheep: conflict.total.sheep, is_worked_out: board.share_of(@line) is not none }
 
   <div>
-    if @blanks is [unknown] {
+    if board.share_of(@line) is some(share) and share.sheep() < 0 {
+      <h3>
+        "{board.name_of(@line)}: the other days already have "
+        <Sheep sum={Sum { ..share.elsewhere, sheep: -share.sheep() }}/>
+        " more than the whole mob"
+      </h3>
+      <p class="why">"The mob's size is too small, or a count on another day is too large."</p>
+    } else if @blanks is [unknown] {
       <h3>"{count_name(board, unknown)} would be negative"</h3>
-      <p class="why">"The other counts already come to more than {@total}."</p>
+      <p class="why">
+        "The other counts already come to more than {@name}, which is " <Sheep sum={@total}/> "."
+      </p>
       <Subtraction
         board={board}
         total={conflict.total}
@@ -75,7 +106,7 @@ view ConflictText(board: Board, conflict: Conflict) {
         "{board.name_of(@line)}: the counts are {gap} "
         if conflict.excess() > 0 { "over" } else { "short" }
       </h3>
-      <p class="why">"They should add up to {@total}."</p>
+      <p class="why">"They should add up to {@name}, which is " <Sheep sum={@total}/> "."</p>
       <Addition board={board} line={@line}/>
     }
   </div>
@@ -110,6 +141,8 @@ view Unknowns(board: Board) {
       if not @helpful.is_empty() {
         names = @helpful.map(line => total_name(board, line))
         "Subtraction could go further with {locale.list(names, :disjunction)}."
+      } else if board.unchecked().any(line => blanks_in(@blanks, line) == 1) {
+        "Subtraction could go further once a mob's other days are accepted."
       } else {
         "Subtraction can't settle these until another count is found, or a figure is corrected."
       }
@@ -124,6 +157,8 @@ view Checks(board: Board) {
     <h2>"How far it's been checked"</h2>
     if @spare.is_empty() {
       <p>"No total is left over to check the counts against, so a wrong figure wouldn't show."</p>
+    } else if board.working.steps.is_empty() and not board.unchecked().is_empty() {
+      <p>"Every count was handed in, and they agree with {total_names(board, @spare)}."</p>
     } else if board.working.steps.is_empty() {
       <p>"Every count was handed in, and they agree with every total that was given."</p>
     } else {

@@ -4,8 +4,9 @@ import ../../share/checking { blank_cells, conflict_with }
 import ../../share/sheet { blanks_in, Cell, Line, sum_of, Total }
 import ./marks { MarkKey, Sheep }
 
-// `lit` is a row or a column to draw attention to.
-pub view TallySheet(board: Board, lit: Line?) {
+// `lit` is a row or a column to draw attention to, and `carried_on` has the mobs that go on to a
+// later day.
+pub view TallySheet(board: Board, lit: Line?, carried_on: List<Text> = []) {
   <div class="stack sheet">
     <div class="paper" tabindex="0" role="region" aria-label="Tally sheet">
       <table>
@@ -31,7 +32,12 @@ pub view TallySheet(board: Board, lit: Line?) {
           <tr>
             <th scope="row">"Mob size"</th>
             for mob in board.mobs {
-              <TotalCell board={board} line={:mob(mob.id)} lit={lit}/>
+              <TotalCell
+                board={board}
+                line={:mob(mob.id)}
+                lit={lit}
+                is_carried_on={carried_on.has(mob.id)}
+              />
             }
             <td class="total">
               <Sheep sum={sum_of(board.working.sheet.cells)}/>
@@ -44,7 +50,9 @@ pub view TallySheet(board: Board, lit: Line?) {
       </table>
     </div>
     <p class="key">
-      <MarkKey/> if not board.missing_totals().is_empty() {
+      <MarkKey/> if not board.unchecked().is_empty() {
+        <span>"( ) Added up, since there's no total for this day."</span>
+      } else if not board.missing_totals().is_empty() {
         <span>"( ) Added up, since no total was given."</span>
       }
     </p>
@@ -62,7 +70,7 @@ view CountCell(board: Board, cell: Cell, lit: Line?) {
   </td>
 }
 
-view TotalCell(board: Board, line: Line, lit: Line?) {
+view TotalCell(board: Board, line: Line, lit: Line?, is_carried_on: Bool = false) {
   live cells = board.cells_in(line)
   live total = board.total_of(line)
   live conflict = if @total is some(sheep) {
@@ -75,11 +83,22 @@ view TotalCell(board: Board, line: Line, lit: Line?) {
 
   <td class="total" class.conflict={@conflict is not none} class.lit={lit == line}>
     if @total is some(sheep) {
-      <span>{sheep.with_commas()}</span>
+      if board.share_of(line) is some(share) {
+        <small>"{share.size.with_commas()} − " <Sheep sum={share.elsewhere}/> " = "</small>
+        <Sheep sum={share.sum()}/>
+      } else {
+        <span>{sheep.with_commas()}</span>
+      }
       if @conflict is some(conflict) {
         excess = conflict.excess()
         <small>
-          if excess > 0 { "counts {excess} over" } else { "counts {-excess} short" }
+          if sheep < 0 {
+            "other days {-sheep} over"
+          } else if excess > 0 {
+            "counts {excess} over"
+          } else {
+            "counts {-excess} short"
+          }
         </small>
       } else if @is_full {
         <small class="success">"adds up"</small>
@@ -88,7 +107,15 @@ view TotalCell(board: Board, line: Line, lit: Line?) {
       <span class="added">
         if @is_full { "(" <Sheep sum={sum_of(@cells)}/> ")" } else { "–" }
       </span>
-      <small>"not given"</small>
+      <small>
+        if is_carried_on {
+          "carries on"
+        } else if board.unchecked().has(line) {
+          "not checked"
+        } else {
+          "not given"
+        }
+      </small>
     }
   </td>
 }

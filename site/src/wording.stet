@@ -14,6 +14,7 @@ pub fn count_name(board: Board, cell: Cell) -> Text {
 pub fn total_name(board: Board, line: Line) -> Text {
   match line {
     :shearer(_) => "{board.name_of(line)}'s day total"
+    :mob(_) if board.share_of(line) is not none => "this day's share of {board.name_of(line)}"
     :mob(_) => "the mob size for {board.name_of(line)}"
   }
 }
@@ -40,6 +41,11 @@ pub fn gaps(board: Board) -> List<Text> {
 
   if not missing.is_empty() {
     found.push("The sheet is without {total_names(board, missing)}.")
+  }
+
+  if not board.unchecked().is_empty() {
+    names = total_names(board, board.unchecked())
+    found.push("This day's counts haven't been checked against {names}.")
   }
 
   found
