@@ -9,7 +9,7 @@ import ./main { play }
 import ./mobs
 import ./people { invited }
 import ./setup { Setup }
-import ./shed { open_shed, settled_shed, Shed }
+import ./shed { march, monday_shed, open_shed, settled_shed, Shed }
 
 // This fails if someone can see or change a day that they have no part in, or use what's only for a
 // boss. It finds each export by itself.
@@ -82,6 +82,39 @@ test "a shearer can't tell anything about a day that they aren't on" with scenar
   })
 }
 
+test "a shearer can't tell anything about a linked day that they aren't on, but its sum"
+    with scenarios {
+  set_time_limit(5m)
+  two_worlds.run(play, worlds => {
+    monday = monday_shed()
+    thursday = monday.on_march(4)
+    thursday.carry_on(monday)
+    thursday.enter(mere: "150 ?", fay: "670")
+    _ = worlds.secretly_either(
+      owner: monday.boss,
+      outsiders: [monday.tom],
+      () => {
+        monday.enter(mere: "200 ?")
+        _ = monday.hemis().send(monday.tally_call(monday.hemis(), "180 ?"))
+        monday.accept()
+        monday.reopen()
+        monday.boss.post_call(monday.accepting())
+      },
+      () => {
+        monday.set_up(Setup {
+          ..monday.setup,
+          date: march(2),
+          shearers: [copy monday.setup.shearers[0]],
+        })
+
+        monday.enter(mere: "380 ?")
+        monday.boss.post_call(monday.accepting())
+      },
+    )
+    try_hard_calls(thursday, monday.tom)
+  })
+}
+
 fn set_rates(shed: Shed, rates: Rates) -> Reply {
   change = Edit.of(shed.setup, Setup { ..shed.setup, rates })
   shed.boss.post_call(Server.setup.update(shed.day_id, change))
@@ -93,6 +126,7 @@ fn try_hard_calls(shed: Shed, outsider: TestClient) {
   _ = outsider.post_call(Server.setup.update(shed.day_id, Edit.of(shed.setup, shed.setup)))
   _ = outsider.post_call(Server.mobs.remove(shed.day_id, Seen.of(shed.day().mobs[0])))
   _ = outsider.post_call(shed.sizes_call("210 140"))
+  _ = outsider.post_call(shed.accepting())
   _ = outsider.post_call(Server.acceptance.reopen(Seen.of(shed.day().version), "To look"))
 }
 
@@ -112,6 +146,13 @@ fn set_up_users(name: Str) -> Customer {
   paid = shed.another_day(Setup { ..shed.setup, farm: "{name} downs" })
   _ = paid.add_mob("{name} hoggets")
   paid.enter(mere: "120 120", fay: "210")
+
+  next = shed.another_day(Setup { ..shed.setup, farm: "{name} flats" })
+  (_, last) =
+    (next.add_mob("{name} wethers"), next.another_day(Setup { ..next.setup, date: march(2) }))
+  last.carry_on(next)
+  last.link(last.fay, none)
+  last.link(last.fay, next)
 
   // These only work once, so they come last, and the others get to try them first.
   (sizing, tallying) = (shed.sizes_call("210 0 0"), shed.tally_call(shed.mere, "120 0 0 120"))

@@ -12,6 +12,8 @@ import ./access { Viewer }
 import ./account
 import ./figures
 import ./figures { MobFigure, Tally }
+import ./linked_mobs
+import ./linked_mobs { LinkedMob }
 import ./mobs
 import ./mobs { EarlierMob, ShownMob }
 import ./owed { is_on_sheet, is_right, may_see_pay, times_paid, Work }
@@ -34,6 +36,7 @@ pub data ShownDay {
   status: Status,
   accepted: Accepted?,
   mobs: List<ShownMob>,
+  linked_mobs: List<LinkedMob>,
   earlier_mobs: List<EarlierMob>,
   new_mob_refusal: Text?,
   has_figures: Bool,
@@ -88,6 +91,7 @@ export query one(user: User, db: State, now: Now, day_id: Text) -> ShownDay {
       at: it.at,
     }),
     mobs: mobs.of_day(db, viewer),
+    linked_mobs: linked_mobs.of_day(db, viewer),
     earlier_mobs: if allowed.has(:list_mobs) { mobs.offered_for(db, viewer.day) } else { [] },
     new_mob_refusal: viewer.new_mob_refusal(db),
     has_figures: db.has_figures(day_id),

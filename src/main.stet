@@ -15,6 +15,7 @@ import server/private_rows
 import server/saved_state
 import ./acceptance
 import ./access
+import ./linked_mobs
 import ./people
 import ./privacy
 import ./routes
@@ -22,17 +23,23 @@ import ./shares
 import ./state { database }
 
 // Only the rules, and a Viewer who has a part in a day, can look inside its private rows. The one
-// exception is for a linked mob, which needs its size and its counts from its other days.
+// exception is for a linked mob, which needs its size and its sums from its other days.
 claim never uses private_rows.read_as except [
   access.viewer_for,
   state.State.rules,
   state.State.invariants,
   shares.whole_size,
-  shares.accepted_cells,
+  shares.accepted_sums,
 ]
 
-// Those counts are only given out as sums.
-claim never uses shares.accepted_cells except [shares.sizings_of, state.State.rules]
+// Those only reach people in a share, or in the list of other days that they may see.
+claim never uses shares.whole_size except [shares.sizings_of, linked_mobs.of_day, state.State.rules]
+
+claim never uses shares.accepted_sums except [
+  shares.sizings_of,
+  linked_mobs.of_day,
+  state.State.rules,
+]
 
 // A day is only accepted by the mutation that checks which version the boss saw.
 claim never uses state.Acceptance.new except [acceptance.accept]

@@ -201,26 +201,17 @@ fn keeps_names_apart(before: State, after: State, accounts: Members) -> Bool {
   new_names_are_free and newcomers_names_are_free
 }
 
-// This is the harm that the rules on shares are there to stop, so it adds the counts up for itself.
+// This is the harm that the rules on shares are there to stop, so it doesn't look at the shares.
 fn finished_mobs_add_up(before: State, after: State) -> Bool {
   after.days.all_changes(before.days, (day_id, _, _) => {
-    var sheets = Map<Text, List<Cell>>()
-    for mob_id in after.mob_ids(day_id) {
-      key: MobKey = (day_id, mob_id)
-      whole = links.others(after, key) + [copy key]
-      if whole.size == 1 or whole.any(it => after.is_open(it.0)) { continue }
-      size = shares.whole_size(after, key) else continue
-      for (id, _) in whole {
-        if not sheets.has(id) { sheets[id] = shares.accepted_cells(after, id) }
-      }
-
-      if whole.sum(it => sheep_in(sheets.get(it.0) else panic("it was just added"), :mob(it.1)))
-          != size {
-        return false
-      }
-    }
-
-    true
+    finished = after.mob_ids(day_id)
+      .map(id => links.others(after, (day_id, id)) + [(copy day_id, copy id)])
+      .filter(whole => whole.size > 1 and not whole.any(key => after.is_open(key.0)))
+    shorn = shares.accepted_sums(after, finished.flatten())
+    finished.all(whole => {
+      size = shares.whole_size(after, whole[0]) else return true
+      size == whole.sum(key => shorn.get(key)?.sheep else panic("its days are all accepted"))
+    })
   })
 }
 

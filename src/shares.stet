@@ -15,8 +15,8 @@ pub fn sizings_of(db: State, reader: Reader) -> List<Sizing> {
   if db.days.get(day_id)?.acceptance is some(acceptance) { return acceptance.sizings }
 
   sized = db.mob_ids(day_id).filter_map(mob_id => sized_mob(db, (day_id, mob_id)))
-  sheets = accepted_sheets(db, sized.filter(mob => mob.is_ready).flat_map(mob => copy mob.others))
-  sized.map(mob => Sizing { mob_id: mob.id, share: share_of(mob, sheets) })
+  shorn = accepted_sums(db, sized.filter(mob => mob.is_ready).flat_map(mob => copy mob.others))
+  sized.map(mob => Sizing { mob_id: mob.id, share: share_of(mob, shorn) })
 }
 
 // A linked mob that has a size. It's ready once all of its other days are accepted.
@@ -29,9 +29,9 @@ fn sized_mob(db: State, key: MobKey) -> SizedMob? {
   SizedMob { id: key.1, size: try whole_size(db, key), others, is_ready }
 }
 
-fn share_of(mob: SizedMob, sheets: Map<Text, List<Cell>>) -> Share? {
+fn share_of(mob: SizedMob, shorn: Map<MobKey, Sum>) -> Share? {
   if not mob.is_ready { return none }
-  sums = mob.others.map(other => shorn_on(sheets, other))
+  sums = mob.others.map(other => copy (shorn.get(other) else panic("its other days are accepted")))
   elsewhere = Sum {
     sheep: sums.sum(it => it.sheep),
     is_worked_out: sums.any(it => it.is_worked_out),
@@ -64,26 +64,26 @@ pub fn whole_size(db: State, key: MobKey) -> Count? {
   day_sheet.size_of(db, day_id, mob_id, private_rows.read_as(day_id))
 }
 
-// By day, so that each sheet is only worked out once, however many of these mobs are on it.
-fn accepted_sheets(db: State, mobs: [MobKey]) -> Map<Text, List<Cell>> {
-  var sheets = Map<Text, List<Cell>>()
-  for (day_id, _) in mobs {
-    if not sheets.has(day_id) { sheets[day_id] = accepted_cells(db, day_id) }
+// The sheep of each of these mobs whose day is accepted. Each sheet is only worked out once,
+// however many of them are on it.
+pub fn accepted_sums(db: State, mobs: [MobKey]) -> Map<MobKey, Sum> {
+  var sums = Map<MobKey, Sum>()
+  for day_id, keys in mobs.group_by(key => copy key.0) {
+    if db.is_open(day_id) { continue }
+    cells = accepted_cells(db, day_id)
+    for (_, mob_id) in keys {
+      sums[(day_id, mob_id)] = sum_of(cells.filter(cell => cell.mob_id == mob_id))
+    }
   }
 
-  sheets
+  sums
 }
 
-pub fn accepted_cells(db: State, day_id: Str) -> List<Cell> {
+fn accepted_cells(db: State, day_id: Str) -> List<Cell> {
   day = db.days.get(day_id) else panic("a linked day isn't deleted")
   acceptance = day.acceptance else panic("an open day's counts go to no other")
   reader = private_rows.read_as(day_id)
   day_sheet.worked_out(db, day_id, day.shearers, acceptance.sizings, reader).sheet.cells
-}
-
-fn shorn_on(sheets: Map<Text, List<Cell>>, key: MobKey) -> Sum {
-  cells = sheets.get(key.0) else panic("its sheet has been worked out")
-  sum_of(cells.filter(cell => cell.mob_id == key.1))
 }
 
 // ## What the claims mean

@@ -159,7 +159,10 @@ pub fn monday_shed() -> Shed {
   (hemi, hemi_id) = invited("Hemi", :shearer)
   shed.hemi = hemi
   shed.setup.shearers[1] = hemi_id
-  shed.set_up(shed.setup)
+
+  // It's a new day, so that Tom isn't in its history.
+  shed.boss.send(Server.setup.delete(Seen.of(shed.day().version)))
+  shed = shed.another_day(shed.setup)
   _ = shed.add_mob("Ewes")
   wait(72h)
   shed

@@ -13,7 +13,7 @@ import server/saved_state
 import server/store
 import ../share/checking { is_settled }
 import ../share/rates { Kind, Rates }
-import ../share/sheet { Cell, Count, sheep_in }
+import ../share/sheet { Count }
 import ../share/sizing { Sizing }
 import ./day_sheet
 import ./links

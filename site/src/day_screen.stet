@@ -8,6 +8,7 @@ import ../../src/history { Limit }
 import ./figure_forms { SizesForm, TallyForm }
 import ./history_card { HistoryCard }
 import ./layout { Shell }
+import ./linked_mobs_card { LinkedMobsCard }
 import ./mobs_card { MobsCard }
 import ./pay_card { PayCard }
 import ./reasoning { Reasoning }
@@ -50,6 +51,7 @@ view SheetPart(day: ShownDay) {
       <p class="empty">"The sheet starts when the farmer or the crew boss adds the first mob."</p>
     } else {
       <TallySheet board={day.board} lit={@lit} carried_on={@carried_on}/>
+      if not day.linked_mobs.is_empty() { <LinkedMobsCard day={day}/> }
       <Reasoning board={day.board} lit={edit @lit}/>
       <Verdict day={day}/>
     }
