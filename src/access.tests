@@ -127,6 +127,9 @@ fn try_hard_calls(shed: Shed, outsider: TestClient) {
   _ = outsider.post_call(Server.mobs.remove(shed.day_id, Seen.of(shed.day().mobs[0])))
   _ = outsider.post_call(shed.sizes_call("210 140"))
   _ = outsider.post_call(shed.accepting())
+  mob = copy shed.day().mobs[0]
+  unlinking = Edit.of(mob.details, mobs.Details { ..mob.details, carries_on: none })
+  _ = outsider.post_call(Server.mobs.update(shed.day_id, mob.id, unlinking))
   _ = outsider.post_call(Server.acceptance.reopen(Seen.of(shed.day().version), "To look"))
 }
 
@@ -150,14 +153,14 @@ fn set_up_users(name: Str) -> Customer {
   next = shed.another_day(Setup { ..shed.setup, farm: "{name} flats" })
   (_, last) =
     (next.add_mob("{name} wethers"), next.another_day(Setup { ..next.setup, date: march(2) }))
-  last.carry_on(next)
-  last.link(last.fay, none)
+  _ = last.add_mob("{name} stragglers")
   last.link(last.fay, next)
+  last.link(last.fay, none)
 
   // These only work once, so they come last, and the others get to try them first.
   (sizing, tallying) = (shed.sizes_call("210 0 0"), shed.tally_call(shed.mere, "120 0 0 120"))
-  accepting = paid.accepting()
-  _ = (shed.fay.send(sizing), shed.mere.send(tallying))
+  (accepting, carrying_on) = (paid.accepting(), last.carrying_on(next))
+  _ = (shed.fay.send(carrying_on), shed.fay.send(sizing), shed.mere.send(tallying))
   shed.boss.send(accepting)
 
   (boss, tom_id) = (copy shed.boss, shed.setup.shearers[1])
