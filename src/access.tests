@@ -153,14 +153,15 @@ fn set_up_users(name: Str) -> Customer {
   next = shed.another_day(Setup { ..shed.setup, farm: "{name} flats" })
   (_, last) =
     (next.add_mob("{name} wethers"), next.another_day(Setup { ..next.setup, date: march(2) }))
-  _ = last.add_mob("{name} stragglers")
-  last.link(last.fay, next)
-  last.link(last.fay, none)
+  (strays, rest) = (next.add_mob("{name} strays"), last.add_mob("{name} stragglers"))
+  unlinked = last.day().mobs[0].details
+  change = Edit.of(unlinked, mobs.Details { ..unlinked, carries_on: strays })
 
   // These only work once, so they come last, and the others get to try them first.
   (sizing, tallying) = (shed.sizes_call("210 0 0"), shed.tally_call(shed.mere, "120 0 0 120"))
   (accepting, carrying_on) = (paid.accepting(), last.carrying_on(next))
-  _ = (shed.fay.send(carrying_on), shed.fay.send(sizing), shed.mere.send(tallying))
+  _ = (shed.fay.send(sizing), shed.mere.send(tallying))
+  _ = (shed.fay.send(carrying_on), shed.fay.send(Server.mobs.update(last.day_id, rest, change)))
   shed.boss.send(accepting)
 
   (boss, tom_id) = (copy shed.boss, shed.setup.shearers[1])
