@@ -87,6 +87,7 @@ export mutation accept(_: Staff, edit db: State, edit tx: Tx, seen: Seen<Version
   count_changes(edit db.share_changes, waiting)
   db.days.put(day_id, Day { ..boss.day, acceptance })
   history.record(edit db, edit tx, day_id, "accepted the day")
+  prove revision_of(db, day_id) > revision_of(old db, day_id)
 
   // This comes last, so that it judges just what would be saved. If it fails, nothing is.
   check_settled(boss.working(db).sheet)

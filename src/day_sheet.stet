@@ -6,6 +6,7 @@ import ../share/sizing { Sizing }
 import ../share/working { work_out, Working }
 import ./saved_figures {
   cells_for, fits_total, one_cell_each, saved_cells, saved_figure, saved_totals, total_for,
+  total_if_saved,
 }
 import ./state { Card, State }
 
@@ -68,31 +69,53 @@ fn as_saved(db: State, day_id: Str, shearers: [Text], sizings: [Sizing], reader:
   claim result.cells == saved_cells(db, day_id, shearers)
   claim result.totals == saved_totals(db, day_id, shearers, sizings)
 
-  mob_ids = db.mob_ids(day_id)
-  var cells = List<Cell>(), totals = List<Total>()
-
   // The shearers' totals come first, so a count is worked out from its own shearer's if it can be.
-  for shearer_id in shearers {
+  Sheet {
+    cells: cells_of(db, day_id, shearers, reader),
+    totals: day_totals(db, day_id, shearers, reader) + mob_totals(db, day_id, sizings, reader),
+  }
+}
+
+fn cells_of(db: State, day_id: Str, shearers: [Text], reader: Reader) -> List<Cell> {
+  claim result == saved_cells(db, day_id, shearers)
+
+  mob_ids = db.mob_ids(day_id)
+  shearers.flat_map(shearer_id => {
     card = card_of(db, day_id, shearer_id, reader)
-    for mob_id in mob_ids {
+    mob_ids.map(mob_id => {
       figure: Figure = if card.counts.get(mob_id) is some(count) {
         :handed_in(count)
       } else {
         :blank
       }
 
-      cells.push(Cell { shearer_id, mob_id, figure })
-    }
+      Cell { shearer_id, mob_id, figure }
+    })
+  })
+}
 
-    if card.total is some(sheep) { totals.push(Total { line: :shearer(shearer_id), sheep }) }
+fn day_totals(db: State, day_id: Str, shearers: [Text], reader: Reader) -> List<Total> {
+  claim result == shearers.flat_map(id => total_if_saved(db, day_id, [], :shearer(id)))
+
+  var totals = List<Total>()
+  for shearer_id in shearers {
+    sheep = card_of(db, day_id, shearer_id, reader).total else continue
+    totals.push(Total { line: :shearer(shearer_id), sheep })
   }
 
-  for mob_id in mob_ids {
+  totals
+}
+
+fn mob_totals(db: State, day_id: Str, sizings: [Sizing], reader: Reader) -> List<Total> {
+  claim result == db.mob_ids(day_id).flat_map(id => total_if_saved(db, day_id, sizings, :mob(id)))
+
+  var totals = List<Total>()
+  for mob_id in db.mob_ids(day_id) {
     sheep = mob_total(db, day_id, mob_id, sizings, reader) else continue
     totals.push(Total { line: :mob(mob_id), sheep })
   }
 
-  Sheet { cells, totals }
+  totals
 }
 
 fn mob_total(db: State, day_id: Str, mob_id: Str, sizings: [Sizing], reader: Reader) -> Expected? {

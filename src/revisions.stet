@@ -1,8 +1,11 @@
 // Proves that a revision stands for one state of a day, so that a boss who sends the revision that
 // they saw is deciding on just what they saw. Nothing here runs.
+import server/private_rows
 import ../share/sizing { Sizing }
+import ./day_sheet { worked_out }
 import ./saved_figures { saved_cells, saved_totals }
-import ./state { State }
+import ./shares
+import ./state { Day, State }
 
 pub spec fn revision_of(db: State, day_id: Str) -> Int { db.history.count_in(:under(day_id)) }
 
@@ -45,4 +48,24 @@ pub proof fn same_day_has_same_sheet(
     == saved_totals(now, day_id, shearers, sizings)
 
   same_members_sorted(seen.mob_ids(day_id), now.mob_ids(day_id), (a, b) => a < b)
+}
+
+// So whatever has been done on other days, an accepted day has the same counts and steps.
+pub proof fn accepted_day_stands_alone(
+  seen: State,
+  now: State,
+  day_id: Str,
+  day: Day,
+  sizings: [Sizing],
+) {
+  require is_same_day(seen, now, day_id)
+    and seen.days.row(day_id) == day
+    and day.acceptance is some(acceptance)
+    and acceptance.sizings == sizings
+  require seen.mob_ids(day_id) returns _ and now.mob_ids(day_id) returns _
+  require worked_out(seen, day_id, day.shearers, sizings, private_rows.read_as(day_id)) returns _
+  require worked_out(now, day_id, day.shearers, sizings, private_rows.read_as(day_id)) returns _
+  claim shares.working_of(seen, day_id, day) == shares.working_of(now, day_id, day)
+
+  same_day_has_same_sheet(seen, now, day_id, day.shearers, sizings)
 }

@@ -109,7 +109,8 @@ pub State is saved_state.Stored {
       acceptance.sizings == shares.sizings_of(before, private_rows.read_as(day_id))
     })
 
-    tx.guard_rule("a day is accepted with the shares that it had", keeps_shares)
+    kept_shares = tx.keeps_rule("a day is accepted with the shares that it had", keeps_shares)
+    proved require kept_shares
 
     counts_up = share_changes.all_changes(before.share_changes, (day_id, was, now) => {
       (now else 0) > (was else 0) or not days.has(day_id)
@@ -121,7 +122,9 @@ pub State is saved_state.Stored {
       before.is_open(day_id) or shares.days_resting_on(before, day_id).is_empty()
     })
 
-    tx.guard_rule("a day stays accepted while another's share rests on it", shares_stand)
+    kept_standing =
+      tx.keeps_rule("a day stays accepted while another's share rests on it", shares_stand)
+    proved require kept_standing
 
     is_tidy = days.all_changes(before.days, (day_id, _, new_day) => {
       new_day is not none

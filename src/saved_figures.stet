@@ -85,7 +85,7 @@ spec fn has_saved_total(
   if total_for(db, day_id, sizings, line) is some(sheep) { totals.has(Total { line, sheep }) }
 }
 
-spec fn total_if_saved(db: State, day_id: Str, sizings: [Sizing], line: Line) -> [Total] {
+pub spec fn total_if_saved(db: State, day_id: Str, sizings: [Sizing], line: Line) -> [Total] {
   if total_for(db, day_id, sizings, line) is some(sheep) { [Total { line, sheep }] } else { [] }
 }
 

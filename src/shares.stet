@@ -11,12 +11,27 @@ import ./state { Day, MobKey, State }
 
 // These are for the reader's day. Once that's accepted, it keeps those that it had.
 pub fn sizings_of(db: State, reader: Reader) -> List<Sizing> {
+  claim if db.days.row(reader.owner)?.acceptance is some(acceptance) {
+    result == acceptance.sizings
+  } else {
+    every sizing in result { is_right(sizing, db, reader.owner) }
+  }
+
+  // No size is passed over.
+  claim if db.is_open(reader.owner) {
+    every id in db.mob_ids(reader.owner) {
+      if is_linked_and_sized(db, (reader.owner, id)) {
+        any sizing in result { sizing.mob_id == id }
+      }
+    }
+  }
+
   day_id = reader.owner
   if db.days.get(day_id)?.acceptance is some(acceptance) { return acceptance.sizings }
 
   sized = db.mob_ids(day_id).filter_map(mob_id => sized_mob(db, (day_id, mob_id)))
   shorn = accepted_sums(db, sized.filter(mob => mob.is_ready).flat_map(mob => copy mob.others))
-  sized.map(mob => Sizing { mob_id: mob.id, share: share_of(mob, shorn) })
+  sized.map(mob => Sizing { mob_id: mob.id, share: share_of(db, mob, shorn) })
 }
 
 // A linked mob that has a size. It's ready once all of its other days are accepted.
@@ -29,9 +44,16 @@ fn sized_mob(db: State, key: MobKey) -> SizedMob? {
   SizedMob { id: key.1, size: try whole_size(db, key), others, is_ready }
 }
 
-fn share_of(mob: SizedMob, shorn: Map<MobKey, Sum>) -> Share? {
+fn share_of(db: State, mob: SizedMob, shorn: Map<MobKey, Sum>) -> Share? {
+  proved require every key, sum in shorn { is_accepted_sum(sum, db, key) }
+  claim (result is not none) == mob.is_ready
+  claim if result is some(share) {
+    share.size == mob.size and is_sum_over(mob.others, share.elsewhere, db)
+  }
+
   if not mob.is_ready { return none }
   sums = mob.others.map(other => copy (shorn.get(other) else panic("its other days are accepted")))
+  prove every i, other in mob.others { is_accepted_sum(sums[i], db, other) }
   elsewhere = Sum {
     sheep: sums.sum(it => it.sheep),
     is_worked_out: sums.any(it => it.is_worked_out),
@@ -67,11 +89,17 @@ pub fn whole_size(db: State, key: MobKey) -> Count? {
 // The sheep of each of these mobs whose day is accepted. Each sheet is only worked out once,
 // however many of them are on it.
 pub fn accepted_sums(db: State, mobs: [MobKey]) -> Map<MobKey, Sum> {
+  claim every key, sum in result { is_accepted_sum(sum, db, key) }
+
   var sums = Map<MobKey, Sum>()
   for day_id, keys in mobs.group_by(key => copy key.0) {
+    invariant every key, sum in sums { is_accepted_sum(sum, db, key) }
+
     if db.is_open(day_id) { continue }
     cells = accepted_cells(db, day_id)
     for (_, mob_id) in keys {
+      invariant every key, sum in sums { is_accepted_sum(sum, db, key) }
+
       sums[(day_id, mob_id)] = sum_of(cells.filter(cell => cell.mob_id == mob_id))
     }
   }
@@ -92,4 +120,47 @@ fn accepted_cells(db: State, day_id: Str) -> List<Cell> {
 pub spec fn working_of(db: State, day_id: Str, day: Day) -> Working {
   reader = private_rows.read_as(day_id)
   day_sheet.worked_out(db, day_id, day.shearers, sizings_of(db, reader), reader)
+}
+
+spec fn column_of(db: State, key: MobKey) -> [Cell] {
+  day = db.days.row(key.0) else return []
+  acceptance = day.acceptance else return []
+  reader = private_rows.read_as(key.0)
+  working = day_sheet.worked_out(db, key.0, day.shearers, acceptance.sizings, reader)
+  working.sheet.cells.filter(cell => cell.mob_id == key.1)
+}
+
+spec fn sheep_on(db: State, key: MobKey) -> Int {
+  column_of(db, key).sum(cell => Int(cell.figure.sheep()))
+}
+
+spec fn is_marked(db: State, key: MobKey) -> Bool {
+  any cell in column_of(db, key) { cell.figure is :worked_out(_) }
+}
+
+spec fn is_accepted_sum(sum: Sum, db: State, key: MobKey) -> Bool {
+  not db.is_open(key.0)
+    and sum.sheep == sheep_on(db, key)
+    and sum.is_worked_out == is_marked(db, key)
+}
+
+spec fn is_sum_over(mobs: [MobKey], sum: Sum, db: State) -> Bool {
+  sum.sheep == mobs.sum(key => sheep_on(db, key))
+    and sum.is_worked_out == any key in mobs { is_marked(db, key) }
+}
+
+spec fn is_linked_and_sized(db: State, key: MobKey) -> Bool {
+  not links.others(db, key).is_empty() and whole_size(db, key) is not none
+}
+
+// There's a share just when all the other days are accepted, and it takes off all their counts.
+spec fn is_right(sizing: Sizing, db: State, day_id: Str) -> Bool {
+  key: MobKey = (day_id, sizing.mob_id)
+  others = links.others(db, key)
+  is_linked_and_sized(db, key) and match sizing.share {
+    none => any other in others { db.is_open(other.0) }
+    some(share) => (every other in others { not db.is_open(other.0) })
+      and share.size == whole_size(db, key)
+      and is_sum_over(others, share.elsewhere, db)
+  }
 }
