@@ -90,7 +90,12 @@ export mutation accept(_: Staff, edit db: State, edit tx: Tx, seen: Seen<Version
   prove revision_of(db, day_id) > revision_of(old db, day_id)
 
   // This comes last, so that it judges just what would be saved. If it fails, nothing is.
-  check_settled(boss.working(db).sheet)
+  sheet = boss.working(db).sheet
+  prove identical(boss.sizings(db), boss.sizings(old db))
+  prove identical(sheet, shares.working_of(old db, day_id, boss.day).sheet)
+  prove is_ready(old db, id, tx.now) == is_settled(sheet)
+  prove tx.role >= Role.boss.rank()
+  check_settled(sheet)
 }
 
 spec fn is_ready(db: State, day_id: Str, now: Moment) -> Bool {

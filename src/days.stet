@@ -1,6 +1,7 @@
 // One day, as someone who has a part in it sees it.
 import time
 import server/backend { Now, User }
+import server/private_rows
 import ../share/board { Board, Heading }
 import ../share/checking { is_settled }
 import ../share/earnings { PayLine }
@@ -55,8 +56,17 @@ export query one(user: User, db: State, now: Now, day_id: Text) -> ShownDay {
   claim if succeeds {
     result.version.day_id == day_id
       and result.version.revision == revision_of(db, day_id)
+      and result.version.sizings == result.board.sizings
+      and result.board.sizings == shares.sizings_of(db, private_rows.read_as(day_id))
       and db.days.row(day_id) is some(day)
       and result.board.working == shares.working_of(db, day_id, day)
+  }
+
+  // A linked mob only lists days that they have a part in.
+  claim if succeeds {
+    every mob in result.linked_mobs {
+      every other in mob.days { access.has_part_in(db, user.id, user.role, other.id) }
+    }
   }
 
   // A day's own screen pays as a statement does, once its sheet is settled.

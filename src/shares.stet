@@ -12,7 +12,7 @@ import ./state { Day, MobKey, State }
 // These are for the reader's day. Once that's accepted, it keeps those that it had.
 pub fn sizings_of(db: State, reader: Reader) -> List<Sizing> {
   claim if db.days.row(reader.owner)?.acceptance is some(acceptance) {
-    result == acceptance.sizings
+    identical(result, acceptance.sizings)
   } else {
     every sizing in result { is_right(sizing, db, reader.owner) }
   }
