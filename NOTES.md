@@ -84,6 +84,7 @@ One server is for one crew.
 - Removing a mob from its last day, or deleting that day, undoes its link.
 - A link goes in the later day's history only, and the entry doesn't say which day it's to.
 - A change of links doesn't hold up a tally that's being typed. Nor does it hold up a size, if the links are back as they were by the time that it's sent.
+- If several days' shares rest on a day, the boss is told to reopen the one that was accepted last, and then the next.
 - A mob that carries on is left out of that day's "Mobs sized". If its size is entered or cleared while a boss is about to accept one of its open days, they have to look again.
 - Notes can be left on an accepted day too. A new note, like any change, makes a boss who was about to accept look again. Renaming a person doesn't, and nor does a change that reaches their screen with the answer to a save of their own.
 - A shearer is only shown their own pay, but could work out a crewmate's, since the rates are the same for everyone on a day.

@@ -4,6 +4,8 @@ A shearing crew's tally sheet that recovers forgotten counts. Each shearer hands
 
 Not even the boss can change a shearer's count or set it aside. So a wrong count holds up its day, and the whole crew's pay for that day, until that shearer corrects it.
 
+A big mob can be carried on from one day to a later one, by choosing the earlier mob when adding or editing the later. The farmer enters its whole size once, on its last day. When just one of its days is still open, that day's *share* is the size less the mob's counts on its other days, and it's used as a one-day mob's size is. Until then the size is used on none. So two days that each need the other accepted first keep their blanks until a shearer fills one.
+
 NOTES.md says who may see and do what, and has the one question that's still open.
 
 ## Starting it
@@ -26,14 +28,22 @@ The proofs are about calls that return, and not ones that panic. They take Stet'
 - Each step fills the sole unknown in a known total, with what the other counts leave, and never with a negative number. The steps account for every blank that's filled.
 - It always ends, and only when no more blanks can be filled.
 - A count that was handed in is never changed, and one that's filled is recorded as worked out. A sum of counts, or of pay, records whether it includes one.
-- If every figure that was handed in is right, each worked-out count is what that shearer really shore, and no conflict is reported.
+- If every figure that was handed in is right, each worked-out count is what that shearer really shore, and no conflict is reported. That's for one sheet, and takes a share as a figure that has to be right.
 
 ### From the form to the sheet (src/figures.stet, src/day_sheet.stet)
 
 - A tally, a mob's size and a day's rates are saved just as they were sent. A 0 stays a 0, and a blank stays a blank.
-- A count or a size is only saved if its mob still has the name and the kind that were sent with it. That the page sends those that it had when the typing began is only tested.
-- A day's sheet has one cell for each of its shearers and mobs, and just the counts and totals that were saved.
-- A sheet that's fit to accept adds up to every day total and mob size that was saved.
+- A count or a size is only saved if its mob still has the name and the kind that were sent with it. That the page sends those that it had when the typing began is only tested, and so is refusing a size whose mob's links have changed.
+- A day's sheet has one cell for each of its shearers and mobs, and just the counts and totals that were saved, except that a linked mob has its share, or nothing, in place of its size.
+- A sheet that's fit to accept adds up to every day total, every one-day mob's size and every share.
+
+### Mobs that take several days (src/shares.stet, src/revisions.stet)
+
+- An open day has a share of a linked mob just when the mob has a size and all of its other days are accepted. The share is that size less the mob's counts on those days, and their sum records whether it includes a worked-out count.
+- A day is accepted with the shares that the boss was sent. From then on, nothing done on another day changes its counts or steps, from which it's paid. That its reasoning keeps the same words is only tested.
+- A day isn't reopened while a share is found to rest on it.
+
+Following the links, to find a mob's other days, its size and the shares that rest on a day, is only tested.
 
 ### Every change that the server can save (src/rules.stet, src/invariants.stet)
 
@@ -45,12 +55,12 @@ These are also checked as each change is saved, and no change can skip them.
 - A day is only accepted if every count is known and every known total adds up, and only in the name of the boss who does it.
 - Every change adds to its day's history, in the name of whoever made it and with its time. An entry is never edited, and only goes if its day is deleted. What an entry says is only tested.
 - Nobody but a boss adds more than 1,000 entries on one date. That they can add that many is only tested.
-- Every day has its rates, nobody is on a day twice, and every figure is for a shearer and a mob on its own day. A new release checks these three on the rows that it finds, but not the others.
+- Every day has its rates, nobody is on a day twice, and every figure is for a shearer and a mob on its own day. A new release checks these three on the rows that it finds, but not the others in this list.
 
 ### Accepting what was seen (src/acceptance.stet, src/revisions.stet)
 
-- A day's sheet is sent with its version. Any change to its set-up, rates, mobs or figures gives it a later one, even if the change is then undone. People's names aren't part of a version.
-- Accepting succeeds just when a boss sends the present version of an open day that has begun and is fit to accept. It changes nothing else but the history, and no other code can accept a day.
+- A day's sheet is sent with its version. Any change to its set-up, rates, mobs or figures gives it a later one, even if the change is then undone. The version also has the day's shares. That it changes when one goes and comes back is only tested. People's names aren't part of a version.
+- Accepting succeeds just when a boss sends the present version of an open day that has begun and is fit to accept. It changes nothing else but the history and other days' versions, and no other code can accept a day.
 - Reopening needs the present version too.
 
 That the page sends the version that was on its screen is only tested, and so is the hour at which a day begins.
@@ -73,6 +83,7 @@ That covers every way to get a role but the start-up settings. Giving someone a 
 ### Who can learn what (src/access.stet, src/privacy.stet)
 
 - A day, its history and its place in the list are sent to a boss and to the people on it who have a role, and to nobody else. Asking for someone else's day or its history gets the same refusal as asking for one that doesn't exist.
+- A linked mob's list of other days has only those that the viewer has a part in.
 - Unless you're a boss or shearing that day, its rates make no difference to any reply or refusal that you get about days, history, pay or your account.
 - No change to a day copies its rates to where the farmer could read them. The history says that there are new rates, but not what they are or were. For the old rates, that's proved of `setup.change_day`, which writes the entry, and only tested of the few lines that call it.
 
@@ -84,11 +95,16 @@ These cover the exports that privacy.stet lists, and say nothing of how long a r
 - Nobody who has a role or is on a sheet is given a name that another such person has, and nobody comes to share one by going on a sheet.
 - A day that's deleted leaves no rows behind.
 - A farm has one sheet for each date.
+- Once all of a linked mob's days are accepted, its counts over those days add up to its size, if it has one.
+- Every link is to a mob on an earlier day with the same farmer, no mob is carried on twice, and only a mob's last day has its size. A new release checks these on the rows that it finds too.
+- No link is made or undone while its mob has a size.
 
 ## What's only tested
 
 - All that the page shows: the sheet, its stars, the reasoning, the count that it suspects, the warnings about a shared name, the lists and the spreadsheet. Tests read these back and compare them with answers that were worked by hand.
 - That only a boss sees email addresses and a day's set-up, and that a stranger learns nothing about a day by any other route. These tests find each export by themselves, and so do those for the rates.
+- That a shearer learns nothing about a linked day that they aren't on, apart from the mob's size and the sum that's taken off it.
+- Which mobs are offered to carry on, and which links, sizes and reopenings succeed. src/links_model.tests runs generated ones over three days, and compares the sheets with a paper model's.
 - That fair requests succeed, apart from reading and accepting a day. src/model.tests runs generated figures, new mobs, rates, acceptances and crashes on the real server, and compares its sheets and pay with a paper model's.
 - Which invitations, renames and joins succeed, and what a boss from the settings is called. src/names_model.tests runs generated changes to people on the real server, and compares them with a plain list.
 - What happens with people acting at once, lost replies, crashes and restarts.
@@ -96,10 +112,10 @@ These cover the exports that privacy.stet lists, and say nothing of how long a r
 ## The code
 
 - share/ has the sheet, the working out and the checking, which the server and the page both use. Start with share/working.stet.
-- src/ is the server. state.stet has the saved data, rules.stet its rules, and access.stet who may see and do what. saved_figures.stet, owed.stet, revisions.stet and privacy.stet are only for proofs.
+- src/ is the server. state.stet has the saved data, rules.stet its rules, and access.stet who may see and do what. links.stet follows a mob from day to day, and shares.stet works out a day's share of it. saved_figures.stet, owed.stet, revisions.stet and privacy.stet are only for proofs.
 - site/ is the page, which starts in site/src/app.stet.
 
-The page uses Stet's look, data tables, dialogs, menus, tabs, toasts and icons. It leaves two parts that might have fitted. The tally sheet isn't an extra/data_table, since it needs row headings and a footer of totals, and must keep its shape on a phone and never be sorted or filtered. A day's shearers are ticked, and not picked with a MultiSelect, since a crew is small enough to see at once.
+The page uses Stet's look, data tables, dialogs, menus, tabs, toasts and icons. It leaves three parts that might have fitted. The tally sheet isn't an extra/data_table, since it needs row headings and a footer of totals, and must keep its shape on a phone and never be sorted or filtered. A day's shearers are ticked, and not picked with a MultiSelect, since a crew is small enough to see at once. The mob to carry on is chosen with a plain select, and not a combobox, since it's nearly always at the top of the list.
 
 ## Putting it online
 Stet's pages are experimental, and `stet doc KNOWN.pages` lists their known bugs.
