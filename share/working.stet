@@ -26,7 +26,11 @@ pub fn work_out(given: Sheet) -> Working {
   var cells = copy given.cells, steps = List<Step>()
   loop {
     decreases cells.count(cell => cell.figure is :blank)
+
+    // The steps so far account for the cells as they are.
     invariant cells == after_steps(given.cells, steps) and cells.size == given.cells.size
+
+    // Each of them was fair when it was taken.
     invariant every k, step in steps {
       given.totals.has(step.total) and is_fair(step, after_steps(given.cells, steps[..k]))
     }

@@ -36,8 +36,6 @@ pub fn worked_out(
     }
   } by {
     one_cell_each(db, day_id, shearers, shearer_id, mob_id)
-    prove cells_for(result.sheet.cells, shearer_id, mob_id)
-      == cells_for(saved_cells(db, day_id, shearers), shearer_id, mob_id)
   }
 
   // Nobody is shown with a count other than the one that they handed in, or with one that they

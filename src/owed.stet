@@ -105,5 +105,4 @@ pub proof fn paid_once_in_all(db: State, days: [Viewer], by_day: [List<PayLine>]
   if days.is_empty() { return }
   last = days.size - 1
   paid_once_in_all(db, days[..last], by_day[..last])
-  prove identical(by_day.flat_map(own => own), by_day[..last].flat_map(own => own) + by_day[last])
 }

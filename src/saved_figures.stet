@@ -109,8 +109,4 @@ pub proof fn one_cell_each(db: State, day_id: Str, shearers: [Text], shearer_id:
   row = db.mob_ids(day_id)
     .map(id => Cell { shearer_id: last, mob_id: id, figure: saved_figure(db, day_id, last, id) })
   prove saved_cells(db, day_id, shearers) == saved_cells(db, day_id, earlier) + row
-  prove db.mob_ids(day_id).count(id => id == mob_id)
-    == Int(db.mobs.row((day_id, mob_id)) is not none)
-  prove cells_for(row, shearer_id, mob_id)
-    == if last == shearer_id { db.mob_ids(day_id).count(id => id == mob_id) } else { 0 }
 }

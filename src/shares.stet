@@ -98,8 +98,6 @@ pub fn accepted_sums(db: State, mobs: [MobKey]) -> Map<MobKey, Sum> {
     if db.is_open(day_id) { continue }
     cells = accepted_cells(db, day_id)
     for (_, mob_id) in keys {
-      invariant every key, sum in sums { is_accepted_sum(sum, db, key) }
-
       sums[(day_id, mob_id)] = sum_of(cells.filter(cell => cell.mob_id == mob_id))
     }
   }
