@@ -2,7 +2,8 @@
 
 ## Open questions
 
-- **Should two linked days have to keep the same farm?** They were only asked to keep their order and their farmer. So a boss can still change either day's farm, as to mend its spelling, and the link stays.
+- **Should a shearer read "No change in pay" when only a crewmate's pay changed?** They're only shown their own pay, so they have no lines, and for now they get those words. The farmer gets neither lines nor words.
+- **Should someone who was taken off a day be told that its pay has gone?** They can no longer see the day, so only a boss reads their line.
 
 ## Rules that must always hold
 
@@ -18,7 +19,8 @@ One server is for one crew.
 | Someone who has just joined | Their own account | Waits for the boss to give them a role |
 
 - Nobody sees a day that they have no part in, or can tell that it exists, but for this: a shearer learns that a mob on their own sheet has other days, its size, and the one sum that's taken off it. They get none of those days' dates, addresses, people or single counts, in the history or anywhere else.
-- The farmer never sees what the crew is paid. The history tells them only that the rates changed.
+- The farmer never sees what the crew is paid. The history tells them only that the rates changed, and not even whether anyone's pay did.
+- Where the history says how the pay changed, a boss gets everyone's lines, and a shearer only their own.
 - Only the boss sees other people's email addresses.
 
 ### Whose figures are whose
@@ -52,6 +54,8 @@ One server is for one crew.
 - A day isn't accepted while it has a blank count, a count that would be negative, or a total that its counts don't add up to.
 - Nothing on an accepted day changes until the boss reopens it.
 - Shearers are paid only for accepted days, at that day's rates, and once for each sheep.
+- A shearer's pay when a day was first accepted, plus the differences listed since, is what the statement pays them for that day while it's accepted. That leaves out days whose earlier pay isn't known.
+- An entry's amounts never change, whatever happens to the day later.
 
 ### Mobs that take several days
 
@@ -71,6 +75,11 @@ One server is for one crew.
 - A missing day total or mob size is never filled in. The sheet shows what the counts add up to, in brackets.
 - A day may be accepted without every day total and mob size, so long as every count is known. The boss is told which are missing before accepting.
 - The boss may reopen an accepted day, and has to say why. It's left out of pay until it's accepted again.
+- When a day is accepted again, its entry has a line for each shearer whose pay differs from when it was last accepted, such as "Mere: $497.00, was $472.00 (+$25.00)". With no lines to show, it says "No change in pay". A first acceptance has neither.
+- Each of those amounts has its star, and the difference has one if either does. A star that comes or goes isn't a change of pay.
+- Someone who was added to the day was on $0.00, and someone who was taken off is now on $0.00. The lines are in the sheet's order, and then come those who were taken off, in the order that they had.
+- A line has its shearer's present name. If their invitation has been withdrawn, it has the one that was saved with the amounts.
+- If an earlier release reopened a day, its next acceptance tells the crew that the earlier pay isn't known. Later ones have their lines.
 - A shearer who hands in nothing can still have their counts worked out from the mobs' sizes. The boss is told so before accepting.
 - Shearers' day totals are tried before mobs' sizes, so if the two disagree about a blank, it's filled from the shearer's total and the mob is shown as not adding up. If the shearer's total would make it negative, it's filled from the mob's size, and the shearer's total is shown as not adding up.
 - A count, a total or a size is a whole number from 0 to 99,999. A day has up to 40 mobs, each with its own name.
@@ -81,6 +90,7 @@ One server is for one crew.
 - A day, a mob or a person's place on a day can only be removed once the figures on it have been cleared by whoever entered them.
 - The mobs that are offered to carry on have no size, aren't yet carried on, and are on earlier days with the same farm and farmer. The newest day comes first, with its mobs in their sheet's order. Farms' names are compared as mobs' are.
 - Choosing one for a new mob fills in its name and kind, which can be corrected before or after it's added. Linking a mob that's already there leaves its name and kind alone.
+- A boss may change a linked day's farm, as to mend its spelling, and the link stays.
 - Removing a mob from its last day, or deleting that day, undoes its link.
 - A link goes in the later day's history only, and the entry doesn't say which day it's to.
 - A change of links doesn't hold up a tally that's being typed. Nor does it hold up a size, if the links are back as they were by the time that it's sent.
