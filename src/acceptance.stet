@@ -3,6 +3,7 @@ import calls { Seen }
 import zone
 import server/backend { Staff, Tx }
 import server/private_rows
+import server/private_rows { Private }
 import server/store
 import ../share/checking { blank_cells, conflicts, is_settled }
 import ../share/sheet { Sheet }
@@ -11,6 +12,7 @@ import ./access
 import ./access { Viewer }
 import ./history
 import ./history { Note }
+import ./pay
 import ./revisions { revision_of }
 import ./roles { Role }
 import ./shares
@@ -70,11 +72,13 @@ export mutation accept(_: Staff, edit db: State, edit tx: Tx, seen: Seen<Version
       and day.acceptance?.sizings == seen.value.sizings
       and (old db).days.row(id) == Day { ..day, acceptance: none }
       and db.days.differs_only_at((old db).days, id)
+      and db.earlier_pay.differs_only_at((old db).earlier_pay, id)
       and identical(db, State {
         ..old db,
         days: db.days,
         history: db.history,
         share_changes: db.share_changes,
+        earlier_pay: db.earlier_pay,
       })
   }
 
@@ -86,6 +90,7 @@ export mutation accept(_: Staff, edit db: State, edit tx: Tx, seen: Seen<Version
   waiting = shares.days_waiting_on(db, day_id)
   count_changes(edit db.share_changes, waiting)
   db.days.put(day_id, Day { ..boss.day, acceptance })
+  db.earlier_pay.remove(day_id)
   history.record(edit db, edit tx, day_id, "accepted the day")
   prove revision_of(db, day_id) > revision_of(old db, day_id)
 
@@ -125,6 +130,7 @@ export mutation reopen(_: Staff, edit db: State, edit tx: Tx, seen: Seen<Version
   boss = access.writer(db, tx, day_id, :reopen)
   seen.check_unchanged(version_of(db, boss), message: changed)
   check_no_share_rests_on(db, day_id)
+  db.earlier_pay.put(day_id, Private(day_id, pay.wages_of(db, boss)))
   waiting = shares.days_waiting_on(db, day_id)
   count_changes(edit db.share_changes, waiting)
   db.days.put(day_id, Day { ..boss.day, acceptance: none })

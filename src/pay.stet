@@ -3,8 +3,9 @@ import time
 import unicode
 import server/backend { Now, User }
 import ../share/checking { is_settled }
-import ../share/earnings { PayLine }
+import ../share/earnings { by_shearer, PayLine }
 import ../share/sheet { known_part, Sheet, sum_of }
+import ../share/wages { Amount, Wage }
 import ./access
 import ./access { Viewer }
 import ./account
@@ -69,6 +70,18 @@ pub fn lines_of(db: State, viewer: Viewer, sheet: Sheet) -> List<PayLine> {
   }
 
   lines
+}
+
+// What a statement has for this day, for each shearer whose pay the viewer may see. They're in the
+// sheet's order.
+pub fn wages_of(db: State, viewer: Viewer) -> List<Wage> {
+  proved require viewer.is_current(db)
+
+  by_shearer(lines_of(db, viewer, viewer.working(db).sheet)).map(row => Wage {
+    shearer_id: row.id,
+    name: row.name,
+    amount: Amount { dollars: row.earned.pay, is_worked_out: row.earned.shorn.is_worked_out },
+  })
 }
 
 // Both dates are included.

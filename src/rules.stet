@@ -10,7 +10,7 @@ pub State is saved_state.Stored {
 
   fn rules(before: State, after: State, edit tx: saved_state.Tx) {
     // A new table won't compile until it's listed here.
-    State { names, days, terms, mobs, sizes, cards, history, share_changes } = after
+    State { names, days, terms, mobs, sizes, cards, history, share_changes, earlier_pay } = after
     is_boss = tx.role >= Role.boss.rank()
 
     only_own_name = names.all_changes(before.names, (member_id, _, _) => member_id == tx.user_id)
@@ -130,6 +130,7 @@ pub State is saved_state.Stored {
       new_day is not none
         or not (terms.has(day_id)
           or share_changes.has(day_id)
+          or earlier_pay.has(day_id)
           or mobs.count_under(day_id) + history.count_under(day_id) > 0)
     })
 
@@ -148,6 +149,10 @@ pub State is saved_state.Stored {
     proved require kept_settled
 
     tx.guard_rule("a finished mob's counts add up to its size", finished_mobs_add_up(before, after))
+
+    kept_earlier_pay =
+      tx.keeps_rule("a reopened day keeps its earlier pay", keeps_earlier_pay(before, after))
+    proved require kept_earlier_pay
   }
 
   // invariants.stet has what these mean.
@@ -230,6 +235,20 @@ fn keeps_accepted_days(before: State, after: State) -> Bool {
     and after.mobs.all_changes(before.mobs, (key, _, _) => before.is_open(key.0))
     and after.sizes.all_changes(before.sizes, (key, _, _) => before.is_open(key.0))
     and after.cards.all_changes(before.cards, (key, _, _) => before.is_open(key.0))
+}
+
+// It's saved when the day is reopened, and stays as it is for just as long as the day is open.
+fn keeps_earlier_pay(before: State, after: State) -> Bool {
+  comes_and_goes = after.days.all_changes(before.days, (day_id, old_day, new_day) => {
+    day = new_day else return true
+    if day.acceptance is not none { return not after.earlier_pay.has(day_id) }
+    old_day?.acceptance is none or after.earlier_pay.has(day_id)
+  })
+
+  comes_and_goes and after.earlier_pay.all_changes(before.earlier_pay, (day_id, _, new_pay) => {
+    is_open = after.days.has(day_id) and after.is_open(day_id)
+    if new_pay is none { not is_open } else { is_open and not before.is_open(day_id) }
+  })
 }
 
 pub fn State.is_open(self, day_id: Str) -> Bool { @days.get(day_id)?.acceptance is none }

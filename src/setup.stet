@@ -107,6 +107,7 @@ export mutation delete(_: Staff, edit db: State, edit tx: Tx, seen: Seen<Version
   db.days.remove(day_id)
   db.terms.remove(day_id)
   db.share_changes.remove(day_id)
+  db.earlier_pay.remove(day_id)
   _ = db.mobs.remove_range(:under(day_id))
   _ = db.history.remove_range(:under(day_id))
 }

@@ -15,6 +15,7 @@ import ../share/checking { is_settled }
 import ../share/rates { Kind, Rates }
 import ../share/sheet { Count }
 import ../share/sizing { Sizing }
+import ../share/wages { Wage }
 import ./day_sheet
 import ./links
 import ./revisions
@@ -164,6 +165,10 @@ pub type State {
   // By day: how often another day's being accepted or reopened has given it a share, or taken one
   // away. That can't go in its history, where its shearers would see who did it and when.
   pub share_changes: store.Table<Text, Int> = store.Table(),
+
+  // By day: what it paid when it was last accepted. Only a reopened day has this, since an accepted
+  // one can still be worked out from its rows.
+  pub earlier_pay: store.Table<Text, Private<List<Wage>>> = store.Table(),
 }
 
 pub State is store.Tables

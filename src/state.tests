@@ -24,6 +24,16 @@ fn terms_for(day_id: Str) -> Private<Terms> {
   Private(day_id, Terms { rates: Rates { sheep: 2.50, lambs: 2.15, rams: 5.00 } })
 }
 
+fn wages_for(day_id: Str, dollars: rates.Dollars = 300.00) -> Private<List<Wage>> {
+  amount = wages.Amount { dollars, is_worked_out: false }
+  Private(day_id, [Wage { shearer_id: "mere", name: "Mere", amount }])
+}
+
+fn reopen_as(edit db: State, day_id: Str, day: Day) {
+  db.days.put(day_id, day)
+  db.earlier_pay.put(day_id, wages_for(day_id))
+}
+
 fn entry_by(author_id: Str, day_id: Str = "day") -> Private<Entry> {
   Private(day_id, Entry { at: Moment.epoch(), author_id, action: "did something", details: [] })
 }
@@ -208,7 +218,8 @@ test "an accepted day is locked" {
   moved = Day { ..each(glenorchy(), accepted()), farm: "Kinloch" }
   terms = Private("day", Terms { rates: Rates { sheep: 9.00, lambs: 9.00, rams: 9.00 } })
   rams = Mob { name: "Rams", kind: :rams }
-  expect broken_rule("boss", is_accepted: true, db => db.days.put("day", glenorchy())) is none
+  expect broken_rule("boss", is_accepted: true, db => reopen_as(edit db, "day", glenorchy()))
+    is none
   expect broken_rule("boss", is_accepted: true, db => db.days.put("day", moved)) == rule
   expect broken_rule("boss", is_accepted: true, db => db.terms.put("day", terms)) == rule
   expect broken_rule("fay", is_accepted: true, db => db.mobs.put(("day", "rams"), rams)) == rule
@@ -254,7 +265,11 @@ test "a day isn't accepted with counts against a day total or a mob size of 0" {
 test "a day that's deleted leaves no rows behind" {
   var before = State {}, tx = saved_state.fake_tx("boss", Moment.epoch(), Role.boss.rank())
   before.days.insert("day", glenorchy())
-  before.mobs.insert(("day", "rams"), Mob { name: "Rams", kind: :rams })
+  match each("mob", "earlier pay") {
+    "mob" => before.mobs.insert(("day", "rams"), Mob { name: "Rams", kind: :rams })
+    else => before.earlier_pay.insert("day", wages_for("day"))
+  }
+
   var after = copy before
   after.days.remove("day")
   saved_state.run_rules(before, after, edit tx)
@@ -397,9 +412,9 @@ test "a day is accepted with the shares that it had" {
 
 test "a day stays accepted while another's share rests on it" {
   var before = sized_state(200)
-  expect broken_from(before, db => db.days.put("tue", day_on(1))) is none
+  expect broken_from(before, db => reopen_as(edit db, "tue", day_on(1))) is none
   accept_with(edit before, "wed", ewes_share(200, 100))
-  expect broken_from(before, db => db.days.put("wed", day_on(2))) is none
+  expect broken_from(before, db => reopen_as(edit db, "wed", day_on(2))) is none
   expect broken_from(before, db => db.days.put("tue", day_on(1)))
     == "a day stays accepted while another's share rests on it"
 }
@@ -429,4 +444,19 @@ test "a change of share is never forgotten" {
   expect broken_from(before, db => db.share_changes.put("wed", 3)) is none
   expect broken_from(before, db => db.share_changes.put("wed", 1)) == rule
   expect broken_from(before, db => db.share_changes.remove("wed")) == rule
+}
+
+// ## How the pay changed
+
+test "a reopened day keeps its earlier pay" {
+  rule = "a reopened day keeps its earlier pay"
+  var before = linked_state()
+  accept_with(edit before, "mon", [])
+  expect broken_from(before, db => db.days.put("mon", day_on(0))) == rule
+  expect broken_from(before, db => db.earlier_pay.put("mon", wages_for("mon"))) == rule
+
+  reopen_as(edit before, "mon", day_on(0))
+  expect broken_from(before, db => db.earlier_pay.put("mon", wages_for("mon", 300.01))) == rule
+  expect broken_from(before, db => db.earlier_pay.remove("mon")) == rule
+  expect broken_from(before, db => accept_with(edit db, "mon", [])) == rule
 }
