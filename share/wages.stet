@@ -7,7 +7,7 @@ pub data Amount { dollars: Dollars, is_worked_out: Bool }
 // One shearer's pay for one day.
 pub data Wage { shearer_id: Text, name: Text, amount: Amount }
 
-pub data PayChange { key shearer_id: Text, name: Text, was: Amount, now: Amount }
+pub data PayChange { shearer_id: Text, name: Text, was: Amount, now: Amount }
 
 pub fn PayChange.difference(self) -> Amount {
   Amount {
@@ -15,6 +15,9 @@ pub fn PayChange.difference(self) -> Amount {
     is_worked_out: @was.is_worked_out or @now.is_worked_out,
   }
 }
+
+// Earlier releases didn't keep a day's pay when they reopened it.
+pub type Comparison = changes(List<PayChange>) | earlier_unknown
 
 // They're in the order of `now`, and then come those who are only in `was`.
 pub fn changes_between(was: [Wage], now: [Wage]) -> List<PayChange> {

@@ -8,6 +8,7 @@ import server/store
 import ../share/checking { blank_cells, conflicts, is_settled }
 import ../share/sheet { Sheet }
 import ../share/sizing { Sizing }
+import ../share/wages { changes_between, Comparison }
 import ./access
 import ./access { Viewer }
 import ./history
@@ -79,6 +80,7 @@ export mutation accept(_: Staff, edit db: State, edit tx: Tx, seen: Seen<Version
         history: db.history,
         share_changes: db.share_changes,
         earlier_pay: db.earlier_pay,
+        comparisons: db.comparisons,
       })
   }
 
@@ -86,12 +88,14 @@ export mutation accept(_: Staff, edit db: State, edit tx: Tx, seen: Seen<Version
   boss = access.writer(db, tx, day_id, :accept)
   seen.check_unchanged(version_of(db, boss), message: changed)
 
+  comparison = compare_pay(db, boss)
   acceptance = Acceptance(boss.id, tx.now, boss.sizings(db))
   waiting = shares.days_waiting_on(db, day_id)
   count_changes(edit db.share_changes, waiting)
   db.days.put(day_id, Day { ..boss.day, acceptance })
   db.earlier_pay.remove(day_id)
-  history.record(edit db, edit tx, day_id, "accepted the day")
+  entry_id = history.record(edit db, edit tx, day_id, "accepted the day")
+  if comparison is some(it) { db.comparisons.insert((day_id, entry_id), Private(day_id, it)) }
   prove revision_of(db, day_id) > revision_of(old db, day_id)
 
   // This comes last, so that it judges just what would be saved. If it fails, nothing is.
@@ -101,6 +105,14 @@ export mutation accept(_: Staff, edit db: State, edit tx: Tx, seen: Seen<Version
   prove is_ready(old db, id, tx.now) == is_settled(sheet)
   prove tx.role >= Role.boss.rank()
   check_settled(sheet)
+}
+
+// Returns none if the day has never been accepted.
+fn compare_pay(db: State, boss: Viewer) -> Comparison? {
+  proved require boss.is_current(db)
+
+  earlier = boss.earlier_pay(db) else return none
+  :changes(changes_between(earlier, pay.wages_of(db, boss)))
 }
 
 spec fn is_ready(db: State, day_id: Str, now: Moment) -> Bool {

@@ -8,6 +8,7 @@ import server/private_rows { Reader }
 import ../share/rates { Rates }
 import ../share/sheet { Count }
 import ../share/sizing { Sizing }
+import ../share/wages { Comparison, Wage }
 import ../share/working { Working }
 import ./day_sheet
 import ./links
@@ -218,6 +219,24 @@ pub fn Viewer.linked_mobs(self, db: State, mob_id: Str) -> List<MobKey> {
 }
 
 pub fn Viewer.may_see_pay_of(self, shearer_id: Str) -> Bool { @is_boss or shearer_id == @id }
+
+// This has the whole crew's pay, so it's only for a boss.
+pub fn Viewer.earlier_pay(self, db: State) -> List<Wage>? {
+  if not @is_boss { return none }
+  stored = try db.earlier_pay.get(@day_id)
+  stored.read(@reader) else panic("a day's earlier pay belongs to it")
+}
+
+// How an entry's acceptance changed the pay that they may see. The farmer gets none, since even
+// knowing that nothing changed would tell them something about the rates.
+pub fn Viewer.comparison(self, db: State, entry_id: Str) -> Comparison? {
+  if not (@is_boss or @is_shearer()) { return none }
+  stored = try db.comparisons.get((@day_id, entry_id))
+  match stored.read(@reader) else panic("a comparison belongs to its day") {
+    :changes(changes) => :changes(changes.filter(it => @may_see_pay_of(it.shearer_id)))
+    :earlier_unknown => :earlier_unknown
+  }
+}
 
 // Everyone on a day sees all of its sheet, as they would the board on the shed's wall.
 pub fn Viewer.working(self, db: State) -> Working {

@@ -2,6 +2,7 @@
 import server/backend { Tx, User }
 import server/private_rows
 import server/private_rows { Private }
+import ../share/wages { Amount, Comparison }
 import ./access
 import ./account
 import ./state { Entry, State }
@@ -9,8 +10,15 @@ import ./state { Entry, State }
 pub type Note = Text
   where not it.is_blank() and it.char_count() <= 500, "Write something, in up to 500 characters."
 
-// Everyone on the day can read this, so `details` mustn't have a rate in it.
-pub fn record(edit db: State, edit tx: Tx, day_id: Str, action: Str, details: List<Text> = []) {
+// Everyone on the day can read this, so `details` mustn't have a rate or any pay in it. Returns the
+// entry's id.
+pub fn record(
+  edit db: State,
+  edit tx: Tx,
+  day_id: Str,
+  action: Str,
+  details: List<Text> = [],
+) -> ignorable Text {
   claim (tx.user_id, tx.role, tx.now) == old (tx.user_id, tx.role, tx.now)
   claim every key: (Text, Text) {
     identical(db.history.row(key), (old db).history.row(key))
@@ -21,8 +29,10 @@ pub fn record(edit db: State, edit tx: Tx, day_id: Str, action: Str, details: Li
   }
 
   entry = Entry { at: tx.now, author_id: tx.user_id, action, details }
-  db.history.insert((day_id, tx.new_id()), Private(day_id, entry))
+  id = tx.new_id()
+  db.history.insert((day_id, id), Private(day_id, entry))
   access.check_daily_limit(db, tx)
+  id
 }
 
 export mutation add_note(edit db: State, edit tx: Tx, day_id: Text, note: Note) {
@@ -30,7 +40,25 @@ export mutation add_note(edit db: State, edit tx: Tx, day_id: Text, note: Note) 
   record(edit db, edit tx, day_id, "left a note", [note])
 }
 
-pub data ShownEntry { key id: Text, at: Moment, author: Text, action: Text, details: List<Text> }
+pub data ShownChange {
+  key shearer_id: Text,
+  shearer: Text,
+  now: Amount,
+  was: Amount,
+  difference: Amount,
+}
+
+pub type ShownPay = changes(List<ShownChange>) | earlier_unknown
+
+// Only an entry that accepted the day again has `pay`, and never for the farmer.
+pub data ShownEntry {
+  key id: Text,
+  at: Moment,
+  author: Text,
+  action: Text,
+  details: List<Text>,
+  pay: ShownPay?,
+}
 
 pub data Recent { entries: List<ShownEntry>, has_more: Bool }
 
@@ -47,7 +75,21 @@ export query recent(user: User, db: State, day_id: Text, limit: Limit) -> Recent
     author: account.name_of(db, entry.author_id),
     action: entry.action,
     details: entry.details,
+    pay: viewer.comparison(db, id).map(it => shown(db, it)),
   })
 
   Recent { entries, has_more: db.history.count_under(day_id) > limit }
+}
+
+fn shown(db: State, comparison: Comparison) -> ShownPay {
+  :changes(changes) = comparison else return :earlier_unknown
+  :changes(changes.map(change => ShownChange {
+    shearer_id: change.shearer_id,
+
+    // Someone whose invitation was withdrawn has no name now.
+    shearer: db.names.get(change.shearer_id) else change.name,
+    now: change.now,
+    was: change.was,
+    difference: change.difference(),
+  }))
 }

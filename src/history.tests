@@ -1,9 +1,10 @@
+import calls { Seen }
 import test_tabs { css }
-import server/scenarios { kill, start, wait }
+import server/scenarios { kill, start, TestClient, wait }
 import ../share/rates { Rates }
 import ./main { play }
 import ./setup { Setup }
-import ./shed { march, Shed, shed_with_mobs }
+import ./shed { march, reopened_shed, Shed, shed_with_mobs }
 
 with scenarios
 
@@ -82,5 +83,49 @@ test "people leave notes for each other, and can look further back" with test_ta
     expect tab.count(css(".history li")) == 6
     tab.click("Show earlier")
     expect tab.count(css(".history li")) == 8 and not tab.is_visible("Show earlier")
+  })
+}
+
+// ## How the pay changed
+
+// The differences that someone is sent with the day's latest entry.
+fn differences(shed: Shed, reader: TestClient) -> Text? {
+  entry = copy reader.send(Server.history.recent(shed.day_id, 1)).entries[0]
+  :changes(changes) = try entry.pay else return "not known"
+  changes.map(it => "{it.shearer} {it.difference.dollars}").join(", ")
+}
+
+test "a boss is sent everyone's change in pay, a shearer their own, and the farmer nothing" {
+  play(() => {
+    shed = reopened_shed()
+    shed.enter(mere: "130 80 ?", tom: "90 59 ?")
+    shed.accept()
+    expect differences(shed, shed.boss) == "Mere 25.00, Tom -2.15"
+    expect differences(shed, shed.mere) == "Mere 25.00"
+    expect differences(shed, shed.tom) == "Tom -2.15"
+    expect differences(shed, shed.fay) is none
+    expect latest(shed, 1) == ["Crew boss accepted the day"]
+  })
+}
+
+test "an acceptance that's refused doesn't lose the earlier pay" {
+  play(() => {
+    shed = reopened_shed()
+    shed.enter(mere: "? 80 ?")
+    expect shed.accept() fails e and e.kind is :invalid
+    shed.enter(mere: "130 80 ?")
+    shed.accept()
+    expect differences(shed, shed.boss) == "Mere 25.00"
+  })
+}
+
+test "a day that was accepted twice can still be cleared and deleted" {
+  play(() => {
+    shed = reopened_shed()
+    shed.accept()
+    shed.reopen()
+    shed.enter(mere: "? ? ?", tom: "? ? ?")
+    shed.boss.send(Server.setup.delete(Seen.of(shed.day().version)))
+    expect shed.day() fails e and e.kind is :not_found
   })
 }

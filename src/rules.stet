@@ -10,7 +10,19 @@ pub State is saved_state.Stored {
 
   fn rules(before: State, after: State, edit tx: saved_state.Tx) {
     // A new table won't compile until it's listed here.
-    State { names, days, terms, mobs, sizes, cards, history, share_changes, earlier_pay } = after
+    State {
+      names,
+      days,
+      terms,
+      mobs,
+      sizes,
+      cards,
+      history,
+      share_changes,
+      earlier_pay,
+      comparisons,
+    } = after
+
     is_boss = tx.role >= Role.boss.rank()
 
     only_own_name = names.all_changes(before.names, (member_id, _, _) => member_id == tx.user_id)
@@ -131,6 +143,7 @@ pub State is saved_state.Stored {
         or not (terms.has(day_id)
           or share_changes.has(day_id)
           or earlier_pay.has(day_id)
+          or comparisons.count_under(day_id) > 0
           or mobs.count_under(day_id) + history.count_under(day_id) > 0)
     })
 
@@ -153,6 +166,15 @@ pub State is saved_state.Stored {
     kept_earlier_pay =
       tx.keeps_rule("a reopened day keeps its earlier pay", keeps_earlier_pay(before, after))
     proved require kept_earlier_pay
+
+    // They come with their entry, and only go if their whole day does.
+    amounts_stay = comparisons.all_changes(before.comparisons, (key, old_row, new_row) => {
+      if new_row is none { return not days.has(key.0) }
+      old_row is none and history.has(key) and not before.history.has(key)
+    })
+
+    kept_amounts = tx.keeps_rule("an entry's amounts never change", amounts_stay)
+    proved require kept_amounts
   }
 
   // invariants.stet has what these mean.

@@ -110,6 +110,7 @@ export mutation delete(_: Staff, edit db: State, edit tx: Tx, seen: Seen<Version
   db.earlier_pay.remove(day_id)
   _ = db.mobs.remove_range(:under(day_id))
   _ = db.history.remove_range(:under(day_id))
+  _ = db.comparisons.remove_range(:under(day_id))
 }
 
 fn differences(db: State, was: Day, now: Day) -> List<Text> {

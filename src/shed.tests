@@ -135,6 +135,15 @@ pub fn Shed.reopen(self) {
   @boss.send(Server.acceptance.reopen(Seen.of(@day().version), "A recount"))
 }
 
+// Mere was paid $472.00 for 120 ewes and 80 lambs, and Tom $354.00 for 90 and 60.
+pub fn reopened_shed(tom: Str = "90 60 ?", fay: Str = "? ?") -> Shed {
+  shed = shed_with_mobs()
+  shed.enter(mere: "120 80 ?", tom: tom, fay: fay)
+  shed.accept()
+  shed.reopen()
+  shed
+}
+
 // A day of a realistic size, on which three counts have to be worked out in turn.
 pub fn busy_shed() -> Shed {
   var shed = open_shed()

@@ -15,7 +15,7 @@ import ../share/checking { is_settled }
 import ../share/rates { Kind, Rates }
 import ../share/sheet { Count }
 import ../share/sizing { Sizing }
-import ../share/wages { Wage }
+import ../share/wages { Comparison, Wage }
 import ./day_sheet
 import ./links
 import ./revisions
@@ -169,6 +169,10 @@ pub type State {
   // By day: what it paid when it was last accepted. Only a reopened day has this, since an accepted
   // one can still be worked out from its rows.
   pub earlier_pay: store.Table<Text, Private<List<Wage>>> = store.Table(),
+
+  // How the pay changed, under the key of each entry that accepted a day again. It's kept apart
+  // from the Entry, which everyone on the day sees.
+  pub comparisons: store.Table<(Text, Text), Private<Comparison>> = store.Table(),
 }
 
 pub State is store.Tables

@@ -29,6 +29,8 @@ fn wages_for(day_id: Str, dollars: rates.Dollars = 300.00) -> Private<List<Wage>
   Private(day_id, [Wage { shearer_id: "mere", name: "Mere", amount }])
 }
 
+fn no_change(day_id: Str) -> Private<Comparison> { Private(day_id, Comparison.changes([])) }
+
 fn reopen_as(edit db: State, day_id: Str, day: Day) {
   db.days.put(day_id, day)
   db.earlier_pay.put(day_id, wages_for(day_id))
@@ -265,7 +267,8 @@ test "a day isn't accepted with counts against a day total or a mob size of 0" {
 test "a day that's deleted leaves no rows behind" {
   var before = State {}, tx = saved_state.fake_tx("boss", Moment.epoch(), Role.boss.rank())
   before.days.insert("day", glenorchy())
-  match each("mob", "earlier pay") {
+  match each("mob", "comparison", "earlier pay") {
+    "comparison" => before.comparisons.insert(("day", "1"), no_change("day"))
     "mob" => before.mobs.insert(("day", "rams"), Mob { name: "Rams", kind: :rams })
     else => before.earlier_pay.insert("day", wages_for("day"))
   }
@@ -459,4 +462,22 @@ test "a reopened day keeps its earlier pay" {
   expect broken_from(before, db => db.earlier_pay.put("mon", wages_for("mon", 300.01))) == rule
   expect broken_from(before, db => db.earlier_pay.remove("mon")) == rule
   expect broken_from(before, db => accept_with(edit db, "mon", [])) == rule
+}
+
+test "an entry's amounts never change" {
+  rule = "an entry's amounts never change"
+  var before = linked_state()
+  for id in ["a", "b"] {
+    before.history.insert(("mon", id), entry_by("fay", day_id: "mon"))
+  }
+
+  before.comparisons.insert(("mon", "a"), no_change("mon"))
+  unknown = Private("mon", Comparison.earlier_unknown)
+
+  // `broken_from` adds the entry "1".
+  expect broken_from(before, db => db.comparisons.put(("mon", "1"), unknown)) is none
+  expect broken_from(before, db => db.comparisons.remove(("mon", "a"))) == rule
+  for id in ["a", "b", "no entry"] {
+    expect broken_from(before, db => db.comparisons.put(("mon", id), unknown)) == rule
+  }
 }
