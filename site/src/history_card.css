@@ -21,5 +21,6 @@
 
 .history p { margin: 0; overflow-wrap: anywhere }
 .detail { grid-column: 1 / -1; font-size: 0.875rem; white-space: pre-line }
+.difference { white-space: nowrap }
 .when { color: var(--muted-foreground); font-size: 0.75rem }
 .link { align-self: start; justify-self: start }

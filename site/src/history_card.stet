@@ -1,7 +1,8 @@
 // A day's notes and changes, with the newest first.
 import widgets/relative_time { RelativeTime }
 import ../../src/history
-import ../../src/history { Recent, ShownEntry }
+import ../../src/history { Recent, ShownEntry, ShownPay }
+import ./marks { Difference, Money }
 
 pub view HistoryCard(day_id: Text, recent: Recent, on.more) {
   <section class="card stack" aria-label="Notes and history">
@@ -37,5 +38,25 @@ view EntryRow(entry: ShownEntry) {
     <p><strong>{entry.author}</strong> " {entry.action}"</p>
     <RelativeTime at={entry.at} is_past={true} class="when"/>
     if not entry.details.is_empty() { <p class="detail">{entry.details.join(" · ")}</p> }
+    if entry.pay is some(pay) { <PayChanges pay={pay}/> }
   </li>
+}
+
+view PayChanges(pay: ShownPay) {
+  match pay {
+    :earlier_unknown => <p class="detail">"The earlier pay isn't known"</p>
+    :changes(changes) if changes.is_empty() => <p class="detail">"No change in pay"</p>
+    :changes(changes) => {
+      for change in changes {
+        <p class="detail">
+          "{change.shearer}: "
+          <Money amount={change.now}/>
+          ", was "
+          <Money amount={change.was}/>
+          " "
+          <span class="difference">"(" <Difference amount={change.difference}/> ")"</span>
+        </p>
+      }
+    }
+  }
 }

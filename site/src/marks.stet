@@ -3,6 +3,7 @@ import locale
 import ../../share/earnings { Earnings }
 import ../../share/rates { Dollars }
 import ../../share/sheet { Sum }
+import ../../share/wages { Amount }
 
 pub view Sheep(sum: Sum) {
   <Marked text={sum.sheep.with_commas()} is_worked_out={sum.is_worked_out}/>
@@ -10,6 +11,15 @@ pub view Sheep(sum: Sum) {
 
 pub view Pay(earned: Earnings) {
   <Marked text={dollars(earned.pay)} is_worked_out={earned.shorn.is_worked_out}/>
+}
+
+pub view Money(amount: Amount) {
+  <Marked text={dollars(amount.dollars)} is_worked_out={amount.is_worked_out}/>
+}
+
+pub view Difference(amount: Amount) {
+  sign = if amount.dollars < 0.00 { "−" } else { "+" }
+  <Marked text="{sign}{dollars(amount.dollars.abs())}" is_worked_out={amount.is_worked_out}/>
 }
 
 // The crew's own dollars, so no country's currency is named.

@@ -1,0 +1,159 @@
+// What the page says about pay when a day is accepted again.
+import calls { Edit }
+import test_tabs { css }
+import server/scenarios { kill, start, TestClient }
+import ../share/rates { Rates }
+import ./main { play }
+import ./people { invited }
+import ./setup { Setup }
+import ./shed { reopened_shed, Shed, shed_with_mobs }
+import ./history
+
+with scenarios, test_tabs
+
+// What someone reads under an acceptance. `back` counts the entries from the newest, which is 1.
+fn said(shed: Shed, reader: TestClient, back: Int = 1) -> List<Text> {
+  texts = reader.open_tab("{shed.path()}?entries=50").texts(css(".history li:nth-child({back}) p"))
+  expect texts[0] == "Crew boss accepted the day"
+  texts[1..]
+}
+
+const raise = "Mere: $497.00, was $472.00 (+$25.00)"
+const cut = "Mere: $484.50, was $497.00 (−$12.50)"
+const no_change = "No change in pay"
+
+fn correct_mere(shed: Shed, ewes: Int) {
+  shed.enter(mere: "{ewes} 80 ?")
+  shed.accept()
+}
+
+test "a first acceptance says nothing about pay, and the next has a line for whoever's changed" {
+  play(() => {
+    shed = reopened_shed()
+    expect said(shed, shed.boss, back: 2).is_empty()
+    correct_mere(shed, 130)
+    expect said(shed, shed.boss) == [raise] and said(shed, shed.mere) == [raise]
+    expect said(shed, shed.tom) == [no_change]
+    expect said(shed, shed.fay).is_empty()
+    kill()
+    start([])
+    expect said(shed, shed.boss) == [raise] and said(shed, shed.mere) == [raise]
+  })
+}
+
+test "each acceptance is compared with the last, and the earlier entries stay as they were" {
+  play(() => {
+    shed = reopened_shed()
+    correct_mere(shed, 130)
+    shed.reopen()
+    correct_mere(shed, 125)
+    expect said(shed, shed.boss) == [cut]
+    expect said(shed, shed.boss, back: 4) == [raise]
+    expect shed.mere.open_tab("/pay").texts(css(".stats dd")) == ["$484.50", "205", "1"]
+  })
+}
+
+test "a worked-out count that moves gets its shearer a line, with its stars" {
+  play(() => {
+    shed = reopened_shed(tom: "? 60 ?", fay: "210 ?")
+    correct_mere(shed, 130)
+    toms = "Tom: $329.00*, was $354.00* (−$25.00*)"
+    expect said(shed, shed.boss) == [raise, toms]
+    expect said(shed, shed.mere) == [raise] and said(shed, shed.tom) == [toms]
+  })
+}
+
+test "a new rate changes everyone's pay" {
+  play(() => {
+    shed = reopened_shed()
+    shed.set_up(Setup { ..shed.setup, rates: Rates { ..shed.setup.rates, lambs: 2.20 } })
+    shed.accept()
+    expect said(shed, shed.boss)
+      == ["Mere: $476.00, was $472.00 (+$4.00)", "Tom: $357.00, was $354.00 (+$3.00)"]
+  })
+}
+
+test "so does a mob's kind, and the lines follow the sheet's new order" {
+  play(() => {
+    shed = reopened_shed()
+    shed.edit_mob(shed.boss, 0, "Ewes", :rams)
+    shed.edit_mob(shed.boss, 1, "Lambs", :rams)
+    shed.set_up(Setup { ..shed.setup, shearers: shed.setup.shearers.reversed() })
+    shed.accept()
+    expect said(shed, shed.boss)
+      == ["Tom: $750.00, was $354.00 (+$396.00)", "Mere: $1,000.00, was $472.00 (+$528.00)"]
+  })
+}
+
+test "a count that changes and comes back, or a star that goes, is no change in pay" {
+  play(() => {
+    shed = reopened_shed(tom: "? 60 ?", fay: "210 ?")
+    shed.enter(mere: "130 80 ?")
+    shed.enter(mere: "120 80 ?", tom: "90 60 ?")
+    shed.accept()
+    expect said(shed, shed.boss) == [no_change]
+    expect said(shed, shed.fay).is_empty()
+  })
+}
+
+test "someone who is added was on $0.00, and someone who is taken off comes last" {
+  play(() => {
+    shed = reopened_shed(tom: "? ? ?", fay: "210 140")
+    (hemi, hemi_id) = invited("Hemi", :shearer)
+    shed.set_up(Setup { ..shed.setup, shearers: [copy shed.setup.shearers[0], hemi_id] })
+    _ = hemi.send(shed.tally_call(hemi, "90 60 ?"))
+    shed.accept()
+    hemis = "Hemi: $354.00, was $0.00 (+$354.00)"
+    expect said(shed, shed.boss) == [hemis, "Tom: $0.00, was $354.00* (−$354.00*)"]
+    expect said(shed, hemi) == [hemis]
+    expect shed.tom.send(Server.history.recent(shed.day_id, 1)) fails e and e.kind is :not_found
+  })
+}
+
+test "a line follows a new name, and two shearers who shared one are kept apart" {
+  play(() => {
+    shed = shed_with_mobs().with_two_toms()
+    shed.enter(mere: "120 80 ?", tom: "90 60 ?")
+    shed.accept()
+    shed.reopen()
+    shed.enter(mere: "90 60 ?", tom: "120 80 ?")
+    shed.accept()
+    expect said(shed, shed.tom) == ["Tom: $472.00, was $354.00 (+$118.00)"]
+    _ = shed.boss.send(Server.people.rename(shed.setup.shearers[1], Edit.of("Tom", "Tom B")))
+    expect said(shed, shed.boss)
+      == ["Tom: $354.00, was $472.00 (−$118.00)", "Tom B: $472.00, was $354.00 (+$118.00)"]
+  })
+}
+
+test "someone who is taken off keeps their name when their invitation is withdrawn" {
+  play(() => {
+    shed = shed_with_mobs()
+    shed.boss.send(Server.people.invite("Sam", "sam@example.com", :shearer))
+    sam_id = people.id_of(shed.boss, "sam")
+    shed.set_up(Setup { ..shed.setup, shearers: [copy shed.setup.shearers[0], sam_id] })
+    shed.enter(mere: "120 80 ?", fay: "210 140")
+    shed.accept()
+    shed.reopen()
+    shed.set_up(shed.setup)
+    shed.boss.send(Server.people.withdraw(sam_id))
+    shed.accept()
+    expect said(shed, shed.boss)
+      == ["Tom: $354.00*, was $0.00 (+$354.00*)", "Sam: $0.00, was $354.00* (−$354.00*)"]
+  })
+}
+
+test "a shearer who becomes the day's farmer reads nothing about its pay, not even their own" {
+  play(() => {
+    shed = reopened_shed()
+    shed.enter(tom: "91 60 ?")
+    shed.accept()
+    shed.reopen()
+    shed.enter(tom: "? ? ?")
+    [mere_id, tom_id] = shed.setup.shearers else panic("the day has two shearers")
+    shed.boss.send(Server.people.set_role(tom_id, :farmer))
+    shed.set_up(Setup { ..shed.setup, farmer_id: tom_id, shearers: [copy mere_id] })
+    shed.accept()
+    expect said(shed, shed.boss) == ["Tom: $0.00, was $356.50 (−$356.50)"]
+    expect shed.tom.send(Server.history.recent(shed.day_id, 50)).entries.all(it => it.pay is none)
+  })
+}
