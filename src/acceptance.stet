@@ -56,6 +56,9 @@ pub fn status_of(day: Day, sheet: Sheet, now: Moment) -> Status {
 
 const changed = "This day has changed since you looked at it. Read it again before you decide."
 
+// These words are the only sign that an earlier release reopened a day, so they have to stay.
+const reopened = "reopened the day"
+
 export mutation accept(_: Staff, edit db: State, edit tx: Tx, seen: Seen<Version>) {
   spec id = seen.value.day_id
 
@@ -111,8 +114,11 @@ export mutation accept(_: Staff, edit db: State, edit tx: Tx, seen: Seen<Version
 fn compare_pay(db: State, boss: Viewer) -> Comparison? {
   proved require boss.is_current(db)
 
-  earlier = boss.earlier_pay(db) else return none
-  :changes(changes_between(earlier, pay.wages_of(db, boss)))
+  if boss.earlier_pay(db) is some(earlier) {
+    return :changes(changes_between(earlier, pay.wages_of(db, boss)))
+  }
+
+  if boss.history_has(db, reopened) { :earlier_unknown } else { none }
 }
 
 spec fn is_ready(db: State, day_id: Str, now: Moment) -> Bool {
@@ -146,7 +152,7 @@ export mutation reopen(_: Staff, edit db: State, edit tx: Tx, seen: Seen<Version
   waiting = shares.days_waiting_on(db, day_id)
   count_changes(edit db.share_changes, waiting)
   db.days.put(day_id, Day { ..boss.day, acceptance: none })
-  history.record(edit db, edit tx, day_id, "reopened the day", [reason])
+  history.record(edit db, edit tx, day_id, reopened, [reason])
 }
 
 fn count_changes(edit counts: store.Table<Text, Int>, day_ids: [Text]) {

@@ -261,3 +261,11 @@ pub fn Viewer.latest_entries(self, db: State, limit: Int) -> List<(Text, Entry)>
   rows = db.history.all().under(@day_id).reversed().limit(limit).to_list()
   rows.filter_map(((key, stored)) => (copy key.1, copy (try stored.read(@reader))))
 }
+
+pub fn Viewer.history_has(self, db: State, action: Str) -> Bool {
+  for row in db.history.all().under(@day_id) {
+    if row.value().read(@reader)?.action == action { return true }
+  }
+
+  false
+}

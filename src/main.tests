@@ -3,6 +3,7 @@ import test_tabs { css }
 import server/members
 import server/rules
 import server/scenarios { run_command, send_sigterm, start }
+import ./history
 import ./roles { Role }
 import ./shed { busy_shed }
 import ./setup
@@ -17,22 +18,35 @@ pub fn play(scene: fn()) {
     "SITE_URL=https://app.example",
   ]
 
-  scenarios.run(main, settings: settings, other_programs: _ => earlier_release(), scene)
+  scenarios.run(main, settings: settings, other_programs: name => earlier_release(name), scene)
 }
 
 // Earlier releases let people in whatever their names were, and their data still has to work. This
-// stops the server, makes everyone who is waiting a shearer as those did, and starts it again.
-pub fn let_all_in_unchecked() {
+// makes everyone who is waiting a shearer as those did.
+pub fn let_all_in_unchecked() { restart_after("let-in") }
+
+// When they accepted a day and reopened it, all that they left was two entries. This gives those to
+// each open day.
+pub fn reopen_all_without_pay() { restart_after("reopen") }
+
+fn restart_after(job: Str) {
   send_sigterm()
-  expect run_command("", program: "earlier-release").exit_code == 0
+  expect run_command("", program: job).exit_code == 0
   start([])
 }
 
-fn earlier_release() -> u8 {
+fn earlier_release(job: Str) -> u8 {
   with saved_state.Store = database.open(state.store_options) {
-    database.change(rules.no_caller(), (_, tx) => {
-      for it in tx.members.list().items.filter(it => it.role == Role.waiting.rank()) {
-        members.set_role(edit tx, it.id, Role.shearer.rank(), members.allowed_by_app(), database)
+    database.change(rules.no_caller(), (db, tx) => {
+      if job == "let-in" {
+        for it in tx.members.list().items.filter(it => it.role == Role.waiting.rank()) {
+          members.set_role(edit tx, it.id, Role.shearer.rank(), members.allowed_by_app(), database)
+        }
+      } else {
+        for id in db.days.all().keys().filter(id => db.is_open(id)) {
+          history.record(edit db, edit tx, id, "accepted the day")
+          history.record(edit db, edit tx, id, "reopened the day", ["A recount"])
+        }
       }
     })
   }

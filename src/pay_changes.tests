@@ -3,7 +3,7 @@ import calls { Edit }
 import test_tabs { css }
 import server/scenarios { kill, start, TestClient }
 import ../share/rates { Rates }
-import ./main { play }
+import ./main { play, reopen_all_without_pay }
 import ./people { invited }
 import ./setup { Setup }
 import ./shed { reopened_shed, Shed, shed_with_mobs }
@@ -155,5 +155,43 @@ test "a shearer who becomes the day's farmer reads nothing about its pay, not ev
     shed.accept()
     expect said(shed, shed.boss) == ["Tom: $0.00, was $356.50 (−$356.50)"]
     expect shed.tom.send(Server.history.recent(shed.day_id, 50)).entries.all(it => it.pay is none)
+  })
+}
+
+// A first acceptance saves just what it did in earlier releases.
+test "a day from an earlier release gets its lines, unless that release had reopened it" {
+  play(() => {
+    accepted = shed_with_mobs()
+    reopened = accepted.another_day(Setup { ..accepted.setup, farm: "Kinloch" })
+    _ = (reopened.add_mob("Ewes"), reopened.add_mob("Lambs", :lambs))
+    for shed in [copy accepted, copy reopened] { shed.enter(mere: "120 80 ?", tom: "90 60 ?") }
+    accepted.accept()
+    reopen_all_without_pay()
+
+    accepted.reopen()
+    for shed in [copy accepted, copy reopened] { correct_mere(shed, 130) }
+    expect said(accepted, accepted.boss) == [raise]
+    unknown = "The earlier pay isn't known"
+    expect said(reopened, reopened.boss) == [unknown] and said(reopened, reopened.tom) == [unknown]
+    expect said(reopened, reopened.fay).is_empty()
+
+    reopened.reopen()
+    correct_mere(reopened, 125)
+    expect said(reopened, reopened.boss) == [cut]
+    expect said(reopened, reopened.boss, back: 4) == [unknown]
+    entries = reopened.boss.send(Server.history.recent(reopened.day_id, 50)).entries
+    expect entries[6..].all(it => it.pay is none)
+  })
+}
+
+test "neither a note nor another day's reopening makes a first acceptance speak of pay" {
+  play(() => {
+    other = reopened_shed()
+    shed = other.another_day(Setup { ..other.setup, farm: "Kinloch" })
+    _ = shed.add_mob("Ewes")
+    shed.enter(mere: "120 ?", tom: "90 ?")
+    shed.boss.send(Server.history.add_note(shed.day_id, "reopened the day"))
+    shed.accept()
+    expect said(shed, shed.boss).is_empty()
   })
 }
