@@ -9,7 +9,7 @@ import ./main { play }
 import ./mobs
 import ./people { invited }
 import ./setup { Setup }
-import ./shed { march, monday_shed, open_shed, settled_shed, Shed }
+import ./shed { march, monday_shed, open_shed, reopened_shed, settled_shed, Shed }
 
 // This fails if someone can see or change a day that they have no part in, or use what's only for a
 // boss. It finds each export by itself.
@@ -64,6 +64,22 @@ test "the farmer can't tell what the crew was paid before the rates changed" wit
       () => set_rates(shed, Rates { sheep: 3.10, lambs: 2.90, rams: 6.20 }),
     )
     shed.set_up(shed.setup)
+    try_hard_calls(shed, shed.fay)
+  })
+}
+
+test "the farmer can't tell whether the pay changed between two acceptances" with scenarios {
+  set_time_limit(5m)
+  two_worlds.run(play, worlds => {
+    shed = reopened_shed()
+    _ = worlds.secretly_either(
+      owner: shed.boss,
+      outsiders: [shed.fay],
+      () => set_rates(shed, Rates { ..shed.setup.rates, rams: 5.20 }),
+      () => set_rates(shed, Rates { ..shed.setup.rates, lambs: 2.20 }),
+    )
+    shed.accept()
+    shed.reopen()
     try_hard_calls(shed, shed.fay)
   })
 }

@@ -1,16 +1,19 @@
 // Runs generated actions on the real server and on a plain model of two days, and compares the
-// sheets, what's allowed and the pay after each. The model shares no code with the server.
+// sheets, what's allowed, the pay and its changes after each. The model shares no code with the
+// server.
 import calls { Edit, Seen }
-import server/scenarios { kill, start }
+import server/scenarios { kill, start, TestClient }
 import ../share/earnings { by_shearer }
 import ../share/rates { Kind, Rates }
 import ../share/sheet
 import ./acceptance
+import ./history
 import ./main { play }
 import ./mobs
 import ./pay
 import ./setup { Setup }
 import ./shed { Shed, shed_with_mobs }
+import ../share/wages
 
 // Two days, two shearers and two mobs, with counts so small that they're often 0 and often add up.
 type Two = Int where 0 <= it <= 1
@@ -35,7 +38,14 @@ data Paper {
   kinds: List<Kind> = [:sheep, :lambs],
   cents: List<Int> = [250, 215, 500],
   is_accepted: Bool = false,
+  payslips: List<List<Slip>> = [],  // Mere's and Tom's, for each acceptance so far
 }
+
+// Some cents, and whether they have a star.
+type Slip = (Int, Bool)
+
+// A shearer's place on the sheet, their new pay, their old pay and the difference.
+type Listed = (Int, Slip, Slip, Slip)
 
 // The two counts that each total is made of.
 const parts: [(Int, Int)] = [(0, 1), (2, 3), (0, 2), (1, 3)]
@@ -78,6 +88,28 @@ fn Paper.cents_for(self, shearer: Int) -> Int {
   })
 }
 
+fn Paper.slip_for(self, shearer: Int) -> Slip {
+  (@cents_for(shearer), @counts[2 * shearer] is none or @counts[2 * shearer + 1] is none)
+}
+
+// What each acceptance but the first lists for these shearers.
+fn Paper.listed_for(self, shearers: [Int]) -> List<List<Listed>> {
+  var entries = List<List<Listed>>()
+  for at in 1..@payslips.size {
+    var lines = List<Listed>()
+    for shearer in shearers {
+      (was, now) = (@payslips[at - 1][shearer], @payslips[at][shearer])
+      if now.0 != was.0 {
+        lines.push((shearer, now, was, (now.0 - was.0, now.1 or was.1)))
+      }
+    }
+
+    entries.push(lines)
+  }
+
+  entries
+}
+
 fn Paper.text(self) -> Text {
   var figures = List<Text>()
   for at, count in @filled() {
@@ -118,6 +150,7 @@ fn Paper.try_step(edit self, step: Step) -> Bool {
     :accept => {
       if not @adds_up() { return false }
       @is_accepted = true
+      @payslips.push([@slip_for(0), @slip_for(1)])
     }
     :reopen => return replace(edit @is_accepted, false)
     :crash => {}
@@ -159,6 +192,37 @@ fn send_step(shed: Shed, step: Step) {
   }
 }
 
+fn slip_of(amount: wages.Amount) -> Slip { (amount.dollars.units, amount.is_worked_out) }
+
+// The lines of each entry that speaks of pay, with the oldest first.
+fn listed_for(shed: Shed, reader: TestClient) -> List<List<Listed>> {
+  entries = reader.send(Server.history.recent(shed.day_id, 1000)).entries.reversed()
+  entries.filter_map(entry => {
+    :changes(changes) = try entry.pay else panic("this release reopened the day")
+    changes.map(it => {
+      place = shed.setup.shearers.find(it.shearer_id) else panic("nobody else is on the day")
+      (Int(place), slip_of(it.now), slip_of(it.was), slip_of(it.difference))
+    })
+  })
+}
+
+fn compare_changes(shed: Shed, paper: Paper) {
+  crews = listed_for(shed, shed.boss)
+  expect crews == paper.listed_for([0, 1])
+  expect listed_for(shed, shed.mere) == paper.listed_for([0])
+  expect listed_for(shed, shed.tom) == paper.listed_for([1])
+  expect listed_for(shed, shed.fay).is_empty()
+  if not paper.is_accepted { return }
+
+  // Their first pay and the differences since come to what the statement pays them.
+  lines = shed.boss.send(Server.pay.statement(none, none)).lines
+  for i, id in shed.setup.shearers {
+    since = crews.flatten().filter(line => line.0 == i).sum(line => line.3.0)
+    paid = lines.filter(line => line.day_id == shed.day_id and line.shearer_id == id)
+    expect paper.payslips[0][i].0 + since == paid.sum(line => line.pay().units)
+  }
+}
+
 // The two shearers have the same name, and both days the same date.
 fn compare(steps: [(Two, Step)]) {
   first = shed_with_mobs().with_two_toms()
@@ -175,6 +239,7 @@ fn compare(steps: [(Two, Step)]) {
 
     for i, shed in sheds {
       expect sheet.counts_of(shed.day().board.working.sheet.cells) == papers[i].text()
+      compare_changes(shed, papers[i])
     }
 
     crew = by_shearer(first.boss.send(Server.pay.statement(none, none)).lines)
@@ -208,4 +273,31 @@ test "it still agrees once both days have been accepted" (steps: Steps) with sce
   ]
 
   play(() => compare(settling + steps))
+}
+
+// Tom's ewes are worked out from the size, unless he hands them in.
+data Recount { ewes: (Few, Few), lambs: (Few, Few), is_handed_in: Bool, cents: u8?, crashes: Bool }
+
+type Recounts = List<(Two, Recount)> where 2 <= it.size <= 5
+
+// Nor do they often accept a day again.
+test "it agrees on how the pay changed each time" (recounts: Recounts) with scenarios {
+  set_time_limit(2m)
+  var steps = List<(Two, Step)>()
+  for (day, it) in recounts {
+    size = Few.of(it.ewes.0 + it.ewes.1)
+    toms_ewes: Few? = if it.is_handed_in or size is none { it.ewes.1 } else { none }
+    steps.extend([
+      (day, :reopen),
+      (day, :hand_in(0, it.ewes.0, it.lambs.0, none)),
+      (day, :hand_in(1, toms_ewes, it.lambs.1, none)),
+      (day, :size_mobs(size, none)),
+    ])
+
+    if it.cents is some(cents) { steps.push((day, :set_rates(cents))) }
+    if it.crashes { steps.push((day, :crash)) }
+    steps.push((day, :accept))
+  }
+
+  play(() => compare(steps))
 }
