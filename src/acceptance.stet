@@ -13,9 +13,11 @@ import ./access
 import ./access { Viewer }
 import ./history
 import ./history { Note }
+import ./owed { is_days_pay, makes_up_pay }
 import ./pay
 import ./revisions { revision_of }
 import ./roles { Role }
+import ./saved_figures { opened }
 import ./shares
 import ./state { Acceptance, Day, State }
 
@@ -87,18 +89,30 @@ export mutation accept(_: Staff, edit db: State, edit tx: Tx, seen: Seen<Version
       })
   }
 
+  // A reopened day's new entry lists what takes each shearer from their earlier pay to their new.
+  claim if succeeds
+      and (old db).is_valid()
+      and opened((old db).earlier_pay.row(id)) is some(earlier) {
+    any entry_id: Text {
+      db.comparisons.differs_only_at((old db).comparisons, (id, entry_id))
+        and opened(db.comparisons.row((id, entry_id))) is some(:changes(changes))
+        and makes_up_pay(earlier, changes, old db, id)
+    }
+  }
+
   day_id = seen.value.day_id
   boss = access.writer(db, tx, day_id, :accept)
   seen.check_unchanged(version_of(db, boss), message: changed)
 
   comparison = compare_pay(db, boss)
+  prove if db.is_valid() { db.is_valid_day(day_id) and boss.rates(db) is not none }
   acceptance = Acceptance(boss.id, tx.now, boss.sizings(db))
   waiting = shares.days_waiting_on(db, day_id)
   count_changes(edit db.share_changes, waiting)
   db.days.put(day_id, Day { ..boss.day, acceptance })
   db.earlier_pay.remove(day_id)
   entry_id = history.record(edit db, edit tx, day_id, "accepted the day")
-  if comparison is some(it) { db.comparisons.insert((day_id, entry_id), Private(day_id, it)) }
+  save_comparison(edit db.comparisons, (day_id, entry_id), comparison)
   prove revision_of(db, day_id) > revision_of(old db, day_id)
 
   // This comes last, so that it judges just what would be saved. If it fails, nothing is.
@@ -113,12 +127,30 @@ export mutation accept(_: Staff, edit db: State, edit tx: Tx, seen: Seen<Version
 // Returns none if the day has never been accepted.
 fn compare_pay(db: State, boss: Viewer) -> Comparison? {
   proved require boss.is_current(db)
+  claim if boss.earlier_pay(db) is some(earlier) and boss.rates(db) is not none {
+    result is some(:changes(changes)) and makes_up_pay(earlier, changes, db, boss.day_id)
+  }
 
   if boss.earlier_pay(db) is some(earlier) {
     return :changes(changes_between(earlier, pay.wages_of(db, boss)))
   }
 
   if boss.history_has(db, reopened) { :earlier_unknown } else { none }
+}
+
+fn save_comparison(
+  edit rows: store.Table<(Text, Text), Private<Comparison>>,
+  key: (Text, Text),
+  comparison: Comparison?,
+) {
+  claim rows.differs_only_at(old rows, key)
+  claim if comparison is none {
+    identical(rows, old rows)
+  } else {
+    (old rows).row(key) is none and identical(opened(rows.row(key)), comparison)
+  }
+
+  if comparison is some(it) { rows.insert(key, Private(key.0, it)) }
 }
 
 spec fn is_ready(db: State, day_id: Str, now: Moment) -> Bool {
@@ -142,13 +174,22 @@ fn check_settled(sheet: Sheet) {
 }
 
 export mutation reopen(_: Staff, edit db: State, edit tx: Tx, seen: Seen<Version>, reason: Note) {
+  spec id = seen.value.day_id
   claim if succeeds { seen.value.is_present(old db) }
+
+  // What's kept is what the day paid while it was accepted.
+  claim if succeeds and (old db).is_valid() {
+    opened(db.earlier_pay.row(id)) is some(kept) and is_days_pay(kept, old db, id)
+  }
 
   day_id = seen.value.day_id
   boss = access.writer(db, tx, day_id, :reopen)
   seen.check_unchanged(version_of(db, boss), message: changed)
   check_no_share_rests_on(db, day_id)
-  db.earlier_pay.put(day_id, Private(day_id, pay.wages_of(db, boss)))
+  wages = pay.wages_of(db, boss)
+  prove if db.is_valid() { db.is_valid_day(day_id) and boss.rates(db) is not none }
+  prove if db.is_valid() { is_days_pay(wages, db, id) }
+  db.earlier_pay.put(day_id, Private(day_id, wages))
   waiting = shares.days_waiting_on(db, day_id)
   count_changes(edit db.share_changes, waiting)
   db.days.put(day_id, Day { ..boss.day, acceptance: none })

@@ -135,6 +135,7 @@ pub fn paid_days(db: State, user: User) -> List<Viewer> {
 
 fn Viewer.is_farmer(self) -> Bool { @day.farmer_id == @id }
 fn Viewer.is_shearer(self) -> Bool { @day.shearers.has(@id) }
+pub fn Viewer.is_crew(self) -> Bool { @is_boss or @is_shearer() }
 
 // ## What they may do
 
@@ -202,7 +203,7 @@ pub fn check_daily_limit(db: State, tx: Tx) {
 pub fn Viewer.rates(self, db: State) -> Rates? {
   claim if result is not none { @is_boss or @day.shearers.has(@id) }
 
-  if not (@is_boss or @is_shearer()) { return none }
+  if not @is_crew() { return none }
   stored = try db.terms.get(@day_id)
   stored.read(@reader)?.rates
 }
@@ -230,7 +231,7 @@ pub fn Viewer.earlier_pay(self, db: State) -> List<Wage>? {
 // How an entry's acceptance changed the pay that they may see. The farmer gets none, since even
 // knowing that nothing changed would tell them something about the rates.
 pub fn Viewer.comparison(self, db: State, entry_id: Str) -> Comparison? {
-  if not (@is_boss or @is_shearer()) { return none }
+  if not @is_crew() { return none }
   stored = try db.comparisons.get((@day_id, entry_id))
   match stored.read(@reader) else panic("a comparison belongs to its day") {
     :changes(changes) => :changes(changes.filter(it => @may_see_pay_of(it.shearer_id)))

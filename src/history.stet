@@ -2,9 +2,12 @@
 import server/backend { Tx, User }
 import server/private_rows
 import server/private_rows { Private }
-import ../share/wages { Amount, Comparison }
+import ../share/wages { Amount, cents_listed }
 import ./access
+import ./access { Viewer }
 import ./account
+import ./owed { may_see_pay }
+import ./saved_figures { opened }
 import ./state { Entry, State }
 
 pub type Note = Text
@@ -68,6 +71,16 @@ pub type Limit = Int where it >= 1
 export query recent(user: User, db: State, day_id: Text, limit: Limit) -> Recent {
   claim succeeds == access.has_part_in(db, user.id, user.role, day_id)
 
+  // Only the day's crew hear of its pay, and only a boss of someone else's.
+  claim if succeeds {
+    every entry in result.entries {
+      (entry.pay is none or access.is_in_crew(db, user.id, user.role, day_id))
+        and if entry.pay is some(:changes(changes)) {
+          every change in changes { may_see_pay(user.id, user.role, change.shearer_id) }
+        }
+    }
+  }
+
   viewer = access.viewer(db, user, day_id)
   entries = viewer.latest_entries(db, limit).map(((id, entry)) => ShownEntry {
     id,
@@ -75,14 +88,27 @@ export query recent(user: User, db: State, day_id: Text, limit: Limit) -> Recent
     author: account.name_of(db, entry.author_id),
     action: entry.action,
     details: entry.details,
-    pay: viewer.comparison(db, id).map(it => shown(db, it)),
+    pay: shown_pay(db, viewer, id),
   })
 
   Recent { entries, has_more: db.history.count_under(day_id) > limit }
 }
 
-fn shown(db: State, comparison: Comparison) -> ShownPay {
-  :changes(changes) = comparison else return :earlier_unknown
+fn shown_pay(db: State, viewer: Viewer, entry_id: Str) -> ShownPay? {
+  claim viewer.is_crew() or result is none
+
+  // They're sent the whole of each saved difference that they may see.
+  claim if viewer.is_crew()
+      and opened(db.comparisons.row((viewer.day_id, entry_id))) is some(:changes(saved)) {
+    result is some(:changes(sent)) and every id: Text {
+      if viewer.may_see_pay_of(id) {
+        sent.sum(it => if it.shearer_id == id { it.difference.dollars.units } else { 0 })
+          == cents_listed(saved, id)
+      }
+    }
+  }
+
+  :changes(changes) = try viewer.comparison(db, entry_id) else return :earlier_unknown
   :changes(changes.map(change => ShownChange {
     shearer_id: change.shearer_id,
 

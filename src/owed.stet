@@ -3,6 +3,7 @@
 import ../share/earnings { PayLine }
 import ../share/rates { Rate }
 import ../share/sheet { Cell }
+import ../share/wages { cents_in, cents_listed, PayChange, Wage }
 import ./access { Viewer }
 import ./pay { Period }
 import ./roles { Role }
@@ -42,6 +43,42 @@ pub spec fn sheep_paid(shearer_id: Str, lines: [PayLine]) -> Int {
   lines.sum(line => if line.shearer_id == shearer_id { line.shorn.sheep } else { 0 })
 }
 
+pub spec fn cents_paid(shearer_id: Str, lines: [PayLine]) -> Int {
+  lines.sum(line => {
+    if line.shearer_id != shearer_id { return 0 }
+    line.rate.units * line.shorn.sheep
+  })
+}
+
+// What a shearer's counts on a day's sheet come to, at its rates.
+pub spec fn cents_owed(db: State, day_id: Str, shearer_id: Str) -> Int {
+  opaque
+
+  day = db.days.row(day_id) else return 0
+  cents_for(shearer_id, shares.working_of(db, day_id, day).sheet.cells, db, day_id)
+}
+
+pub spec fn cents_for(shearer_id: Str, cells: [Cell], db: State, day_id: Str) -> Int {
+  cells.sum(cell => {
+    if cell.shearer_id != shearer_id { return 0 }
+    (saved_rate(db, day_id, cell.mob_id)?.units else 0) * cell.figure.sheep()
+  })
+}
+
+pub spec fn is_days_pay(wages: [Wage], db: State, day_id: Str) -> Bool {
+  wages.all_distinct(it => it.shearer_id)
+    and every id: Text { cents_in(wages, id) == cents_owed(db, day_id, id) }
+}
+
+// Everyone's earlier pay, plus the difference that's listed for them, is what the day now pays.
+pub spec fn makes_up_pay(earlier: [Wage], changes: [PayChange], db: State, day_id: Str) -> Bool {
+  if earlier.all_distinct(it => it.shearer_id) {
+    every id: Text {
+      cents_in(earlier, id) + cents_listed(changes, id) == cents_owed(db, day_id, id)
+    }
+  }
+}
+
 // The line has its own shearer's count, with its mark, at that day's rate for that kind of mob.
 pub spec fn is_right(line: PayLine, db: State) -> Bool {
   day = db.days.row(line.day_id) else return false
@@ -69,7 +106,7 @@ spec fn pays_for(line: PayLine, cell: Cell) -> Bool {
   }
 }
 
-spec fn saved_rate(db: State, day_id: Str, mob_id: Str) -> Rate? {
+pub spec fn saved_rate(db: State, day_id: Str, mob_id: Str) -> Rate? {
   terms = try opened(db.terms.row(day_id))
   mob = try db.mobs.row((day_id, mob_id))
   match mob.kind {

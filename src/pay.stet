@@ -5,12 +5,13 @@ import server/backend { Now, User }
 import ../share/checking { is_settled }
 import ../share/earnings { by_shearer, PayLine }
 import ../share/sheet { known_part, Sheet, sum_of }
-import ../share/wages { Amount, Wage }
+import ../share/wages { Amount, cents_in, has_one_wage, Wage }
 import ./access
 import ./access { Viewer }
 import ./account
 import ./owed {
-  is_due, is_right, may_see_pay, paid_once_in_all, pays_for_day, sheep_paid, times_paid, Work,
+  cents_for, cents_owed, cents_paid, saved_rate, is_due, is_right, may_see_pay, paid_once_in_all,
+  pays_for_day, sheep_paid, times_paid, Work,
 }
 import ./saved_figures { cells_for, saved_total }
 import ./state { State }
@@ -20,6 +21,12 @@ pub fn lines_of(db: State, viewer: Viewer, sheet: Sheet) -> List<PayLine> {
   proved require viewer.is_current(db)
   proved require viewer.working(db) returns _ and sheet == viewer.working(db).sheet
   claim pays_for_day(result, db, viewer)
+
+  claim every id: Text {
+    if viewer.may_see_pay_of(id) and viewer.rates(db) is not none {
+      cents_paid(id, result) == cents_owed(db, viewer.day_id, id)
+    }
+  }
 
   // Nobody is paid for more or fewer sheep than the day total that they handed in.
   claim if db.is_valid() and is_settled(sheet) {
@@ -47,6 +54,15 @@ pub fn lines_of(db: State, viewer: Viewer, sheet: Sheet) -> List<PayLine> {
       shorn: sum_of([copy cell]),
     }
   })
+
+  prove every line in lines { line.rate == saved_rate(db, viewer.day_id, line.mob_id) }
+  prove every id: Text {
+    if viewer.may_see_pay_of(id) {
+      cents_paid(id, lines) == cents_for(id, sheet.cells, db, viewer.day_id)
+    }
+  } by {
+    prove cents_paid(id, lines) == cents_for(id, shown, db, viewer.day_id)
+  }
 
   prove every work: Work {
     times_paid(work, lines)
@@ -76,12 +92,35 @@ pub fn lines_of(db: State, viewer: Viewer, sheet: Sheet) -> List<PayLine> {
 // sheet's order.
 pub fn wages_of(db: State, viewer: Viewer) -> List<Wage> {
   proved require viewer.is_current(db)
+  claim result.all_distinct(it => it.shearer_id)
+  claim every id: Text {
+    if viewer.may_see_pay_of(id) and viewer.rates(db) is not none {
+      cents_in(result, id) == cents_owed(db, viewer.day_id, id)
+    }
+  }
 
-  by_shearer(lines_of(db, viewer, viewer.working(db).sheet)).map(row => Wage {
+  wages_in(lines_of(db, viewer, viewer.working(db).sheet))
+}
+
+fn wages_in(lines: [PayLine]) -> List<Wage> {
+  claim result.all_distinct(it => it.shearer_id)
+  claim every id: Text { cents_in(result, id) == cents_paid(id, lines) }
+
+  found = by_shearer(lines).map(row => Wage {
     shearer_id: row.id,
     name: row.name,
     amount: Amount { dollars: row.earned.pay, is_worked_out: row.earned.shorn.is_worked_out },
   })
+
+  prove every wage in found {
+    wage.amount.dollars.units == cents_paid(wage.shearer_id, lines)
+  }
+
+  prove every id: Text { cents_in(found, id) == cents_paid(id, lines) } by {
+    has_one_wage(found, id)
+  }
+
+  found
 }
 
 // Both dates are included.

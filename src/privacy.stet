@@ -1,12 +1,13 @@
-// Proves that the farmer can't learn the rates, and that a stranger can't find a day by asking for
-// it. Each function makes a call twice, with and without a secret, and compares what comes of it.
-// Nothing calls them. A new export needs one of its own.
+// Proves that the farmer can't learn the rates or pay, and that a stranger can't find a day by
+// asking for it. Each function makes a call twice, with and without a secret, and compares what
+// comes of it. Nothing calls them. A new export needs one of its own.
 import calls { Edit, Seen }
 import time
 import server/backend { Now, Staff, Tx, User }
 import server/private_rows { Private }
 import server/store
 import ../share/rates { Rates }
+import ../share/wages { Comparison, Wage }
 import ./acceptance
 import ./acceptance { Version }
 import ./access
@@ -26,12 +27,23 @@ import ./setup
 import ./setup { Setup }
 import ./state { Day, State, Terms }
 
-// Other rates for one day.
-pub data Secret { day_id: Text, rates: Rates }
+// Other rates for one day, other earlier pay, and another comparison for any one of its entries.
+pub data Secret {
+  day_id: Text,
+  rates: Rates,
+  earlier_pay: List<Wage>,
+  entry_id: Text,
+  comparison: Comparison,
+}
 
 fn with_secret(db: State, secret: Secret) -> State {
   var changed = copy db
   changed.terms.put(secret.day_id, Private(secret.day_id, Terms { rates: secret.rates }))
+  changed.comparisons.put(
+    (secret.day_id, secret.entry_id),
+    Private(secret.day_id, secret.comparison),
+  )
+  changed.earlier_pay.put(secret.day_id, Private(secret.day_id, secret.earlier_pay))
   changed
 }
 
@@ -119,6 +131,11 @@ pub fn history_hides_rates(
 ) -> ProofOnly<Bool> fails nothing {
   claim result
 
+  if may_know(db, user, secret) { return proof_only(true) }
+  prove if day_id == secret.day_id and access.viewer(db, user, day_id) returns viewer {
+    not viewer.is_crew()
+  }
+
   reads_alike(db, secret, it => history.recent(user, it, day_id, limit))
 }
 
@@ -132,13 +149,15 @@ pub fn account_hides_rates(db: State, secret: Secret, user: User) -> ProofOnly<B
 
 data Run<T, E> { outcome: Outcome<T, E>, saved: State }
 
-// Leaves the rates out of what was saved, so that a copy of them anywhere else would show.
+// Leaves the rates and pay out of what was saved, so that a copy of them anywhere else would show.
 fn run<T, E>(db: State, tx: Tx, mutation: fn(edit State, edit Tx) -> T fails E) -> Run<T, E> {
   var saved = copy db, own_tx = copy tx
 
   // allow(lost-edit): it's a dry run.
   ended = outcome(() => mutation(edit saved, edit own_tx))
   saved.terms = store.Table()
+  saved.earlier_pay = store.Table()
+  saved.comparisons = store.Table()
   Run { outcome: ended, saved }
 }
 

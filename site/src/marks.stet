@@ -19,6 +19,7 @@ pub view Money(amount: Amount) {
 
 pub view Difference(amount: Amount) {
   sign = if amount.dollars < 0.00 { "−" } else { "+" }
+
   <Marked text="{sign}{dollars(amount.dollars.abs())}" is_worked_out={amount.is_worked_out}/>
 }
 
