@@ -6,7 +6,9 @@ Not even the boss can change a shearer's count or set it aside. So a wrong count
 
 A big mob can be carried on from one day to a later one, by choosing the earlier mob when adding or editing the later. The farmer enters its whole size once, on its last day. When just one of its days is still open, that day's *share* is the size less the mob's counts on its other days, and it's used as a one-day mob's size is. Until then the size is used on none. So two days that each need the other accepted first keep their blanks until a shearer fills one.
 
-NOTES.md says who may see and do what, and has the one question that's still open.
+When a reopened day is accepted again, its history says whose pay changed since it was last accepted, as in "Mere: $497.00, was $472.00 (+$25.00)". A boss reads everyone's lines, a shearer their own, and the farmer none.
+
+NOTES.md says who may see and do what, and has the questions that are still open.
 
 ## Starting it
 
@@ -60,7 +62,7 @@ These are also checked as each change is saved, and no change can skip them.
 ### Accepting what was seen (src/acceptance.stet, src/revisions.stet)
 
 - A day's sheet is sent with its version. Any change to its set-up, rates, mobs or figures gives it a later one, even if the change is then undone. The version also has the day's shares. That it changes when one goes and comes back is only tested. People's names aren't part of a version.
-- Accepting succeeds just when a boss sends the present version of an open day that has begun and is fit to accept. It changes nothing else but the history and other days' versions, and no other code can accept a day.
+- Accepting succeeds just when a boss sends the present version of an open day that has begun and is fit to accept. It changes nothing else but the history, what's saved for its changes in pay, and other days' versions, and no other code can accept a day.
 - Reopening needs the present version too.
 
 That the page sends the version that was on its screen is only tested, and so is the hour at which a day begins.
@@ -74,6 +76,14 @@ That the page sends the version that was on its screen is only tested, and so is
 
 Which week is shown when no dates are given, and the numbers of days worked and left open, are only tested.
 
+### How the pay changed (share/wages.stet, src/acceptance.stet, src/history.stet, src/rules.stet)
+
+- Reopening a day saves what it paid each shearer, which is the sum of the lines that a statement has for them. That stays as it is until the day is accepted again.
+- Accepting it then saves differences that take each shearer from that pay to their new pay, to the cent, even if they were added or taken off. The crew are sent those that they may see, unaltered.
+- Those amounts are only saved along with a new entry. They're never edited, and only go if their day is deleted.
+
+Those are the steps by which a shearer's first pay and the differences since come to what the statement pays. The sum over several acceptances is only tested. So are the stars, the names, the lines' order, which entry has them, and telling a first acceptance from one whose earlier pay isn't known.
+
 ### Names (src/people.stet, src/state.stet)
 
 - Someone who has no role and isn't on a sheet is never given a role while another person who has one, or is on a sheet, has their name. Looking a name up misses no such person.
@@ -84,7 +94,8 @@ That covers every way to get a role but the start-up settings. Giving someone a 
 
 - A day, its history and its place in the list are sent to a boss and to the people on it who have a role, and to nobody else. Asking for someone else's day or its history gets the same refusal as asking for one that doesn't exist.
 - A linked mob's list of other days has only those that the viewer has a part in.
-- Unless you're a boss or shearing that day, its rates make no difference to any reply or refusal that you get about days, history, pay or your account.
+- In the history, only a boss is sent a line about someone else's pay.
+- Unless you're a boss or shearing that day, its rates, its earlier pay and its changes in pay make no difference to any reply or refusal that you get about days, history, pay or your account.
 - No change to a day copies its rates to where the farmer could read them. The history says that there are new rates, but not what they are or were. For the old rates, that's proved of `setup.change_day`, which writes the entry, and only tested of the few lines that call it.
 
 These cover the exports that privacy.stet lists, and say nothing of how long a reply takes.
@@ -105,13 +116,13 @@ These cover the exports that privacy.stet lists, and say nothing of how long a r
 - That only a boss sees email addresses and a day's set-up, and that a stranger learns nothing about a day by any other route. These tests find each export by themselves, and so do those for the rates.
 - That a shearer learns nothing about a linked day that they aren't on, apart from the mob's size and the sum that's taken off it.
 - Which mobs are offered to carry on, and which links, sizes and reopenings succeed. src/links_model.tests runs generated ones over three days, and compares the sheets with a paper model's.
-- That fair requests succeed, apart from reading and accepting a day. src/model.tests runs generated figures, new mobs, rates, acceptances and crashes on the real server, and compares its sheets and pay with a paper model's.
+- That fair requests succeed, apart from reading and accepting a day. src/model.tests runs generated figures, new mobs, rates, acceptances and crashes on the real server, and compares its sheets, pay and changes in pay with a paper model's.
 - Which invitations, renames and joins succeed, and what a boss from the settings is called. src/names_model.tests runs generated changes to people on the real server, and compares them with a plain list.
 - What happens with people acting at once, lost replies, crashes and restarts.
 
 ## The code
 
-- share/ has the sheet, the working out and the checking, which the server and the page both use. Start with share/working.stet.
+- share/ has the sheet, the working out, the checking and the sums of pay, which the server and the page both use. Start with share/working.stet.
 - src/ is the server. state.stet has the saved data, rules.stet its rules, and access.stet who may see and do what. links.stet follows a mob from day to day, and shares.stet works out a day's share of it. saved_figures.stet, owed.stet, revisions.stet and privacy.stet are only for proofs.
 - site/ is the page, which starts in site/src/app.stet.
 
