@@ -10,8 +10,8 @@ import ./access
 import ./access { Viewer }
 import ./account
 import ./owed {
-  cents_for, cents_owed, cents_paid, saved_rate, is_due, is_right, may_see_pay, paid_once_in_all,
-  pays_for_day, sheep_paid, times_paid, Work,
+  cents_for, cents_owed, cents_paid, is_due, is_right, may_see_pay, paid_once_in_all, pays_for_day,
+  saved_rate, sheep_paid, times_paid, Work,
 }
 import ./saved_figures { cells_for, saved_total }
 import ./state { State }
