@@ -8,7 +8,7 @@ A big mob can be carried on from one day to a later one, by choosing the earlier
 
 When a reopened day is accepted again, its history says whose pay changed since it was last accepted, as in "Mere: $497.00, was $472.00 (+$25.00)". A boss reads everyone's lines, a shearer their own, and the farmer none.
 
-NOTES.md says who may see and do what, and has the questions that are still open.
+NOTES.md says who may see and do what, and has the questions that are still open. REVIEWS.md has the known bugs, and more questions for the owner.
 
 ## Starting it
 
@@ -23,49 +23,54 @@ The server also starts with no settings, but then has no boss to let anyone in. 
 
 ## What's proved
 
-The proofs are about calls that return, and not ones that panic. They take Stet's word for its store, for who is signed in, and that an id is never given out twice. They stop at what the server sends, apart from the working out and the sums in share/, which the page uses too.
+The proofs are about calls that return, and not ones that panic. They take Stet's word for its store, for who is signed in, and that an id is never given out twice. They stop at what the server sends, apart from the working out and the sums in share/, which the page uses too. Nothing else about the page is proved.
+
+Below, a *linked* mob is one that takes several days. A sheet is *fit to accept* when it has counts, none is blank, and they add up to each total that it has.
 
 ### Working out a sheet (share/)
 
 - Each step fills the sole unknown in a known total, with what the other counts leave, and never with a negative number. The steps account for every blank that's filled.
 - It always ends, and only when no more blanks can be filled.
 - A count that was handed in is never changed, and one that's filled is recorded as worked out. A sum of counts, or of pay, records whether it includes one.
-- If every figure that was handed in is right, each worked-out count is what that shearer really shore, and no conflict is reported. That's for one sheet, and takes a share as a figure that has to be right.
+- If every figure that was handed in is right, each worked-out count is what that shearer really shore, and no conflict is reported. That assumes that the day's shares are right too.
 
 ### From the form to the sheet (src/figures.stet, src/day_sheet.stet)
 
 - A tally, a mob's size and a day's rates are saved just as they were sent. A 0 stays a 0, and a blank stays a blank.
-- A count or a size is only saved if its mob still has the name and the kind that were sent with it. That the page sends those that it had when the typing began is only tested, and so is refusing a size whose mob's links have changed.
-- A day's sheet has one cell for each of its shearers and mobs, and just the counts and totals that were saved, except that a linked mob has its share, or nothing, in place of its size.
+- A count or a size is only saved if its mob still has the name and the kind that were sent with it.
+- A day's sheet has one cell for each of its shearers and mobs, and just the counts and totals that were saved. A linked mob has its share in place of its size, or no total if it has no share.
 - A sheet that's fit to accept adds up to every day total, every one-day mob's size and every share.
+
+Stopping a figure whose mob or links changed while it was being typed is only tested, and has a known bug. After a reload, Back or a closed tab, the page puts the figure back, and saves it with no warning even if the mob's kind or links have changed. REVIEWS.md has the cases.
 
 ### Mobs that take several days (src/shares.stet, src/revisions.stet)
 
-- An open day has a share of a linked mob just when the mob has a size and all of its other days are accepted. The share is that size less the mob's counts on those days, and their sum records whether it includes a worked-out count.
-- A day is accepted with the shares that the boss was sent. From then on, nothing done on another day changes its counts or steps, from which it's paid. That its reasoning keeps the same words is only tested.
-- A day isn't reopened while a share is found to rest on it.
+- An open day has a share of a linked mob when the mob has a size and all of its other days are accepted, and never otherwise. The share is that size less the mob's counts on those days. The sum of those counts records whether any was worked out.
+- A day is accepted with the shares that the boss was sent. From then on, nothing done on another day changes the counts that it's paid for, or the steps that filled them. That its reasoning keeps the same words is only tested.
+- A day isn't reopened while another day is accepted with a share that was worked out from it.
 
-Following the links, to find a mob's other days, its size and the shares that rest on a day, is only tested.
+These rely on finding a mob's other days, its size, and the shares that were worked out from a day. Finding them is only tested.
 
 ### Every change that the server can save (src/rules.stet, src/invariants.stet)
 
 These are also checked as each change is saved, and no change can skip them.
 
-- Only a shearer can change their own counts or day total, and only the day's farmer can change a mob's size.
+- Nobody else can change the counts or the day total that a shearer handed in, and only the day's farmer can change a mob's size. A worked-out count does move when someone changes a figure that it came from.
 - Someone who has entered figures stays on the day, and a mob that has figures isn't removed. Only a boss can edit or remove a mob once a shearer has handed in a count for it or a total for its day, even one of 0. While a day total is in, only a boss can add a mob to that day.
-- Only a boss sets up, accepts or reopens a day, and nothing on an accepted day changes until it's reopened, apart from its notes.
-- A day is only accepted if every count is known and every known total adds up, and only in the name of the boss who does it.
-- Every change adds to its day's history, in the name of whoever made it and with its time. An entry is never edited, and only goes if its day is deleted. What an entry says is only tested.
+- Only a boss sets up, accepts or reopens a day, and nothing on an accepted day changes until it's reopened, apart from its notes. A boss can still rename its people, which changes the names on its sheet and its pay.
+- A day is only accepted if its sheet is fit to accept, and only in the name of the boss who does it. While a linked mob has another open day, its size isn't checked at all, so a day can be accepted with more sheep than the whole mob.
+- Every change adds to its day's history, in the name of whoever made it and with its time. An entry is never edited, and only goes if its day is deleted. Even a day that was once paid can be, after it's reopened and cleared. What an entry says is only tested.
 - Nobody but a boss adds more than 1,000 entries on one date. That they can add that many is only tested.
 - Every day has its rates, nobody is on a day twice, and every figure is for a shearer and a mob on its own day. A new release checks these three on the rows that it finds, but not the others in this list.
 
 ### Accepting what was seen (src/acceptance.stet, src/revisions.stet)
 
-- A day's sheet is sent with its version. Any change to its set-up, rates, mobs or figures gives it a later one, even if the change is then undone. The version also has the day's shares. That it changes when one goes and comes back is only tested. People's names aren't part of a version.
-- Accepting succeeds just when a boss sends the present version of an open day that has begun and is fit to accept. It changes nothing else but the history, what's saved for its changes in pay, and other days' versions, and no other code can accept a day.
+- A day's sheet is sent with its *version*. Any change to its set-up, rates, mobs or figures gives it a new one, even if the change is then undone. Different shares make a different version too. Renaming a person doesn't.
+- A day is accepted when a boss sends its present version, and it's open, has begun and is fit to accept. There's no other way to accept one.
+- Accepting changes no figure or rate, and accepts or reopens no other day.
 - Reopening needs the present version too.
 
-That the page sends the version that was on its screen is only tested, and so is the hour at which a day begins.
+It's only tested that the page sends the version that was on its screen, and that a share which goes and comes back gives a new version. So is the hour at which a day begins.
 
 ### Pay (src/pay.stet, src/owed.stet, share/earnings.stet)
 
@@ -74,21 +79,21 @@ That the page sends the version that was on its screen is only tested, and so is
 - A shearer who handed in a day total is paid for just that many sheep.
 - Each shearer's earnings are their own lines' sheep times their rates, even if two shearers have the same name. Together they come to the crew's pay.
 
-Which week is shown when no dates are given, and the numbers of days worked and left open, are only tested.
+These are about one statement. Nothing records what has been paid out, so a reopened day whose date is changed can appear again in another week's. Which week is shown when no dates are given, and the numbers of days worked and left open, are only tested.
 
 ### How the pay changed (share/wages.stet, src/acceptance.stet, src/history.stet, src/rules.stet)
 
 - Reopening a day saves what it paid each shearer, which is the sum of the lines that a statement has for them. That stays as it is until the day is accepted again.
-- Accepting it then saves differences that take each shearer from that pay to their new pay, to the cent, even if they were added or taken off. The crew are sent those that they may see, unaltered.
+- Accepting it then saves differences that take each shearer from that pay to their new pay, to the cent, even if they were added or taken off.
 - Those amounts are only saved along with a new entry. They're never edited, and only go if their day is deleted.
 
-Those are the steps by which a shearer's first pay and the differences since come to what the statement pays. The sum over several acceptances is only tested. So are the stars, the names, the lines' order, which entry has them, and telling a first acceptance from one whose earlier pay isn't known.
+That covers what's saved for one reopening and the acceptance after it. It's only tested that the differences add up over several, and that the history sends each line under the right entry, with the right amounts, stars, name and order. So is telling a first acceptance from one whose earlier pay isn't known.
 
 ### Names (src/people.stet, src/state.stet)
 
-- Someone who has no role and isn't on a sheet is never given a role while another person who has one, or is on a sheet, has their name. Looking a name up misses no such person.
+- A newcomer is never given a role while their name is taken. A name is taken if someone else who has a role, or is on a sheet, has it.
 
-That covers every way to get a role but the start-up settings. Giving someone a name is only checked as it runs. Which accounts have a role, and which spellings are the same name, are only tested.
+That leaves out a boss from the start-up settings. That a renaming doesn't give out a taken name is only checked as it runs. Which accounts have a role, and which spellings are the same name, are only tested. Two names can look alike and still count as different.
 
 ### Who can learn what (src/access.stet, src/privacy.stet)
 
@@ -96,9 +101,9 @@ That covers every way to get a role but the start-up settings. Giving someone a 
 - A linked mob's list of other days has only those that the viewer has a part in.
 - In the history, only a boss is sent a line about someone else's pay.
 - Unless you're a boss or shearing that day, its rates, its earlier pay and its changes in pay make no difference to any reply or refusal that you get about days, history, pay or your account.
-- No change to a day copies its rates to where the farmer could read them. The history says that there are new rates, but not what they are or were. For the old rates, that's proved of `setup.change_day`, which writes the entry, and only tested of the few lines that call it.
+- No change to a day copies its rates to where the farmer could read them. The history says that there are new rates, but not what they are. That it doesn't say what they were is proved of the code that writes the entry, and only tested of the few lines that call it.
 
-These cover the exports that privacy.stet lists, and say nothing of how long a reply takes.
+These cover the calls that privacy.stet lists, which leave out reading a day's set-up. They say nothing of how long a reply takes, or of what people type: the farmer reads every note, and the boss's reason for reopening.
 
 ## What's only checked as it runs
 
