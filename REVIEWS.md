@@ -56,3 +56,67 @@ I saw each of these happen. They follow the rules as written, but could hurt som
 11. **Should joining be limited?** One caller joined as 60 strangers in a row, and each waits on the boss's list.
 
 NOTES.md's two open questions are as it describes them. A shearer who was taken off a paid day just finds "No days were accepted for these dates", and their crewmate reads "No change in pay".
+
+## 2027-01-09, a second review, of 16cd51f
+
+The code is as it was for the review above, so I looked where that didn't, and tried these.
+
+- **In Chromium, against the built server:** printing, a phone's statement, statements with up to 70 shearers, five time zones and languages, typing during a slow save or before the page's script has come, and Back after signing out.
+- **In scenes:** pay periods that aren't Monday to Sunday, invitations sent twice, two bosses in one set-up form, decimal commas, a session that ends during typing, a hidden tab, and what the reasoning says of a wrong count.
+- **Upgrades:** I built 916959d, dc32c9d and 44b6e3b, saved accepted and reopened days with each, and started this release on them with a page still open. The statements were the same, the changes in pay were right, and going back was refused.
+- **Running it:** a mail relay that's down or refuses an address, a second server on the same folder, a saved file cut short, and ADMIN_EMAIL set to a member's address. Nothing was lost without warning.
+- **For size:** ten years, with 2,700 days. The list and a year's statement each took the server under 0.1 s, and a statement for all ten showed in 1.3 s.
+
+I found no wrong count or sum, and nothing that reaches someone who shouldn't see it.
+
+### Bugs
+
+**1. "Week before" and "Week after" skip days, unless the statement runs from Monday to Sunday.**
+
+- *Input:* a crew is paid from Sunday to Saturday, and has $826.00 accepted for Monday, March 1. The boss shows March 7 to 13, and presses "Week before".
+- *Right answer:* a week that ends on March 6, with the $826.00. A boss who steps through the weeks has to come to every accepted day.
+- *What it did:* it showed February 22 to 28, and "No days were accepted for these dates." March 1 to 6 were passed over, and only the dates on the screen show that.
+- Likewise "Week after" went from Thursday, February 18 to 24, to March 1 to 7. An accepted day on February 25 was in neither statement, so wages done from them would leave it unpaid.
+
+```sh
+stet eval src/main.stet <<'END'
+s = shed.settled_shed(); s.accept(); tab = s.boss.open_tab("/pay?from=2027-03-07&to=2027-03-13"); tab.click("Week before"); tab.address()
+END
+```
+
+**2. A printed sheet loses its last columns.**
+
+- *Input:* Fay prints an accepted day on upright A4, from Chromium. It has Mere and Tom, and ten mobs: Two-tooth ewes, Mixed-age ewes, Works lambs, Hoggets, Wethers, Cull ewes, Stud ewes, Ram lambs, Ewe lambs and Rams.
+- *Right answer:* every count and total is on the paper. A day may have 40 mobs, and site/src/day_screen.css says that "A printout is for the farmer's records".
+- *What it did:* it printed one page, with the sheet cut off after Ram lambs and a picture of a scroll bar under it. The columns for Ewe lambs, Rams and the day totals were missing, and so was the total for the whole day.
+- With the first eight of those mobs, each day total was cut off within its first digit. Seven fit.
+
+**3. Minor: on a linked mob, the farmer can change the kind of a count that's worked out from shearers' figures.**
+
+- *Input:* Monday's ewes are accepted with Mere's 200 and Hemi's 180*, and carried on to Tuesday. Tom is alone there, and hands in nothing. Fay gives the size as 670, so he has 290*, for $725.00*. She then changes Tuesday's Ewes to be paid as lambs.
+- *Right answer:* she's refused. NOTES.md says that the farmer can't change the kind of "a count that's worked out from a shearer's figures", and his 290* comes from Mere's and Hemi's.
+- *What it did:* it saved the change, and the accepted day paid him $623.50*. If the rule is only meant to cover figures on the same day, it's NOTES.md that's wrong.
+
+```sh
+stet eval src/main.stet <<'END'
+mon = shed.monday_shed(); mon.settle_monday(); tue = mon.on_march(2); tue.set_up(setup.Setup { ..tue.setup, shearers: [copy tue.setup.shearers[1]] })
+  tue.carry_on(mon); tue.enter(fay: "670"); tue.edit_mob(tue.fay, 0, "Ewes", :lambs); tue.accept(); tue.day().pay.map(it => it.pay())
+END
+```
+
+**4. Minor: a new day starts from another boss's rates, and says that they're your own.**
+
+- *Input:* the first boss sets up Glenorchy at $2.50, $2.15 and $5.00. Ann, a second boss, then sets up Kinloch at $1.90, $1.70 and $4.00. The first boss opens "New day".
+- *Right answer:* Glenorchy's set-up, since the form says "This starts from the last day that you set up." Or else it says whose day that was.
+- *What it did:* it had Kinloch and Ann's rates under those words.
+
+### For the owner to decide
+
+I saw each of these happen too, and they're numbered on from those above. The worst come first.
+
+12. **Should inviting someone rename whoever was already invited at that address?** Hemi was invited at a family's address, never used his link, and had $354.00* on an accepted day. The boss then invited Wiremu at the same address, and was told only "The invitation is on its way." Hemi was gone from People, and the spreadsheet paid his $354.00 to Wiremu. The role is replaced too: sending a farmer's invitation again, with the role left as the form had it, made her a shearer.
+13. **Should the boss be told when no total can check a count?** Mere's total is 200, Tom's is 150, and the sizes are 210 and 140. The only count that's handed in is Mere's ewes. Whether she gave 70, 120 or 190, every total said "adds up", and "How far it's been checked" said "The counts also agree with the mob size for Lambs, which no step used." Her pay went from $454.50* to $496.50*, at Tom's cost. That size only checks the other totals, but the boss isn't told that "a wrong figure wouldn't show", as they are when no total is left over.
+14. **What happens when a farmer has left with a wrong size in?** It's question 6 again, for someone who isn't in the crew. With Fay disabled and her 211 against counts of 210, giving the day another farmer was refused, so nobody can be paid for it unless she comes back.
+15. **Should the boss hear that an invitation couldn't be sent?** The relay refused an address, and only the server's log said so. People still had them as invited, like anyone else.
+
+One small thing that I didn't count: on a slow connection, a browser's first visit to a day emptied the counts that were typed before the script came, and quoted them under "This page has changed", though nothing had. I only saw it with the browser in UTC or London.
