@@ -29,7 +29,7 @@ One server is for one crew.
 - Nobody can get rid of a shearer's count by taking the shearer off the day, removing the mob or deleting the day.
 - Once a shearer has a count for a mob, even 0, or a total for its day, only the boss can rename it, change its kind or remove it. So the farmer can't do that to a count that's worked out from a shearer's figures either.
 - While any shearer's day total is in, even 0, nobody but a boss changes which mobs that day has.
-- A figure is only saved for the mob that it was typed for. If a mob is added, removed, renamed or given another kind meanwhile, its sender has to look again.
+- A figure is only saved for the mob as it was when the figure was typed, however the page was left and opened again. If a mob is added, removed, renamed or given another kind meanwhile, its sender has to look again.
 - Every figure that's saved is on its day's sheet, and nobody is on a day twice.
 - Nobody but the day's farmer can enter, change or clear a mob's size.
 - Every change to a day goes in its history, under the name of whoever made it, and the history is never rewritten.
@@ -94,6 +94,8 @@ One server is for one crew.
 - Removing a mob from its last day, or deleting that day, undoes its link.
 - A link goes in the later day's history only, and the entry doesn't say which day it's to.
 - A change of links doesn't hold up a tally that's being typed. Nor does it hold up a size, if the links are back as they were by the time that it's sent.
+- After a reload, Back or a closed tab, unsent counts or sizes are put back, unless their mobs or their sender's saved figures have changed since the typing began. Then they're only quoted, under "This page has changed", even if a press has already pointed that change out.
+- While figures are being quoted, a press with nothing newly typed says that nothing new was saved, and to look again.
 - If several days' shares rest on a day, the boss is told to reopen the one that was accepted last, and then the next.
 - A mob that carries on is left out of that day's "Mobs sized". If its size is entered or cleared while a boss is about to accept one of its open days, they have to look again.
 - Notes can be left on an accepted day too. A new note, like any change, makes a boss who was about to accept look again. Renaming a person doesn't, and nor does a change that reaches their screen with the answer to a save of their own.

@@ -20,6 +20,7 @@ fn come_back(shed: Shed, person: TestClient, tab: BrowserTab, way: Way) -> Brows
       tab.back()
     }
     :closed_tab => {
+      wait(2s)  // Chromium takes a moment to store what was typed.
       tab.close()
       return person.open_tab(shed.path())
     }
@@ -105,6 +106,14 @@ test "a correction comes back after a tally has been handed in" {
   play(() => {
     shed = shed_with_mobs()
     first = shed.mere.open_tab(shed.path())
+    first.type("Lambs", "8")
+    if each(false, true) {
+      shed.edit_mob(shed.fay, 0, "Ewes", :rams)
+      wait(15s)
+      expect first.is_focused("Lambs")
+      first.click("Hand in tally")
+    }
+
     type_tally(first)
     first.click("Hand in tally")
     first.type("Ewes", "125")
@@ -138,7 +147,7 @@ fn toggle(monday: Shed, shed: Shed, change: Change, is_made: Bool, is_tally: Boo
   }
 }
 
-fn box_at(number: Box) -> Text { css(".figures > div:nth-of-type({number + 1}) input") }
+fn box_at(number: Box) -> Text { css(".boxes > div:nth-of-type({number + 1}) input") }
 
 // A figure is saved just when all that's in its form was typed for the form as it is now.
 fn type_and_leave(is_tally: Bool, steps: [Step]) {

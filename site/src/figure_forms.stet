@@ -6,19 +6,26 @@ import ../../share/sheet { Count, Line, sum_of }
 import ../../src/days { ShownDay }
 import ../../src/figures
 import ./marks { Sheep }
+import ./typing
+import ./typing { Boxes, Stamp }
 
 pub view TallyForm(day: ShownDay) {
   var draft = Draft.of(day.own_tally)
+  live stamp = typing.stamp_of(day.own_tally.counts, total: day.own_tally.total)
+  var is_overlooked = false
   live typed = @draft.counts.sum(line => Int(line.sheep.value() else 0))
   live own_row = Line.shearer(day.viewer_id)
   live worked_out = day.board.cells_in(@own_row).filter(cell => cell.figure is :worked_out(_))
 
   <form
+    id="tally"
     class="card figures"
     aria-label="Your tally"
     edits={edit @draft}
     key={day.id}
     on.submit={
+      if @is_overlooked { typing.stop_once(edit @is_overlooked) }
+      typing.check_retyped(@draft.value() != day.own_tally)
       await Server.figures.hand_in(day.id, form)
       toasts.show("Your tally is on the sheet.", kind: :success)
     }
@@ -27,18 +34,24 @@ pub view TallyForm(day: ShownDay) {
       <h2>"Your tally"</h2>
       <p>"Leave a count blank if you've lost it. Put 0 if you shore none of that mob."</p>
     </hgroup>
-    for i, line in @draft.counts {
-      mob_id = line.mob_id.text()
-      <FigureField label={mob_name(day, mob_id)} sheep={edit @draft.counts[i].sheep}>
-        if @worked_out.first_where(cell => cell.mob_id == mob_id) is some(cell) {
-          <small class="found">"Worked out as " <Sheep sum={sum_of([copy cell])}/></small>
-        }
-      </FigureField>
-    }
-    <div class="day-total">
-      <FigureField label="Your total for the day" sheep={edit @draft.total}/>
-      <small class="muted">"The counts you've typed come to {@typed.with_commas()}."</small>
-    </div>
+    <Boxes form_id="tally" stamp={@stamp} is_overlooked={edit @is_overlooked}>
+      for i, line in @draft.counts {
+        mob_id = line.mob_id.text()
+        <FigureField
+          label={mob_name(day, mob_id)}
+          stamp={@stamp}
+          sheep={edit @draft.counts[i].sheep}
+        >
+          if @worked_out.first_where(cell => cell.mob_id == mob_id) is some(cell) {
+            <small class="found">"Worked out as " <Sheep sum={sum_of([copy cell])}/></small>
+          }
+        </FigureField>
+      }
+      <div class="day-total">
+        <FigureField label="Your total for the day" stamp={@stamp} sheep={edit @draft.total}/>
+        <small class="muted">"The counts you've typed come to {@typed.with_commas()}."</small>
+      </div>
+    </Boxes>
     if is_in_conflict(day, @own_row) {
       <p class="alert danger">
         "The tally that you handed in doesn't add up. The sheet shows why."
@@ -50,6 +63,8 @@ pub view TallyForm(day: ShownDay) {
 
 pub view SizesForm(day: ShownDay) {
   var draft = Draft.of(day.sizes)
+  live stamp = typing.stamp_of(day.sizes)
+  var is_overlooked = false
   live carried_on = day.mobs.filter(mob => mob.is_carried_on).map(mob => copy mob.id)
   live linked = day.sizes.filter(line => not line.linked.is_empty()).map(line => copy line.mob_id)
 
@@ -63,11 +78,14 @@ pub view SizesForm(day: ShownDay) {
   }
 
   <form
+    id="sizes"
     class="card figures"
     aria-label="Mob sizes"
     edits={edit @draft}
     key={day.id}
     on.submit={
+      if @is_overlooked { typing.stop_once(edit @is_overlooked) }
+      typing.check_retyped(@draft.value() != day.sizes)
       await Server.figures.set_sizes(day.id, form)
       toasts.show("Your mob sizes are on the sheet.", kind: :success)
     }
@@ -83,31 +101,43 @@ pub view SizesForm(day: ShownDay) {
         }
       </p>
     </hgroup>
-    for i, line in @draft {
-      mob_id = line.mob_id.text()
-      if @carried_on.has(mob_id) {
-        <p class="muted">"{mob_name(day, mob_id)} carries on, so it takes no size on this day."</p>
-        continue
-      }
+    <Boxes form_id="sizes" stamp={@stamp} is_overlooked={edit @is_overlooked}>
+      for i, line in @draft {
+        mob_id = line.mob_id.text()
+        if @carried_on.has(mob_id) {
+          <p class="muted">
+            "{mob_name(day, mob_id)} carries on, so it takes no size on this day."
+          </p>
+          continue
+        }
 
-      <FigureField label={mob_name(day, mob_id)} sheep={edit @draft[i].sheep}>
-        if @linked.has(mob_id) {
-          <small class="muted">"The whole mob, over all of its days."</small>
-        }
-        if is_in_conflict(day, :mob(mob_id)) {
-          <small class="danger">"The shearers' counts don't add up to this."</small>
-        }
-      </FigureField>
-    }
+        <FigureField label={mob_name(day, mob_id)} stamp={@stamp} sheep={edit @draft[i].sheep}>
+          if @linked.has(mob_id) {
+            <small class="muted">"The whole mob, over all of its days."</small>
+          }
+          if is_in_conflict(day, :mob(mob_id)) {
+            <small class="danger">"The shearers' counts don't add up to this."</small>
+          }
+        </FigureField>
+      }
+    </Boxes>
     if @carried_on.size < day.mobs.size { <button class="primary">"Save sizes"</button> }
   </form>
 }
 
-view FigureField(label: Str, edit sheep: Draft<Count?>, children: view()) {
+// The page only puts text back in a field with the name that it was first typed under, and
+// otherwise quotes it in a notice. A `key` wouldn't do, since changing one takes the focus away.
+view FigureField(label: Str, stamp: Stamp, edit sheep: Draft<Count?>, children: view()) {
   <div>
     <label class="figure-field">
       <span>{label}</span>
-      <input inputmode="numeric" autocomplete="off" placeholder="?" value={edit @sheep}/>
+      <input
+        name="figure-{stamp}"
+        inputmode="numeric"
+        autocomplete="off"
+        placeholder="?"
+        value={edit @sheep}
+      />
     </label>
     children()
   </div>
