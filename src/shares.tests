@@ -141,6 +141,47 @@ test "each sheep is paid at the rate and the kind of the day that it was shorn" 
   })
 }
 
+// ## A size that's still waiting
+
+const doesnt_add_up = "This day can't be accepted until its figures add up."
+
+test "a day with more sheep than the whole mob isn't accepted, whatever another open day has" {
+  play(() => {
+    (monday, tuesday) = linked_days()
+    monday.enter(mere: each("? ?", "999 ?"))
+    tuesday.enter(mere: "500 ?", tom: "400 ?", fay: "670")
+    expect tuesday.accept() fails e and e.message == doesnt_add_up
+    expect tuesday.day().status is :conflict and tuesday.day().pay.is_empty()
+    tuesday.enter(tom: "170 ?")
+    expect tuesday.day().status is :ready and sizings_in(tuesday) == ["unchecked"]
+    tuesday.accept()
+  })
+}
+
+// Monday is accepted with 380* of the 670 ewes. Tuesday and Thursday are open, and Mere has 150.
+pub fn waiting_days() -> (Shed, Shed, Shed) {
+  (monday, tuesday) = linked_days()
+  monday.settle_monday()
+  thursday = monday.on_march(4)
+  thursday.carry_on(tuesday)
+  thursday.enter(fay: "670")
+  tuesday.enter(mere: "150 ?")
+  (monday, tuesday, thursday)
+}
+
+test "the accepted days count toward a waiting size, which still fills no blank" {
+  play(() => {
+    (_, tuesday, thursday) = waiting_days()
+    expect tuesday.counts() == "150 ?" and tuesday.day().status is :counting
+    tuesday.enter(tom: "? 141")
+    expect tuesday.counts() == "150 141*" and tuesday.day().status is :conflict
+    expect tuesday.accept() fails e and e.message == doesnt_add_up
+    tuesday.enter(tom: "? 140")
+    tuesday.accept()
+    expect sizings_in(thursday) == ["670 - 670* = 0"]
+  })
+}
+
 // ## Reopening
 
 fn reopen_first(date: Str) -> Text {
