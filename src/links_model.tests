@@ -49,6 +49,14 @@ fn toms_of(papers: [Paper], day: Int) -> Int? {
   if size - elsewhere >= 1 { size - elsewhere - 1 } else { none }
 }
 
+// How far an open day's known counts and the accepted days' go over a size that's still waiting.
+fn over_by(papers: [Paper], day: Int) -> Int? {
+  if papers[day].is_accepted or share_of(papers, day) is not none { return none }
+  counted = days_of(papers, day).filter(it => it == day or papers[it].is_accepted)
+  over = counted.sum(it => 1 + (toms_of(papers, it) else 0)) - (try size_of(papers, day))
+  if over > 0 { over } else { none }
+}
+
 // Returns whether the step is allowed, and only takes it if so.
 fn try_step(edit papers: List<Paper>, day: Int, step: Step) -> Bool {
   if papers[day].is_accepted != (step is :reopen) { return step is :crash }
@@ -71,6 +79,7 @@ fn try_step(edit papers: List<Paper>, day: Int, step: Step) -> Bool {
     :accept => {
       (count, share) = (toms_of(papers, day) else return false, share_of(papers, day))
       if share is some((size, elsewhere)) and 1 + count != size - elsewhere { return false }
+      if over_by(papers, day) is not none { return false }
       papers[day].kept = share
       papers[day].is_accepted = true
     }
@@ -117,9 +126,12 @@ fn compare_day(papers: [Paper], day: Int, shed: Shed) {
   }
 
   expect sizings_in(shed).filter(it => it != "unchecked") == expected
+  if share_of(papers, day) is none {
+    expect (shed.day().status is :conflict) == (over_by(papers, day) is not none)
+  }
 }
 
-// The two harms, judged by what the server sends and not by the model.
+// The three harms, judged by what the server sends and not by the model.
 fn check_harms(was: ShownDay, now: ShownDay, all: [ShownDay]) {
   if was.status is :accepted and now.status is :accepted {
     expect now.board == was.board and now.pay == was.pay
@@ -129,6 +141,13 @@ fn check_harms(was: ShownDay, now: ShownDay, all: [ShownDay]) {
   whole = all.filter(it => it.id == now.id or linked.has(it.id))
   if now.sizes[0].sheep is some(size) and whole.all(it => it.status is :accepted) {
     expect whole.sum(it => it.pay.sum(line => line.shorn.sheep)) == size
+  }
+
+  if was.status is not :accepted and now.status is :accepted {
+    paid = whole.filter(it => it.status is :accepted).flat_map(it => copy it.pay)
+    for size in whole.filter_map(it => it.sizes[0].sheep) {
+      expect paid.sum(line => line.shorn.sheep) <= size
+    }
   }
 }
 
@@ -176,4 +195,18 @@ test "the server agrees with three days that are linked on paper" (start_at: Sta
     with scenarios {
   set_time_limit(4m)
   play(() => compare(finishing[..8 - start_at] + steps))
+}
+
+test "the server agrees with the paper while a small size waits for two open days" (
+  size: Whole,
+  counts: [Three; 3],
+  steps: Steps,
+) with scenarios {
+  set_time_limit(4m)
+  var first: List<(Three, Step)> = [(1, :link(0)), (2, :link(1)), (2, :size(size))]
+  for day, count in counts {
+    first.extend([(Three(day), :toms_count(count)), (Three(day), :accept)])
+  }
+
+  play(() => compare(first + steps))
 }

@@ -162,6 +162,7 @@ pub State is saved_state.Stored {
     proved require kept_settled
 
     tx.guard_rule("a finished mob's counts add up to its size", finished_mobs_add_up(before, after))
+    tx.guard_rule("no acceptance takes a mob over its size", mobs_stay_within_size(before, after))
 
     kept_earlier_pay =
       tx.keeps_rule("a reopened day keeps its earlier pay", keeps_earlier_pay(before, after))
@@ -241,6 +242,21 @@ fn finished_mobs_add_up(before: State, after: State) -> Bool {
     finished.all(whole => {
       size = shares.whole_size(after, whole[0]) else return true
       size == whole.sum(key => shorn.get(key)?.sheep else panic("its days are all accepted"))
+    })
+  })
+}
+
+// Older data may have a mob that's over already, so this only looks at a day that's being accepted.
+fn mobs_stay_within_size(before: State, after: State) -> Bool {
+  after.days.all_changes(before.days, (day_id, _, _) => {
+    if after.is_open(day_id) { return true }
+    sized = after.mob_ids(day_id)
+      .filter(id => links.has_size(after, (day_id, id)))
+      .map(id => links.others(after, (day_id, id)) + [(copy day_id, copy id)])
+    shorn = shares.accepted_sums(after, sized.flatten())
+    sized.all(whole => {
+      size = shares.whole_size(after, whole[0]) else panic("it has a size")
+      whole.filter_map(key => shorn.get(key)?.sheep).sum() <= size
     })
   })
 }

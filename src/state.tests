@@ -440,6 +440,32 @@ test "a finished mob's counts add up to its size" {
   }
 }
 
+test "no acceptance takes a mob over its size" {
+  var before = linked_state()
+  (size, is_monday_accepted) = (Count(each(99, 100, 199, 200)), each(false, true))
+  before.mobs.put(("tue", "ewes"), ewes_from("mon"))
+  before.sizes.put(("wed", "ewes"), Private("wed", size))
+  if is_monday_accepted { accept_with(edit before, "mon", []) }
+  waiting = Sizing { mob_id: "ewes", share: none }
+  broken = broken_from(before, db => accept_with(edit db, "tue", [waiting]))
+  expect if size < (if is_monday_accepted { 200 } else { 100 }) {
+    broken == "no acceptance takes a mob over its size"
+  } else {
+    broken is none
+  }
+}
+
+test "a mob that an earlier release left over its size can have its days reopened" {
+  var before = linked_state()
+  before.mobs.put(("tue", "ewes"), ewes_from("mon"))
+  before.sizes.put(("wed", "ewes"), Private("wed", Count(50)))
+  for id in ["mon", "tue"] {
+    accept_with(edit before, id, [Sizing { mob_id: "ewes", share: none }])
+  }
+
+  expect broken_from(before, db => reopen_as(edit db, "tue", day_on(1))) is none
+}
+
 test "a change of share is never forgotten" {
   rule = "a change of share is never forgotten"
   var before = linked_state()
