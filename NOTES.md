@@ -62,7 +62,9 @@ One server is for one crew.
 - A mob carries on at most one mob, and is carried on by at most one. Until a link is undone, its earlier mob and that mob's day stay, and the two days keep their order and their farmer.
 - A link is made or undone by adding or editing the later mob, under the same rules, and never while the mob has a size on any of its days.
 - Only a mob's last day takes its size. A size that was typed before the mob's links changed isn't saved until the farmer has looked again.
-- The size is only used on a day that's the mob's one open day. That day's share is the size less the mob's counts on all its other days. It's always marked as worked out, and a negative one is a conflict.
+- The size only fills a blank on a day that's the mob's one open day. That day's share is the size less the mob's counts on all its other days. It's always marked as worked out, and a negative one is a conflict.
+- While the size waits for other days, it's a conflict if an open day's known counts for the mob, plus the counts on its accepted days, come to more than it. Other open days' counts are left out.
+- No acceptance leaves a mob with more sheep on its accepted days than its size. A day that's already accepted stays so, even if an earlier release let it go over, or the size is then made smaller.
 - An accepted day keeps the share that it was accepted with, or stays without one. While a day is accepted with a share, the mob's other days can't be reopened.
 - If a day's share appears, changes or goes, a boss who was about to accept it has to look again, even if it's since gone back to what they saw.
 - Once all of a mob's days are accepted, its counts over those days add up to its size, if it has one.
@@ -97,6 +99,7 @@ One server is for one crew.
 - After a reload, Back or a closed tab, unsent counts or sizes are put back, unless their mobs or their sender's saved figures have changed since the typing began. Then they're only quoted, under "This page has changed", even if a press has already pointed that change out.
 - While figures are being quoted, a press with nothing newly typed says that nothing new was saved, and to look again.
 - If several days' shares rest on a day, the boss is told to reopen the one that was accepted last, and then the next.
+- The amount over a waiting size has a star if a count behind it was worked out, on any day. Only while a day is over are its shearers sent the sum for the accepted days.
 - A mob that carries on is left out of that day's "Mobs sized". If its size is entered or cleared while a boss is about to accept one of its open days, they have to look again.
 - Notes can be left on an accepted day too. A new note, like any change, makes a boss who was about to accept look again. Renaming a person doesn't, and nor does a change that reaches their screen with the answer to a save of their own.
 - A shearer is only shown their own pay, but could work out a crewmate's, since the rates are the same for everyone on a day.

@@ -1,6 +1,7 @@
 // A sheet as people read it: worked out, and with a name on each row and column.
+import ./checking
 import ./sheet { Cell, Expected, Line }
-import ./sizing { Share, Sizing }
+import ./sizing { Overrun, Share, Sizing }
 import ./working { Working }
 
 pub data Heading { key id: Text, name: Text }
@@ -10,6 +11,15 @@ pub data Board {
   mobs: List<Heading>,
   working: Working,
   sizings: List<Sizing> = [],
+  overruns: List<Overrun> = [],
+}
+
+pub fn Board.lines_in_conflict(self) -> List<Line> {
+  checking.lines_in_conflict(@working.sheet, @overruns)
+}
+
+pub fn Board.is_fit_to_accept(self) -> Bool {
+  checking.is_settled(@working.sheet) and @overruns.is_empty()
 }
 
 pub fn Board.cells_in(self, line: Line) -> List<Cell> {
@@ -24,7 +34,11 @@ pub fn Board.share_of(self, line: Line) -> Share? {
   @sizings.first_where(it => line == :mob(it.mob_id))?.share
 }
 
-// The linked mobs whose size is known, but isn't used on this day.
+pub fn Board.overrun_of(self, line: Line) -> Overrun? {
+  @overruns.first_where(it => line == :mob(it.mob_id))
+}
+
+// The linked mobs whose size is known, but gives this day no total.
 pub fn Board.unchecked(self) -> List<Line> {
   @sizings.filter(it => it.share is none).map(it => Line.mob(it.mob_id))
 }

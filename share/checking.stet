@@ -1,5 +1,6 @@
 // Finds what stops a sheet from being accepted, once its blanks have been worked out.
-import ./sheet { blanks_in, Cell, Count, known_part, sheep_in, Sheet, Total }
+import ./sheet { blanks_in, Cell, Count, known_part, sheep_in, Line, Sheet, Total }
+import ./sizing { Overrun }
 
 // A total that its counts can't add up to. They come to `counted`, with `blanks` still unknown. If
 // there's one blank, it's a count that would have come out negative.
@@ -18,9 +19,14 @@ pub fn conflicts(sheet: Sheet) -> List<Conflict> {
   sheet.totals.filter_map(total => conflict_with(total, sheet.cells))
 }
 
+// Each row or column that conflicts, with its total or with a size that's still waiting.
+pub fn lines_in_conflict(sheet: Sheet, overruns: [Overrun]) -> List<Line> {
+  conflicts(sheet).map(it => copy it.total.line) + overruns.map(it => Line.mob(it.mob_id))
+}
+
 pub fn blank_cells(sheet: Sheet) -> List<Cell> { sheet.cells.filter(cell => cell.figure is :blank) }
 
-// Whether the sheet is fit to be accepted.
+// Whether the sheet is fit to be accepted, as far as its own totals go.
 pub fn is_settled(sheet: Sheet) -> Bool {
   claim result
     == (not sheet.cells.is_empty()

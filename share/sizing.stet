@@ -13,3 +13,14 @@ pub fn Share.sum(self) -> Sum { Sum { sheep: @sheep(), is_worked_out: true } }
 // A day has one of these for each linked mob that has a size. It has no share unless it is, or was
 // accepted as, the mob's only open day.
 pub data Sizing { key mob_id: Text, share: Share? }
+
+// A size that's still waiting, which an open day's known counts already go over. `elsewhere` is the
+// mob's counts on its accepted days.
+pub data Overrun { key mob_id: Text, size: Count, here: Sum, elsewhere: Sum }
+
+pub fn Overrun.excess(self) -> Sum {
+  Sum {
+    sheep: @here.sheep + @elsewhere.sheep - @size,
+    is_worked_out: @here.is_worked_out or @elsewhere.is_worked_out,
+  }
+}

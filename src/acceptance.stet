@@ -5,9 +5,9 @@ import server/backend { Staff, Tx }
 import server/private_rows
 import server/private_rows { Private }
 import server/store
-import ../share/checking { blank_cells, conflicts, is_settled }
+import ../share/checking { blank_cells, is_settled, lines_in_conflict }
 import ../share/sheet { Sheet }
-import ../share/sizing { Sizing }
+import ../share/sizing { Overrun, Sizing }
 import ../share/wages { changes_between, Comparison }
 import ./access
 import ./access { Viewer }
@@ -49,9 +49,9 @@ pub table Status | label: Str {
   accepted       | "Accepted"
 }
 
-pub fn status_of(day: Day, sheet: Sheet, now: Moment) -> Status {
+pub fn status_of(day: Day, sheet: Sheet, overruns: [Overrun], now: Moment) -> Status {
   if day.acceptance is not none { return :accepted }
-  if not conflicts(sheet).is_empty() { return :conflict }
+  if not lines_in_conflict(sheet, overruns).is_empty() { return :conflict }
   if not day.has_begun(now) { return :upcoming }
   if is_settled(sheet) { :ready } else { :counting }
 }
@@ -104,6 +104,8 @@ export mutation accept(_: Staff, edit db: State, edit tx: Tx, seen: Seen<Version
   boss = access.writer(db, tx, day_id, :accept)
   seen.check_unchanged(version_of(db, boss), message: changed)
 
+  // Only an open day has these.
+  overruns = boss.overruns(db, boss.working(db).sheet)
   comparison = compare_pay(db, boss)
   prove if db.is_valid() { db.is_valid_day(day_id) and boss.rates(db) is not none }
   acceptance = Acceptance(boss.id, tx.now, boss.sizings(db))
@@ -119,9 +121,9 @@ export mutation accept(_: Staff, edit db: State, edit tx: Tx, seen: Seen<Version
   sheet = boss.working(db).sheet
   prove identical(boss.sizings(db), boss.sizings(old db))
   prove identical(sheet, shares.working_of(old db, day_id, boss.day).sheet)
-  prove is_ready(old db, id, tx.now) == is_settled(sheet)
+  prove is_ready(old db, id, tx.now) == (is_settled(sheet) and overruns.is_empty())
   prove tx.role >= Role.boss.rank()
-  check_settled(sheet)
+  check_fit(sheet, overruns)
 }
 
 // Returns none if the day has never been accepted.
@@ -158,13 +160,16 @@ spec fn is_ready(db: State, day_id: Str, now: Moment) -> Bool {
     and day.acceptance is none
     and day.has_begun(now)
     and is_settled(shares.working_of(db, day_id, day).sheet)
+    and not any id in db.mob_ids(day_id) {
+      shares.goes_over(shares.working_of(db, day_id, day).sheet.cells, db, (day_id, id))
+    }
 }
 
-fn check_settled(sheet: Sheet) {
-  claim succeeds == is_settled(sheet)
+fn check_fit(sheet: Sheet, overruns: [Overrun]) {
+  claim succeeds == (is_settled(sheet) and overruns.is_empty())
 
   if sheet.cells.is_empty() { fail calls.invalid("This day has no mobs yet.") }
-  if not conflicts(sheet).is_empty() {
+  if not lines_in_conflict(sheet, overruns).is_empty() {
     fail calls.invalid("This day can't be accepted until its figures add up.")
   }
 

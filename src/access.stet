@@ -6,8 +6,8 @@ import time
 import server/backend { Tx, User }
 import server/private_rows { Reader }
 import ../share/rates { Rates }
-import ../share/sheet { Count }
-import ../share/sizing { Sizing }
+import ../share/sheet { Count, Sheet }
+import ../share/sizing { Overrun, Sizing }
 import ../share/wages { Comparison, Wage }
 import ../share/working { Working }
 import ./day_sheet
@@ -245,6 +245,11 @@ pub fn Viewer.working(self, db: State) -> Working {
 }
 
 pub fn Viewer.sizings(self, db: State) -> List<Sizing> { shares.sizings_of(db, @reader) }
+
+// `sheet` is their day's, worked out.
+pub fn Viewer.overruns(self, db: State, sheet: Sheet) -> List<Overrun> {
+  shares.overruns_of(db, @reader, sheet.cells)
+}
 
 // This tells how often other days were reopened, and only a boss needs it.
 pub fn Viewer.share_changes(self, db: State) -> Int? {

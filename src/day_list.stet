@@ -1,7 +1,7 @@
 // The list of days on the first screen, and what each is waiting for from the person who's looking.
 import time
 import server/backend { Now, User }
-import ../share/checking { conflicts }
+import ../share/checking { lines_in_conflict }
 import ../share/sheet { blanks_in, Line, Sheet, Sum, sum_of }
 import ./acceptance
 import ./acceptance { Status }
@@ -45,7 +45,8 @@ export query all(user: User, db: State, now: Now) -> List<ListedDay> {
 
 fn listed(db: State, viewer: Viewer, now: Moment) -> ListedDay {
   (id, day, sheet) = (viewer.day_id, viewer.day, viewer.working(db).sheet)
-  status = acceptance.status_of(day, sheet, now)
+  overruns = viewer.overruns(db, sheet)
+  status = acceptance.status_of(day, sheet, overruns, now)
   ListedDay {
     id,
     date: day.date,
@@ -55,7 +56,7 @@ fn listed(db: State, viewer: Viewer, now: Moment) -> ListedDay {
     shorn: sum_of(sheet.cells),
     tallies: Progress { done: db.cards.count_under(id), of: day.shearers.size },
     sizes: sizes_in(db, id),
-    task: task_for(db, viewer, sheet, status, now),
+    task: task_for(db, viewer, sheet, lines_in_conflict(sheet, overruns), status, now),
   }
 }
 
@@ -67,14 +68,20 @@ fn sizes_in(db: State, day_id: Str) -> Progress {
   }
 }
 
-fn task_for(db: State, viewer: Viewer, sheet: Sheet, status: Status, now: Moment) -> Task? {
+fn task_for(
+  db: State,
+  viewer: Viewer,
+  sheet: Sheet,
+  in_conflict: [Line],
+  status: Status,
+  now: Moment,
+) -> Task? {
   allowed = viewer.allowed(now)
   if sheet.cells.is_empty() {
     may_add = allowed.has(:list_mobs) and viewer.new_mob_refusal(db) is none
     return if may_add { :add_mobs } else { none }
   }
 
-  in_conflict = conflicts(sheet).map(conflict => copy conflict.total.line)
   if allowed.has(:hand_in) {
     own_row = Line.shearer(viewer.id)
     if in_conflict.has(own_row) { return :check_figures }

@@ -3,7 +3,6 @@ import time
 import server/backend { Now, User }
 import server/private_rows
 import ../share/board { Board, Heading }
-import ../share/checking { is_settled }
 import ../share/earnings { PayLine }
 import ../share/rates { Rates }
 import ./acceptance
@@ -60,6 +59,8 @@ export query one(user: User, db: State, now: Now, day_id: Text) -> ShownDay {
       and result.board.sizings == shares.sizings_of(db, private_rows.read_as(day_id))
       and db.days.row(day_id) is some(day)
       and result.board.working == shares.working_of(db, day_id, day)
+      and result.board.overruns
+        == shares.overruns_of(db, private_rows.read_as(day_id), result.board.working.sheet.cells)
   }
 
   // A linked mob only lists days that they have a part in.
@@ -69,12 +70,12 @@ export query one(user: User, db: State, now: Now, day_id: Text) -> ShownDay {
     }
   }
 
-  // A day's own screen pays as a statement does, once its sheet is settled.
+  // A day's own screen pays as a statement does, once it's fit to accept.
   claim if succeeds {
     every line in result.pay { is_right(line, db) }
   }
 
-  claim if succeeds and db.is_valid() and is_settled(result.board.working.sheet) {
+  claim if succeeds and db.is_valid() and result.board.is_fit_to_accept() {
     every work: Work {
       times_paid(work, result.pay) == Int(
         work.day_id == day_id
@@ -87,6 +88,7 @@ export query one(user: User, db: State, now: Now, day_id: Text) -> ShownDay {
   viewer = access.viewer(db, user, day_id)
   board = board_of(db, viewer)
   sheet = copy board.working.sheet
+  is_fit = board.is_fit_to_accept()
   allowed = viewer.allowed(now)
   ShownDay {
     id: day_id,
@@ -95,7 +97,7 @@ export query one(user: User, db: State, now: Now, day_id: Text) -> ShownDay {
     farmer: account.name_of(db, viewer.day.farmer_id),
     viewer_id: viewer.id,
     version: acceptance.version_of(db, viewer),
-    status: acceptance.status_of(viewer.day, sheet, now),
+    status: acceptance.status_of(viewer.day, sheet, board.overruns, now),
     accepted: viewer.day.acceptance.map(it => Accepted {
       boss: account.name_of(db, it.boss_id),
       at: it.at,
@@ -107,7 +109,7 @@ export query one(user: User, db: State, now: Now, day_id: Text) -> ShownDay {
     has_figures: db.has_figures(day_id),
     board,
     rates: viewer.rates(db),
-    pay: if is_settled(sheet) { pay.lines_of(db, viewer, sheet) } else { [] },
+    pay: if is_fit { pay.lines_of(db, viewer, sheet) } else { [] },
     own_tally: figures.tally_of(db, viewer),
     sizes: figures.sizes_of(db, viewer),
     allowed,
@@ -115,10 +117,13 @@ export query one(user: User, db: State, now: Now, day_id: Text) -> ShownDay {
 }
 
 fn board_of(db: State, viewer: Viewer) -> Board {
+  working = viewer.working(db)
+  overruns = viewer.overruns(db, working.sheet)
   Board {
     shearers: viewer.day.shearers.map(id => Heading { id, name: account.name_of(db, id) }),
     mobs: mobs.of_day(db, viewer).map(mob => Heading { id: mob.id, name: mob.details.name }),
-    working: viewer.working(db),
+    working,
     sizings: viewer.sizings(db),
+    overruns,
   }
 }

@@ -4,6 +4,7 @@ import ./day_list
 import ./days
 import ./history
 import ./main { play }
+import ./shares { waiting_days }
 import ./shed { linked_days, Shed, two_day_shed }
 
 with scenarios, test_tabs
@@ -57,6 +58,18 @@ test "a shearer is sent no date, address or name from a day that they weren't on
 
       expect person.send(Server.days.one(other.day_id)) fails e and e.kind is :not_found
     }
+  })
+}
+
+test "a shearer is only sent the accepted days' sum while their day goes over a waiting size" {
+  play(() => {
+    (monday, tuesday, _) = waiting_days()
+    (total, has_sum) = each((140, false), (141, true))
+    tuesday.enter(tom: "? {total}")
+    sent = tuesday.tom.post_call(Server.days.one(tuesday.day_id))
+    expect sent.contains(`"sheep":380`) == has_sum
+    secrets: List<Text> = ["Hemi", "2027-03-01", monday.day_id, monday.first_mob(), ":200", ":180"]
+    expect not secrets.any(secret => sent.contains(secret))
   })
 }
 

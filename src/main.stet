@@ -32,11 +32,17 @@ claim never uses private_rows.read_as except [
   shares.accepted_sums,
 ]
 
-// Those only reach people in a share, or in the list of other days that they may see.
-claim never uses shares.whole_size except [shares.sizings_of, linked_mobs.of_day, state.State.rules]
+// Those only reach people in a share, an overrun, or the list of other days that they may see.
+claim never uses shares.whole_size except [
+  shares.sizings_of,
+  shares.overruns_of,
+  linked_mobs.of_day,
+  state.State.rules,
+]
 
 claim never uses shares.accepted_sums except [
   shares.sizings_of,
+  shares.overruns_of,
   linked_mobs.of_day,
   state.State.rules,
 ]

@@ -2,8 +2,8 @@
 // day's figures reach another, and all that it lets out is a mob's size and sums of its counts.
 import server/private_rows
 import server/private_rows { Reader }
-import ../share/sheet { Cell, Count, Sum, sum_of }
-import ../share/sizing { Share, Sizing }
+import ../share/sheet { Cell, Count, known_part, Sum, sum_of }
+import ../share/sizing { Overrun, Share, Sizing }
 import ../share/working { Working }
 import ./day_sheet
 import ./links
@@ -34,6 +34,34 @@ pub fn sizings_of(db: State, reader: Reader) -> List<Sizing> {
   sized.map(mob => Sizing { mob_id: mob.id, share: share_of(db, mob, shorn) })
 }
 
+// The waiting sizes that the reader's day goes over, if it's open and has these cells. The sum for
+// the other days only leaves in one of these, so a shearer can't watch it grow a day at a time.
+pub fn overruns_of(db: State, reader: Reader, cells: [Cell]) -> List<Overrun> {
+  claim every it in result {
+    db.is_open(reader.owner)
+      and goes_over(cells, db, (reader.owner, it.mob_id))
+      and it.size == whole_size(db, (reader.owner, it.mob_id))
+      and it.here == sum_of(cells.filter(cell => cell.mob_id == it.mob_id))
+      and is_sum_over(links.others(db, (reader.owner, it.mob_id)), it.elsewhere, db)
+  }
+
+  // None is passed over.
+  claim if db.is_open(reader.owner) {
+    every id in db.mob_ids(reader.owner) {
+      if goes_over(cells, db, (reader.owner, id)) {
+        any it in result { it.mob_id == id }
+      }
+    }
+  }
+
+  day_id = reader.owner
+  if not db.is_open(day_id) { return [] }
+  sized = db.mob_ids(day_id).filter_map(mob_id => sized_mob(db, (day_id, mob_id)))
+  waiting = sized.filter(mob => not mob.is_ready)
+  shorn = accepted_sums(db, waiting.flat_map(mob => copy mob.others))
+  waiting.filter_map(mob => overrun_of(db, mob, cells, shorn))
+}
+
 // A linked mob that has a size. It's ready once all of its other days are accepted.
 data SizedMob { id: Text, size: Count, others: List<MobKey>, is_ready: Bool }
 
@@ -52,14 +80,33 @@ fn share_of(db: State, mob: SizedMob, shorn: Map<MobKey, Sum>) -> Share? {
   }
 
   if not mob.is_ready { return none }
-  sums = mob.others.map(other => copy (shorn.get(other) else panic("its other days are accepted")))
-  prove every i, other in mob.others { is_accepted_sum(sums[i], db, other) }
-  elsewhere = Sum {
-    sheep: sums.sum(it => it.sheep),
-    is_worked_out: sums.any(it => it.is_worked_out),
+  Share { size: mob.size, elsewhere: sum_over(db, mob.others, shorn) }
+}
+
+fn overrun_of(db: State, mob: SizedMob, cells: [Cell], shorn: Map<MobKey, Sum>) -> Overrun? {
+  proved require every key, sum in shorn { is_accepted_sum(sum, db, key) }
+
+  here = sum_of(cells.filter(cell => cell.mob_id == mob.id))
+  elsewhere = sum_over(db, mob.others, shorn)
+  if here.sheep + elsewhere.sheep <= mob.size { return none }
+  Overrun { mob_id: mob.id, size: mob.size, here, elsewhere }
+}
+
+// An open day adds nothing.
+fn sum_over(db: State, mobs: [MobKey], shorn: Map<MobKey, Sum>) -> Sum {
+  proved require every key, sum in shorn { is_accepted_sum(sum, db, key) }
+  claim is_sum_over(mobs, result, db)
+
+  sums = mobs.map(key => {
+    if db.is_open(key.0) { return Sum { sheep: 0, is_worked_out: false } }
+    copy (shorn.get(key) else panic("each accepted day has its sum"))
+  })
+
+  prove every i, key in mobs {
+    sums[i].sheep == sheep_on(db, key) and sums[i].is_worked_out == is_marked(db, key)
   }
 
-  Share { size: mob.size, elsewhere }
+  Sum { sheep: sums.sum(it => it.sheep), is_worked_out: sums.any(it => it.is_worked_out) }
 }
 
 // The days that were accepted with a share which takes off some of this day's counts.
@@ -149,6 +196,14 @@ spec fn is_sum_over(mobs: [MobKey], sum: Sum, db: State) -> Bool {
 
 spec fn is_linked_and_sized(db: State, key: MobKey) -> Bool {
   not links.others(db, key).is_empty() and whole_size(db, key) is not none
+}
+
+// The mob's size is waiting, and these known counts and its accepted days' come to more than that.
+pub spec fn goes_over(cells: [Cell], db: State, key: MobKey) -> Bool {
+  others = links.others(db, key)
+  (any other in others { db.is_open(other.0) })
+    and whole_size(db, key) is some(size)
+    and known_part(cells, :mob(key.1)) + others.sum(other => sheep_on(db, other)) > size
 }
 
 // There's a share just when all the other days are accepted, and it takes off all their counts.

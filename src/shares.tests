@@ -182,6 +182,19 @@ test "the accepted days count toward a waiting size, which still fills no blank"
   })
 }
 
+test "if two days that only fit one at a time are accepted at once, only one goes through" {
+  play(() => {
+    (monday, tuesday, _) = waiting_days()
+    monday.reopen()
+    tuesday.enter(tom: "141 ?")
+    racing = [monday.accepting(), tuesday.accepting()]
+    simulate(only: [], () => {
+      replies = tasks.map_index(2, i => monday.boss.post_call(racing[i]))
+      expect replies.map(reply => reply.status()).sorted() == [200, 400]
+    })
+  })
+}
+
 // ## Reopening
 
 fn reopen_first(date: Str) -> Text {
@@ -410,6 +423,72 @@ test "the boss is told that a waiting size is unchecked, and that day's reasonin
     expect foot(office) == "670 − 290 = 380* adds up" and row(office, 2) == ["180*", "(180*)"]
     monday.accept()
     expect all_reasoning(tuesday) == before
+  })
+}
+
+test "counts that go over a waiting size are explained, until they're corrected" with test_tabs {
+  play(() => {
+    (_, tuesday) = linked_days()
+    tuesday.enter(mere: "500 ?", tom: "400 ?", fay: "670")
+    tab = tuesday.boss.open_tab(tuesday.path())
+    expect foot(tab) == "(900) counts 230 over"
+    expect reasoning(tab, "part") == [
+      "Ewes: the counts are 230 over",
+      "They already come to more than the whole mob, even without its other open days.",
+      "900 this day − 670 whole mob = 230 over",
+    ]
+    expect tab.texts(css(".verdict")) == ["This day can't be accepted, with 1 total in conflict."]
+    farm = tuesday.fay.open_tab("/")
+    expect farm.texts(css(".day-card .badge, .task"))
+      == ["Counting", "Doesn't add up", "Check your figures"]
+    farm.visit(tuesday.path())
+    expect farm.is_visible("The shearers' counts don't add up to this.")
+
+    tuesday.enter(tom: "170 ?")
+    tab.reload()
+    expect foot(tab) == "(670) not checked" and tab.is_visible("Accept the day")
+    expect tab.has_text(css(".linked-mobs"), "That size is waiting for the mob's other days")
+  })
+}
+
+test "the amount over a waiting size has a star if any count behind it was worked out"
+    with test_tabs {
+  play(() => {
+    (monday, tuesday, _) = waiting_days()
+    (hemis, toms, sum) = each(
+      ("? 180", "? 141", "291* this day + 380* accepted days − 670 whole mob = 1* over"),
+      ("? 180", "141 ?", "291 this day + 380* accepted days − 670 whole mob = 1* over"),
+      ("180 ?", "? 141", "291* this day + 380 accepted days − 670 whole mob = 1* over"),
+      ("180 ?", "141 ?", "291 this day + 380 accepted days − 670 whole mob = 1 over"),
+    )
+    monday.reopen()
+    _ = monday.hemis().send(monday.tally_call(monday.hemis(), hemis))
+    monday.accept()
+    tuesday.enter(tom: toms)
+    (tab, over) = (tuesday.tom.open_tab(tuesday.path()), sum.cut_text("= ").1 else panic("no sum"))
+    expect reasoning(tab, "conflicts")[0] == "Ewes: the counts are {over}"
+    expect reasoning(tab, "conflicts")[2] == sum and foot(tab).ends_with("counts {over}")
+  })
+}
+
+test "known counts can go over a waiting size while another is blank" with test_tabs {
+  play(() => {
+    (_, tuesday, _) = waiting_days()
+    tuesday.enter(mere: "300 ?")
+    tab = tuesday.boss.open_tab(tuesday.path())
+    expect foot(tab) == "– counts 10* over" and row(tab, 2) == ["?", "–"]
+  })
+}
+
+test "an accepted day stays as it was if its mob's size is then made too small" with test_tabs {
+  play(() => {
+    (_, tuesday, thursday) = waiting_days()
+    tuesday.enter(tom: "140 ?")
+    tuesday.accept()
+    (before, words) = (tuesday.day(), all_reasoning(tuesday))
+    thursday.enter(fay: "100")
+    expect tuesday.day().status is :accepted and all_reasoning(tuesday) == words
+    expect tuesday.day().board == before.board and tuesday.day().pay == before.pay
   })
 }
 

@@ -1,7 +1,7 @@
 // Sums that are written out, with a label under each number to say where it came from.
 import ../../share/board { Board }
 import ../../share/sheet { Cell, Line, Sum, sum_of, Total }
-import ../../share/sizing { Share }
+import ../../share/sizing { Overrun, Share }
 import ./marks { Sheep }
 import ./wording { label_in }
 
@@ -34,6 +34,17 @@ pub view ShareSubtraction(share: Share) {
     <Term sum={Sum { sheep: share.size, is_worked_out: false }} label="whole mob"/>
     <Term sign="−" sum={share.elsewhere} label="other days"/>
     <Term sign="=" sum={share.sum()} label="this day's share"/>
+  </p>
+}
+
+pub view OverrunSum(overrun: Overrun) {
+  <p class="equation">
+    <Term sum={overrun.here} label="this day"/>
+    if overrun.elsewhere != Sum { sheep: 0, is_worked_out: false } {
+      <Term sign="+" sum={overrun.elsewhere} label="accepted days"/>
+    }
+    <Term sign="−" sum={Sum { sheep: overrun.size, is_worked_out: false }} label="whole mob"/>
+    <Term sign="=" sum={overrun.excess()} label="over"/>
   </p>
 }
 

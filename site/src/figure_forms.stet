@@ -1,7 +1,6 @@
 // The forms in which a shearer hands in their tally, and the farmer the size of each mob.
 import editing { Draft }
 import widgets/toasts
-import ../../share/checking { conflicts }
 import ../../share/sheet { Count, Line, sum_of }
 import ../../src/days { ShownDay }
 import ../../src/figures
@@ -143,9 +142,7 @@ view FigureField(label: Str, stamp: Stamp, edit sheep: Draft<Count?>, children: 
   </div>
 }
 
-fn is_in_conflict(day: ShownDay, line: Line) -> Bool {
-  conflicts(day.board.working.sheet).any(conflict => conflict.total.line == line)
-}
+fn is_in_conflict(day: ShownDay, line: Line) -> Bool { day.board.lines_in_conflict().has(line) }
 
 // A draft can have a line for a mob that has only just been removed.
 fn mob_name(day: ShownDay, mob_id: Str) -> Text {

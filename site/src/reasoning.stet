@@ -2,10 +2,11 @@
 import icons { Icon }
 import locale
 import ../../share/board { Board }
-import ../../share/checking { blank_cells, Conflict, conflicts, is_settled, suspect }
+import ../../share/checking { blank_cells, Conflict, conflicts, suspect }
 import ../../share/sheet { blanks_in, Line, Sum }
+import ../../share/sizing { Overrun }
 import ../../share/working { Step }
-import ./equations { Addition, ShareSubtraction, Subtraction }
+import ./equations { Addition, OverrunSum, ShareSubtraction, Subtraction }
 import ./marks { Sheep }
 import ./wording { count_name, gaps, mob_of, shearer_of, total_name, total_names }
 
@@ -15,7 +16,7 @@ pub view Reasoning(board: Board, edit lit: Line?) {
   live found = conflicts(@sheet)
 
   if board.sizings.any(it => it.share is not none) { <Shares board={board} lit={edit @lit}/> }
-  if not @found.is_empty() {
+  if not board.lines_in_conflict().is_empty() {
     <section class="part conflicts">
       <h2>"What doesn't add up"</h2>
       <ul>
@@ -25,8 +26,14 @@ pub view Reasoning(board: Board, edit lit: Line?) {
             <ConflictText board={board} conflict={conflict}/>
           </li>
         }
+        for overrun in board.overruns {
+          <li on.pointerenter={@lit = :mob(overrun.mob_id)} on.pointerleave={@lit = none}>
+            <span class="marker"><Icon name={icons.triangle_alert}/></span>
+            <OverrunText board={board} overrun={overrun}/>
+          </li>
+        }
       </ul>
-      <Suggestion board={board}/>
+      if board.overruns.is_empty() { <Suggestion board={board}/> }
     </section>
   }
   if not board.working.steps.is_empty() {
@@ -43,7 +50,7 @@ pub view Reasoning(board: Board, edit lit: Line?) {
     </section>
   }
   if not blank_cells(@sheet).is_empty() { <Unknowns board={board}/> }
-  if is_settled(@sheet) { <Checks board={board}/> }
+  if board.is_fit_to_accept() { <Checks board={board}/> }
 }
 
 view Shares(board: Board, edit lit: Line?) {
@@ -112,6 +119,20 @@ view ConflictText(board: Board, conflict: Conflict) {
   </div>
 }
 
+view OverrunText(board: Board, overrun: Overrun) {
+  <div>
+    <h3>
+      "{board.name_of(:mob(overrun.mob_id))}: the counts are "
+      <Sheep sum={overrun.excess()}/>
+      " over"
+    </h3>
+    <p class="why">
+      "They already come to more than the whole mob, even without its other open days."
+    </p>
+    <OverrunSum overrun={overrun}/>
+  </div>
+}
+
 view Suggestion(board: Board) {
   found = suspect(board.working.sheet) else return
 
@@ -125,6 +146,7 @@ view Suggestion(board: Board) {
 view Unknowns(board: Board) {
   live blanks = blank_cells(board.working.sheet)
   live helpful = board.missing_totals().filter(line => blanks_in(@blanks, line) == 1)
+  live waiting = board.unchecked().filter(line => board.overrun_of(line) is none)
 
   <section class="part unknowns">
     <h2>"Still unknown"</h2>
@@ -141,7 +163,7 @@ view Unknowns(board: Board) {
       if not @helpful.is_empty() {
         names = @helpful.map(line => total_name(board, line))
         "Subtraction could go further with {locale.list(names, :disjunction)}."
-      } else if board.unchecked().any(line => blanks_in(@blanks, line) == 1) {
+      } else if @waiting.any(line => blanks_in(@blanks, line) == 1) {
         "Subtraction could go further once a mob's other days are accepted."
       } else {
         "Subtraction can't settle these until another count is found, or a figure is corrected."

@@ -79,9 +79,14 @@ view TotalCell(board: Board, line: Line, lit: Line?, is_carried_on: Bool = false
     none
   }
 
+  live overrun = board.overrun_of(line)
   live is_full = blanks_in(@cells, line) == 0
 
-  <td class="total" class.conflict={@conflict is not none} class.lit={lit == line}>
+  <td
+    class="total"
+    class.conflict={@conflict is not none or @overrun is not none}
+    class.lit={lit == line}
+  >
     if @total is some(sheep) {
       if board.share_of(line) is some(share) {
         <small>"{share.size.with_commas()} − " <Sheep sum={share.elsewhere}/> " = "</small>
@@ -108,7 +113,9 @@ view TotalCell(board: Board, line: Line, lit: Line?, is_carried_on: Bool = false
         if @is_full { "(" <Sheep sum={sum_of(@cells)}/> ")" } else { "–" }
       </span>
       <small>
-        if is_carried_on {
+        if @overrun is some(overrun) {
+          "counts " <Sheep sum={overrun.excess()}/> " over"
+        } else if is_carried_on {
           "carries on"
         } else if board.unchecked().has(line) {
           "not checked"

@@ -4,7 +4,7 @@ import calls
 import icons { Icon }
 import locale
 import widgets/dialog
-import ../../share/checking { blank_cells, conflicts }
+import ../../share/checking { blank_cells }
 import ../../src/acceptance
 import ../../src/acceptance { Status }
 import ../../src/days { ShownDay }
@@ -83,7 +83,7 @@ fn standing(day: ShownDay) -> Text {
   match day.status {
     :upcoming => "This day hasn't come yet. Figures can be entered once it has."
     :conflict => {
-      totals = conflicts(sheet).size.with_noun("total", "totals")
+      totals = day.board.lines_in_conflict().size.with_noun("total", "totals")
       "This day can't be accepted, with {totals} in conflict."
     }
     :counting => {
