@@ -73,6 +73,28 @@ test "the boss's statement adds up a week's accepted days, each at its own rates
   })
 }
 
+test "the week before and the week after are next to the statement's own dates" {
+  play(() => {
+    shed = shed_with_mobs()
+    shed.enter(mere: "120 80 ?", tom: "90 60 ?")
+    shed.accept()
+    tab = shed.boss.open_tab("/pay")
+    for (from, to, button, shown, is_paid) in [
+      ("03-07", "03-13", "Week before", "Feb 28, 2027 to Mar 6, 2027", true),
+      ("02-18", "02-24", "Week after", "Feb 25, 2027 to Mar 3, 2027", true),
+      ("03-01", "03-31", "Week before", "Feb 22, 2027 to Feb 28, 2027", false),
+      ("03-01", "03-31", "Week after", "Apr 1, 2027 to Apr 7, 2027", false),
+      ("03-01", "03-07", "Week before", "Feb 22, 2027 to Feb 28, 2027", false),
+      ("03-01", "03-07", "Week after", "Mar 8, 2027 to Mar 14, 2027", false),
+    ] {
+      tab.visit("/pay?from=2027-{from}&to=2027-{to}")
+      tab.click(button)
+      expect tab.is_visible(shown)
+      expect tab.texts(css(".stats dd")) == if is_paid { ["$826.00", "350", "1"] } else { [] }
+    }
+  })
+}
+
 test "two shearers who have the same name are paid apart" {
   play(() => {
     shed = shed_with_mobs().with_two_toms()
