@@ -1,5 +1,5 @@
 import calls { Edit, Seen }
-import test_tabs { css }
+import test_tabs { BrowserTab, css }
 import server/scenarios { wait }
 import server/scenarios
 import ../share/rates { Kind, Rates }
@@ -91,6 +91,41 @@ test "the week before and the week after are next to the statement's own dates" 
       tab.click(button)
       expect tab.is_visible(shown)
       expect tab.texts(css(".stats dd")) == if is_paid { ["$826.00", "350", "1"] } else { [] }
+    }
+  })
+}
+
+type Days = Int where 0 <= it <= 400
+
+// The dates that a statement is for, counted from the first of March.
+fn days_shown(tab: BrowserTab) -> (Int, Int) {
+  numbers = ["From", "To"].map(label => {
+    date = time.Date.parse(tab.value(label)) else panic("the field has a date")
+    Int(date.day_number()) - march(1).day_number()
+  })
+
+  (numbers[0], numbers[1])
+}
+
+test "stepping from any period leaves out no day, and shows none twice" (
+  first: Days,
+  longer_by: Days,
+) {
+  set_time_limit(2m)
+  play(() => {
+    last = first + longer_by
+    dates = [first, last].map(days => march(1).plus_days(days) else panic("that's no date"))
+    path: Text = "/pay?from={dates[0]}&to={dates[1]}"
+    tab = account.signed_in("boss").open_tab(path)
+    for weeks in 1..=2 {
+      tab.click("Week before")
+      expect days_shown(tab) == (first - 7 * weeks, first - 7 * weeks + 6)
+    }
+
+    tab.visit(path)
+    for weeks in 1..=2 {
+      tab.click("Week after")
+      expect days_shown(tab) == (last + 7 * weeks - 6, last + 7 * weeks)
     }
   })
 }
