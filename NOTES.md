@@ -88,6 +88,7 @@ One server is for one crew.
 - A farm has one sheet for each date. For two sheds on one farm, give them different names.
 - A day can be set up ahead, but takes no figures and no acceptance until its date has begun somewhere on Earth. A day that has passed stays open until it's accepted.
 - A mob is paid as grown sheep, lambs or rams, at the day's rate for that kind. Pay is in dollars, with no tax or deductions. A worked-out sheep is paid like any other.
+- "Week before" shows the seven days just before a statement's first date, and "Week after" the seven just after its last.
 - While a day total is in, the farmer is told to ask the boss for a new mob, even the day's first, and still enters every mob's size. Counts alone don't stop them adding one, and they may again once every total has been cleared.
 - A day, a mob or a person's place on a day can only be removed once the figures on it have been cleared by whoever entered them.
 - The mobs that are offered to carry on have no size, aren't yet carried on, and are on earlier days with the same farm and farmer. The newest day comes first, with its mobs in their sheet's order. Farms' names are compared as mobs' are.

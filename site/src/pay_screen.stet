@@ -79,14 +79,14 @@ view PeriodPicker(period: Period) {
       <button>"Show"</button>
     </form>
     <div class="row">
-      if period.from.monday().plus_days(-7) is some(monday) {
-        <a class="button ghost" href="/pay?from={monday}">
+      if period.from.plus_days(-7) is some(start) {
+        <a class="button ghost" href="/pay?from={start}">
           <Icon name={icons.chevron_left}/>
           "Week before"
         </a>
       }
-      if period.to.monday().plus_days(7) is some(monday) {
-        <a class="button ghost" href="/pay?from={monday}">
+      if period.to.plus_days(1) is some(start) {
+        <a class="button ghost" href="/pay?from={start}">
           "Week after"
           <Icon name={icons.chevron_right}/>
         </a>
