@@ -7,7 +7,7 @@ import ./people
 import ./reset
 import ./roles { Role }
 import ./setup { Setup }
-import ./shed { open_shed, shed_with_mobs }
+import ./shed { open_shed, Shed, shed_with_mobs }
 
 // Returns someone whom the boss has invited, and their account's id.
 pub fn invited(name: Str, role: Role) -> (TestClient, Text) {
@@ -302,5 +302,96 @@ test "invitations from earlier data that share a name can be sent again" with sc
     let_all_in_unchecked()
     for email in emails { boss.send(Server.people.invite("Tom", email, :shearer)) }
     expect boss.send(Server.people.list()).map(it => it.shares_name) == [false, true, true]
+  })
+}
+
+// ## An address that's already invited
+
+fn held_by(name: Str, role: Str) -> Text {
+  "{name} is already invited at that address, {role}. To send a new link, give the same name and role. For someone else, use another address. To rename them or change their role, use their menu under People."
+}
+
+// Hemi hasn't used his link, which is returned too. He has Tom's stand on an accepted day.
+fn shed_with_hemi() -> (Shed, Text) {
+  (shed, since) = (shed_with_mobs(), checkpoint())
+  shed.boss.send(Server.people.invite("Hemi", "family@example.com", :shearer))
+  code = mailed_code("family", since)
+  shearers = [copy shed.setup.shearers[0], id_of(shed.boss, "family")]
+  shed.set_up(Setup { ..shed.setup, shearers })
+  shed.enter(mere: "120 80 ?", fay: "210 140")
+  shed.accept()
+  (shed, code)
+}
+
+test "an invitation to Hemi's address doesn't give his pay or his place to anyone else"
+    with scenarios, test_tabs {
+  play(() => {
+    ((shed, code), since) = (shed_with_hemi(), checkpoint())
+    for (name, email, role) in [
+      ("Wiremu", "family@example.com", Role.shearer),
+      ("Wiremu", "FAMILY@Example.com", :shearer),
+      ("Hemi", "family@example.com", :farmer),
+    ] {
+      expect shed.boss.send(Server.people.invite(name, email, role)) fails e
+        and e.message == held_by("Hemi", "as a shearer")
+    }
+
+    wait(1m)
+    expect since.outgoing_calls("MAIL").is_empty()
+    office = shed.boss.open_tab("/pay")
+    expect office.texts(css(".by-shearer td"))
+      .chunks(4)
+      .any(row => row == ["Hemi", "1", "150*", "$354.00*"])
+    office.click("Download CSV")
+    expect office.downloads()[0].text().replace("\"", "").lines()[3..] == [
+      "2027-03-01,Glenorchy,Hemi,Ewes,90,Worked out,2.50,225.00",
+      "2027-03-01,Glenorchy,Hemi,Lambs,60,Worked out,2.15,129.00",
+    ]
+    anonymous().send(Server.reset.set_password(code, "a-password"))
+    expect signed_in("family").send(Server.account.me()) == Me { name: "Hemi", role: :shearer }
+  })
+}
+
+test "an invited farmer isn't made a shearer by a form that was left as it was"
+    with scenarios, test_tabs {
+  play(() => {
+    boss = signed_in("boss")
+    boss.send(Server.people.invite("Flo", "flo@example.com", :farmer))
+    boss.send(Server.people.set_disabled(id_of(boss, "Flo"), each(false, true)))
+    office = boss.open_tab("/people")
+    office.type("Their name", "Flo")
+    office.type("Their email", "flo@example.com")
+    office.click("Invite")
+    expect office.is_visible(held_by("Flo", "as a farmer"))
+    expect boss.send(Server.people.list())[1].role is :farmer
+  })
+}
+
+test "Hemi can be sent a new link, be renamed and be given another role" with scenarios {
+  play(() => {
+    ((shed, _), since) = (shed_with_hemi(), checkpoint())
+    name = each("Hemi", " HEMI")
+    shed.boss.send(Server.people.invite(name, "Family@example.com", :shearer))
+    (code, id) = (mailed_code("family", since), id_of(shed.boss, "family"))
+    _ = shed.boss.send(Server.people.rename(id, Edit<UserName>.of(name, "Hemi T")))
+    shed.boss.send(Server.people.set_role(id, :boss))
+    anonymous().send(Server.reset.set_password(code, "a-password"))
+    expect signed_in("family").send(Server.account.me()) == Me { name: "Hemi T", role: :boss }
+  })
+}
+
+test "if two bosses invite different people to one address at once, only one is invited"
+    with scenarios {
+  play(() => {
+    bosses = [signed_in("boss"), invited("Ann", :boss).0]
+    racing = [
+      Server.people.invite("Hemi", "family@example.com", :shearer),
+      Server.people.invite("Wiremu", "family@example.com", :shearer),
+    ]
+    simulate(only: [], () => {
+      replies = tasks.map_index(2, i => bosses[i].post_call(racing[i]).status())
+      expect replies.sorted() == [200, 400]
+      expect names(bosses[0]).last() == if replies[0] == 200 { "Hemi" } else { "Wiremu" }
+    })
   })
 }
