@@ -72,7 +72,8 @@ fn stepped(crew: [Listed], step: Step, login: Str) -> List<Listed>? {
     }
     :invite_again(who, name, role) => {
       edit person = next[position(crew, who)]
-      if not person.is_invited or person.is_disabled { return none }
+      if not person.is_invited { return none }
+      if person.is_disabled and not is_for_someone_else(crew, step) { return none }
       person.name = name.typed
       person.role = role
     }
@@ -112,11 +113,17 @@ fn namesakes(crew: [Listed]) -> List<(Text, Text)> {
 fn gives_taken_name(crew: [Listed], step: Step) -> Bool {
   match step {
     :invite(name, _) => is_taken(name.typed, crew)
-    :invite_again(who, name, _) | :rename(who, name) => {
+    :rename(who, name) => {
       plain(name.typed) != plain(crew[position(crew, who)].name) and is_taken(name.typed, crew)
     }
     else => false
   }
+}
+
+fn is_for_someone_else(crew: [Listed], step: Step) -> Bool {
+  :invite_again(who, name, role) = step else return false
+  person = crew[position(crew, who)]
+  plain(name.typed) != plain(person.name) or role != person.role
 }
 
 fn send_step(shed: Shed, crew: [Listed], step: Step, login: Str) {
@@ -151,7 +158,9 @@ fn compare(shed: Shed, take first: List<Listed>, steps: [Step]) {
   for number, step in steps {
     login: Text = "person{number}"
     next = stepped(crew, step, login) else continue
-    if has_new_namesakes(crew, next) or gives_taken_name(crew, step) {
+    if is_for_someone_else(crew, step) {
+      expect send_step(shed, crew, step, login) fails e and e.message.contains("is already invited")
+    } else if has_new_namesakes(crew, next) or gives_taken_name(crew, step) {
       expect send_step(shed, crew, step, login) fails e and e.message.contains("is already in use")
     } else {
       send_step(shed, crew, step, login)
@@ -163,21 +172,39 @@ fn compare(shed: Shed, take first: List<Listed>, steps: [Step]) {
   }
 }
 
+fn first_crew(has_two_toms: Bool) -> List<Listed> {
+  var crew: List<Listed> = [
+    Listed { login: "boss", name: "Crew boss", role: :boss },
+    Listed { login: "fay", name: "Fay", role: :farmer },
+    Listed { login: "mere", name: "Mere", role: :shearer, has_stand: not has_two_toms },
+    Listed { login: "tom", name: "Tom", role: :shearer, has_stand: true },
+  ]
+
+  if has_two_toms {
+    crew.push(Listed { login: "thomas", name: "Tom", role: :shearer, has_stand: true })
+  }
+
+  crew
+}
+
 test "just the changes that would give out a taken name are refused" (steps: Steps) with scenarios {
   set_time_limit(2m)
   play(() => {
     has_two_toms = each(false, true)
-    var crew: List<Listed> = [
-      Listed { login: "boss", name: "Crew boss", role: :boss },
-      Listed { login: "fay", name: "Fay", role: :farmer },
-      Listed { login: "mere", name: "Mere", role: :shearer, has_stand: not has_two_toms },
-      Listed { login: "tom", name: "Tom", role: :shearer, has_stand: true },
-    ]
+    crew = first_crew(has_two_toms)
+    compare(if has_two_toms { open_shed().with_two_toms() } else { open_shed() }, crew, steps)
+  })
+}
 
-    if has_two_toms {
-      crew.push(Listed { login: "thomas", name: "Tom", role: :shearer, has_stand: true })
+// Generated steps seldom invite one address twice.
+test "a second invitation to an address only goes through for the same person" with scenarios {
+  set_time_limit(2m)
+  play(() => {
+    var steps: List<Step> = [:invite(:hemi, each(Role.all))]
+    for name in Name.all {
+      for role in Role.all { steps.push(:invite_again(0, name, role)) }
     }
 
-    compare(if has_two_toms { open_shed().with_two_toms() } else { open_shed() }, crew, steps)
+    compare(open_shed(), first_crew(false), steps)
   })
 }

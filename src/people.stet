@@ -71,6 +71,19 @@ data Invitation { name: UserName, email: Text, role: Role }
 
 Invitation is backend.Change {
   fn save(self, staff: Staff, edit db: State, edit tx: Tx) {
+    // Pay goes by who is on each day and what they're called, and an invitation changes neither.
+    claim identical(db, State { ..old db, names: db.names })
+    claim if succeeds {
+      every id: Text {
+        if (old db).names.row(id) is some(was) and db.names.row(id) != was {
+          db.names.row(id) is some(now) and is_same_name(was, now)
+        }
+      }
+    }
+
+    // Everyone who was here already has a name, so only a newcomer is given a role.
+    claim before set_role(_, _, _, id, _) { (old db).names.row(id) is none }
+
     member = password_reset.invite(edit tx, @email, members.as_staff(staff), database)
     set_name(edit db, tx, member.id, @name)
     set_role(staff, edit db, edit tx, member.id, @role)
