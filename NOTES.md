@@ -38,6 +38,7 @@ One server is for one crew.
 ### Names
 
 - No change ever gives one name to two people who have a role or are on a sheet. Invited and disabled people count, and so does a day's farmer. Someone who is only waiting doesn't.
+- An invitation never changes who is paid for a day, or the role of someone who was already invited.
 - Joining is never refused for its name, so a stranger can't learn who is in the crew.
 
 ### Working out
@@ -107,7 +108,8 @@ One server is for one crew.
 - Only a boss can change someone's name. A boss from the start-up settings is called "Crew boss" until they change it under People. If that's taken, they're "Crew boss 2", or the next number that's free.
 - People's names are compared as mobs' are, ignoring capitals and the spaces at each end. Accents count.
 - Inviting someone under a taken name, renaming someone to one, even a stranger, or letting in someone whose name is taken is refused, with advice. Nothing is saved or mailed.
-- Sending an invitation again under the name that it has is never refused for that name, and the capitals in a name can always be changed. A withdrawn invitation frees its name.
+- An invitation to an address that's already invited, even if they're disabled, is refused unless it has that person's name and role. The boss is told who has the address, in what role, and what to do. Nothing is saved or mailed.
+- Sending an invitation again under the name that it has is never refused for that name, and the capitals in a name can always be changed, in that way too. A withdrawn invitation frees its name.
 - Data from an earlier release may have two people with one name. People, and a boss's statement that has both, point that out until one is renamed, but the spreadsheet has no warning in it. They're paid apart, and nothing else is held up: they can work, change roles, and be disabled and enabled.
 - Someone whose role changes between shearer and farmer keeps the part that they have in each of their days.
 - Nothing limits how many strangers can join and wait to be let in. The limit of 1,000 changes still lets an account save a few megabytes a day, until the boss disables it.

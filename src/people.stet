@@ -59,9 +59,9 @@ export query list(staff: Staff) -> List<Person> {
   })
 }
 
-// Adds a member, and mails them a link. Until they've used it, inviting them again sends a new one.
-// Checking the mail settings needs a port, which a transaction can't use. So this returns `After`,
-// and Invitation's `save` is the transaction.
+// Adds a member, and mails them a link. Until they've used it, inviting them again under the same
+// name and role sends a new one. Checking the mail settings needs a port, which a transaction can't
+// use. So this returns `After`, and Invitation's `save` is the transaction.
 export mutation invite(_: Staff, name: UserName, email: Text, role: Role) -> After<Invitation, ()> {
   account_mail.check_can_send()
   After(Invitation { name, email, role })
@@ -84,10 +84,28 @@ Invitation is backend.Change {
     // Everyone who was here already has a name, so only a newcomer is given a role.
     claim before set_role(_, _, _, id, _) { (old db).names.row(id) is none }
 
+    if tx.members.by_name(@email) is some(holder) and holder.invited {
+      @check_is_for(account.name_of(db, holder.id), roles.with_rank(holder.role))
+      db.names.put(holder.id, @name)
+      _ = password_reset.invite(edit tx, @email, members.as_staff(staff), database)
+      return
+    }
+
     member = password_reset.invite(edit tx, @email, members.as_staff(staff), database)
-    set_name(edit db, tx, member.id, @name)
+    check_name_is_free(db, tx, member.id, @name)
+    db.names.insert(member.id, @name)
     set_role(staff, edit db, edit tx, member.id, @role)
   }
+}
+
+// Whoever has the address keeps their account, with their days and their pay.
+fn Invitation.check_is_for(self, name: Str, role: Role) {
+  if is_same_name(@name, name) and @role == role { return }
+  part: Text = if role is :waiting { "with no role yet" } else { "as a {role.name}" }
+  fail calls.invalid(
+    "{name} is already invited at that address, {part}. To send a new link, give the same name and role. For someone else, use another address. To rename them or change their role, use their menu under People.",
+    field: "email",
+  )
 }
 
 // Removes someone who hasn't accepted, which ends their link and frees their address.
@@ -108,20 +126,20 @@ export mutation rename(
   id: Text,
   change: Edit<UserName>,
 ) -> UserName {
-  name = change.over(db.names.get(id) else fail calls.not_found())
-  set_name(edit db, tx, id, name)
+  was = db.names.get(id) else fail calls.not_found()
+  name = change.over(was)
+
+  // Someone may keep the name that they have, even if it's taken, and change its capitals.
+  if not is_same_name(was, name) { check_name_is_free(db, tx, id, name) }
+  db.names.put(id, name)
   name
 }
 
-// Someone may keep the name that they have, even if it's taken, and change its capitals.
-fn set_name(edit db: State, tx: Tx, id: Str, name: UserName) {
-  is_kept = db.names.get(id) is some(was) and is_same_name(was, name)
-  if not is_kept and db.is_name_taken(tx.members, name, id) {
+fn check_name_is_free(db: State, tx: Tx, id: Str, name: Str) {
+  if db.is_name_taken(tx.members, name, id) {
     advice = "Choose another, such as one with a surname or an initial."
     fail calls.invalid("That name is already in use. {advice}", field: "name")
   }
-
-  db.names.put(id, name)
 }
 
 export mutation set_role(staff: Staff, edit db: State, edit tx: Tx, id: Text, role: Role) {

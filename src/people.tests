@@ -155,7 +155,7 @@ test "an invitation still works after the boss tries to send it again under a ta
     boss.send(Server.people.invite("Tom B", "thomas@example.com", :shearer))
     code = mailed_code("thomas", since)
     expect boss.send(Server.people.invite("Tom", "thomas@example.com", :shearer)) fails e
-      and e.message == choose_another
+      and e.message == held_by("Tom B", "as a shearer")
     anonymous().send(Server.reset.set_password(code, "a-password"))
     expect signed_in("thomas").send(Server.account.me()).name == "Tom B"
   })
