@@ -3,7 +3,7 @@ import tasks
 import test_tabs { BrowserTab, css }
 import server/scenarios { becomes_true }
 import ./main { play }
-import ./shed { open_shed, shed_with_mobs }
+import ./shed { open_shed, Shed, shed_with_mobs }
 
 with scenarios, test_tabs
 
@@ -203,5 +203,47 @@ test "the boss is told of a shearer whose counts all come from other people's fi
     shed.enter(mere: "120 80 200", fay: "210 140")
     expect reasoning(shed.boss.open_tab(shed.path()), "checks")[1..]
       == ["Nothing has been handed in by Tom.", "The sheet is without Tom's day total."]
+  })
+}
+
+fn unchecked_counts(shed: Shed) -> List<Text> {
+  checks = reasoning(shed.boss.open_tab(shed.path()), "checks")
+  checks.filter(it => it.starts_with("Nothing checks"))
+}
+
+test "a count that the totals would agree with whatever it was is named, and blocks nothing" {
+  play(() => {
+    shed = shed_with_mobs()
+    shed.enter(mere: "{each(120, 190)} ? 200", tom: "? ? 150", fay: "210 140")
+    checks: List<Text> = [
+      "The counts also agree with the mob size for Lambs, which no step used.",
+      "Nothing checks Mere's count for Ewes. It could be wrong, and every total would still add up.",
+    ]
+    expect reasoning(shed.boss.open_tab(shed.path()), "checks") == checks
+    shed.accept()
+    expect reasoning(shed.boss.open_tab(shed.path()), "checks") == checks
+
+    shed.reopen()
+    shed.enter(mere: "120 ? 200", tom: "90 ? 150")
+    expect shed.day().status is :ready and unchecked_counts(shed).is_empty()
+  })
+}
+
+test "just the counts that nothing checks are named, by shearer and in the sheet's order" {
+  play(() => {
+    shed = shed_with_mobs()
+    shed.enter(mere: "? 80 200", tom: "90 60 150")
+    expect unchecked_counts(shed) == [
+      "Nothing checks Mere's count for Lambs. It could be wrong, and every total would still add up.",
+    ]
+    shed.enter(fay: "? 140")
+    expect shed.day().status is :ready and unchecked_counts(shed).is_empty()
+    shed.enter(mere: "120 80 ?", fay: "? ?")
+    expect unchecked_counts(shed) == [
+      "Nothing checks Mere's counts for Ewes and Lambs. Any one could be wrong, and every total would still add up.",
+    ]
+    shed.enter(tom: "90 60 ?", fay: "210 ?")
+    expect unchecked_counts(shed).map(it => Text(it.cut('.').0))
+      == ["Nothing checks Mere's count for Lambs", "Nothing checks Tom's count for Lambs"]
   })
 }
