@@ -2,6 +2,7 @@
 import tasks
 import test_tabs { BrowserTab, css }
 import server/scenarios { becomes_true }
+import ../share/board { could_be_wrong, with_lost }
 import ./main { play }
 import ./shed { open_shed, Shed, shed_with_mobs }
 
@@ -245,5 +246,30 @@ test "just the counts that nothing checks are named, by shearer and in the sheet
     shed.enter(tom: "90 60 ?", fay: "210 ?")
     expect unchecked_counts(shed).map(it => Text(it.cut('.').0))
       == ["Nothing checks Mere's count for Lambs", "Nothing checks Tom's count for Lambs"]
+  })
+}
+
+test "whichever figures are lost, a count is named just when a slip in it wouldn't show" {
+  set_time_limit(3m)
+  play(() => {
+    (shed, lost_counts) = (shed_with_mobs(), each(0..16))
+    for lost_totals in 0..16 {
+      bits = [0, 1, 4, 2, 3, 5, 6, 7].map(bit => ((lost_totals * 16 + lost_counts) >> bit) % 2 == 1)
+      figures = with_lost("120 80 200 / 90 60 150 / 210 140", bits)
+      given = sheet.written(figures)
+      worked = work_out(given)
+
+      // With no total left over, there's one warning for the whole sheet.
+      if not is_settled(worked.sheet) or worked.steps.size == given.totals.size { continue }
+      [mere, tom, fay] = figures.split('/').list() else panic("there are three rows")
+      shed.enter(mere: mere, tom: tom, fay: fay)
+      named = unchecked_counts(shed)
+      wrong = could_be_wrong(given)
+      for cell in given.cells {
+        shearer = if cell.shearer_id == "a" { "Mere" } else { "Tom" }
+        mob = if cell.mob_id == "1" { "Ewes" } else { "Lambs" }
+        expect named.any(it => it.contains(shearer) and it.contains(mob)) == wrong.has(cell)
+      }
+    }
   })
 }
