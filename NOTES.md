@@ -77,6 +77,7 @@ One server is for one crew.
 - Two blanks in one total are never filled from it, even if nothing is left over and both must be 0.
 - A missing day total or mob size is never filled in. The sheet shows what the counts add up to, in brackets.
 - A day may be accepted without every day total and mob size, so long as every count is known. The boss is told which are missing before accepting.
+- "How far it's been checked" names each handed-in count that could alone be wrong with every total still adding up, by shearer and in the sheet's order. It ignores whether a worked-out count would go negative, and a size that's waiting is no total. Where no total is left over, it has one warning in their place. This doesn't block acceptance, and shows on days that were already accepted too.
 - The boss may reopen an accepted day, and has to say why. It's left out of pay until it's accepted again.
 - When a day is accepted again, its entry has a line for each shearer whose pay differs from when it was last accepted, such as "Mere: $497.00, was $472.00 (+$25.00)". With no lines to show, it says "No change in pay". A first acceptance has neither.
 - Each of those amounts has its star, and the difference has one if either does. A star that comes or goes isn't a change of pay.

@@ -70,6 +70,29 @@ pub fn Board.spare_totals(self) -> List<Line> {
   spare.map(total => copy total.line)
 }
 
+// The handed-in counts that could alone be wrong, with every total still adding up. A slip puts its
+// row and its column out by the same amount. It doesn't show if neither of those reaches a spare
+// total, or if both reach the same one, where they cancel out.
+pub fn Board.unchecked_counts(self) -> List<Cell> {
+  @working.sheet.cells.filter(cell => {
+    cell.figure is :handed_in(_)
+      and @total_reached_from(:shearer(cell.shearer_id)) == @total_reached_from(:mob(cell.mob_id))
+  })
+}
+
+// A total that filled a blank passes an error on through that count, to the line that crosses it.
+// If that line filled a blank too, it did so in a later step.
+fn Board.total_reached_from(self, start: Line) -> Line? {
+  var line = copy start
+  for step in @working.steps {
+    if step.total.line != line { continue }
+    filled = @working.sheet.cells[step.at]
+    line = if line is :shearer(_) { :mob(filled.mob_id) } else { :shearer(filled.shearer_id) }
+  }
+
+  if @total_of(line) is none { none } else { line }
+}
+
 // The shearers who have handed in nothing at all, so that their counts rest on other people's word.
 pub fn Board.silent_shearers(self) -> List<Text> {
   silent = @shearers.filter(it => {

@@ -26,3 +26,20 @@ pub fn with_lost(figures: Str, is_lost: [Bool]) -> Text {
 
   words.join(" ")
 }
+
+fn board_for(given: Sheet) -> Board { Board { shearers: [], mobs: [], working: work_out(given) } }
+
+type Place = Int where 0 <= it <= 18
+
+test "the unchecked counts are those in which a slip wouldn't show" (lost: [Place; 7]) {
+  figures = "11 12 13 14 50 / 21 22 23 24 90 / 31 32 33 34 130 / 63 66 69 72"
+  given = sheet.written(with_lost(figures, List.filled_by(19, at => lost.any(it => it == at))))
+  board = board_for(given)
+  if board.is_fit_to_accept() { expect board.unchecked_counts() == could_be_wrong(given) }
+}
+
+test "a count is unchecked even if any slip in it would make another negative" {
+  [cell] = board_for(sheet.written("0 ? 0 / ? ? 150 / 90 60")).unchecked_counts()
+    else panic("only one count was handed in")
+  expect (cell.shearer_id, cell.mob_id) == ("a", "1")
+}

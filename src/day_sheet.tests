@@ -121,8 +121,10 @@ test "each step says which total it used, and shows the subtraction" {
       "It was the only blank left in Mere's day total.",
       "200 day total − 120* Ewes = 80* Lambs",
     ]
-    expect reasoning(tab, "checks")
-      == ["The counts also agree with the mob size for Lambs, which no step used."]
+    expect reasoning(tab, "checks") == [
+      "The counts also agree with the mob size for Lambs, which no step used.",
+      "Nothing checks Tom's count for Ewes. It could be wrong, and every total would still add up.",
+    ]
     expect reasoning(tab, "conflicts").is_empty() and reasoning(tab, "unknowns").is_empty()
 
     tab.hover(css(".steps li:nth-child(2)"))

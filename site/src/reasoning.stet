@@ -186,6 +186,21 @@ view Checks(board: Board) {
     } else {
       <p>"The counts also agree with {total_names(board, @spare)}, which no step used."</p>
     }
+    if not @spare.is_empty() { <UncheckedCounts board={board}/> }
     for gap in gaps(board) { <p>{gap}</p> }
   </section>
+}
+
+view UncheckedCounts(board: Board) {
+  live cells = board.unchecked_counts()
+
+  for shearer in board.shearers {
+    mobs = @cells.filter(cell => cell.shearer_id == shearer.id).map(cell => mob_of(board, cell))
+    if mobs.is_empty() { continue }
+    (counts, which) = if mobs.size == 1 { ("count", "It") } else { ("counts", "Any one") }
+    <p>
+      "Nothing checks {shearer.name}'s {counts} for {locale.list(mobs)}. "
+      "{which} could be wrong, and every total would still add up."
+    </p>
+  }
 }
