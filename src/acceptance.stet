@@ -5,7 +5,7 @@ import server/backend { Staff, Tx }
 import server/private_rows
 import server/private_rows { Private }
 import server/store
-import ../share/checking { blank_cells, is_settled, lines_in_conflict }
+import ../share/checking { blank_cells, conflicts, is_settled, lines_in_conflict }
 import ../share/sheet { Sheet }
 import ../share/sizing { Overrun, Sizing }
 import ../share/wages { changes_between, Comparison }
@@ -57,6 +57,7 @@ pub fn status_of(day: Day, sheet: Sheet, overruns: [Overrun], now: Moment) -> St
 }
 
 const changed = "This day has changed since you looked at it. Read it again before you decide."
+const in_conflict = "This day can't be accepted until its figures add up."
 
 // These words are the only sign that an earlier release reopened a day, so they have to stay.
 const reopened = "reopened the day"
@@ -103,9 +104,8 @@ export mutation accept(_: Staff, edit db: State, edit tx: Tx, seen: Seen<Version
   day_id = seen.value.day_id
   boss = access.writer(db, tx, day_id, :accept)
   seen.check_unchanged(version_of(db, boss), message: changed)
+  check_within_sizes(db, boss)
 
-  // Only an open day has these.
-  overruns = boss.overruns(db, boss.working(db).sheet)
   comparison = compare_pay(db, boss)
   prove if db.is_valid() { db.is_valid_day(day_id) and boss.rates(db) is not none }
   acceptance = Acceptance(boss.id, tx.now, boss.sizings(db))
@@ -121,9 +121,9 @@ export mutation accept(_: Staff, edit db: State, edit tx: Tx, seen: Seen<Version
   sheet = boss.working(db).sheet
   prove identical(boss.sizings(db), boss.sizings(old db))
   prove identical(sheet, shares.working_of(old db, day_id, boss.day).sheet)
-  prove is_ready(old db, id, tx.now) == (is_settled(sheet) and overruns.is_empty())
+  prove is_ready(old db, id, tx.now) == is_settled(sheet)
   prove tx.role >= Role.boss.rank()
-  check_fit(sheet, overruns)
+  check_settled(sheet)
 }
 
 // Returns none if the day has never been accepted.
@@ -160,19 +160,28 @@ spec fn is_ready(db: State, day_id: Str, now: Moment) -> Bool {
     and day.acceptance is none
     and day.has_begun(now)
     and is_settled(shares.working_of(db, day_id, day).sheet)
-    and not any id in db.mob_ids(day_id) {
-      shares.goes_over(shares.working_of(db, day_id, day).sheet.cells, db, (day_id, id))
-    }
+    and is_within_sizes(db, day_id, day)
 }
 
-fn check_fit(sheet: Sheet, overruns: [Overrun]) {
-  claim succeeds == (is_settled(sheet) and overruns.is_empty())
+spec fn is_within_sizes(db: State, day_id: Str, day: Day) -> Bool {
+  opaque
+
+  cells = shares.working_of(db, day_id, day).sheet.cells
+  shares.overruns_of(db, private_rows.read_as(day_id), cells).is_empty()
+}
+
+fn check_within_sizes(db: State, boss: Viewer) {
+  proved require boss.is_current(db) and boss.day.acceptance is none
+  claim succeeds == is_within_sizes(db, boss.day_id, boss.day)
+
+  if not boss.overruns(db, boss.working(db).sheet).is_empty() { fail calls.invalid(in_conflict) }
+}
+
+fn check_settled(sheet: Sheet) {
+  claim succeeds == is_settled(sheet)
 
   if sheet.cells.is_empty() { fail calls.invalid("This day has no mobs yet.") }
-  if not lines_in_conflict(sheet, overruns).is_empty() {
-    fail calls.invalid("This day can't be accepted until its figures add up.")
-  }
-
+  if not conflicts(sheet).is_empty() { fail calls.invalid(in_conflict) }
   if not blank_cells(sheet).is_empty() {
     fail calls.invalid("This day can't be accepted while a count is unknown.")
   }

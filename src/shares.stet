@@ -39,6 +39,7 @@ pub fn sizings_of(db: State, reader: Reader) -> List<Sizing> {
 pub fn overruns_of(db: State, reader: Reader, cells: [Cell]) -> List<Overrun> {
   claim every it in result {
     db.is_open(reader.owner)
+      and db.mob_ids(reader.owner).has(it.mob_id)
       and goes_over(cells, db, (reader.owner, it.mob_id))
       and it.size == whole_size(db, (reader.owner, it.mob_id))
       and it.here == sum_of(cells.filter(cell => cell.mob_id == it.mob_id))
@@ -59,7 +60,24 @@ pub fn overruns_of(db: State, reader: Reader, cells: [Cell]) -> List<Overrun> {
   sized = db.mob_ids(day_id).filter_map(mob_id => sized_mob(db, (day_id, mob_id)))
   waiting = sized.filter(mob => not mob.is_ready)
   shorn = accepted_sums(db, waiting.flat_map(mob => copy mob.others))
-  waiting.filter_map(mob => overrun_of(db, mob, cells, shorn))
+  prove every id in db.mob_ids(day_id) {
+    if goes_over(cells, db, (day_id, id)) {
+      any mob in waiting {
+        mob.id == id
+          and mob.size == whole_size(db, (day_id, id))
+          and mob.others == links.others(db, (day_id, id))
+      }
+    }
+  }
+
+  found = waiting.filter_map(mob => overrun_of(db, mob, cells, shorn))
+  prove every mob in waiting {
+    if known_part(cells, :mob(mob.id)) + mob.others.sum(other => sheep_on(db, other)) > mob.size {
+      any it in found { it.mob_id == mob.id }
+    }
+  }
+
+  found
 }
 
 // A linked mob that has a size. It's ready once all of its other days are accepted.
@@ -85,8 +103,16 @@ fn share_of(db: State, mob: SizedMob, shorn: Map<MobKey, Sum>) -> Share? {
 
 fn overrun_of(db: State, mob: SizedMob, cells: [Cell], shorn: Map<MobKey, Sum>) -> Overrun? {
   proved require every key, sum in shorn { is_accepted_sum(sum, db, key) }
+  claim (result is not none)
+    == (known_part(cells, :mob(mob.id)) + mob.others.sum(other => sheep_on(db, other)) > mob.size)
+  claim if result is some(it) {
+    (it.mob_id, it.size) == (mob.id, mob.size)
+      and it.here == sum_of(cells.filter(cell => cell.mob_id == mob.id))
+      and is_sum_over(mob.others, it.elsewhere, db)
+  }
 
   here = sum_of(cells.filter(cell => cell.mob_id == mob.id))
+  prove here.sheep == known_part(cells, :mob(mob.id))
   elsewhere = sum_over(db, mob.others, shorn)
   if here.sheep + elsewhere.sheep <= mob.size { return none }
   Overrun { mob_id: mob.id, size: mob.size, here, elsewhere }
@@ -199,7 +225,7 @@ spec fn is_linked_and_sized(db: State, key: MobKey) -> Bool {
 }
 
 // The mob's size is waiting, and these known counts and its accepted days' come to more than that.
-pub spec fn goes_over(cells: [Cell], db: State, key: MobKey) -> Bool {
+spec fn goes_over(cells: [Cell], db: State, key: MobKey) -> Bool {
   others = links.others(db, key)
   (any other in others { db.is_open(other.0) })
     and whole_size(db, key) is some(size)
