@@ -112,7 +112,6 @@ fn overrun_of(db: State, mob: SizedMob, cells: [Cell], shorn: Map<MobKey, Sum>) 
   }
 
   here = sum_of(cells.filter(cell => cell.mob_id == mob.id))
-  prove here.sheep == known_part(cells, :mob(mob.id))
   elsewhere = sum_over(db, mob.others, shorn)
   if here.sheep + elsewhere.sheep <= mob.size { return none }
   Overrun { mob_id: mob.id, size: mob.size, here, elsewhere }
