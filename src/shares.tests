@@ -434,7 +434,7 @@ test "counts that go over a waiting size are explained, until they're corrected"
     expect foot(tab) == "(900) counts 230 over"
     expect reasoning(tab, "part") == [
       "Ewes: the counts are 230 over",
-      "They already come to more than the whole mob, even without its other open days.",
+      "With any accepted days, they already come to more than the whole mob.",
       "900 this day − 670 whole mob = 230 over",
     ]
     expect tab.texts(css(".verdict")) == ["This day can't be accepted, with 1 total in conflict."]

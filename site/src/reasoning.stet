@@ -127,7 +127,7 @@ view OverrunText(board: Board, overrun: Overrun) {
       " over"
     </h3>
     <p class="why">
-      "They already come to more than the whole mob, even without its other open days."
+      "With any accepted days, they already come to more than the whole mob."
     </p>
     <OverrunSum overrun={overrun}/>
   </div>
