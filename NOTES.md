@@ -2,8 +2,7 @@
 
 ## Open questions
 
-- **Should a shearer read "No change in pay" when only a crewmate's pay changed?** They're only shown their own pay, so they have no lines, and for now they get those words. The farmer gets neither lines nor words.
-- **Should someone who was taken off a day be told that its pay has gone?** They can no longer see the day, so only a boss reads their line.
+None.
 
 ## Rules that must always hold
 
@@ -27,7 +26,7 @@ One server is for one crew.
 
 - Nobody but a shearer can enter, change or clear that shearer's counts or day total. Not even a boss may change one or set it aside. They leave a note instead.
 - Nobody can get rid of a shearer's count by taking the shearer off the day, removing the mob or deleting the day.
-- Once a shearer has a count for a mob, even 0, or a total for its day, only the boss can rename it, change its kind or remove it. So the farmer can't do that to a count that's worked out from a shearer's figures either.
+- Once a shearer has a count for a mob, even 0, or a total for its day, only the boss can rename it, change its kind or remove it. So the farmer can't do that to a count that's worked out from shearers' figures on that same day either. Figures on a linked mob's other days don't stop them.
 - While any shearer's day total is in, even 0, nobody but a boss changes which mobs that day has.
 - A figure is only saved for the mob as it was when the figure was typed, however the page was left and opened again. If a mob is added, removed, renamed or given another kind meanwhile, its sender has to look again.
 - Every figure that's saved is on its day's sheet, and nobody is on a day twice.
@@ -47,7 +46,7 @@ One server is for one crew.
 - Filling goes on until no more blanks can be filled.
 - A figure that someone handed in is never replaced by a worked-out one.
 - If every figure that was handed in is right, each worked-out count is what that shearer really shore.
-- A worked-out figure is marked wherever it's shown, and so is a sum that includes one.
+- A worked-out figure is marked wherever it's shown, and so is a sum that includes one. The amount by which counts are over or short of a total isn't, unless that's a size that's waiting.
 
 ### Accepting
 
@@ -80,6 +79,7 @@ One server is for one crew.
 - "How far it's been checked" names each handed-in count that could alone be wrong with every total still adding up, by shearer and in the sheet's order. It ignores whether a worked-out count would go negative, and a size that's waiting is no total. Where no total is left over, it has one warning in their place. This doesn't block acceptance, and shows on days that were already accepted too.
 - The boss may reopen an accepted day, and has to say why. It's left out of pay until it's accepted again.
 - When a day is accepted again, its entry has a line for each shearer whose pay differs from when it was last accepted, such as "Mere: $497.00, was $472.00 (+$25.00)". With no lines to show, it says "No change in pay". A first acceptance has neither.
+- A shearer reads "No change in pay" when only a crewmate's pay changed. Someone who was taken off a day isn't told that its pay has gone.
 - Each of those amounts has its star, and the difference has one if either does. A star that comes or goes isn't a change of pay.
 - Someone who was added to the day was on $0.00, and someone who was taken off is now on $0.00. The lines are in the sheet's order, and then come those who were taken off, in the order that they had.
 - A line has its shearer's present name. If their invitation has been withdrawn, it has the one that was saved with the amounts.

@@ -4,11 +4,25 @@ A shearing crew's tally sheet that recovers forgotten counts. Each shearer hands
 
 Not even the boss can change a shearer's count or set it aside. So a wrong count holds up its day, and the whole crew's pay for that day, until that shearer corrects it.
 
-A big mob can be carried on from one day to a later one, by choosing the earlier mob when adding or editing the later. The farmer enters its whole size once, on its last day. When just one of its days is still open, that day's *share* is the size less the mob's counts on its other days, and it's used as a one-day mob's size is. Until then the size is used on none. So two days that each need the other accepted first keep their blanks until a shearer fills one.
+A big mob can be carried on from one day to a later one, by choosing the earlier mob when adding or editing the later. The farmer enters its whole size once, on its last day. When just one of its days is still open, that day's *share* is the size less the mob's counts on its other days, and it's used as a one-day mob's size is. Until then the size is *waiting*, and fills no blank. So two days that each need the other accepted first keep their blanks until a shearer fills one. It's still a conflict if an open day's known counts, plus those on the mob's accepted days, come to more than a waiting size.
 
 When a reopened day is accepted again, its history says whose pay changed since it was last accepted, as in "Mere: $497.00, was $472.00 (+$25.00)". A boss reads everyone's lines, a shearer their own, and the farmer none.
 
-NOTES.md says who may see and do what, and has the questions that are still open. REVIEWS.md has the known bugs, and more questions for the owner.
+NOTES.md says who may see and do what. REVIEWS.md has the past reviews.
+
+## Limits that you could meet
+
+- **A wide sheet prints without its last columns.** On upright A4, about seven mobs fit.
+- **Most "over" and "short" amounts have no star,** even if they rest on a worked-out count. The amount over a waiting size does.
+- **A new day starts from the last day that any boss set up,** with its rates, though the form says that it's yours.
+- **A wrong figure holds up its day until its owner corrects it,** even if that shearer or farmer has left.
+- **Nothing records what has been paid out.** A paid day that's reopened and moved to another week is in that week's statement too. One that's reopened, cleared and deleted leaves no trace.
+- **A shearer only hears of their own pay.** They read "No change in pay" if only a crewmate's changed, and aren't told if they're taken off a paid day. Their sheet doesn't show what kind each mob is paid as.
+- **The farmer can change a linked mob's kind** on a day that has no shearer's figures for it yet. They also read every note, and the boss's reason for reopening.
+- **A change that reaches a boss's screen with the answer to their own note** doesn't make them look again before accepting.
+- **Names can look alike and still count as different,** as with a double space or a curly apostrophe. Renaming someone isn't in any history, and the spreadsheet doesn't warn of a name that's shared in older data.
+- **Any number of strangers can join and wait,** and only the server's log says if an invitation couldn't be delivered.
+- **Unsent figures aren't always put back** after a reload, Back or a closed tab. If their mobs have changed, or sometimes on a slow first visit, they're only quoted, and have to be typed again.
 
 ## Starting it
 
@@ -25,7 +39,7 @@ The server also starts with no settings, but then has no boss to let anyone in. 
 
 The proofs are about calls that return, and not ones that panic. They take Stet's word for its store, for who is signed in, and that an id is never given out twice. They stop at what the server sends, apart from the working out and the sums in share/, which the page uses too. Nothing else about the page is proved.
 
-Below, a *linked* mob is one that takes several days. A sheet is *fit to accept* when it has counts, none is blank, and they add up to each total that it has.
+Below, a *linked* mob is one that takes several days. A sheet is *fit to accept* when it has counts, none is blank, and they add up to each total that it has. A day is fit to accept when its sheet is, and it goes over no waiting size.
 
 ### Working out a sheet (share/)
 
@@ -41,11 +55,12 @@ Below, a *linked* mob is one that takes several days. A sheet is *fit to accept*
 - A day's sheet has one cell for each of its shearers and mobs, and just the counts and totals that were saved. A linked mob has its share in place of its size, or no total if it has no share.
 - A sheet that's fit to accept adds up to every day total, every one-day mob's size and every share.
 
-Stopping a figure whose mob or links changed while it was being typed is only tested, and has a known bug. After a reload, Back or a closed tab, the page puts the figure back, and saves it with no warning even if the mob's kind or links have changed. REVIEWS.md has the cases.
+Stopping a figure whose mob or links changed after it was typed is only tested. src/typing.tests tries generated typing, changes, reloads, Back and closed tabs on both forms.
 
 ### Mobs that take several days (src/shares.stet, src/revisions.stet)
 
 - An open day has a share of a linked mob when the mob has a size and all of its other days are accepted, and never otherwise. The share is that size less the mob's counts on those days. The sum of those counts records whether any was worked out.
+- An open day goes over a waiting size just when its known counts for the mob, plus those on the mob's accepted days, come to more than that size. It's sent those two sums, each of which records whether any count in it was worked out. An accepted day never goes over.
 - A day is accepted with the shares that the boss was sent. From then on, nothing done on another day changes the counts that it's paid for, or the steps that filled them. That its reasoning keeps the same words is only tested.
 - A day isn't reopened while another day is accepted with a share that was worked out from it.
 
@@ -58,7 +73,7 @@ These are also checked as each change is saved, and no change can skip them.
 - Nobody else can change the counts or the day total that a shearer handed in, and only the day's farmer can change a mob's size. A worked-out count does move when someone changes a figure that it came from.
 - Someone who has entered figures stays on the day, and a mob that has figures isn't removed. Only a boss can edit or remove a mob once a shearer has handed in a count for it or a total for its day, even one of 0. While a day total is in, only a boss can add a mob to that day.
 - Only a boss sets up, accepts or reopens a day, and nothing on an accepted day changes until it's reopened, apart from its notes. A boss can still rename its people, which changes the names on its sheet and its pay.
-- A day is only accepted if its sheet is fit to accept, and only in the name of the boss who does it. While a linked mob has another open day, its size isn't checked at all, so a day can be accepted with more sheep than the whole mob.
+- A day is only accepted if its sheet is fit to accept, and only in the name of the boss who does it.
 - Every change adds to its day's history, in the name of whoever made it and with its time. An entry is never edited, and only goes if its day is deleted. Even a day that was once paid can be, after it's reopened and cleared. What an entry says is only tested.
 - Nobody but a boss adds more than 1,000 entries on one date. That they can add that many is only tested.
 - Every day has its rates, nobody is on a day twice, and every figure is for a shearer and a mob on its own day. A new release checks these three on the rows that it finds, but not the others in this list.
@@ -75,11 +90,11 @@ It's only tested that the page sends the version that was on its screen, and tha
 ### Pay (src/pay.stet, src/owed.stet, share/earnings.stet)
 
 - A statement has exactly one line for each shearer and mob of each accepted day in its period, and no others. A boss gets everyone's, and a shearer their own.
-- Each line has that shearer's count from the sheet, with its mark, at that day's rate for that kind of mob, and under the right shearer's, farm's and mob's names. A day's own screen is sent the same lines once its sheet is fit to accept.
+- Each line has that shearer's count from the sheet, with its mark, at that day's rate for that kind of mob, and under the right shearer's, farm's and mob's names. A day's own screen is sent the same lines once it's fit to accept.
 - A shearer who handed in a day total is paid for just that many sheep.
 - Each shearer's earnings are their own lines' sheep times their rates, even if two shearers have the same name. Together they come to the crew's pay.
 
-These are about one statement. Nothing records what has been paid out, so a reopened day whose date is changed can appear again in another week's. Which week is shown when no dates are given, and the numbers of days worked and left open, are only tested.
+These are about one statement. Which week is shown when no dates are given, the weeks before and after, and the numbers of days worked and left open, are only tested.
 
 ### How the pay changed (share/wages.stet, src/acceptance.stet, src/history.stet, src/rules.stet)
 
@@ -92,8 +107,9 @@ That covers what's saved for one reopening and the acceptance after it. It's onl
 ### Names (src/people.stet, src/state.stet)
 
 - A newcomer is never given a role while their name is taken. A name is taken if someone else who has a role, or is on a sheet, has it.
+- An invitation changes no day, and leaves everyone the name that they had, apart from its capitals and the spaces at each end. It only sets the role of someone who had no name before.
 
-That leaves out a boss from the start-up settings. That a renaming doesn't give out a taken name is only checked as it runs. Which accounts have a role, and which spellings are the same name, are only tested. Two names can look alike and still count as different.
+The first leaves out a boss from the start-up settings. The second would stop with an error if it didn't recognize an address as already invited, and that it does is only tested. That a renaming doesn't give out a taken name is only checked as it runs. Which accounts have a role, and which spellings are the same name, are only tested.
 
 ### Who can learn what (src/access.stet, src/privacy.stet)
 
@@ -112,12 +128,14 @@ These cover the calls that privacy.stet lists, which leave out reading a day's s
 - A day that's deleted leaves no rows behind.
 - A farm has one sheet for each date.
 - Once all of a linked mob's days are accepted, its counts over those days add up to its size, if it has one.
+- No acceptance leaves a mob with more sheep on its accepted days than its size. This adds the counts up for itself, apart from the proof above.
 - Every link is to a mob on an earlier day with the same farmer, no mob is carried on twice, and only a mob's last day has its size. A new release checks these on the rows that it finds too.
 - No link is made or undone while its mob has a size.
 
 ## What's only tested
 
-- All that the page shows: the sheet, its stars, the reasoning, the count that it suspects, the warnings about a shared name, the lists and the spreadsheet. Tests read these back and compare them with answers that were worked by hand.
+- All that the page shows: the sheet, its stars, the reasoning, the count that it suspects, the amount over a size, the warnings about a shared name, the lists and the spreadsheet. Tests read these back and compare them with answers that were worked by hand.
+- Which counts nothing checks. Tests compare those with the counts that can be miswritten without a conflict.
 - That only a boss sees email addresses and a day's set-up, and that a stranger learns nothing about a day by any other route. These tests find each export by themselves, and so do those for the rates.
 - That a shearer learns nothing about a linked day that they aren't on, apart from the mob's size and the sum that's taken off it.
 - Which mobs are offered to carry on, and which links, sizes and reopenings succeed. src/links_model.tests runs generated ones over three days, and compares the sheets with a paper model's.

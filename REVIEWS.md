@@ -1,5 +1,7 @@
 # Reviews
 
+The owner has settled everything below. The first review's bugs 1 and 2, the second's bug 1, and questions 1, 12 and 13 are fixed. The rest stands as it is, and README.md lists the limits that a user could meet.
+
 ## 2027-01-09, of 7ca8d09
 
 I read the server, share/ and the day, pay, set-up and people screens, and then tried these.
