@@ -126,9 +126,7 @@ view OverrunText(board: Board, overrun: Overrun) {
       <Sheep sum={overrun.excess()}/>
       " over"
     </h3>
-    <p class="why">
-      "With any accepted days, they already come to more than the whole mob."
-    </p>
+    <p class="why">"With any accepted days, they already come to more than the whole mob."</p>
     <OverrunSum overrun={overrun}/>
   </div>
 }
