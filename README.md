@@ -8,7 +8,7 @@ A big mob can be carried on from one day to a later one, by choosing the earlier
 
 When a reopened day is accepted again, its history says whose pay changed since it was last accepted, as in "Mere: $497.00, was $472.00 (+$25.00)". A boss reads everyone's lines, a shearer their own, and the farmer none.
 
-NOTES.md says who may see and do what. REVIEWS.md has the past reviews.
+NOTES.md says who may see and do what.
 
 ## Limits that you could meet
 
