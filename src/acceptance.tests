@@ -47,6 +47,15 @@ test "a day with no mobs can't be accepted" {
   })
 }
 
+test "a day total with no mobs is a conflict, but the boss is first told of the mobs" {
+  play(() => {
+    shed = open_shed()
+    shed.enter(mere: "200")
+    expect shed.day().status is :conflict
+    expect shed.accept() fails e and e.message == "This day has no mobs yet."
+  })
+}
+
 test "only a boss accepts or reopens a day" {
   play(() => {
     shed = settled_shed()

@@ -6,7 +6,7 @@ import ../share/rates { Rates }
 import ./main { play, reopen_all_without_pay }
 import ./people { invited }
 import ./setup { Setup }
-import ./shed { reopened_shed, Shed, shed_with_mobs }
+import ./shed { reopened_shed, Shed, shed_with_mobs, two_day_shed }
 import ./history
 
 with scenarios, test_tabs
@@ -60,6 +60,20 @@ test "a worked-out count that moves gets its shearer a line, with its stars" {
     toms = "Tom: $329.00*, was $354.00* (−$25.00*)"
     expect said(shed, shed.boss) == [raise, toms]
     expect said(shed, shed.mere) == [raise] and said(shed, shed.tom) == [toms]
+  })
+}
+
+test "a linked mob's corrected size moves the count that came from its share" {
+  play(() => {
+    (_, tuesday) = two_day_shed()
+    tuesday.accept()
+    tuesday.reopen()
+    tuesday.enter(fay: "680")
+    tuesday.accept()
+    toms = "Tom: $375.00*, was $350.00* (+$25.00*)"
+    expect said(tuesday, tuesday.boss) == [toms] and said(tuesday, tuesday.tom) == [toms]
+    expect said(tuesday, tuesday.mere) == [no_change]
+    expect said(tuesday, tuesday.fay).is_empty()
   })
 }
 

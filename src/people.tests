@@ -352,6 +352,22 @@ test "an invitation to Hemi's address doesn't give his pay or his place to anyon
   })
 }
 
+test "an invitation to the address of someone who has used theirs is refused"
+    with scenarios, test_tabs {
+  play(() => {
+    shed = shed_with_mobs()
+    shed.enter(mere: "120 80 ?", tom: "90 60 ?")
+    shed.accept()
+    since = checkpoint()
+    expect shed.boss.send(Server.people.invite("Wiremu", "mere@example.com", :shearer)) fails e
+      and e.message == "That name or email address already has an account."
+    wait(1m)
+    expect since.outgoing_calls("MAIL").is_empty()
+    expect shed.boss.open_tab("/pay").texts(css(".by-shearer td"))
+      == ["Mere", "1", "200", "$472.00", "Tom", "1", "150", "$354.00"]
+  })
+}
+
 test "an invited farmer isn't made a shearer by a form that was left as it was"
     with scenarios, test_tabs {
   play(() => {

@@ -372,6 +372,8 @@ fn foot(tab: BrowserTab) -> Text { tab.texts(css(".paper tfoot td:nth-child(2) >
 
 fn all_reasoning(shed: Shed) -> List<Text> { reasoning(shed.boss.open_tab(shed.path()), "part") }
 
+fn checks_on(shed: Shed) -> List<Text> { reasoning(shed.boss.open_tab(shed.path()), "checks") }
+
 test "the sheet and the reasoning show the subtraction, and the first day's reasoning stays"
     with test_tabs {
   play(() => {
@@ -477,6 +479,72 @@ test "known counts can go over a waiting size while another is blank" with test_
     tuesday.enter(mere: "300 ?")
     tab = tuesday.boss.open_tab(tuesday.path())
     expect foot(tab) == "– counts 10* over" and row(tab, 2) == ["?", "–"]
+  })
+}
+
+test "a day total that's out and a waiting size that's gone over are two conflicts" with test_tabs {
+  play(() => {
+    (_, tuesday) = linked_days()
+    tuesday.enter(mere: "500 490", tom: "400 ?", fay: "670")
+    tab = tuesday.boss.open_tab(tuesday.path())
+    expect tab.texts(css(".conflicts h3"))
+      == ["Mere: the counts are 10 over", "Ewes: the counts are 230 over"]
+    expect tab.texts(css(".verdict")) == ["This day can't be accepted, with 2 totals in conflict."]
+    expect tab.texts(css(".paper .conflict small")) == ["counts 10 over", "counts 230 over"]
+  })
+}
+
+test "a waiting size checks no count, but the share that it becomes does" with test_tabs {
+  play(() => {
+    (monday, tuesday) = linked_days()
+    tuesday.enter(mere: "150 150", tom: "140 ?", fay: "670")
+    before = checks_on(tuesday)
+    expect before.filter(it => it.starts_with("Nothing checks")) == [
+      "Nothing checks Tom's count for Ewes. It could be wrong, and every total would still add up.",
+    ]
+    if each(true, false) {
+      tuesday.accept()
+      monday.settle_monday()
+      expect checks_on(tuesday) == before
+    } else {
+      monday.settle_monday()
+      expect checks_on(tuesday) == [
+        "Every count was handed in, and they agree with every total that was given.",
+        "The sheet is without Tom's day total.",
+      ]
+    }
+  })
+}
+
+test "a day that's over doesn't hold up another, and then conflicts with its share" with test_tabs {
+  play(() => {
+    (monday, tuesday) = linked_days()
+    monday.enter(mere: "700 ?")
+    tuesday.enter(mere: "150 ?", tom: "140 ?", fay: "670")
+    tab = monday.boss.open_tab(monday.path())
+    expect tab.texts(css(".conflicts h3")) == ["Ewes: the counts are 30 over"]
+    tuesday.accept()
+    tab.reload()
+    expect foot(tab) == "670 − 290 = 380* counts 320 over" and monday.counts() == "700 ?"
+    expect reasoning(tab, "conflicts") == [
+      "Hemi's count for Ewes would be negative",
+      "The other counts already come to more than this day's share of Ewes, which is 380*.",
+      "380* this day's share − 700 Mere = -320* Hemi",
+    ]
+    expect tab.texts(css(".verdict")) == ["This day can't be accepted, with 1 total in conflict."]
+  })
+}
+
+test "a waiting size of 0 is met by counts of 0, and gone over by one sheep" with test_tabs {
+  play(() => {
+    (_, tuesday) = linked_days()
+    tuesday.enter(mere: "0 ?", tom: "0 ?", fay: "0")
+    tab = tuesday.boss.open_tab(tuesday.path())
+    expect tab.is_visible("Ready to accept")
+    tuesday.enter(tom: "1 ?")
+    tab.reload()
+    expect foot(tab) == "(1) counts 1 over"
+    expect tab.texts(css(".conflicts h3")) == ["Ewes: the counts are 1 over"]
   })
 }
 

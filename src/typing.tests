@@ -88,6 +88,21 @@ test "counts that were typed before the mobs changed aren't saved after the page
   })
 }
 
+test "a day total that was typed before a mob was added is only quoted after a reload" {
+  play(() => {
+    shed = shed_with_mobs()
+    tab = shed.mere.open_tab(shed.path())
+    tab.type("Your total for the day", "200")
+    _ = shed.add_mob("Rams", :rams)
+    wait(each(delays))
+    tab.reload()
+    expect is_quoted(tab, "200")
+    tab.click("Hand in tally")
+    expect tab.has_text(css(".figures"), "Nothing new was saved")
+    expect shed.day().board.working.sheet.totals.is_empty()
+  })
+}
+
 test "counts come back and are saved if only someone else's tally has come in" {
   play(() => {
     shed = shed_with_mobs()
