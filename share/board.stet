@@ -1,5 +1,6 @@
 // A sheet as people read it: worked out, and with a name on each row and column.
-import ./checking
+import ./obstacles
+import ./obstacles { Obstacles }
 import ./sheet { Cell, Expected, Line }
 import ./sizing { Overrun, Share, Sizing }
 import ./working { Working }
@@ -14,13 +15,7 @@ pub data Board {
   overruns: List<Overrun> = [],
 }
 
-pub fn Board.lines_in_conflict(self) -> List<Line> {
-  checking.lines_in_conflict(@working.sheet, @overruns)
-}
-
-pub fn Board.is_fit_to_accept(self) -> Bool {
-  checking.is_settled(@working.sheet) and @overruns.is_empty()
-}
+pub fn Board.obstacles(self) -> Obstacles { obstacles.of(@working.sheet, @overruns) }
 
 pub fn Board.cells_in(self, line: Line) -> List<Cell> {
   @working.sheet.cells.filter(cell => cell.is_in(line))
@@ -32,10 +27,6 @@ pub fn Board.total_of(self, line: Line) -> Expected? {
 
 pub fn Board.share_of(self, line: Line) -> Share? {
   @sizings.first_where(it => line == :mob(it.mob_id))?.share
-}
-
-pub fn Board.overrun_of(self, line: Line) -> Overrun? {
-  @overruns.first_where(it => line == :mob(it.mob_id))
 }
 
 // The linked mobs whose size is known, but gives this day no total.

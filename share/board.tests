@@ -1,4 +1,4 @@
-import ./checking { is_settled }
+import ./checking { adds_up_by_itself }
 import ./sheet { Sheet }
 import ./working { work_out }
 
@@ -10,7 +10,7 @@ pub fn could_be_wrong(given: Sheet) -> List<Cell> {
     :handed_in(count) = cell.figure else continue
     var miswritten = copy given
     miswritten.cells[at].figure = :handed_in(count + 1)
-    if is_settled(work_out(miswritten).sheet) { found.push(cell) }
+    if adds_up_by_itself(work_out(miswritten).sheet) { found.push(cell) }
   }
 
   found
@@ -35,7 +35,7 @@ test "the unchecked counts are those in which a slip wouldn't show" (lost: [Plac
   figures = "11 12 13 14 50 / 21 22 23 24 90 / 31 32 33 34 130 / 63 66 69 72"
   given = sheet.written(with_lost(figures, List.filled_by(19, at => lost.any(it => it == at))))
   board = board_for(given)
-  if board.is_fit_to_accept() { expect board.unchecked_counts() == could_be_wrong(given) }
+  if board.obstacles().is_empty() { expect board.unchecked_counts() == could_be_wrong(given) }
 }
 
 test "a count is unchecked even if any slip in it would make another negative" {

@@ -4,14 +4,14 @@ import ./working { work_out }
 fn worked(text: Str) -> Sheet { work_out(written(text)).sheet }
 
 fn conflicts_in(text: Str) -> List<(sheet.Line, Int, Int)> {
-  conflicts(worked(text)).map(it => (copy it.total.line, it.excess(), it.blanks))
+  mismatches(worked(text)).map(it => (copy it.total.line, it.excess(), it.blanks))
 }
 
 test "a sheet is settled once every count is known and every known total adds up" {
-  expect is_settled(worked("? ? 200 / 90 ? 150 / 210 140"))
-  expect is_settled(worked("120 80 ? / ? ?"))
-  expect not is_settled(worked("120 ? ? / 120 ?"))
-  expect not is_settled(worked("0 / "))
+  expect adds_up_by_itself(worked("? ? 200 / 90 ? 150 / 210 140"))
+  expect adds_up_by_itself(worked("120 80 ? / ? ?"))
+  expect not adds_up_by_itself(worked("120 ? ? / 120 ?"))
+  expect not adds_up_by_itself(worked("0 / "))
 }
 
 test "a count that would be negative is a conflict" {
@@ -20,7 +20,7 @@ test "a count that would be negative is a conflict" {
 
 test "a negative result still blocks the day when the other total can fill the blank" {
   expect conflicts_in("120 ? 100 / 120 30") == [(:shearer("a"), 50, 0)]
-  expect not is_settled(worked("120 ? 100 / 120 30"))
+  expect not adds_up_by_itself(worked("120 ? 100 / 120 30"))
 }
 
 test "two totals that disagree about a blank are a conflict" {
@@ -75,8 +75,8 @@ test "the order in which totals are tried never changes whether a day is settled
   given = generated(counts, totals)
   forward = work_out(given).sheet
   backward = work_out(Sheet { ..given, totals: given.totals.reversed() }).sheet
-  expect is_settled(forward) == is_settled(backward)
-  if is_settled(forward) { expect forward.cells == backward.cells }
+  expect adds_up_by_itself(forward) == adds_up_by_itself(backward)
+  if adds_up_by_itself(forward) { expect forward.cells == backward.cells }
 }
 
 test "correcting a suspect leaves no conflict" (
@@ -92,5 +92,5 @@ test "correcting a suspect leaves no conflict" (
     if cell == found.cell { cell.figure = :handed_in(found.would_fit) }
   }
 
-  expect conflicts(work_out(given).sheet).is_empty()
+  expect mismatches(work_out(given).sheet).is_empty()
 }

@@ -1,6 +1,6 @@
 // Proves that working out does no harm, by comparing it with what really happened in the shed.
 // Nothing here runs.
-import ./checking { conflicts }
+import ./checking { mismatches }
 import ./sheet { Cell, Count, known_part, Line, Sheet, Total }
 import ./working { after_steps, is_fair, Step, work_out }
 
@@ -12,12 +12,12 @@ type Truth = Map<(Text, Text), Count>
 pub proof fn right_figures_give_right_answers(given: Sheet, truth: Truth) {
   require counts_are_right(given.cells, truth) and totals_are_right(given, truth)
   claim counts_are_right(work_out(given).sheet.cells, truth)
-  claim conflicts(work_out(given).sheet).is_empty()
+  claim mismatches(work_out(given).sheet).is_empty()
 
   working = work_out(given)
   steps_keep_the_truth(given, working.steps, truth)
   prove every total in given.totals {
-    checking.conflict_with(total, working.sheet.cells) is none
+    checking.mismatch_with(total, working.sheet.cells) is none
   } by {
     right_counts_fit(working.sheet.cells, total.line, truth)
   }

@@ -5,9 +5,9 @@ import server/backend { Staff, Tx }
 import server/private_rows
 import server/private_rows { Private }
 import server/store
-import ../share/checking { blank_cells, conflicts, is_settled, lines_in_conflict }
-import ../share/sheet { Sheet }
-import ../share/sizing { Overrun, Sizing }
+import ../share/checking { adds_up_by_itself }
+import ../share/obstacles { Obstacles }
+import ../share/sizing { Sizing }
 import ../share/wages { changes_between, Comparison }
 import ./access
 import ./access { Viewer }
@@ -49,15 +49,14 @@ pub table Status | label: Str {
   accepted       | "Accepted"
 }
 
-pub fn status_of(day: Day, sheet: Sheet, overruns: [Overrun], now: Moment) -> Status {
+pub fn status_of(day: Day, obstacles: Obstacles, now: Moment) -> Status {
   if day.acceptance is not none { return :accepted }
-  if not lines_in_conflict(sheet, overruns).is_empty() { return :conflict }
+  if not obstacles.conflicts.is_empty() { return :conflict }
   if not day.has_begun(now) { return :upcoming }
-  if is_settled(sheet) { :ready } else { :counting }
+  if obstacles.is_empty() { :ready } else { :counting }
 }
 
 const changed = "This day has changed since you looked at it. Read it again before you decide."
-const in_conflict = "This day can't be accepted until its figures add up."
 
 // These words are the only sign that an earlier release reopened a day, so they have to stay.
 const reopened = "reopened the day"
@@ -104,7 +103,7 @@ export mutation accept(_: Staff, edit db: State, edit tx: Tx, seen: Seen<Version
   day_id = seen.value.day_id
   boss = access.writer(db, tx, day_id, :accept)
   seen.check_unchanged(version_of(db, boss), message: changed)
-  check_within_sizes(db, boss)
+  check_fit(db, boss)
 
   comparison = compare_pay(db, boss)
   prove if db.is_valid() { db.is_valid_day(day_id) and boss.rates(db) is not none }
@@ -116,14 +115,6 @@ export mutation accept(_: Staff, edit db: State, edit tx: Tx, seen: Seen<Version
   entry_id = history.record(edit db, edit tx, day_id, "accepted the day")
   save_comparison(edit db.comparisons, (day_id, entry_id), comparison)
   prove revision_of(db, day_id) > revision_of(old db, day_id)
-
-  // This comes last, so that it judges just what would be saved. If it fails, nothing is.
-  sheet = boss.working(db).sheet
-  prove identical(boss.sizings(db), boss.sizings(old db))
-  prove identical(sheet, shares.working_of(old db, day_id, boss.day).sheet)
-  prove is_ready(old db, id, tx.now) == is_settled(sheet)
-  prove tx.role >= Role.boss.rank()
-  check_settled(sheet)
 }
 
 // Returns none if the day has never been accepted.
@@ -159,30 +150,26 @@ spec fn is_ready(db: State, day_id: Str, now: Moment) -> Bool {
   db.days.row(day_id) is some(day)
     and day.acceptance is none
     and day.has_begun(now)
-    and is_settled(shares.working_of(db, day_id, day).sheet)
-    and is_within_sizes(db, day_id, day)
+    and is_fit(db, day_id, day)
 }
 
-spec fn is_within_sizes(db: State, day_id: Str, day: Day) -> Bool {
-  opaque
-
-  cells = shares.working_of(db, day_id, day).sheet.cells
-  shares.overruns_of(db, private_rows.read_as(day_id), cells).is_empty()
+spec fn is_fit(db: State, day_id: Str, day: Day) -> Bool {
+  sheet = shares.working_of(db, day_id, day).sheet
+  adds_up_by_itself(sheet)
+    and shares.overruns_of(db, private_rows.read_as(day_id), sheet.cells).is_empty()
 }
 
-fn check_within_sizes(db: State, boss: Viewer) {
+fn check_fit(db: State, boss: Viewer) {
   proved require boss.is_current(db) and boss.day.acceptance is none
-  claim succeeds == is_within_sizes(db, boss.day_id, boss.day)
+  claim succeeds == is_fit(db, boss.day_id, boss.day)
 
-  if not boss.overruns(db, boss.working(db).sheet).is_empty() { fail calls.invalid(in_conflict) }
-}
+  obstacles = boss.obstacles(db, boss.working(db).sheet)
+  if obstacles.has_no_mobs { fail calls.invalid("This day has no mobs yet.") }
+  if not obstacles.conflicts.is_empty() {
+    fail calls.invalid("This day can't be accepted until its figures add up.")
+  }
 
-fn check_settled(sheet: Sheet) {
-  claim succeeds == is_settled(sheet)
-
-  if sheet.cells.is_empty() { fail calls.invalid("This day has no mobs yet.") }
-  if not conflicts(sheet).is_empty() { fail calls.invalid(in_conflict) }
-  if not blank_cells(sheet).is_empty() {
+  if obstacles.blanks > 0 {
     fail calls.invalid("This day can't be accepted while a count is unknown.")
   }
 }

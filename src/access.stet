@@ -5,6 +5,8 @@ import calls { CallError }
 import time
 import server/backend { Tx, User }
 import server/private_rows { Reader }
+import ../share/obstacles
+import ../share/obstacles { Obstacles }
 import ../share/rates { Rates }
 import ../share/sheet { Count, Sheet }
 import ../share/sizing { Overrun, Sizing }
@@ -249,6 +251,10 @@ pub fn Viewer.sizings(self, db: State) -> List<Sizing> { shares.sizings_of(db, @
 // `sheet` is their day's, worked out.
 pub fn Viewer.overruns(self, db: State, sheet: Sheet) -> List<Overrun> {
   shares.overruns_of(db, @reader, sheet.cells)
+}
+
+pub fn Viewer.obstacles(self, db: State, sheet: Sheet) -> Obstacles {
+  obstacles.of(sheet, @overruns(db, sheet))
 }
 
 // This tells how often other days were reopened, and only a boss needs it.

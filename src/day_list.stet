@@ -1,7 +1,7 @@
 // The list of days on the first screen, and what each is waiting for from the person who's looking.
 import time
 import server/backend { Now, User }
-import ../share/checking { lines_in_conflict }
+import ../share/obstacles { Obstacles }
 import ../share/sheet { blanks_in, Line, Sheet, Sum, sum_of }
 import ./acceptance
 import ./acceptance { Status }
@@ -45,8 +45,8 @@ export query all(user: User, db: State, now: Now) -> List<ListedDay> {
 
 fn listed(db: State, viewer: Viewer, now: Moment) -> ListedDay {
   (id, day, sheet) = (viewer.day_id, viewer.day, viewer.working(db).sheet)
-  overruns = viewer.overruns(db, sheet)
-  status = acceptance.status_of(day, sheet, overruns, now)
+  obstacles = viewer.obstacles(db, sheet)
+  status = acceptance.status_of(day, obstacles, now)
   ListedDay {
     id,
     date: day.date,
@@ -56,7 +56,7 @@ fn listed(db: State, viewer: Viewer, now: Moment) -> ListedDay {
     shorn: sum_of(sheet.cells),
     tallies: Progress { done: db.cards.count_under(id), of: day.shearers.size },
     sizes: sizes_in(db, id),
-    task: task_for(db, viewer, sheet, lines_in_conflict(sheet, overruns), status, now),
+    task: task_for(db, viewer, sheet, obstacles, status, now),
   }
 }
 
@@ -72,25 +72,25 @@ fn task_for(
   db: State,
   viewer: Viewer,
   sheet: Sheet,
-  in_conflict: [Line],
+  obstacles: Obstacles,
   status: Status,
   now: Moment,
 ) -> Task? {
   allowed = viewer.allowed(now)
-  if sheet.cells.is_empty() {
+  if obstacles.has_no_mobs {
     may_add = allowed.has(:list_mobs) and viewer.new_mob_refusal(db) is none
     return if may_add { :add_mobs } else { none }
   }
 
   if allowed.has(:hand_in) {
     own_row = Line.shearer(viewer.id)
-    if in_conflict.has(own_row) { return :check_figures }
+    if obstacles.conflict_in(own_row) is not none { return :check_figures }
     has_handed_in = db.cards.has((viewer.day_id, viewer.id))
     if not has_handed_in or blanks_in(sheet.cells, own_row) > 0 { return :hand_in }
   }
 
   if allowed.has(:size_mobs) {
-    if in_conflict.any(line => line is :mob(_)) { return :check_figures }
+    if obstacles.conflicts.any(it => it.line() is :mob(_)) { return :check_figures }
     sizes = sizes_in(db, viewer.day_id)
     if sizes.done < sizes.of { return :size_mobs }
   }

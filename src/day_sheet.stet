@@ -1,6 +1,6 @@
 // Puts a day's saved figures together as a sheet.
 import server/private_rows { Reader }
-import ../share/checking { is_settled }
+import ../share/checking { adds_up_by_itself }
 import ../share/sheet { Cell, Count, Expected, Figure, Sheet, Total }
 import ../share/sizing { Sizing }
 import ../share/working { work_out, Working }
@@ -48,13 +48,13 @@ pub fn worked_out(
   }
 
   // A sheet that could be accepted never contradicts a day total, a mob's size or its share of one.
-  claim if is_settled(result.sheet) {
+  claim if adds_up_by_itself(result.sheet) {
     every id in shearers {
       fits_total(db, day_id, sizings, :shearer(id), result.sheet.cells)
     }
   }
 
-  claim if is_settled(result.sheet) {
+  claim if adds_up_by_itself(result.sheet) {
     every id in db.mob_ids(day_id) {
       fits_total(db, day_id, sizings, :mob(id), result.sheet.cells)
     }

@@ -262,7 +262,7 @@ test "whichever figures are lost, a count is named just when a slip in it wouldn
       worked = work_out(given)
 
       // With no total left over, there's one warning for the whole sheet.
-      if not is_settled(worked.sheet) or worked.steps.size == given.totals.size { continue }
+      if not adds_up_by_itself(worked.sheet) or worked.steps.size == given.totals.size { continue }
       [mere, tom, fay] = figures.split('/').list() else panic("there are three rows")
       shed.enter(mere: mere, tom: tom, fay: fay)
       named = unchecked_counts(shed)

@@ -75,7 +75,7 @@ export query one(user: User, db: State, now: Now, day_id: Text) -> ShownDay {
     every line in result.pay { is_right(line, db) }
   }
 
-  claim if succeeds and db.is_valid() and result.board.is_fit_to_accept() {
+  claim if succeeds and db.is_valid() and result.board.obstacles().is_empty() {
     every work: Work {
       times_paid(work, result.pay) == Int(
         work.day_id == day_id
@@ -88,7 +88,7 @@ export query one(user: User, db: State, now: Now, day_id: Text) -> ShownDay {
   viewer = access.viewer(db, user, day_id)
   board = board_of(db, viewer)
   sheet = copy board.working.sheet
-  is_fit = board.is_fit_to_accept()
+  obstacles = board.obstacles()
   allowed = viewer.allowed(now)
   ShownDay {
     id: day_id,
@@ -97,7 +97,7 @@ export query one(user: User, db: State, now: Now, day_id: Text) -> ShownDay {
     farmer: account.name_of(db, viewer.day.farmer_id),
     viewer_id: viewer.id,
     version: acceptance.version_of(db, viewer),
-    status: acceptance.status_of(viewer.day, sheet, board.overruns, now),
+    status: acceptance.status_of(viewer.day, obstacles, now),
     accepted: viewer.day.acceptance.map(it => Accepted {
       boss: account.name_of(db, it.boss_id),
       at: it.at,
@@ -109,7 +109,7 @@ export query one(user: User, db: State, now: Now, day_id: Text) -> ShownDay {
     has_figures: db.has_figures(day_id),
     board,
     rates: viewer.rates(db),
-    pay: if is_fit { pay.lines_of(db, viewer, sheet) } else { [] },
+    pay: if obstacles.is_empty() { pay.lines_of(db, viewer, sheet) } else { [] },
     own_tally: figures.tally_of(db, viewer),
     sizes: figures.sizes_of(db, viewer),
     allowed,

@@ -2,7 +2,7 @@
 import time
 import unicode
 import server/backend { Now, User }
-import ../share/checking { is_settled }
+import ../share/checking { adds_up_by_itself }
 import ../share/earnings { by_shearer, PayLine }
 import ../share/sheet { known_part, Sheet, sum_of }
 import ../share/wages { Amount, cents_in, has_one_wage, Wage }
@@ -29,7 +29,7 @@ pub fn lines_of(db: State, viewer: Viewer, sheet: Sheet) -> List<PayLine> {
   }
 
   // Nobody is paid for more or fewer sheep than the day total that they handed in.
-  claim if db.is_valid() and is_settled(sheet) {
+  claim if db.is_valid() and adds_up_by_itself(sheet) {
     every id in viewer.day.shearers {
       if viewer.may_see_pay_of(id) and saved_total(db, viewer.day_id, :shearer(id)) is some(total) {
         sheep_paid(id, result) == total

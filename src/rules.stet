@@ -154,7 +154,7 @@ pub State is saved_state.Stored {
       day = new_day else return true
       sizings = day.acceptance?.sizings else return true
       reader = private_rows.read_as(day_id)
-      is_settled(day_sheet.worked_out(after, day_id, day.shearers, sizings, reader).sheet)
+      adds_up_by_itself(day_sheet.worked_out(after, day_id, day.shearers, sizings, reader).sheet)
     })
 
     kept_settled =

@@ -29,7 +29,7 @@ pub fn sizings_of(db: State, reader: Reader) -> List<Sizing> {
   day_id = reader.owner
   if db.days.get(day_id)?.acceptance is some(acceptance) { return acceptance.sizings }
 
-  sized = db.mob_ids(day_id).filter_map(mob_id => sized_mob(db, (day_id, mob_id)))
+  sized = sized_mobs(db, day_id)
   shorn = accepted_sums(db, sized.filter(mob => mob.is_ready).flat_map(mob => copy mob.others))
   sized.map(mob => Sizing { mob_id: mob.id, share: share_of(db, mob, shorn) })
 }
@@ -57,8 +57,7 @@ pub fn overruns_of(db: State, reader: Reader, cells: [Cell]) -> List<Overrun> {
 
   day_id = reader.owner
   if not db.is_open(day_id) { return [] }
-  sized = db.mob_ids(day_id).filter_map(mob_id => sized_mob(db, (day_id, mob_id)))
-  waiting = sized.filter(mob => not mob.is_ready)
+  waiting = sized_mobs(db, day_id).filter(mob => not mob.is_ready)
   shorn = accepted_sums(db, waiting.flat_map(mob => copy mob.others))
   prove every id in db.mob_ids(day_id) {
     if goes_over(cells, db, (day_id, id)) {
@@ -82,6 +81,10 @@ pub fn overruns_of(db: State, reader: Reader, cells: [Cell]) -> List<Overrun> {
 
 // A linked mob that has a size. It's ready once all of its other days are accepted.
 data SizedMob { id: Text, size: Count, others: List<MobKey>, is_ready: Bool }
+
+fn sized_mobs(db: State, day_id: Str) -> List<SizedMob> {
+  db.mob_ids(day_id).filter_map(mob_id => sized_mob(db, (day_id, mob_id)))
+}
 
 fn sized_mob(db: State, key: MobKey) -> SizedMob? {
   others = links.others(db, key)

@@ -11,7 +11,7 @@ import server/private_rows
 import server/private_rows { Private }
 import server/saved_state
 import server/store
-import ../share/checking { is_settled }
+import ../share/checking { adds_up_by_itself }
 import ../share/rates { Kind, Rates }
 import ../share/sheet { Count }
 import ../share/sizing { Sizing }

@@ -51,7 +51,7 @@ pub view TallyForm(day: ShownDay) {
         <small class="muted">"The counts you've typed come to {@typed.with_commas()}."</small>
       </div>
     </Boxes>
-    if is_in_conflict(day, @own_row) {
+    if day.board.obstacles().conflict_in(@own_row) is not none {
       <p class="alert danger">
         "The tally that you handed in doesn't add up. The sheet shows why."
       </p>
@@ -64,6 +64,7 @@ pub view SizesForm(day: ShownDay) {
   var draft = Draft.of(day.sizes)
   live stamp = typing.stamp_of(day.sizes)
   var is_overlooked = false
+  live obstacles = day.board.obstacles()
   live carried_on = day.mobs.filter(mob => mob.is_carried_on).map(mob => copy mob.id)
   live linked = day.sizes.filter(line => not line.linked.is_empty()).map(line => copy line.mob_id)
 
@@ -114,7 +115,7 @@ pub view SizesForm(day: ShownDay) {
           if @linked.has(mob_id) {
             <small class="muted">"The whole mob, over all of its days."</small>
           }
-          if is_in_conflict(day, :mob(mob_id)) {
+          if @obstacles.conflict_in(:mob(mob_id)) is not none {
             <small class="danger">"The shearers' counts don't add up to this."</small>
           }
         </FigureField>
@@ -141,8 +142,6 @@ view FigureField(label: Str, stamp: Stamp, edit sheep: Draft<Count?>, children: 
     children()
   </div>
 }
-
-fn is_in_conflict(day: ShownDay, line: Line) -> Bool { day.board.lines_in_conflict().has(line) }
 
 // A draft can have a line for a mob that has only just been removed.
 fn mob_name(day: ShownDay, mob_id: Str) -> Text {

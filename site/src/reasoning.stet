@@ -2,7 +2,8 @@
 import icons { Icon }
 import locale
 import ../../share/board { Board }
-import ../../share/checking { blank_cells, Conflict, conflicts, suspect }
+import ../../share/checking { blank_cells, Mismatch, suspect }
+import ../../share/obstacles { Obstacles }
 import ../../share/sheet { blanks_in, Line, Sum }
 import ../../share/sizing { Overrun }
 import ../../share/working { Step }
@@ -12,28 +13,24 @@ import ./wording { count_name, gaps, mob_of, shearer_of, total_name, total_names
 
 // `lit` is the row or column that the pointer is on the reasoning for, which the sheet lights up.
 pub view Reasoning(board: Board, edit lit: Line?) {
-  live sheet = board.working.sheet
-  live found = conflicts(@sheet)
+  live obstacles = board.obstacles()
 
   if board.sizings.any(it => it.share is not none) { <Shares board={board} lit={edit @lit}/> }
-  if not board.lines_in_conflict().is_empty() {
+  if not @obstacles.conflicts.is_empty() {
     <section class="part conflicts">
       <h2>"What doesn't add up"</h2>
       <ul>
-        for conflict in @found key conflict.total.line {
-          <li on.pointerenter={@lit = conflict.total.line} on.pointerleave={@lit = none}>
+        for conflict in @obstacles.conflicts key conflict.line() {
+          <li on.pointerenter={@lit = conflict.line()} on.pointerleave={@lit = none}>
             <span class="marker"><Icon name={icons.triangle_alert}/></span>
-            <ConflictText board={board} conflict={conflict}/>
-          </li>
-        }
-        for overrun in board.overruns {
-          <li on.pointerenter={@lit = :mob(overrun.mob_id)} on.pointerleave={@lit = none}>
-            <span class="marker"><Icon name={icons.triangle_alert}/></span>
-            <OverrunText board={board} overrun={overrun}/>
+            match conflict {
+              :mismatch(mismatch) => <MismatchText board={board} mismatch={mismatch}/>
+              :overrun(overrun) => <OverrunText board={board} overrun={overrun}/>
+            }
           </li>
         }
       </ul>
-      if board.overruns.is_empty() { <Suggestion board={board}/> }
+      if @obstacles.conflicts.all(it => it is :mismatch(_)) { <Suggestion board={board}/> }
     </section>
   }
   if not board.working.steps.is_empty() {
@@ -49,8 +46,8 @@ pub view Reasoning(board: Board, edit lit: Line?) {
       </ol>
     </section>
   }
-  if not blank_cells(@sheet).is_empty() { <Unknowns board={board}/> }
-  if board.is_fit_to_accept() { <Checks board={board}/> }
+  if @obstacles.blanks > 0 { <Unknowns board={board} obstacles={@obstacles}/> }
+  if @obstacles.is_empty() { <Checks board={board}/> }
 }
 
 view Shares(board: Board, edit lit: Line?) {
@@ -82,11 +79,11 @@ view StepText(board: Board, step: Step) {
   </div>
 }
 
-view ConflictText(board: Board, conflict: Conflict) {
-  live line = conflict.total.line
+view MismatchText(board: Board, mismatch: Mismatch) {
+  live line = mismatch.total.line
   live blanks = board.cells_in(@line).filter(cell => cell.figure is :blank)
   live name = total_name(board, @line)
-  live total = Sum { sheep: conflict.total.sheep, is_worked_out: board.share_of(@line) is not none }
+  live total = Sum { sheep: mismatch.total.sheep, is_worked_out: board.share_of(@line) is not none }
 
   <div>
     if board.share_of(@line) is some(share) and share.sheep() < 0 {
@@ -103,15 +100,15 @@ view ConflictText(board: Board, conflict: Conflict) {
       </p>
       <Subtraction
         board={board}
-        total={conflict.total}
+        total={mismatch.total}
         unknown={unknown}
-        left={-conflict.excess()}
+        left={-mismatch.excess()}
       />
     } else {
-      gap = conflict.excess().abs().with_commas()
+      gap = mismatch.excess().abs().with_commas()
       <h3>
         "{board.name_of(@line)}: the counts are {gap} "
-        if conflict.excess() > 0 { "over" } else { "short" }
+        if mismatch.excess() > 0 { "over" } else { "short" }
       </h3>
       <p class="why">"They should add up to {@name}, which is " <Sheep sum={@total}/> "."</p>
       <Addition board={board} line={@line}/>
@@ -141,10 +138,10 @@ view Suggestion(board: Board) {
   </p>
 }
 
-view Unknowns(board: Board) {
+view Unknowns(board: Board, obstacles: Obstacles) {
   live blanks = blank_cells(board.working.sheet)
   live helpful = board.missing_totals().filter(line => blanks_in(@blanks, line) == 1)
-  live waiting = board.unchecked().filter(line => board.overrun_of(line) is none)
+  live waiting = board.unchecked().filter(line => obstacles.conflict_in(line) is none)
 
   <section class="part unknowns">
     <h2>"Still unknown"</h2>

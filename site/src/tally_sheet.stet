@@ -1,12 +1,14 @@
 // The tally sheet itself: a row for each shearer, a column for each mob, and their totals.
 import ../../share/board { Board }
-import ../../share/checking { blank_cells, conflict_with }
-import ../../share/sheet { blanks_in, Cell, Line, sum_of, Total }
+import ../../share/obstacles { Conflict }
+import ../../share/sheet { blanks_in, Cell, Line, sum_of }
 import ./marks { MarkKey, Sheep }
 
 // `lit` is a row or a column to draw attention to, and `carried_on` has the mobs that go on to a
 // later day.
 pub view TallySheet(board: Board, lit: Line?, carried_on: List<Text> = []) {
+  live obstacles = board.obstacles()
+
   <div class="stack sheet">
     <div class="paper" tabindex="0" role="region" aria-label="Tally sheet">
       <table>
@@ -24,7 +26,12 @@ pub view TallySheet(board: Board, lit: Line?, carried_on: List<Text> = []) {
               for cell in board.cells_in(:shearer(shearer.id)) key cell.mob_id {
                 <CountCell board={board} cell={cell} lit={lit}/>
               }
-              <TotalCell board={board} line={:shearer(shearer.id)} lit={lit}/>
+              <TotalCell
+                board={board}
+                line={:shearer(shearer.id)}
+                conflict={@obstacles.conflict_in(:shearer(shearer.id))}
+                lit={lit}
+              />
             </tr>
           }
         </tbody>
@@ -35,6 +42,7 @@ pub view TallySheet(board: Board, lit: Line?, carried_on: List<Text> = []) {
               <TotalCell
                 board={board}
                 line={:mob(mob.id)}
+                conflict={@obstacles.conflict_in(:mob(mob.id))}
                 lit={lit}
                 is_carried_on={carried_on.has(mob.id)}
               />
@@ -42,7 +50,7 @@ pub view TallySheet(board: Board, lit: Line?, carried_on: List<Text> = []) {
             <td class="total">
               <Sheep sum={sum_of(board.working.sheet.cells)}/>
               <small>
-                if blank_cells(board.working.sheet).is_empty() { "in all" } else { "so far" }
+                if @obstacles.blanks == 0 { "in all" } else { "so far" }
               </small>
             </td>
           </tr>
@@ -70,23 +78,18 @@ view CountCell(board: Board, cell: Cell, lit: Line?) {
   </td>
 }
 
-view TotalCell(board: Board, line: Line, lit: Line?, is_carried_on: Bool = false) {
+view TotalCell(
+  board: Board,
+  line: Line,
+  conflict: Conflict?,
+  lit: Line?,
+  is_carried_on: Bool = false,
+) {
   live cells = board.cells_in(line)
   live total = board.total_of(line)
-  live conflict = if @total is some(sheep) {
-    conflict_with(Total { line, sheep }, @cells)
-  } else {
-    none
-  }
-
-  live overrun = board.overrun_of(line)
   live is_full = blanks_in(@cells, line) == 0
 
-  <td
-    class="total"
-    class.conflict={@conflict is not none or @overrun is not none}
-    class.lit={lit == line}
-  >
+  <td class="total" class.conflict={conflict is not none} class.lit={lit == line}>
     if @total is some(sheep) {
       if board.share_of(line) is some(share) {
         <small>"{share.size.with_commas()} − " <Sheep sum={share.elsewhere}/> " = "</small>
@@ -94,8 +97,8 @@ view TotalCell(board: Board, line: Line, lit: Line?, is_carried_on: Bool = false
       } else {
         <span>{sheep.with_commas()}</span>
       }
-      if @conflict is some(conflict) {
-        excess = conflict.excess()
+      if conflict is some(:mismatch(mismatch)) {
+        excess = mismatch.excess()
         <small>
           if sheep < 0 {
             "other days {-sheep} over"
@@ -113,7 +116,7 @@ view TotalCell(board: Board, line: Line, lit: Line?, is_carried_on: Bool = false
         if @is_full { "(" <Sheep sum={sum_of(@cells)}/> ")" } else { "–" }
       </span>
       <small>
-        if @overrun is some(overrun) {
+        if conflict is some(:overrun(overrun)) {
           "counts " <Sheep sum={overrun.excess()}/> " over"
         } else if is_carried_on {
           "carries on"

@@ -4,7 +4,6 @@ import calls
 import icons { Icon }
 import locale
 import widgets/dialog
-import ../../share/checking { blank_cells }
 import ../../src/acceptance
 import ../../src/acceptance { Status }
 import ../../src/days { ShownDay }
@@ -79,15 +78,14 @@ fn standing(day: ShownDay) -> Text {
     return "{accepted.boss} accepted this day on {locale.moment_date(accepted.at)}. Its figures are locked."
   }
 
-  sheet = day.board.working.sheet
   match day.status {
     :upcoming => "This day hasn't come yet. Figures can be entered once it has."
     :conflict => {
-      totals = day.board.lines_in_conflict().size.with_noun("total", "totals")
+      totals = day.board.obstacles().conflicts.size.with_noun("total", "totals")
       "This day can't be accepted, with {totals} in conflict."
     }
     :counting => {
-      counts = blank_cells(sheet).size.with_noun("count", "counts")
+      counts = day.board.obstacles().blanks.with_noun("count", "counts")
       "This day can't be accepted yet, with {counts} still unknown."
     }
     :ready | :accepted => "Every count is known and nothing conflicts, so this day can be accepted."
