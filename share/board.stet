@@ -29,8 +29,9 @@ pub fn Board.share_of(self, line: Line) -> Share? {
   @sizings.first_where(it => line == :mob(it.mob_id))?.share
 }
 
-// The linked mobs whose size is known, but gives this day no total.
-pub fn Board.unchecked(self) -> List<Line> {
+// The linked mobs whose size gives this day no total, since it's waiting for their other days, or
+// was when this one was accepted.
+pub fn Board.waiting_sizes(self) -> List<Line> {
   @sizings.filter(it => it.share is none).map(it => Line.mob(it.mob_id))
 }
 
@@ -51,8 +52,8 @@ pub fn Board.name_of(self, line: Line) -> Text {
 // The shearers with no day total, and then the mobs with no size.
 pub fn Board.missing_totals(self) -> List<Line> {
   lines = @shearers.map(it => Line.shearer(it.id)) + @mobs.map(it => Line.mob(it.id))
-  unchecked = @unchecked()
-  lines.filter(line => @total_of(line) is none and not unchecked.has(line))
+  waiting = @waiting_sizes()
+  lines.filter(line => @total_of(line) is none and not waiting.has(line))
 }
 
 // A total that filled a blank is bound to add up, so only the others are any check on the sheet.

@@ -68,7 +68,7 @@ export mutation accept(_: Staff, edit db: State, edit tx: Tx, seen: Seen<Version
   claim succeeds
     == (tx.role >= Role.boss.rank()
       and seen.value.is_present(old db)
-      and is_ready(old db, id, tx.now))
+      and may_be_accepted(old db, id, tx.now))
 
   // It accepts that day as it stood, in their name and with the shares that they saw, and changes
   // no other.
@@ -146,7 +146,7 @@ fn save_comparison(
   if comparison is some(it) { rows.insert(key, Private(key.0, it)) }
 }
 
-spec fn is_ready(db: State, day_id: Str, now: Moment) -> Bool {
+spec fn may_be_accepted(db: State, day_id: Str, now: Moment) -> Bool {
   db.days.row(day_id) is some(day)
     and day.acceptance is none
     and day.has_begun(now)

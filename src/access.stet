@@ -217,7 +217,7 @@ pub fn Viewer.may_see_day(self, db: State, day_id: Str) -> Bool {
 }
 
 // One of this day's mobs, on each of its other days that they may see.
-pub fn Viewer.linked_mobs(self, db: State, mob_id: Str) -> List<MobKey> {
+pub fn Viewer.other_days_of(self, db: State, mob_id: Str) -> List<MobKey> {
   links.others(db, (@day_id, mob_id)).filter(key => @may_see_day(db, key.0))
 }
 

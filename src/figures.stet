@@ -29,7 +29,7 @@ pub fn tally_of(db: State, viewer: Viewer) -> Tally {
 
 pub fn sizes_of(db: State, viewer: Viewer) -> List<MobFigure> {
   for_each_mob(db, viewer.day_id, id => viewer.mob_size(db, id)).map(line => {
-    MobFigure { ..line, linked: viewer.linked_mobs(db, line.mob_id).map(key => copy key.1) }
+    MobFigure { ..line, linked: viewer.other_days_of(db, line.mob_id).map(key => copy key.1) }
   })
 }
 

@@ -19,10 +19,10 @@ pub fn of_day(db: State, viewer: Viewer) -> List<LinkedMob> {
 
   linked =
     db.mob_ids(viewer.day_id).filter(id => not links.others(db, (viewer.day_id, id)).is_empty())
-  visible = linked.flat_map(id => viewer.linked_mobs(db, id))
+  visible = linked.flat_map(id => viewer.other_days_of(db, id))
   shorn = shares.accepted_sums(db, visible)
   linked.map(id => {
-    days = viewer.linked_mobs(db, id).map(key => OtherDay {
+    days = viewer.other_days_of(db, id).map(key => OtherDay {
       id: key.0,
       date: db.days.get(key.0)?.date else panic("a linked day isn't deleted"),
       shorn: shorn.get(key),

@@ -125,7 +125,7 @@ fn compare_day(papers: [Paper], day: Int, shed: Shed) {
     expected.push("{size} - {elsewhere}{star} = {size - elsewhere}")
   }
 
-  expect sizings_in(shed).filter(it => it != "unchecked") == expected
+  expect sizings_in(shed).filter(it => it != "waiting") == expected
   expect shed.day().board.overruns.first().map(it => it.excess().sheep) == over_by(papers, day)
   if share_of(papers, day) is none {
     expect (shed.day().status is :conflict) == (over_by(papers, day) is not none)

@@ -1,7 +1,6 @@
 // A day's mobs, which the farmer or the boss lists.
 import calls { Edit, Seen }
 import time
-import unicode
 import server/backend { Tx }
 import ../share/rates { Kind }
 import ./access
@@ -164,9 +163,8 @@ fn saved_mob(db: State, viewer: Viewer, mob_id: Str) -> Mob {
   db.mobs.get((viewer.day_id, mob_id)) else fail calls.invalid("That mob has been removed.")
 }
 
-fn check_name(db: State, writer: Viewer, mob_id: Str, new_name: Str) {
-  name = unicode.name_key(new_name)
-  if of_day(db, writer).any(it => it.id != mob_id and unicode.name_key(it.details.name) == name) {
+fn check_name(db: State, writer: Viewer, mob_id: Str, name: Str) {
+  if of_day(db, writer).any(it => it.id != mob_id and is_same_name(it.details.name, name)) {
     fail calls.invalid("This day already has a mob by that name.", field: "name")
   }
 }

@@ -69,7 +69,7 @@ fn reads_alike<T, E>(db: State, secret: Secret, query: fn(State) -> T fails E) -
   proof_only(identical(first, second))
 }
 
-pub fn day_hides_rates(
+pub fn day_hides_rates_and_pay(
   db: State,
   secret: Secret,
   user: User,
@@ -82,7 +82,7 @@ pub fn day_hides_rates(
   reads_alike(db, secret, it => days.one(user, it, now, day_id))
 }
 
-pub fn pay_hides_rates(
+pub fn statement_hides_rates_and_pay(
   db: State,
   secret: Secret,
   user: User,
@@ -115,14 +115,14 @@ fn other_days_pay_alike(db: State, secret: Secret, others: [Viewer]) -> ProofOnl
   proof_only(identical(first, second))
 }
 
-pub fn list_hides_rates(db: State, secret: Secret, user: User, now: Now) -> ProofOnly<Bool>
+pub fn list_hides_rates_and_pay(db: State, secret: Secret, user: User, now: Now) -> ProofOnly<Bool>
     fails nothing {
   claim result
 
   reads_alike(db, secret, it => day_list.all(user, it, now))
 }
 
-pub fn history_hides_rates(
+pub fn history_hides_rates_and_pay(
   db: State,
   secret: Secret,
   user: User,
@@ -139,7 +139,8 @@ pub fn history_hides_rates(
   reads_alike(db, secret, it => history.recent(user, it, day_id, limit))
 }
 
-pub fn account_hides_rates(db: State, secret: Secret, user: User) -> ProofOnly<Bool> fails nothing {
+pub fn account_hides_rates_and_pay(db: State, secret: Secret, user: User) -> ProofOnly<Bool>
+    fails nothing {
   claim result
 
   reads_alike(db, secret, it => account.me(user, it))
@@ -172,7 +173,7 @@ fn writes_alike<T, E>(
   proof_only(identical(first, second))
 }
 
-pub fn tally_hides_rates(
+pub fn tally_hides_rates_and_pay(
   db: State,
   secret: Secret,
   tx: Tx,
@@ -184,7 +185,7 @@ pub fn tally_hides_rates(
   writes_alike(db, secret, tx, (d, t) => figures.hand_in(edit d, edit t, day_id, change))
 }
 
-pub fn sizing_hides_rates(
+pub fn sizing_hides_rates_and_pay(
   db: State,
   secret: Secret,
   tx: Tx,
@@ -196,7 +197,7 @@ pub fn sizing_hides_rates(
   writes_alike(db, secret, tx, (d, t) => figures.set_sizes(edit d, edit t, day_id, change))
 }
 
-pub fn new_mob_hides_rates(
+pub fn new_mob_hides_rates_and_pay(
   db: State,
   secret: Secret,
   tx: Tx,
@@ -208,7 +209,7 @@ pub fn new_mob_hides_rates(
   writes_alike(db, secret, tx, (d, t) => mobs.add(edit d, edit t, day_id, details))
 }
 
-pub fn mob_edit_hides_rates(
+pub fn mob_edit_hides_rates_and_pay(
   db: State,
   secret: Secret,
   tx: Tx,
@@ -221,7 +222,7 @@ pub fn mob_edit_hides_rates(
   writes_alike(db, secret, tx, (d, t) => mobs.update(edit d, edit t, day_id, mob_id, change))
 }
 
-pub fn mob_removal_hides_rates(
+pub fn mob_removal_hides_rates_and_pay(
   db: State,
   secret: Secret,
   tx: Tx,
@@ -233,7 +234,7 @@ pub fn mob_removal_hides_rates(
   writes_alike(db, secret, tx, (d, t) => mobs.remove(edit d, edit t, day_id, seen))
 }
 
-pub fn note_hides_rates(
+pub fn note_hides_rates_and_pay(
   db: State,
   secret: Secret,
   tx: Tx,
@@ -245,7 +246,7 @@ pub fn note_hides_rates(
   writes_alike(db, secret, tx, (d, t) => history.add_note(edit d, edit t, day_id, note))
 }
 
-pub fn accepting_hides_rates(
+pub fn accepting_hides_rates_and_pay(
   db: State,
   secret: Secret,
   tx: Tx,
@@ -257,7 +258,7 @@ pub fn accepting_hides_rates(
   writes_alike(db, secret, tx, (d, t) => acceptance.accept(staff, edit d, edit t, seen))
 }
 
-pub fn reopening_hides_rates(
+pub fn reopening_hides_rates_and_pay(
   db: State,
   secret: Secret,
   tx: Tx,
@@ -270,7 +271,7 @@ pub fn reopening_hides_rates(
   writes_alike(db, secret, tx, (d, t) => acceptance.reopen(staff, edit d, edit t, seen, reason))
 }
 
-pub fn deleting_hides_rates(
+pub fn deleting_hides_rates_and_pay(
   db: State,
   secret: Secret,
   tx: Tx,
@@ -316,8 +317,8 @@ pub fn new_setup_hides_new_rates(
   proof_only(identical(first.saved, second.saved))
 }
 
-// Nor does it say what they were.
-pub fn new_setup_hides_old_rates(
+// Nor does it say what they were, or anything about the pay.
+pub fn new_setup_hides_old_rates_and_pay(
   db: State,
   secret: Secret,
   tx: Tx,

@@ -30,7 +30,8 @@ pub fn sizings_of(db: State, reader: Reader) -> List<Sizing> {
   if db.days.get(day_id)?.acceptance is some(acceptance) { return acceptance.sizings }
 
   sized = sized_mobs(db, day_id)
-  shorn = accepted_sums(db, sized.filter(mob => mob.is_ready).flat_map(mob => copy mob.others))
+  shorn =
+    accepted_sums(db, sized.filter(mob => not mob.is_waiting).flat_map(mob => copy mob.others))
   sized.map(mob => Sizing { mob_id: mob.id, share: share_of(db, mob, shorn) })
 }
 
@@ -57,7 +58,7 @@ pub fn overruns_of(db: State, reader: Reader, cells: [Cell]) -> List<Overrun> {
 
   day_id = reader.owner
   if not db.is_open(day_id) { return [] }
-  waiting = sized_mobs(db, day_id).filter(mob => not mob.is_ready)
+  waiting = sized_mobs(db, day_id).filter(mob => mob.is_waiting)
   shorn = accepted_sums(db, waiting.flat_map(mob => copy mob.others))
   prove every id in db.mob_ids(day_id) {
     if goes_over(cells, db, (day_id, id)) {
@@ -79,8 +80,8 @@ pub fn overruns_of(db: State, reader: Reader, cells: [Cell]) -> List<Overrun> {
   found
 }
 
-// A linked mob that has a size. It's ready once all of its other days are accepted.
-data SizedMob { id: Text, size: Count, others: List<MobKey>, is_ready: Bool }
+// A linked mob that has a size. That's waiting until all of its other days are accepted.
+data SizedMob { id: Text, size: Count, others: List<MobKey>, is_waiting: Bool }
 
 fn sized_mobs(db: State, day_id: Str) -> List<SizedMob> {
   db.mob_ids(day_id).filter_map(mob_id => sized_mob(db, (day_id, mob_id)))
@@ -89,18 +90,18 @@ fn sized_mobs(db: State, day_id: Str) -> List<SizedMob> {
 fn sized_mob(db: State, key: MobKey) -> SizedMob? {
   others = links.others(db, key)
   if others.is_empty() { return none }
-  is_ready = not others.any(other => db.is_open(other.0))
-  SizedMob { id: key.1, size: try whole_size(db, key), others, is_ready }
+  is_waiting = others.any(other => db.is_open(other.0))
+  SizedMob { id: key.1, size: try whole_size(db, key), others, is_waiting }
 }
 
 fn share_of(db: State, mob: SizedMob, shorn: Map<MobKey, Sum>) -> Share? {
   proved require every key, sum in shorn { is_accepted_sum(sum, db, key) }
-  claim (result is not none) == mob.is_ready
+  claim (result is none) == mob.is_waiting
   claim if result is some(share) {
     share.size == mob.size and is_sum_over(mob.others, share.elsewhere, db)
   }
 
-  if not mob.is_ready { return none }
+  if mob.is_waiting { return none }
   Share { size: mob.size, elsewhere: sum_over(db, mob.others, shorn) }
 }
 

@@ -24,7 +24,7 @@ fn marked(sum: Sum) -> Text {
 pub fn sizings_in(shed: Shed) -> List<Text> {
   shed.day().board.sizings.map(it => match it.share {
     some(share) => "{share.size} - {marked(share.elsewhere)} = {share.sheep()}"
-    none => "unchecked"
+    none => "waiting"
   })
 }
 
@@ -59,7 +59,7 @@ test "the size waits while two days are open, and then goes to the one that's le
     (monday, tuesday) = linked_days()
     monday.enter(mere: "200 ?")
     tuesday.enter(mere: "150 ?", tom: "140 ?", fay: "670")
-    expect sizings_in(monday) == ["unchecked"] and sizings_in(tuesday) == ["unchecked"]
+    expect sizings_in(monday) == ["waiting"] and sizings_in(tuesday) == ["waiting"]
     expect monday.counts() == "200 ?"
     tuesday.accept()
     before = tuesday.day().board
@@ -153,7 +153,7 @@ test "a day with more sheep than the whole mob isn't accepted, whatever another 
     expect tuesday.accept() fails e and e.message == doesnt_add_up
     expect tuesday.day().status is :conflict and tuesday.day().pay.is_empty()
     tuesday.enter(tom: "170 ?")
-    expect tuesday.day().status is :ready and sizings_in(tuesday) == ["unchecked"]
+    expect tuesday.day().status is :ready and sizings_in(tuesday) == ["waiting"]
     tuesday.accept()
   })
 }
@@ -234,7 +234,7 @@ test "a middle day takes the share if it's left open, and then holds the days on
     thursday.enter(mere: "60 ?", tom: "70 ?", fay: "800")
     thursday.accept()
     tuesday.enter(mere: "150 ?")
-    expect sizings_in(tuesday) == ["unchecked"]
+    expect sizings_in(tuesday) == ["waiting"]
     monday.settle_monday()
     expect sizings_in(tuesday) == ["800 - 510* = 290"] and tuesday.counts() == "150 140*"
     tuesday.accept()

@@ -35,7 +35,7 @@ fn standing(day: ShownDay, mob: LinkedMob) -> Text {
   place = if is_carried_on { "It carries on after this day." } else { "This is its last day." }
   size = mob.size else return "{place} The whole mob's size hasn't been entered."
   var text: Text = "{place} The whole mob is {size.with_commas()} sheep."
-  if day.accepted is none and day.board.unchecked().has(:mob(mob.id)) {
+  if day.accepted is none and day.board.waiting_sizes().has(:mob(mob.id)) {
     text.add(" That size is waiting for the mob's other days to be accepted.")
   }
 

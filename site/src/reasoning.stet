@@ -141,7 +141,7 @@ view Suggestion(board: Board) {
 view Unknowns(board: Board, obstacles: Obstacles) {
   live blanks = blank_cells(board.working.sheet)
   live helpful = board.missing_totals().filter(line => blanks_in(@blanks, line) == 1)
-  live waiting = board.unchecked().filter(line => obstacles.conflict_in(line) is none)
+  live waiting = board.waiting_sizes().filter(line => obstacles.conflict_in(line) is none)
 
   <section class="part unknowns">
     <h2>"Still unknown"</h2>
@@ -174,7 +174,7 @@ view Checks(board: Board) {
     <h2>"How far it's been checked"</h2>
     if @spare.is_empty() {
       <p>"No total is left over to check the counts against, so a wrong figure wouldn't show."</p>
-    } else if board.working.steps.is_empty() and not board.unchecked().is_empty() {
+    } else if board.working.steps.is_empty() and not board.waiting_sizes().is_empty() {
       <p>"Every count was handed in, and they agree with {total_names(board, @spare)}."</p>
     } else if board.working.steps.is_empty() {
       <p>"Every count was handed in, and they agree with every total that was given."</p>

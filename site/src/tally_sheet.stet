@@ -58,7 +58,7 @@ pub view TallySheet(board: Board, lit: Line?, carried_on: List<Text> = []) {
       </table>
     </div>
     <p class="key">
-      <MarkKey/> if not board.unchecked().is_empty() {
+      <MarkKey/> if not board.waiting_sizes().is_empty() {
         <span>"( ) Added up, since there's no total for this day."</span>
       } else if not board.missing_totals().is_empty() {
         <span>"( ) Added up, since no total was given."</span>
@@ -120,7 +120,7 @@ view TotalCell(
           "counts " <Sheep sum={overrun.excess()}/> " over"
         } else if is_carried_on {
           "carries on"
-        } else if board.unchecked().has(line) {
+        } else if board.waiting_sizes().has(line) {
           "not checked"
         } else {
           "not given"

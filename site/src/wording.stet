@@ -43,8 +43,8 @@ pub fn gaps(board: Board) -> List<Text> {
     found.push("The sheet is without {total_names(board, missing)}.")
   }
 
-  if not board.unchecked().is_empty() {
-    names = total_names(board, board.unchecked())
+  if not board.waiting_sizes().is_empty() {
+    names = total_names(board, board.waiting_sizes())
     found.push("This day's counts haven't been checked against {names}.")
   }
 
