@@ -3,6 +3,7 @@ import fields
 import time
 import ./rates { Dollars, Rate }
 import ./sheet { Sum }
+import ./wages { Amount }
 
 // One shearer's count for one mob, and what it's worth.
 pub data PayLine {
@@ -23,17 +24,15 @@ pub PayLine is fields.Fields
 // A sheep that was worked out is paid just as one that was handed in.
 pub fn PayLine.pay(self) -> Dollars { Dollars(@rate) * @shorn.sheep }
 
-pub data Earnings { shorn: Sum, pay: Dollars, days: Int }
+pub data Earnings { shorn: Sum, pay: Amount, days: Int }
 
 pub fn earnings_of(lines: [PayLine]) -> Earnings {
   claim adds_up(result, lines)
 
+  is_worked_out = lines.any(line => line.shorn.is_worked_out)
   Earnings {
-    shorn: Sum {
-      sheep: lines.sum(line => line.shorn.sheep),
-      is_worked_out: lines.any(line => line.shorn.is_worked_out),
-    },
-    pay: lines.sum(line => line.pay()),
+    shorn: Sum { sheep: lines.sum(line => line.shorn.sheep), is_worked_out },
+    pay: Amount { dollars: lines.sum(line => line.pay()), is_worked_out },
     days: Set.of(lines.map(line => line.date)).size,
   }
 }
@@ -56,7 +55,7 @@ pub fn by_shearer(lines: [PayLine]) -> List<ShearerEarnings> {
   }
 
   // No cent is lost or paid twice.
-  claim result.sum(row => row.earned.pay.units) == lines.sum(cents_for)
+  claim result.sum(row => row.earned.pay.dollars.units) == lines.sum(cents_for)
 
   own_lines = lines.group_by(line => copy line.shearer_id)
   proof sum_by_groups(lines, line => line.shearer_id, own_lines, cents_for)
@@ -68,7 +67,8 @@ pub fn by_shearer(lines: [PayLine]) -> List<ShearerEarnings> {
 spec fn cents_for(line: PayLine) -> Int { line.rate.units * line.shorn.sheep }
 
 spec fn adds_up(earned: Earnings, lines: [PayLine]) -> Bool {
-  earned.pay.units == lines.sum(cents_for)
+  earned.pay.dollars.units == lines.sum(cents_for)
     and earned.shorn.sheep == lines.sum(line => line.shorn.sheep)
-    and earned.shorn.is_worked_out == any line in lines { line.shorn.is_worked_out }
+    and earned.shorn.is_worked_out == (any line in lines { line.shorn.is_worked_out })
+    and earned.pay.is_worked_out == earned.shorn.is_worked_out
 }

@@ -247,7 +247,9 @@ fn compare(steps: [(Two, Step)]) {
       owed = papers.sum(paper => paper.cents_for(i))
       own = shearer.send(Server.pay.statement(none, none)).lines
       expect own.sum(line => line.pay().units) == owed
-      expect crew.filter(row => row.id == first.setup.shearers[i]).sum(row => row.earned.pay.units)
+      expect crew
+          .filter(row => row.id == first.setup.shearers[i])
+          .sum(row => row.earned.pay.dollars.units)
         == owed
     }
   }

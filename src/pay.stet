@@ -5,7 +5,7 @@ import server/backend { Now, User }
 import ../share/checking { adds_up_by_itself }
 import ../share/earnings { by_shearer, PayLine }
 import ../share/sheet { known_part, Sheet, sum_of }
-import ../share/wages { Amount, cents_in, has_one_wage, Wage }
+import ../share/wages { cents_in, has_one_wage, Wage }
 import ./access
 import ./access { Viewer }
 import ./account
@@ -106,12 +106,8 @@ fn wages_in(lines: [PayLine]) -> List<Wage> {
   claim result.all_distinct(it => it.shearer_id)
   claim every id: Text { cents_in(result, id) == cents_paid(id, lines) }
 
-  found = by_shearer(lines).map(row => Wage {
-    shearer_id: row.id,
-    name: row.name,
-    amount: Amount { dollars: row.earned.pay, is_worked_out: row.earned.shorn.is_worked_out },
-  })
-
+  found = by_shearer(lines)
+    .map(row => Wage { shearer_id: row.id, name: row.name, amount: row.earned.pay })
   prove every wage in found {
     wage.amount.dollars.units == cents_paid(wage.shearer_id, lines)
   }

@@ -73,6 +73,21 @@ test "the boss's statement adds up a week's accepted days, each at its own rates
   })
 }
 
+test "the shearers are sorted by their dollars, whether or not those have a star" {
+  play(() => {
+    shed = shed_with_mobs()
+    shed.enter(mere: "400 0 ?", tom: "90 ? 150")
+    shed.accept()
+    tab = shed.boss.open_tab("/pay")
+    shown = [0, 1].map(_ => {
+      tab.click(css(".by-shearer th button", text: "Pay"))
+      tab.texts(css(".by-shearer td:last-child"))
+    })
+
+    expect shown == [["$354.00*", "$1,000.00"], ["$1,000.00", "$354.00*"]]
+  })
+}
+
 test "the week before and the week after are next to the statement's own dates" {
   play(() => {
     shed = shed_with_mobs()

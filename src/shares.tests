@@ -30,7 +30,7 @@ pub fn sizings_in(shed: Shed) -> List<Text> {
 
 fn wages(shed: Shed) -> List<Text> {
   by_shearer(shed.boss.send(Server.pay.statement(none, none)).lines).map(row => {
-    "{row.name} {row.earned.pay}{if row.earned.shorn.is_worked_out { "*" } else { "" }}"
+    "{row.name} {row.earned.pay.dollars}{if row.earned.pay.is_worked_out { "*" } else { "" }}"
   })
 }
 

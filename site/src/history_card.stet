@@ -2,7 +2,7 @@
 import widgets/relative_time { RelativeTime }
 import ../../src/history
 import ../../src/history { Recent, ShownEntry, ShownPay }
-import ./marks { Difference, Money }
+import ./marks { Difference, Pay }
 
 pub view HistoryCard(day_id: Text, recent: Recent, on.more) {
   <section class="card stack" aria-label="Notes and history">
@@ -50,9 +50,9 @@ view PayChanges(pay: ShownPay) {
       for change in changes {
         <p class="detail">
           "{change.shearer}: "
-          <Money amount={change.now}/>
+          <Pay amount={change.now}/>
           ", was "
-          <Money amount={change.was}/>
+          <Pay amount={change.was}/>
           " "
           <span class="difference">"(" <Difference amount={change.difference}/> ")"</span>
         </p>

@@ -1,6 +1,5 @@
 // How sheep and pay are written, so that whatever was worked out looks the same everywhere.
 import locale
-import ../../share/earnings { Earnings }
 import ../../share/rates { Dollars }
 import ../../share/sheet { Sum }
 import ../../share/wages { Amount }
@@ -9,11 +8,7 @@ pub view Sheep(sum: Sum) {
   <Marked text={sum.sheep.with_commas()} is_worked_out={sum.is_worked_out}/>
 }
 
-pub view Pay(earned: Earnings) {
-  <Marked text={dollars(earned.pay)} is_worked_out={earned.shorn.is_worked_out}/>
-}
-
-pub view Money(amount: Amount) {
+pub view Pay(amount: Amount) {
   <Marked text={dollars(amount.dollars)} is_worked_out={amount.is_worked_out}/>
 }
 

@@ -13,7 +13,7 @@ pub view PayCard(rates: Rates, lines: List<PayLine>, is_accepted: Bool) {
         for shearer in by_shearer(lines) {
           <li>
             <div>{shearer.name} <small><Sheep sum={shearer.earned.shorn}/> " sheep"</small></div>
-            <strong><Pay earned={shearer.earned}/></strong>
+            <strong><Pay amount={shearer.earned.pay}/></strong>
           </li>
         }
       </ul>

@@ -54,7 +54,7 @@ view PayScreen(from: time.Date? = none, to: time.Date? = none) at "/pay" in Shel
   }
 
   <dl class="stats">
-    <div><dt>"Pay"</dt><dd><Pay earned={@earned}/></dd></div>
+    <div><dt>"Pay"</dt><dd><Pay amount={@earned.pay}/></dd></div>
     <div><dt>"Sheep"</dt><dd><Sheep sum={@earned.shorn}/></dd></div>
     <div><dt>"Days"</dt><dd>"{@earned.days}"</dd></div>
   </dl>

@@ -10,7 +10,7 @@ pub view ShearersTable(lines: List<PayLine>) {
     data_table.column("name", "Shearer"),
     data_table.column("earned.days", "Days"),
     data_table.column("earned.shorn.sheep", "Sheep"),
-    data_table.column("earned.pay", "Pay", cell_class: "card-top"),
+    data_table.column("earned.pay.dollars", "Pay", cell_class: "card-top"),
   ]
 
   live table = data_table.table(
@@ -27,7 +27,7 @@ pub view ShearersTable(lines: List<PayLine>) {
       view cell(row, field) {
         match field {
           "earned.shorn.sheep" => <Sheep sum={row.earned.shorn}/>
-          "earned.pay" => <Pay earned={row.earned}/>
+          "earned.pay.dollars" => <Pay amount={row.earned.pay}/>
           else => "{@table.cell_text(row, field)}"
         }
       }
@@ -57,7 +57,7 @@ pub view CountsTable(lines: List<PayLine>, shows_shearer: Bool) {
           "date" => "{locale.date(line.date)}"
           "shorn.sheep" => <Sheep sum={line.shorn}/>
           "rate" => "{dollars(line.rate)}"
-          "pay" => <Pay earned={earnings_of([copy line])}/>
+          "pay" => <Pay amount={earnings_of([copy line]).pay}/>
           else => "{@table.cell_text(line, field)}"
         }
       }
