@@ -10,6 +10,7 @@ import server/members { Members }
 import server/private_rows
 import server/private_rows { Private }
 import server/saved_state
+import server/saved_state { Tx }
 import server/store
 import ../share/checking { adds_up_by_itself }
 import ../share/rates { Kind, Rates }
@@ -176,6 +177,16 @@ pub type State {
 }
 
 pub State is store.Tables
+
+pub fn State.is_open(self, day_id: Str) -> Bool { @days.get(day_id)?.acceptance is none }
+
+fn State.is_shearer(self, day_id: Str, user_id: Str) -> Bool {
+  @days.get(day_id) is some(day) and day.shearers.has(user_id)
+}
+
+fn State.is_farmer(self, day_id: Str, user_id: Str) -> Bool {
+  @days.get(day_id) is some(day) and day.farmer_id == user_id
+}
 
 // Whether they're the farmer or a shearer of any day.
 pub fn State.is_on_a_sheet(self, id: Str) -> Bool { @days.count_by(it => it.person, id) > 0 }
