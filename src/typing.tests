@@ -162,7 +162,7 @@ fn toggle(monday: Shed, shed: Shed, change: Change, is_made: Bool, is_tally: Boo
   }
 }
 
-fn box_at(number: Box) -> Text { css(".boxes > div:nth-of-type({number + 1}) input") }
+fn box_at(number: Box) -> Text { css(".figures > div:nth-of-type({number + 1}) input") }
 
 // A figure is saved just when all that's in its form was typed for the form as it is now.
 fn type_and_leave(is_tally: Bool, steps: [Step]) {

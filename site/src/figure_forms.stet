@@ -1,17 +1,15 @@
 // The forms in which a shearer hands in their tally, and the farmer the size of each mob.
 import editing { Draft }
 import widgets/toasts
-import ../../share/sheet { Count, Line, sum_of }
+import ../../share/sheet { Line, sum_of }
 import ../../src/days { ShownDay }
 import ../../src/figures
 import ./marks { Sheep }
-import ./typing
-import ./typing { Boxes, Stamp }
+import ./typing { FigureField, typing_guard }
 
 pub view TallyForm(day: ShownDay) {
   var draft = Draft.of(day.own_tally)
-  live stamp = typing.stamp_of(day.own_tally.counts, total: day.own_tally.total)
-  var is_overlooked = false
+  live guard = typing_guard("tally", day.own_tally.counts, total: day.own_tally.total)
   live typed = @draft.counts.sum(line => Int(line.sheep.value() else 0))
   live own_row = Line.shearer(day.viewer_id)
   live worked_out = day.board.cells_in(@own_row).filter(cell => cell.figure is :worked_out(_))
@@ -23,8 +21,7 @@ pub view TallyForm(day: ShownDay) {
     edits={edit @draft}
     key={day.id}
     on.submit={
-      if @is_overlooked { typing.stop_once(edit @is_overlooked) }
-      typing.check_retyped(@draft.value() != day.own_tally)
+      @guard.check_press(is_changed: @draft.value() != day.own_tally)
       await Server.figures.hand_in(day.id, form)
       toasts.show("Your tally is on the sheet.", kind: :success)
     }
@@ -33,24 +30,18 @@ pub view TallyForm(day: ShownDay) {
       <h2>"Your tally"</h2>
       <p>"Leave a count blank if you've lost it. Put 0 if you shore none of that mob."</p>
     </hgroup>
-    <Boxes form_id="tally" stamp={@stamp} is_overlooked={edit @is_overlooked}>
-      for i, line in @draft.counts {
-        mob_id = line.mob_id.text()
-        <FigureField
-          label={mob_name(day, mob_id)}
-          stamp={@stamp}
-          sheep={edit @draft.counts[i].sheep}
-        >
-          if @worked_out.first_where(cell => cell.mob_id == mob_id) is some(cell) {
-            <small class="found">"Worked out as " <Sheep sum={sum_of([copy cell])}/></small>
-          }
-        </FigureField>
-      }
-      <div class="day-total">
-        <FigureField label="Your total for the day" stamp={@stamp} sheep={edit @draft.total}/>
-        <small class="muted">"The counts you've typed come to {@typed.with_commas()}."</small>
-      </div>
-    </Boxes>
+    for i, line in @draft.counts {
+      mob_id = line.mob_id.text()
+      <FigureField label={mob_name(day, mob_id)} guard={@guard} sheep={edit @draft.counts[i].sheep}>
+        if @worked_out.first_where(cell => cell.mob_id == mob_id) is some(cell) {
+          <small class="found">"Worked out as " <Sheep sum={sum_of([copy cell])}/></small>
+        }
+      </FigureField>
+    }
+    <div class="day-total">
+      <FigureField label="Your total for the day" guard={@guard} sheep={edit @draft.total}/>
+      <small class="muted">"The counts you've typed come to {@typed.with_commas()}."</small>
+    </div>
     if day.board.obstacles().conflict_in(@own_row) is not none {
       <p class="alert danger">
         "The tally that you handed in doesn't add up. The sheet shows why."
@@ -62,8 +53,7 @@ pub view TallyForm(day: ShownDay) {
 
 pub view SizesForm(day: ShownDay) {
   var draft = Draft.of(day.sizes)
-  live stamp = typing.stamp_of(day.sizes)
-  var is_overlooked = false
+  live guard = typing_guard("sizes", day.sizes)
   live obstacles = day.board.obstacles()
   live carried_on = day.mobs.filter(mob => mob.is_carried_on).map(mob => copy mob.id)
   live linked = day.sizes.filter(line => not line.linked.is_empty()).map(line => copy line.mob_id)
@@ -84,8 +74,7 @@ pub view SizesForm(day: ShownDay) {
     edits={edit @draft}
     key={day.id}
     on.submit={
-      if @is_overlooked { typing.stop_once(edit @is_overlooked) }
-      typing.check_retyped(@draft.value() != day.sizes)
+      @guard.check_press(is_changed: @draft.value() != day.sizes)
       await Server.figures.set_sizes(day.id, form)
       toasts.show("Your mob sizes are on the sheet.", kind: :success)
     }
@@ -101,46 +90,24 @@ pub view SizesForm(day: ShownDay) {
         }
       </p>
     </hgroup>
-    <Boxes form_id="sizes" stamp={@stamp} is_overlooked={edit @is_overlooked}>
-      for i, line in @draft {
-        mob_id = line.mob_id.text()
-        if @carried_on.has(mob_id) {
-          <p class="muted">
-            "{mob_name(day, mob_id)} carries on, so it takes no size on this day."
-          </p>
-          continue
-        }
-
-        <FigureField label={mob_name(day, mob_id)} stamp={@stamp} sheep={edit @draft[i].sheep}>
-          if @linked.has(mob_id) {
-            <small class="muted">"The whole mob, over all of its days."</small>
-          }
-          if @obstacles.conflict_in(:mob(mob_id)) is not none {
-            <small class="danger">"The shearers' counts don't add up to this."</small>
-          }
-        </FigureField>
+    for i, line in @draft {
+      mob_id = line.mob_id.text()
+      if @carried_on.has(mob_id) {
+        <p class="muted">"{mob_name(day, mob_id)} carries on, so it takes no size on this day."</p>
+        continue
       }
-    </Boxes>
+
+      <FigureField label={mob_name(day, mob_id)} guard={@guard} sheep={edit @draft[i].sheep}>
+        if @linked.has(mob_id) {
+          <small class="muted">"The whole mob, over all of its days."</small>
+        }
+        if @obstacles.conflict_in(:mob(mob_id)) is not none {
+          <small class="danger">"The shearers' counts don't add up to this."</small>
+        }
+      </FigureField>
+    }
     if @carried_on.size < day.mobs.size { <button class="primary">"Save sizes"</button> }
   </form>
-}
-
-// The page only puts text back in a field with the name that it was first typed under, and
-// otherwise quotes it in a notice. A `key` wouldn't do, since changing one takes the focus away.
-view FigureField(label: Str, stamp: Stamp, edit sheep: Draft<Count?>, children: view()) {
-  <div>
-    <label class="figure-field">
-      <span>{label}</span>
-      <input
-        name="figure-{stamp}"
-        inputmode="numeric"
-        autocomplete="off"
-        placeholder="?"
-        value={edit @sheep}
-      />
-    </label>
-    children()
-  </div>
 }
 
 // A draft can have a line for a mob that has only just been removed.
