@@ -15,7 +15,7 @@ import ./history
 import ./history { Note }
 import ./owed { is_days_pay, makes_up_pay }
 import ./pay
-import ./revisions { revision_of }
+import ./revisions { is_later_or_same, revision_of }
 import ./roles { Role }
 import ./saved_figures { opened }
 import ./shares
@@ -89,6 +89,11 @@ export mutation accept(_: Staff, edit db: State, edit tx: Tx, seen: Seen<Version
       })
   }
 
+  // No day changes without getting a new revision.
+  claim if succeeds {
+    every any_id: Text { is_later_or_same(old db, db, any_id) }
+  }
+
   // A reopened day's new entry lists what takes each shearer from their earlier pay to their new.
   claim if succeeds
       and (old db).is_valid()
@@ -115,6 +120,7 @@ export mutation accept(_: Staff, edit db: State, edit tx: Tx, seen: Seen<Version
   entry_id = history.record(edit db, edit tx, day_id, "accepted the day")
   save_comparison(edit db.comparisons, (day_id, entry_id), comparison)
   prove revision_of(db, day_id) > revision_of(old db, day_id)
+  prove tx.role >= Role.boss.rank()
 }
 
 // Returns none if the day has never been accepted.
@@ -177,6 +183,11 @@ fn check_fit(db: State, boss: Viewer) {
 export mutation reopen(_: Staff, edit db: State, edit tx: Tx, seen: Seen<Version>, reason: Note) {
   spec id = seen.value.day_id
   claim if succeeds { seen.value.is_present(old db) }
+
+  // No day changes without getting a new revision.
+  claim if succeeds {
+    every any_id: Text { is_later_or_same(old db, db, any_id) }
+  }
 
   // What's kept is what the day paid while it was accepted.
   claim if succeeds and (old db).is_valid() {
