@@ -40,8 +40,29 @@ fn entry_by(author_id: Str, day_id: Str = "day") -> Private<Entry> {
   Private(day_id, Entry { at: Moment.epoch(), author_id, action: "did something", details: [] })
 }
 
-// Returns the name of the rule that stops `user_id` from making this edit, or none. Mere has a
-// count for the ewes, and Fay has entered how many lambs there are.
+// Returns the name of the rule that stops this edit, or none. By default it's made by Fay, who is a
+// boss too, and adds the entry "latest" to each day's history.
+fn broken_from(
+  before: State,
+  user_id: Str = "fay",
+  role: Role = :boss,
+  is_logged: Bool = true,
+  make_edit: fn(edit State),
+) -> Text? {
+  var after = copy before, tx = saved_state.fake_tx(user_id, Moment.epoch(), role.rank())
+  make_edit(edit after)
+  if is_logged {
+    for id in after.days.all().keys() {
+      after.history.insert((id, "latest"), entry_by(user_id, day_id: id))
+    }
+  }
+
+  saved_state.run_rules(before, after, edit tx)
+  tx.broken_rule.map(broken => "{broken.text()}")
+}
+
+// The same on one day, where Mere has a count for the ewes, and Fay has entered how many lambs
+// there are. Only "boss" is a boss.
 fn broken_rule(
   user_id: Str,
   is_logged: Bool = true,
@@ -57,11 +78,7 @@ fn broken_rule(
   before.sizes.insert(("day", "lambs"), Private("day", Count(140)))
   before.history.insert(("day", "1"), entry_by("boss"))
   role: Role = if user_id == "boss" { :boss } else { :shearer }
-  var after = copy before, tx = saved_state.fake_tx(user_id, Moment.epoch(), role.rank())
-  make_edit(edit after)
-  if is_logged { after.history.insert(("day", "9"), entry_by(user_id)) }
-  saved_state.run_rules(before, after, edit tx)
-  tx.broken_rule.map(broken => "{broken.text()}")
+  broken_from(before, user_id: user_id, role: role, is_logged: is_logged, make_edit)
 }
 
 test "only a boss can set someone else's name" {
@@ -85,15 +102,14 @@ fn name_people(edit db: State, id: Str, name: Str) {
 
 test "someone whose name is taken can't go on a sheet, but one who is on it already can stay" {
   other_tom = each("sam", "mere")
-  var before = State {}, tx = saved_state.fake_tx("boss", Moment.epoch(), Role.boss.rank())
+  var before = State {}
   before.days.insert("day", glenorchy())
   name_people(edit before, other_tom, "Tom")
-  var after = copy before
-  after.names.put("tom", "TOM")
-  after.days.put("day", Day { ..glenorchy(), shearers: ["mere", "tom", "sam"] })
-  after.history.insert(("day", "1"), entry_by("boss"))
-  saved_state.run_rules(before, after, edit tx)
-  broken = tx.broken_rule.map(it => "{it.text()}")
+  broken = broken_from(before, user_id: "boss", db => {
+    db.names.put("tom", "TOM")
+    db.days.put("day", Day { ..glenorchy(), shearers: ["mere", "tom", "sam"] })
+  })
+
   expect if other_tom == "sam" {
     broken == "nobody takes a name that's taken"
   } else {
@@ -162,16 +178,14 @@ test "a day total puts each of its own day's mobs in a tally, even a new one and
   before.mobs.insert(("day", "ewes"), Mob { name: "Ewes", kind: :sheep })
   day_id = each("day", "another day")
   before.cards.insert((day_id, "mere"), Private(day_id, Card { total: Count(each(0, 200)) }))
-  var after = copy before, tx = saved_state.fake_tx("fay", Moment.epoch(), Role.farmer.rank())
-  if each(true, false) {
-    after.mobs.put(("day", each("ewes", "new")), Mob { name: "Lambs", kind: :lambs })
-  } else {
-    after.mobs.remove(("day", "ewes"))
-  }
+  broken = broken_from(before, role: :farmer, db => {
+    if each(true, false) {
+      db.mobs.put(("day", each("ewes", "new")), Mob { name: "Lambs", kind: :lambs })
+    } else {
+      db.mobs.remove(("day", "ewes"))
+    }
+  })
 
-  after.history.insert(("day", "1"), entry_by("fay"))
-  saved_state.run_rules(before, after, edit tx)
-  broken = tx.broken_rule.map(it => "{it.text()}")
   expect if day_id == "day" {
     broken == "only a boss can change a mob that's in a tally"
   } else {
@@ -252,11 +266,8 @@ test "a day isn't accepted with counts against a day total or a mob size of 0" {
   before.mobs.insert(("day", "ewes"), Mob { name: "Ewes", kind: :sheep })
   before.cards.insert(("day", "mere"), Private("day", card))
   before.sizes.insert(("day", "ewes"), Private("day", size))
-  var after = copy before, tx = saved_state.fake_tx("boss", Moment.epoch(), Role.boss.rank())
-  after.days.put("day", Day { ..accepted(), shearers: ["mere"] })
-  after.history.insert(("day", "1"), entry_by("boss"))
-  saved_state.run_rules(before, after, edit tx)
-  broken = tx.broken_rule.map(it => "{it.text()}")
+  only_mere = Day { ..accepted(), shearers: ["mere"] }
+  broken = broken_from(before, user_id: "boss", db => db.days.put("day", only_mere))
   expect if total == size {
     broken is none
   } else {
@@ -265,7 +276,7 @@ test "a day isn't accepted with counts against a day total or a mob size of 0" {
 }
 
 test "a day that's deleted leaves no rows behind" {
-  var before = State {}, tx = saved_state.fake_tx("boss", Moment.epoch(), Role.boss.rank())
+  var before = State {}
   before.days.insert("day", glenorchy())
   match each("mob", "comparison", "earlier pay") {
     "comparison" => before.comparisons.insert(("day", "1"), no_change("day"))
@@ -273,10 +284,7 @@ test "a day that's deleted leaves no rows behind" {
     else => before.earlier_pay.insert("day", wages_for("day"))
   }
 
-  var after = copy before
-  after.days.remove("day")
-  saved_state.run_rules(before, after, edit tx)
-  expect tx.broken_rule.map(broken => "{broken.text()}")
+  expect broken_from(before, user_id: "boss", db => db.days.remove("day"))
     == "a day that's deleted leaves no rows behind"
 }
 
@@ -294,7 +302,6 @@ test "every day has its rates" {
   has_rates = each(true, false)
   broken = broken_rule("boss", db => {
     db.days.put("new", Day { ..glenorchy(), farm: "Kinloch" })
-    db.history.put(("new", "1"), entry_by("boss", day_id: "new"))
     if has_rates { db.terms.put("new", terms_for("new")) }
   })
 
@@ -331,15 +338,6 @@ fn linked_state() -> State {
   }
 
   db
-}
-
-// Returns the name of the rule that stops Fay, who is a boss too, from making this edit, or none.
-fn broken_from(before: State, make_edit: fn(edit State)) -> Text? {
-  var after = copy before, tx = saved_state.fake_tx("fay", Moment.epoch(), Role.boss.rank())
-  make_edit(edit after)
-  for id in after.days.all().keys() { after.history.insert((id, "1"), entry_by("fay", day_id: id)) }
-  saved_state.run_rules(before, after, edit tx)
-  tx.broken_rule.map(broken => "{broken.text()}")
 }
 
 test "no link is made or undone while its mob has a size" {
@@ -500,8 +498,7 @@ test "an entry's amounts never change" {
   before.comparisons.insert(("mon", "a"), no_change("mon"))
   unknown = Private("mon", Comparison.earlier_unknown)
 
-  // `broken_from` adds the entry "1".
-  expect broken_from(before, db => db.comparisons.put(("mon", "1"), unknown)) is none
+  expect broken_from(before, db => db.comparisons.put(("mon", "latest"), unknown)) is none
   expect broken_from(before, db => db.comparisons.remove(("mon", "a"))) == rule
   for id in ["a", "b", "no entry"] {
     expect broken_from(before, db => db.comparisons.put(("mon", id), unknown)) == rule
