@@ -5,16 +5,11 @@ import server/scenarios { becomes_true, kill, start, wait }
 import ../share/rates { Rates }
 import ./history { latest }
 import ./main { play }
-import ./mobs
 import ./setup { Setup }
 import ./shed { march, open_shed, settled_shed, Shed, shed_with_mobs }
 import ./days
 
 with scenarios
-
-fn reopening(shed: Shed) -> ExportCall<()> {
-  Server.acceptance.reopen(Seen.of(shed.day().version), "Tom found his notebook.")
-}
 
 test "a blank, a negative result or a conflict blocks acceptance" {
   play(() => {
@@ -65,7 +60,7 @@ test "only a boss accepts or reopens a day" {
 
     shed.accept()
     for person in [copy shed.fay, copy shed.mere] {
-      expect person.send(reopening(shed)) fails e and e.kind is :forbidden
+      expect person.send(shed.reopening()) fails e and e.kind is :forbidden
     }
   })
 }
@@ -81,13 +76,10 @@ test "nothing on an accepted day changes, even after a restart, until it's reope
     expect shed.enter(fay: "210 140") fails e and e.message == locked
     expect shed.add_mob("Rams") fails e and e.message == locked
     expect shed.set_up(Setup { ..shed.setup, farm: "Kinloch" }) fails e and e.message == locked
-    ewes = copy shed.day().mobs[0]
-    change = Edit.of(ewes.details, mobs.Details { name: "Rams", kind: :rams })
-    expect shed.boss.send(Server.mobs.update(shed.day_id, ewes.id, change)) fails e
-      and e.message == locked
+    expect shed.edit_mob(shed.boss, 0, "Rams", :rams) fails e and e.message == locked
 
     shed.tom.send(Server.history.add_note(shed.day_id, "I've found my notebook."))
-    shed.boss.send(reopening(shed))
+    shed.boss.send(shed.reopening("Tom found his notebook."))
     expect latest(shed, 1) == ["Crew boss reopened the day; Tom found his notebook."]
     shed.enter(tom: "90 60 150")
     expect shed.day().status is :ready
@@ -99,7 +91,7 @@ test "an acceptance that arrives late doesn't undo a reopening" {
     shed = settled_shed()
     late = shed.accepting()
     shed.accept()
-    shed.boss.send(reopening(shed))
+    shed.reopen()
     expect shed.boss.send(late) fails e and e.code == "changed_elsewhere"
   })
 }
@@ -114,11 +106,7 @@ test "whatever has changed on a day since the boss saw it, they have to look aga
       :count => shed.enter(tom: "91 ? 150")
       :size => shed.enter(fay: "211 ?")
       :rate => shed.set_up(Setup { ..shed.setup, rates: Rates { ..shed.setup.rates, lambs: 2.16 } })
-      :kind => {
-        ewes = copy shed.day().mobs[0]
-        change = Edit.of(ewes.details, mobs.Details { ..ewes.details, kind: :rams })
-        _ = shed.boss.send(Server.mobs.update(shed.day_id, ewes.id, change))
-      }
+      :kind => shed.edit_mob(shed.boss, 0, "Ewes", :rams)
       :note => shed.tom.send(Server.history.add_note(shed.day_id, "Wait, I'm recounting."))
       :count_and_back => {
         shed.enter(tom: "91 ? 150")
@@ -135,8 +123,8 @@ test "a reopening that arrives late doesn't undo a newer acceptance" {
   play(() => {
     shed = settled_shed()
     shed.accept()
-    late = reopening(shed)
-    shed.boss.send(reopening(shed))
+    late = shed.reopening()
+    shed.reopen()
     shed.accept()
     expect shed.boss.send(late) fails e and e.code == "changed_elsewhere"
   })
@@ -238,7 +226,7 @@ test "a boss who accepts a day that was reopened under them isn't asked to reope
     shed.accept()
     office = shed.boss.open_tab(shed.path())
     office.click("Reopen…")
-    shed.boss.send(reopening(shed))
+    shed.reopen()
     expect becomes_true(15s, () => office.is_visible("Accept the day"))
     office.click("Accept the day")
     office.click("Accept")
@@ -259,7 +247,7 @@ test "a question that no longer applies goes away, and stays away when it applie
     office.click(button)
     expect office.count(css("dialog[open]")) == 1
 
-    if button == "Reopen…" { shed.boss.send(reopening(shed)) } else { shed.enter(mere: "9 9 9") }
+    if button == "Reopen…" { shed.reopen() } else { shed.enter(mere: "9 9 9") }
     expect becomes_true(15s, () => office.count(css("dialog[open]")) == 0)
     match button {
       "Accept the day" => shed.enter(mere: "? ? 200")

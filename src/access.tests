@@ -3,7 +3,6 @@ import server/access_test { Customer }
 import server/scenarios { anonymous, Reply, TestClient }
 import server/two_worlds
 import ../share/rates { Rates }
-import ./acceptance
 import ./account { joined }
 import ./main { play }
 import ./mobs
@@ -110,8 +109,7 @@ test "a shearer can't tell anything about a linked day that they aren't on, but 
       owner: monday.boss,
       outsiders: [monday.tom],
       () => {
-        monday.enter(mere: "200 ?")
-        _ = monday.hemis().send(monday.tally_call(monday.hemis(), "180 ?"))
+        monday.enter(mere: "200 ?", hemi: "180 ?")
         monday.accept()
         monday.reopen()
         monday.boss.post_call(monday.accepting())
@@ -143,20 +141,17 @@ fn try_hard_calls(shed: Shed, outsider: TestClient) {
   _ = outsider.post_call(Server.mobs.remove(shed.day_id, Seen.of(shed.day().mobs[0])))
   _ = outsider.post_call(shed.sizes_call("210 140"))
   _ = outsider.post_call(shed.accepting())
-  mob = copy shed.day().mobs[0]
-  unlinking = Edit.of(mob.details, mobs.Details { ..mob.details, carries_on: none })
-  _ = outsider.post_call(Server.mobs.update(shed.day_id, mob.id, unlinking))
-  _ = outsider.post_call(Server.acceptance.reopen(Seen.of(shed.day().version), "To look"))
+  unlinked = mobs.Details { ..shed.day().mobs[0].details, carries_on: none }
+  _ = outsider.post_call(shed.editing_mob(0, unlinked))
+  _ = outsider.post_call(shed.reopening())
 }
 
 // This is called for each of two farms, on one server.
 fn set_up_users(name: Str) -> Customer {
   (shed, signed_out) = (open_shed("-{name}"), joined("old-{name}"))
   expect signed_out.post("/_calls/sign_out", "").status() == 204
-  (ewes, _) = (shed.add_mob("{name} ewes"), shed.add_mob("{name} spares"))
-  details = shed.day().mobs[0].details
-  renamed = mobs.Details { ..details, name: "{name} old ewes" }
-  _ = shed.fay.send(Server.mobs.update(shed.day_id, ewes, Edit.of(details, renamed)))
+  _ = (shed.add_mob("{name} ewes"), shed.add_mob("{name} spares"))
+  shed.edit_mob(shed.fay, 0, "{name} old ewes", :sheep)
   shed.fay.send(Server.mobs.remove(shed.day_id, Seen.of(shed.day().mobs[1])))
   _ = (shed.add_mob("{name} lambs", :lambs), shed.add_mob("{name} rams", :rams))
   shed.edit_mob(shed.fay, 1, "{name} late lambs", :lambs)
@@ -169,15 +164,14 @@ fn set_up_users(name: Str) -> Customer {
   next = shed.another_day(Setup { ..shed.setup, farm: "{name} flats" })
   (_, last) =
     (next.add_mob("{name} wethers"), next.another_day(Setup { ..next.setup, date: march(2) }))
-  (strays, rest) = (next.add_mob("{name} strays"), last.add_mob("{name} stragglers"))
-  unlinked = last.day().mobs[0].details
-  change = Edit.of(unlinked, mobs.Details { ..unlinked, carries_on: strays })
+  (strays, _) = (next.add_mob("{name} strays"), last.add_mob("{name} stragglers"))
+  linking = last.editing_mob(0, mobs.Details { ..last.day().mobs[0].details, carries_on: strays })
 
   // These only work once, so they come last, and the others get to try them first.
   (sizing, tallying) = (shed.sizes_call("210 0 0"), shed.tally_call(shed.mere, "120 0 0 120"))
   (accepting, carrying_on) = (paid.accepting(), last.carrying_on(next))
   _ = (shed.fay.send(sizing), shed.mere.send(tallying))
-  _ = (shed.fay.send(carrying_on), shed.fay.send(Server.mobs.update(last.day_id, rest, change)))
+  _ = (shed.fay.send(carrying_on), shed.fay.send(linking))
   shed.boss.send(accepting)
 
   (boss, tom_id) = (copy shed.boss, shed.setup.shearers[1])

@@ -88,10 +88,9 @@ test "a mob can't be removed until its figures are cleared, and only the boss ed
         and e.message == "That mob has figures. Whoever entered them has to clear them first."
     }
 
-    change = Edit.of(listed[0].details, mobs.Details { name: "Ewes", kind: :lambs })
-    expect shed.fay.send(Server.mobs.update(shed.day_id, listed[0].id, change)) fails e
+    expect shed.edit_mob(shed.fay, 0, "Ewes", :lambs) fails e
       and e.message.contains("only the crew boss can change it now")
-    _ = shed.boss.send(Server.mobs.update(shed.day_id, listed[0].id, change))
+    shed.edit_mob(shed.boss, 0, "Ewes", :lambs)
 
     shed.enter(mere: "? ? ?", fay: "? ?")
     for mob in shed.day().mobs { shed.fay.send(Server.mobs.remove(shed.day_id, Seen.of(mob))) }
@@ -104,8 +103,7 @@ test "a count of 0 keeps the farmer from editing or removing its mob, like any o
     shed.enter(mere: "0 ? ?")
     listed = shed.fay.send(Server.days.one(shed.day_id)).mobs
     expect listed.map(mob => (mob.may_edit, mob.has_figures)) == [(false, true), (true, false)]
-    change = Edit.of(listed[0].details, mobs.Details { name: "Ewes", kind: :lambs })
-    expect shed.fay.send(Server.mobs.update(shed.day_id, listed[0].id, change)) fails e
+    expect shed.edit_mob(shed.fay, 0, "Ewes", :lambs) fails e
       and e.message.contains("only the crew boss can change it now")
     expect shed.fay.send(Server.mobs.remove(shed.day_id, Seen.of(listed[0]))) fails e
       and e.message == "That mob has figures. Whoever entered them has to clear them first."
@@ -148,7 +146,7 @@ test "a boss who takes a stand hands in their own tally, and nobody else's" {
     shed = shed_with_mobs()
     boss_id = shed.boss.send(Server.days.one(shed.day_id)).viewer_id
     shed.set_up(Setup { ..shed.setup, shearers: shed.setup.shearers + [boss_id] })
-    _ = shed.boss.send(shed.tally_call(shed.boss, "30 ? 45"))
+    shed.hand_in(shed.boss, "30 ? 45")
     expect sheet.counts_of(shed.day().board.working.sheet.cells) == "? ? ? ? 30 15*"
   })
 }

@@ -37,7 +37,7 @@ test "a shearer is sent no date, address or name from a day that they weren't on
     expect card(tuesday, tuesday.tom) == ["Ewes", ended, hidden]
     for (person, own, other, name) in [
       (copy tuesday.tom, copy tuesday, copy monday, "Hemi"),
-      (monday.hemis(), copy monday, copy tuesday, "Tom"),
+      (monday.other("hemi"), copy monday, copy tuesday, "Tom"),
     ] {
       sent = [
         person.post_call(Server.days.one(own.day_id)),
@@ -86,10 +86,10 @@ test "each open day says what the size is waiting for, and lists no sheep for an
     tuesday.enter(fay: "670")
     waiting = "That size is waiting for the mob's other days to be accepted."
     going_on = "It carries on after this day. The whole mob is 670 sheep."
-    expect card(monday, monday.hemis()) == ["Ewes", "{going_on} {waiting}", hidden]
+    expect card(monday, monday.other("hemi")) == ["Ewes", "{going_on} {waiting}", hidden]
     expect card(tuesday, tuesday.tom) == ["Ewes", "{ended} {waiting}", hidden]
     tuesday.accept()
-    expect card(monday, monday.hemis()) == ["Ewes", going_on, hidden]
+    expect card(monday, monday.other("hemi")) == ["Ewes", going_on, hidden]
   })
 }
 

@@ -84,12 +84,10 @@ test "a mob that isn't fit to carry on isn't offered, and asking for it is refus
 
     expect not tuesday.day().earlier_mobs.any(it => it.id == id)
     details = mobs.Details { name: "Ewes", kind: :sheep, carries_on: id }
-    change = Edit.of(tuesday.day().mobs[0].details, details)
     for editor in [copy tuesday.fay, copy tuesday.boss] {
       expect editor.send(Server.mobs.add(tuesday.day_id, details)) fails e
         and e.message == not_offered
-      expect editor.send(Server.mobs.update(tuesday.day_id, spare, change)) fails e
-        and e.message == not_offered
+      expect editor.send(tuesday.editing_mob(0, details)) fails e and e.message == not_offered
     }
   })
 }

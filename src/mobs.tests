@@ -17,7 +17,7 @@ fn adding(shed: Shed, name: Str, kind: Kind) -> ExportCall<Text> {
 test "the farmer and the boss list the mobs, and a shearer can't" {
   play(() => {
     shed = open_shed()
-    ewes = shed.add_mob("Ewes")
+    _ = shed.add_mob("Ewes")
     _ = shed.boss.send(Server.mobs.add(shed.day_id, Details { name: "Rams", kind: :rams }))
     listed = shed.mere.send(Server.days.one(shed.day_id)).mobs
     expect listed.map(mob => copy mob.details.name) == ["Ewes", "Rams"]
@@ -25,8 +25,7 @@ test "the farmer and the boss list the mobs, and a shearer can't" {
     lambs = Details { name: "Lambs", kind: :lambs }
     expect shed.mere.send(Server.mobs.add(shed.day_id, lambs)) fails e
       and e.message == "Only the farmer or the crew boss can change the mobs."
-    renaming = Server.mobs.update(shed.day_id, ewes, Edit.of(listed[0].details, lambs))
-    expect shed.mere.send(renaming) fails e and e.kind is :forbidden
+    expect shed.edit_mob(shed.mere, 0, "Lambs", :lambs) fails e and e.kind is :forbidden
     expect shed.mere.send(Server.mobs.remove(shed.day_id, Seen.of(listed[0]))) fails e
       and e.kind is :forbidden
   })
@@ -69,9 +68,9 @@ test "however the farmer goes about changing a mob, a sheet that was settled pay
     // A spare mob leaves two blanks in each day total, so nothing is worked out for a while.
     for has_spare in [false, true] {
       if has_spare { _ = shed.boss.send(adding(shed, "Spare", :sheep)) }
-      for mob in shed.day().mobs[..2] {
-        change = Edit.of(mob.details, Details { name: "Not {mob.details.name}", kind: :rams })
-        _ = shed.fay.post_call(Server.mobs.update(shed.day_id, mob.id, change))
+      for at, mob in shed.day().mobs[..2] {
+        changed = Details { name: "Not {mob.details.name}", kind: :rams }
+        _ = shed.fay.post_call(shed.editing_mob(at, changed))
         _ = shed.fay.post_call(Server.mobs.remove(shed.day_id, Seen.of(mob)))
       }
     }

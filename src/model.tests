@@ -6,7 +6,6 @@ import server/scenarios { kill, start, TestClient }
 import ../share/earnings { by_shearer }
 import ../share/rates { Kind, Rates }
 import ../share/sheet
-import ./acceptance
 import ./history
 import ./main { play }
 import ./mobs
@@ -161,14 +160,10 @@ fn Paper.try_step(edit self, step: Step) -> Bool {
 
 fn send_step(shed: Shed, step: Step) {
   match step {
-    :hand_in(0, ewes, lambs, total) => shed.enter(mere: written([ewes, lambs, total]))
+    :hand_in(0, ewes, lambs, total) => shed.enter(thomas: written([ewes, lambs, total]))
     :hand_in(_, ewes, lambs, total) => shed.enter(tom: written([ewes, lambs, total]))
     :size_mobs(ewes, lambs) => shed.enter(fay: written([ewes, lambs]))
-    :set_kind(at, kind) => {
-      mob = copy shed.day().mobs[at]
-      change = Edit.of(mob.details, mobs.Details { ..mob.details, kind })
-      _ = shed.fay.send(Server.mobs.update(shed.day_id, mob.id, change))
-    }
+    :set_kind(at, kind) => shed.edit_mob(shed.fay, at, shed.day().mobs[at].details.name, kind)
     :add_spare_mob(is_by_boss) => {
       adder = if is_by_boss { shed.boss } else { shed.fay }
       _ = adder.send(Server.mobs.add(shed.day_id, mobs.Details { name: "Spare", kind: :lambs }))
@@ -184,7 +179,7 @@ fn send_step(shed: Shed, step: Step) {
       })
     }
     :accept => shed.accept()
-    :reopen => shed.boss.send(Server.acceptance.reopen(Seen.of(shed.day().version), "A recount"))
+    :reopen => shed.reopen()
     :crash => {
       kill()
       start([])
@@ -209,7 +204,7 @@ fn listed_for(shed: Shed, reader: TestClient) -> List<List<Listed>> {
 fn compare_changes(shed: Shed, paper: Paper) {
   crews = listed_for(shed, shed.boss)
   expect crews == paper.listed_for([0, 1])
-  expect listed_for(shed, shed.mere) == paper.listed_for([0])
+  expect listed_for(shed, shed.other("thomas")) == paper.listed_for([0])
   expect listed_for(shed, shed.tom) == paper.listed_for([1])
   expect listed_for(shed, shed.fay).is_empty()
   if not paper.is_accepted { return }
@@ -243,7 +238,7 @@ fn compare(steps: [(Two, Step)]) {
     }
 
     crew = by_shearer(first.boss.send(Server.pay.statement(none, none)).lines)
-    for i, shearer in [copy first.mere, copy first.tom] {
+    for i, shearer in [first.other("thomas"), copy first.tom] {
       owed = papers.sum(paper => paper.cents_for(i))
       own = shearer.send(Server.pay.statement(none, none)).lines
       expect own.sum(line => line.pay().units) == owed

@@ -3,7 +3,6 @@ import test_tabs { BrowserTab, css }
 import server/scenarios { wait }
 import server/scenarios
 import ../share/rates { Kind, Rates }
-import ./acceptance
 import ./main { play }
 import ./people
 import ./setup { Setup }
@@ -148,7 +147,7 @@ test "stepping from any period leaves out no day, and shows none twice" (
 test "two shearers who have the same name are paid apart" {
   play(() => {
     shed = shed_with_mobs().with_two_toms()
-    shed.enter(mere: "? ? 200", tom: "90 ? 150", fay: "210 ?")
+    shed.enter(thomas: "? ? 200", tom: "90 ? 150", fay: "210 ?")
     shed.accept()
     office = shed.boss.open_tab(shed.path())
     expect office.texts(css(".pay strong")) == ["$472.00*", "$354.00*"]
@@ -163,7 +162,7 @@ test "two shearers who have the same name are paid apart" {
 fn two_toms() -> Shed {
   shed = open_shed().with_two_toms()
   _ = shed.add_mob("Ewes")
-  shed.enter(mere: "100 ?", tom: "60 ?")
+  shed.enter(thomas: "100 ?", tom: "60 ?")
   shed.accept()
   shed
 }
@@ -194,11 +193,11 @@ test "a name is only pointed out on a statement that has both people, on whichev
     monday = two_toms()
     _ = monday.boss.send(Server.people.rename(monday.setup.shearers[1], Edit.of("Tom", "TOM")))
     wait(48h)
-    for i, tom in [copy monday.mere, copy monday.tom] {
+    for i, tom in [monday.other("thomas"), copy monday.tom] {
       alone = [copy monday.setup.shearers[i]]
       shed = monday.another_day(Setup { ..monday.setup, date: march(2 + i), shearers: alone })
       _ = (shed.add_mob("Ewes"), shed.add_mob("Rams", :rams))
-      _ = tom.send(shed.tally_call(tom, "10 5 ?"))
+      shed.hand_in(tom, "10 5 ?")
       shed.accept()
       expect tom.send(Server.pay.statement(none, none)).shared_names.is_empty()
     }
@@ -246,7 +245,7 @@ test "a day that's reopened leaves the statement, and is in it once when it's ac
   play(() => {
     shed = settled_shed()
     shed.accept()
-    shed.boss.send(Server.acceptance.reopen(Seen.of(shed.day().version), "A recount"))
+    shed.reopen()
     expect shed.tom.open_tab("/pay").is_visible("No days were accepted for these dates.")
     shed.accept()
     expect shed.tom.open_tab("/pay").texts(css(".stats dd")) == ["$354.00*", "150*", "1"]

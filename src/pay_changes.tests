@@ -112,14 +112,14 @@ test "a count that changes and comes back, or a star that goes, is no change in 
 
 test "someone who is added was on $0.00, and someone who is taken off comes last" {
   play(() => {
-    shed = reopened_shed(tom: "? ? ?", fay: "210 140")
-    (hemi, hemi_id) = invited("Hemi", :shearer)
+    var shed = reopened_shed(tom: "? ? ?", fay: "210 140")
+    hemi_id = shed.hire("Hemi")
     shed.set_up(Setup { ..shed.setup, shearers: [copy shed.setup.shearers[0], hemi_id] })
-    _ = hemi.send(shed.tally_call(hemi, "90 60 ?"))
+    shed.enter(hemi: "90 60 ?")
     shed.accept()
     hemis = "Hemi: $354.00, was $0.00 (+$354.00)"
     expect said(shed, shed.boss) == [hemis, "Tom: $0.00, was $354.00* (−$354.00*)"]
-    expect said(shed, hemi) == [hemis]
+    expect said(shed, shed.other("hemi")) == [hemis]
     expect shed.tom.send(Server.history.recent(shed.day_id, 1)) fails e and e.kind is :not_found
   })
 }
@@ -127,10 +127,10 @@ test "someone who is added was on $0.00, and someone who is taken off comes last
 test "a line follows a new name, and two shearers who shared one are kept apart" {
   play(() => {
     shed = shed_with_mobs().with_two_toms()
-    shed.enter(mere: "120 80 ?", tom: "90 60 ?")
+    shed.enter(thomas: "120 80 ?", tom: "90 60 ?")
     shed.accept()
     shed.reopen()
-    shed.enter(mere: "90 60 ?", tom: "120 80 ?")
+    shed.enter(thomas: "90 60 ?", tom: "120 80 ?")
     shed.accept()
     expect said(shed, shed.tom) == ["Tom: $472.00, was $354.00 (+$118.00)"]
     _ = shed.boss.send(Server.people.rename(shed.setup.shearers[1], Edit.of("Tom", "Tom B")))

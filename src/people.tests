@@ -284,7 +284,7 @@ test "People points out two Toms from earlier data until one is renamed" with sc
 test "two Toms from earlier data can go on working, and a third is refused" with scenarios {
   play(() => {
     shed = shed_with_mobs().with_two_toms()
-    shed.enter(mere: "100 0 100", tom: "60 0 60")
+    shed.enter(thomas: "100 0 100", tom: "60 0 60")
     id = shed.setup.shearers[each(0, 1)]
     for is_disabled in [true, false] { shed.boss.send(Server.people.set_disabled(id, is_disabled)) }
     for role in [Role.boss, Role.shearer] { shed.boss.send(Server.people.set_role(id, role)) }

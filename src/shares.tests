@@ -4,7 +4,6 @@ import test_tabs { BrowserTab, css }
 import server/scenarios { kill, start }
 import ../share/earnings { by_shearer }
 import ../share/rates { Rates }
-import ./acceptance
 import ./day_sheet { reasoning, row }
 import ./history
 import ./main { play }
@@ -348,7 +347,7 @@ test "a day that once had a share can still be deleted" {
 test "if one day is accepted just as the other is accepted or reopened, only one goes through" {
   play(() => {
     (monday, tuesday) = two_day_shed()
-    var mondays = Server.acceptance.reopen(Seen.of(monday.day().version), "A recount")
+    var mondays = monday.reopening()
     if each(true, false) {
       // Each day is fit by itself, but together they don't come to the size.
       monday.reopen()
@@ -464,7 +463,7 @@ test "the amount over a waiting size has a star if any count behind it was worke
       ("180 ?", "141 ?", "291 this day + 380 accepted days − 670 whole mob = 1 over"),
     )
     monday.reopen()
-    _ = monday.hemis().send(monday.tally_call(monday.hemis(), hemis))
+    monday.enter(hemi: hemis)
     monday.accept()
     tuesday.enter(tom: toms)
     (tab, over) = (tuesday.tom.open_tab(tuesday.path()), sum.cut_text("= ").1 else panic("no sum"))

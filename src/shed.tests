@@ -15,15 +15,20 @@ import ./mobs
 import ./people { id_of, invited }
 import ./setup { Setup }
 
-// Mere and Tom are shearing today at Glenorchy, which is Fay's farm.
+// Mere and Tom are shearing today at Glenorchy, which is Fay's farm. `others` has, by login, anyone
+// else who has joined this crew.
 pub data Shed {
   boss: TestClient,
   fay: TestClient,
   mere: TestClient,
   tom: TestClient,
-  hemi: TestClient? = none,
+  others: Map<Text, TestClient> = Map(),
   setup: Setup,
   day_id: Text,
+}
+
+pub fn Shed.other(self, login: Str) -> TestClient {
+  @others.get(login) else panic("{login} isn't in this crew")
 }
 
 // Every scene starts on the first of March.
@@ -52,13 +57,21 @@ pub fn Shed.another_day(self, setup: Setup) -> Shed {
   Shed { ..self, setup, day_id: @boss.send(Server.setup.create(setup)) }
 }
 
-// An earlier release has let in another Tom, from thomas@example.com, and he has Mere's stand.
+// An earlier release has let in "thomas", who is called Tom too. He shears in place of Mere.
 pub fn Shed.with_two_toms(self) -> Shed {
-  thomas = joined("thomas", called: "Tom")
+  var shed = copy self
+  shed.others["thomas"] = joined("thomas", called: "Tom")
   let_all_in_unchecked()
-  setup = Setup { ..@setup, shearers: [id_of(@boss, "thomas"), copy @setup.shearers[1]] }
-  @set_up(setup)
-  Shed { ..self, mere: thomas, setup }
+  shed.setup.shearers[0] = id_of(@boss, "thomas")
+  shed.set_up(shed.setup)
+  shed
+}
+
+// Invites another shearer, who isn't yet on the day. Returns their account's id.
+pub fn Shed.hire(edit self, name: Str) -> Text {
+  (shearer, id) = invited(name, :shearer)
+  @others[name.lower_ascii()] = shearer
+  id
 }
 
 pub fn Shed.path(self) -> Text { "/days/{@day_id}" }
@@ -72,11 +85,15 @@ pub fn Shed.add_mob(self, name: Str, kind: Kind = :sheep) -> Text {
   @fay.send(Server.mobs.add(@day_id, mobs.Details { name, kind }))
 }
 
-// `at` counts the mobs from 0.
-pub fn Shed.edit_mob(self, editor: TestClient, at: Int, name: Str, kind: Kind) {
+// The call that gives a mob these details. `at` counts the mobs from 0.
+pub fn Shed.editing_mob(self, at: Int, details: mobs.Details) -> ExportCall<mobs.Details> {
   mob = copy @day().mobs[at]
-  change = Edit.of(mob.details, mobs.Details { ..mob.details, name, kind })
-  _ = editor.send(Server.mobs.update(@day_id, mob.id, change))
+  Server.mobs.update(@day_id, mob.id, Edit.of(mob.details, details))
+}
+
+// This leaves any link as it is.
+pub fn Shed.edit_mob(self, editor: TestClient, at: Int, name: Str, kind: Kind) {
+  _ = editor.send(@editing_mob(at, mobs.Details { ..@day().mobs[at].details, name, kind }))
 }
 
 // The day as the boss sees it.
@@ -106,9 +123,23 @@ pub fn Shed.sizes_call(self, text: Str) -> ExportCall<List<MobFigure>> {
   Server.figures.set_sizes(@day_id, Edit.of(saved, refilled(saved, figures_in(text))))
 }
 
-pub fn Shed.enter(self, mere: Str? = none, tom: Str? = none, fay: Str? = none) {
-  if mere is some(text) { _ = @mere.send(@tally_call(@mere, text)) }
-  if tom is some(text) { _ = @tom.send(@tally_call(@tom, text)) }
+pub fn Shed.hand_in(self, shearer: TestClient, text: Str) {
+  _ = shearer.send(@tally_call(shearer, text))
+}
+
+// Hands in each shearer's tally, and then Fay's sizes.
+pub fn Shed.enter(
+  self,
+  mere: Str? = none,
+  thomas: Str? = none,
+  tom: Str? = none,
+  hemi: Str? = none,
+  fay: Str? = none,
+) {
+  if mere is some(text) { @hand_in(@mere, text) }
+  if thomas is some(text) { @hand_in(@other("thomas"), text) }
+  if tom is some(text) { @hand_in(@tom, text) }
+  if hemi is some(text) { @hand_in(@other("hemi"), text) }
   if fay is some(text) { _ = @fay.send(@sizes_call(text)) }
 }
 
@@ -131,9 +162,11 @@ pub fn Shed.accepting(self) -> ExportCall<()> { Server.acceptance.accept(Seen.of
 
 pub fn Shed.accept(self) { @boss.send(@accepting()) }
 
-pub fn Shed.reopen(self) {
-  @boss.send(Server.acceptance.reopen(Seen.of(@day().version), "A recount"))
+pub fn Shed.reopening(self, reason: Str = "A recount") -> ExportCall<()> {
+  Server.acceptance.reopen(Seen.of(@day().version), reason)
 }
+
+pub fn Shed.reopen(self) { @boss.send(@reopening()) }
 
 // Mere was paid $472.00 for 120 ewes and 80 lambs, and Tom $354.00 for 90 and 60.
 pub fn reopened_shed(tom: Str = "90 60 ?", fay: Str = "? ?") -> Shed {
@@ -147,7 +180,7 @@ pub fn reopened_shed(tom: Str = "90 60 ?", fay: Str = "? ?") -> Shed {
 // A day of a realistic size, on which three counts have to be worked out in turn.
 pub fn busy_shed() -> Shed {
   var shed = open_shed()
-  ((hemi, hemi_id), (isla, isla_id)) = (invited("Hemi", :shearer), invited("Isla", :shearer))
+  (hemi_id, isla_id) = (shed.hire("Hemi"), shed.hire("Isla"))
   shed.setup.shearers.extend([hemi_id, isla_id])
   shed.set_up(shed.setup)
   _ = shed.add_mob("Two-tooth ewes")
@@ -155,8 +188,8 @@ pub fn busy_shed() -> Shed {
   _ = shed.add_mob("Works lambs", :lambs)
   _ = shed.add_mob("Rams", :rams)
   shed.enter(mere: "96 ? ? 6 291", tom: "84 102 ? 0 247", fay: "341 410 255 14")
-  _ = hemi.send(shed.tally_call(hemi, "91 110 70 8 279"))
-  _ = isla.send(shed.tally_call(isla, "70 83 50 0 ?"))
+  shed.enter(hemi: "91 110 70 8 279")
+  shed.hand_in(shed.other("isla"), "70 83 50 0 ?")
   shed
 }
 
@@ -165,8 +198,7 @@ pub fn busy_shed() -> Shed {
 // Mere and Hemi began the ewes on Monday, and have handed nothing in. It's now Thursday.
 pub fn monday_shed() -> Shed {
   var shed = open_shed()
-  (hemi, hemi_id) = invited("Hemi", :shearer)
-  shed.hemi = hemi
+  hemi_id = shed.hire("Hemi")
   shed.setup.shearers[1] = hemi_id
 
   // It's a new day, so that Tom isn't in its history.
@@ -177,12 +209,9 @@ pub fn monday_shed() -> Shed {
   shed
 }
 
-pub fn Shed.hemis(self) -> TestClient { @hemi else panic("Hemi is in this crew") }
-
 // Mere has 200 and Hemi 180*, and the day is accepted.
 pub fn Shed.settle_monday(self) {
-  @enter(mere: "200 ?")
-  _ = @hemis().send(@tally_call(@hemis(), "? 180"))
+  @enter(mere: "200 ?", hemi: "? 180")
   @accept()
 }
 
@@ -207,9 +236,8 @@ pub fn Shed.carry_on(self, earlier: Shed) { _ = @fay.send(@carrying_on(earlier))
 
 // Links this day's first mob to an earlier day's, or undoes its link.
 pub fn Shed.link(self, editor: TestClient, earlier: Shed?) {
-  mob = copy @day().mobs[0]
-  linked = mobs.Details { ..mob.details, carries_on: earlier.map(it => it.first_mob()) }
-  _ = editor.send(Server.mobs.update(@day_id, mob.id, Edit.of(mob.details, linked)))
+  carries_on = earlier.map(it => it.first_mob())
+  _ = editor.send(@editing_mob(0, mobs.Details { ..@day().mobs[0].details, carries_on }))
 }
 
 // Monday's ewes are carried on to Tuesday, and neither day has figures.
@@ -232,8 +260,7 @@ pub fn two_day_shed() -> (Shed, Shed) {
 // yet, and some lambs. Tom only knows his total.
 pub fn thursday_shed() -> Shed {
   (monday, tuesday) = linked_days()
-  monday.enter(mere: "200 ?")
-  _ = monday.hemis().send(monday.tally_call(monday.hemis(), "180 ?"))
+  monday.enter(mere: "200 ?", hemi: "180 ?")
   tuesday.enter(mere: "150 ?", tom: "140 ?")
   monday.accept()
   tuesday.accept()
