@@ -29,7 +29,7 @@ One server is for one crew.
 ### Having to look again
 
 - A figure is only saved for the mobs as they were when it was typed, however the page was left and opened again. Its sender has to look again if a mob has been added, removed, renamed or given another kind, and for a size, if a mob's links are no longer the same.
-- A boss only accepts a day as it was on their screen, with its reasoning. They have to look again after any change or note on that day, and when a linked mob's size is entered or cleared. They also have to if the day's share appears, changes or goes, even if it's since gone back to what they saw. README.md has the two exceptions: a renaming, and a change that comes with the answer to a save of their own.
+- A boss only accepts a day as it was on their screen, with its reasoning. They have to look again after any change or note on that day, and when a linked mob's size is entered or cleared. They also have to if the day's share appears, changes or goes, even if it's since gone back to what they saw. Renaming a person doesn't count, and nor does a change that reaches their screen with the answer to a save of their own.
 
 ### Names and invitations
 

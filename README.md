@@ -1,14 +1,44 @@
 # Shearing Tally
 
-A shearing crew's tally sheet that recovers forgotten counts. Each shearer hands in how many sheep they shore from each mob, and their total for the day. The farmer enters the size of each finished mob. The app fills every blank that subtraction can settle, marks it with a star, and shows its reasoning. Once nothing is blank and nothing conflicts, the crew boss accepts the day, and it goes on the crew's pay statements.
+This is a web app for a shearing crew, which recovers the counts that its shearers have lost.
 
-Not even the boss can change a shearer's count or set it aside. So a wrong count holds up its day, and the whole crew's pay for that day, until that shearer corrects it.
+Shearers are paid by the sheep. Each one hands in how many they shore from each *mob*, which is a separate group of sheep, and their total for the day. The farmer enters the size of each finished mob. The app fills every blank that subtraction can settle, marks it with a star, and shows its reasoning. Once nothing is blank and nothing conflicts, the crew boss accepts the day, and it goes on the crew's pay statements.
 
-A big mob can be carried on from one day to a later one, by choosing the earlier mob when adding or editing the later. The farmer enters its whole size once, on its last day. When just one of its days is still open, that day's *share* is the size less the mob's counts on its other days, and it's used as a one-day mob's size is. Until then the size is *waiting*, and fills no blank. So two days that each need the other accepted first keep their blanks until a shearer fills one. It's still a conflict if an open day's known counts, plus those on the mob's accepted days, come to more than a waiting size.
+## Try a day's shearing
 
-When a reopened day is accepted again, its history says whose pay changed since it was last accepted, as in "Mere: $497.00, was $472.00 (+$25.00)". A boss reads everyone's lines, a shearer their own, and the farmer none.
+You need Stet and a browser. You'll play the boss, a farmer and two shearers in turn.
 
-NOTES.md says who may see and do what.
+1. **Start the server** from this folder, and wait until it prints `ready 8080`. It saves everything in data/.
+
+       ADMIN_EMAIL=you@example.com ADMIN_PASSWORD=a-long-password stet run
+
+2. **Sign in** at http://127.0.0.1:8080 with that address and password, which make you the crew boss.
+3. **Invite three people** under People. Invite Fay at fay@example.com as a farmer. Then invite Mere at mere@example.com and Tom at tom@example.com as shearers. No mail is set up, so the server prints each person's link in its terminal.
+4. **Set up the day.** Under Days, press "New day". Keep today's date, name the farm Glenorchy, choose Fay, and tick Mere and Tom. Pay 2.50 for grown sheep, 2.15 for lambs and 5.00 for rams, and press "Open the sheet".
+5. **Be Fay, and list the mobs.** Open her link, choose a password, press "Sign in with it" and sign in as her. Open Glenorchy, and add a mob called Ewes that's paid as grown sheep, and one called Lambs that's paid as lambs. Give their sizes as 210 and 140, and press "Save sizes".
+6. **Be Mere, who has lost a count.** Sign in by her link in the same way, and open Glenorchy. Enter 120 for Ewes and 200 as her total for the day. Leave Lambs blank, since a blank means "I don't know" and 0 means "I shore none". Press "Hand in tally", and her lambs are worked out as 80\*.
+7. **Be Tom.** Sign in by his link, and hand in 90 ewes, 60 lambs and a total of 150. The sheet now reads as below, and the reasoning under it says "200 day total − 120 Ewes = 80\* Lambs".
+
+   | Shearer | Ewes | Lambs | Day total |
+   |-|-|-|-|
+   | Mere | 120 | 80\* | 200 |
+   | Tom | 90 | 60 | 150 |
+   | Mob size | 210 | 140 | 350\* |
+
+8. **Accept the day as the boss.** Press Tom's name at the top, sign out, and sign in as you@example.com again. Open Glenorchy, read the reasoning, and press "Accept the day" and then "Accept".
+9. **Look under Pay.** The crew has earned $826.00\*, of which Mere has $472.00\* and Tom $354.00. A star shows that an amount includes a worked-out count. "Download CSV" gives a spreadsheet for the wages.
+
+A test in src/main.tests follows these steps on the page. The server also starts with no settings, but then has no boss to let anyone in. The page /how-it-works has more worked examples, and needs no account.
+
+## After the first day
+
+**Only a shearer can correct their own count.** Not even the boss can change it or set it aside. So a wrong count holds up its day, and the whole crew's pay for that day, until that shearer corrects it.
+
+**A boss can reopen an accepted day,** which is then left out of pay. When it's accepted again, its history says whose pay changed since it was last accepted, as in "Mere: $497.00, was $472.00 (+$25.00)". A boss reads everyone's lines, a shearer their own, and the farmer none.
+
+**A big mob can take several days.** To carry it on, choose the earlier day's mob when you add or edit the later one. The farmer enters its whole size once, on its last day. When just one of its days is still open, that day's *share* is the size less the mob's counts on its other days, and it's used as a one-day mob's size is. Until then the size is *waiting*, and fills no blank. So two days that each need the other accepted first keep their blanks until a shearer fills one. It's still a conflict if an open day's known counts, plus those on the mob's accepted days, come to more than a waiting size.
+
+NOTES.md says who may see and do what, and has the smaller rules.
 
 ## Limits that you could meet
 
@@ -24,18 +54,12 @@ NOTES.md says who may see and do what.
 - **Any number of strangers can join and wait,** and only the server's log says if an invitation couldn't be delivered.
 - **Unsent figures aren't always put back** after a reload, Back or a closed tab. If their mobs have changed, or sometimes on a slow first visit, they're only quoted, and have to be typed again.
 
-## Starting it
-
-    ADMIN_EMAIL=you@example.com ADMIN_PASSWORD=a-long-password stet run
-
-Open http://127.0.0.1:8080, and sign in with those settings, which make you the crew boss. Invite a farmer and some shearers under People, and then set up a day. `stet run` prints the invitations in place of mailing them.
-
-The server also starts with no settings, but then has no boss to let anyone in. /how-it-works has worked examples, and needs no account.
-
-    stet test      # runs the tests, which need Node 22.15 or later and Chromium
-    stet prove     # proves the claims
-
 ## What's proved
+
+It's proved that each blank is filled by a fair subtraction, and that nobody else can change a shearer's count. It's also proved that a day is only accepted when its figures add up, that its sheep are paid for once and at its rates, and that the calls which a farmer can make don't give those rates away. What the page shows is only tested. This section and the next two give the details and the exceptions.
+
+    stet prove     # This proves the claims.
+    stet test      # This runs the tests, which need Node 22.15 or later and Chromium.
 
 The proofs are about calls that return, and not ones that panic. They take Stet's word for its store, for who is signed in, and that an id is never given out twice. They stop at what the server sends, apart from the working out and the sums in share/, which the page uses too. Nothing else about the page is proved.
 
@@ -78,14 +102,14 @@ These are also checked as each change is saved, and no change can skip them.
 - Nobody but a boss adds more than 1,000 entries on one date. That they can add that many is only tested.
 - Every day has its rates, nobody is on a day twice, and every figure is for a shearer and a mob on its own day. A new release checks these three on the rows that it finds, but not the others in this list.
 
-### Accepting what was seen (src/acceptance.stet, src/revisions.stet)
+### Accepting what was seen (share/obstacles.stet, src/acceptance.stet, src/revisions.stet)
 
 - A day's sheet is sent with its *version*. Any change to its set-up, rates, mobs or figures gives it a new one, even if the change is then undone. Different shares make a different version too. Renaming a person doesn't.
 - A day is accepted when a boss sends its present version, and it's open, has begun and is fit to accept. There's no other way to accept one.
 - Accepting changes no figure or rate, and accepts or reopens no other day.
 - Reopening needs the present version too.
 
-It's only tested that the page sends the version that was on its screen, and that a share which goes and comes back gives a new version. So is the hour at which a day begins.
+It's only tested that the page sends the version that was on its screen, and that a share which goes and comes back gives a new version. So are the hour at which a day begins, and the reason that's given for refusing a day.
 
 ### Pay (src/pay.stet, src/owed.stet, share/earnings.stet)
 
@@ -134,18 +158,18 @@ These cover the calls that privacy.stet lists, which leave out reading a day's s
 
 ## What's only tested
 
-- All that the page shows: the sheet, its stars, the reasoning, the count that it suspects, the amount over a size, the warnings about a shared name, the lists and the spreadsheet. Tests read these back and compare them with answers that were worked by hand.
-- Which counts nothing checks. Tests compare those with the counts that can be miswritten without a conflict.
-- That only a boss sees email addresses and a day's set-up, and that a stranger learns nothing about a day by any other route. These tests find each export by themselves, and so do those for the rates.
-- That a shearer learns nothing about a linked day that they aren't on, apart from the mob's size and the sum that's taken off it.
-- Which mobs are offered to carry on, and which links, sizes and reopenings succeed. src/links_model.tests runs generated ones over three days, and compares the sheets with a paper model's.
-- That fair requests succeed, apart from reading and accepting a day. src/model.tests runs generated figures, new mobs, rates, acceptances and crashes on the real server, and compares its sheets, pay and changes in pay with a paper model's.
-- Which invitations, renames and joins succeed, and what a boss from the settings is called. src/names_model.tests runs generated changes to people on the real server, and compares them with a plain list.
-- What happens with people acting at once, lost replies, crashes and restarts.
+- Tests read back all that the page shows, and compare it with answers that were worked by hand. That covers the sheet, its stars, the reasoning, the count that it suspects, the amount over a size, the warnings about a shared name, the lists and the spreadsheet.
+- Tests compare the counts that nothing checks with those that can be miswritten without a conflict.
+- Tests check that only a boss sees email addresses and a day's set-up, and that a stranger learns nothing about a day by any other route. They find each export by themselves, and so do those for the rates.
+- They check that a shearer learns nothing about a linked day that they aren't on, apart from the mob's size and the sum that's taken off it.
+- They check which mobs are offered to carry on, and which links, sizes and reopenings succeed. src/links_model.tests runs generated ones over three days, and compares the sheets with a paper model's.
+- It's only tested that fair requests succeed, apart from reading and accepting a day. src/model.tests runs generated figures, new mobs, rates, acceptances and crashes on the real server, and compares its sheets, pay and changes in pay with a paper model's.
+- Tests check which invitations, renames and joins succeed, and what a boss from the settings is called. src/names_model.tests runs generated changes to people on the real server, and compares them with a plain list.
+- Simulations try people acting at once, lost replies, crashes and restarts.
 
 ## The code
 
-- share/ has the sheet, the working out, the checking and the sums of pay, which the server and the page both use. Start with share/working.stet.
+- share/ has the sheet, the working out, the checking and the sums of pay, which the server and the page both use. Start with working.stet, which fills the blanks, and obstacles.stet, which says what stops a day being accepted.
 - src/ is the server. state.stet has the saved data, rules.stet its rules, and access.stet who may see and do what. links.stet follows a mob from day to day, and shares.stet works out a day's share of it. saved_figures.stet, owed.stet, revisions.stet and privacy.stet are only for proofs.
 - site/ is the page, which starts in site/src/app.stet.
 

@@ -1,4 +1,3 @@
-import calls { Edit, ExportCall }
 import tasks
 import test_tabs { css }
 import server/scenarios { becomes_true, kill, start, wait }
@@ -6,7 +5,7 @@ import ../share/rates { Rates }
 import ./history { latest }
 import ./main { play }
 import ./setup { Setup }
-import ./shed { march, open_shed, settled_shed, Shed, shed_with_mobs }
+import ./shed { march, open_shed, settled_shed, shed_with_mobs }
 import ./days
 
 with scenarios

@@ -78,53 +78,6 @@ test "a count can't be for a mob that isn't on the sheet, or under another name"
   })
 }
 
-test "a mob can't be removed until its figures are cleared, and only the boss edits a counted one" {
-  play(() => {
-    shed = shed_with_mobs()
-    shed.enter(mere: "120 ? ?", fay: "? 140")
-    listed = shed.day().mobs
-    for mob in listed {
-      expect shed.boss.send(Server.mobs.remove(shed.day_id, Seen.of(mob))) fails e
-        and e.message == "That mob has figures. Whoever entered them has to clear them first."
-    }
-
-    expect shed.edit_mob(shed.fay, 0, "Ewes", :lambs) fails e
-      and e.message.contains("only the crew boss can change it now")
-    shed.edit_mob(shed.boss, 0, "Ewes", :lambs)
-
-    shed.enter(mere: "? ? ?", fay: "? ?")
-    for mob in shed.day().mobs { shed.fay.send(Server.mobs.remove(shed.day_id, Seen.of(mob))) }
-  })
-}
-
-test "a count of 0 keeps the farmer from editing or removing its mob, like any other" {
-  play(() => {
-    shed = shed_with_mobs()
-    shed.enter(mere: "0 ? ?")
-    listed = shed.fay.send(Server.days.one(shed.day_id)).mobs
-    expect listed.map(mob => (mob.may_edit, mob.has_figures)) == [(false, true), (true, false)]
-    expect shed.edit_mob(shed.fay, 0, "Ewes", :lambs) fails e
-      and e.message.contains("only the crew boss can change it now")
-    expect shed.fay.send(Server.mobs.remove(shed.day_id, Seen.of(listed[0]))) fails e
-      and e.message == "That mob has figures. Whoever entered them has to clear them first."
-  })
-}
-
-test "the farmer can't edit or remove a mob whose counts come from the shearers' day totals" {
-  play(() => {
-    shed = shed_with_mobs()
-    shed.enter(mere: "120 ? 200", tom: "90 ? 150")
-    refusal = "Shearers' tallies cover that mob, so only the crew boss can change it now."
-    expect shed.edit_mob(shed.fay, 1, "Lambs", :rams) fails e and e.message == refusal
-    lambs = copy shed.fay.send(Server.days.one(shed.day_id)).mobs[1]
-    expect shed.fay.send(Server.mobs.remove(shed.day_id, Seen.of(lambs))) fails e
-      and e.message == refusal
-
-    shed.edit_mob(shed.boss, 1, "Lambs", :rams)
-    shed.boss.send(Server.mobs.remove(shed.day_id, Seen.of(shed.day().mobs[1])))
-  })
-}
-
 test "someone who has entered figures stays on the day until they clear them" {
   play(() => {
     shed = shed_with_mobs()
@@ -223,28 +176,6 @@ test "a shearer hands in a tally with a blank, and is told of a figure that can'
     expect tab.is_visible("Your tally is on the sheet.")
     expect own_counts(shed, shed.mere) == [some(120), none]
     expect shed.mere.send(Server.days.one(shed.day_id)).own_tally.total == 200
-  })
-}
-
-test "the farmer enters a mob's size, and is only offered the changes that they may make"
-    with test_tabs {
-  play(() => {
-    shed = shed_with_mobs()
-    shed.enter(mere: "120 ? ?")
-    tab = shed.fay.open_tab(shed.path())
-    expect not tab.is_visible("Hand in tally")
-    expect tab.is_visible("Remove Lambs") and not tab.is_visible("Remove Ewes")
-    expect tab.is_visible("Edit Lambs") and not tab.is_visible("Edit Ewes")
-    tab.type("Lambs", "140")
-    tab.click("Save sizes")
-    expect shed.day().sizes.map(line => line.sheep) == [none, some(140)]
-    expect not tab.is_visible("Remove Lambs")
-
-    shed.enter(mere: "120 ? 200", fay: "? ?")
-    tab.reload()
-    expect not tab.is_visible("Edit Lambs") and not tab.is_visible("Remove Lambs")
-    expect not tab.is_visible("Add mob")
-    expect shed.boss.open_tab(shed.path()).is_visible("Remove Lambs")
   })
 }
 

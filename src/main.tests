@@ -1,8 +1,10 @@
 // Scenes run the real main on a simulated network, disk and clock.
-import test_tabs { css }
+import test_tabs { BrowserTab, css, open_tab }
 import server/members
 import server/rules
-import server/scenarios { run_command, send_sigterm, start }
+import server/scenarios { checkpoint, run_command, send_sigterm, start }
+import ./account { mailed_code, sign_in_by_form }
+import ./day_sheet { row }
 import ./history
 import ./roles { Role }
 import ./shed { busy_shed }
@@ -52,6 +54,74 @@ fn earlier_release(job: Str) -> u8 {
   }
 
   0
+}
+
+// Uses an invitation, which signs out whoever was there, and then opens the only day.
+fn take_turn(tab: BrowserTab, login: Str, code: Str) {
+  tab.visit("/reset#{code}")
+  tab.type("Password", "a-password")
+  tab.click("Set password")
+  tab.click("Sign in with it")
+  sign_in_by_form(tab, login, "a-password")
+  tab.click(css(".day-card"))
+}
+
+fn fill_in(tab: BrowserTab, fields: [(Str, Str)], button: Str) {
+  for (label, text) in fields { tab.type(label, text) }
+  tab.click(button)
+}
+
+test "the example in README.md runs as it's shown" with scenarios, test_tabs {
+  set_time_limit(2m)
+  play(() => {
+    (tab, since) = (open_tab("/"), checkpoint())
+    sign_in_by_form(tab, "boss", "a-password")
+    tab.click("People")
+    for (name, role) in [("Fay", "farmer"), ("Mere", "shearer"), ("Tom", "shearer")] {
+      email: Text = "{name.lower_ascii()}@example.com"
+      fill_in(tab, [("Their name", name), ("Their email", email), ("Their role", role)], "Invite")
+    }
+
+    for target in ["Days", "New day", "Mere", "Tom"] { tab.click(target) }
+    fill_in(
+      tab,
+      [
+        ("Farm", "Glenorchy"), ("Farmer", "Fay"), ("Grown sheep", "2.50"), ("Lambs", "2.15"),
+        ("Rams", "5.00"),
+      ],
+      "Open the sheet",
+    )
+
+    take_turn(tab, "fay", mailed_code("fay", since))
+    fill_in(tab, [("New mob", "Ewes")], "Add mob")
+    fill_in(tab, [("New mob", "Lambs"), ("Paid as", "lambs")], "Add mob")
+    fill_in(tab, [("Ewes", "210"), ("Lambs", "140")], "Save sizes")
+
+    take_turn(tab, "mere", mailed_code("mere", since))
+    fill_in(tab, [("Ewes", "120"), ("Your total for the day", "200")], "Hand in tally")
+    expect tab.texts(css(".found")) == ["Worked out as 80*"]
+
+    take_turn(tab, "tom", mailed_code("tom", since))
+    fill_in(
+      tab,
+      [("Ewes", "90"), ("Lambs", "60"), ("Your total for the day", "150")],
+      "Hand in tally",
+    )
+    expect row(tab, 1) == ["120", "80*", "200"] and row(tab, 2) == ["90", "60", "150"]
+    expect tab.texts(css(".paper tfoot td > span")) == ["210", "140", "350*"]
+    expect tab.texts(css(".equation")) == ["200 day total − 120 Ewes = 80* Lambs"]
+
+    tab.click(css("a[href='/account']"))
+    tab.click("Sign out")
+    sign_in_by_form(tab, "boss", "a-password")
+    for target in [css(".day-card"), "Accept the day", "Accept", css("nav a", text: "Pay")] {
+      tab.click(target)
+    }
+
+    expect tab.texts(css(".stats dd")) == ["$826.00*", "350*", "1"]
+    expect tab.texts(css(".by-shearer td:last-child")) == ["$472.00*", "$354.00"]
+    expect tab.is_visible("Download CSV")
+  })
 }
 
 test "each screen fits a phone" with scenarios, test_tabs {

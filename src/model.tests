@@ -1,7 +1,7 @@
 // Runs generated actions on the real server and on a plain model of two days, and compares the
 // sheets, what's allowed, the pay and its changes after each. The model shares no code with the
 // server.
-import calls { Edit, Seen }
+import calls { Seen }
 import server/scenarios { kill, start, TestClient }
 import ../share/earnings { by_shearer }
 import ../share/rates { Kind, Rates }
