@@ -164,7 +164,8 @@ fn saved_mob(db: State, viewer: Viewer, mob_id: Str) -> Mob {
 }
 
 fn check_name(db: State, writer: Viewer, mob_id: Str, name: Str) {
-  if of_day(db, writer).any(it => it.id != mob_id and is_same_name(it.details.name, name)) {
+  listed = db.mobs.all().under(writer.day_id).to_list()
+  if listed.any(((key, mob)) => key.1 != mob_id and is_same_name(mob.name, name)) {
     fail calls.invalid("This day already has a mob by that name.", field: "name")
   }
 }
